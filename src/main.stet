@@ -1,0 +1,38 @@
+// collector --listen HOST:PORT [--data DIR]
+//
+// Collects combat events, and shares each hit's damage among the attacker and the allies who
+// strengthened it. README.md describes the protocol.
+import cli
+import net
+import system
+import tasks
+import server/listener
+import server/saved_state
+import ./state { database }
+import ./talk
+
+data Options is cli.Cli {
+  listen: net.Address,  // where builds and designers connect
+  data: cli.File?,      // the folder that holds the rules and the battles (data by default)
+}
+
+fn main() {
+  system.private_file_modes()
+  options = cli.read<Options>("collector")
+  folder: Path = options.data?.path() else "data"
+  with saved_state.Store = database.open_in(folder, saved_state.Options {}) {
+    database.upkeep().run(() => serve(options.listen))
+  }
+}
+
+fn serve(address: net.Address) {
+  has_listened = listener.serve(
+    address.host,
+    address.port,
+    talk.options,
+    port => Console.line("listening on {address.line_with_port(port)}"),
+    connection => talk.handle_connection(edit connection),
+    talk.send_goodbye,
+  )
+  if not has_listened { tasks.quit(1) }
+}

@@ -1,0 +1,58 @@
+// These tests run the real main on a simulated network, disk and clock.
+import server/scenarios { checkpoint, power_loss, send_sigterm, start, write_bytes }
+
+with scenarios
+
+fn with_server(scenario: fn()) {
+  scenarios.run(main, settings: ["--listen", "127.0.0.1:8090"], scenario)
+}
+
+// Sends lines on the named connection, which stays open, and returns the replies.
+fn send(connection: Str, lines: Str) -> Text {
+  write_bytes(connection, "{lines}\n", 10s).bytes().utf8_lossy().trim_end()
+}
+
+test "rules are listed by name, can be corrected, and survive a power failure" {
+  with_server(() => {
+    expect send("designer", "RULE v1 sleep other") == "OK"
+    expect send("designer", "RULE v1 鼓舞 boost 5%") == "OK"
+    expect send("designer", "RULE v1 鼓舞 boost 20% ticks=30") == "OK"
+    expect send("designer", "RULE v1 crack expose 12.5% group=armor hits=2 recast=keep stacks=3")
+      == "OK"
+
+    power_loss()
+    start([])
+    expect send("later", "RULES v1") == """
+      OK 3
+      rule crack expose 12.5% stacks=3 recast=keep hits=2 group=armor
+      rule sleep other
+      rule 鼓舞 boost 20% stacks=1 recast=refresh ticks=30
+      """
+    expect send("later", "RULES v2") == "OK 0"
+  })
+}
+
+test "a line that isn't a command closes the connection, and the lines after it aren't run" {
+  with_server(() => {
+    reply = write_bytes("designer", "HELLO\nRULE v1 sleep other\n", 1s)
+    expect reply.bytes() == "ERR unknown there is no such command\n"
+    expect reply.is_closed()
+    expect send("later", "RULES v1") == "OK 0"
+  })
+}
+
+test "a line that's too long is refused" {
+  with_server(() => {
+    expect send("designer", "x".repeat(1_025)) == "ERR too_long a line may have 1024 bytes"
+  })
+}
+
+test "a shutdown doesn't wait for an idle client" {
+  with_server(() => {
+    expect send("designer", "RULES v1") == "OK 0"
+    since = checkpoint()
+    send_sigterm()
+    expect since.exit_codes() == [0]
+    expect checkpoint().at - since.at < 1000
+  })
+}

@@ -1,0 +1,57 @@
+// Parses a line into a request. README.md lists the commands.
+import ./names { Name }
+import ./rejection { Rejection }
+import ./rulebook { Bonus, Modifier, Percent, Recast, Rule, Side, Span, Stacks }
+
+pub type Request = write(Write) | query(Query)
+
+pub type Write = | rule(book: Name, effect: Name, rule: Rule)
+
+pub type Query = | rules(book: Name)
+
+pub fn parse(line: [u8]) -> Request {
+  text = line.utf8() else fail Rejection.unknown
+  words = text.words().list()
+  match words[..] {
+    ["RULE", book, effect, kind, ..] =>
+      :write(:rule(parse_name(book), parse_name(effect), parse_rule(kind, words[4..])))
+    ["RULES", book] => :query(:rules(parse_name(book)))
+    ["RULE" | "RULES", ..] => fail Rejection.args
+    else => fail Rejection.unknown
+  }
+}
+
+fn parse_rule(kind: Str, words: [Str]) -> Rule {
+  if kind == "other" and words.is_empty() { return :other }
+
+  side = Side.from_name(kind) else fail Rejection.bad_rule
+  percent = words.first() else fail Rejection.bad_rule
+  var modifier = Modifier { side, percent: parse_bonus(percent) }, seen = Set<Text>()
+  for word in words[1..] {
+    (key, some(value)) = word.cut('=') else fail Rejection.bad_rule
+    if not seen.add(key) { fail Rejection.bad_rule }
+    match key {
+      "stacks" => modifier.stacks = Stacks.of(parse_number(value)) else fail Rejection.bad_number
+      "recast" => modifier.recast = Recast.from_name(value) else fail Rejection.bad_rule
+      "ticks" => modifier.ticks = parse_span(value)
+      "hits" => modifier.hits = parse_span(value)
+      "group" => modifier.group = parse_name(value)
+      else => fail Rejection.bad_rule
+    }
+  }
+
+  :modifier(modifier)
+}
+
+// The sign is required, so that nobody takes 1.5 for a multiplier.
+fn parse_bonus(word: Str) -> Bonus {
+  digits = word.strip_suffix("%") else fail Rejection.bad_number
+  percent = Percent.read(digits) else fail Rejection.bad_number
+  Bonus.of(percent) else fail Rejection.bad_number
+}
+
+fn parse_span(word: Str) -> Span { Span.of(parse_number(word)) else fail Rejection.bad_number }
+
+fn parse_number(word: Str) -> Int { word.parse_digits(10) else fail Rejection.bad_number }
+
+fn parse_name(word: Str) -> Name { Name.of(word) else fail Rejection.bad_name }

@@ -1,0 +1,30 @@
+test "a malformed rule is told what's wrong" {
+  for (line, reason) in [
+    ("RULE v1 song", Rejection.args),
+    ("RULE v1 a=b other", :bad_name),
+    ("RULE v1 song boost", :bad_rule),
+    ("RULE v1 song louder 5%", :bad_rule),
+    ("RULE v1 song other 5%", :bad_rule),
+    ("RULE v1 song boost 5% stacks", :bad_rule),
+    ("RULE v1 song boost 5% color=red", :bad_rule),
+    ("RULE v1 song boost 5% recast=maybe", :bad_rule),
+    ("RULE v1 song boost 5% hits=1 hits=2", :bad_rule),
+    ("RULE v1 song boost 1.5", :bad_number),
+    ("RULE v1 song boost 0%", :bad_number),
+    ("RULE v1 song boost -5%", :bad_number),
+    ("RULE v1 song boost 1.234%", :bad_number),
+    ("RULE v1 song boost 1000.01%", :bad_number),
+    ("RULE v1 song boost 5% stacks=101", :bad_number),
+    ("RULE v1 song boost 5% ticks=0", :bad_number),
+    ("RULE v1 song boost 5% ticks=99999999999999999999", :bad_number),
+  ] {
+    expect (line, rejection_of(line)) == (line, some(reason))
+  }
+}
+
+test "no line makes the parser panic" (line: List<u8>) { _ = rejection_of(line) }
+
+fn rejection_of(line: [u8]) -> Rejection? {
+  _ = parse(line) catch reason { return reason }
+  none
+}

@@ -1,0 +1,10 @@
+// Why a request was rejected. The client gets "ERR", the case's name and its explanation.
+pub table Rejection | explanation: Str {
+  unknown           | "there is no such command"
+  args              | "the command has the wrong arguments"
+  bad_name          | "a name is one word of up to 96 bytes, with no = in it"
+  bad_number        | "a number is malformed or out of range"
+  bad_rule          | "a kind or a setting is unknown, repeated or missing"
+  not_found         | "nothing has that name"
+  full              | "the rulebook has no room for another rule"
+}

@@ -1,0 +1,47 @@
+// The designers' rules for how effects stack, refresh and expire.
+import ./names { Name }
+import ./rejection { Rejection }
+
+const max_rules = 2_000
+
+pub type Percent = Decimal(2)
+pub type Bonus = Percent where 0 < it <= 1_000
+pub type Stacks = Int where 1 <= it <= 100
+pub type Span = Int where 1 <= it <= 1_000_000_000_000_000
+
+// A boost makes its holder deal more damage, and an exposure makes its holder take more.
+pub type Side = boost | expose
+
+// What a new cast does when its effect is already on the holder.
+pub type Recast =
+  | refresh   // It restarts the effect's timer.
+  | keep      // It leaves the timer alone, and ends with the casts that were there.
+  | separate  // It runs on a timer of its own.
+
+pub data Modifier {
+  side: Side,
+  percent: Bonus,      // The extra damage for each stack.
+  stacks: Stacks = 1,  // The most stacks that count at once.
+  recast: Recast = :refresh,
+  ticks: Span? = none,  // A cast expires after this long on the game's clock,
+  hits: Span? = none,   // or after this many hits, whichever comes first.
+  group: Name? = none,  // Of a group's effects on one holder, only the strongest counts.
+}
+
+// An effect that adds no damage, such as sleep, is `other`.
+pub type Rule = modifier(Modifier) | other
+
+pub data Rulebook { rules: Map<Name, Rule> = Map() }
+
+// Adds an effect's rule, or replaces it.
+pub fn Rulebook.set(edit self, effect: Name, rule: Rule) {
+  if @rules.size >= max_rules and not @rules.has(effect) { fail Rejection.full }
+  @rules[effect] = rule
+}
+
+test "a full rulebook takes corrections, but no new effects" {
+  var book = Rulebook {}
+  for i in 0..max_rules { book.set("effect{i}", :other) }
+  book.set("effect0", :modifier(Modifier { side: :boost, percent: 5 }))
+  expect book.set("another", :other) fails :full
+}

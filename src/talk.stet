@@ -1,0 +1,70 @@
+// Handles one connection. A write gets its reply only once it's on disk.
+import error
+import net
+import server/listener
+import server/rules
+import ./protocol { Write }
+import ./queries
+import ./rejection { Rejection }
+import ./state { database, State }
+
+const max_line_size = 1_024
+
+pub const options: listener.Options = listener.Options {
+  idle_timeout: 30m,  // A tester may pause the game in the middle of a battle.
+  request_read_timeout: 30s,
+  shutdown_timeout: 4s,
+  files_per_connection: 0,
+}
+
+pub fn handle_connection(edit connection: listener.Connection) {
+  loop {
+    connection.mark_idle()
+    line = connection.read_line(max_line_size)
+    reply = respond(line) catch e {
+      match e {
+        // The client may be speaking another protocol, so its later lines mustn't run.
+        Rejection(:unknown) => return connection.send(refusal(:unknown))
+        Rejection(reason) => refusal(reason)
+        error.Error(failure) => {
+          Log.line("the store failed: {failure}")
+          return connection.send("ERR down the store failed, so send it again later\n")
+        }
+      }
+    }
+
+    connection.send(reply)
+  }
+}
+
+fn respond(line: [u8]) -> Text {
+  match protocol.parse(line) {
+    :write(write) => {
+      database.change(rules.no_caller(), (state, _) => apply(edit state, write))
+      "OK\n"
+    }
+    :query(query) => listing(queries.run(query))
+  }
+}
+
+fn apply(edit state: State, write: Write) {
+  match write {
+    :rule(book, effect, rule) => state.set_rule(book, effect, rule)
+  }
+}
+
+fn listing(lines: [Text]) -> Text {
+  var reply = "OK {lines.size}\n"
+  for line in lines { reply.add("{line}\n") }
+  reply
+}
+
+fn refusal(reason: Rejection) -> Text { "ERR {reason.name} {reason.explanation}\n" }
+
+pub fn send_goodbye(socket: net.Conn, reason: listener.EndReason) {
+  match reason {
+    :full => _ = Net.write(socket, "ERR busy the server is full, so connect again later\n")
+    :too_long => _ = Net.write(socket, "ERR too_long a line may have {max_line_size} bytes\n")
+    :draining | :idle | :stopped(_) | :closed | :aborted => {}
+  }
+}
