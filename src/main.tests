@@ -1,4 +1,5 @@
 // These tests run the real main on a simulated network, disk and clock.
+import tasks
 import server/scenarios { checkpoint, power_loss, send_sigterm, start, write_bytes }
 
 with scenarios
@@ -54,5 +55,46 @@ test "a shutdown doesn't wait for an idle client" {
     send_sigterm()
     expect since.exit_codes() == [0]
     expect checkpoint().at - since.at < 1000
+  })
+}
+
+test "events may come late, twice or on another connection, and the gaps are listed" {
+  with_server(() => {
+    expect send("build", "EVENT b1 1 0 JOIN ann party") == "ERR not_found there is no such battle"
+    expect send("build", "BATTLE b1 cave v1\nEVENT b1 3 0 JOIN cy party") == "OK\nOK"
+    expect send("build", "MISSING b1") == "OK 2\nmissing 1 2\nmissing 4 end"
+
+    expect send("build-2", "BATTLE b1 cave v1\nEVENT b1 3 0 JOIN cy party") == "OK\nOK"
+    expect send("build-2", "EVENT b1 4 9 END\nEVENT b1 1 0 JOIN ann party") == "OK\nOK"
+    expect send("build-2", "MISSING b1") == "OK 1\nmissing 2 2"
+    expect send("designer", "BATTLES")
+      == "OK 1\nbattle b1 encounter=cave rulebook=v1 events=3 delivery=incomplete"
+
+    expect send("build-2", "EVENT b1 2 0 JOIN bo party\nMISSING b1") == "OK\nOK 0"
+    expect send("designer", "BATTLES").ends_with("events=4 delivery=complete")
+    expect send("designer", "BATTLES b1") == "OK 0"
+  })
+}
+
+test "when two builds send different events under one number, the battle is disputed" {
+  with_server(() => {
+    expect send("build", "BATTLE b1 cave v1") == "OK"
+    replies =
+      simulate(only: [], () => tasks.map_index(2, i => send("build-{i}", "EVENT b1 1 {i} END")))
+    expect replies.count(reply => reply == "OK") == 1
+    expect replies.count(reply => reply.starts_with("ERR conflict")) == 1
+    expect send("designer", "BATTLES").ends_with("events=1 delivery=disputed")
+  })
+}
+
+test "whatever fails, a confirmed event is kept, and a resent one counts once" {
+  with_server(() => {
+    expect send("build", "BATTLE b1 cave v1") == "OK"
+    reply = simulate(() => send("build", "EVENT b1 1 0 END"))
+
+    gaps = send("build-2", "MISSING b1")
+    expect gaps == "OK 0" or (gaps == "OK 1\nmissing 1 end" and reply != "OK")
+    expect send("build-2", "EVENT b1 1 0 END") == "OK"
+    expect send("designer", "BATTLES").ends_with("events=1 delivery=complete")
   })
 }

@@ -1,13 +1,18 @@
 // Parses a line into a request. README.md lists the commands.
+import ./amounts { Health }
+import ./events { Action, Event, EventNumber, Heal, Hit, Tick }
 import ./names { Name }
 import ./rejection { Rejection }
 import ./rulebook { Bonus, Modifier, Percent, Recast, Rule, Side, Span, Stacks }
 
 pub type Request = write(Write) | query(Query)
 
-pub type Write = | rule(book: Name, effect: Name, rule: Rule)
+pub type Write =
+  | rule(book: Name, effect: Name, rule: Rule)
+  | battle(name: Name, encounter: Name, book: Name)
+  | event(battle: Name, event: Event)
 
-pub type Query = | rules(book: Name)
+pub type Query = rules(book: Name) | battles(after: Name?) | missing(battle: Name)
 
 pub fn parse(line: [u8]) -> Request {
   text = line.utf8() else fail Rejection.unknown
@@ -16,8 +21,46 @@ pub fn parse(line: [u8]) -> Request {
     ["RULE", book, effect, kind, ..] =>
       :write(:rule(parse_name(book), parse_name(effect), parse_rule(kind, words[4..])))
     ["RULES", book] => :query(:rules(parse_name(book)))
-    ["RULE" | "RULES", ..] => fail Rejection.args
+    ["BATTLE", name, encounter, book] =>
+      :write(:battle(parse_name(name), parse_name(encounter), parse_name(book)))
+    ["EVENT", battle, number, tick, ..] =>
+      :write(:event(parse_name(battle), parse_event(number, tick, words[4..])))
+    ["BATTLES"] => :query(:battles(none))
+    ["BATTLES", after] => :query(:battles(parse_name(after)))
+    ["MISSING", battle] => :query(:missing(parse_name(battle)))
+    ["RULE" | "RULES" | "BATTLE" | "EVENT" | "BATTLES" | "MISSING", ..] => fail Rejection.args
     else => fail Rejection.unknown
+  }
+}
+
+fn parse_event(number: Str, tick: Str, words: [Str]) -> Event {
+  Event {
+    number: parse_event_number(number),
+    tick: Tick.of(parse_number(tick)) else fail Rejection.bad_number,
+    action: parse_action(words),
+  }
+}
+
+fn parse_action(words: [Str]) -> Action {
+  match words {
+    ["JOIN", character, team] => :join(parse_name(character), parse_name(team))
+    ["CAST", caster, holder, effect] =>
+      :cast(parse_name(caster), parse_name(holder), parse_name(effect))
+    ["REMOVE", holder, effect] => :remove(parse_name(holder), parse_name(effect))
+    ["HIT", attacker, target, damage, health] => :hit(Hit {
+      attacker: parse_name(attacker),
+      target: parse_name(target),
+      damage: parse_health(damage),
+      health: parse_health(health),
+    })
+    ["HEAL", healer, target, amount, lacking] => :heal(Heal {
+      healer: parse_name(healer),
+      target: parse_name(target),
+      amount: parse_health(amount),
+      lacking: parse_health(lacking),
+    })
+    ["END"] => :end
+    else => fail Rejection.args
   }
 }
 
@@ -48,6 +91,14 @@ fn parse_bonus(word: Str) -> Bonus {
   digits = word.strip_suffix("%") else fail Rejection.bad_number
   percent = Percent.read(digits) else fail Rejection.bad_number
   Bonus.of(percent) else fail Rejection.bad_number
+}
+
+fn parse_event_number(word: Str) -> EventNumber {
+  EventNumber.of(parse_number(word)) else fail Rejection.bad_number
+}
+
+fn parse_health(word: Str) -> Health {
+  Health.of(parse_number(word)) else fail Rejection.bad_number
 }
 
 fn parse_span(word: Str) -> Span { Span.of(parse_number(word)) else fail Rejection.bad_number }

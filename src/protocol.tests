@@ -28,3 +28,18 @@ fn rejection_of(line: [u8]) -> Rejection? {
   _ = parse(line) catch reason { return reason }
   none
 }
+
+test "a malformed event is told what's wrong" {
+  for (line, reason) in [
+    ("EVENT b1 1 0", Rejection.args),
+    ("EVENT b1 1 0 DANCE ann", :args),
+    ("EVENT b1 1 0 HIT ann ogre 5", :args),
+    ("EVENT b1 0 0 END", :bad_number),
+    ("EVENT b1 100001 0 END", :bad_number),
+    ("EVENT b1 1 -1 END", :bad_number),
+    ("EVENT b1 1 0 HIT ann ogre 1000000000001 5", :bad_number),
+    ("EVENT b1 1 0 HEAL ann bo -5 5", :bad_number),
+  ] {
+    expect (line, rejection_of(line)) == (line, some(reason))
+  }
+}

@@ -5,6 +5,7 @@ pub table Rejection | explanation: Str {
   bad_name          | "a name is one word of up to 96 bytes, with no = in it"
   bad_number        | "a number is malformed or out of range"
   bad_rule          | "a kind or a setting is unknown, repeated or missing"
-  not_found         | "nothing has that name"
+  not_found         | "there is no such battle"
+  conflict          | "this contradicts what was sent before, so the battle is now disputed"
   full              | "the rulebook has no room for another rule"
 }

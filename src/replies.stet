@@ -1,4 +1,5 @@
 // Writes the lines of a listing. Each has a kind, some names and then `key=value` fields.
+import ./battles { Battle, Gap }
 import ./names { Name }
 import ./rulebook { Rule, Rulebook }
 
@@ -15,4 +16,13 @@ fn rule_line(effect: Name, rule: Rule) -> Text {
   if modifier.hits is some(hits) { line.add(" hits={hits}") }
   if modifier.group is some(group) { line.add(" group={group}") }
   line
+}
+
+pub fn battle_line(name: Name, battle: Battle) -> Text {
+  "battle {name} encounter={battle.encounter} rulebook={battle.rulebook}"
+    + " events={battle.received} delivery={battle.delivery().name}"
+}
+
+pub fn gap_line(gap: Gap) -> Text {
+  if gap.last is some(last) { "missing {gap.first} {last}" } else { "missing {gap.first} end" }
 }

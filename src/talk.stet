@@ -39,17 +39,23 @@ pub fn handle_connection(edit connection: listener.Connection) {
 
 fn respond(line: [u8]) -> Text {
   match protocol.parse(line) {
-    :write(write) => {
-      database.change(rules.no_caller(), (state, _) => apply(edit state, write))
-      "OK\n"
-    }
+    :write(write) =>
+      database.change(rules.no_caller(), (state, _) => reply_to_write(edit state, write))
     :query(query) => listing(queries.run(query))
   }
+}
+
+// A rejection isn't rolled back, because a conflict has to leave its battle disputed.
+fn reply_to_write(edit state: State, write: Write) -> Text {
+  apply(edit state, write) catch reason { return refusal(reason) }
+  "OK\n"
 }
 
 fn apply(edit state: State, write: Write) {
   match write {
     :rule(book, effect, rule) => state.set_rule(book, effect, rule)
+    :battle(name, encounter, book) => state.open_battle(name, encounter, book)
+    :event(battle, event) => state.record(battle, event)
   }
 }
 

@@ -1,0 +1,46 @@
+fn join(number: EventNumber) -> Event { Event { number, tick: 0, action: :join("ann", "party") } }
+
+fn end(number: EventNumber) -> Event { Event { number, tick: 0, action: :end } }
+
+fn state_with(event: Event) -> State {
+  var state = State.new()
+  state.open_battle("b1", "cave", "v1")
+  state.record("b1", event)
+  state
+}
+
+test "an event that contradicts an earlier one isn't stored, and disputes the battle" {
+  for (first, second) in [
+    (join(2), end(2)),
+    (end(2), join(3)),
+    (join(3), end(2)),
+    (end(2), end(3)),
+    (end(3), end(2)),
+  ] {
+    var state = state_with(first)
+    expect state.record("b1", second) fails :conflict
+    expect state.battle("b1").is_disputed
+    expect state.events_of("b1") == [first]
+  }
+}
+
+test "a battle that's opened again in another encounter or rulebook is disputed" {
+  var state = state_with(join(1))
+  (encounter, book) = each(("lake", "v1"), ("cave", "v2"))
+  expect state.open_battle("b1", encounter, book) fails :conflict
+  expect state.battle("b1").is_disputed
+}
+
+test "a battle doesn't see the events of one whose name begins with its own" {
+  var state = state_with(join(1))
+  state.open_battle("b", "cave", "v1")
+  expect state.events_of("b").is_empty()
+}
+
+test "the store refuses a change to an event" {
+  before = state_with(join(1))
+  var after = copy before, tx = saved_state.fake_tx("", Moment.epoch())
+  after.events.put(("b1", 1), end(1))
+  saved_state.run_rules(before, after, edit tx)
+  expect tx.broken_rule is not none
+}
