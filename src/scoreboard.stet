@@ -1,0 +1,112 @@
+// What each character and each effect has contributed to one battle.
+import ./amounts { Health }
+import ./credit { Division, Influence }
+import ./events { Heal, Hit }
+import ./names { Name }
+
+pub data Score {
+  dealt: Int = 0,          // Health that this character's hits took from enemies.
+  own: Int = 0,            // The part of that which no ally earned.
+  support: Int = 0,        // What this character's effects earned from allies' hits.
+  friendly_fire: Int = 0,  // Health that this character's hits took from its own team.
+  healed: Int = 0,
+  wasted_healing: Int = 0,
+  casts: Int = 0,
+  helpful_casts: Int = 0,
+}
+
+pub fn Score.contribution(self) -> Int { @own + @support }
+
+pub data EffectScore { credit: Int = 0, casts: Int = 0, helpful_casts: Int = 0 }
+
+pub type Scoreboard {
+  pub readonly characters: Map<Name, Score> = Map(),
+  pub readonly effects: Map<(Name, Name), EffectScore> = Map(),  // By caster and effect.
+}
+  // Sharing moves credit between characters, and never makes or loses any.
+  claim @characters.values().sum(score => score.own + score.support - score.dealt) == 0
+
+pub fn Scoreboard.new() -> Scoreboard { Scoreboard {} }
+
+pub fn Scoreboard.score(self, character: Name) -> Score { @characters.get(character) else Score {} }
+
+pub fn Scoreboard.credit_so_far(self, influence: Influence) -> Int {
+  @effects.get((influence.caster, influence.effect))?.credit else 0
+}
+
+pub fn Scoreboard.add_character(edit self, character: Name) {
+  if not @characters.has(character) { @characters[character] = Score {} }
+}
+
+// ## Damage
+
+// Damage beyond the target's health removes nothing.
+pub fn health_removed(hit: Hit) -> Health {
+  claim result == hit.health - max(hit.health - hit.damage, 0)
+
+  min(hit.damage, hit.health)
+}
+
+// Credits a hit on an enemy. The influences are those of the attacker's team.
+pub fn Scoreboard.add_hit(edit self, hit: Hit, influences: [Influence]) -> Division {
+  claim result.attacker + result.earned.sum() == health_removed(hit)
+  claim @score(hit.attacker).dealt == (old self).score(hit.attacker).dealt + health_removed(hit)
+
+  removed = health_removed(hit)
+  edit score = @characters.get_or_insert(hit.attacker, Score {})
+  score.dealt += removed
+  score.own += removed
+
+  division = credit.divide_hit(removed, influences)
+  for i, influence in influences { @pass_credit(hit.attacker, influence, division.earned[i]) }
+  division
+}
+
+// What attackers earn by strengthening themselves stays their own.
+fn Scoreboard.pass_credit(edit self, attacker: Name, to: Influence, amount: Int) {
+  @effects.get_or_insert((to.caster, to.effect), EffectScore {}).credit += amount
+  if to.caster == attacker { return }
+  @characters.get_or_insert(attacker, Score {}).own -= amount
+  @characters.get_or_insert(to.caster, Score {}).support += amount
+}
+
+// A hit on the attacker's own team is the attacker's alone, and isn't a contribution.
+pub fn Scoreboard.add_friendly_fire(edit self, hit: Hit) -> Division {
+  claim result.attacker == health_removed(hit) and result.earned.is_empty()
+
+  removed = health_removed(hit)
+  @characters.get_or_insert(hit.attacker, Score {}).friendly_fire += removed
+  Division { attacker: removed, earned: [] }
+}
+
+// ## Heals and casts
+
+pub fn Scoreboard.add_heal(edit self, heal: Heal) {
+  claim accounts_for(heal, (old self).score(heal.healer), @score(heal.healer))
+
+  useful = min(heal.amount, heal.lacking)
+  edit score = @characters.get_or_insert(heal.healer, Score {})
+  score.healed += useful
+  score.wasted_healing += heal.amount - useful
+}
+
+// Every point is restored or wasted. Nobody is healed past full health, and nothing is wasted until
+// they reach it.
+spec fn accounts_for(heal: Heal, before: Score, after: Score) -> Bool {
+  restored = after.healed - before.healed
+  wasted = after.wasted_healing - before.wasted_healing
+  restored + wasted == heal.amount
+    and 0 <= restored <= heal.lacking
+    and (wasted == 0 or (wasted > 0 and restored == heal.lacking))
+}
+
+pub fn Scoreboard.add_cast(edit self, caster: Name, effect: Name) {
+  @characters.get_or_insert(caster, Score {}).casts += 1
+  @effects.get_or_insert((caster, effect), EffectScore {}).casts += 1
+}
+
+// Call this once for a cast, the first time that it helps.
+pub fn Scoreboard.add_helpful_cast(edit self, caster: Name, effect: Name) {
+  @characters.get_or_insert(caster, Score {}).helpful_casts += 1
+  @effects.get_or_insert((caster, effect), EffectScore {}).helpful_casts += 1
+}

@@ -1,0 +1,25 @@
+fn half_again(caster: Name) -> Influence {
+  Influence { caster, effect: "song", side: :boost, strength: 500_000 }
+}
+
+test "an ally's effect earns support, and the attacker's own effect doesn't" {
+  var board = Scoreboard.new()
+  hit = Hit { attacker: "ann", target: "ogre", damage: 200, health: 999 }
+  _ = board.add_hit(hit, [half_again("ann"), half_again("bo")])
+  expect board.score("ann") == Score { dealt: 200, own: 150 }
+  expect board.score("bo") == Score { support: 50 }
+  expect board.credit_so_far(half_again("ann")) == 50
+}
+
+test "overkill shrinks everyone's credit in proportion" {
+  var board = Scoreboard.new()
+  hit = Hit { attacker: "ann", target: "ogre", damage: 150, health: 30 }
+  expect board.add_hit(hit, [half_again("bo")]) == Division { attacker: 20, earned: [10] }
+}
+
+test "healing past full health is wasted" {
+  var board = Scoreboard.new()
+  board.add_heal(Heal { healer: "bo", target: "ann", amount: 80, lacking: 30 })
+  board.add_heal(Heal { healer: "bo", target: "ann", amount: 5, lacking: 30 })
+  expect board.score("bo") == Score { healed: 35, wasted_healing: 50 }
+}
