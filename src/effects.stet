@@ -65,7 +65,7 @@ fn Pile.renew_newest(edit self, life: Life) {
 
 pub fn Effects.remove(edit self, effect: Name) { @piles.retain(pile => pile.effect != effect) }
 
-fn Effects.expire(edit self, now: Tick) {
+pub fn Effects.expire(edit self, now: Tick) {
   for edit pile in @piles { pile.casts.retain(cast => cast.life.is_active(now)) }
   @piles.retain(pile => not pile.casts.is_empty())
 }

@@ -1,6 +1,6 @@
 // What each character and each effect has contributed to one battle.
 import ./amounts { Health }
-import ./credit { Division, Influence }
+import ./credit { Influence }
 import ./events { Heal, Hit }
 import ./names { Name }
 
@@ -30,7 +30,7 @@ pub fn Scoreboard.new() -> Scoreboard { Scoreboard {} }
 
 pub fn Scoreboard.score(self, character: Name) -> Score { @characters.get(character) else Score {} }
 
-pub fn Scoreboard.credit_so_far(self, influence: Influence) -> Int {
+fn Scoreboard.credit_so_far(self, influence: Influence) -> Int {
   @effects.get((influence.caster, influence.effect))?.credit else 0
 }
 
@@ -47,19 +47,53 @@ pub fn health_removed(hit: Hit) -> Health {
   min(hit.damage, hit.health)
 }
 
-// Credits a hit on an enemy. The influences are those of the attacker's team.
-pub fn Scoreboard.add_hit(edit self, hit: Hit, influences: [Influence]) -> Division {
-  claim result.attacker + result.earned.sum() == health_removed(hit)
-  claim @score(hit.attacker).dealt == (old self).score(hit.attacker).dealt + health_removed(hit)
+pub data Share { influence: Influence, amount: Int }
+
+// Who earned one hit.
+pub data Credits { attacker: Int, shares: List<Share> }
+
+pub spec fn Credits.total(self) -> Int { @attacker + @shares.sum(share => share.amount) }
+
+// Credits a hit on an enemy. An enemy's effect can strengthen it too, as a curse of rage does. Such
+// a `hostile` one is weighed, so that allies don't earn its part, but the attacker keeps that part.
+pub fn Scoreboard.add_hit(
+  edit self,
+  hit: Hit,
+  take allied: List<Influence>,
+  hostile: [Influence],
+) -> Credits {
+  claim result.total() == health_removed(hit)
+
+  // Ties for a rounding point go to whoever has earned least, so that the points don't pile up with
+  // one caster. Names decide the rest, and never the order of casting.
+  allied.sort_by(each => (@credit_so_far(each), each.caster[..], each.effect[..]))
 
   removed = health_removed(hit)
+  credits = share_out(removed, allied, hostile)
   edit score = @characters.get_or_insert(hit.attacker, Score {})
   score.dealt += removed
   score.own += removed
+  for share in credits.shares { @pass_credit(hit.attacker, share.influence, share.amount) }
+  credits
+}
 
-  division = credit.divide_hit(removed, influences)
-  for i, influence in influences { @pass_credit(hit.attacker, influence, division.earned[i]) }
-  division
+fn share_out(removed: Health, allied: [Influence], hostile: [Influence]) -> Credits {
+  claim result.total() == removed
+  claim result.attacker >= 0 and every share in result.shares { share.amount >= 0 }
+
+  division = credit.divide_hit(removed, allied + hostile)
+  var credits = Credits { attacker: division.attacker, shares: [] }
+  for i, amount in division.earned {
+    invariant credits.total() == division.attacker + division.earned[..i].sum()
+
+    if i < allied.size {
+      credits.shares.push(Share { influence: allied[i], amount })
+    } else {
+      credits.attacker += amount
+    }
+  }
+
+  credits
 }
 
 // What attackers earn by strengthening themselves stays their own.
@@ -71,12 +105,12 @@ fn Scoreboard.pass_credit(edit self, attacker: Name, to: Influence, amount: Int)
 }
 
 // A hit on the attacker's own team is the attacker's alone, and isn't a contribution.
-pub fn Scoreboard.add_friendly_fire(edit self, hit: Hit) -> Division {
-  claim result.attacker == health_removed(hit) and result.earned.is_empty()
+pub fn Scoreboard.add_friendly_fire(edit self, hit: Hit) -> Credits {
+  claim result.attacker == health_removed(hit) and result.shares.is_empty()
 
   removed = health_removed(hit)
   @characters.get_or_insert(hit.attacker, Score {}).friendly_fire += removed
-  Division { attacker: removed, earned: [] }
+  Credits { attacker: removed, shares: [] }
 }
 
 // ## Heals and casts

@@ -5,7 +5,7 @@ fn half_again(caster: Name) -> Influence {
 test "an ally's effect earns support, and the attacker's own effect doesn't" {
   var board = Scoreboard.new()
   hit = Hit { attacker: "ann", target: "ogre", damage: 200, health: 999 }
-  _ = board.add_hit(hit, [half_again("ann"), half_again("bo")])
+  _ = board.add_hit(hit, [half_again("ann"), half_again("bo")], [])
   expect board.score("ann") == Score { dealt: 200, own: 150 }
   expect board.score("bo") == Score { support: 50 }
   expect board.credit_so_far(half_again("ann")) == 50
@@ -14,7 +14,24 @@ test "an ally's effect earns support, and the attacker's own effect doesn't" {
 test "overkill shrinks everyone's credit in proportion" {
   var board = Scoreboard.new()
   hit = Hit { attacker: "ann", target: "ogre", damage: 150, health: 30 }
-  expect board.add_hit(hit, [half_again("bo")]) == Division { attacker: 20, earned: [10] }
+  expect board.add_hit(hit, [half_again("bo")], [])
+    == Credits { attacker: 20, shares: [Share { influence: half_again("bo"), amount: 10 }] }
+}
+
+test "the attacker keeps what an enemy's effect added" {
+  var board = Scoreboard.new()
+  hit = Hit { attacker: "ann", target: "ogre", damage: 200, health: 999 }
+  expect board.add_hit(hit, [half_again("bo")], [half_again("ogre")])
+    == Credits { attacker: 150, shares: [Share { influence: half_again("bo"), amount: 50 }] }
+}
+
+test "equal effects take turns at the rounding point" (damages: List<u8>) {
+  var board = Scoreboard.new()
+  for damage in damages {
+    hit = Hit { attacker: "ann", target: "ogre", damage, health: 999 }
+    _ = board.add_hit(hit, [half_again("bo"), half_again("cy")], [])
+    expect (board.score("bo").support - board.score("cy").support).abs() <= 1
+  }
 }
 
 test "healing past full health is wasted" {

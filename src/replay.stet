@@ -1,0 +1,155 @@
+// Replays a battle's events under a rulebook, to find what was active at each hit.
+import ./battles { Battle }
+import ./credit { Influence }
+import ./effects { Effects, Stake }
+import ./events { Event, EventNumber, Hit, Tick }
+import ./names { Name }
+import ./rulebook { Rulebook }
+import ./scoreboard { Credits, Scoreboard, health_removed }
+
+// On one character at once. This bounds the work that a hit takes.
+const max_active_casts = 1_000
+
+// A reason not to trust a battle's figures.
+pub type Flaw =
+  | missing_events
+  | disputed
+  | clock_went_back
+  | no_rule(effect: Name)
+  | not_joined(character: Name)
+  | too_many_casts(holder: Name)
+
+pub data Report { flaws: List<Flaw>, board: Scoreboard }
+
+// `log` is the battle's events, in the order of their numbers.
+pub fn report(battle: Battle, book: Rulebook, log: [Event]) -> Report {
+  // A report has a flaw unless the battle's END has arrived, with every event before it.
+  claim if result.flaws.is_empty() {
+    log.last() is some(last)
+      and last.action is :end
+      and last.number == log.size
+      and every i, event in log { event.number == i + 1 }
+  }
+
+  claim if battle.is_disputed { not result.flaws.is_empty() }
+
+  replay = play_all(book, log)
+  var flaws = List<Flaw>()
+  if not is_whole(log) { flaws.push(:missing_events) }
+  if battle.is_disputed { flaws.push(:disputed) }
+  Report { flaws: flaws + replay.flaws.keys(), board: replay.board }
+}
+
+fn is_whole(log: [Event]) -> Bool {
+  for i, event in log {
+    if event.number != i + 1 { return false }
+  }
+
+  log.last() is some(last) and last.action is :end
+}
+
+data Fighter { team: Name, effects: Effects = Effects.new() }
+
+type Replay {
+  now: Tick = 0,
+  fighters: Map<Name, Fighter> = Map(),
+  helpful_casts: Set<EventNumber> = Set(),
+  board: Scoreboard = Scoreboard.new(),
+  flaws: Set<Flaw> = Set(),
+}
+
+// An event that can't be played is noted as a flaw, so that the rest can still be reported.
+fn play_all(book: Rulebook, log: [Event]) -> Replay {
+  var replay = Replay {}
+  for event in log {
+    replay.play(book, event) catch flaw { _ = replay.flaws.add(flaw) }
+  }
+
+  replay
+}
+
+fn Replay.play(edit self, book: Rulebook, event: Event) {
+  if event.tick < @now { @flaws.add(:clock_went_back) }
+  @now = event.tick
+
+  match event.action {
+    :join(character, team) => {
+      @fighters.get_or_insert(character, Fighter { team }).team = team
+      @board.add_character(character)
+    }
+    :cast(caster, holder, effect) => @cast(book, event.number, caster, holder, effect)
+    :remove(holder, effect) => {
+      @check_joined(holder)
+      if not book.rules.has(effect) { fail Flaw.no_rule(effect) }
+      @fighters[holder].effects.remove(effect)
+    }
+    :hit(hit) => _ = @hit(event.tick, hit)
+    :heal(heal) => {
+      @check_joined(heal.healer)
+      @check_joined(heal.target)
+      @board.add_heal(heal)
+    }
+    :end => {}
+  }
+}
+
+fn Replay.check_joined(self, character: Name) {
+  if not @fighters.has(character) { fail Flaw.not_joined(character) }
+}
+
+fn Replay.cast(
+  edit self,
+  book: Rulebook,
+  number: EventNumber,
+  caster: Name,
+  holder: Name,
+  effect: Name,
+) {
+  @check_joined(caster)
+  @check_joined(holder)
+  rule = book.rules.get(effect) else fail Flaw.no_rule(effect)
+  :modifier(modifier) = rule else return
+
+  edit held = @fighters[holder].effects
+  held.expire(@now)
+  if held.cast_count() >= max_active_casts { fail Flaw.too_many_casts(holder) }
+  held.cast(number, @now, caster, effect, modifier)
+  @board.add_cast(caster, effect)
+}
+
+// ## Hits
+
+fn Replay.hit(edit self, now: Tick, hit: Hit) -> Credits {
+  claim if succeeds { result.total() == health_removed(hit) }
+
+  @check_joined(hit.attacker)
+  @check_joined(hit.target)
+  var stakes = @fighters[hit.attacker].effects.use_for_hit(now, :boost)
+  stakes.append(@fighters[hit.target].effects.use_for_hit(now, :expose))
+
+  is_knockout = 0 < hit.health <= hit.damage
+  if is_knockout { @fighters[hit.target].effects = Effects.new() }
+
+  team = @fighters[hit.attacker].team
+  if @fighters[hit.target].team == team { return @board.add_friendly_fire(hit) }
+
+  var allied = List<Influence>(), hostile = List<Influence>()
+  for stake in take stakes {
+    if @fighters[stake.influence.caster].team == team {
+      if health_removed(hit) > 0 { @note_helpful(stake) }
+      allied.push(stake.influence)
+    } else {
+      hostile.push(stake.influence)
+    }
+  }
+
+  @board.add_hit(hit, allied, hostile)
+}
+
+fn Replay.note_helpful(edit self, stake: Stake) {
+  for number in stake.casts {
+    if @helpful_casts.add(number) {
+      @board.add_helpful_cast(stake.influence.caster, stake.influence.effect)
+    }
+  }
+}

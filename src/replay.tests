@@ -1,0 +1,65 @@
+import ./samples { log_of, report_on }
+import ./scoreboard { Score }
+
+fn board_after(lines: [Str]) -> Scoreboard { report_on(log_of(lines)).board }
+
+test "a boost and an exposure earn their casters credit" {
+  board = board_after(["1 CAST bo ann song", "1 CAST cy ogre crack", "2 HIT ann ogre 180 999"])
+  expect board.score("ann") == Score { dealt: 180, own: 100 }
+  expect board.score("bo") == Score { support: 55, casts: 1, helpful_casts: 1 }
+  expect board.score("cy") == Score { support: 25, casts: 1, helpful_casts: 1 }
+}
+
+test "a cast never helps if it's gone before its holder hurts an enemy" {
+  (before, hit) = each(
+    ("2 HEAL cy ann 1 1", "11 HIT ann ogre 150 999"),    // It expired.
+    ("2 REMOVE ann song", "3 HIT ann ogre 150 999"),     // It was dispelled.
+    ("2 HIT ogre ann 70 70", "3 HIT ann ogre 150 999"),  // Its holder was knocked out.
+    ("2 HIT ogre ann 5 70", "3 HIT cy ogre 150 999"),    // Only others attacked.
+    ("2 HIT ann ogre 0 999", "3 HIT ann cy 150 999"),    // A miss, and friendly fire.
+  )
+  expect board_after(["1 CAST bo ann song", before, hit]).score("bo") == Score { casts: 1 }
+}
+
+test "an enemy earns nothing from a hit on its own team" {
+  board = board_after(["1 CAST ogre ann song", "1 CAST ogre ogre crack", "2 HIT ann ogre 180 999"])
+  expect board.score("ann") == Score { dealt: 180, own: 180 }
+  expect board.score("ogre") == Score { casts: 2 }
+}
+
+test "joining again changes a character's team from then on" {
+  board = board_after(["1 HIT ann bo 5 99", "2 JOIN ann foes", "3 HIT ann bo 7 94"])
+  expect board.score("ann") == Score { dealt: 7, own: 7, friendly_fire: 5 }
+}
+
+test "an effect that adds no damage isn't judged" {
+  expect board_after(["1 CAST bo ogre sleep"]).score("bo") == Score {}
+}
+
+test "a battle that lacks any one event has a flaw" {
+  var log = log_of(["1 CAST bo ann song", "2 HIT ann ogre 150 999", "3 END"])
+  expect report_on(log).flaws.is_empty()
+  _ = log.remove(each(0..7))
+  expect report_on(log).flaws.has(:missing_events)
+}
+
+test "an event that makes no sense is a flaw" {
+  (line, flaw) = each(
+    ("5 CAST bo ann dance", Flaw.no_rule("dance")),
+    ("5 REMOVE ann dance", :no_rule("dance")),
+    ("5 HIT dee ogre 1 1", :not_joined("dee")),
+    ("5 HEAL bo dee 1 1", :not_joined("dee")),
+    ("9 HIT ann ogre 1 1", :clock_went_back),
+  )
+  expect report_on(log_of([line, line, "5 END"])).flaws == [flaw]
+}
+
+test "a character holds 1,000 casts at once, and expired ones don't count" {
+  var lines = List<Text>()
+  for i in 0..max_active_casts { lines += ["1 JOIN bard{i} party", "1 CAST bard{i} ann song"] }
+
+  tick = each(10, 11)
+  lines += ["{tick} CAST bo ann song", "20 END"]
+  expected: List<Flaw> = if tick == 10 { [:too_many_casts("ann")] } else { [] }
+  expect report_on(log_of(lines.map(line => line[..]))).flaws == expected
+}
