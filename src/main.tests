@@ -98,3 +98,57 @@ test "whatever fails, a confirmed event is kept, and a resent one counts once" {
     expect send("designer", "BATTLES").ends_with("events=1 delivery=complete")
   })
 }
+
+// ## Reports
+
+// Bo's song earns `support` from Ann's one hit, which is event 5 of 8.
+fn battle_lines(name: Str, support: Int, encounter: Str = "cave", book: Str = "v1") -> List<Text> {
+  [
+    "BATTLE {name} {encounter} {book}",
+    "EVENT {name} 1 0 JOIN ann party",
+    "EVENT {name} 2 0 JOIN bo party",
+    "EVENT {name} 3 0 JOIN ogre foes",
+    "EVENT {name} 4 1 CAST bo ann song",
+    "EVENT {name} 5 2 HIT ann ogre {3 * support} 999",
+    "EVENT {name} 6 3 HEAL bo ann 80 30",
+    "EVENT {name} 7 4 CAST bo bo song",
+    "EVENT {name} 8 5 END",
+  ]
+}
+
+fn stream(connection: Str, lines: [Text]) {
+  expect send(connection, lines.join("\n")) == "OK\n".repeat(lines.size).trim_end()
+}
+
+fn set_song(percent: Int) {
+  expect send("designer", "RULE v1 song boost {percent}%") == "OK"
+}
+
+test "a report shows contributions, wasted healing and casts that never helped" {
+  with_server(() => {
+    set_song(50)
+    stream("build", battle_lines("b1", 50))
+    expect send("designer", "REPORT b1") == """
+      OK 4
+      character ann contribution=100 own=100 support=0 dealt=150 friendly_fire=0 healed=0 wasted_healing=0 casts=0 never_helped=0
+      character bo contribution=50 own=0 support=50 dealt=0 friendly_fire=0 healed=30 wasted_healing=50 casts=2 never_helped=1
+      character ogre contribution=0 own=0 support=0 dealt=0 friendly_fire=0 healed=0 wasted_healing=0 casts=0 never_helped=0
+      effect bo song credit=50 casts=2 never_helped=1
+      """
+    expect send("designer", "EXPLAIN b1 5") == "OK 2\nattacker credit=100\neffect bo song credit=50"
+    for number in [4, 9] {
+      expect send("designer", "EXPLAIN b1 {number}").starts_with("ERR not_a_hit")
+    }
+
+    expect send("designer", "REPORT b2").starts_with("ERR not_found")
+  })
+}
+
+test "a rule that's supplied after a battle applies to it" {
+  with_server(() => {
+    stream("build", battle_lines("b1", 50))
+    expect send("designer", "REPORT b1").starts_with("OK 4\nflaw no_rule song\n")
+    set_song(100)
+    expect send("designer", "REPORT b1").starts_with("OK 4\ncharacter ann contribution=75 ")
+  })
+}

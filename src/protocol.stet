@@ -12,7 +12,12 @@ pub type Write =
   | battle(name: Name, encounter: Name, book: Name)
   | event(battle: Name, event: Event)
 
-pub type Query = rules(book: Name) | battles(after: Name?) | missing(battle: Name)
+pub type Query =
+  | rules(book: Name)
+  | battles(after: Name?)
+  | missing(battle: Name)
+  | report(battle: Name)
+  | explain(battle: Name, number: EventNumber)
 
 pub fn parse(line: [u8]) -> Request {
   text = line.utf8() else fail Rejection.unknown
@@ -28,9 +33,15 @@ pub fn parse(line: [u8]) -> Request {
     ["BATTLES"] => :query(:battles(none))
     ["BATTLES", after] => :query(:battles(parse_name(after)))
     ["MISSING", battle] => :query(:missing(parse_name(battle)))
-    ["RULE" | "RULES" | "BATTLE" | "EVENT" | "BATTLES" | "MISSING", ..] => fail Rejection.args
+    ["REPORT", battle] => :query(:report(parse_name(battle)))
+    ["EXPLAIN", battle, number] => :query(:explain(parse_name(battle), parse_event_number(number)))
+    [word, ..] if is_command(word) => fail Rejection.args
     else => fail Rejection.unknown
   }
+}
+
+fn is_command(word: Str) -> Bool {
+  word is "RULE" | "RULES" | "BATTLE" | "EVENT" | "BATTLES" | "MISSING" | "REPORT" | "EXPLAIN"
 }
 
 fn parse_event(number: Str, tick: Str, words: [Str]) -> Event {

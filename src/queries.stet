@@ -1,8 +1,16 @@
 // Answers the requests that read. Each answer comes from one version of the saved state.
+import cores
+import error
 import server/store
+import ./battles { Battle }
+import ./events { Event, EventNumber }
 import ./names { Name }
 import ./protocol { Query }
+import ./rejection { Rejection }
+import ./replay { Report }
 import ./replies
+import ./rulebook { Rulebook }
+import ./scoreboard { Credits }
 import ./state { database, State }
 
 const battles_per_page = 1_000
@@ -14,6 +22,8 @@ pub fn run(query: Query) -> List<Text> {
     :rules(book) => replies.rules(snapshot.rulebook(book))
     :battles(after) => store.read_state(snapshot, state => list_battles(state, after))
     :missing(battle) => store.read_state(snapshot, state => list_gaps(state, battle))
+    :report(battle) => replies.report_lines(report(snapshot, battle))
+    :explain(battle, number) => replies.credit_lines(explain(snapshot, battle, number))
   }
 }
 
@@ -26,3 +36,26 @@ fn list_gaps(state: State, name: Name) -> List<Text> {
   numbers = state.events_of(name).map(event => event.number)
   state.battle(name).gaps(numbers).map(replies.gap_line)
 }
+
+// ## Replays
+// These run on a helper thread, so that a long battle doesn't hold up the builds' streams.
+
+fn report(snapshot: Frozen<State>, name: Name) -> Report {
+  (battle, book, log) = load(snapshot, name)
+  cores.compute(() => replay.report(battle, book, log)) else fail canceled()
+}
+
+fn explain(snapshot: Frozen<State>, name: Name, number: EventNumber) -> Credits {
+  (_, book, log) = load(snapshot, name)
+  cores.compute(() => replay.explain(book, log, number) else fail Rejection.not_a_hit)
+    else fail canceled()
+}
+
+fn load(snapshot: Frozen<State>, name: Name) -> (Battle, Rulebook, List<Event>) {
+  store.read_state(snapshot, state => {
+    battle = state.battle(name)
+    (battle, state.rulebook(battle.rulebook), state.events_of(name))
+  })
+}
+
+fn canceled() -> error.Error { error.new(503, "canceled", "the replay was canceled") }

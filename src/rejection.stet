@@ -6,6 +6,7 @@ pub table Rejection | explanation: Str {
   bad_number        | "a number is malformed or out of range"
   bad_rule          | "a kind or a setting is unknown, repeated or missing"
   not_found         | "there is no such battle"
+  not_a_hit         | "that event is missing, is not a hit, or names someone who has not joined"
   conflict          | "this contradicts what was sent before, so the battle is now disputed"
   full              | "the rulebook has no room for another rule"
 }

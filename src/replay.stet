@@ -48,6 +48,14 @@ fn is_whole(log: [Event]) -> Bool {
   log.last() is some(last) and last.action is :end
 }
 
+// Returns none unless the event with this number is a hit that can be played.
+pub fn explain(book: Rulebook, log: [Event], number: EventNumber) -> Credits? {
+  at = try log.find_where(event => event.number == number)
+  :hit(hit) = log[at].action else return none
+  var replay = play_all(book, log[..at])
+  replay.hit(log[at].tick, hit) catch _ { none }
+}
+
 data Fighter { team: Name, effects: Effects = Effects.new() }
 
 type Replay {

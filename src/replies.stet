@@ -1,7 +1,9 @@
 // Writes the lines of a listing. Each has a kind, some names and then `key=value` fields.
 import ./battles { Battle, Gap }
 import ./names { Name }
+import ./replay { Flaw, Report }
 import ./rulebook { Rule, Rulebook }
+import ./scoreboard { Credits, EffectScore, Score, Share }
 
 pub fn rules(book: Rulebook) -> List<Text> {
   book.rules.map((effect, rule) => rule_line(effect, rule)).sorted()
@@ -25,4 +27,46 @@ pub fn battle_line(name: Name, battle: Battle) -> Text {
 
 pub fn gap_line(gap: Gap) -> Text {
   if gap.last is some(last) { "missing {gap.first} {last}" } else { "missing {gap.first} end" }
+}
+
+// ## Reports
+
+pub fn report_lines(report: Report) -> List<Text> {
+  characters = report.board.characters.map(character_line)
+  effects =
+    report.board.effects.map(((caster, effect), score) => effect_line(caster, effect, score))
+  report.flaws.map(flaw_line) + characters.sorted() + effects.sorted()
+}
+
+fn flaw_line(flaw: Flaw) -> Text {
+  match flaw {
+    :missing_events => "flaw missing_events"
+    :disputed => "flaw disputed"
+    :clock_went_back => "flaw clock_went_back"
+    :no_rule(effect) => "flaw no_rule {effect}"
+    :not_joined(character) => "flaw not_joined {character}"
+    :too_many_casts(holder) => "flaw too_many_casts {holder}"
+  }
+}
+
+fn character_line(name: Name, score: Score) -> Text {
+  "character {name} contribution={score.contribution()} own={score.own} support={score.support}"
+    + " dealt={score.dealt} friendly_fire={score.friendly_fire}"
+    + " healed={score.healed} wasted_healing={score.wasted_healing}"
+    + " casts={score.casts} never_helped={score.casts - score.helpful_casts}"
+}
+
+fn effect_line(caster: Name, effect: Name, score: EffectScore) -> Text {
+  "effect {caster} {effect} credit={score.credit}"
+    + " casts={score.casts} never_helped={score.casts - score.helpful_casts}"
+}
+
+pub fn credit_lines(credits: Credits) -> List<Text> {
+  var lines: List<Text> = ["attacker credit={credits.attacker}"]
+  lines.append(credits.shares.map(share_line).sorted())
+  lines
+}
+
+fn share_line(share: Share) -> Text {
+  "effect {share.influence.caster} {share.influence.effect} credit={share.amount}"
 }

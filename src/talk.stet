@@ -27,8 +27,8 @@ pub fn handle_connection(edit connection: listener.Connection) {
         Rejection(:unknown) => return connection.send(refusal(:unknown))
         Rejection(reason) => refusal(reason)
         error.Error(failure) => {
-          Log.line("the store failed: {failure}")
-          return connection.send("ERR down the store failed, so send it again later\n")
+          Log.line("can't finish a request: {failure}")
+          return connection.send("ERR down the request was not finished, so send it again later\n")
         }
       }
     }
