@@ -152,3 +152,58 @@ test "a rule that's supplied after a battle applies to it" {
     expect send("designer", "REPORT b1").starts_with("OK 4\ncharacter ann contribution=75 ")
   })
 }
+
+// ## Averages
+
+// Returns the count of battles, and the line for Bo's song.
+fn song_average() -> Text {
+  reply = send("designer", "AVERAGES cave v1")
+  reply.lines().filter(line => line.starts_with("battles") or line.starts_with("effect")).join("; ")
+}
+
+test "averages cover one encounter under one rulebook" {
+  with_server(() => {
+    set_song(50)
+    stream("build", battle_lines("b1", 50) + battle_lines("b2", 25))
+    stream("build", battle_lines("b3", 99, encounter: "lake") + battle_lines("b4", 99, book: "v2"))
+    expect send("designer", "AVERAGES cave v1") == """
+      OK 5
+      battles counted=2 left_out=0
+      character ann battles=2 contribution=75.00 own=75.00 support=0.00 dealt=112.50 friendly_fire=0.00 healed=0.00 wasted_healing=0.00 casts=0.00 never_helped=0.00
+      character bo battles=2 contribution=37.50 own=0.00 support=37.50 dealt=0.00 friendly_fire=0.00 healed=30.00 wasted_healing=50.00 casts=2.00 never_helped=1.00
+      character ogre battles=2 contribution=0.00 own=0.00 support=0.00 dealt=0.00 friendly_fire=0.00 healed=0.00 wasted_healing=0.00 casts=0.00 never_helped=0.00
+      effect bo song credit=37.50 casts=2.00 never_helped=1.00
+      """
+    expect send("designer", "AVERAGES moon v1") == "OK 1\nbattles counted=0 left_out=0"
+  })
+}
+
+test "averages follow a late event, a corrected rule and a dispute" {
+  with_server(() => {
+    set_song(50)
+    var lines = battle_lines("b2", 30)
+    late = lines.remove(4)
+    stream("build", battle_lines("b1", 50) + lines)
+    expect song_average().starts_with("battles counted=1 left_out=1; effect bo song credit=50.00")
+
+    stream("build", [late])
+    expect song_average().starts_with("battles counted=2 left_out=0; effect bo song credit=40.00")
+
+    set_song(100)
+    expect song_average().starts_with("battles counted=2 left_out=0; effect bo song credit=60.00")
+
+    expect send("build", "EVENT b1 9 6 HIT ann ogre 1 1").starts_with("ERR conflict")
+    expect song_average().starts_with("battles counted=1 left_out=1; effect bo song credit=45.00")
+  })
+}
+
+test "builds that send the same battles at once count each of them once" {
+  with_server(() => {
+    set_song(50)
+    simulate(only: [], () => {
+      _ = tasks.map_index(4, i => stream("build-{i}", battle_lines("b{i % 2}", 10 + i % 2)))
+    })
+
+    expect song_average().starts_with("battles counted=2 left_out=0; effect bo song credit=10.50")
+  })
+}

@@ -18,6 +18,7 @@ pub type Query =
   | missing(battle: Name)
   | report(battle: Name)
   | explain(battle: Name, number: EventNumber)
+  | averages(encounter: Name, book: Name)
 
 pub fn parse(line: [u8]) -> Request {
   text = line.utf8() else fail Rejection.unknown
@@ -35,6 +36,7 @@ pub fn parse(line: [u8]) -> Request {
     ["MISSING", battle] => :query(:missing(parse_name(battle)))
     ["REPORT", battle] => :query(:report(parse_name(battle)))
     ["EXPLAIN", battle, number] => :query(:explain(parse_name(battle), parse_event_number(number)))
+    ["AVERAGES", encounter, book] => :query(:averages(parse_name(encounter), parse_name(book)))
     [word, ..] if is_command(word) => fail Rejection.args
     else => fail Rejection.unknown
   }
@@ -42,6 +44,7 @@ pub fn parse(line: [u8]) -> Request {
 
 fn is_command(word: Str) -> Bool {
   word is "RULE" | "RULES" | "BATTLE" | "EVENT" | "BATTLES" | "MISSING" | "REPORT" | "EXPLAIN"
+    | "AVERAGES"
 }
 
 fn parse_event(number: Str, tick: Str, words: [Str]) -> Event {

@@ -2,6 +2,7 @@
 import cores
 import error
 import server/store
+import ./averages { Averages }
 import ./battles { Battle }
 import ./events { Event, EventNumber }
 import ./names { Name }
@@ -24,6 +25,7 @@ pub fn run(query: Query) -> List<Text> {
     :missing(battle) => store.read_state(snapshot, state => list_gaps(state, battle))
     :report(battle) => replies.report_lines(report(snapshot, battle))
     :explain(battle, number) => replies.credit_lines(explain(snapshot, battle, number))
+    :averages(encounter, book) => replies.average_lines(average(snapshot, encounter, book))
   }
 }
 
@@ -43,6 +45,15 @@ fn list_gaps(state: State, name: Name) -> List<Text> {
 fn report(snapshot: Frozen<State>, name: Name) -> Report {
   (battle, book, log) = load(snapshot, name)
   cores.compute(() => replay.report(battle, book, log)) else fail canceled()
+}
+
+fn average(snapshot: Frozen<State>, encounter: Name, book: Name) -> Averages {
+  var all = Averages.new()
+  for name in store.read_state(snapshot, state => state.battles_in(encounter, book)) {
+    all.add(report(snapshot, name))
+  }
+
+  all
 }
 
 fn explain(snapshot: Frozen<State>, name: Name, number: EventNumber) -> Credits {

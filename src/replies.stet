@@ -1,9 +1,10 @@
 // Writes the lines of a listing. Each has a kind, some names and then `key=value` fields.
+import ./averages { Averages, mean }
 import ./battles { Battle, Gap }
 import ./names { Name }
 import ./replay { Flaw, Report }
 import ./rulebook { Rule, Rulebook }
-import ./scoreboard { Credits, EffectScore, Score, Share }
+import ./scoreboard { CharacterMeasure, Credits, EffectMeasure, EffectScore, Score, Share }
 
 pub fn rules(book: Rulebook) -> List<Text> {
   book.rules.map((effect, rule) => rule_line(effect, rule)).sorted()
@@ -50,15 +51,13 @@ fn flaw_line(flaw: Flaw) -> Text {
 }
 
 fn character_line(name: Name, score: Score) -> Text {
-  "character {name} contribution={score.contribution()} own={score.own} support={score.support}"
-    + " dealt={score.dealt} friendly_fire={score.friendly_fire}"
-    + " healed={score.healed} wasted_healing={score.wasted_healing}"
-    + " casts={score.casts} never_helped={score.casts - score.helpful_casts}"
+  fields = CharacterMeasure.all.map(measure => "{measure.name}={score.measure(measure)}")
+  "character {name} {fields.join(" ")}"
 }
 
 fn effect_line(caster: Name, effect: Name, score: EffectScore) -> Text {
-  "effect {caster} {effect} credit={score.credit}"
-    + " casts={score.casts} never_helped={score.casts - score.helpful_casts}"
+  fields = EffectMeasure.all.map(measure => "{measure.name}={score.measure(measure)}")
+  "effect {caster} {effect} {fields.join(" ")}"
 }
 
 pub fn credit_lines(credits: Credits) -> List<Text> {
@@ -69,4 +68,24 @@ pub fn credit_lines(credits: Credits) -> List<Text> {
 
 fn share_line(share: Share) -> Text {
   "effect {share.influence.caster} {share.influence.effect} credit={share.amount}"
+}
+
+// ## Averages
+
+pub fn average_lines(all: Averages) -> List<Text> {
+  characters = all.characters.map((name, totals) => {
+    fields = CharacterMeasure.all.map(
+      measure => "{measure.name}={mean(totals.sums[Int(measure)], totals.battles)}"
+    )
+    "character {name} battles={totals.battles} {fields.join(" ")}"
+  })
+
+  effects = all.effects.map(((caster, effect), sums) => {
+    joined = all.characters[caster].battles
+    fields = EffectMeasure.all.map(measure => "{measure.name}={mean(sums[Int(measure)], joined)}")
+    "effect {caster} {effect} {fields.join(" ")}"
+  })
+
+  heading: List<Text> = ["battles counted={all.counted} left_out={all.left_out}"]
+  heading + characters.sorted() + effects.sorted()
 }

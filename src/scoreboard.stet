@@ -15,9 +15,43 @@ pub data Score {
   helpful_casts: Int = 0,
 }
 
-pub fn Score.contribution(self) -> Int { @own + @support }
+// The figures that reports and averages show, by these names and in this order.
+pub type CharacterMeasure =
+  | contribution
+  | own
+  | support
+  | dealt
+  | friendly_fire
+  | healed
+  | wasted_healing
+  | casts
+  | never_helped
+
+pub fn Score.measure(self, measure: CharacterMeasure) -> Int {
+  match measure {
+    :contribution => @own + @support
+    :own => @own
+    :support => @support
+    :dealt => @dealt
+    :friendly_fire => @friendly_fire
+    :healed => @healed
+    :wasted_healing => @wasted_healing
+    :casts => @casts
+    :never_helped => @casts - @helpful_casts
+  }
+}
 
 pub data EffectScore { credit: Int = 0, casts: Int = 0, helpful_casts: Int = 0 }
+
+pub type EffectMeasure = credit | casts | never_helped
+
+pub fn EffectScore.measure(self, measure: EffectMeasure) -> Int {
+  match measure {
+    :credit => @credit
+    :casts => @casts
+    :never_helped => @casts - @helpful_casts
+  }
+}
 
 pub type Scoreboard {
   pub readonly characters: Map<Name, Score> = Map(),

@@ -7,9 +7,17 @@ import ./names { Name }
 import ./rejection { Rejection }
 import ./rulebook { Rule, Rulebook }
 
+data BattleIndexes { setup: store.Index<(Name, Name)> }
+
+BattleIndexes is store.Indexes<Name, Battle> {
+  fn add_keys(edit self, _name: Name, battle: Battle) {
+    @setup.add((battle.encounter, battle.rulebook))
+  }
+}
+
 pub type State {
   rulebooks: store.Table<Name, Rulebook> = store.Table(),
-  battles: store.Table<Name, Battle, store.OnDisk> = store.Table(),
+  battles: store.Table<Name, Battle, store.OnDisk, BattleIndexes> = store.Table(),
   events: store.Table<(Name, EventNumber), Event, store.OnDisk> = store.Table(),
 }
 
@@ -43,6 +51,10 @@ pub fn State.battle(self, name: Name) -> Battle { @battles.get(name) else fail R
 
 pub fn State.battles_after(self, name: Name?, limit: Int) -> List<(Name, Battle)> {
   @battles.all().after(name).limit(limit).to_list()
+}
+
+pub fn State.battles_in(self, encounter: Name, book: Name) -> List<Name> {
+  @battles.all_with_key(it => it.setup, (encounter, book)).keys()
 }
 
 // Returns a battle's events in the order of their numbers.
