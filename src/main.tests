@@ -4,13 +4,28 @@ import server/scenarios { checkpoint, power_loss, send_sigterm, start, write_byt
 
 with scenarios
 
+const build_token = "token-of-a-test-build"
+const designer_token = "token-of-a-test-designer"
+
 fn with_server(scenario: fn()) {
-  scenarios.run(main, settings: ["--listen", "127.0.0.1:8090"], scenario)
+  builds = "BUILD_TOKENS=nightly:{build_token}"
+  designers = "DESIGNER_TOKENS=aiko:{designer_token}"
+  scenarios.run(main, settings: ["--listen", "127.0.0.1:8090", builds, designers], scenario)
 }
 
-// Sends lines on the named connection, which stays open, and returns the replies.
+// A connection is a build's if its name begins with "build".
+fn auth_line(connection: Str) -> Text {
+  if connection.starts_with("build") {
+    "AUTH build {build_token}\n"
+  } else {
+    "AUTH designer {designer_token}\n"
+  }
+}
+
+// Signs in on the named connection, which stays open. Then sends lines, and returns their replies.
 fn send(connection: Str, lines: Str) -> Text {
-  write_bytes(connection, "{lines}\n", 10s).bytes().utf8_lossy().trim_end()
+  replies = write_bytes(connection, "{auth_line(connection)}{lines}\n", 10s).bytes().utf8_lossy()
+  replies.trim_prefix("OK\n").trim_end()
 }
 
 test "rules are listed by name, can be corrected, and survive a power failure" {
@@ -35,10 +50,42 @@ test "rules are listed by name, can be corrected, and survive a power failure" {
 
 test "a line that isn't a command closes the connection, and the lines after it aren't run" {
   with_server(() => {
-    reply = write_bytes("designer", "HELLO\nRULE v1 sleep other\n", 1s)
-    expect reply.bytes() == "ERR unknown there is no such command\n"
+    reply = write_bytes("designer", "{auth_line("designer")}HELLO\nRULE v1 sleep other\n", 1s)
+    expect reply.bytes() == "OK\nERR unknown there is no such command\n"
     expect reply.is_closed()
     expect send("later", "RULES v1") == "OK 0"
+  })
+}
+
+test "a client without a valid token for its role is turned away" {
+  with_server(() => {
+    for i, first in [
+      "RULES v1",
+      "AUTH designer",
+      "AUTH designer guess",
+      "AUTH designer {build_token}",
+    ] {
+      reply = write_bytes("stranger-{i}", "{first}\nRULE v1 sleep other\n", 1s)
+      expect reply.bytes().starts_with("ERR denied")
+      expect reply.is_closed()
+    }
+
+    expect send("designer", "RULES v1") == "OK 0"
+  })
+}
+
+test "a build can't change rules or read results" {
+  with_server(() => {
+    for line in [
+      "RULE v1 sleep other",
+      "RULES v1",
+      "BATTLES",
+      "REPORT b1",
+      "EXPLAIN b1 1",
+      "AVERAGES cave v1",
+    ] {
+      expect send("build", line) == "ERR forbidden only a designer may do that"
+    }
   })
 }
 

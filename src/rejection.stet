@@ -1,6 +1,8 @@
 // Why a request was rejected. The client gets "ERR", the case's name and its explanation.
 pub table Rejection | explanation: Str {
   unknown           | "there is no such command"
+  denied            | "begin with AUTH, a role and a valid token, and wait after several wrong tries"
+  forbidden         | "only a designer may do that"
   args              | "the command has the wrong arguments"
   bad_name          | "a name is one word of up to 96 bytes, with no = in it"
   bad_number        | "a number is malformed or out of range"

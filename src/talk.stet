@@ -3,6 +3,7 @@ import error
 import net
 import server/listener
 import server/rules
+import ./access { Role, Tokens }
 import ./protocol { Write }
 import ./queries
 import ./rejection { Rejection }
@@ -11,17 +12,27 @@ import ./state { database, State }
 const max_line_size = 1_024
 
 pub const options: listener.Options = listener.Options {
-  idle_timeout: 30m,  // A tester may pause the game in the middle of a battle.
   request_read_timeout: 30s,
   shutdown_timeout: 4s,
   files_per_connection: 0,
 }
 
-pub fn handle_connection(edit connection: listener.Connection) {
+pub fn handle_connection(edit connection: listener.Connection, tokens: Tokens) {
+  var signed_in: Role? = none
   loop {
     connection.mark_idle()
     line = connection.read_line(max_line_size)
-    reply = respond(line) catch e {
+    if line.starts_with("AUTH ") {
+      new_role =
+        tokens.sign_in(connection.socket, line) else return connection.send(refusal(:denied))
+      signed_in = new_role
+      connection.idle_timeout = 30m  // A tester may pause the game in the middle of a battle.
+      connection.send("OK\n")
+      continue
+    }
+
+    role = signed_in else return connection.send(refusal(:denied))
+    reply = respond(role, line) catch e {
       match e {
         // The client may be speaking another protocol, so its later lines mustn't run.
         Rejection(:unknown) => return connection.send(refusal(:unknown))
@@ -37,8 +48,10 @@ pub fn handle_connection(edit connection: listener.Connection) {
   }
 }
 
-fn respond(line: [u8]) -> Text {
-  match protocol.parse(line) {
+fn respond(role: Role, line: [u8]) -> Text {
+  request = protocol.parse(line)
+  if not role.may(request) { fail Rejection.forbidden }
+  match request {
     :write(write) =>
       database.change(rules.no_caller(), (state, _) => reply_to_write(edit state, write))
     :query(query) => listing(queries.run(query))
