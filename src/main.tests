@@ -123,6 +123,34 @@ test "events may come late, twice or on another connection, and the gaps are lis
   })
 }
 
+test "lines that arrive together are answered in order, and a bad one doesn't stop the rest" {
+  with_server(() => {
+    lines = [
+      "BATTLE b1 cave v1",
+      "EVENT b2 1 0 END",
+      "EVENT b1 1 0 JOIN ann party",
+      "RULE v1 sleep other",
+      "EVENT b1 3 0 END",
+      "EVENT b1 2 0 JOIN bo",
+      "EVENT b1 3 0 END",
+      "MISSING b1",
+      "EVENT b1 2 0 JOIN bo party",
+    ]
+    expect send("build", lines.join(each("\n", "\r\n"))) == """
+      OK
+      ERR not_found there is no such battle
+      OK
+      ERR forbidden only a designer may do that
+      OK
+      ERR args the command has the wrong arguments
+      OK
+      OK 1
+      missing 2 2
+      OK
+      """
+  })
+}
+
 test "when two builds send different events under one number, the battle is disputed" {
   with_server(() => {
     expect send("build", "BATTLE b1 cave v1") == "OK"

@@ -4,12 +4,13 @@ import net
 import server/listener
 import server/rules
 import ./access { Role, Tokens }
-import ./protocol { Write }
+import ./protocol { Request, Write }
 import ./queries
 import ./rejection { Rejection }
 import ./state { database, State }
 
 const max_line_size = 1_024
+const max_writes_per_change = 1_000
 
 pub const options: listener.Options = listener.Options {
   request_read_timeout: 30s,
@@ -32,7 +33,7 @@ pub fn handle_connection(edit connection: listener.Connection, tokens: Tokens) {
     }
 
     role = signed_in else return connection.send(refusal(:denied))
-    reply = respond(role, line) catch e {
+    reply = respond(edit connection, role, line) catch e {
       match e {
         // The client may be speaking another protocol, so its later lines mustn't run.
         Rejection(:unknown) => return connection.send(refusal(:unknown))
@@ -48,20 +49,51 @@ pub fn handle_connection(edit connection: listener.Connection, tokens: Tokens) {
   }
 }
 
-fn respond(role: Role, line: [u8]) -> Text {
-  request = protocol.parse(line)
-  if not role.may(request) { fail Rejection.forbidden }
-  match request {
-    :write(write) =>
-      database.change(rules.no_caller(), (state, _) => reply_to_write(edit state, write))
+fn respond(edit connection: listener.Connection, role: Role, line: [u8]) -> Text {
+  match permitted_request(role, line) {
+    :write(first) => {
+      writes = gather_writes(edit connection, role, first)
+      database.change(rules.no_caller(), (state, _) => reply_to_writes(edit state, writes))
+    }
     :query(query) => listing(queries.run(query))
   }
 }
 
+fn permitted_request(role: Role, line: [u8]) -> Request {
+  request = protocol.parse(line)
+  if not role.may(request) { fail Rejection.forbidden }
+  request
+}
+
+// Takes the writes that have already arrived behind `first`, so that a stream doesn't wait for the
+// disk at each line. It stops before any other line, which keeps the replies in order.
+fn gather_writes(edit connection: listener.Connection, role: Role, first: Write) -> List<Write> {
+  var writes: List<Write> = [first]
+  while writes.size < max_writes_per_change {
+    size = connection.buffered().find('\n') else break
+    if size > max_line_size { break }
+    request = permitted_request(role, connection.buffered()[..size]) catch _ { break }
+    :write(write) = request else break
+    writes.push(write)
+    connection.skip(size + 1)
+  }
+
+  writes
+}
+
 // A rejection isn't rolled back, because a conflict has to leave its battle disputed.
-fn reply_to_write(edit state: State, write: Write) -> Text {
-  apply(edit state, write) catch reason { return refusal(reason) }
-  "OK\n"
+fn reply_to_writes(edit state: State, writes: [Write]) -> Text {
+  var replies = ""
+  for write in writes {
+    apply(edit state, write) catch reason {
+      replies.add(refusal(reason))
+      continue
+    }
+
+    replies.add("OK\n")
+  }
+
+  replies
 }
 
 fn apply(edit state: State, write: Write) {
