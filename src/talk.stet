@@ -16,6 +16,7 @@ pub const options: listener.Options = listener.Options {
   request_read_timeout: 30s,
   shutdown_timeout: 4s,
   files_per_connection: 0,
+  memory_per_connection: max_writes_per_change * max_line_size,
 }
 
 pub fn handle_connection(edit connection: listener.Connection, tokens: Tokens) {
@@ -23,6 +24,7 @@ pub fn handle_connection(edit connection: listener.Connection, tokens: Tokens) {
   loop {
     connection.mark_idle()
     line = connection.read_line(max_line_size)
+    if line == "QUIT" { return }
     if line.starts_with("AUTH ") {
       new_role =
         tokens.sign_in(connection.socket, line) else return connection.send(refusal(:denied))
