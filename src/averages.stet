@@ -1,6 +1,6 @@
 // The balance averages of one encounter under one rulebook.
 import ./names { Name }
-import ./replay { Report }
+import ./replay { Flaw, Report }
 import ./scoreboard { CharacterMeasure, EffectMeasure }
 
 // `sums` has an item for each measure, in the order of `CharacterMeasure.all`.
@@ -8,7 +8,7 @@ pub data CharacterTotals { battles: Int, sums: List<i128> }
 
 pub type Averages {
   pub readonly counted: Int = 0,
-  pub readonly left_out: Int = 0,
+  pub readonly left_out: List<(Name, Flaw)> = [],  // Each battle, with its first flaw.
   pub readonly characters: Map<Name, CharacterTotals> = Map(),
 
   // By caster and effect, with a sum for each of `EffectMeasure.all`.
@@ -17,16 +17,17 @@ pub type Averages {
 
 pub fn Averages.new() -> Averages { Averages {} }
 
-pub fn Averages.add(edit self, report: Report) {
+pub fn Averages.add(edit self, battle: Name, report: Report) {
   // A battle with a flaw changes no average, and every other battle counts.
   claim if report.flaws.is_empty() {
     @counted == old @counted + 1 and @left_out == old @left_out
   } else {
-    @left_out == old @left_out + 1 and identical(self, Averages { ..old self, left_out: @left_out })
+    @left_out.size == old @left_out.size + 1
+      and identical(self, Averages { ..old self, left_out: @left_out })
   }
 
-  if not report.flaws.is_empty() {
-    @left_out += 1
+  if report.flaws.first() is some(flaw) {
+    @left_out.push((battle, flaw))
     return
   }
 

@@ -6,8 +6,8 @@ expect mean(i128(Int.max_value()) * 7, 7) == "9223372036854775807.00"
 
 test "a character is averaged over just the battles that it joined" {
   var averages = Averages.new()
-  averages.add(report_on(log_of(["1 END"])))
-  averages.add(report_on(log_of(["1 JOIN dee party", "2 END"])))
+  averages.add("b1", report_on(log_of(["1 END"])))
+  averages.add("b2", report_on(log_of(["1 JOIN dee party", "2 END"])))
   expect averages.characters["ann"].battles == 2
   expect averages.characters["dee"].battles == 1
 }
@@ -17,6 +17,6 @@ test "a battle that lacks any one event is left out" {
   _ = log.remove(each(0..7))
 
   var averages = Averages.new()
-  averages.add(report_on(log))
-  expect averages == Averages { left_out: 1 }
+  averages.add("b1", report_on(log))
+  expect averages == Averages { left_out: [("b1", :missing_events)] }
 }

@@ -260,6 +260,7 @@ test "averages follow a late event, a corrected rule and a dispute" {
     late = lines.remove(4)
     stream("build", battle_lines("b1", 50) + lines)
     expect song_average().starts_with("battles counted=1 left_out=1; effect bo song credit=50.00")
+    expect send("designer", "AVERAGES cave v1").ends_with("\nleft_out b2 missing_events")
 
     stream("build", [late])
     expect song_average().starts_with("battles counted=2 left_out=0; effect bo song credit=40.00")

@@ -50,7 +50,7 @@ fn report(snapshot: Frozen<State>, name: Name) -> Report {
 fn average(snapshot: Frozen<State>, encounter: Name, book: Name) -> Averages {
   var all = Averages.new()
   for name in store.read_state(snapshot, state => state.battles_in(encounter, book)) {
-    all.add(report(snapshot, name))
+    all.add(name, report(snapshot, name))
   }
 
   all

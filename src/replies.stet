@@ -36,17 +36,17 @@ pub fn report_lines(report: Report) -> List<Text> {
   characters = report.board.characters.map(character_line)
   effects =
     report.board.effects.map(((caster, effect), score) => effect_line(caster, effect, score))
-  report.flaws.map(flaw_line) + characters.sorted() + effects.sorted()
+  report.flaws.map(flaw => "flaw {describe(flaw)}") + characters.sorted() + effects.sorted()
 }
 
-fn flaw_line(flaw: Flaw) -> Text {
+fn describe(flaw: Flaw) -> Text {
   match flaw {
-    :missing_events => "flaw missing_events"
-    :disputed => "flaw disputed"
-    :clock_went_back => "flaw clock_went_back"
-    :no_rule(effect) => "flaw no_rule {effect}"
-    :not_joined(character) => "flaw not_joined {character}"
-    :too_many_casts(holder) => "flaw too_many_casts {holder}"
+    :missing_events => "missing_events"
+    :disputed => "disputed"
+    :clock_went_back => "clock_went_back"
+    :no_rule(effect) => "no_rule {effect}"
+    :not_joined(character) => "not_joined {character}"
+    :too_many_casts(holder) => "too_many_casts {holder}"
   }
 }
 
@@ -86,6 +86,7 @@ pub fn average_lines(all: Averages) -> List<Text> {
     "effect {caster} {effect} {fields.join(" ")}"
   })
 
-  heading: List<Text> = ["battles counted={all.counted} left_out={all.left_out}"]
-  heading + characters.sorted() + effects.sorted()
+  heading: List<Text> = ["battles counted={all.counted} left_out={all.left_out.size}"]
+  left_out = all.left_out.map(((battle, flaw)) => "left_out {battle} {describe(flaw)}")
+  heading + characters.sorted() + effects.sorted() + left_out
 }

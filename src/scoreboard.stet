@@ -88,6 +88,16 @@ pub data Credits { attacker: Int, shares: List<Share> }
 
 pub spec fn Credits.total(self) -> Int { @attacker + @shares.sum(share => share.amount) }
 
+spec fn Credits.is_fair(self) -> Bool {
+  @attacker >= 0 and every a in @shares {
+    a.amount >= 0 and every b in @shares {
+      if a.influence.side == b.influence.side and a.influence.strength == b.influence.strength {
+        a.amount <= b.amount + 1
+      }
+    }
+  }
+}
+
 // Credits a hit on an enemy. An enemy's effect can strengthen it too, as a curse of rage does. Such
 // a `hostile` one is weighed, so that allies don't earn its part, but the attacker keeps that part.
 pub fn Scoreboard.add_hit(
@@ -96,7 +106,8 @@ pub fn Scoreboard.add_hit(
   take allied: List<Influence>,
   hostile: [Influence],
 ) -> Credits {
-  claim result.total() == health_removed(hit)
+  claim result.total() == health_removed(hit) and result.is_fair()
+  claim @score(hit.attacker).dealt == (old self).score(hit.attacker).dealt + health_removed(hit)
 
   // Ties for a rounding point go to whoever has earned least, so that the points don't pile up with
   // one caster. Names decide the rest, and never the order of casting.
@@ -112,13 +123,19 @@ pub fn Scoreboard.add_hit(
 }
 
 fn share_out(removed: Health, allied: [Influence], hostile: [Influence]) -> Credits {
-  claim result.total() == removed
-  claim result.attacker >= 0 and every share in result.shares { share.amount >= 0 }
+  claim result.total() == removed and result.is_fair()
+  claim result.shares.size == allied.size
+  claim every i, share in result.shares { share.influence == allied[i] }
 
   division = credit.divide_hit(removed, allied + hostile)
   var credits = Credits { attacker: division.attacker, shares: [] }
   for i, amount in division.earned {
     invariant credits.total() == division.attacker + division.earned[..i].sum()
+
+    invariant credits.shares.size == min(i, allied.size)
+    invariant every j, share in credits.shares {
+      share.influence == allied[j] and share.amount == division.earned[j]
+    }
 
     if i < allied.size {
       credits.shares.push(Share { influence: allied[i], amount })
