@@ -13,3 +13,18 @@
 4. An effect earns credit only while it's active, and only for an ally's hit on an enemy.
 5. Every point of a heal is reported as either restored or wasted.
 6. An event that got `OK` is never lost, changed or counted twice, however late or often it's sent.
+
+## Other rules that a user would notice
+- A cast at tick 5 with `ticks=10` is active at tick 14, and not at 15.
+- Past the limit on stacks, casters share by how many stacks each holds. Nobody holds more than the limit, so a further cast replaces that caster's oldest.
+- A refresh renews only the newest casts that fit the limit, and any of the same tick as those. Older ones run out as they would have.
+- Effects that tie for strongest in a group share. A weaker one earns nothing meanwhile, and still runs out.
+- Every HIT counts against `hits`, including a miss and friendly fire.
+- A hit that takes the last of a character's health ends the effects on that character, but not those that it cast on others.
+- Teams are compared at the moment of the hit. What an enemy's effect adds stays with the attacker, and so does what attackers add for themselves.
+- A hit on the attacker's own team is all `friendly_fire`, and isn't part of anyone's contribution. A heal counts whichever team it lands on.
+- A tied rounding point goes to the effect that has earned its caster least so far, then by name, and to the attacker last.
+- A character and its effects are averaged over the counted battles that it joined, to two places, with a half rounded up.
+- Names are compared byte for byte.
+- A flawed battle is still reported, without the events that can't be played. EXPLAIN doesn't repeat its flaws.
+- In a conflict, the first version is kept and the battle stays disputed for good. Battles and rules are never deleted.

@@ -1,3 +1,104 @@
 # Battle Credit Collector
 
-A TCP server that collects combat events, and shares each hit's damage among the attacker and the allies who strengthened it.
+A TCP server that collects combat events from test builds. It works out which effects were active at each hit, and shares the damage among the attacker and the allies who strengthened it. Designers read each character's contribution, wasted healing and casts that never helped, for one battle or averaged over an encounter.
+
+## Running it
+
+    stet build
+    export BUILD_TOKENS=nightly:$(openssl rand -hex 16) DESIGNER_TOKENS=aiko:$(openssl rand -hex 16)
+    tmp/main --listen 127.0.0.1:7000 --data data &
+
+Each variable holds `name:token` pairs, with commas between them. The connection isn't encrypted, so keep it on the studio's network. Once the server is listening, try a battle from bash:
+
+    exec 3<> /dev/tcp/127.0.0.1/7000
+    cat >&3 <<EOT
+    AUTH designer ${DESIGNER_TOKENS#*:}
+    RULE v1 anthem boost 50% ticks=30
+    RULE v1 crack expose 20% ticks=10 stacks=3
+    BATTLE b1 cave v1
+    EVENT b1 1 0 JOIN knight party
+    EVENT b1 2 0 JOIN bard party
+    EVENT b1 3 0 JOIN ogre foes
+    EVENT b1 4 1 CAST bard knight anthem
+    EVENT b1 5 2 CAST bard ogre crack
+    EVENT b1 6 3 HIT knight ogre 180 500
+    EVENT b1 7 4 HEAL bard knight 80 30
+    EVENT b1 8 5 CAST bard bard anthem
+    EVENT b1 9 6 END
+    REPORT b1
+    QUIT
+    EOT
+    cat <&3
+
+After an `OK` for each line, the report is:
+
+    OK 5
+    character bard contribution=80 own=0 support=80 dealt=0 friendly_fire=0 healed=30 wasted_healing=50 casts=3 never_helped=1
+    character knight contribution=100 own=100 support=0 dealt=180 friendly_fire=0 healed=0 wasted_healing=0 casts=0 never_helped=0
+    character ogre contribution=0 own=0 support=0 dealt=0 friendly_fire=0 healed=0 wasted_healing=0 casts=0 never_helped=0
+    effect bard anthem credit=55 casts=2 never_helped=1
+    effect bard crack credit=25 casts=1 never_helped=0
+
+## The protocol
+
+A request is one line of UTF-8. The reply is `OK`, or `OK n` and n more lines, or `ERR word explanation`. Replies come in order, so a client needn't wait for one before it sends more, but it has to read them. A write is on disk by the time it gets `OK`, and is always safe to send again. The server closes the connection after `ERR denied`, `unknown`, `too_long`, `busy` or `down`, and after 30 idle minutes.
+
+| Request | Who | What it does |
+|-|-|-|
+| `AUTH build token`, `AUTH designer token` | | Signs in. This comes first. |
+| `BATTLE battle encounter rulebook` | either | Opens one playing of an encounter. Give every battle a new name, such as a UUID. |
+| `EVENT battle number tick action` | either | Records an event. They're numbered from 1, and may arrive in any order. |
+| `MISSING battle` | either | Lists the ranges of numbers that haven't arrived. |
+| `RULE rulebook effect kind …` | designer | Adds or replaces a rule, for past battles too. |
+| `RULES rulebook` | designer | Lists the rules. |
+| `BATTLES [after]` | designer | Lists 1,000 battles by name. Pass the last name for more. |
+| `REPORT battle` | designer | Lists the battle's flaws, characters and effects. |
+| `EXPLAIN battle number` | designer | Lists the credits for one hit. |
+| `AVERAGES encounter rulebook` | designer | Gives the report's figures as means per battle, and lists the battles left out. |
+| `QUIT` | either | Closes the connection. |
+
+A tick is a time on the game's own clock, which may count milliseconds, frames or turns. These are the actions:
+
+| Action | Meaning |
+|-|-|
+| `JOIN character team` | A character enters, or changes team. Two slimes need two names. |
+| `CAST caster holder effect` | An effect lands on a character. |
+| `REMOVE holder effect` | It's dispelled. Don't send this when it expires. |
+| `HIT attacker target damage health` | `damage` includes every effect, and `health` is what the target had before. |
+| `HEAL healer target amount lacking` | `lacking` is how far the target was from full health. |
+| `END` | The battle's last event. |
+
+A name is one word of up to 96 bytes, with no `=`. A battle may have 100,000 events, a rulebook 2,000 rules and a character 1,000 active casts. Amounts go up to 10^12, and ticks to 10^15.
+
+## Rules
+
+`boost 20%` makes the holder deal more damage, and `expose 12.5%` makes it take more, up to 1000% a stack. Every other effect needs the rule `other`, and is left out of reports. A boost or an exposure may have these settings:
+
+| Setting | Meaning | Default |
+|-|-|-|
+| `stacks=3` | How many casts add up, to at most 100. | 1 |
+| `ticks=30` | It expires after this long. | never |
+| `hits=1` | It expires after this many hits, dealt for a boost or taken for an exposure. | never |
+| `recast=refresh` | Another cast restarts those counts. With `keep` it leaves them alone, and with `separate` it has its own. | `refresh` |
+| `group=attack` | Of a group's boosts on one holder, only the strongest counts, and likewise its exposures. | none |
+
+## How credit is shared
+
+With boosts that total B and exposures that total E, a hit is taken to be (1 + B)(1 + E) times its plain damage. The attacker keeps the plain damage, and each effect earns what it adds. Damage that needed both a boost and an exposure is halved between them. When more casts are active than can stack, their casters share.
+
+A character's `contribution` is its `own` part of what it `dealt`, plus its `support` of allies' hits. A cast `never_helped` if it counted in no hit by its caster's team that hurt an enemy.
+
+A battle with any flaw is left out of averages. The flaws are `missing_events`, `disputed` (it was sent two ways, or has an event after its END), `clock_went_back`, `no_rule`, `not_joined` and `too_many_casts`. It counts again once the missing event or rule is supplied.
+
+## What's proved, and what isn't
+
+Proved:
+- The credits for a hit add up exactly to the health it removed, and none is negative.
+- In one hit, two boosts of equal strength earn at most a point apart, in whatever order they're listed, and so do two exposures. Finding which casts are active, and each one's strength, is only tested.
+- A battle's contributions add up to the damage that it reports as dealt.
+- A battle's report has a flaw if its END or any event before it is missing, or if it's disputed. A report with a flaw changes no average, and any other is counted.
+- Each heal on the scoreboard is split exactly into restored and wasted, and none is wasted until the target is at full health.
+
+Checked on every write: a stored event is never changed or removed.
+
+The rest is only tested. That includes stacking, refreshing, expiry and the order of casts (against a small simulated game), who counts as an ally, the sums behind averages, parsing, the text of replies, signing in, and that confirmed events survive a crash and count once.
