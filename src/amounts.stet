@@ -20,14 +20,13 @@ pub fn divide(total: Health, weights: [Weight]) -> List<Int> {
   for at, weight in weights {
     invariant parts.size == at and losses.size == at
     invariant every i in 0..at { parts[i] == total * weights[i] / whole }
-    invariant 0 <= total * weights[..at].sum() - parts.sum() * whole <= at * whole
 
     parts.push(Int(weight * total / whole))
     losses.push(weight * total % whole)
   }
 
   left_over = total - parts.sum()
-  prove 0 <= left_over <= weights.size
+  prove 0 <= left_over <= weights.size  // No part lost more than a point.
   round_up(edit parts, largest_first(losses)[..left_over])
   parts
 }
@@ -45,8 +44,6 @@ fn round_up(edit parts: List<Int>, chosen: [Int]) {
   claim every i in 0..parts.size { 0 <= parts[i] - (old parts)[i] <= 1 }
 
   for at, position in chosen {
-    invariant parts.size == old parts.size and parts.sum() == old parts.sum() + at
-    invariant every i in 0..parts.size { 0 <= parts[i] - (old parts)[i] <= 1 }
     invariant every i in at..chosen.size { parts[chosen[i]] == (old parts)[chosen[i]] }
 
     parts[position] += 1

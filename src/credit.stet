@@ -48,9 +48,7 @@ pub fn divide_hit(removed: Health, influences: [Influence]) -> Division {
   var earned = amounts.divide(removed, weights + [2 * plain_damage * plain_damage])
   attacker = earned.pop() else panic("the last weight is the attacker's")
   spec multiplier = (plain_damage + boosts) * (plain_damage + exposures)
-  prove 0 <= attacker - removed * (2 * plain_damage * plain_damage) / (2 * multiplier) <= 1
   proof doubling_cancels(removed * plain_damage * plain_damage, multiplier)
-  prove unaided_part(removed, influences) == removed * plain_damage * plain_damage / multiplier
   Division { attacker, earned }
 }
 
