@@ -45,7 +45,7 @@ pub fn divide_hit(removed: Health, influences: [Influence]) -> Division {
   exposures = total_strength(influences, :expose)
   weights = weigh(influences, boosts, exposures)
   prove weights.sum() == 2 * (plain_damage * (boosts + exposures) + boosts * exposures)
-  var earned = amounts.divide(removed, weights + [2 * plain_damage * plain_damage])
+  var earned = amounts.divide(removed, weights + [2 * plain_damage * plain_damage], (a, b) => a < b)
   attacker = earned.pop() else panic("the last weight is the attacker's")
   spec multiplier = (plain_damage + boosts) * (plain_damage + exposures)
   proof doubling_cancels(removed * plain_damage * plain_damage, multiplier)
