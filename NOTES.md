@@ -23,7 +23,7 @@
 - A hit that takes the last of a character's health ends the effects on that character, but not those that it cast on others.
 - Teams are compared at the moment of the hit. What an enemy's effect adds stays with the attacker, and so does what attackers add for themselves.
 - A hit on the attacker's own team is all `friendly_fire`, and isn't part of anyone's contribution. A heal counts whichever team it lands on.
-- A tied rounding point goes to the effect that has earned its caster least so far, then by name, and to the attacker last.
+- A hit is rounded for each effect, and then for each of its casters. A tied rounding point goes to the effect whose casters have earned least from it so far, then to the caster who has, then by name, and to the attacker last.
 - A character and its effects are averaged over the counted battles that it joined, to two places, with a half rounded up.
 - Names are compared byte for byte.
 - A flawed battle is still reported, without the events that can't be played. EXPLAIN doesn't repeat its flaws.

@@ -34,6 +34,8 @@ pub fn pay(total: Int, rate: Rate, weights: [Weight], wins_tie: fn(Int, Int) -> 
   claim result.sum() == total
   claim every i in 0..weights.size { is_rounded(result[i], rate.points * weights[i], rate.per) }
 
+  if weights.size == 1 { return [total] }
+
   var parts = List<Int>(), losses = List<i128>(), short = List<Int>()
   for at, weight in weights {
     invariant parts.size == at and losses.size == at

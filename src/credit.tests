@@ -1,17 +1,28 @@
-fn influence(side: Side, percent: Int) -> Influence {
-  Influence { caster: "bard", effect: "song", side, strength: percent * 10_000 }
+// One effect, which each of `casters` has cast once.
+fn pool(side: Side, percent: Int, casters: [Name]) -> Pool {
+  stakes = casters.map(caster => Stake { caster, offered: percent * 100, casts: [] })
+  Pool { side, strength: percent * 100, allied: [Influence { effect: "song", stakes }], hostile: 0 }
 }
 
-expect divide_hit(100, []) == Division { attacker: 100, earned: [] }
+// Returns the attacker's credit, and what each effect's casters earned.
+fn divided(removed: Health, pools: [Pool]) -> (Int, List<List<Int>>) {
+  credits = divide_hit(removed, pools, (_, _) => 0)
+  (credits.attacker, credits.earnings.map(earning => earning.shares.map(share => share.amount)))
+}
+
+expect divided(100, []) == (100, [])
 
 test "boosts add up" {
-  division = divide_hit(150, [influence(:boost, 20), influence(:boost, 30)])
-  expect division == Division { attacker: 100, earned: [20, 30] }
+  expect divided(150, [pool(:boost, 20, ["bo"]), pool(:boost, 30, ["bo"])]) == (100, [[20], [30]])
 }
 
 test "a boost and an exposure halve the damage that needed them both" {
-  division = divide_hit(180, [influence(:boost, 50), influence(:expose, 20)])
-  expect division == Division { attacker: 100, earned: [55, 25] }
+  expect divided(180, [pool(:boost, 50, ["bo"]), pool(:expose, 20, ["bo"])]) == (100, [[55], [25]])
+}
+
+test "an effect's casters don't each take a rounding point from an equal effect" {
+  pools = [pool(:boost, 100, ["bo", "cy", "dee"]), pool(:boost, 100, ["eve"])]
+  expect divided(6, pools) == (2, [[1, 1, 0], [2]])
 }
 
 // The damage of a hit whose plain damage is 240,000.
@@ -39,7 +50,9 @@ test "an effect earns what it adds, averaged over every order of casting" (
     }
   }
 
-  influences = effects.map(((side, percent)) => influence(side, percent))
-  expect divide_hit(damage_with(effects), influences)
-    == Division { attacker: 240_000, earned: added.map(sum => sum / 24) }
+  // An effect of 0% can't be written, and would add nothing.
+  pools =
+    effects.filter(effect => effect.1 > 0).map(((side, percent)) => pool(side, percent, ["bo"]))
+  earned = added.filter(sum => sum > 0).map(sum => List.filled(1, sum / 24))
+  expect divided(damage_with(effects), pools) == (240_000, earned)
 }

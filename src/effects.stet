@@ -2,7 +2,7 @@
 //
 // A limit on stacks or a group caps how strong the effects are, but doesn't pick whose casts count.
 // The casters share that strength, so it doesn't matter who came first.
-import ./credit { Influence, Strength, plain_damage }
+import ./credit { Influence, Pool, Stake, Strength }
 import ./events { EventNumber, Tick }
 import ./names { Name }
 import ./rulebook { Modifier, Side }
@@ -16,9 +16,6 @@ data Cast { number: EventNumber, caster: Name, at: Tick, life: Life }
 data Pile { effect: Name, rule: Modifier, casts: List<Cast> = [] }
 
 pub type Effects { piles: List<Pile> = [] }
-
-// An influence on a hit, and the casts that it comes from.
-pub data Stake { influence: Influence, casts: List<EventNumber> }
 
 pub fn Effects.new() -> Effects { Effects {} }
 
@@ -76,73 +73,59 @@ fn Life.is_active(self, now: Tick) -> Bool {
 
 // ## Hits
 
-// Returns the stakes in a hit that the holder deals (`:boost`) or takes (`:expose`), and counts the
-// hit against every cast on that side.
-pub fn Effects.use_for_hit(edit self, now: Tick, side: Side) -> List<Stake> {
-  @expire(now)
-  stakes = @stakes(side)
+// Counts a hit that the holder deals (`:boost`) or takes (`:expose`) against every cast on that
+// side.
+pub fn Effects.count_hit(edit self, side: Side) {
   for edit pile in @piles {
     if pile.rule.side != side { continue }
     for edit cast in pile.casts {
       cast.life.hits_left = cast.life.hits_left.map(hits => hits - 1)
     }
   }
-
-  stakes
 }
 
-// The `strength` that some casts give together, and the sum of what each of their casters offers,
-// which is what that caster would give alone.
-data Pool { strength: Strength, offered: Int }
-
-fn Effects.stakes(self, side: Side) -> List<Stake> {
-  groups = @group_pools(side)
-  var stakes = List<Stake>()
+// Returns what strengthens such a hit. A group's pool is made of its strongest effect, and any that
+// tie with it.
+pub fn Effects.pools(self, side: Side, is_ally: fn(Name) -> Bool) -> List<Pool> {
+  var pools = List<Pool>(), groups = Map<Name, Pool>()
   for pile in @piles {
     if pile.rule.side != side { continue }
-    pool = if pile.rule.group is some(group) { groups[group] } else { pile.pool() }
-    if pile.pool().strength < pool.strength { continue }
+    pool = pile.pool(is_ally)
+    group = pile.rule.group else {
+      pools.push(pool)
+      continue
+    }
 
-    for caster, casts in pile.casts_by_caster() {
-      offered = casts.size * pile.stack_strength()
-      strength = pool.strength * offered / pool.offered
-      stakes.push(Stake {
-        influence: Influence { caster, effect: pile.effect, side, strength },
-        casts,
-      })
+    if edit groups.get(group) is some(best) and best.strength >= pool.strength {
+      if best.strength > pool.strength { continue }
+      best.allied.append(pool.allied)
+      best.hostile += pool.hostile
+    } else {
+      groups[group] = pool
     }
   }
 
-  stakes
+  for _, pool in take groups { pools.push(pool) }
+  pools
 }
 
-// A group's pool is made of its strongest effect, and any that tie with it.
-fn Effects.group_pools(self, side: Side) -> Map<Name, Pool> {
-  var groups = Map<Name, Pool>()
-  for pile in @piles {
-    if pile.rule.side != side { continue }
-    group = pile.rule.group else continue
-    pool = pile.pool()
-    edit best = groups.get_or_insert(group, Pool { strength: 0, offered: 0 })
-    if pool.strength > best.strength {
-      best = pool
-    } else if pool.strength == best.strength {
-      best.offered += pool.offered
-    }
+fn Pile.pool(self, is_ally: fn(Name) -> Bool) -> Pool {
+  var stakes = List<Stake>(), hostile = 0
+  for caster, casts in take @casts_by_caster() {
+    offered = casts.size * @stack_strength()
+    if is_ally(caster) { stakes.push(Stake { caster, offered, casts }) } else { hostile += offered }
   }
 
-  groups
-}
-
-fn Pile.pool(self) -> Pool {
   Pool {
+    side: @rule.side,
     strength: min(@casts.size, @rule.stacks) * @stack_strength(),
-    offered: @casts.size * @stack_strength(),
+    allied: if stakes.is_empty() { [] } else { [Influence { effect: @effect, stakes }] },
+    hostile,
   }
 }
 
-// A percentage's units are ten-thousandths.
-fn Pile.stack_strength(self) -> Strength { @rule.percent.units * (plain_damage / 10_000) }
+// A percentage's units are ten-thousandths, as a Strength's are.
+fn Pile.stack_strength(self) -> Strength { @rule.percent.units }
 
 fn Pile.casts_by_caster(self) -> Map<Name, List<EventNumber>> {
   var numbers = Map<Name, List<EventNumber>>()

@@ -8,8 +8,14 @@ fn after_casts(rule: Modifier, casts: [(Tick, Name)]) -> Effects {
 
 // Deals a hit, and returns each caster's part in it as a percentage.
 fn Effects.hit_at(edit self, now: Tick) -> Text {
-  influences = @use_for_hit(now, :boost).map(stake => stake.influence)
-  influences.map(each => "{each.caster}={each.strength / 10_000}").sorted().join(" ")
+  @expire(now)
+  credits = credit.divide_hit(0, @pools(:boost, _ => true), (_, _) => 0)
+  @count_hit(:boost)
+  shares = credits.earnings.flat_map(earning => earning.shares)
+  shares
+    .map(each => "{each.caster}={each.strength.top / each.strength.bottom / 100}")
+    .sorted()
+    .join(" ")
 }
 
 test "a cast is active from its tick until just before it expires" {
@@ -58,7 +64,8 @@ test "a refresh treats casts of the same tick alike" {
 
 test "a boost is used up by the hits that its holder deals, and not those that it takes" {
   var effects = after_casts(Modifier { ..song, hits: 2 }, [(0, "ann")])
-  expect effects.use_for_hit(0, :expose).is_empty()
+  expect effects.pools(:expose, _ => true).is_empty()
+  effects.count_hit(:expose)
   expect effects.hit_at(1) == "ann=12"
   expect effects.hit_at(1) == "ann=12"
   expect effects.hit_at(1) == ""

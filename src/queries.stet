@@ -4,6 +4,7 @@ import error
 import server/store
 import ./averages { Averages }
 import ./battles { Battle }
+import ./credit { Credits }
 import ./events { Event, EventNumber }
 import ./names { Name }
 import ./protocol { Query }
@@ -11,7 +12,6 @@ import ./rejection { Rejection }
 import ./replay { Report }
 import ./replies
 import ./rulebook { Rulebook }
-import ./scoreboard { Credits }
 import ./state { database, State }
 
 const battles_per_page = 1_000

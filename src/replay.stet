@@ -1,11 +1,11 @@
 // Replays a battle's events under a rulebook, to find what was active at each hit.
 import ./battles { Battle }
-import ./credit { Influence }
-import ./effects { Effects, Stake }
+import ./credit { Credits, Pool }
+import ./effects { Effects }
 import ./events { Event, EventNumber, Hit, Tick }
 import ./names { Name }
 import ./rulebook { Rulebook }
-import ./scoreboard { Credits, Scoreboard, health_removed }
+import ./scoreboard { Scoreboard, health_removed }
 
 // On one character at once. This bounds the work that a hit takes.
 const max_active_casts = 1_000
@@ -132,32 +132,35 @@ fn Replay.hit(edit self, now: Tick, hit: Hit) -> Credits {
 
   @check_joined(hit.attacker)
   @check_joined(hit.target)
-  var stakes = @fighters[hit.attacker].effects.use_for_hit(now, :boost)
-  stakes.append(@fighters[hit.target].effects.use_for_hit(now, :expose))
+  @fighters[hit.attacker].effects.expire(now)
+  @fighters[hit.target].effects.expire(now)
+  credits = @credit_hit(hit)
 
+  @fighters[hit.attacker].effects.count_hit(:boost)
+  @fighters[hit.target].effects.count_hit(:expose)
   is_knockout = 0 < hit.health <= hit.damage
   if is_knockout { @fighters[hit.target].effects = Effects.new() }
-
-  team = @fighters[hit.attacker].team
-  if @fighters[hit.target].team == team { return @board.add_friendly_fire(hit) }
-
-  var allied = List<Influence>(), hostile = List<Influence>()
-  for stake in take stakes {
-    if @fighters[stake.influence.caster].team == team {
-      if health_removed(hit) > 0 { @note_helpful(stake) }
-      allied.push(stake.influence)
-    } else {
-      hostile.push(stake.influence)
-    }
-  }
-
-  @board.add_hit(hit, allied, hostile)
+  credits
 }
 
-fn Replay.note_helpful(edit self, stake: Stake) {
-  for number in stake.casts {
-    if @helpful_casts.add(number) {
-      @board.add_helpful_cast(stake.influence.caster, stake.influence.effect)
+fn Replay.credit_hit(edit self, hit: Hit) -> Credits {
+  (attacker, target) = (@fighters[hit.attacker], @fighters[hit.target])
+  if attacker.team == target.team { return @board.add_friendly_fire(hit) }
+
+  var pools = attacker.effects.pools(:boost, caster => @fighters[caster].team == attacker.team)
+  pools.append(target.effects.pools(:expose, caster => @fighters[caster].team == attacker.team))
+  if health_removed(hit) > 0 { @note_helpful(pools) }
+  @board.add_hit(hit, pools)
+}
+
+fn Replay.note_helpful(edit self, pools: [Pool]) {
+  for pool in pools {
+    for influence in pool.allied {
+      for stake in influence.stakes {
+        for number in stake.casts {
+          if @helpful_casts.add(number) { @board.add_helpful_cast(stake.caster, influence.effect) }
+        }
+      }
     }
   }
 }

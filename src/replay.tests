@@ -1,4 +1,4 @@
-import ./samples { log_of, report_on }
+import ./samples { book_of, log_of, report_on }
 import ./scoreboard { Score }
 
 fn board_after(lines: [Str]) -> Scoreboard { report_on(log_of(lines)).board }
@@ -8,6 +8,49 @@ test "a boost and an exposure earn their casters credit" {
   expect board.score("ann") == Score { dealt: 180, own: 100 }
   expect board.score("bo") == Score { support: 55, casts: 1, helpful_casts: 1 }
   expect board.score("cy") == Score { support: 25, casts: 1, helpful_casts: 1 }
+}
+
+// Three allies cast a song on Ann, and Eve casts a drum of the same strength. Then Ann attacks.
+fn shared_and_lone(damages: [Int]) -> Scoreboard {
+  var lines: List<Text> = ["0 JOIN dee party", "0 JOIN eve party", "1 CAST eve ann drum"]
+  for bard in ["bo", "cy", "dee"] { lines.push("1 CAST {bard} ann song") }
+  for damage in damages { lines.push("2 HIT ann ogre {damage} 1000000000000") }
+  book = book_of(["song boost 20%", "drum boost 20%"])
+  report(Battle("cave", "v1"), book, log_of(lines.map(line => line[..]))).board
+}
+
+fn song_credit(board: Scoreboard) -> Int {
+  board.credit("bo", "song") + board.credit("cy", "song") + board.credit("dee", "song")
+}
+
+test "an effect with three casters earns as much as an equal one with a single caster" {
+  plain = each(10, 10_000_000, 700_000_000_000)
+  board = shared_and_lone([plain * 14 / 10])
+  expect board.score("ann").own == plain
+  expect song_credit(board) == plain / 5 and board.credit("eve", "drum") == plain / 5
+}
+
+test "a shared effect takes turns with an equal one at the rounding point" (damages: List<u32>) {
+  board = shared_and_lone(damages.map(damage => Int(damage)))
+  expect (song_credit(board) - board.credit("eve", "drum")).abs() <= 1
+  expect (board.credit("bo", "song") - board.credit("dee", "song")).abs() <= 1
+}
+
+test "the strongest effects that the limits allow divide the largest hit" {
+  var lines = List<Text>()
+  for i in 0..max_active_casts {
+    lines += [
+      "1 JOIN bard{i} party",
+      "1 CAST bard{i} ann song",
+      "1 CAST bard{i} ogre crack{i / 100}",
+    ]
+  }
+
+  lines.push("2 HIT ann ogre 1000000000000 1000000000000")
+  cracks = List.filled_by(10, i => "crack{i} expose 1000% stacks=100")
+  book = book_of(cracks.map(line => line[..]) + ["song boost 1000% stacks=100"])
+  board = report(Battle("cave", "v1"), book, log_of(lines.map(line => line[..]))).board
+  expect (board.score("ann").own - 1_000_000_000_000 / (1_001 * 10_001)) is 0 | 1
 }
 
 test "a cast never helps if it's gone before its holder hurts an enemy" {

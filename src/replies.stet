@@ -1,10 +1,11 @@
 // Writes the lines of a listing. Each has a kind, some names and then `key=value` fields.
 import ./averages { Averages, mean }
 import ./battles { Battle, Gap }
+import ./credit { Credits, Earning }
 import ./names { Name }
 import ./replay { Flaw, Report }
 import ./rulebook { Rule, Rulebook }
-import ./scoreboard { CharacterMeasure, Credits, EffectMeasure, EffectScore, Score, Share }
+import ./scoreboard { CharacterMeasure, EffectMeasure, EffectScore, Score }
 
 pub fn rules(book: Rulebook) -> List<Text> {
   book.rules.map((effect, rule) => rule_line(effect, rule)).sorted()
@@ -62,12 +63,12 @@ fn effect_line(caster: Name, effect: Name, score: EffectScore) -> Text {
 
 pub fn credit_lines(credits: Credits) -> List<Text> {
   var lines: List<Text> = ["attacker credit={credits.attacker}"]
-  lines.append(credits.shares.map(share_line).sorted())
+  lines.append(credits.earnings.flat_map(share_lines).sorted())
   lines
 }
 
-fn share_line(share: Share) -> Text {
-  "effect {share.influence.caster} {share.influence.effect} credit={share.amount}"
+fn share_lines(earning: Earning) -> List<Text> {
+  earning.shares.map(share => "effect {share.caster} {earning.effect} credit={share.amount}")
 }
 
 // ## Averages

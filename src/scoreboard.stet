@@ -1,6 +1,6 @@
 // What each character and each effect has contributed to one battle.
 import ./amounts { Health }
-import ./credit { Influence }
+import ./credit { Credits, Pool }
 import ./events { Heal, Hit }
 import ./names { Name }
 
@@ -64,8 +64,8 @@ pub fn Scoreboard.new() -> Scoreboard { Scoreboard {} }
 
 pub fn Scoreboard.score(self, character: Name) -> Score { @characters.get(character) else Score {} }
 
-fn Scoreboard.credit_so_far(self, influence: Influence) -> Int {
-  @effects.get((influence.caster, influence.effect))?.credit else 0
+pub fn Scoreboard.credit(self, caster: Name, effect: Name) -> Int {
+  @effects.get((caster, effect))?.credit else 0
 }
 
 pub fn Scoreboard.add_character(edit self, character: Name) {
@@ -81,66 +81,19 @@ pub fn health_removed(hit: Hit) -> Health {
   min(hit.damage, hit.health)
 }
 
-pub data Share { influence: Influence, amount: Int }
-
-// Who earned one hit.
-pub data Credits { attacker: Int, shares: List<Share> }
-
-pub spec fn Credits.total(self) -> Int { @attacker + @shares.sum(share => share.amount) }
-
-spec fn Credits.is_fair(self) -> Bool {
-  @attacker >= 0 and every a in @shares {
-    a.amount >= 0 and every b in @shares {
-      if a.influence.side == b.influence.side and a.influence.strength == b.influence.strength {
-        a.amount <= b.amount + 1
-      }
-    }
-  }
-}
-
-// Credits a hit on an enemy. An enemy's effect can strengthen it too, as a curse of rage does. Such
-// a `hostile` one is weighed, so that allies don't earn its part, but the attacker keeps that part.
-pub fn Scoreboard.add_hit(
-  edit self,
-  hit: Hit,
-  take allied: List<Influence>,
-  hostile: [Influence],
-) -> Credits {
+// Credits a hit on an enemy.
+pub fn Scoreboard.add_hit(edit self, hit: Hit, pools: [Pool]) -> Credits {
   claim result.total() == health_removed(hit) and result.is_fair()
   claim @score(hit.attacker).dealt == (old self).score(hit.attacker).dealt + health_removed(hit)
 
-  // Ties for a rounding point go to whoever has earned least, so that the points don't pile up with
-  // one caster. Names decide the rest, and never the order of casting.
-  allied.sort_by(each => (@credit_so_far(each), each.caster[..], each.effect[..]))
-
   removed = health_removed(hit)
-  credits = share_out(removed, allied, hostile)
+  credits = credit.divide_hit(removed, pools, (caster, effect) => @credit(caster, effect))
   edit score = @characters.get_or_insert(hit.attacker, Score {})
   score.dealt += removed
   score.own += removed
-  for share in credits.shares { @pass_credit(hit.attacker, share.influence, share.amount) }
-  credits
-}
-
-fn share_out(removed: Health, allied: [Influence], hostile: [Influence]) -> Credits {
-  claim result.total() == removed and result.is_fair()
-  claim result.shares.size == allied.size
-  claim every i, share in result.shares { share.influence == allied[i] }
-
-  division = credit.divide_hit(removed, allied + hostile)
-  var credits = Credits { attacker: division.attacker, shares: [] }
-  for i, amount in division.earned {
-    invariant credits.total() == division.attacker + division.earned[..i].sum()
-
-    invariant credits.shares.size == min(i, allied.size)
-    invariant every j, share in credits.shares {
-      share.influence == allied[j] and share.amount == division.earned[j]
-    }
-
-    if i < allied.size {
-      credits.shares.push(Share { influence: allied[i], amount })
-    } else {
-      credits.attacker += amount
+  for earning in credits.earnings {
+    for share in earning.shares {
+      @pass_credit(hit.attacker, share.caster, earning.effect, share.amount)
     }
   }
 
@@ -148,20 +101,20 @@ fn share_out(removed: Health, allied: [Influence], hostile: [Influence]) -> Cred
 }
 
 // What attackers earn by strengthening themselves stays their own.
-fn Scoreboard.pass_credit(edit self, attacker: Name, to: Influence, amount: Int) {
-  @effects.get_or_insert((to.caster, to.effect), EffectScore {}).credit += amount
-  if to.caster == attacker { return }
+fn Scoreboard.pass_credit(edit self, attacker: Name, caster: Name, effect: Name, amount: Int) {
+  @effects.get_or_insert((caster, effect), EffectScore {}).credit += amount
+  if caster == attacker { return }
   @characters.get_or_insert(attacker, Score {}).own -= amount
-  @characters.get_or_insert(to.caster, Score {}).support += amount
+  @characters.get_or_insert(caster, Score {}).support += amount
 }
 
 // A hit on the attacker's own team is the attacker's alone, and isn't a contribution.
 pub fn Scoreboard.add_friendly_fire(edit self, hit: Hit) -> Credits {
-  claim result.attacker == health_removed(hit) and result.shares.is_empty()
+  claim result.attacker == health_removed(hit) and result.earnings.is_empty()
 
   removed = health_removed(hit)
   @characters.get_or_insert(hit.attacker, Score {}).friendly_fire += removed
-  Credits { attacker: removed, shares: [] }
+  Credits { attacker: removed, earnings: [] }
 }
 
 // ## Heals and casts

@@ -1,35 +1,42 @@
-fn half_again(caster: Name) -> Influence {
-  Influence { caster, effect: "song", side: :boost, strength: 500_000 }
+import ./credit { Influence, Stake }
+
+fn half_again(caster: Name) -> Pool {
+  song = Influence { effect: "song", stakes: [Stake { caster, offered: 5_000, casts: [] }] }
+  Pool { side: :boost, strength: 5_000, allied: [song], hostile: 0 }
+}
+
+fn summary(credits: Credits) -> Text {
+  shares = credits.earnings.flat_map(earning => earning.shares)
+  "{credits.attacker} {shares.map(share => "{share.caster}={share.amount}").join(" ")}"
 }
 
 test "an ally's effect earns support, and the attacker's own effect doesn't" {
   var board = Scoreboard.new()
   hit = Hit { attacker: "ann", target: "ogre", damage: 200, health: 999 }
-  _ = board.add_hit(hit, [half_again("ann"), half_again("bo")], [])
+  _ = board.add_hit(hit, [half_again("ann"), half_again("bo")])
   expect board.score("ann") == Score { dealt: 200, own: 150 }
   expect board.score("bo") == Score { support: 50 }
-  expect board.credit_so_far(half_again("ann")) == 50
+  expect board.credit("ann", "song") == 50
 }
 
 test "overkill shrinks everyone's credit in proportion" {
   var board = Scoreboard.new()
   hit = Hit { attacker: "ann", target: "ogre", damage: 150, health: 30 }
-  expect board.add_hit(hit, [half_again("bo")], [])
-    == Credits { attacker: 20, shares: [Share { influence: half_again("bo"), amount: 10 }] }
+  expect summary(board.add_hit(hit, [half_again("bo")])) == "20 bo=10"
 }
 
 test "the attacker keeps what an enemy's effect added" {
   var board = Scoreboard.new()
   hit = Hit { attacker: "ann", target: "ogre", damage: 200, health: 999 }
-  expect board.add_hit(hit, [half_again("bo")], [half_again("ogre")])
-    == Credits { attacker: 150, shares: [Share { influence: half_again("bo"), amount: 50 }] }
+  rage = Pool { side: :boost, strength: 5_000, allied: [], hostile: 5_000 }
+  expect summary(board.add_hit(hit, [half_again("bo"), rage])) == "150 bo=50"
 }
 
 test "equal effects take turns at the rounding point" (damages: List<u8>) {
   var board = Scoreboard.new()
   for damage in damages {
     hit = Hit { attacker: "ann", target: "ogre", damage, health: 999 }
-    _ = board.add_hit(hit, [half_again("bo"), half_again("cy")], [])
+    _ = board.add_hit(hit, [half_again("bo"), half_again("cy")])
     expect (board.score("bo").support - board.score("cy").support).abs() <= 1
   }
 }
