@@ -21,6 +21,12 @@ pub fn Effects.new() -> Effects { Effects {} }
 
 pub fn Effects.cast_count(self) -> Int { @piles.sum(pile => pile.casts.size) }
 
+// Whether another cast would only replace the caster's oldest.
+pub fn Effects.is_at_limit(self, caster: Name, effect: Name) -> Bool {
+  pile = @piles.first_where(each => each.effect == effect) else return false
+  pile.casts.count(cast => cast.caster == caster) >= pile.rule.stacks
+}
+
 // ## Casting and ending
 
 pub fn Effects.cast(

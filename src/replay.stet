@@ -120,7 +120,10 @@ fn Replay.cast(
 
   edit held = @fighters[holder].effects
   held.expire(@now)
-  if held.cast_count() >= max_active_casts { fail Flaw.too_many_casts(holder) }
+  if held.cast_count() >= max_active_casts and not held.is_at_limit(caster, effect) {
+    fail Flaw.too_many_casts(holder)
+  }
+
   held.cast(number, @now, caster, effect, modifier)
   @board.add_cast(caster, effect)
 }

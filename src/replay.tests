@@ -106,3 +106,13 @@ test "a character holds 1,000 casts at once, and expired ones don't count" {
   expected: List<Flaw> = if tick == 10 { [:too_many_casts("ann")] } else { [] }
   expect report_on(log_of(lines.map(line => line[..]))).flaws == expected
 }
+
+test "a character with 1,000 casts can still have one replaced by its caster" {
+  var lines = List<Text>()
+  for i in 0..max_active_casts { lines += ["1 JOIN bard{i} party", "1 CAST bard{i} ann song"] }
+
+  effect = each("song", "crack")
+  lines += ["2 CAST bard7 ann {effect}", "3 END"]
+  expected: List<Flaw> = if effect == "song" { [] } else { [:too_many_casts("ann")] }
+  expect report_on(log_of(lines.map(line => line[..]))).flaws == expected
+}
