@@ -70,6 +70,8 @@ spec fn Earning.keeps_up_with(self, other: Earning) -> Bool {
   }
 }
 
+pub spec fn Fraction.equals(self, top: Int, bottom: Int) -> Bool { @top * bottom == top * @bottom }
+
 spec fn Fraction.is_less(self, other: Fraction) -> Bool {
   @top * other.bottom < other.top * @bottom
 }

@@ -2,7 +2,9 @@
 //
 // A limit on stacks or a group caps how strong the effects are, but doesn't pick whose casts count.
 // The casters share that strength, so it doesn't matter who came first.
-import ./credit { Influence, Pool, Stake, Strength }
+part proofs/effects
+
+import ./credit { Credits, Earning, Influence, Pool, Stake, Strength }
 import ./events { EventNumber, Tick }
 import ./names { Name }
 import ./rulebook { Modifier, Side }
@@ -90,11 +92,24 @@ pub fn Effects.count_hit(edit self, side: Side) {
   }
 }
 
+// ## Pools
+
 // Returns what strengthens such a hit. A group's pool is made of its strongest effect, and any that
 // tie with it.
 pub fn Effects.pools(self, side: Side, is_ally: fn(Name) -> Bool) -> List<Pool> {
+  claim every pool in result { pool.side == side and @gives(pool, is_ally) }
+  claim @has_loose_pools(result, side, is_ally)
+
   var pools = List<Pool>(), groups = Map<Name, Pool>()
-  for pile in @piles {
+  for at, pile in @piles {
+    invariant every pool in pools { pool.side == side and @gives(pool, is_ally) }
+    invariant every _, pool in groups { pool.side == side and @gives_in_groups(pool, is_ally) }
+    invariant every done in @piles[..at] {
+      if done.rule.side == side and done.rule.group is none {
+        any pool in pools { done.is_all_of(pool, is_ally) }
+      }
+    }
+
     if pile.rule.side != side { continue }
     pool = pile.pool(is_ally)
     group = pile.rule.group else {
@@ -111,13 +126,41 @@ pub fn Effects.pools(self, side: Side, is_ally: fn(Name) -> Bool) -> List<Pool> 
     }
   }
 
-  for _, pool in take groups { pools.push(pool) }
+  for _, pool in take groups {
+    invariant every each in pools { each.side == side and @gives(each, is_ally) }
+    invariant @has_loose_pools(pools, side, is_ally)
+
+    pools.push(pool)
+  }
+
   pools
 }
 
 fn Pile.pool(self, is_ally: fn(Name) -> Bool) -> Pool {
+  claim @is_all_of(result, is_ally)
+
   var stakes = List<Stake>(), hostile = 0
-  for caster, casts in take @casts_by_caster() {
+  holdings = @casts_by_caster().into_list()
+  spec all = holdings
+  prove every cast in @casts {
+    any holding in all { holding.0 == cast.caster }
+  }
+
+  prove all.sum(holding => holding.1.size) == @casts.size
+  for at, (caster, casts) in take holdings {
+    invariant stakes.sum(stake => stake.offered) + hostile
+      == all[..at].sum(holding => holding.1.size) * @rule.percent.units
+    invariant hostile == 0 or @casts.any(cast => not is_ally(cast.caster))
+    invariant every stake in stakes {
+      is_ally(stake.caster)
+        and @stacks_of(stake.caster) > 0
+        and stake.offered == @stacks_of(stake.caster) * @rule.percent.units
+    }
+
+    invariant every done in all[..at] {
+      not is_ally(done.0) or any stake in stakes { stake.caster == done.0 }
+    }
+
     offered = casts.size * @stack_strength()
     if is_ally(caster) { stakes.push(Stake { caster, offered, casts }) } else { hostile += offered }
   }
@@ -134,7 +177,61 @@ fn Pile.pool(self, is_ally: fn(Name) -> Bool) -> Pool {
 fn Pile.stack_strength(self) -> Strength { @rule.percent.units }
 
 fn Pile.casts_by_caster(self) -> Map<Name, List<EventNumber>> {
+  claim every caster, numbers in result { numbers.size == @stacks_of(caster) > 0 }
+  claim every cast in @casts { result.has(cast.caster) }
+  claim result.values().sum(numbers => numbers.size) == @casts.size
+
   var numbers = Map<Name, List<EventNumber>>()
-  for cast in @casts { numbers.get_or_insert(cast.caster, []).push(cast.number) }
+  for at, cast in @casts {
+    invariant every caster: Name {
+      (numbers.get(caster)?.size else 0) == @casts[..at].count(each => each.caster == caster)
+    }
+
+    invariant every _, held in numbers { held.size > 0 }
+    invariant numbers.values().sum(held => held.size) == at
+
+    numbers.get_or_insert(cast.caster, []).push(cast.number)
+  }
+
   numbers
+}
+
+// ## What's promised
+
+spec fn Pile.stacks_of(self, caster: Name) -> Int { @casts.count(cast => cast.caster == caster) }
+
+spec fn Pile.strength(self) -> Int { min(@casts.size, @rule.stacks) * @rule.percent.units }
+
+// Whether the credits on this side come from these effects, and leave out no ally's. Which of a
+// group's effects count, and how they share, isn't said.
+pub spec fn Effects.explain(self, credits: Credits, side: Side, is_ally: fn(Name) -> Bool) -> Bool {
+  (every earning in credits.earnings {
+    earning.side != side or any pile in @piles { pile.has_earned(earning, is_ally) }
+  })
+    and every pile in @piles {
+      if pile.rule.side == side
+          and pile.rule.group is none
+          and pile.casts.any(cast => is_ally(cast.caster)) {
+        any earning in credits.earnings { pile.has_earned(earning, is_ally) }
+      }
+    }
+}
+
+// The earning has a share for each ally who holds a stack, and for nobody else.
+spec fn Pile.has_earned(self, earning: Earning, is_ally: fn(Name) -> Bool) -> Bool {
+  earning.effect == @effect
+    and earning.side == @rule.side
+    and (every share in earning.shares { is_ally(share.caster) and @stacks_of(share.caster) > 0 })
+    and (every cast in @casts {
+      not is_ally(cast.caster) or any share in earning.shares { share.caster == cast.caster }
+    })
+    and (@rule.group is not none or @is_exactly_shared(earning, is_ally))
+}
+
+// An effect is as strong as its rule says, however many allies cast it, and they share by stacks.
+spec fn Pile.is_exactly_shared(self, earning: Earning, is_ally: fn(Name) -> Bool) -> Bool {
+  (@casts.any(cast => not is_ally(cast.caster)) or earning.strength.equals(@strength(), 1))
+    and every share in earning.shares {
+      share.strength.equals(@strength() * @stacks_of(share.caster), @casts.size)
+    }
 }

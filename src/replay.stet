@@ -131,7 +131,7 @@ fn Replay.cast(
 // ## Hits
 
 fn Replay.hit(edit self, now: Tick, hit: Hit) -> Credits {
-  claim if succeeds { result.total() == health_removed(hit) }
+  claim if succeeds { result.total() == health_removed(hit) and result.is_fair() }
 
   @check_joined(hit.attacker)
   @check_joined(hit.target)
@@ -147,13 +147,46 @@ fn Replay.hit(edit self, now: Tick, hit: Hit) -> Credits {
 }
 
 fn Replay.credit_hit(edit self, hit: Hit) -> Credits {
+  claim result.total() == health_removed(hit) and result.is_fair()
+  claim identical(@fighters, old @fighters)
+  claim explains(@fighters, hit, result)
+
   (attacker, target) = (@fighters[hit.attacker], @fighters[hit.target])
   if attacker.team == target.team { return @board.add_friendly_fire(hit) }
 
-  var pools = attacker.effects.pools(:boost, caster => @fighters[caster].team == attacker.team)
-  pools.append(target.effects.pools(:expose, caster => @fighters[caster].team == attacker.team))
+  var pools = attacker.effects.pools(:boost, name => is_on(@fighters, name, attacker.team))
+  pools.append(target.effects.pools(:expose, name => is_on(@fighters, name, attacker.team)))
+  credits = @board.add_hit(hit, pools)
+  proof effects.pools_explain(
+    attacker.effects,
+    pools,
+    credits,
+    :boost,
+    name => is_on(@fighters, name, attacker.team),
+  )
+  proof effects.pools_explain(
+    target.effects,
+    pools,
+    credits,
+    :expose,
+    name => is_on(@fighters, name, attacker.team),
+  )
   if health_removed(hit) > 0 { @note_helpful(pools) }
-  @board.add_hit(hit, pools)
+  credits
+}
+
+fn is_on(fighters: Map<Name, Fighter>, character: Name, team: Name) -> Bool {
+  fighters.get(character) is some(fighter) and fighter.team == team
+}
+
+// A hit on an enemy is credited to the attacker's allies, for their boosts on the attacker and
+// their exposures on the target. Nobody earns from any other hit.
+spec fn explains(fighters: Map<Name, Fighter>, hit: Hit, credits: Credits) -> Bool {
+  attacker = fighters.get(hit.attacker) else return false
+  target = fighters.get(hit.target) else return false
+  if attacker.team == target.team { return credits.earnings.is_empty() }
+  attacker.effects.explain(credits, :boost, name => is_on(fighters, name, attacker.team))
+    and target.effects.explain(credits, :expose, name => is_on(fighters, name, attacker.team))
 }
 
 fn Replay.note_helpful(edit self, pools: [Pool]) {

@@ -84,6 +84,7 @@ pub fn health_removed(hit: Hit) -> Health {
 // Credits a hit on an enemy.
 pub fn Scoreboard.add_hit(edit self, hit: Hit, pools: [Pool]) -> Credits {
   claim result.total() == health_removed(hit) and result.is_fair()
+  claim result.are_for(pools) and result.follow_formula(health_removed(hit), pools)
   claim @score(hit.attacker).dealt == (old self).score(hit.attacker).dealt + health_removed(hit)
 
   removed = health_removed(hit)
