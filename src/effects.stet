@@ -5,9 +5,10 @@
 part proofs/effects
 
 import ./credit { Credits, Earning, Influence, Pool, Stake, Strength }
-import ./events { EventNumber, Tick }
+import ./events { Event, EventNumber, Tick }
+import ./history
 import ./names { Name }
-import ./rulebook { Modifier, Side }
+import ./rulebook { Modifier, Rulebook, Side }
 
 // What's left of a cast. With neither limit, it lasts until it's removed.
 data Life { ends: Int?, hits_left: Int? }
@@ -39,6 +40,8 @@ pub fn Effects.cast(
   effect: Name,
   rule: Modifier,
 ) {
+  claim @grew_from(old self, now, caster, effect, rule)
+
   @expire(now)
   if not @piles.any(pile => pile.effect == effect) { @piles.push(Pile { effect, rule }) }
   edit pile = @piles.first_where(each => each.effect == effect) else panic("it was just added")
@@ -46,6 +49,8 @@ pub fn Effects.cast(
 }
 
 fn Pile.add(edit self, number: EventNumber, now: Tick, caster: Name) {
+  claim @effect == old @effect and @rule == old @rule and @grew_from(old @casts, now, caster)
+
   fresh = Life { ends: @rule.ticks.map(ticks => now + ticks), hits_left: @rule.hits }
   life = if @rule.recast is :keep and @casts.last() is some(latest) { latest.life } else { fresh }
   @casts.push(Cast { number, caster, at: now, life })
@@ -68,15 +73,21 @@ fn Pile.renew_newest(edit self, life: Life) {
   }
 }
 
-pub fn Effects.remove(edit self, effect: Name) { @piles.retain(pile => pile.effect != effect) }
+pub fn Effects.remove(edit self, effect: Name) {
+  claim @are_left_of(old self, 0, 0) and not @has(effect)
+
+  @piles.retain(pile => pile.effect != effect)
+}
 
 pub fn Effects.expire(edit self, now: Tick) {
+  claim @are_left_of(old self, 0, 0) and @are_active(now)
+
   for edit pile in @piles { pile.casts.retain(cast => cast.life.is_active(now)) }
   @piles.retain(pile => not pile.casts.is_empty())
 }
 
 fn Life.is_active(self, now: Tick) -> Bool {
-  not (@ends is some(ends) and ends <= now) and @hits_left != 0
+  not (@ends is some(ends) and ends <= now) and not (@hits_left is some(hits) and hits <= 0)
 }
 
 // ## Hits
@@ -84,12 +95,29 @@ fn Life.is_active(self, now: Tick) -> Bool {
 // Counts a hit that the holder deals (`:boost`) or takes (`:expose`) against every cast on that
 // side.
 pub fn Effects.count_hit(edit self, side: Side) {
+  claim if side is :boost { @are_left_of(old self, 1, 0) } else { @are_left_of(old self, 0, 1) }
+
   for edit pile in @piles {
-    if pile.rule.side != side { continue }
-    for edit cast in pile.casts {
-      cast.life.hits_left = cast.life.hits_left.map(hits => hits - 1)
+    if pile.rule.side == side { pile.count_hit() }
+  }
+
+  prove every i, pile in @piles {
+    if side is :boost {
+      pile.is_left_of((old @piles)[i], 1, 0)
+    } else {
+      pile.is_left_of((old @piles)[i], 0, 1)
     }
   }
+}
+
+fn Pile.count_hit(edit self) {
+  claim @is_left_of(old self, 1, 1)
+
+  for edit cast in @casts {
+    cast.life.hits_left = cast.life.hits_left.map(hits => hits - 1)
+  }
+
+  prove every i, cast in @casts { cast.is_left_of((old @casts)[i], 1) }
 }
 
 // ## Pools

@@ -1,8 +1,11 @@
 // Replays a battle's events under a rulebook, to find what was active at each hit.
+part proofs/replay
+
 import ./battles { Battle }
 import ./credit { Credits, Pool }
 import ./effects { Effects }
-import ./events { Event, EventNumber, Hit, Tick }
+import ./events { Event, EventNumber, Heal, Hit, Tick }
+import ./history
 import ./names { Name }
 import ./rulebook { Rulebook }
 import ./scoreboard { Scoreboard, health_removed }
@@ -33,7 +36,7 @@ pub fn report(battle: Battle, book: Rulebook, log: [Event]) -> Report {
 
   claim if battle.is_disputed { not result.flaws.is_empty() }
 
-  replay = play_all(book, log)
+  replay = play_first(book, log, log.size)
   var flaws = List<Flaw>()
   if not is_whole(log) { flaws.push(:missing_events) }
   if battle.is_disputed { flaws.push(:disputed) }
@@ -50,10 +53,28 @@ fn is_whole(log: [Event]) -> Bool {
 
 // Returns none unless the event with this number is a hit that can be played.
 pub fn explain(book: Rulebook, log: [Event], number: EventNumber) -> Credits? {
+  // Every hit between characters who have joined is explained, fairly and in full.
+  claim if log.find_where(event => event.number == number) is some(at)
+      and history.hit_at(log, at) is some(hit) {
+    result is some(credits) and accounts_for(book, log, at, hit, credits)
+  } else {
+    result is none
+  }
+
   at = try log.find_where(event => event.number == number)
-  :hit(hit) = log[at].action else return none
-  var replay = play_all(book, log[..at])
-  replay.hit(log[at].tick, hit) catch _ { none }
+  var replay = play_first(book, log, at)
+  replay.play(book, log, at) catch _ { none }
+}
+
+// An effect earns credit only while it's active, and only for an ally's hit on an enemy.
+spec fn accounts_for(book: Rulebook, log: [Event], at: Int, hit: Hit, credits: Credits) -> Bool {
+  credits.total() == min(hit.damage, hit.health)
+    and credits.is_fair()
+    and every earning in credits.earnings {
+      every share in earning.shares {
+        history.may_earn(book, log, at, share.caster, earning.effect, earning.side)
+      }
+    }
 }
 
 data Fighter { team: Name, effects: Effects = Effects.new() }
@@ -67,42 +88,75 @@ type Replay {
 }
 
 // An event that can't be played is noted as a flaw, so that the rest can still be reported.
-fn play_all(book: Rulebook, log: [Event]) -> Replay {
+fn play_first(book: Rulebook, log: [Event], count: Size) -> Replay {
+  require count <= log.size
+  claim follow(result.fighters, book, log, count)
+
   var replay = Replay {}
-  for event in log {
-    replay.play(book, event) catch flaw { _ = replay.flaws.add(flaw) }
+  for at in 0..count {
+    invariant follow(replay.fighters, book, log, at)
+
+    spec before = replay.fighters
+    _ = replay.play(book, log, at) catch flaw { _ = replay.flaws.add(flaw) }
+    proof still_follow(before, replay.fighters, book, log, at)
   }
 
   replay
 }
 
-fn Replay.play(edit self, book: Rulebook, event: Event) {
+// Plays the event at this position, and returns its credits if it's a hit. A report and an
+// explanation both go through here.
+fn Replay.play(edit self, book: Rulebook, log: [Event], at: Size) -> Credits? {
+  require at < log.size
+  proved require follow(@fighters, book, log, at)
+  claim come_from(@fighters, old @fighters, book, log, at)
+  claim if history.hit_at(log, at) is some(hit) {
+    succeeds and result is some(credits) and accounts_for(book, log, at, hit, credits)
+  } else {
+    fails or result is none
+  }
+
+  proof unchanged_are_left(@fighters)
+  event = log[at]
   if event.tick < @now { @flaws.add(:clock_went_back) }
   @now = event.tick
 
   match event.action {
-    :join(character, team) => {
-      @fighters.get_or_insert(character, Fighter { team }).team = team
-      @board.add_character(character)
-    }
+    :join(character, team) => @join(character, team)
     :cast(caster, holder, effect) => @cast(book, event.number, caster, holder, effect)
-    :remove(holder, effect) => {
-      @check_joined(holder)
-      if not book.rules.has(effect) { fail Flaw.no_rule(effect) }
-      @fighters[holder].effects.remove(effect)
+    :remove(holder, effect) => @remove(book, holder, effect)
+    :hit(hit) => {
+      spec before = @fighters
+      credits = @hit(hit)
+      proof only_active_allies_earn(before, credits, book, log, at, hit)
+      return credits
     }
-    :hit(hit) => _ = @hit(event.tick, hit)
-    :heal(heal) => {
-      @check_joined(heal.healer)
-      @check_joined(heal.target)
-      @board.add_heal(heal)
-    }
+    :heal(heal) => @heal(heal)
     :end => {}
   }
+
+  none
 }
 
 fn Replay.check_joined(self, character: Name) {
   if not @fighters.has(character) { fail Flaw.not_joined(character) }
+}
+
+fn Replay.join(edit self, character: Name, team: Name) {
+  @fighters.get_or_insert(character, Fighter { team }).team = team
+  @board.add_character(character)
+}
+
+fn Replay.heal(edit self, heal: Heal) {
+  @check_joined(heal.healer)
+  @check_joined(heal.target)
+  @board.add_heal(heal)
+}
+
+fn Replay.remove(edit self, book: Rulebook, holder: Name, effect: Name) {
+  @check_joined(holder)
+  if not book.rules.has(effect) { fail Flaw.no_rule(effect) }
+  @fighters[holder].effects.remove(effect)
 }
 
 fn Replay.cast(
@@ -113,37 +167,79 @@ fn Replay.cast(
   holder: Name,
   effect: Name,
 ) {
+  claim @now == old @now and only_change(@fighters, old @fighters, holder)
+  claim if @fighters.get(holder) is some(fighter) and (old @fighters).get(holder) is some(earlier) {
+    fighter.effects.are_left_of(earlier.effects, 0, 0)
+      or (book.rules.get(effect) is some(:modifier(rule))
+        and fighter.effects.grew_from(earlier.effects, @now, caster, effect, rule))
+  }
+
+  proof unchanged_are_left(@fighters)
   @check_joined(caster)
   @check_joined(holder)
   rule = book.rules.get(effect) else fail Flaw.no_rule(effect)
   :modifier(modifier) = rule else return
 
   edit held = @fighters[holder].effects
+  spec earlier = held
   held.expire(@now)
+  spec active = held
   if held.cast_count() >= max_active_casts and not held.is_at_limit(caster, effect) {
     fail Flaw.too_many_casts(holder)
   }
 
   held.cast(number, @now, caster, effect, modifier)
+  proof effects.grew_from_part(earlier, active, held, @now, caster, effect, modifier)
   @board.add_cast(caster, effect)
 }
 
 // ## Hits
 
-fn Replay.hit(edit self, now: Tick, hit: Hit) -> Credits {
+fn Replay.hit(edit self, hit: Hit) -> Credits {
+  claim succeeds == (old @fighters.has(hit.attacker) and old @fighters.has(hit.target))
+  claim if fails { identical(@fighters, old @fighters) }
   claim if succeeds { result.total() == health_removed(hit) and result.is_fair() }
+  claim if succeeds { explains_while_active(old @fighters, @now, hit, result) }
+  claim if succeeds { are_worn_by(@fighters, old @fighters, hit) }
+  claim @now == old @now
 
   @check_joined(hit.attacker)
   @check_joined(hit.target)
-  @fighters[hit.attacker].effects.expire(now)
-  @fighters[hit.target].effects.expire(now)
+  spec before = @fighters
+  proof unchanged_are_left(before)
+  @fighters[hit.attacker].effects.expire(@now)
+  @fighters[hit.target].effects.expire(@now)
+  spec active = @fighters
+  prove are_active_part(active, before, @now, hit)
   credits = @credit_hit(hit)
-
-  @fighters[hit.attacker].effects.count_hit(:boost)
-  @fighters[hit.target].effects.count_hit(:expose)
-  is_knockout = 0 < hit.health <= hit.damage
-  if is_knockout { @fighters[hit.target].effects = Effects.new() }
+  wear(edit @fighters, hit)
+  proof worn_from_part(before, active, @fighters, @now, hit)
   credits
+}
+
+// Counts a hit against the casts that it used, and ends those on a target that it knocked out.
+fn wear(edit fighters: Map<Name, Fighter>, hit: Hit) {
+  claim are_worn_by(fighters, old fighters, hit)
+
+  proof unchanged_are_left(fighters)
+  spec before = fighters
+  fighters[hit.attacker].effects.count_hit(:boost)
+  spec between = fighters
+  fighters[hit.target].effects.count_hit(:expose)
+  proof if hit.attacker == hit.target {
+    effects.wear_adds_up(
+      before[hit.target].effects,
+      between[hit.target].effects,
+      fighters[hit.target].effects,
+      1,
+      0,
+      0,
+      1,
+    )
+  }
+
+  is_knockout = 0 < hit.health <= hit.damage
+  if is_knockout { fighters[hit.target].effects = Effects.new() }
 }
 
 fn Replay.credit_hit(edit self, hit: Hit) -> Credits {

@@ -111,3 +111,182 @@ proof fn own_pool_is_earned(
   prove pool.allied == [influence]
   prove pool.offer() == influence.offer() + pool.hostile
 }
+
+// ## How casts change
+
+pub spec fn Effects.has(self, effect: Name) -> Bool { @piles.any(pile => pile.effect == effect) }
+
+pub spec fn Effects.is_empty(self) -> Bool { @piles.is_empty() }
+
+pub spec fn Effects.are_active(self, now: Tick) -> Bool {
+  every pile in @piles {
+    every cast in pile.casts { cast.life.is_active(now) }
+  }
+}
+
+// Whether each cast was there before, and has since counted so many hits, dealt and taken.
+pub spec fn Effects.are_left_of(self, before: Effects, dealt: Int, taken: Int) -> Bool {
+  every pile in @piles {
+    any earlier in before.piles { pile.is_left_of(earlier, dealt, taken) }
+  }
+}
+
+spec fn Pile.is_left_of(self, before: Pile, dealt: Int, taken: Int) -> Bool {
+  @effect == before.effect and @rule == before.rule and every cast in @casts {
+    any earlier in before.casts {
+      cast.is_left_of(earlier, if @rule.side is :boost { dealt } else { taken })
+    }
+  }
+}
+
+spec fn Cast.is_left_of(self, before: Cast, hits: Int) -> Bool {
+  @caster == before.caster and @life.ends == before.life.ends and match before.life.hits_left {
+    some(had) => @life.hits_left is some(left) and left == had - hits
+    none => @life.hits_left is none
+  }
+}
+
+pub spec fn Effects.grew_from(
+  self,
+  before: Effects,
+  now: Tick,
+  caster: Name,
+  effect: Name,
+  rule: Modifier,
+) -> Bool {
+  every pile in @piles {
+    (pile.effect == effect and pile.rule == rule and pile.grew_from([], now, caster))
+      or any earlier in before.piles {
+        pile.is_left_of(earlier, 0, 0)
+          or (pile.effect == effect == earlier.effect
+            and pile.rule == earlier.rule
+            and pile.grew_from(earlier.casts, now, caster))
+      }
+  }
+}
+
+// Only `caster` is new, and any life that's new is the rule's, from `now`.
+spec fn Pile.grew_from(self, before: [Cast], now: Tick, caster: Name) -> Bool {
+  every cast in @casts {
+    (cast.caster == caster or any earlier in before { earlier.caster == cast.caster })
+      and (cast.life.is_within(@rule, now, 0)
+        or any earlier in before { earlier.life == cast.life })
+  }
+}
+
+// Whether it ends no later than a cast that was made at `since`, and has counted `used` hits.
+spec fn Life.is_within(self, rule: Modifier, since: Int, used: Int) -> Bool {
+  (if rule.ticks is some(ticks) { @ends is some(ends) and ends <= since + ticks } else { true })
+    and if rule.hits is some(hits) {
+      @hits_left is some(left) and left <= hits - used
+    } else {
+      true
+    }
+}
+
+pub proof fn wear_adds_up(
+  a: Effects,
+  b: Effects,
+  c: Effects,
+  dealt: Int,
+  taken: Int,
+  more_dealt: Int,
+  more_taken: Int,
+) {
+  require b.are_left_of(a, dealt, taken) and c.are_left_of(b, more_dealt, more_taken)
+  claim c.are_left_of(a, dealt + more_dealt, taken + more_taken)
+}
+
+pub proof fn grew_from_part(
+  a: Effects,
+  b: Effects,
+  c: Effects,
+  now: Tick,
+  caster: Name,
+  effect: Name,
+  rule: Modifier,
+) {
+  require b.are_left_of(a, 0, 0) and c.grew_from(b, now, caster, effect, rule)
+  claim c.grew_from(a, now, caster, effect, rule)
+}
+
+// ## How they follow the log
+
+// Whether the first `count` events account for every cast that `holder` has.
+pub spec fn Effects.follow(self, book: Rulebook, log: [Event], count: Int, holder: Name) -> Bool {
+  every pile in @piles { pile.follows(book, log, count, holder) }
+}
+
+spec fn Pile.follows(self, book: Rulebook, log: [Event], count: Int, holder: Name) -> Bool {
+  since = history.last_cast_at(log, count, holder, @effect)
+  used = history.hits_since_cast(log, count, holder, @effect, @rule.side)
+  book.rules.get(@effect) is some(:modifier(rule)) and rule == @rule and every cast in @casts {
+    history.cast_stands(log, count, cast.caster, holder, @effect)
+      and cast.life.is_within(@rule, since, used)
+  }
+}
+
+// Whether `self` is what the event at this position may leave of the effects that `holder` had.
+pub spec fn Effects.come_from(
+  self,
+  before: Effects,
+  book: Rulebook,
+  log: [Event],
+  at: Int,
+  holder: Name,
+) -> Bool {
+  event = log.get(at) else return false
+  if history.hit_at(log, at) is some(hit) {
+    if history.knocks_out(hit, holder) { return @is_empty() }
+    return @are_left_of(
+      before,
+      if hit.attacker == holder { 1 } else { 0 },
+      if hit.target == holder { 1 } else { 0 },
+    )
+  }
+
+  match event.action {
+    :remove(on, effect) if on == holder and book.rules.has(effect) =>
+      @are_left_of(before, 0, 0) and not @has(effect)
+    :cast(caster, on, effect) if on == holder => @are_left_of(before, 0, 0)
+      or (book.rules.get(effect) is some(:modifier(rule))
+        and @grew_from(before, event.tick, caster, effect, rule))
+    else => @are_left_of(before, 0, 0)
+  }
+}
+
+pub proof fn keep_following(
+  before: Effects,
+  after: Effects,
+  book: Rulebook,
+  log: [Event],
+  at: Int,
+  holder: Name,
+) {
+  require before.follow(book, log, at, holder) and after.come_from(before, book, log, at, holder)
+  claim after.follow(book, log, at + 1, holder)
+}
+
+pub proof fn active_casts_earn(
+  before: Effects,
+  active: Effects,
+  credits: Credits,
+  side: Side,
+  is_ally: fn(Name) -> Bool,
+  book: Rulebook,
+  log: [Event],
+  at: Int,
+  holder: Name,
+) {
+  require 0 <= at < log.size and before.follow(book, log, at, holder)
+  require active.are_left_of(before, 0, 0) and active.are_active(log[at].tick)
+  require active.explain(credits, side, is_ally)
+  claim every earning in credits.earnings {
+    every share in earning.shares {
+      if earning.side == side {
+        is_ally(share.caster)
+          and history.can_be_active(book, log, at, share.caster, holder, earning.effect, side)
+      }
+    }
+  }
+}

@@ -1,0 +1,109 @@
+// What the first `count` events of a battle's log say, read without replaying them. These are the
+// terms of the replay's claims, so they mustn't share any code with it.
+import ./events { Event, Hit }
+import ./names { Name }
+import ./rulebook { Modifier, Rulebook, Side }
+
+// The team of the character's latest JOIN.
+pub spec fn team_of(log: [Event], count: Int, character: Name) -> Name? {
+  if not (0 < count <= log.size) { return none }
+  if log[count - 1].action is :join(joined, team) and joined == character { return team }
+  team_of(log, count - 1, character)
+}
+
+// Returns the event at this position if it's a hit between characters who have joined.
+pub spec fn hit_at(log: [Event], at: Int) -> Hit? {
+  :hit(hit) = (try log.get(at)).action else return none
+  if team_of(log, at, hit.attacker) is none or team_of(log, at, hit.target) is none { return none }
+  hit
+}
+
+pub spec fn knocks_out(hit: Hit, character: Name) -> Bool {
+  hit.target == character and hit.health > 0 and hit.damage >= hit.health
+}
+
+// Whether the caster has cast the effect on the holder, with no REMOVE or knockout since.
+pub spec fn cast_stands(
+  log: [Event],
+  count: Int,
+  caster: Name,
+  holder: Name,
+  effect: Name,
+) -> Bool {
+  if not (0 < count <= log.size) { return false }
+  if hit_at(log, count - 1) is some(hit) and knocks_out(hit, holder) { return false }
+  match log[count - 1].action {
+    :cast(by, on, what) if by == caster and on == holder and what == effect => true
+    :remove(on, what) if on == holder and what == effect => false
+    else => cast_stands(log, count - 1, caster, holder, effect)
+  }
+}
+
+// The latest tick at which anyone cast the effect on the holder.
+pub spec fn last_cast_at(log: [Event], count: Int, holder: Name, effect: Name) -> Int {
+  if not (0 < count <= log.size) { return 0 }
+  earlier = last_cast_at(log, count - 1, holder, effect)
+  match log[count - 1].action {
+    :cast(_, on, what) if on == holder and what == effect => max(earlier, log[count - 1].tick)
+    else => earlier
+  }
+}
+
+// How many hits the holder has dealt (`:boost`) or taken (`:expose`) since the last such cast.
+pub spec fn hits_since_cast(
+  log: [Event],
+  count: Int,
+  holder: Name,
+  effect: Name,
+  side: Side,
+) -> Int {
+  claim result >= 0
+
+  if not (0 < count <= log.size) { return 0 }
+  if log[count - 1].action is :cast(_, on, what) and on == holder and what == effect { return 0 }
+  earlier = hits_since_cast(log, count - 1, holder, effect, side)
+  if hit_at(log, count - 1) is some(hit) and holder_in(hit, side) == holder {
+    earlier + 1
+  } else {
+    earlier
+  }
+}
+
+pub spec fn holder_in(hit: Hit, side: Side) -> Name {
+  if side is :boost { hit.attacker } else { hit.target }
+}
+
+// Whether the caster's effect on the holder can still be active for the event at this position. It
+// may have ended sooner than this says, if the latest cast didn't refresh it.
+pub spec fn can_be_active(
+  book: Rulebook,
+  log: [Event],
+  at: Int,
+  caster: Name,
+  holder: Name,
+  effect: Name,
+  side: Side,
+) -> Bool {
+  event = log.get(at) else return false
+  book.rules.get(effect) is some(:modifier(rule))
+    and rule.side == side
+    and cast_stands(log, at, caster, holder, effect)
+    and not (rule.ticks is some(ticks)
+      and event.tick >= last_cast_at(log, at, holder, effect) + ticks)
+    and not (rule.hits is some(hits) and hits_since_cast(log, at, holder, effect, side) >= hits)
+}
+
+// Whether the caster is an ally of the attacker and an enemy of the target, with an active effect.
+pub spec fn may_earn(
+  book: Rulebook,
+  log: [Event],
+  at: Int,
+  caster: Name,
+  effect: Name,
+  side: Side,
+) -> Bool {
+  hit = hit_at(log, at) else return false
+  team_of(log, at, caster) == team_of(log, at, hit.attacker)
+    and team_of(log, at, caster) != team_of(log, at, hit.target)
+    and can_be_active(book, log, at, caster, holder_in(hit, side), effect, side)
+}

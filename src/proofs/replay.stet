@@ -1,0 +1,219 @@
+// Why the replay's state always matches what the log says.
+part of replay
+
+// Whether the first `count` events account for every character's team and casts.
+spec fn follow(fighters: Map<Name, Fighter>, book: Rulebook, log: [Event], count: Int) -> Bool {
+  every name: Name {
+    match fighters.get(name) {
+      some(fighter) => history.team_of(log, count, name) == fighter.team
+        and fighter.effects.follow(book, log, count, name)
+      none => history.team_of(log, count, name) is none
+    }
+  }
+}
+
+// Whether `after` is what the event at this position may leave.
+spec fn come_from(
+  after: Map<Name, Fighter>,
+  before: Map<Name, Fighter>,
+  book: Rulebook,
+  log: [Event],
+  at: Int,
+) -> Bool {
+  every name: Name {
+    match after.get(name) {
+      some(fighter) => history.team_of(log, at + 1, name) == fighter.team
+        and match before.get(name) {
+          some(earlier) => fighter.effects.come_from(earlier.effects, book, log, at, name)
+          none => fighter.effects.is_empty()
+        }
+      none => history.team_of(log, at + 1, name) is none
+    }
+  }
+}
+
+proof fn still_follow(
+  before: Map<Name, Fighter>,
+  after: Map<Name, Fighter>,
+  book: Rulebook,
+  log: [Event],
+  at: Int,
+) {
+  require follow(before, book, log, at) and come_from(after, before, book, log, at)
+  claim follow(after, book, log, at + 1)
+
+  prove every name: Name {
+    if after.get(name) is some(fighter) { fighter.effects.follow(book, log, at + 1, name) }
+  } by {
+    if before.get(name) is some(earlier) and after.get(name) is some(fighter) {
+      effects.keep_following(earlier.effects, fighter.effects, book, log, at, name)
+    }
+  }
+}
+
+proof fn unchanged_are_left(fighters: Map<Name, Fighter>) {
+  claim every _, fighter in fighters { fighter.effects.are_left_of(fighter.effects, 0, 0) }
+}
+
+// Whether nothing has changed but this character's effects.
+spec fn only_change(after: Map<Name, Fighter>, before: Map<Name, Fighter>, holder: Name) -> Bool {
+  after.get(holder)?.team == before.get(holder)?.team and every name: Name {
+    name == holder or identical(after.get(name), before.get(name))
+  }
+}
+
+// ## Hits
+
+spec fn are_worn_by(after: Map<Name, Fighter>, before: Map<Name, Fighter>, hit: Hit) -> Bool {
+  every name: Name {
+    match (after.get(name), before.get(name)) {
+      (some(fighter), some(earlier)) => fighter.team == earlier.team
+        and if history.knocks_out(hit, name) {
+          fighter.effects.is_empty()
+        } else {
+          fighter.effects.are_left_of(
+            earlier.effects,
+            if hit.attacker == name { 1 } else { 0 },
+            if hit.target == name { 1 } else { 0 },
+          )
+        }
+      (none, none) => true
+      else => false
+    }
+  }
+}
+
+// Whether `active` is `before`, less the casts on the attacker and the target that have run out.
+spec fn are_active_part(
+  active: Map<Name, Fighter>,
+  before: Map<Name, Fighter>,
+  now: Tick,
+  hit: Hit,
+) -> Bool {
+  every name: Name {
+    match (active.get(name), before.get(name)) {
+      (some(fighter), some(earlier)) => fighter.team == earlier.team
+        and fighter.effects.are_left_of(earlier.effects, 0, 0)
+        and ((name != hit.attacker and name != hit.target) or fighter.effects.are_active(now))
+      (none, none) => true
+      else => false
+    }
+  }
+}
+
+proof fn worn_from_part(
+  before: Map<Name, Fighter>,
+  active: Map<Name, Fighter>,
+  after: Map<Name, Fighter>,
+  now: Tick,
+  hit: Hit,
+) {
+  require are_active_part(active, before, now, hit) and are_worn_by(after, active, hit)
+  claim are_worn_by(after, before, hit)
+
+  prove every name: Name {
+    if after.has(name) and not history.knocks_out(hit, name) {
+      after[name].effects.are_left_of(
+        before[name].effects,
+        if hit.attacker == name { 1 } else { 0 },
+        if hit.target == name { 1 } else { 0 },
+      )
+    }
+  } by {
+    effects.wear_adds_up(
+      before[name].effects,
+      active[name].effects,
+      after[name].effects,
+      0,
+      0,
+      if hit.attacker == name { 1 } else { 0 },
+      if hit.target == name { 1 } else { 0 },
+    )
+  }
+}
+
+spec fn explains_while_active(
+  before: Map<Name, Fighter>,
+  now: Tick,
+  hit: Hit,
+  credits: Credits,
+) -> Bool {
+  any active: Map<Name, Fighter> {
+    are_active_part(active, before, now, hit) and explains(active, hit, credits)
+  }
+}
+
+proof fn only_active_allies_earn(
+  before: Map<Name, Fighter>,
+  credits: Credits,
+  book: Rulebook,
+  log: [Event],
+  at: Int,
+  hit: Hit,
+) {
+  require history.hit_at(log, at) == hit and follow(before, book, log, at)
+  require 0 <= at < log.size and explains_while_active(before, log[at].tick, hit, credits)
+  claim every earning in credits.earnings {
+    every share in earning.shares {
+      history.may_earn(book, log, at, share.caster, earning.effect, earning.side)
+    }
+  }
+
+  prove every active: Map<Name, Fighter> {
+    if are_active_part(active, before, log[at].tick, hit) and explains(active, hit, credits) {
+      every earning in credits.earnings {
+        every share in earning.shares {
+          history.may_earn(book, log, at, share.caster, earning.effect, earning.side)
+        }
+      }
+    }
+  } by {
+    these_earn(before, active, credits, book, log, at, hit)
+  }
+}
+
+proof fn these_earn(
+  before: Map<Name, Fighter>,
+  active: Map<Name, Fighter>,
+  credits: Credits,
+  book: Rulebook,
+  log: [Event],
+  at: Int,
+  hit: Hit,
+) {
+  require history.hit_at(log, at) == hit and follow(before, book, log, at)
+  require 0 <= at < log.size
+    and are_active_part(active, before, log[at].tick, hit)
+    and explains(active, hit, credits)
+  claim every earning in credits.earnings {
+    every share in earning.shares {
+      history.may_earn(book, log, at, share.caster, earning.effect, earning.side)
+    }
+  }
+
+  spec team = active[hit.attacker].team
+  if team != active[hit.target].team {
+    effects.active_casts_earn(
+      before[hit.attacker].effects,
+      active[hit.attacker].effects,
+      credits,
+      :boost,
+      name => is_on(active, name, team),
+      book,
+      log,
+      at,
+      hit.attacker,
+    )
+    effects.active_casts_earn(
+      before[hit.target].effects,
+      active[hit.target].effects,
+      credits,
+      :expose,
+      name => is_on(active, name, team),
+      book,
+      log,
+      at,
+      hit.target,
+    )
+  }
+}
