@@ -40,7 +40,7 @@ pub fn Effects.cast(
   effect: Name,
   rule: Modifier,
 ) {
-  claim @grew_from(old self, now, caster, effect, rule)
+  claim @grew_from(old self, now, caster, effect, rule) and @size() <= (old self).size() + 1
 
   @expire(now)
   if not @piles.any(pile => pile.effect == effect) { @piles.push(Pile { effect, rule }) }
@@ -50,6 +50,7 @@ pub fn Effects.cast(
 
 fn Pile.add(edit self, number: EventNumber, now: Tick, caster: Name) {
   claim @effect == old @effect and @rule == old @rule and @grew_from(old @casts, now, caster)
+  claim @casts.size <= old @casts.size + 1
 
   fresh = Life { ends: @rule.ticks.map(ticks => now + ticks), hits_left: @rule.hits }
   life = if @rule.recast is :keep and @casts.last() is some(latest) { latest.life } else { fresh }
@@ -74,13 +75,13 @@ fn Pile.renew_newest(edit self, life: Life) {
 }
 
 pub fn Effects.remove(edit self, effect: Name) {
-  claim @are_left_of(old self, 0, 0) and not @has(effect)
+  claim @are_left_of(old self, 0, 0) and not @has(effect) and @size() <= (old self).size()
 
   @piles.retain(pile => pile.effect != effect)
 }
 
 pub fn Effects.expire(edit self, now: Tick) {
-  claim @are_left_of(old self, 0, 0) and @are_active(now)
+  claim @are_left_of(old self, 0, 0) and @are_active(now) and @size() <= (old self).size()
 
   for edit pile in @piles { pile.casts.retain(cast => cast.life.is_active(now)) }
   @piles.retain(pile => not pile.casts.is_empty())
@@ -96,6 +97,7 @@ fn Life.is_active(self, now: Tick) -> Bool {
 // side.
 pub fn Effects.count_hit(edit self, side: Side) {
   claim if side is :boost { @are_left_of(old self, 1, 0) } else { @are_left_of(old self, 0, 1) }
+  claim @size() == (old self).size()
 
   for edit pile in @piles {
     if pile.rule.side == side { pile.count_hit() }
@@ -111,7 +113,7 @@ pub fn Effects.count_hit(edit self, side: Side) {
 }
 
 fn Pile.count_hit(edit self) {
-  claim @is_left_of(old self, 1, 1)
+  claim @is_left_of(old self, 1, 1) and @casts.size == old @casts.size
 
   for edit cast in @casts {
     cast.life.hits_left = cast.life.hits_left.map(hits => hits - 1)

@@ -1,8 +1,34 @@
 // What the first `count` events of a battle's log say, read without replaying them. These are the
 // terms of the replay's claims, so they mustn't share any code with it.
-import ./events { Event, Hit }
+import ./events { Action, Event, Hit }
 import ./names { Name }
 import ./rulebook { Modifier, Rulebook, Side }
+
+// Whether the battle's END has arrived, with every event before it.
+pub spec fn is_whole(log: [Event]) -> Bool {
+  log.last() is some(last)
+    and last.action is :end
+    and every i, event in log { event.number == i + 1 }
+}
+
+// Whether the action is by or on the character, who should therefore have joined.
+pub spec fn involves(action: Action, character: Name) -> Bool {
+  match action {
+    :cast(caster, holder, _) => character == caster or character == holder
+    :remove(holder, _) => character == holder
+    :hit(hit) => character == hit.attacker or character == hit.target
+    :heal(heal) => character == heal.healer or character == heal.target
+    :join(..) | :end => false
+  }
+}
+
+pub spec fn casts_on(log: [Event], count: Int, holder: Name) -> Int {
+  claim result >= 0
+
+  if not (0 < count <= log.size) { return 0 }
+  earlier = casts_on(log, count - 1, holder)
+  if log[count - 1].action is :cast(_, on, _) and on == holder { earlier + 1 } else { earlier }
+}
 
 // The team of the character's latest JOIN.
 pub spec fn team_of(log: [Event], count: Int, character: Name) -> Name? {

@@ -34,7 +34,19 @@ pub fn report(battle: Battle, book: Rulebook, log: [Event]) -> Report {
       and every i, event in log { event.number == i + 1 }
   }
 
-  claim if battle.is_disputed { not result.flaws.is_empty() }
+  claim result.flaws.has(:missing_events) == not history.is_whole(log)
+  claim result.flaws.has(:disputed) == battle.is_disputed
+
+  // Every other flaw points to an event that's at fault. So a whole, sound battle has none.
+  claim every flaw in result.flaws {
+    flaw is :missing_events | :disputed
+      or any at in 0..log.size { is_at_fault(book, log, at, flaw) }
+  }
+
+  // And no event that makes no sense goes unnoticed.
+  claim if result.flaws.is_empty() {
+    every at in 0..log.size { makes_sense(book, log, at) }
+  }
 
   replay = play_first(book, log, log.size)
   var flaws = List<Flaw>()
@@ -43,7 +55,33 @@ pub fn report(battle: Battle, book: Rulebook, log: [Event]) -> Report {
   Report { flaws: flaws + replay.flaws.keys(), board: replay.board }
 }
 
+spec fn is_at_fault(book: Rulebook, log: [Event], at: Int, flaw: Flaw) -> Bool {
+  event = log.get(at) else return false
+  match flaw {
+    :missing_events | :disputed => false
+    :clock_went_back => at > 0 and event.tick < log[at - 1].tick
+    :no_rule(effect) => event.action is :cast(_, _, named) | :remove(_, named)
+      and named == effect
+      and not book.rules.has(effect)
+    :not_joined(character) =>
+      history.involves(event.action, character) and history.team_of(log, at, character) is none
+    // This counts casts that have ended too. `Replay.cast` claims that enough are active.
+    :too_many_casts(holder) => event.action is :cast(_, on, _)
+      and on == holder
+      and history.casts_on(log, at, holder) >= 1_000
+  }
+}
+
+spec fn makes_sense(book: Rulebook, log: [Event], at: Int) -> Bool {
+  not is_at_fault(book, log, at, :clock_went_back) and every name: Name {
+    not is_at_fault(book, log, at, :no_rule(name))
+      and not is_at_fault(book, log, at, :not_joined(name))
+  }
+}
+
 fn is_whole(log: [Event]) -> Bool {
+  claim result == history.is_whole(log)
+
   for i, event in log {
     if event.number != i + 1 { return false }
   }
@@ -90,11 +128,12 @@ type Replay {
 // An event that can't be played is noted as a flaw, so that the rest can still be reported.
 fn play_first(book: Rulebook, log: [Event], count: Size) -> Replay {
   require count <= log.size
-  claim follow(result.fighters, book, log, count)
+  claim result.has_played(book, log, count)
+  claim result.has_true_flaws(book, log, count)
 
   var replay = Replay {}
   for at in 0..count {
-    invariant follow(replay.fighters, book, log, at)
+    invariant replay.has_played(book, log, at) and replay.has_true_flaws(book, log, at)
 
     spec before = replay.fighters
     _ = replay.play(book, log, at) catch flaw { _ = replay.flaws.add(flaw) }
@@ -108,7 +147,18 @@ fn play_first(book: Rulebook, log: [Event], count: Size) -> Replay {
 // explanation both go through here.
 fn Replay.play(edit self, book: Rulebook, log: [Event], at: Size) -> Credits? {
   require at < log.size
-  proved require follow(@fighters, book, log, at)
+  proved require @has_played(book, log, at)
+  claim @now == log[at].tick and are_within_count(@fighters, log, at + 1)
+  claim if fails flaw { is_at_fault(book, log, at, flaw) }
+  claim every flaw: Flaw {
+    @flaws.has(flaw)
+      == ((old @flaws).has(flaw) or (flaw is :clock_went_back and is_at_fault(book, log, at, flaw)))
+  }
+
+  claim if succeeds and not is_at_fault(book, log, at, :clock_went_back) {
+    makes_sense(book, log, at)
+  }
+
   claim come_from(@fighters, old @fighters, book, log, at)
   claim if history.hit_at(log, at) is some(hit) {
     succeeds and result is some(credits) and accounts_for(book, log, at, hit, credits)
@@ -167,6 +217,14 @@ fn Replay.cast(
   holder: Name,
   effect: Name,
 ) {
+  claim if fails :too_many_casts(name) {
+    name == holder
+      and @fighters.get(holder) is some(full)
+      and full.effects.are_active(@now)
+      and full.effects.size() >= 1_000
+  }
+
+  claim size_of(@fighters, holder) <= size_of(old @fighters, holder) + if fails { 0 } else { 1 }
   claim @now == old @now and only_change(@fighters, old @fighters, holder)
   claim if @fighters.get(holder) is some(fighter) and (old @fighters).get(holder) is some(earlier) {
     fighter.effects.are_left_of(earlier.effects, 0, 0)
@@ -201,7 +259,8 @@ fn Replay.hit(edit self, hit: Hit) -> Credits {
   claim if succeeds { result.total() == health_removed(hit) and result.is_fair() }
   claim if succeeds { explains_while_active(old @fighters, @now, hit, result) }
   claim if succeeds { are_worn_by(@fighters, old @fighters, hit) }
-  claim @now == old @now
+  claim @now == old @now and identical(@flaws, old @flaws)
+  claim every name: Name { size_of(@fighters, name) <= size_of(old @fighters, name) }
 
   @check_joined(hit.attacker)
   @check_joined(hit.target)
@@ -220,6 +279,7 @@ fn Replay.hit(edit self, hit: Hit) -> Credits {
 // Counts a hit against the casts that it used, and ends those on a target that it knocked out.
 fn wear(edit fighters: Map<Name, Fighter>, hit: Hit) {
   claim are_worn_by(fighters, old fighters, hit)
+  claim every name: Name { size_of(fighters, name) <= size_of(old fighters, name) }
 
   proof unchanged_are_left(fighters)
   spec before = fighters

@@ -116,6 +116,12 @@ proof fn own_pool_is_earned(
 
 pub spec fn Effects.has(self, effect: Name) -> Bool { @piles.any(pile => pile.effect == effect) }
 
+pub spec fn Effects.size(self) -> Int {
+  claim result >= 0
+
+  @piles.sum(pile => pile.casts.size)
+}
+
 pub spec fn Effects.is_empty(self) -> Bool { @piles.is_empty() }
 
 pub spec fn Effects.are_active(self, now: Tick) -> Bool {

@@ -1,6 +1,28 @@
 // Why the replay's state always matches what the log says.
 part of replay
 
+spec fn Replay.has_played(self, book: Rulebook, log: [Event], count: Int) -> Bool {
+  @now == (log.get(count - 1)?.tick else 0)
+    and follow(@fighters, book, log, count)
+    and are_within_count(@fighters, log, count)
+}
+
+spec fn Replay.has_true_flaws(self, book: Rulebook, log: [Event], count: Int) -> Bool {
+  (every flaw in @flaws {
+    any at in 0..count { is_at_fault(book, log, at, flaw) }
+  }) and (not @flaws.is_empty() or every at in 0..count { makes_sense(book, log, at) })
+}
+
+spec fn size_of(fighters: Map<Name, Fighter>, name: Name) -> Int {
+  if fighters.get(name) is some(fighter) { fighter.effects.size() } else { 0 }
+}
+
+spec fn are_within_count(fighters: Map<Name, Fighter>, log: [Event], count: Int) -> Bool {
+  every name: Name {
+    size_of(fighters, name) <= history.casts_on(log, count, name)
+  }
+}
+
 // Whether the first `count` events account for every character's team and casts.
 spec fn follow(fighters: Map<Name, Fighter>, book: Rulebook, log: [Event], count: Int) -> Bool {
   every name: Name {
