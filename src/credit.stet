@@ -55,6 +55,22 @@ pub spec fn Earning.total(self) -> Int { @shares.sum(share => share.amount) }
 
 pub spec fn Credits.total(self) -> Int { @attacker + @earnings.sum(earning => earning.total()) }
 
+pub spec fn Credits.earned_by(self, caster: Name) -> Int {
+  @earnings.sum(earning => earned_in(earning.shares, caster))
+}
+
+pub spec fn Credits.earned_from(self, caster: Name, effect: Name) -> Int {
+  @earnings.sum(earning => if earning.effect == effect {
+    earned_in(earning.shares, caster)
+  } else {
+    0
+  })
+}
+
+pub spec fn earned_in(shares: [Share], caster: Name) -> Int {
+  shares.sum(share => if share.caster == caster { share.amount } else { 0 })
+}
+
 // No credit is negative. An effect never earns over a point less than one that's no stronger,
 // wherever they're listed, and nor does a caster. So equals are at most a point apart.
 pub spec fn Credits.is_fair(self) -> Bool {

@@ -133,3 +133,34 @@ pub spec fn may_earn(
     and team_of(log, at, caster) != team_of(log, at, hit.target)
     and can_be_active(book, log, at, caster, holder_in(hit, side), effect, side)
 }
+
+// What a character's hits and heals came to, apart from who earned them.
+pub spec data Deeds { dealt: Int, friendly_fire: Int, healed: Int, wasted_healing: Int }
+
+pub spec fn deeds_of(log: [Event], count: Int, character: Name) -> Deeds {
+  if not (0 < count <= log.size) {
+    return Deeds { dealt: 0, friendly_fire: 0, healed: 0, wasted_healing: 0 }
+  }
+
+  at = count - 1
+  was = deeds_of(log, at, character)
+  if hit_at(log, at) is some(hit) and hit.attacker == character {
+    removed = hit.health - max(hit.health - hit.damage, 0)
+    if is_on_enemy(log, at, hit) { return Deeds { ..was, dealt: was.dealt + removed } }
+    return Deeds { ..was, friendly_fire: was.friendly_fire + removed }
+  }
+
+  :heal(heal) = log[at].action else return was
+  if heal.healer != character { return was }
+  if team_of(log, at, heal.healer) is none or team_of(log, at, heal.target) is none { return was }
+  wasted = max(heal.amount - heal.lacking, 0)
+  Deeds {
+    ..was,
+    healed: was.healed + heal.amount - wasted,
+    wasted_healing: was.wasted_healing + wasted,
+  }
+}
+
+pub spec fn is_on_enemy(log: [Event], at: Int, hit: Hit) -> Bool {
+  team_of(log, at, hit.attacker) != team_of(log, at, hit.target)
+}

@@ -48,6 +48,9 @@ pub fn report(battle: Battle, book: Rulebook, log: [Event]) -> Report {
     every at in 0..log.size { makes_sense(book, log, at) }
   }
 
+  // Every hit and heal between characters who have joined is reported once, and in full.
+  claim result.board.has_deeds(log, log.size)
+
   replay = play_first(book, log, log.size)
   var flaws = List<Flaw>()
   if not is_whole(log) { flaws.push(:missing_events) }
@@ -148,6 +151,18 @@ fn play_first(book: Rulebook, log: [Event], count: Size) -> Replay {
 fn Replay.play(edit self, book: Rulebook, log: [Event], at: Size) -> Credits? {
   require at < log.size
   proved require @has_played(book, log, at)
+
+  // The scores go up by exactly the credits that an explanation lists, and in no other way.
+  claim if succeeds
+      and result is some(credits)
+      and log[at].action is :hit(hit)
+      and history.is_on_enemy(log, at, hit) {
+    @board.has_added(old @board, hit.attacker, credits)
+  } else {
+    @board.has_same_credit(old @board)
+  }
+
+  claim @board.has_deeds(log, at + 1)
   claim @now == log[at].tick and are_within_count(@fighters, log, at + 1)
   claim if fails flaw { is_at_fault(book, log, at, flaw) }
   claim every flaw: Flaw {
@@ -225,6 +240,7 @@ fn Replay.cast(
   }
 
   claim size_of(@fighters, holder) <= size_of(old @fighters, holder) + if fails { 0 } else { 1 }
+  claim @board.only_counts_casts(old @board)
   claim @now == old @now and only_change(@fighters, old @fighters, holder)
   claim if @fighters.get(holder) is some(fighter) and (old @fighters).get(holder) is some(earlier) {
     fighter.effects.are_left_of(earlier.effects, 0, 0)
@@ -255,7 +271,8 @@ fn Replay.cast(
 
 fn Replay.hit(edit self, hit: Hit) -> Credits {
   claim succeeds == (old @fighters.has(hit.attacker) and old @fighters.has(hit.target))
-  claim if fails { identical(@fighters, old @fighters) }
+  claim if fails { identical(self, old self) }
+  claim if succeeds { is_scored(@board, old @board, old @fighters, hit, result) }
   claim if succeeds { result.total() == health_removed(hit) and result.is_fair() }
   claim if succeeds { explains_while_active(old @fighters, @now, hit, result) }
   claim if succeeds { are_worn_by(@fighters, old @fighters, hit) }
@@ -305,7 +322,7 @@ fn wear(edit fighters: Map<Name, Fighter>, hit: Hit) {
 fn Replay.credit_hit(edit self, hit: Hit) -> Credits {
   claim result.total() == health_removed(hit) and result.is_fair()
   claim identical(@fighters, old @fighters)
-  claim explains(@fighters, hit, result)
+  claim explains(@fighters, hit, result) and is_scored(@board, old @board, @fighters, hit, result)
 
   (attacker, target) = (@fighters[hit.attacker], @fighters[hit.target])
   if attacker.team == target.team { return @board.add_friendly_fire(hit) }
@@ -346,10 +363,20 @@ spec fn explains(fighters: Map<Name, Fighter>, hit: Hit, credits: Credits) -> Bo
 }
 
 fn Replay.note_helpful(edit self, pools: [Pool]) {
+  claim @board.only_counts_casts(old @board)
+
   for pool in pools {
+    invariant @board.only_counts_casts(old @board)
+
     for influence in pool.allied {
+      invariant @board.only_counts_casts(old @board)
+
       for stake in influence.stakes {
+        invariant @board.only_counts_casts(old @board)
+
         for number in stake.casts {
+          invariant @board.only_counts_casts(old @board)
+
           if @helpful_casts.add(number) { @board.add_helpful_cast(stake.caster, influence.effect) }
         }
       }

@@ -1,7 +1,8 @@
 // What each character and each effect has contributed to one battle.
 import ./amounts { Health }
-import ./credit { Credits, Pool }
-import ./events { Heal, Hit }
+import ./credit { Credits, Earning, Pool, Share }
+import ./events { Event, Heal, Hit }
+import ./history { Deeds }
 import ./names { Name }
 
 pub data Score {
@@ -81,24 +82,128 @@ pub fn health_removed(hit: Hit) -> Health {
   min(hit.damage, hit.health)
 }
 
+// Whether the scores have gone up by exactly these credits.
+pub spec fn Scoreboard.has_added(
+  self,
+  before: Scoreboard,
+  attacker: Name,
+  credits: Credits,
+) -> Bool {
+  every name: Name {
+    (now, was) = (@score(name), before.score(name))
+    earned = credits.earned_by(name)
+    now.own == was.own + (if name == attacker { credits.attacker + earned } else { 0 })
+      and now.support == was.support + (if name == attacker { 0 } else { earned })
+      and every effect: Name {
+        @credit(name, effect) == before.credit(name, effect) + credits.earned_from(name, effect)
+      }
+  }
+}
+
+pub spec fn Scoreboard.has_same_credit(self, before: Scoreboard) -> Bool {
+  every name: Name {
+    @score(name).own == before.score(name).own
+      and @score(name).support == before.score(name).support
+      and every effect: Name { @credit(name, effect) == before.credit(name, effect) }
+  }
+}
+
+pub spec fn Scoreboard.deeds(self, character: Name) -> Deeds {
+  score = @score(character)
+  Deeds {
+    dealt: score.dealt,
+    friendly_fire: score.friendly_fire,
+    healed: score.healed,
+    wasted_healing: score.wasted_healing,
+  }
+}
+
+pub spec fn Scoreboard.has_deeds(self, log: [Event], count: Int) -> Bool {
+  every name: Name { @deeds(name) == history.deeds_of(log, count, name) }
+}
+
+pub spec fn Scoreboard.only_counts_casts(self, before: Scoreboard) -> Bool {
+  @has_same_credit(before) and every name: Name { @deeds(name) == before.deeds(name) }
+}
+
 // Credits a hit on an enemy.
 pub fn Scoreboard.add_hit(edit self, hit: Hit, pools: [Pool]) -> Credits {
   claim result.total() == health_removed(hit) and result.is_fair()
   claim result.are_for(pools) and result.follow_formula(health_removed(hit), pools)
-  claim @score(hit.attacker).dealt == (old self).score(hit.attacker).dealt + health_removed(hit)
+  claim @has_added(old self, hit.attacker, result)
+  claim every name: Name {
+    was = (old self).deeds(name)
+    @deeds(name) == Deeds {
+      ..was,
+      dealt: was.dealt + if name == hit.attacker { health_removed(hit) } else { 0 },
+    }
+  }
 
   removed = health_removed(hit)
   credits = credit.divide_hit(removed, pools, (caster, effect) => @credit(caster, effect))
   edit score = @characters.get_or_insert(hit.attacker, Score {})
   score.dealt += removed
   score.own += removed
-  for earning in credits.earnings {
-    for share in earning.shares {
-      @pass_credit(hit.attacker, share.caster, earning.effect, share.amount)
+  spec unshared = self
+  for at, earning in credits.earnings {
+    spec done = credits.earnings[..at]
+
+    invariant every name: Name { @deeds(name) == unshared.deeds(name) }
+    invariant every name: Name {
+      earned = done.sum(each => credit.earned_in(each.shares, name))
+      @score(name).own
+          == unshared.score(name).own
+            + (if name == hit.attacker { earned - done.sum(each => each.total()) } else { 0 })
+        and @score(name).support
+          == unshared.score(name).support + (if name == hit.attacker { 0 } else { earned })
     }
+
+    invariant every name: Name {
+      every effect: Name {
+        @credit(name, effect)
+          == unshared.credit(name, effect) + done.sum(each => if each.effect == effect {
+            credit.earned_in(each.shares, name)
+          } else {
+            0
+          })
+      }
+    }
+
+    @pass_earning(hit.attacker, earning)
   }
 
   credits
+}
+
+fn Scoreboard.pass_earning(edit self, attacker: Name, earning: Earning) {
+  claim @has_passed(old self, attacker, earning.effect, earning.shares)
+
+  for at, share in earning.shares {
+    invariant @has_passed(old self, attacker, earning.effect, earning.shares[..at])
+
+    @pass_credit(attacker, share.caster, earning.effect, share.amount)
+  }
+}
+
+spec fn Scoreboard.has_passed(
+  self,
+  before: Scoreboard,
+  attacker: Name,
+  effect: Name,
+  shares: [Share],
+) -> Bool {
+  every name: Name {
+    (now, was) = (@score(name), before.score(name))
+    earned = credit.earned_in(shares, name)
+    @deeds(name) == before.deeds(name)
+      and now.own
+        == was.own + (if name == attacker { earned - shares.sum(share => share.amount) } else { 0 })
+      and now.support == was.support + (if name == attacker { 0 } else { earned })
+      and every other: Name {
+        @credit(name, other)
+          == before.credit(name, other) + if other == effect { earned } else { 0 }
+      }
+  }
 }
 
 // What attackers earn by strengthening themselves stays their own.

@@ -4,6 +4,7 @@ part of replay
 spec fn Replay.has_played(self, book: Rulebook, log: [Event], count: Int) -> Bool {
   @now == (log.get(count - 1)?.tick else 0)
     and follow(@fighters, book, log, count)
+    and @board.has_deeds(log, count)
     and are_within_count(@fighters, log, count)
 }
 
@@ -85,6 +86,31 @@ spec fn only_change(after: Map<Name, Fighter>, before: Map<Name, Fighter>, holde
 }
 
 // ## Hits
+
+spec fn is_scored(
+  after: Scoreboard,
+  before: Scoreboard,
+  fighters: Map<Name, Fighter>,
+  hit: Hit,
+  credits: Credits,
+) -> Bool {
+  is_friendly = fighters.get(hit.attacker)?.team == fighters.get(hit.target)?.team
+  (if is_friendly {
+    after.has_same_credit(before)
+  } else {
+    after.has_added(before, hit.attacker, credits)
+  })
+    and every name: Name {
+      was = before.deeds(name)
+      removed = if name == hit.attacker { health_removed(hit) } else { 0 }
+      after.deeds(name)
+        == if is_friendly {
+          history.Deeds { ..was, friendly_fire: was.friendly_fire + removed }
+        } else {
+          history.Deeds { ..was, dealt: was.dealt + removed }
+        }
+    }
+}
 
 spec fn are_worn_by(after: Map<Name, Fighter>, before: Map<Name, Fighter>, hit: Hit) -> Bool {
   every name: Name {
