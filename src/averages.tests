@@ -1,8 +1,12 @@
+import ./replies
 import ./samples { log_of, report_on }
 
-expect mean(1, 3) == "0.33" and mean(2, 3) == "0.67" and mean(1, 8) == "0.13"
-expect mean(21, 20) == "1.05" and mean(0, 4) == "0.00"
-expect mean(i128(Int.max_value()) * 7, 7) == "9223372036854775807.00"
+expect mean(1, 3).digits() == "0.33"
+  and mean(2, 3).digits() == "0.67"
+  and mean(1, 8).digits() == "0.13"
+
+expect mean(21, 20).digits() == "1.05" and mean(0, 4).digits() == "0.00"
+expect mean(i128(Int.max_value()) * 7, 7).digits() == "9223372036854775807.00"
 
 test "a character is averaged over just the battles that it joined" {
   var averages = Averages.new()
@@ -19,4 +23,18 @@ test "a battle that lacks any one event is left out" {
   var averages = Averages.new()
   averages.add("b1", report_on(log))
   expect averages == Averages { left_out: [("b1", :missing_events)] }
+}
+
+test "an effect is averaged over its caster's battles, even those where it wasn't cast" {
+  var averages = Averages.new()
+  averages.add("b1", report_on(log_of(["1 END"])))
+  averages.add("b2", report_on(log_of(["1 JOIN dee party", "2 END"])))
+  averages.add("b3", report_on(log_of([
+    "1 JOIN dee party",
+    "1 CAST dee ann song",
+    "2 HIT ann ogre 15 99",
+    "3 END",
+  ])))
+  expect replies.average_lines(averages)
+    .has("effect dee song credit=2.50 casts=0.50 never_helped=0.00")
 }

@@ -1,5 +1,5 @@
 // Writes the lines of a listing. Each has a kind, some names and then `key=value` fields.
-import ./averages { Averages, mean }
+import ./averages { Averages }
 import ./battles { Battle, Gap }
 import ./credit { Credits, Earning }
 import ./names { Name }
@@ -76,14 +76,15 @@ fn share_lines(earning: Earning) -> List<Text> {
 pub fn average_lines(all: Averages) -> List<Text> {
   characters = all.characters.map((name, totals) => {
     fields = CharacterMeasure.all.map(
-      measure => "{measure.name}={mean(totals.sums[Int(measure)], totals.battles)}"
+      measure => "{measure.name}={all.character_mean(name, measure).digits()}"
     )
     "character {name} battles={totals.battles} {fields.join(" ")}"
   })
 
-  effects = all.effects.map(((caster, effect), sums) => {
-    joined = all.characters[caster].battles
-    fields = EffectMeasure.all.map(measure => "{measure.name}={mean(sums[Int(measure)], joined)}")
+  effects = all.effects.map(((caster, effect), _) => {
+    fields = EffectMeasure.all.map(
+      measure => "{measure.name}={all.effect_mean(caster, effect, measure).digits()}"
+    )
     "effect {caster} {effect} {fields.join(" ")}"
   })
 
