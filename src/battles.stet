@@ -1,6 +1,7 @@
 // One battle, and how much of it has arrived.
 import server/store
-import ./events { Event, EventNumber }
+import ./events { Event }
+import ./history
 import ./names { Name }
 
 pub type Battle {
@@ -30,6 +31,46 @@ pub fn Battle.count(edit self, event: Event) {
 // Builds have told two stories under this battle's name, so what's stored may be a mix of them.
 pub fn Battle.dispute(edit self) { @is_disputed = true }
 
+pub fn Battle.continues(self, earlier: Battle) -> Bool {
+  @encounter == earlier.encounter
+    and @rulebook == earlier.rulebook
+    and (@is_disputed or not earlier.is_disputed)
+}
+
+// Whether the tallies are those of this log, whose events are in the order of their numbers.
+pub spec fn Battle.describes(self, log: [Event]) -> Bool {
+  @received == log.size
+    and @highest == (log.last()?.number else 0)
+    and @has_end == (log.last() is some(last) and last.action is :end)
+    and every j in 0..log.size {
+      every i in 0..j { log[i].number < log[j].number }
+    }
+}
+
+pub proof fn is_complete_when_whole(battle: Battle, log: [Event]) {
+  require battle.describes(log)
+  claim (battle.delivery() is :complete) == (history.is_whole(log) and not battle.is_disputed)
+
+  prove every i in 0..log.size {
+    i + 1 <= log[i].number <= battle.highest - (log.size - 1 - i)
+  } by {
+    numbers_rise(log, 0, i)
+    numbers_rise(log, i, log.size - 1)
+  }
+}
+
+proof fn numbers_rise(log: [Event], from: Int, to: Int) {
+  require 0 <= from <= to < log.size
+  require every j in 0..log.size {
+    every i in 0..j { log[i].number < log[j].number }
+  }
+
+  claim log[to].number - log[from].number >= to - from
+  decreases to
+
+  if from < to { numbers_rise(log, from, to - 1) }
+}
+
 pub type Delivery = complete | incomplete | disputed
 
 pub fn Battle.delivery(self) -> Delivery {
@@ -40,12 +81,39 @@ pub fn Battle.delivery(self) -> Delivery {
 // Both ends are included. A gap with no `last` runs to an END that hasn't arrived.
 pub data Gap { first: Int, last: Int? }
 
-// `numbers` are those of the battle's events, in order.
-pub fn Battle.gaps(self, numbers: [EventNumber]) -> List<Gap> {
+spec fn Gap.covers(self, number: Int) -> Bool {
+  @first <= number and not (@last is some(last) and last < number)
+}
+
+pub fn Battle.gaps(self, log: [Event]) -> List<Gap> {
+  claim if @describes(log) { result.is_empty() == history.is_whole(log) }
+
+  // They cover just the numbers that haven't arrived, up to the END if that has.
+  claim if @describes(log) {
+    every number: Int {
+      result.any(gap => gap.covers(number))
+        == (number >= 1
+          and not (@has_end and number > @highest)
+          and not log.any(event => event.number == number))
+    }
+  }
+
   var gaps = List<Gap>(), expected = 1
-  for number in numbers {
-    if number > expected { gaps.push(Gap { first: expected, last: number - 1 }) }
-    expected = number + 1
+  for at, event in log {
+    invariant expected == if at == 0 { 1 } else { log[at - 1].number + 1 }
+    invariant if @describes(log) {
+      gaps.is_empty() == every i in 0..at { log[i].number == i + 1 }
+    }
+
+    invariant if @describes(log) {
+      every number: Int {
+        gaps.any(gap => gap.covers(number))
+          == (1 <= number < expected and not log[..at].any(each => each.number == number))
+      }
+    }
+
+    if event.number > expected { gaps.push(Gap { first: expected, last: event.number - 1 }) }
+    expected = event.number + 1
   }
 
   if not @has_end { gaps.push(Gap { first: expected, last: none }) }

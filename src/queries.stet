@@ -35,8 +35,7 @@ fn list_battles(state: State, after: Name?) -> List<Text> {
 }
 
 fn list_gaps(state: State, name: Name) -> List<Text> {
-  numbers = state.events_of(name).map(event => event.number)
-  state.battle(name).gaps(numbers).map(replies.gap_line)
+  state.battle(name).gaps(state.events_of(name)).map(replies.gap_line)
 }
 
 // ## Replays

@@ -30,9 +30,63 @@ pub fn State.new() -> State { State {} }
 pub State is saved_state.Stored {
   fn rules(before: State, after: State, edit tx: saved_state.Tx) {
     events_are_fixed = after.events.all_old_rows(before.events, _ => false)
-    tx.guard_rule("an event is never changed or removed", events_are_fixed)
+    kept_events = tx.keeps_rule("an event is never changed or removed", events_are_fixed)
+    proved require kept_events
+
+    battles_stay = after.battles.all_changes(before.battles, (_, was, now) => match (was, now) {
+      (some(earlier), some(later)) => later.continues(earlier)
+      (some(_), none) => false
+      (none, _) => true
+    })
+
+    kept_battles =
+      tx.keeps_rule("a battle is never removed, moved or cleared of a dispute", battles_stay)
+    proved require kept_battles
+
+    if not tx.skips_proof {
+      proved require if before.is_tallied() { after.is_tallied() }
+    }
   }
 }
+
+// Whether every battle's tallies are those of its stored events.
+pub spec fn State.is_tallied(self) -> Bool {
+  every name: Name { @has_tallied(name) }
+}
+
+spec fn State.has_tallied(self, name: Name) -> Bool {
+  count = @events.count_in(:under(name))
+  battle = @battles.row(name)
+    else return count == 0 and every number: EventNumber { @events.row((name, number)) is none }
+  battle.received == count
+    and (if battle.highest == 0 {
+      not battle.has_end
+    } else {
+      battle.highest <= events.max_events and @events.row((name, battle.highest)) is not none
+    })
+    and every number: EventNumber {
+      if @events.row((name, number)) is some(event) {
+        event.number == number <= battle.highest
+          and (event.action is :end) == (battle.has_end and number == battle.highest)
+      }
+    }
+}
+
+pub spec fn State.keeps_events(self, before: State) -> Bool {
+  every key: (Name, EventNumber) {
+    before.events.row(key) is none or @events.row(key) == before.events.row(key)
+  }
+}
+
+pub spec fn State.keeps_battles(self, before: State) -> Bool {
+  every name: Name {
+    if before.battles.row(name) is some(earlier) {
+      @battles.row(name) is some(later) and later.continues(earlier)
+    }
+  }
+}
+
+pub proof fn new_state_is_tallied() { claim State.new().is_tallied() }
 
 // ## Rules
 
@@ -58,15 +112,73 @@ pub fn State.battles_in(self, encounter: Name, book: Name) -> List<Name> {
 }
 
 // Returns a battle's events in the order of their numbers.
-pub fn State.events_of(self, battle: Name) -> List<Event> { @events.all().under(battle).values() }
+pub fn State.events_of(self, battle: Name) -> List<Event> {
+  claim if @is_tallied() and @battles.row(battle) is some(row) { row.describes(result) }
+
+  rows = @events.all().under(battle).to_list()
+  prove rows.size == @events.count_in(:under(battle))
+  prove every row in rows { row.0.0 == battle and @events.row(row.0) == row.1 }
+  prove every j in 0..rows.size {
+    every i in 0..j { rows[i].0.1 < rows[j].0.1 }
+  }
+
+  prove every number: EventNumber {
+    @events.row((battle, number)) is none or any row in rows { row.0.1 == number }
+  }
+
+  log = rows.map(row => row.1)
+  log
+}
 
 // Opening a battle again changes nothing, so a build can resend its whole log.
 pub fn State.open_battle(edit self, name: Name, encounter: Name, book: Name) {
+  claim if (old self).is_tallied() { @is_tallied() }
+  claim identical(@events, old @events) and @keeps_battles(old self)
+  claim @battles.differs_only_at(old @battles, name)
+
+  // A new name is always taken, and so is a repeat. Anything else is disputed.
+  claim succeeds
+    == ((old @battles).row(name) is not some(was)
+      or (was.encounter == encounter and was.rulebook == book))
+  claim @battles.row(name) is some(now)
+    and if succeeds { now.encounter == encounter and now.rulebook == book } else { now.is_disputed }
+
   battle = @battles.get(name) else return @battles.insert(name, Battle(encounter, book))
   if battle.encounter != encounter or battle.rulebook != book { @dispute(name) }
 }
 
 pub fn State.record(edit self, name: Name, event: Event) {
+  claim if (old self).is_tallied() { @is_tallied() }
+  claim @keeps_battles(old self) and @keeps_events(old self)
+
+  // An event that's accepted is stored as it was sent, and nothing else is.
+  claim if succeeds {
+    @events.row((name, event.number)) == event
+  } else {
+    identical(@events, old @events)
+  }
+
+  claim @events.differs_only_at(old @events, (name, event.number))
+  claim @battles.differs_only_at(old @battles, name)
+
+  // A repeat is accepted and changes nothing. A new event is accepted unless it, or another, would
+  // come after an END. Any other disputes its battle.
+  claim match ((old @battles).row(name), (old @events).row((name, event.number))) {
+    (none, _) => fails :not_found
+    (some(_), some(stored)) => if stored == event {
+      succeeds and identical(self, old self)
+    } else {
+      fails :conflict
+    }
+    (some(battle), none) => fails
+      == ((battle.has_end and event.number > battle.highest)
+        or (event.action is :end and battle.highest >= event.number))
+  }
+
+  claim if (old @battles).row(name) is some(was) {
+    @battles.row(name)?.is_disputed == (fails or was.is_disputed)
+  }
+
   var battle = @battle(name)
   if @events.get((name, event.number)) is some(stored) {
     if stored != event { @dispute(name) }

@@ -37,10 +37,25 @@ test "a battle doesn't see the events of one whose name begins with its own" {
   expect state.events_of("b").is_empty()
 }
 
-test "the store refuses a change to an event" {
-  before = state_with(join(1))
+fn breaks_a_rule(before: State, change: fn(edit State)) -> Bool {
   var after = copy before, tx = saved_state.fake_tx("", Moment.epoch())
-  after.events.put(("b1", 1), end(1))
+  change(edit after)
   saved_state.run_rules(before, after, edit tx)
-  expect tx.broken_rule is not none
+  tx.broken_rule is not none
+}
+
+test "the store refuses a change to an event" {
+  expect breaks_a_rule(state_with(join(1)), (edit state) => state.events.put(("b1", 1), end(1)))
+  expect breaks_a_rule(state_with(join(1)), (edit state) => state.events.remove(("b1", 1)))
+}
+
+test "the store refuses to remove a battle, move it or clear its dispute" {
+  var disputed = state_with(join(1))
+  expect disputed.record("b1", end(1)) fails :conflict
+  expect breaks_a_rule(disputed, (edit state) => state.battles.put("b1", Battle("cave", "v1")))
+
+  sound = state_with(join(1))
+  expect breaks_a_rule(sound, (edit state) => state.battles.remove("b1"))
+  expect breaks_a_rule(sound, (edit state) => state.battles.put("b1", Battle("lake", "v1")))
+  expect breaks_a_rule(sound, (edit state) => state.battles.put("b1", Battle("cave", "v2")))
 }

@@ -87,6 +87,8 @@ fn gather_writes(edit connection: listener.Connection, role: Role, first: Write)
 fn reply_to_writes(edit state: State, writes: [Write]) -> Text {
   var replies = ""
   for write in writes {
+    invariant state.keeps_events(old state) and state.keeps_battles(old state)
+
     apply(edit state, write) catch reason {
       replies.add(refusal(reason))
       continue
