@@ -283,3 +283,95 @@ test "builds that send the same battles at once count each of them once" {
     expect song_average().starts_with("battles counted=2 left_out=0; effect bo song credit=10.50")
   })
 }
+
+// ## Drawn deliveries
+
+type Position = Int where 1 <= it <= 8
+
+// A rival is an END at a tick that the battle never reaches.
+type Delivery = event(Position) | rest | rival(Position) | power_cut
+type Deliveries = List<Delivery> where it.size <= 6
+
+// Returns what MISSING should list, given each stored event's line by its number.
+fn gap_lines(stored: Map<Int, Text>) -> List<Text> {
+  highest = stored.keys().max() else 0
+  runs = List.filled_by(highest, i => i + 1).split_where(number => stored.has(number))
+  var lines =
+    runs.filter(run => not run.is_empty()).map(run => "missing {run[0]} {run[run.size - 1]}")
+  if not stored.any((_, line) => line.ends_with("END")) { lines.push("missing {highest + 1} end") }
+  lines
+}
+
+test "however a battle arrives, every query agrees on whether it's whole" (deliveries: Deliveries) {
+  with_server(() => {
+    set_song(50)
+    lines = battle_lines("b1", 50)
+    stream("build", lines[..1])
+    var stored = Map<Int, Text>(), is_disputed = false
+    for i, delivery in deliveries {
+      sent: List<(Int, Text)> = match delivery {
+        :event(number) => [(number, lines[number])]
+        :rest => [8, 3, 1, 7, 2, 6, 4].list().map(number => (number, lines[number]))
+        :rival(number) => [(number, "EVENT b1 {number} 99 END")]
+        :power_cut => {
+          power_loss()
+          start([])
+          []
+        }
+      }
+
+      for (number, line) in sent {
+        clashes = stored.any((other, kept) => if other == number {
+          kept != line
+        } else {
+          (if other < number { kept } else { line }).ends_with("END")
+        })
+
+        expect send("build-{i}", line).starts_with(if clashes { "ERR conflict" } else { "OK" })
+        if clashes { is_disputed = true } else { stored[number] = line }
+      }
+    }
+
+    expect_agreement(gap_lines(stored), stored.size, is_disputed)
+    if not is_disputed and stored.all((number, line) => line == lines[number]) {
+      stream("build-again", lines)
+      expect_agreement([], 8, false)
+      expect send("reader", "AVERAGES cave v1")
+        .contains("\neffect bo song credit=50.00 casts=2.00 ")
+    }
+  })
+}
+
+fn expect_agreement(gaps: [Text], events: Int, is_disputed: Bool) {
+  expect send("reader", "MISSING b1") == "OK {gaps.size}\n{gaps.join("\n")}".trim_end()
+  delivery = if is_disputed {
+    "disputed"
+  } else if gaps.is_empty() {
+    "complete"
+  } else {
+    "incomplete"
+  }
+
+  expect send("reader", "BATTLES").ends_with("events={events} delivery={delivery}")
+
+  report = send("reader", "REPORT b1")
+  expect report.contains("flaw missing_events") == not gaps.is_empty()
+  expect report.contains("flaw disputed") == is_disputed
+  counts = if delivery == "complete" { "counted=1 left_out=0" } else { "counted=0 left_out=1" }
+  expect send("reader", "AVERAGES cave v1").contains(counts)
+}
+
+test "a report names each kind of flaw, and a hit that can't be played isn't explained" {
+  with_server(() => {
+    stream("build", [
+      "BATTLE b1 cave v1",
+      "EVENT b1 1 5 JOIN ann party",
+      "EVENT b1 2 4 HIT ann ghost 1 1",
+      "EVENT b1 3 4 CAST ann ann dance",
+    ])
+    expect send("designer", "REPORT b1").starts_with(
+      "OK 5\nflaw missing_events\nflaw clock_went_back\nflaw not_joined ghost\nflaw no_rule dance\n"
+    )
+    expect send("designer", "EXPLAIN b1 2").starts_with("ERR not_a_hit")
+  })
+}
