@@ -375,3 +375,39 @@ test "a report names each kind of flaw, and a hit that can't be played isn't exp
     expect send("designer", "EXPLAIN b1 2").starts_with("ERR not_a_hit")
   })
 }
+
+// ## What a build can learn
+
+// Returns all that a build is told, once the designers have written these rules and another build
+// has sent a battle with this much support in it.
+fn told_to_build(rules: [Text], support: Int) -> Text {
+  var told = ""
+  with_server(() => {
+    stream("designer", rules + battle_lines("b1", support))
+    for line in battle_lines("b2", 50) + [
+      "EVENT b2 9 9 END",
+      "BATTLE b1 cave v1",
+      "BATTLE b3 cave v2",
+      "EVENT b3 1 0 CAST bo ann dance",
+      "EVENT b3 2 0 REMOVE ann song",
+      "MISSING b1",
+      "MISSING b3",
+      "RULE v1 song other",
+      "RULES v1",
+      "BATTLES",
+      "REPORT b1",
+      "REPORT b4",
+      "EXPLAIN b1 5",
+      "AVERAGES cave v1",
+    ] {
+      told.add(send("build", line) + "\n")
+    }
+  })
+
+  told
+}
+
+test "what a build is told doesn't depend on the rules, or on another battle's results" {
+  rules: List<Text> = ["RULE v1 song boost 50%", "RULE v2 dance other"]
+  expect told_to_build(rules, 50) == told_to_build([], 7)
+}

@@ -52,6 +52,11 @@ pub fn handle_connection(edit connection: listener.Connection, tokens: Tokens) {
 }
 
 fn respond(edit connection: listener.Connection, role: Role, line: [u8]) -> Text {
+  // Nothing that a build sends reads a rule, sets one, lists the battles or replays one.
+  claim before State.rulebook(_, _) { role is :designer }
+  claim before State.set_rule(_, _, _, _) { role is :designer }
+  claim before queries.run(query) { role is :designer or query is :missing(_) }
+
   match permitted_request(role, line) {
     :write(first) => {
       writes = gather_writes(edit connection, role, first)
@@ -70,6 +75,11 @@ fn permitted_request(role: Role, line: [u8]) -> Request {
 // Takes the writes that have already arrived behind `first`, so that a stream doesn't wait for the
 // disk at each line. It stops before any other line, which keeps the replies in order.
 fn gather_writes(edit connection: listener.Connection, role: Role, first: Write) -> List<Write> {
+  proved require role is :designer or first is not :rule(..)
+  claim if succeeds {
+    role is :designer or every write in result { write is not :rule(..) }
+  }
+
   var writes: List<Write> = [first]
   while writes.size < max_writes_per_change {
     size = connection.buffered().find('\n') else break
