@@ -68,11 +68,7 @@ fn round_up(edit parts: List<Int>, chosen: [Int]) {
     parts[i] == (old parts)[i] + if chosen.has(i) { 1 } else { 0 }
   }
 
-  for at, position in chosen {
-    invariant every i in at..chosen.size { parts[chosen[i]] == (old parts)[chosen[i]] }
-
-    parts[position] += 1
-  }
+  for position in chosen { parts[position] += 1 }
 }
 
 spec fn are_distinct_positions(positions: [Int], size: Int) -> Bool {

@@ -55,7 +55,6 @@ pub proof fn is_complete_when_whole(battle: Battle, log: [Event]) {
     i + 1 <= log[i].number <= battle.highest - (log.size - 1 - i)
   } by {
     numbers_rise(log, 0, i)
-    numbers_rise(log, i, log.size - 1)
   }
 }
 

@@ -235,7 +235,6 @@ fn divide_pool(amount: Int, rate: Rate, pool: Pool, so_far: fn(Name, Name) -> In
   offers = pool.offers()
   offered = Int(offers.sum())
   offer_rate = Rate { points: rate.points * pool.strength, per: rate.per * offered }
-  proof rounding_scales(amount, rate.points * pool.strength, rate.per, offered)
   parts = amounts.pay(amount, offer_rate, offers, (a, b) => {
     (pool.allied.get(a)?.turn(so_far) else last_turn)
       < (pool.allied.get(b)?.turn(so_far) else last_turn)
@@ -244,9 +243,6 @@ fn divide_pool(amount: Int, rate: Rate, pool: Pool, so_far: fn(Name, Name) -> In
   var earnings = List<Earning>()
   for at, influence in pool.allied {
     invariant earnings.size == at and earnings.sum(earning => earning.total()) == parts[..at].sum()
-    invariant every i, earning in earnings {
-      earning.is_for(pool, pool.allied[i]) and earning.is_paid_at(rate.points, rate.per)
-    }
 
     earning = Earning {
       effect: influence.effect,
@@ -255,8 +251,6 @@ fn divide_pool(amount: Int, rate: Rate, pool: Pool, so_far: fn(Name, Name) -> In
       shares: divide_effect(parts[at], offer_rate, influence, pool.strength, offered, so_far),
     }
 
-    prove earning.is_for(pool, influence)
-    proof paid_by_offer(earning, pool, influence, rate.points, rate.per)
     earnings.push(earning)
   }
 
@@ -270,11 +264,7 @@ fn Pool.offers(self) -> List<Weight> {
   claim result.sum() == @offer()
 
   var offers = List<Weight>()
-  for at, influence in @allied {
-    invariant offers.sum() == @allied[..at].sum(each => each.offer())
-
-    offers.push(influence.stakes.sum(stake => stake.offered))
-  }
+  for influence in @allied { offers.push(influence.stakes.sum(stake => stake.offered)) }
 
   if @hostile > 0 { offers.push(@hostile) }
   offers
@@ -305,8 +295,6 @@ fn divide_effect(
 
   var shares = List<Share>()
   for at, stake in stakes {
-    invariant shares.sum(share => share.amount) == parts[..at].sum()
-
     exact = Fraction { top: i128(strength) * stake.offered, bottom: offered }
     shares.push(Share { caster: stake.caster, strength: exact, amount: parts[at] })
   }

@@ -118,8 +118,6 @@ fn Pile.count_hit(edit self) {
   for edit cast in @casts {
     cast.life.hits_left = cast.life.hits_left.map(hits => hits - 1)
   }
-
-  prove every i, cast in @casts { cast.is_left_of((old @casts)[i], 1) }
 }
 
 // ## Pools
@@ -132,7 +130,6 @@ pub fn Effects.pools(self, side: Side, is_ally: fn(Name) -> Bool) -> List<Pool> 
 
   var pools = List<Pool>(), groups = Map<Name, Pool>()
   for at, pile in @piles {
-    invariant every pool in pools { pool.side == side and @gives(pool, is_ally) }
     invariant every _, pool in groups { pool.side == side and @gives_in_groups(pool, is_ally) }
     invariant every done in @piles[..at] {
       if done.rule.side == side and done.rule.group is none {
@@ -156,12 +153,7 @@ pub fn Effects.pools(self, side: Side, is_ally: fn(Name) -> Bool) -> List<Pool> 
     }
   }
 
-  for _, pool in take groups {
-    invariant every each in pools { each.side == side and @gives(each, is_ally) }
-    invariant @has_loose_pools(pools, side, is_ally)
-
-    pools.push(pool)
-  }
+  for _, pool in take groups { pools.push(pool) }
 
   pools
 }

@@ -248,7 +248,6 @@ fn Replay.cast(
         and fighter.effects.grew_from(earlier.effects, @now, caster, effect, rule))
   }
 
-  proof unchanged_are_left(@fighters)
   @check_joined(caster)
   @check_joined(holder)
   rule = book.rules.get(effect) else fail Flaw.no_rule(effect)

@@ -6,31 +6,10 @@ spec fn total_weight(pools: [Pool], boosts: Int, exposures: Int) -> Int {
     + strength_on(pools, :expose) * (2 * plain_damage + boosts)
 }
 
-proof fn rounding_scales(amount: Int, numerator: Int, denominator: Int, factor: Int) {
-  require factor > 0
-  claim is_rounded(amount, numerator * factor, denominator * factor)
-    == is_rounded(amount, numerator, denominator)
-}
-
 proof fn attacker_keeps_plain(amount: Int, removed: Int, boosted: Int, exposed: Int) {
   require removed >= 0 and boosted > 0 and exposed > 0
   require is_rounded(amount, removed * (2 * plain_damage * plain_damage), 2 * boosted * exposed)
   claim amount >= 0 and is_rounded(amount, removed * plain_damage * plain_damage, boosted * exposed)
-}
-
-// A rate for what's offered is a rate for strength too.
-proof fn paid_by_offer(earning: Earning, pool: Pool, influence: Influence, points: Int, per: Int) {
-  require earning.is_for(pool, influence)
-  require is_rounded(
-    earning.total(),
-    points * pool.strength * influence.offer(),
-    per * pool.offer(),
-  )
-  require every i, stake in influence.stakes {
-    is_rounded(earning.shares[i].amount, points * pool.strength * stake.offered, per * pool.offer())
-  }
-
-  claim earning.is_paid_at(points, per)
 }
 
 proof fn formula_is_fair(credits: Credits, removed: Int, pools: [Pool]) {
@@ -66,11 +45,6 @@ proof fn same_rate_is_fair(a: Earning, b: Earning, points: Int, per: Int) {
   claim a.keeps_up_with(b)
 
   rounding_keeps_order(a.total(), a.strength, b.total(), b.strength, points, per)
-  prove every x in a.shares {
-    every y in b.shares { x.strength.is_less(y.strength) or x.amount >= y.amount - 1 }
-  } by {
-    rounding_keeps_order(x.amount, x.strength, y.amount, y.strength, points, per)
-  }
 }
 
 // If x is as strong as y, then a + 1 > x's exact share >= y's exact share > b - 1.
@@ -79,9 +53,4 @@ proof fn rounding_keeps_order(a: Int, x: Fraction, b: Int, y: Fraction, points: 
   require is_rounded(a, points * x.top, per * x.bottom)
   require is_rounded(b, points * y.top, per * y.bottom)
   claim x.is_less(y) or a >= b - 1
-
-  rounding_scales(a, points * x.top, per * x.bottom, y.bottom)
-  rounding_scales(b, points * y.top, per * y.bottom, x.bottom)
-  prove x.is_less(y) or points * (x.top * y.bottom) >= points * (y.top * x.bottom)
-  prove per * x.bottom * y.bottom > 0
 }

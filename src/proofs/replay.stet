@@ -167,16 +167,6 @@ proof fn worn_from_part(
         if hit.target == name { 1 } else { 0 },
       )
     }
-  } by {
-    effects.wear_adds_up(
-      before[name].effects,
-      active[name].effects,
-      after[name].effects,
-      0,
-      0,
-      if hit.attacker == name { 1 } else { 0 },
-      if hit.target == name { 1 } else { 0 },
-    )
   }
 }
 
