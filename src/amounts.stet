@@ -37,6 +37,8 @@ pub fn pay(total: Int, rate: Rate, weights: [Weight], wins_tie: fn(Int, Int) -> 
   if weights.size == 1 { return [total] }
 
   var parts = List<Int>(), losses = List<i128>(), short = List<Int>()
+  parts.reserve(weights.size)
+  losses.reserve(weights.size)
   for at, weight in weights {
     invariant parts.size == at and losses.size == at
     invariant every i in 0..at {

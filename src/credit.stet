@@ -232,6 +232,14 @@ fn divide_pool(amount: Int, rate: Rate, pool: Pool, so_far: fn(Name, Name) -> In
     earning.is_for(pool, pool.allied[i]) and earning.is_paid_at(rate.points, rate.per)
   }
 
+  // Usually there's nothing to divide.
+  if pool.hostile == 0 and pool.allied[..] is [sole] and sole.stakes[..] is [stake] {
+    strength = Fraction { top: i128(pool.strength) * stake.offered, bottom: stake.offered }
+    shares: List<Share> = [Share { caster: stake.caster, strength, amount }]
+    earning = Earning { effect: sole.effect, side: pool.side, strength, shares }
+    return Credits { attacker: 0, earnings: [earning] }
+  }
+
   offers = pool.offers()
   offered = Int(offers.sum())
   offer_rate = Rate { points: rate.points * pool.strength, per: rate.per * offered }

@@ -161,6 +161,14 @@ pub fn Effects.pools(self, side: Side, is_ally: fn(Name) -> Bool) -> List<Pool> 
 fn Pile.pool(self, is_ally: fn(Name) -> Bool) -> Pool {
   claim @is_all_of(result, is_ally)
 
+  // This is the usual case, and needs no Map.
+  if @casts[..] is [only] and is_ally(only.caster) {
+    strength = @stack_strength()
+    stakes: List<Stake> = [Stake { caster: only.caster, offered: strength, casts: [only.number] }]
+    allied: List<Influence> = [Influence { effect: @effect, stakes }]
+    return Pool { side: @rule.side, strength, allied, hostile: 0 }
+  }
+
   var stakes = List<Stake>(), hostile = 0
   holdings = @casts_by_caster().into_list()
   spec all = holdings

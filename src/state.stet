@@ -126,7 +126,9 @@ pub fn State.events_of(self, battle: Name) -> List<Event> {
     @events.row((battle, number)) is none or any row in rows { row.0.1 == number }
   }
 
-  log = rows.map(row => row.1)
+  var log = List<Event>()
+  log.reserve(rows.size)
+  for (_, event) in take rows { log.push(event) }
   log
 }
 
