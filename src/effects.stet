@@ -41,6 +41,7 @@ pub fn Effects.cast(
   rule: Modifier,
 ) {
   claim @grew_from(old self, now, caster, effect, rule) and @size() <= (old self).size() + 1
+  claim @has_cast(caster, effect)
 
   @expire(now)
   if not @piles.any(pile => pile.effect == effect) { @piles.push(Pile { effect, rule }) }
@@ -50,7 +51,7 @@ pub fn Effects.cast(
 
 fn Pile.add(edit self, number: EventNumber, now: Tick, caster: Name) {
   claim @effect == old @effect and @rule == old @rule and @grew_from(old @casts, now, caster)
-  claim @casts.size <= old @casts.size + 1
+  claim @casts.size <= old @casts.size + 1 and @casts.last()?.caster == caster
 
   fresh = Life { ends: @rule.ticks.map(ticks => now + ticks), hits_left: @rule.hits }
   life = if @rule.recast is :keep and @casts.last() is some(latest) { latest.life } else { fresh }
@@ -82,6 +83,7 @@ pub fn Effects.remove(edit self, effect: Name) {
 
 pub fn Effects.expire(edit self, now: Tick) {
   claim @are_left_of(old self, 0, 0) and @are_active(now) and @size() <= (old self).size()
+  claim @keep_active(old self, now)
 
   for edit pile in @piles { pile.casts.retain(cast => cast.life.is_active(now)) }
   @piles.retain(pile => not pile.casts.is_empty())

@@ -239,6 +239,10 @@ fn Replay.cast(
       and full.effects.size() >= 1_000
   }
 
+  claim if succeeds and book.rules.get(effect) is some(:modifier(_)) {
+    @fighters.get(holder) is some(fighter) and fighter.effects.has_cast(caster, effect)
+  }
+
   claim size_of(@fighters, holder) <= size_of(old @fighters, holder) + if fails { 0 } else { 1 }
   claim @board.only_counts_casts(old @board)
   claim @now == old @now and only_change(@fighters, old @fighters, holder)

@@ -116,6 +116,23 @@ proof fn own_pool_is_earned(
 
 pub spec fn Effects.has(self, effect: Name) -> Bool { @piles.any(pile => pile.effect == effect) }
 
+pub spec fn Effects.has_cast(self, caster: Name, effect: Name) -> Bool {
+  any pile in @piles {
+    pile.effect == effect and pile.casts.last()?.caster == caster
+  }
+}
+
+// Whether every cast that had time and hits left is still here.
+spec fn Effects.keep_active(self, before: Effects, now: Tick) -> Bool {
+  every earlier in before.piles {
+    every cast in earlier.casts {
+      (cast.life.ends is some(ends) and now >= ends)
+        or (cast.life.hits_left is some(hits) and hits < 1)
+        or any pile in @piles { pile.effect == earlier.effect and pile.casts.has(cast) }
+    }
+  }
+}
+
 pub spec fn Effects.size(self) -> Int {
   claim result >= 0
 
