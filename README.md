@@ -84,7 +84,7 @@ A name is one word of up to 96 bytes, with no `=`. A battle may have 100,000 eve
 
 ## How credit is shared
 
-With boosts that total B and exposures that total E, a hit is taken to be (1 + B)(1 + E) times its plain damage. The attacker keeps the plain damage, and each effect earns what it adds. Damage that needed both a boost and an exposure is halved between them. When more casts are active than can stack, their casters share.
+With boosts that total B and exposures that total E, a hit is taken to be (1 + B)(1 + E) times its plain damage. The attacker keeps the plain damage, and each effect earns what it adds. Damage that needed both a boost and an exposure is halved between them. When more casts are active than can stack, their casters share. Each effect, and each of its casters, gets its exact share rounded up or down to a whole point.
 
 A character's `contribution` is its `own` part of what it `dealt`, plus its `support` of allies' hits. A cast `never_helped` if it counted in no hit by its caster's team that hurt an enemy.
 
@@ -92,13 +92,20 @@ A battle with any flaw is left out of averages. The flaws are `missing_events`, 
 
 ## What's proved, and what isn't
 
-Proved:
-- The credits for a hit add up exactly to the health it removed, and none is negative.
-- In one hit, two boosts of equal strength earn at most a point apart, in whatever order they're listed, and so do two exposures. Finding which casts are active, and each one's strength, is only tested.
-- A battle's contributions add up to the damage that it reports as dealt.
-- A battle's report has a flaw if its END or any event before it is missing, or if it's disputed. A report with a flaw changes no average, and any other is counted.
-- Each heal on the scoreboard is split exactly into restored and wasted, and none is wasted until the target is at full health.
+Each item says what's proved, and then where that proof stops.
 
-Checked on every write: a stored event is never changed or removed.
+- **A hit's credits add up** exactly to the health it removed, and none is negative. Every hit between characters who have joined can be explained.
+- **Equal effects earn at most a point apart** in one hit, however many allies cast each, and so do casters with equal shares. That compares a boost with a boost, and an exposure with an exposure. Outside a group, an effect is exactly as strong as its rule and its stacks say, and each ally who holds it gets a share by stacks. Which of a group's effects count, and how they share, is only tested.
+- **Each credit is less than a point from the formula above,** given the effects that were found. So is the attacker's, unless an enemy's effect adds to it. That each effect is found just once, and who gets a tied point, are only tested.
+- **Only an ally's active effect earns credit, and only for a hit on an enemy.** The caster is on the attacker's team by their latest JOINs, and the target isn't. The caster cast that boost on the attacker or that exposure on the target, with no REMOVE or knockout since. Its `ticks` and `hits` haven't run out since anyone last cast it there. Exactly when each cast ends under each `recast`, and that the order of casting doesn't matter, are only tested.
+- **A hit adds to the scores exactly the credits that it's explained by,** and no other event changes those. A battle's contributions add up to the damage dealt. That all the `EXPLAIN`s of a battle add up to its `REPORT` is only tested, on drawn battles.
+- **A report has each hit and heal once,** if its characters had joined. Every point of a heal is restored or wasted, and none is wasted until the target is at full health. The counts of `casts` and `never_helped` are only tested.
+- **A report has `missing_events` just when an event is missing,** and `disputed` just when the battle is. Every other flaw points to an event that's at fault, so a whole, sound battle has none. A battle whose clock goes back, or that lacks a rule or a JOIN, always has one. `too_many_casts` takes at least 1,000 active casts on one character, and what happens at that limit is only tested.
+- **`BATTLES`, `MISSING` and `REPORT` agree on whether a battle is whole,** since every write keeps a battle's tallies equal to its stored events. The gaps are just the numbers that haven't arrived.
+- **A report with a flaw changes no average.** Any other adds each of its figures once, and a mean is that sum over the counted battles that the character joined, to the nearest hundredth. Finding an encounter's battles, and the formulas for `contribution` and `never_helped`, are only tested.
+- **No request changes or removes a stored event,** removes a battle, moves it to another encounter or rulebook, or clears its dispute. Those are also checked on every write. An event that fits its battle is stored as it was sent, a repeat changes nothing, and any other disputes the battle. That `OK` is sent just for those that were stored, and that they survive a crash, are only tested.
+- **A build's request never looks up or sets a rulebook, and its only query is `MISSING`.** Signing in is only tested, and so is that its replies are the same whatever the rules and results are.
 
-The rest is only tested. That includes stacking, refreshing, expiry and the order of casts (against a small simulated game), who counts as an ally, the sums behind averages, parsing, the text of replies, signing in, and that confirmed events survive a crash and count once.
+The proofs are about the functions behind the commands. Parsing, passing the stored battle and rulebook to those functions, and the text of replies are only tested. The proofs take the store's word for its tables, and say nothing of a request that panics. Overflow is checked at run time, and the largest amounts are tested.
+
+The tests compare the replay with two models that share none of its code. One is a small game that knows each hit's plain damage. The other is a referee that works out each caster's exact share, in battles with knockouts and changes of team.
