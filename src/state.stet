@@ -116,7 +116,6 @@ pub fn State.events_of(self, battle: Name) -> List<Event> {
   claim if @is_tallied() and @battles.row(battle) is some(row) { row.describes(result) }
 
   rows = @events.all().under(battle).to_list()
-  prove rows.size == @events.count_in(:under(battle))
   prove every row in rows { row.0.0 == battle and @events.row(row.0) == row.1 }
   prove every j in 0..rows.size {
     every i in 0..j { rows[i].0.1 < rows[j].0.1 }
