@@ -11,11 +11,11 @@ test "a boost and an exposure earn their casters credit" {
 }
 
 // Three allies cast a song on Ann, and Eve casts a drum of the same strength. Then Ann attacks.
-fn shared_and_lone(damages: [Int]) -> Scoreboard {
+fn shared_and_lone(damages: [Int], settings: Str = "") -> Scoreboard {
   var lines: List<Text> = ["0 JOIN dee party", "0 JOIN eve party", "1 CAST eve ann drum"]
   for bard in ["bo", "cy", "dee"] { lines.push("1 CAST {bard} ann song") }
   for damage in damages { lines.push("2 HIT ann ogre {damage} 1000000000000") }
-  book = book_of(["song boost 20%", "drum boost 20%"])
+  book = book_of(["song boost 20% {settings}", "drum boost 20% {settings}"])
   report(Battle("cave", "v1"), book, log_of(lines.map(line => line[..]))).board
 }
 
@@ -28,6 +28,12 @@ test "an effect with three casters earns as much as an equal one with a single c
   board = shared_and_lone([plain * 14 / 10])
   expect board.score("ann").own == plain
   expect song_credit(board) == plain / 5 and board.credit("eve", "drum") == plain / 5
+}
+
+test "effects that tie in a group earn the same, however many allies cast each" {
+  board = shared_and_lone([7_200], "group=attack")
+  expect board.score("ann").own == 6_000
+  expect (song_credit(board), board.credit("eve", "drum")) == (600, 600)
 }
 
 test "a shared effect takes turns with an equal one at the rounding point" (damages: List<u32>) {
