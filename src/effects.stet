@@ -234,36 +234,55 @@ spec fn Pile.stacks_of(self, caster: Name) -> Int { @casts.count(cast => cast.ca
 
 spec fn Pile.strength(self) -> Int { min(@casts.size, @rule.stacks) * @rule.percent.units }
 
-// Whether the credits on this side come from these effects, and leave out no ally's. Which of a
-// group's effects count, and how they share, isn't said.
+spec fn Pile.is_grouped_with(self, other: Pile) -> Bool {
+  @rule.group is not none and other.rule.group == @rule.group and other.rule.side == @rule.side
+}
+
+// An effect counts unless its group has a stronger one.
+spec fn Effects.counts(self, pile: Pile) -> Bool {
+  every other in @piles { not pile.is_grouped_with(other) or other.strength() <= pile.strength() }
+}
+
+// How many effects share this one's strength, including itself.
+spec fn Effects.ties(self, pile: Pile) -> Int {
+  if pile.rule.group is none { return 1 }
+  @piles.count(other => pile.is_grouped_with(other) and other.strength() == pile.strength())
+}
+
+// Whether the credits on this side come from the effects that count, and leave out no ally's.
 pub spec fn Effects.explain(self, credits: Credits, side: Side, is_ally: fn(Name) -> Bool) -> Bool {
   (every earning in credits.earnings {
-    earning.side != side or any pile in @piles { pile.has_earned(earning, is_ally) }
+    earning.side != side
+      or any pile in @piles { @counts(pile) and pile.has_earned(earning, @ties(pile), is_ally) }
   })
     and every pile in @piles {
-      if pile.rule.side == side
-          and pile.rule.group is none
-          and pile.casts.any(cast => is_ally(cast.caster)) {
-        any earning in credits.earnings { pile.has_earned(earning, is_ally) }
+      if pile.rule.side == side and @counts(pile) and pile.casts.any(cast => is_ally(cast.caster)) {
+        any earning in credits.earnings { pile.has_earned(earning, @ties(pile), is_ally) }
       }
     }
 }
 
 // The earning has a share for each ally who holds a stack, and for nobody else.
-spec fn Pile.has_earned(self, earning: Earning, is_ally: fn(Name) -> Bool) -> Bool {
+spec fn Pile.has_earned(self, earning: Earning, ties: Int, is_ally: fn(Name) -> Bool) -> Bool {
   earning.effect == @effect
     and earning.side == @rule.side
     and (every share in earning.shares { is_ally(share.caster) and @stacks_of(share.caster) > 0 })
     and (every cast in @casts {
       not is_ally(cast.caster) or any share in earning.shares { share.caster == cast.caster }
     })
-    and (@rule.group is not none or @is_exactly_shared(earning, is_ally))
+    and @is_exactly_shared(earning, ties, is_ally)
 }
 
-// An effect is as strong as its rule says, however many allies cast it, and they share by stacks.
-spec fn Pile.is_exactly_shared(self, earning: Earning, is_ally: fn(Name) -> Bool) -> Bool {
-  (@casts.any(cast => not is_ally(cast.caster)) or earning.strength.equals(@strength(), 1))
+// Effects that tie have equal parts of their strength, however many cast each. An effect's casters
+// share its part by stacks.
+spec fn Pile.is_exactly_shared(
+  self,
+  earning: Earning,
+  ties: Int,
+  is_ally: fn(Name) -> Bool,
+) -> Bool {
+  (@casts.any(cast => not is_ally(cast.caster)) or earning.strength.equals(@strength(), ties))
     and every share in earning.shares {
-      share.strength.equals(@strength() * @stacks_of(share.caster), @casts.size)
+      share.strength.equals(@strength() * @stacks_of(share.caster), ties * @casts.size)
     }
 }

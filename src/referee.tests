@@ -212,9 +212,9 @@ fn Referee.dues(
     // What an effect adds is averaged over having the other side's effects, and not having them.
     setting = @setting(cast.spell)
     other_side = 10_000 + if setting.side is :boost { exposed } else { boosted }
-    top = i128(removed) * other_side * @strength(cast.holder, cast.spell) * setting.power.hundredths
-    bottom =
-      i128(2) * boosted * exposed * sharers.sum(each => @setting(each.spell).power.hundredths)
+    top = i128(removed) * other_side * @strength(cast.holder, cast.spell)
+    tied_spells = Spell.all.count(spell => sharers.any(each => each.spell == spell))
+    bottom = i128(2) * boosted * exposed * tied_spells * @casts_of(cast.holder, cast.spell).size
     if edit dues.first_where(due => (due.caster, due.spell) == (cast.caster, cast.spell))
         is some(due) {
       due.top += top

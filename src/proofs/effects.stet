@@ -64,17 +64,17 @@ pub proof fn pools_explain(
   claim effects.explain(credits, side, is_ally)
 
   prove every earning in credits.earnings {
-    earning.side != side or any pile in effects.piles { pile.has_earned(earning, is_ally) }
+    earning.side != side or any pile in effects.piles { pile.has_earned(earning, effects.ties(pile), is_ally) }
   } by {
     prove every pool in pools {
       every influence in pool.allied {
         if earning.side == side and earning.is_for(pool, influence) {
-          any pile in effects.piles { pile.has_earned(earning, is_ally) }
+          any pile in effects.piles { pile.has_earned(earning, effects.ties(pile), is_ally) }
         }
       }
     } by {
       prove every pile in effects.piles {
-        if pile.is_all_of(pool, is_ally) { pile.has_earned(earning, is_ally) }
+        if pile.is_all_of(pool, is_ally) { pile.has_earned(earning, effects.ties(pile), is_ally) }
       } by {
         own_pool_is_earned(pile, pool, influence, earning, is_ally)
       }
@@ -84,12 +84,12 @@ pub proof fn pools_explain(
   prove every pile in effects.piles {
     every pool in pools {
       if pile.is_all_of(pool, is_ally) and pile.casts.any(cast => is_ally(cast.caster)) {
-        any earning in credits.earnings { pile.has_earned(earning, is_ally) }
+        any earning in credits.earnings { pile.has_earned(earning, effects.ties(pile), is_ally) }
       }
     }
   } by {
     prove every earning in credits.earnings {
-      if earning.is_for(pool, pool.allied[0]) { pile.has_earned(earning, is_ally) }
+      if earning.is_for(pool, pool.allied[0]) { pile.has_earned(earning, effects.ties(pile), is_ally) }
     } by {
       own_pool_is_earned(pile, pool, pool.allied[0], earning, is_ally)
     }
@@ -106,7 +106,7 @@ proof fn own_pool_is_earned(
   require pile.is_all_of(pool, is_ally)
     and pool.allied.has(influence)
     and earning.is_for(pool, influence)
-  claim pile.has_earned(earning, is_ally)
+  claim pile.has_earned(earning, 1, is_ally)
 
   prove pool.allied == [influence]
   prove pool.offer() == influence.offer() + pool.hostile
