@@ -3,13 +3,12 @@
 ## Open questions
 - **What is the game's damage formula?** The spec gives none. We take it that the boosts on an attacker add up, the exposures on a target add up, and the two totals multiply. If the game multiplies one boost by another, supporters are credited too little.
 - **Who earns a cast that adds nothing, because an equal one is already there?** We read "whichever was cast first" strictly, so the two casters share for as long as both casts last.
-- **When two effects tie in a group, are the effects equal, or their casts?** We take the casts, as for one effect. So if three allies cast one 20% boost and a fourth casts another of the same group, each ally earns a quarter. Outside a group, the two effects earn the same in all.
 - **Who loses the overkill of a finishing blow?** Everyone does, in proportion. So a supporter earns part of a blow that would have been fatal without help.
 - **Should a corrected rule change old reports?** It does. A rebalanced build should therefore name a new rulebook.
 
 ## Rules that must always hold
 1. The credits for a hit add up exactly to the health it removed, and nobody's is negative.
-2. Equal effects get equal credit for a hit, apart from a rounding point, whichever was cast first and however many allies cast each. In a group, that goes for equal casts.
+2. Equal effects get equal credit for a hit, apart from a rounding point, whichever was cast first and however many allies cast each. That includes effects that tie in a group.
 3. A battle with missing events never counts in a balance average.
 4. An effect earns credit only while it's active, and only for an ally's hit on an enemy.
 5. Every point of a heal is reported as either restored or wasted.
@@ -20,7 +19,7 @@
 - Past the limit on stacks, casters share by how many stacks each holds. Nobody holds more than the limit, so a further cast replaces that caster's oldest.
 - A character with 1,000 active casts can still have one replaced that way.
 - A refresh renews only the newest casts that fit the limit, and any of the same tick as those. Older ones run out as they would have.
-- Effects that tie for strongest in a group share. A weaker one earns nothing meanwhile, and still runs out.
+- An effect earns nothing while its group has a stronger one, and still runs out.
 - Every HIT counts against `hits`, including a miss and friendly fire.
 - A hit that takes the last of a character's health ends the effects on that character, but not those that it cast on others.
 - Teams are compared at the moment of the hit. What an enemy's effect adds stays with the attacker, and so does what attackers add for themselves.

@@ -84,7 +84,7 @@ A name is one word of up to 96 bytes, with no `=`. A battle may have 100,000 eve
 
 ## How credit is shared
 
-With boosts that total B and exposures that total E, a hit is taken to be (1 + B)(1 + E) times its plain damage. The attacker keeps the plain damage, and each effect earns what it adds. Damage that needed both a boost and an exposure is halved between them. When more casts are active than can stack, their casters share. Each effect, and each of its casters, gets its exact share rounded up or down to a whole point.
+With boosts that total B and exposures that total E, a hit is taken to be (1 + B)(1 + E) times its plain damage. The attacker keeps the plain damage, and each effect earns what it adds. Damage that needed both a boost and an exposure is halved between them. Effects that tie for strongest in a group share equally. When more casts are active than can stack, their casters share. Each effect, and each of its casters, gets its exact share rounded up or down to a whole point.
 
 A character's `contribution` is its `own` part of what it `dealt`, plus its `support` of allies' hits. A cast `never_helped` if it counted in no hit by its caster's team that hurt an enemy.
 
@@ -95,7 +95,7 @@ A battle with any flaw is left out of averages. The flaws are `missing_events`, 
 Each item says what's proved, and then where that proof stops.
 
 - **A hit's credits add up** exactly to the health it removed, and none is negative. Every hit between characters who have joined can be explained.
-- **Equal effects earn at most a point apart** in one hit, however many allies cast each, and so do casters with equal shares. That compares a boost with a boost, and an exposure with an exposure. Outside a group, an effect is exactly as strong as its rule and its stacks say, and each ally who holds it gets a share by stacks. Which of a group's effects count, and how they share, is only tested.
+- **Equal effects earn at most a point apart** in one hit, however many allies cast each, and so do casters with equal shares. That compares a boost with a boost or an exposure with an exposure, where both are in one group or neither is in any, and no enemy has cast them too. An effect counts unless its group has a stronger one. It's exactly as strong as its rule and its stacks say, divided equally with any that tie with it, and each ally who holds it gets a share by stacks.
 - **Each credit is less than a point from the formula above,** given the effects that were found. So is the attacker's, unless an enemy's effect adds to it. That each effect is found just once, and who gets a tied point, are only tested.
 - **Only an ally's active effect earns credit, and only for a hit on an enemy.** The caster is on the attacker's team by their latest JOINs, and the target isn't. The caster cast that boost on the attacker or that exposure on the target, with no REMOVE or knockout since. Its `ticks` and `hits` haven't run out since anyone last cast it there. Exactly when each cast ends under each `recast`, and that the order of casting doesn't matter, are only tested.
 - **A hit adds to the scores exactly the credits that it's explained by,** and no other event changes those. A battle's contributions add up to the damage dealt. That all the `EXPLAIN`s of a battle add up to its `REPORT` is only tested, on drawn battles.

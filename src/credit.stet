@@ -19,24 +19,20 @@ pub const plain_damage = 10_000
 // Extra damage, in ten-thousandths of the plain damage. The limit is 100 stacks of 1000%.
 pub type Strength = Int where 0 < it <= 1_000 * plain_damage
 
-// The strength that some casts would give if there were no limit on stacks.
-pub type Offer = Int where it >= 0
-
 // One ally's casts of one effect, at the moment of a hit.
-pub data Stake { caster: Name, offered: Offer, casts: List<EventNumber> }
+pub data Stake { caster: Name, casts: List<EventNumber> }
 
-pub data Influence { effect: Name, stakes: List<Stake> }
+// One effect's casts, which share what it earns. An enemy's cast can strengthen a hit too, as a
+// curse of rage does. `hostile` counts those, and the attacker keeps their part.
+pub data Influence { effect: Name, stakes: List<Stake>, hostile: Size }
 
-// Casts that give one strength together, and share it by what they offer. They're those of one
-// effect, or of the effects that tie for strongest in a group.
-//
-// An enemy's cast can strengthen a hit too, as a curse of rage does. What's `hostile` is weighed,
-// so that allies don't earn its part, but the attacker keeps that part.
-pub data Pool { side: Side, strength: Strength, allied: List<Influence>, hostile: Offer }
+// What gives one strength. That's one effect, or those that tie for strongest in a group, which
+// have equal parts of it.
+pub data Pool { side: Side, strength: Strength, influences: List<Influence> }
 
-pub spec fn Influence.offer(self) -> Int { @stakes.sum(stake => stake.offered) }
+pub spec fn Influence.allied(self) -> Int { @stakes.sum(stake => stake.casts.size) }
 
-pub spec fn Pool.offer(self) -> Int { @allied.sum(influence => influence.offer()) + @hostile }
+spec fn Pool.has_hostile(self) -> Bool { @influences.any(influence => influence.hostile > 0) }
 
 // A strength that needn't be whole.
 pub data Fraction { top: i128, bottom: Int } where top >= 0 and bottom > 0
@@ -103,28 +99,29 @@ spec fn Earning.is_paid_at(self, points: Int, per: Int) -> Bool {
 // Whether the earning has this influence's casters, each with its exact part of the pool's
 // strength.
 pub spec fn Earning.is_for(self, pool: Pool, influence: Influence) -> Bool {
+  bottom = pool.influences.size * (influence.allied() + influence.hostile)
   @effect == influence.effect
     and @side == pool.side
-    and @strength.top == pool.strength * influence.offer()
-    and @strength.bottom == pool.offer()
-    and @shares.size == influence.stakes.size
+    and @strength.top == pool.strength * influence.allied()
+    and @strength.bottom == bottom
+    and @shares.size == influence.stakes.size > 0
     and every i, share in @shares {
       share.caster == influence.stakes[i].caster
-        and share.strength.top == pool.strength * influence.stakes[i].offered
-        and share.strength.bottom == pool.offer()
+        and share.strength.top == pool.strength * influence.stakes[i].casts.size
+        and share.strength.bottom == bottom
     }
 }
 
-// Whether the pools' allied effects have earnings, and nothing else has.
+// Whether the effects that allies have cast have earnings, and nothing else has.
 pub spec fn Credits.are_for(self, pools: [Pool]) -> Bool {
   (every earning in @earnings {
     any pool in pools {
-      any influence in pool.allied { earning.is_for(pool, influence) }
+      any influence in pool.influences { earning.is_for(pool, influence) }
     }
   })
     and every pool in pools {
-      every influence in pool.allied {
-        any earning in @earnings { earning.is_for(pool, influence) }
+      every influence in pool.influences {
+        influence.stakes.is_empty() or any earning in @earnings { earning.is_for(pool, influence) }
       }
     }
 }
@@ -135,7 +132,7 @@ pub spec fn Credits.follow_formula(self, removed: Int, pools: [Pool]) -> Bool {
   exposed = plain_damage + strength_on(pools, :expose)
   unaided = removed * plain_damage * plain_damage
   (@attacker + 1) * (boosted * exposed) > unaided
-    and (pools.any(pool => pool.hostile > 0) or is_rounded(@attacker, unaided, boosted * exposed))
+    and (pools.any(pool => pool.has_hostile()) or is_rounded(@attacker, unaided, boosted * exposed))
     and every earning in @earnings {
       opposite = if earning.side is :boost { exposed } else { boosted }
       earning.is_paid_at(removed * (plain_damage + opposite), 2 * boosted * exposed)
@@ -170,7 +167,7 @@ pub fn divide_hit(removed: Health, pools: [Pool], so_far: fn(Name, Name) -> Int)
   for at, pool in pools {
     invariant credits.total() == parts[pools.size] + parts[..at].sum()
     invariant credits.attacker >= parts[pools.size]
-    invariant credits.attacker == parts[pools.size] or pools.any(each => each.hostile > 0)
+    invariant credits.attacker == parts[pools.size] or pools.any(each => each.has_hostile())
     invariant credits.are_for(pools[..at])
     invariant every earning in credits.earnings {
       earning.is_paid_at(removed * unit_weight(earning.side, boosts, exposures), whole)
@@ -226,88 +223,92 @@ fn unit_weight(side: Side, boosts: Int, exposures: Int) -> Int {
 fn divide_pool(amount: Int, rate: Rate, pool: Pool, so_far: fn(Name, Name) -> Int) -> Credits {
   proved require is_rounded(amount, rate.points * pool.strength, rate.per)
   claim result.total() == amount
-  claim result.attacker >= 0 and (result.attacker == 0 or pool.hostile > 0)
-  claim result.earnings.size == pool.allied.size
-  claim every i, earning in result.earnings {
-    earning.is_for(pool, pool.allied[i]) and earning.is_paid_at(rate.points, rate.per)
+  claim result.attacker >= 0 and (result.attacker == 0 or pool.has_hostile())
+  claim result.are_for([pool])
+  claim every earning in result.earnings {
+    earning.side == pool.side and earning.is_paid_at(rate.points, rate.per)
   }
 
   // Usually there's nothing to divide.
-  if pool.hostile == 0 and pool.allied[..] is [sole] and sole.stakes[..] is [stake] {
-    strength = Fraction { top: i128(pool.strength) * stake.offered, bottom: stake.offered }
+  if pool.influences[..] is [sole] and sole.hostile == 0 and sole.stakes[..] is [stake] {
+    strength = Fraction { top: i128(pool.strength) * stake.casts.size, bottom: stake.casts.size }
     shares: List<Share> = [Share { caster: stake.caster, strength, amount }]
     earning = Earning { effect: sole.effect, side: pool.side, strength, shares }
     return Credits { attacker: 0, earnings: [earning] }
   }
 
-  offers = pool.offers()
-  offered = Int(offers.sum())
-  offer_rate = Rate { points: rate.points * pool.strength, per: rate.per * offered }
-  parts = amounts.pay(amount, offer_rate, offers, (a, b) => {
-    (pool.allied.get(a)?.turn(so_far) else last_turn)
-      < (pool.allied.get(b)?.turn(so_far) else last_turn)
+  ties = pool.influences.size
+  effect_rate = Rate { points: rate.points * pool.strength, per: rate.per * ties }
+  parts = amounts.pay(amount, effect_rate, List.filled(ties, Weight(1)), (a, b) => {
+    pool.influences[a].turn(so_far) < pool.influences[b].turn(so_far)
   })
 
-  var earnings = List<Earning>()
-  for at, influence in pool.allied {
-    invariant earnings.size == at and earnings.sum(earning => earning.total()) == parts[..at].sum()
-
-    earning = Earning {
-      effect: influence.effect,
-      side: pool.side,
-      strength: Fraction { top: offers[at] * pool.strength, bottom: offered },
-      shares: divide_effect(parts[at], offer_rate, influence, pool.strength, offered, so_far),
+  var credits = Credits { attacker: 0, earnings: [] }
+  for at, influence in pool.influences {
+    invariant credits.total() == parts[..at].sum()
+    invariant credits.attacker >= 0 and (credits.attacker == 0 or pool.has_hostile())
+    invariant every earning in credits.earnings {
+      earning.is_paid_at(rate.points, rate.per)
+        and any each in pool.influences { earning.is_for(pool, each) }
     }
 
-    earnings.push(earning)
+    invariant every done in pool.influences[..at] {
+      done.stakes.is_empty() or any earning in credits.earnings { earning.is_for(pool, done) }
+    }
+
+    more = divide_effect(parts[at], rate, pool, influence, so_far)
+    credits.attacker += more.attacker
+    credits.earnings.append(more.earnings)
   }
 
-  Credits { attacker: if pool.hostile > 0 { parts[pool.allied.size] } else { 0 }, earnings }
+  credits
 }
 
-// Returns each allied effect's offer, and then the enemies' if they have one.
-fn Pool.offers(self) -> List<Weight> {
-  claim result.size == @allied.size + if @hostile > 0 { 1 } else { 0 }
-  claim every i, influence in @allied { result[i] == influence.offer() }
-  claim result.sum() == @offer()
-
-  var offers = List<Weight>()
-  for influence in @allied { offers.push(influence.stakes.sum(stake => stake.offered)) }
-
-  if @hostile > 0 { offers.push(@hostile) }
-  offers
-}
-
-// `rate` is for each unit that's offered, and `strength` and `offered` are the pool's.
+// Divides one effect's part of a pool. `rate` is for each unit of strength.
 fn divide_effect(
   amount: Int,
   rate: Rate,
+  pool: Pool,
   influence: Influence,
-  strength: Strength,
-  offered: Int,
   so_far: fn(Name, Name) -> Int,
-) -> List<Share> {
-  proved require is_rounded(amount, rate.points * influence.offer(), rate.per)
-  claim result.size == influence.stakes.size and result.sum(share => share.amount) == amount
-  claim every i, stake in influence.stakes {
-    result[i].caster == stake.caster
-      and result[i].strength.top == strength * stake.offered
-      and result[i].strength.bottom == offered
-      and is_rounded(result[i].amount, rate.points * stake.offered, rate.per)
+) -> Credits {
+  proved require pool.influences.size > 0
+  proved require is_rounded(amount, rate.points * pool.strength, rate.per * pool.influences.size)
+  claim result.total() == amount
+  claim result.attacker >= 0 and (result.attacker == 0 or influence.hostile > 0)
+  claim result.earnings.size == if influence.stakes.is_empty() { 0 } else { 1 }
+  claim every earning in result.earnings {
+    earning.is_for(pool, influence) and earning.is_paid_at(rate.points, rate.per)
   }
 
-  Influence { effect, stakes } = influence
-  parts = amounts.pay(amount, rate, stakes.map(stake => Weight(stake.offered)), (a, b) => {
+  Influence { effect, stakes, hostile } = influence
+  allied = stakes.sum(stake => stake.casts.size)
+  bottom = pool.influences.size * (allied + hostile)
+  cast_rate = Rate { points: rate.points * pool.strength, per: rate.per * bottom }
+  sides = amounts.pay(amount, cast_rate, [Weight(allied), Weight(hostile)], (a, b) => a < b)
+  (earned, kept) = (sides[0], sides[1])
+  if stakes.is_empty() { return Credits { attacker: kept, earnings: [] } }
+
+  parts = amounts.pay(earned, cast_rate, stakes.map(stake => Weight(stake.casts.size)), (a, b) => {
     stakes[a].turn(effect, so_far) < stakes[b].turn(effect, so_far)
   })
 
   var shares = List<Share>()
   for at, stake in stakes {
-    exact = Fraction { top: i128(strength) * stake.offered, bottom: offered }
+    invariant shares.size == at and shares.sum(share => share.amount) == parts[..at].sum()
+    invariant every i, share in shares {
+      share.caster == stakes[i].caster
+        and share.amount == parts[i]
+        and share.strength.top == pool.strength * stakes[i].casts.size
+        and share.strength.bottom == bottom
+    }
+
+    exact = Fraction { top: i128(pool.strength) * stake.casts.size, bottom }
     shares.push(Share { caster: stake.caster, strength: exact, amount: parts[at] })
   }
 
-  shares
+  strength = Fraction { top: i128(pool.strength) * allied, bottom }
+  Credits { attacker: kept, earnings: [Earning { effect, side: pool.side, strength, shares }] }
 }
 
 // ## Ties
@@ -335,6 +336,6 @@ fn Influence.turn(self, so_far: fn(Name, Name) -> Int) -> Turn {
 
 fn Pool.turn(self, so_far: fn(Name, Name) -> Int) -> Turn {
   var first = last_turn
-  for influence in @allied { first = min(first, influence.turn(so_far)) }
+  for influence in @influences { first = min(first, influence.turn(so_far)) }
   first
 }

@@ -1,7 +1,11 @@
 // One effect, which each of `casters` has cast once.
 fn pool(side: Side, percent: Int, casters: [Name]) -> Pool {
-  stakes = casters.map(caster => Stake { caster, offered: percent * 100, casts: [] })
-  Pool { side, strength: percent * 100, allied: [Influence { effect: "song", stakes }], hostile: 0 }
+  stakes = casters.map(caster => Stake { caster, casts: [1] })
+  Pool {
+    side,
+    strength: percent * 100,
+    influences: [Influence { effect: "song", stakes, hostile: 0 }],
+  }
 }
 
 // Returns the attacker's credit, and what each effect's casters earned.

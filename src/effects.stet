@@ -4,7 +4,7 @@
 // The casters share that strength, so it doesn't matter who came first.
 part proofs/effects
 
-import ./credit { Credits, Earning, Influence, Pool, Stake, Strength }
+import ./credit { Credits, Earning, Influence, Pool, Stake }
 import ./events { Event, EventNumber, Tick }
 import ./history
 import ./names { Name }
@@ -128,14 +128,22 @@ fn Pile.count_hit(edit self) {
 // tie with it.
 pub fn Effects.pools(self, side: Side, is_ally: fn(Name) -> Bool) -> List<Pool> {
   claim every pool in result { pool.side == side and @gives(pool, is_ally) }
-  claim @has_loose_pools(result, side, is_ally)
+  claim @are_pooled(result, side, is_ally)
 
   var pools = List<Pool>(), groups = Map<Name, Pool>()
   for at, pile in @piles {
-    invariant every _, pool in groups { pool.side == side and @gives_in_groups(pool, is_ally) }
+    invariant every pool in pools { pool.side == side and @gives(pool, is_ally) }
+    invariant every name, pool in groups {
+      pool.side == side and leads_group(pool, name, @piles[..at], is_ally)
+    }
+
     invariant every done in @piles[..at] {
-      if done.rule.side == side and done.rule.group is none {
-        any pool in pools { done.is_all_of(pool, is_ally) }
+      if done.rule.side == side {
+        match done.rule.group {
+          some(name) => groups.get(name) is some(pool)
+            and (done.strength() < pool.strength or done.is_in(pool, is_ally))
+          none => any pool in pools { done.is_in(pool, is_ally) and pool.influences.size == 1 }
+        }
       }
     }
 
@@ -148,27 +156,44 @@ pub fn Effects.pools(self, side: Side, is_ally: fn(Name) -> Bool) -> List<Pool> 
 
     if edit groups.get(group) is some(best) and best.strength >= pool.strength {
       if best.strength > pool.strength { continue }
-      best.allied.append(pool.allied)
-      best.hostile += pool.hostile
+      best.influences.append(pool.influences)
     } else {
       groups[group] = pool
     }
   }
 
-  for _, pool in take groups { pools.push(pool) }
+  prove every _, pool in groups { @gives(pool, is_ally) }
+  prove every pile in @piles {
+    if pile.rule.side == side and @counts(pile) and pile.rule.group is some(name) {
+      groups.get(name) is some(pool)
+        and pile.is_in(pool, is_ally)
+        and pool.influences.size == @ties(pile)
+    }
+  }
 
+  spec loose = pools
+  spec grouped = groups
+  for _, pool in take groups { pools.push(pool) }
+  prove pools == loose + grouped.values()
+  prove every _, pool in grouped { pools.has(pool) }
   pools
 }
 
 fn Pile.pool(self, is_ally: fn(Name) -> Bool) -> Pool {
-  claim @is_all_of(result, is_ally)
+  claim @is_in(result, is_ally) and result.influences.size == 1
+
+  // A percentage's units are ten-thousandths, as a Strength's are.
+  strength = min(@casts.size, @rule.stacks) * @rule.percent.units
+  Pool { side: @rule.side, strength, influences: [@influence(is_ally)] }
+}
+
+fn Pile.influence(self, is_ally: fn(Name) -> Bool) -> Influence {
+  claim @is_source_of(result, is_ally)
 
   // This is the usual case, and needs no Map.
   if @casts[..] is [only] and is_ally(only.caster) {
-    strength = @stack_strength()
-    stakes: List<Stake> = [Stake { caster: only.caster, offered: strength, casts: [only.number] }]
-    allied: List<Influence> = [Influence { effect: @effect, stakes }]
-    return Pool { side: @rule.side, strength, allied, hostile: 0 }
+    stakes: List<Stake> = [Stake { caster: only.caster, casts: [only.number] }]
+    return Influence { effect: @effect, stakes, hostile: 0 }
   }
 
   var stakes = List<Stake>(), hostile = 0
@@ -180,33 +205,22 @@ fn Pile.pool(self, is_ally: fn(Name) -> Bool) -> Pool {
 
   prove all.sum(holding => holding.1.size) == @casts.size
   for at, (caster, casts) in take holdings {
-    invariant stakes.sum(stake => stake.offered) + hostile
-      == all[..at].sum(holding => holding.1.size) * @rule.percent.units
+    invariant stakes.sum(stake => stake.casts.size) + hostile
+      == all[..at].sum(holding => holding.1.size)
     invariant hostile == 0 or @casts.any(cast => not is_ally(cast.caster))
     invariant every stake in stakes {
-      is_ally(stake.caster)
-        and @stacks_of(stake.caster) > 0
-        and stake.offered == @stacks_of(stake.caster) * @rule.percent.units
+      is_ally(stake.caster) and stake.casts.size == @stacks_of(stake.caster) > 0
     }
 
     invariant every done in all[..at] {
       not is_ally(done.0) or any stake in stakes { stake.caster == done.0 }
     }
 
-    offered = casts.size * @stack_strength()
-    if is_ally(caster) { stakes.push(Stake { caster, offered, casts }) } else { hostile += offered }
+    if is_ally(caster) { stakes.push(Stake { caster, casts }) } else { hostile += casts.size }
   }
 
-  Pool {
-    side: @rule.side,
-    strength: min(@casts.size, @rule.stacks) * @stack_strength(),
-    allied: if stakes.is_empty() { [] } else { [Influence { effect: @effect, stakes }] },
-    hostile,
-  }
+  Influence { effect: @effect, stakes, hostile }
 }
-
-// A percentage's units are ten-thousandths, as a Strength's are.
-fn Pile.stack_strength(self) -> Strength { @rule.percent.units }
 
 fn Pile.casts_by_caster(self) -> Map<Name, List<EventNumber>> {
   claim every caster, numbers in result { numbers.size == @stacks_of(caster) > 0 }
@@ -240,7 +254,9 @@ spec fn Pile.is_grouped_with(self, other: Pile) -> Bool {
 
 // An effect counts unless its group has a stronger one.
 spec fn Effects.counts(self, pile: Pile) -> Bool {
-  every other in @piles { not pile.is_grouped_with(other) or other.strength() <= pile.strength() }
+  every other in @piles {
+    not pile.is_grouped_with(other) or other.strength() <= pile.strength()
+  }
 }
 
 // How many effects share this one's strength, including itself.
@@ -252,8 +268,9 @@ spec fn Effects.ties(self, pile: Pile) -> Int {
 // Whether the credits on this side come from the effects that count, and leave out no ally's.
 pub spec fn Effects.explain(self, credits: Credits, side: Side, is_ally: fn(Name) -> Bool) -> Bool {
   (every earning in credits.earnings {
-    earning.side != side
-      or any pile in @piles { @counts(pile) and pile.has_earned(earning, @ties(pile), is_ally) }
+    earning.side != side or any pile in @piles {
+      @counts(pile) and pile.has_earned(earning, @ties(pile), is_ally)
+    }
   })
     and every pile in @piles {
       if pile.rule.side == side and @counts(pile) and pile.casts.any(cast => is_ally(cast.caster)) {

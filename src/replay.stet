@@ -371,7 +371,7 @@ fn Replay.note_helpful(edit self, pools: [Pool]) {
   for pool in pools {
     invariant @board.only_counts_casts(old @board)
 
-    for influence in pool.allied {
+    for influence in pool.influences {
       invariant @board.only_counts_casts(old @board)
 
       for stake in influence.stakes {

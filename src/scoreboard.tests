@@ -1,8 +1,8 @@
 import ./credit { Influence, Stake }
 
 fn half_again(caster: Name) -> Pool {
-  song = Influence { effect: "song", stakes: [Stake { caster, offered: 5_000, casts: [] }] }
-  Pool { side: :boost, strength: 5_000, allied: [song], hostile: 0 }
+  song = Influence { effect: "song", stakes: [Stake { caster, casts: [1] }], hostile: 0 }
+  Pool { side: :boost, strength: 5_000, influences: [song] }
 }
 
 fn summary(credits: Credits) -> Text {
@@ -28,7 +28,8 @@ test "overkill shrinks everyone's credit in proportion" {
 test "the attacker keeps what an enemy's effect added" {
   var board = Scoreboard.new()
   hit = Hit { attacker: "ann", target: "ogre", damage: 200, health: 999 }
-  rage = Pool { side: :boost, strength: 5_000, allied: [], hostile: 5_000 }
+  curse = Influence { effect: "rage", stakes: [], hostile: 1 }
+  rage = Pool { side: :boost, strength: 5_000, influences: [curse] }
   expect summary(board.add_hit(hit, [half_again("bo"), rage])) == "150 bo=50"
 }
 

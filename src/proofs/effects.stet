@@ -4,50 +4,57 @@ part of effects
 // Whether the influence has each ally who holds a stack, with as many as it holds, and nobody else.
 spec fn Pile.is_source_of(self, influence: Influence, is_ally: fn(Name) -> Bool) -> Bool {
   influence.effect == @effect
+    and influence.allied() + influence.hostile == @casts.size
+    and (influence.hostile == 0 or @casts.any(cast => not is_ally(cast.caster)))
     and (every stake in influence.stakes {
-      is_ally(stake.caster)
-        and @stacks_of(stake.caster) > 0
-        and stake.offered == @stacks_of(stake.caster) * @rule.percent.units
+      is_ally(stake.caster) and stake.casts.size == @stacks_of(stake.caster) > 0
     })
     and every cast in @casts {
       not is_ally(cast.caster) or any stake in influence.stakes { stake.caster == cast.caster }
     }
 }
 
-spec fn Pile.is_all_of(self, pool: Pool, is_ally: fn(Name) -> Bool) -> Bool {
-  pool.side == @rule.side
-    and pool.strength == @strength()
-    and pool.offer() == @casts.size * @rule.percent.units
-    and (pool.hostile == 0 or @casts.any(cast => not is_ally(cast.caster)))
-    and pool.allied.size == (if @casts.any(cast => is_ally(cast.caster)) { 1 } else { 0 })
-    and every influence in pool.allied { @is_source_of(influence, is_ally) }
+spec fn Pile.feeds(self, pool: Pool) -> Bool {
+  pool.side == @rule.side and pool.strength == @strength()
 }
 
+spec fn Pile.is_in(self, pool: Pool, is_ally: fn(Name) -> Bool) -> Bool {
+  @feeds(pool) and any influence in pool.influences { @is_source_of(influence, is_ally) }
+}
+
+// Whether the pool is made of the group's strongest effects, among these piles.
+spec fn leads_group(pool: Pool, group: Name, piles: [Pile], is_ally: fn(Name) -> Bool) -> Bool {
+  pool.influences.size == piles.count(pile => pile.rule.group == group and pile.feeds(pool))
+    and (any pile in piles { pile.rule.group == group and pile.feeds(pool) })
+    and (every pile in piles {
+      pile.rule.group != group or pile.rule.side != pool.side or pile.strength() <= pool.strength
+    })
+    and every influence in pool.influences {
+      any pile in piles {
+        pile.rule.group == group and pile.feeds(pool) and pile.is_source_of(influence, is_ally)
+      }
+    }
+}
+
+// Whether each of the pool's influences is an effect that counts, beside all that tie with it.
 pub spec fn Effects.gives(self, pool: Pool, is_ally: fn(Name) -> Bool) -> Bool {
-  @gives_in_groups(pool, is_ally) or any pile in @piles { pile.is_all_of(pool, is_ally) }
-}
-
-spec fn Effects.gives_in_groups(self, pool: Pool, is_ally: fn(Name) -> Bool) -> Bool {
-  every influence in pool.allied {
+  every influence in pool.influences {
     any pile in @piles {
-      pile.rule.group is not none
-        and pile.rule.side == pool.side
-        and pile.strength() == pool.strength
+      pile.feeds(pool)
         and pile.is_source_of(influence, is_ally)
+        and @counts(pile)
+        and pool.influences.size == @ties(pile)
     }
   }
 }
 
-// Whether each effect that's in no group has a pool to itself.
-pub spec fn Effects.has_loose_pools(
-  self,
-  pools: [Pool],
-  side: Side,
-  is_ally: fn(Name) -> Bool,
-) -> Bool {
+// Whether each effect that counts is in a pool, beside all that tie with it.
+pub spec fn Effects.are_pooled(self, pools: [Pool], side: Side, is_ally: fn(Name) -> Bool) -> Bool {
   every pile in @piles {
-    if pile.rule.side == side and pile.rule.group is none {
-      any pool in pools { pile.is_all_of(pool, is_ally) }
+    if pile.rule.side == side and @counts(pile) {
+      any pool in pools {
+        pile.is_in(pool, is_ally) and pool.influences.size == @ties(pile)
+      }
     }
   }
 }
@@ -60,56 +67,36 @@ pub proof fn pools_explain(
   is_ally: fn(Name) -> Bool,
 ) {
   require every pool in pools { pool.side != side or effects.gives(pool, is_ally) }
-  require effects.has_loose_pools(pools, side, is_ally) and credits.are_for(pools)
+  require effects.are_pooled(pools, side, is_ally) and credits.are_for(pools)
   claim effects.explain(credits, side, is_ally)
-
-  prove every earning in credits.earnings {
-    earning.side != side or any pile in effects.piles { pile.has_earned(earning, effects.ties(pile), is_ally) }
-  } by {
-    prove every pool in pools {
-      every influence in pool.allied {
-        if earning.side == side and earning.is_for(pool, influence) {
-          any pile in effects.piles { pile.has_earned(earning, effects.ties(pile), is_ally) }
-        }
-      }
-    } by {
-      prove every pile in effects.piles {
-        if pile.is_all_of(pool, is_ally) { pile.has_earned(earning, effects.ties(pile), is_ally) }
-      } by {
-        own_pool_is_earned(pile, pool, influence, earning, is_ally)
-      }
-    }
-  }
 
   prove every pile in effects.piles {
     every pool in pools {
-      if pile.is_all_of(pool, is_ally) and pile.casts.any(cast => is_ally(cast.caster)) {
-        any earning in credits.earnings { pile.has_earned(earning, effects.ties(pile), is_ally) }
+      every influence in pool.influences {
+        every earning in credits.earnings {
+          if pile.feeds(pool)
+              and pile.is_source_of(influence, is_ally)
+              and earning.is_for(pool, influence) {
+            pile.has_earned(earning, pool.influences.size, is_ally)
+          }
+        }
       }
     }
   } by {
-    prove every earning in credits.earnings {
-      if earning.is_for(pool, pool.allied[0]) { pile.has_earned(earning, effects.ties(pile), is_ally) }
-    } by {
-      own_pool_is_earned(pile, pool, pool.allied[0], earning, is_ally)
-    }
+    influence_is_earned(pile, pool, influence, earning, is_ally)
   }
 }
 
-proof fn own_pool_is_earned(
+proof fn influence_is_earned(
   pile: Pile,
   pool: Pool,
   influence: Influence,
   earning: Earning,
   is_ally: fn(Name) -> Bool,
 ) {
-  require pile.is_all_of(pool, is_ally)
-    and pool.allied.has(influence)
-    and earning.is_for(pool, influence)
-  claim pile.has_earned(earning, 1, is_ally)
-
-  prove pool.allied == [influence]
-  prove pool.offer() == influence.offer() + pool.hostile
+  require pile.feeds(pool) and pile.is_source_of(influence, is_ally)
+  require earning.is_for(pool, influence)
+  claim pile.has_earned(earning, pool.influences.size, is_ally)
 }
 
 // ## How casts change
