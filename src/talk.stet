@@ -57,6 +57,9 @@ fn respond(edit connection: listener.Connection, role: Role, line: [u8]) -> Text
   claim before State.set_rule(_, _, _, _) { role is :designer }
   claim before queries.run(query) { role is :designer or query is :missing(_) }
 
+  // Nor does it load a whole battle, which can take tens of megabytes for a request of one line.
+  claim before State.events_of(_, _) { role is :designer }
+
   match permitted_request(role, line) {
     :write(first) => {
       writes = gather_writes(edit connection, role, first)
