@@ -104,7 +104,7 @@ Each item says what's proved, and then where that proof stops.
 - **`BATTLES`, `MISSING` and `REPORT` agree on whether a battle is whole,** since every write keeps a battle's tallies equal to its stored events. The gaps are just the numbers that haven't arrived.
 - **A report with a flaw changes no average.** Any other adds each of its figures once, and a mean is that sum over the counted battles that the character joined, to the nearest hundredth. Finding an encounter's battles, and the formulas for `contribution` and `never_helped`, are only tested.
 - **No request changes or removes a stored event,** removes a battle, moves it to another encounter or rulebook, or clears its dispute. Those are also checked on every write. An event that fits its battle is stored as it was sent, a repeat changes nothing, and any other disputes the battle. That `OK` is sent just for those that were stored, and that they survive a crash, are only tested.
-- **A build's request never looks up or sets a rulebook, and its only query is `MISSING`.** Signing in is only tested, and so is that its replies are the same whatever the rules and results are.
+- **A build's request never looks up or sets a rulebook, or loads a battle for replay. Its only query is `MISSING`.** Signing in is only tested, and so is that its replies are the same whatever the rules and results are.
 
 The proofs are about the functions behind the commands. Parsing, passing the stored battle and rulebook to those functions, and the text of replies are only tested. The proofs take the store's word for its tables, and say nothing of a request that panics. Overflow is checked at run time, and the largest amounts are tested.
 

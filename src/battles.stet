@@ -1,6 +1,6 @@
 // One battle, and how much of it has arrived.
 import server/store
-import ./events { Event }
+import ./events { Event, EventNumber }
 import ./history
 import ./names { Name }
 
@@ -47,8 +47,18 @@ pub spec fn Battle.describes(self, log: [Event]) -> Bool {
     }
 }
 
+// The same, for just the events' numbers.
+pub spec fn Battle.tallies(self, numbers: [EventNumber]) -> Bool {
+  @received == numbers.size and @highest == (numbers.last() else 0) and every j in 0..numbers.size {
+    every i in 0..j { numbers[i] < numbers[j] }
+  }
+}
+
+fn Battle.is_whole(self) -> Bool { @has_end and @received == @highest }
+
 pub proof fn is_complete_when_whole(battle: Battle, log: [Event]) {
   require battle.describes(log)
+  claim battle.is_whole() == history.is_whole(log)
   claim (battle.delivery() is :complete) == (history.is_whole(log) and not battle.is_disputed)
 
   prove every i in 0..log.size {
@@ -74,7 +84,7 @@ pub type Delivery = complete | incomplete | disputed
 
 pub fn Battle.delivery(self) -> Delivery {
   if @is_disputed { return :disputed }
-  if @has_end and @received == @highest { :complete } else { :incomplete }
+  if @is_whole() { :complete } else { :incomplete }
 }
 
 // Both ends are included. A gap with no `last` runs to an END that hasn't arrived.
@@ -84,35 +94,32 @@ spec fn Gap.covers(self, number: Int) -> Bool {
   @first <= number and not (@last is some(last) and last < number)
 }
 
-pub fn Battle.gaps(self, log: [Event]) -> List<Gap> {
-  claim if @describes(log) { result.is_empty() == history.is_whole(log) }
+pub fn Battle.gaps(self, arrived: [EventNumber]) -> List<Gap> {
+  claim if @tallies(arrived) { result.is_empty() == @is_whole() }
 
   // They cover just the numbers that haven't arrived, up to the END if that has.
-  claim if @describes(log) {
+  claim if @tallies(arrived) {
     every number: Int {
       result.any(gap => gap.covers(number))
         == (number >= 1
           and not (@has_end and number > @highest)
-          and not log.any(event => event.number == number))
+          and not arrived.any(each => each == number))
     }
   }
 
   var gaps = List<Gap>(), expected = 1
-  for at, event in log {
-    invariant expected == if at == 0 { 1 } else { log[at - 1].number + 1 }
-    invariant if @describes(log) {
-      gaps.is_empty() == every i in 0..at { log[i].number == i + 1 }
-    }
-
-    invariant if @describes(log) {
+  for at, next in arrived {
+    invariant expected == if at == 0 { 1 } else { arrived[at - 1] + 1 }
+    invariant if @tallies(arrived) { expected > at and gaps.is_empty() == (expected == at + 1) }
+    invariant if @tallies(arrived) {
       every number: Int {
         gaps.any(gap => gap.covers(number))
-          == (1 <= number < expected and not log[..at].any(each => each.number == number))
+          == (1 <= number < expected and not arrived[..at].any(each => each == number))
       }
     }
 
-    if event.number > expected { gaps.push(Gap { first: expected, last: event.number - 1 }) }
-    expected = event.number + 1
+    if next > expected { gaps.push(Gap { first: expected, last: next - 1 }) }
+    expected = next + 1
   }
 
   if not @has_end { gaps.push(Gap { first: expected, last: none }) }

@@ -35,7 +35,7 @@ fn list_battles(state: State, after: Name?) -> List<Text> {
 }
 
 fn list_gaps(state: State, name: Name) -> List<Text> {
-  state.battle(name).gaps(state.events_of(name)).map(replies.gap_line)
+  state.battle(name).gaps(state.numbers_of(name)).map(replies.gap_line)
 }
 
 // ## Replays

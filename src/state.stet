@@ -131,6 +131,36 @@ pub fn State.events_of(self, battle: Name) -> List<Event> {
   log
 }
 
+// Returns the numbers of a battle's events in order, and holds only one event at a time.
+pub fn State.numbers_of(self, battle: Name) -> List<EventNumber> {
+  claim if @is_tallied() and @battles.row(battle) is some(row) { row.tallies(result) }
+  claim every number: EventNumber {
+    result.has(number) == (@events.row((battle, number)) is not none)
+  }
+
+  var numbers = List<EventNumber>()
+  for row in @events.all().under(battle) {
+    invariant numbers.size + _rest.rows_left().size() == @events.count_in(:under(battle))
+    invariant every number: EventNumber {
+      (@events.row((battle, number)) is not none)
+        == (numbers.has(number) or _rest.rows_left().get((battle, number)) is not none)
+    }
+
+    invariant every key: (Name, EventNumber) {
+      _rest.rows_left().get(key) is none
+        or (key.0 == battle and every number in numbers { number < key.1 })
+    }
+
+    invariant every j in 0..numbers.size {
+      every i in 0..j { numbers[i] < numbers[j] }
+    }
+
+    numbers.push(row.key().1)
+  }
+
+  numbers
+}
+
 // Opening a battle again changes nothing, so a build can resend its whole log.
 pub fn State.open_battle(edit self, name: Name, encounter: Name, book: Name) {
   claim if (old self).is_tallied() { @is_tallied() }
