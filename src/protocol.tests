@@ -1,3 +1,5 @@
+import ./replies
+
 test "a malformed rule is told what's wrong" {
   for (line, reason) in [
     ("RULE v1 song", Rejection.args),
@@ -42,4 +44,24 @@ test "a malformed event is told what's wrong" {
   ] {
     expect (line, rejection_of(line)) == (line, some(reason))
   }
+}
+
+test "a listed rule reads back as the same rule" (effect: Name, rule: Rule) {
+  [listed] = replies.rules(rulebook.Rulebook { rules: Map.of_pairs([(effect, rule)]) })[..]
+    else panic("one rule has one line")
+  expect parse("RULE v1 {listed.trim_prefix("rule ")}") == :write(:rule("v1", effect, rule))
+}
+
+test "every event is read as README.md spells it" (battle: Name, event: Event) {
+  action = match event.action {
+    :join(character, team) => "JOIN {character} {team}"
+    :cast(caster, holder, effect) => "CAST {caster} {holder} {effect}"
+    :remove(holder, effect) => "REMOVE {holder} {effect}"
+    :hit(hit) => "HIT {hit.attacker} {hit.target} {hit.damage} {hit.health}"
+    :heal(heal) => "HEAL {heal.healer} {heal.target} {heal.amount} {heal.lacking}"
+    :end => "END"
+  }
+
+  expect parse("EVENT {battle} {event.number} {event.tick} {action}")
+    == :write(:event(battle, event))
 }

@@ -13,3 +13,15 @@ test "listing a battle's gaps doesn't hold its events in memory" {
   expect tasks.isolated(limits: limits, () => list_gaps(state, name))
     == ["missing 1 1", "missing 20001 end"]
 }
+
+test "the pages of BATTLES list every battle once" {
+  names = List.filled_by(each(999, 1_000, 1_001), i => Name("b{i.zero_pad(4)}"))
+  var state = State.new()
+  for name in names { state.open_battle(name, "cave", "v1") }
+
+  first = list_battles(state, none)
+  expect first.size == min(names.size, 1_000)
+  lines = first + list_battles(state, names[first.size - 1])
+  expect lines.size == names.size
+  for i, line in lines { expect line.starts_with("battle {names[i]} ") }
+}
