@@ -1,10 +1,14 @@
 # Notes
 
 ## Open questions
-- **What is the game's damage formula?** The spec gives none. We take it that the boosts on an attacker add up, the exposures on a target add up, and the two totals multiply. If the game multiplies one boost by another, supporters are credited too little.
+- **What is the game's damage formula?** The spec gives none. We take it that the boosts on an attacker add up, the exposures on a target add up, and the two totals multiply. If the game multiplies one boost by another, supporters are credited too little: two 50% boosts that turn 100 into 225 earn 112 of the 125. No rule can lower damage, so a weakness or a shield is `other`.
+- **Should rounding even out over a battle?** Each hit is rounded by itself, so many like hits can all round one way. A 4% boost on 1,000 hits of 10 or 11 adds 400 and earns 0. Two equal effects are a point apart at most in each hit, but ended 41,500 to 40,500 over 2,000 hits when one changed caster halfway. Carrying each remainder to the next hit would even that out, and would change old reports.
 - **Who earns a cast that adds nothing, because an equal one is already there?** We read "whichever was cast first" strictly, so the two casters share for as long as both casts last.
+- **Has such a cast helped?** It has if it shared in a hit, even a recast under `keep` that changed nothing. So `never_helped` doesn't show casts that were merely needless.
 - **Who loses the overkill of a finishing blow?** Everyone does, in proportion. So a supporter earns part of a blow that would have been fatal without help.
 - **Should a corrected rule change old reports?** It does. A rebalanced build should therefore name a new rulebook.
+- **How far is a build trusted?** Any build can dispute any battle whose name it knows, for good, and can store and ask without a quota. Battles could instead belong to the token that opened them, and a designer could settle a dispute.
+- **Should a designer be able to drop a battle?** Nobody can, and AVERAGES replays every battle of its encounter each time, even those that it leaves out. The longest takes under a second with 20 effects in each hit, but about a minute with the 2,000 that the limits allow. Other clients aren't held up meanwhile.
 
 ## Rules that must always hold
 1. The credits for a hit add up exactly to the health it removed, and nobody's is negative.

@@ -41,7 +41,7 @@ After an `OK` for each line, the report is:
 
 ## The protocol
 
-A request is one line of UTF-8. The reply is `OK`, or `OK n` and n more lines, or `ERR word explanation`. Replies come in order, so a client needn't wait for one before it sends more, but it has to read them. A write is on disk by the time it gets `OK`, and is always safe to send again. The server closes the connection after `ERR denied`, `unknown`, `too_long`, `busy` or `down`, and after 30 idle minutes.
+A request is one line of UTF-8. The reply is `OK`, or `OK n` and n more lines, or `ERR word explanation`. Replies come in order, so a client needn't wait for one before it sends more, but it has to read them. A write is on disk by the time it gets `OK`, and is always safe to send again. The server closes the connection after `ERR denied`, `unknown`, `too_long`, `busy` or `down`, after 30 idle minutes, and if a line takes 30 seconds to arrive. So a build that may be paused should send whole lines.
 
 | Request | Who | What it does |
 |-|-|-|
@@ -102,9 +102,9 @@ Each item says what's proved, and then where that proof stops.
 - **A report has each hit and heal once,** if its characters had joined. Every point of a heal is restored or wasted, and none is wasted until the target is at full health. The counts of `casts` and `never_helped` are only tested.
 - **A report has `missing_events` just when an event is missing,** and `disputed` just when the battle is. Every other flaw points to an event that's at fault, so a whole, sound battle has none. A battle whose clock goes back, or that lacks a rule or a JOIN, always has one. `too_many_casts` takes at least 1,000 active casts on one character, and what happens at that limit is only tested.
 - **`BATTLES`, `MISSING` and `REPORT` agree on whether a battle is whole,** since every write keeps a battle's tallies equal to its stored events. The gaps are just the numbers that haven't arrived.
-- **A report with a flaw changes no average.** Any other adds each of its figures once, and a mean is that sum over the counted battles that the character joined, to the nearest hundredth. Finding an encounter's battles, and the formulas for `contribution` and `never_helped`, are only tested.
+- **A report with a flaw changes no average.** Any other adds each of its figures once, and a mean is that sum over the counted battles that the character joined, to the nearest hundredth. Finding an encounter's battles, and which scores make up each figure, are only tested.
 - **No request changes or removes a stored event,** removes a battle, moves it to another encounter or rulebook, or clears its dispute. Those are also checked on every write. An event that fits its battle is stored as it was sent, a repeat changes nothing, and any other disputes the battle. That `OK` is sent just for those that were stored, and that they survive a crash, are only tested.
-- **A build's request never looks up or sets a rulebook, or loads a battle for replay. Its only query is `MISSING`.** Signing in is only tested, and so is that its replies are the same whatever the rules and results are.
+- **A build's request never looks up or sets a rulebook, or loads a battle for replay. Its only query is `MISSING`.** Signing in is only tested, and so is that its replies don't depend on the rules. They do depend on the stored events: a build that knows another's battle by name can list its gaps, add to it, or dispute it with a wrong guess at an event.
 
 The proofs are about the functions behind the commands. Parsing, passing the stored battle and rulebook to those functions, and the text of replies are only tested. The proofs take the store's word for its tables, and say nothing of a request that panics. Overflow is checked at run time, and the largest amounts are tested.
 
