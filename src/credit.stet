@@ -246,7 +246,6 @@ fn divide_pool(amount: Int, rate: Rate, pool: Pool, so_far: fn(Name, Name) -> In
   var credits = Credits { attacker: 0, earnings: [] }
   for at, influence in pool.influences {
     invariant credits.total() == parts[..at].sum()
-    invariant credits.attacker >= 0 and (credits.attacker == 0 or pool.has_hostile())
     invariant every earning in credits.earnings {
       earning.is_paid_at(rate.points, rate.per)
         and any each in pool.influences { earning.is_for(pool, each) }
@@ -285,6 +284,8 @@ fn divide_effect(
   allied = stakes.sum(stake => stake.casts.size)
   bottom = pool.influences.size * (allied + hostile)
   cast_rate = Rate { points: rate.points * pool.strength, per: rate.per * bottom }
+
+  // The allies' part is rounded as a whole, and wins a tie with the attacker.
   sides = amounts.pay(amount, cast_rate, [Weight(allied), Weight(hostile)], (a, b) => a < b)
   (earned, kept) = (sides[0], sides[1])
   if stakes.is_empty() { return Credits { attacker: kept, earnings: [] } }

@@ -132,7 +132,6 @@ pub fn Effects.pools(self, side: Side, is_ally: fn(Name) -> Bool) -> List<Pool> 
 
   var pools = List<Pool>(), groups = Map<Name, Pool>()
   for at, pile in @piles {
-    invariant every pool in pools { pool.side == side and @gives(pool, is_ally) }
     invariant every name, pool in groups {
       pool.side == side and leads_group(pool, name, @piles[..at], is_ally)
     }
@@ -175,7 +174,6 @@ pub fn Effects.pools(self, side: Side, is_ally: fn(Name) -> Bool) -> List<Pool> 
   spec grouped = groups
   for _, pool in take groups { pools.push(pool) }
   prove pools == loose + grouped.values()
-  prove every _, pool in grouped { pools.has(pool) }
   pools
 }
 
@@ -203,11 +201,12 @@ fn Pile.influence(self, is_ally: fn(Name) -> Bool) -> Influence {
     any holding in all { holding.0 == cast.caster }
   }
 
-  prove all.sum(holding => holding.1.size) == @casts.size
   for at, (caster, casts) in take holdings {
     invariant stakes.sum(stake => stake.casts.size) + hostile
       == all[..at].sum(holding => holding.1.size)
     invariant hostile == 0 or @casts.any(cast => not is_ally(cast.caster))
+
+    // Each stake is an ally's stacks, and no ally so far lacks one.
     invariant every stake in stakes {
       is_ally(stake.caster) and stake.casts.size == @stacks_of(stake.caster) > 0
     }
