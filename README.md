@@ -70,6 +70,8 @@ A tick is a time on the game's own clock, which may count milliseconds, frames o
 
 A name is one word of up to 96 bytes, with no `=`. A battle may have 100,000 events, a rulebook 2,000 rules and a character 1,000 active casts. Amounts go up to 10^12, and ticks to 10^15.
 
+**A battle at the very limits takes about a minute to replay,** with 2,000 effects in each of its hits. Nobody can drop a battle, and `AVERAGES` replays all of its encounter's each time, even those that it leaves out. Other clients aren't held up meanwhile.
+
 ## Rules
 
 `boost 20%` makes the holder deal more damage, and `expose 12.5%` makes it take more, up to 1000% a stack. Every other effect needs the rule `other`, and is left out of reports. A boost or an exposure may have these settings:
