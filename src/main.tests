@@ -284,6 +284,52 @@ test "builds that send the same battles at once count each of them once" {
   })
 }
 
+// ## Rounding
+
+// Ann deals these hits under Bo's song, from event 5 on.
+fn flurry_lines(name: Str, damages: [Int]) -> List<Text> {
+  var lines = copy battle_lines(name, 0)[..5]
+  for i, damage in damages {
+    lines.push("EVENT {name} {5 + i} 2 HIT ann ogre {damage} 1000000")
+  }
+
+  lines + ["EVENT {name} {5 + damages.size} 3 END"]
+}
+
+test "small hits are explained as they're reported, however they arrive and after a restart" {
+  set_time_limit(120s)
+  is_last_first = each(false, true)
+  with_server(() => {
+    set_song(4)
+    var lines = flurry_lines("b1", List.filled_by(1_000, i => [10, 10, 11, 10, 11][i % 5]))
+    if is_last_first { lines[1..].reverse() }
+    stream("build", lines)
+    report = send("designer", "REPORT b1")
+    expect report.contains("character ann contribution=10000 own=10000 support=0 dealt=10400 ")
+    expect report.contains("character bo contribution=400 own=0 support=400 ")
+
+    power_loss()
+    start([])
+    expect send("later", "REPORT b1") == report
+    explained = send("later", List.filled_by(1_000, i => "EXPLAIN b1 {5 + i}").join("\n"))
+    earned = explained.lines().filter_map(line => line.strip_prefix("effect bo song credit="))
+    expect earned.join("") == "01010".repeat(200)
+  })
+}
+
+test "nothing that's owed carries from one battle to another" {
+  with_server(() => {
+    set_song(4)
+    stream("build", flurry_lines("b1", [10]) + flurry_lines("b2", [10]))
+    for name in ["b1", "b2"] {
+      expect send("designer", "REPORT {name}").contains("bo contribution=0 own=0 support=0 ")
+    }
+
+    expect send("designer", "AVERAGES cave v1")
+      .contains("character bo battles=2 contribution=0.00 own=0.00 support=0.00 ")
+  })
+}
+
 // ## Drawn deliveries
 
 type Position = Int where 1 <= it <= 8
