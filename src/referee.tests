@@ -48,12 +48,16 @@ data Held { number: Int, at: Int, caster: Who, holder: Who, spell: Spell, since:
 // What a caster's effect should earn from a hit, which is exactly `top / bottom`.
 data Due { caster: Who, spell: Spell, top: i128, bottom: i128 }
 
+// A caster's effect, or with no spell, an attacker's own part.
+data Account { who: Who, spell: Spell? }
+
 type Referee {
   settings: [Setting; 4],
   now: Int = 0,
   party: Set<Who> = Set.of([Who.ann, :bo, :cy, :dee]),
   held: List<Held> = [],
   helpful: Set<Int> = Set(),
+  owed: Map<Account, F64> = Map(),
   log: List<Event> = [],
   scores: Map<Name, Score> = Map(),
   effects: Map<(Name, Name), EffectScore> = Map(),
@@ -181,7 +185,9 @@ fn Referee.hit(edit self, attacker: Who, target: Who, damage: Health, health: He
     expect credits == Credits { attacker: removed, earnings: [] }
     @scores[attacker.name].friendly_fire += removed
   } else {
-    expect_paid(credits, @dues(attacker, removed, boosts, exposures))
+    dues = @dues(attacker, removed, boosts, exposures)
+    expect_paid(credits, dues)
+    @expect_most_owed_paid(unpaid_by(credits, attacker, dues))
     @add_up(attacker, removed, credits)
   }
 
@@ -241,6 +247,43 @@ fn expect_paid(credits: Credits, dues: [Due]) {
     expect (due.bottom * earning.shares.sum(each => each.amount) - in_all).abs() < due.bottom
   }
 }
+
+// Returns how far the hit left each account short of its exact share.
+fn unpaid_by(credits: Credits, attacker: Who, dues: [Due]) -> Map<Account, F64> {
+  var unpaid = Map<Account, F64>()
+  for due in dues {
+    shares =
+      credits.earnings.filter(each => each.effect == due.spell.name).flat_map(each => each.shares)
+    amount = shares.filter(each => each.caster == due.caster.name).sum(each => each.amount)
+    unpaid[Account { who: due.caster, spell: due.spell }] =
+      F64(Int(due.top - due.bottom * amount)) / F64(Int(due.bottom))
+  }
+
+  unpaid[Account { who: attacker, spell: none }] = -unpaid.values().sum()
+  unpaid
+}
+
+// No spare point could have gone to someone who was owed more, by over a millionth. A point can
+// move within an effect, or from an effect that was rounded up to one that was rounded down.
+fn Referee.expect_most_owed_paid(edit self, unpaid: Map<Account, F64>) {
+  var by_spell = Map<Spell?, F64>()
+  for account, amount in unpaid {
+    @owed.get_or_insert(account, 0.0) += amount
+    by_spell.get_or_insert(account.spell, 0.0) += amount
+  }
+
+  for from, _ in unpaid {
+    for to, _ in unpaid {
+      if can_pass_point(unpaid[from], unpaid[to])
+          and (from.spell == to.spell or can_pass_point(by_spell[from.spell], by_spell[to.spell])) {
+        expect @owed[from] + 1.0 >= @owed[to] - 1.1e-6
+      }
+    }
+  }
+}
+
+// Whether the first was rounded up and the second down, each by more than a sliver.
+fn can_pass_point(from: F64, to: F64) -> Bool { from < -1e-7 and to > 1e-7 }
 
 // The referee's scores come from the explained hits, so the report has to add up to those.
 fn Referee.add_up(edit self, attacker: Who, removed: Int, credits: Credits) {

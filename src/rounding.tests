@@ -1,6 +1,9 @@
 // Checks that rounding evens out over a battle.
+import random
 import ./battles { Battle }
-import ./events { Event }
+import ./credit { Influence, Pool, Stake }
+import ./events { Event, Hit }
+import ./names { Name }
 import ./replay
 import ./samples { book_of, log_of }
 import ./scoreboard { Scoreboard }
@@ -73,4 +76,111 @@ test "a recast takes up where the last cast left off" {
 
 test "a whole share is given as it is, and what's owed waits for a spare point" {
   expect explained(["tune boost 4%"], ["CAST bo ann tune"] + hits([10, 26, 0, 10])) == [0, 1, 0, 1]
+}
+
+// ## Drawn battles
+
+type Stacks = Int where 0 <= it <= 2
+
+// How many stacks of an effect each of three allies holds, and how many enemies do.
+data Holding { allies: [Stacks; 3], enemies: Stacks }
+
+// A hit under boosts of 25%. Each list is a pool of effects that tie.
+data Blow { attacker: Name, damage: u8, boosts: List<List<Influence>> }
+
+// Returns no effect if nobody holds it.
+fn held(effect: Name, holding: Holding) -> List<Influence> {
+  var stakes = List<Stake>()
+  for i, stacks in holding.allies {
+    if stacks > 0 {
+      stakes.push(Stake { caster: "bard{i}", casts: List.filled(stacks, 1) })
+    }
+  }
+
+  if stakes.is_empty() and holding.enemies == 0 { return [] }
+  [Influence { effect, stakes, hostile: holding.enemies }]
+}
+
+// A scoreboard, and the exact total of each caster's each effect.
+data Tally { board: Scoreboard = Scoreboard.new(), exact: Map<(Name, Name), F64> = Map() }
+
+fn Tally.after(take self, blow: Blow) -> Tally {
+  boosts = blow.boosts.filter(tied => not tied.is_empty())
+  hit = Hit { attacker: blow.attacker, target: "ogre", damage: blow.damage, health: 999 }
+  _ = @board.add_hit(hit, boosts.map(influences => Pool {
+    side: :boost,
+    strength: 2_500,
+    influences,
+  }))
+
+  for tied in boosts {
+    for influence in tied {
+      casts = influence.stakes.sum(stake => stake.casts.size) + influence.hostile
+      for stake in influence.stakes {
+        @exact.get_or_insert((stake.caster, influence.effect), 0.0) += F64(
+          hit.damage * stake.casts.size
+        ) / F64((4 + boosts.size) * tied.size * casts)
+      }
+    }
+  }
+
+  self
+}
+
+fn Tally.errors(self) -> List<F64> {
+  @exact.map(((caster, effect), exact) => (exact - F64(@board.credit(caster, effect))).abs())
+}
+
+fn random_blow(edit rng: random.Rng) -> Blow {
+  var boosts = List.filled(3, List<Influence>())
+  for i in 0..3 {
+    if rng.below(2) == 0 { continue }
+    allies: [Stacks; 3] = [rng.below(3), rng.below(3), rng.below(3)]
+    boosts[rng.below(3)].append(held("song{i}", Holding { allies, enemies: rng.below(4) / 3 }))
+  }
+
+  Blow { attacker: "knight{rng.below(2)}", damage: u8(rng.below(256)), boosts }
+}
+
+// Hits that are merely random hide a drift, since their errors cancel.
+test "no credit drifts from its exact total, even if each hit is picked to make it" {
+  set_time_limit(120s)
+  var rng = random.new(each(0..3)), tally = Tally {}
+  for _ in 0..1_000 {
+    choices = List.filled_by(20, _ => tally.after(random_blow(edit rng)))
+    tally = choices.max_by(choice => choice.errors().map(error => error * error).sum())
+      else panic("there are 20")
+    expect tally.errors().all(error => error < 4.0)
+  }
+}
+
+// `partners` picks the effect that each of the equal two ties with, if they're in groups.
+data Round {
+  is_archer: Bool,
+  damage: u8,
+  other: Holding,
+  partners: (Bool, Bool)?,
+  is_swapped: Bool,
+}
+
+test "two equal effects stay within a point, whatever comes and goes" (rounds: [Round; 30]) {
+  (first, second) =
+    (Holding { allies: [1, 0, 0], enemies: 0 }, Holding { allies: [0, 1, 0], enemies: 0 })
+  var tally = Tally {}
+  for round in rounds {
+    var boosts: List<List<Influence>> = [
+      held("song", first),
+      held("drum", second),
+      held("roar", round.other),
+    ]
+    if round.partners is some((a, b)) {
+      boosts[0].append(held("harp-{a}", second))
+      boosts[1].append(held("horn-{b}", first))
+    }
+
+    if round.is_swapped { boosts.reverse() }
+    attacker: Name = if round.is_archer { "archer" } else { "knight" }
+    tally = tally.after(Blow { attacker, damage: round.damage, boosts })
+    expect (tally.board.credit("bard0", "song") - tally.board.credit("bard1", "drum")).abs() <= 1
+  }
 }
