@@ -1,7 +1,7 @@
 # Notes
 
 ## Open questions
-- **Should rounding even out over a battle?** Each hit is rounded by itself, so many like hits can all round one way. A 4% boost on 1,000 hits of 10 or 11 adds 400 and earns 0. Two equal effects are a point apart at most in each hit, but ended 41,500 to 40,500 over 2,000 hits when one changed caster halfway. Carrying each remainder to the next hit would even that out, and would change old reports.
+- **Should effects that tie in a group also be rounded as one?** They aren't. Each gets its own share rounded, so in one hit the group's total may be a point or more from exact. Rounding that total too would sometimes pass over someone who is owed more, and lets equal effects in two groups get 2 points apart, against rule 8.
 
 ## Rules that must always hold
 1. The credits for a hit add up exactly to the health it removed, and nobody's is negative.
@@ -10,6 +10,9 @@
 4. An effect earns credit only while it's active, and only for an ally's hit on an enemy.
 5. Every point of a heal is reported as either restored or wasted.
 6. An event that got `OK` is never lost, changed or counted twice, however late or often it's sent.
+7. A caster's credit for an effect doesn't drift away from its exact total as the hits go on.
+8. Two equal effects, each from one caster and in all the same hits, end the battle at most a point apart, whichever was cast first.
+9. Nothing carries from one battle to another, and a later event never changes an earlier hit's credits.
 
 ## Other rules that a user would notice
 - Boosts add up, exposures add up, and the two totals multiply. No rule can lower damage, so a weakness or a shield is `other`.
@@ -25,7 +28,9 @@
 - A hit that takes the last of a character's health ends the effects on that character, but not those that it cast on others.
 - Teams are compared at the moment of the hit. What an enemy's effect adds stays with the attacker, and so does what attackers add for themselves.
 - A hit on the attacker's own team is all `friendly_fire`, and isn't part of anyone's contribution. A heal counts whichever team it lands on.
-- A hit is rounded for each effect, and then for each of its casters. A tied rounding point goes to the effect whose casters have earned least from it so far, then to the caster who has, then by name, and to the attacker last.
+- Spare points go by what each caster is owed, and not by the total for an effect's casters. A caster is passed over only to keep an effect within a point of its exact share.
+- What an enemy's effect adds is rounded, and owed, together with the attacker's plain part. An attacker's own effects are owed like any other caster's.
+- Two who are owed the same, to the nearest millionth of a point, are tied. A tied rounding point goes to the effect whose casters have earned least from it so far, then to the caster who has, then by name, and to the attacker last.
 - A character and its effects are averaged over the counted battles that it joined, to two places, with a half rounded up.
 - Names are compared byte for byte.
 - A flawed battle is still reported, without the events that can't be played. EXPLAIN doesn't repeat its flaws.

@@ -86,7 +86,11 @@ A name is one word of up to 96 bytes, with no `=`. A battle may have 100,000 eve
 
 ## How credit is shared
 
-With boosts that total B and exposures that total E, a hit is taken to be (1 + B)(1 + E) times its plain damage. The attacker keeps the plain damage, and each effect earns what it adds. Damage that needed both a boost and an exposure is halved between them. Effects that tie for strongest in a group share equally. When more casts are active than can stack, their casters share. Each effect, and each of its casters, gets its exact share rounded up or down to a whole point.
+With boosts that total B and exposures that total E, a hit is taken to be (1 + B)(1 + E) times its plain damage. The attacker keeps the plain damage, and each effect earns what it adds. Damage that needed both a boost and an exposure is halved between them. Effects that tie for strongest in a group share equally. When more casts are active than can stack, their casters share.
+
+In each hit, each effect and each of its casters gets its exact share rounded up or down, and a whole share is given as it is. The spare points go to those who are owed most. What someone is owed is their exact shares so far in this battle, this hit's included, less the points that they've been given. That's kept for each caster's each effect, across recasts, and for each attacker's plain part. It's kept to 15 places, so the longest battle drops less than a millionth of a point.
+
+**How far a total can be from exact is measured, and not proved.** In 305 random battles, with up to 99,000 events and 60 effects coming and going, a caster's credit for an effect ended at most 1.03 points from exact. In battles built to defeat the rounding, it ended 2 points off with 8 effects, 5 with 20, and 23 with 100 or more, which took all 100,000 events. A figure that adds up several credits, such as `support` or `own`, adds up their errors too. So an effect with five or more casters can end 2 points from an equal one with a single caster.
 
 A character's `contribution` is its `own` part of what it `dealt`, plus its `support` of allies' hits. A cast `never_helped` if it counted in no hit by its caster's team that hurt an enemy.
 
@@ -110,4 +114,4 @@ Each item says what's proved, and then where that proof stops.
 
 The proofs are about the functions behind the commands. Parsing, passing the stored battle and rulebook to those functions, and the text of replies are only tested. The proofs take the store's word for its tables, and say nothing of a request that panics. Overflow is checked at run time, and the largest amounts are tested.
 
-The tests compare the replay with two models that share none of its code. One is a small game that knows each hit's plain damage. The other is a referee that works out each caster's exact share, in battles with knockouts and changes of team.
+The tests compare the replay with two models that share none of its code. One is a small game that knows each hit's plain damage. The other is a referee that works out each caster's exact share and who is owed most, in battles with knockouts and changes of team.

@@ -1,34 +1,31 @@
 // An amount of health, and how to divide it into whole points.
+import ./debts { Turn }
 
 pub const max_health = 1_000_000_000_000
 
 pub type Health = Int where 0 <= it <= max_health
 
-// The limit lets a weight be multiplied by any Health.
-pub type Weight = i128 where 0 <= it <= 100_000_000_000_000_000_000_000_000
+pub type Weight = i128 where it >= 0
 
 // Whether `amount` is less than a point from numerator / denominator. So a whole number is kept.
 pub spec fn is_rounded(amount: Int, numerator: Int, denominator: Int) -> Bool {
   (amount - 1) * denominator < numerator < (amount + 1) * denominator
 }
 
+pub spec fn is_rounded_down(amount: Int, numerator: Int, denominator: Int) -> Bool {
+  amount * denominator <= numerator < (amount + 1) * denominator
+}
+
 // An exact number of points for each unit of weight.
 pub data Rate { points: i128, per: i128 } where points >= 0 and per > 0
 
-// Divides `total` in proportion to the weights.
-pub fn divide(total: Health, weights: [Weight], wins_tie: fn(Int, Int) -> Bool) -> List<Int> {
-  proved require weights.sum() > 0
-  claim result.size == weights.size
-  claim result.sum() == total
-  claim every i in 0..weights.size { is_rounded(result[i], total * weights[i], weights.sum()) }
-
-  pay(total, Rate { points: total, per: weights.sum() }, weights, wins_tie)
-}
+// Returns what a weight loses by being paid `amount`, where a point is `per`.
+pub fn Rate.loss(self, weight: Weight, amount: Int) -> i128 { @points * weight - @per * amount }
 
 // Pays each weight at the rate, out of a `total` that may itself have been rounded. Every part is
-// rounded down, and the points left over go to the parts that lost the most by that. Of two that
-// lost the same, `wins_tie` is given the positions, and says whether the first comes first.
-pub fn pay(total: Int, rate: Rate, weights: [Weight], wins_tie: fn(Int, Int) -> Bool) -> List<Int> {
+// rounded down, and the spare points go in turn to the parts that lost anything by that.
+pub fn pay(total: Int, rate: Rate, weights: [Weight], turns: [Turn]) -> List<Int> {
+  proved require turns.size == weights.size
   proved require is_rounded(total, rate.points * weights.sum(), rate.per)
   claim result.size == weights.size
   claim result.sum() == total
@@ -58,7 +55,7 @@ pub fn pay(total: Int, rate: Rate, weights: [Weight], wins_tie: fn(Int, Int) -> 
 
   left_over = total - parts.sum()
   prove 0 <= left_over <= short.size  // No part lost as much as a point.
-  short.sort_with((a, b) => losses[a] > losses[b] or (losses[a] == losses[b] and wins_tie(a, b)))
+  short.sort_with((a, b) => turns[a].is_before(turns[b]))
   round_up(edit parts, short[..left_over])
   parts
 }

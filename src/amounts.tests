@@ -1,20 +1,36 @@
-fn earlier(a: Int, b: Int) -> Bool { a < b }
+// Each part is owed this many millionths, and an earlier one wins a tie.
+fn turns(owed: [Int]) -> List<Turn> {
+  List.filled_by(owed.size, i => Turn {
+    millionths: owed[i],
+    tie: debts.Tie { earned: i, caster: "", effect: "" },
+  })
+}
 
-expect divide(100, [1, 1, 1], earlier) == [34, 33, 33]
-expect divide(10, [1, 0, 2], earlier) == [3, 0, 7]
-expect divide(0, [5, 7], earlier) == [0, 0]
-expect divide(100, [1, 1, 1], (a, b) => a > b) == [33, 33, 34]
+fn divide(total: Health, weights: [Weight], owed: [Int]) -> List<Int> {
+  pay(total, Rate { points: total, per: weights.sum() }, weights, turns(owed))
+}
+
+expect divide(100, [1, 1, 1], [0, 0, 0]) == [34, 33, 33]
+expect divide(10, [1, 0, 2], [1, 9, 2]) == [3, 0, 7]
+expect divide(0, [5, 7], [9, 9]) == [0, 0]
+expect divide(100, [1, 1, 1], [-2, -2, -1]) == [33, 33, 34]
 
 test "a total that was rounded either way is paid out, and a whole share stays whole" {
   thirds = Rate { points: 1, per: 3 }
-  expect pay(4, thirds, [6, 4, 4], earlier) == [2, 1, 1]
-  expect pay(5, thirds, [6, 4, 4], earlier) == [2, 2, 1]
+  expect pay(4, thirds, [6, 4, 4], turns([9, 0, 0])) == [2, 1, 1]
+  expect pay(5, thirds, [6, 4, 4], turns([9, 0, 0])) == [2, 2, 1]
 }
 
-test "each part is less than a point from its exact share" (total: Health, others: List<Weight>) {
-  weights: List<Weight> = others + [1]
+// This can be multiplied by any Health.
+type Portion = i128 where 0 <= it <= 100_000_000_000_000_000_000_000_000
+
+test "each part is less than a point from its exact share" (
+  total: Health,
+  others: List<(Portion, Int)>,
+) {
+  weights: List<Weight> = others.map(other => Weight(other.0)) + [1]
   whole: i128 = weights.sum()
-  for i, part in divide(total, weights, earlier) {
+  for i, part in divide(total, weights, others.map(other => other.1) + [0]) {
     exact = weights[i] * total
     expect part == exact / whole or (part == exact / whole + 1 and exact % whole > 0)
   }

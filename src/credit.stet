@@ -5,11 +5,13 @@
 // the exposures. An exposure earns likewise. That's each one's Shapley value: what it adds,
 // averaged over every order in which the effects could have been cast.
 //
-// The hit is divided among pools, each pool among its effects, and each effect among its casters.
-// Every stage rounds from exact shares, so the errors don't add up.
+// Each effect's share is rounded down and paid to its casters. That leaves an effect room for one
+// spare point at most, so it bids for one on behalf of the caster who is next in turn. The spare
+// points go to those bids, and to the attacker, by who is owed most.
 part proofs/credit
 
-import ./amounts { Health, Rate, Weight, is_rounded }
+import ./amounts { Health, Rate, Weight, is_rounded, is_rounded_down }
+import ./debts { Debt, Tie, Turn }
 import ./events { EventNumber }
 import ./names { Name }
 import ./rulebook { Side }
@@ -37,7 +39,8 @@ spec fn Pool.has_hostile(self) -> Bool { @influences.any(influence => influence.
 // A strength that needn't be whole.
 pub data Fraction { top: i128, bottom: Int } where top >= 0 and bottom > 0
 
-pub data Share { caster: Name, strength: Fraction, amount: Int }
+// `unpaid` is the caster's exact share less the amount.
+pub data Share { caster: Name, strength: Fraction, amount: Int, unpaid: Debt }
 
 // What one effect earned for the attacker's team.
 pub data Earning { effect: Name, side: Side, strength: Fraction, shares: List<Share> }
@@ -147,8 +150,16 @@ spec fn strength_on(pools: [Pool], side: Side) -> Int {
 
 // ## Dividing
 
-// `so_far` is what a caster has earned from an effect, and only settles ties.
-pub fn divide_hit(removed: Health, pools: [Pool], so_far: fn(Name, Name) -> Int) -> Credits {
+// What a caster has earned from an effect before this hit, and is owed for it.
+pub data Account { earned: Int, owed: Debt }
+
+// `account` is given a caster and an effect.
+pub fn divide_hit(
+  removed: Health,
+  pools: [Pool],
+  attacker_owed: Debt,
+  account: fn(Name, Name) -> Account,
+) -> Credits {
   claim result.total() == removed
   claim result.is_fair()
   claim result.are_for(pools)
@@ -156,32 +167,65 @@ pub fn divide_hit(removed: Health, pools: [Pool], so_far: fn(Name, Name) -> Int)
 
   boosts = pools.sum(pool => if pool.side is :boost { pool.strength } else { 0 })
   exposures = pools.sum(pool => if pool.side is :expose { pool.strength } else { 0 })
-  weights = weigh(pools, boosts, exposures)
-  whole: i128 = weights.sum()
-  prove whole == 2 * (plain_damage + boosts) * (plain_damage + exposures)
-  parts = amounts.divide(removed, weights, (a, b) => {
-    (pools.get(a)?.turn(so_far) else last_turn) < (pools.get(b)?.turn(so_far) else last_turn)
-  })
 
-  var credits = Credits { attacker: parts[pools.size], earnings: [] }
+  // A point weighs `whole`.
+  whole = i128(2) * (plain_damage + boosts) * (plain_damage + exposures)
+  plain = i128(removed) * (2 * plain_damage * plain_damage)
+  var bids = List<Bid>(), kept = plain
+  bids.reserve(pools.size)
   for at, pool in pools {
-    invariant credits.total() == parts[pools.size] + parts[..at].sum()
-    invariant credits.attacker >= parts[pools.size]
-    invariant credits.attacker == parts[pools.size] or pools.any(each => each.has_hostile())
-    invariant credits.are_for(pools[..at])
-    invariant every earning in credits.earnings {
-      earning.is_paid_at(removed * unit_weight(earning.side, boosts, exposures), whole)
+    invariant kept >= plain and (kept == plain or pools.any(each => each.has_hostile()))
+    invariant 0
+      <= plain + removed * total_weight(pools[..at], boosts, exposures) - kept - weight_of(bids)
+      <= 2 * plain_damage * at
+    invariant are_bids_for(bids, pools[..at])
+    invariant every bid in bids {
+      bid.is_made_at(removed * unit_weight(bid.earning.side, boosts, exposures), whole)
     }
 
     rate = Rate { points: i128(removed) * unit_weight(pool.side, boosts, exposures), per: whole }
-    prove is_rounded(parts[at], rate.points * pool.strength, rate.per)
-    more = divide_pool(parts[at], rate, pool, so_far)
-    credits.attacker += more.attacker
-    credits.earnings.append(more.earnings)
+    (more, hostile) = pool.bids(rate, account)
+    bids.append(more)
+    kept += hostile
   }
 
+  prove pools.size <= boosts + exposures
+  prove plain + removed * total_weight(pools, boosts, exposures) == removed * whole
+  weights = bids.map(bid => bid.weight) + [kept]
+  prove weights.sum() == weight_of(bids) + kept
+  attackers_turn = Turn(attacker_owed + debts.of(kept % whole, whole), debts.attackers_tie)
+  turns = bids.map(bid => bid.turn) + [attackers_turn]
+  parts = amounts.pay(removed, Rate { points: 1, per: whole }, weights, turns)
+
+  spec made = bids
+  var credits = Credits { attacker: parts[bids.size], earnings: [] }
+  credits.earnings.reserve(bids.size)
+  for at, bid in take bids {
+    invariant credits.earnings.size == at
+    invariant credits.total() == parts[made.size] + parts[..at].sum()
+    invariant every i, earning in credits.earnings { earning.settles(made[i], parts[i]) }
+
+    prove bid.is_made_at(removed * unit_weight(bid.earning.side, boosts, exposures), whole)
+    prove 0 <= parts[at] - bid.earning.total() <= 1
+    credits.earnings.push(bid.settle(parts[at]))
+  }
+
+  prove every i, earning in credits.earnings {
+    earning.is_paid_at(removed * unit_weight(earning.side, boosts, exposures), whole)
+  } by {
+    settled_is_paid(
+      earning,
+      made[i],
+      parts[i],
+      removed * unit_weight(earning.side, boosts, exposures),
+      whole,
+    )
+  }
+
+  proof settled_are_for(credits, made, parts, pools)
   proof attacker_keeps_plain(
-    parts[pools.size],
+    credits.attacker,
+    kept,
     removed,
     plain_damage + boosts,
     plain_damage + exposures,
@@ -189,26 +233,6 @@ pub fn divide_hit(removed: Health, pools: [Pool], so_far: fn(Name, Name) -> Int)
   prove credits.follow_formula(removed, pools)
   proof formula_is_fair(credits, removed, pools)
   credits
-}
-
-// Returns each pool's weight, and then the attacker's.
-fn weigh(pools: [Pool], boosts: Int, exposures: Int) -> List<Weight> {
-  claim result.size == pools.size + 1 and result[pools.size] == 2 * plain_damage * plain_damage
-  claim every i, pool in pools {
-    result[i] == pool.strength * unit_weight(pool.side, boosts, exposures)
-  }
-
-  claim result.sum() == total_weight(pools, boosts, exposures) + 2 * plain_damage * plain_damage
-
-  var weights = List<Weight>()
-  for at, pool in pools {
-    invariant weights.sum() == total_weight(pools[..at], boosts, exposures)
-
-    weights.push(i128(pool.strength) * unit_weight(pool.side, boosts, exposures))
-  }
-
-  weights.push(2 * plain_damage * plain_damage)
-  weights
 }
 
 // Every weight is doubled, so that the half is a whole number.
@@ -219,124 +243,150 @@ fn unit_weight(side: Side, boosts: Int, exposures: Int) -> Int {
   }
 }
 
-// `rate` is for each unit of strength.
-fn divide_pool(amount: Int, rate: Rate, pool: Pool, so_far: fn(Name, Name) -> Int) -> Credits {
-  proved require is_rounded(amount, rate.points * pool.strength, rate.per)
-  claim result.total() == amount
-  claim result.attacker >= 0 and (result.attacker == 0 or pool.has_hostile())
-  claim result.are_for([pool])
-  claim every earning in result.earnings {
-    earning.side == pool.side and earning.is_paid_at(rate.points, rate.per)
+// ## Bids
+
+// An effect's earning, rounded down, and its turn for a spare point, which would go to the share at
+// `next`. Its weight is rounded down too, since effects have no common denominator that would fit.
+data Bid { earning: Earning, weight: Weight, next: Size?, turn: Turn }
+
+// Returns a bid for each effect that an ally has cast, and the weight of the enemies' casts. `rate`
+// is for each unit of strength.
+fn Pool.bids(self, rate: Rate, account: fn(Name, Name) -> Account) -> (List<Bid>, Weight) {
+  // A character holds far fewer casts, so what the weights drop never comes to a point.
+  require 0 < @influences.size <= plain_damage
+  claim 0 <= rate.points * @strength - weight_of(result.0) - result.1 <= 2 * plain_damage
+  claim result.1 == 0 or @has_hostile()
+  claim are_bids_for(result.0, [self])
+  claim every bid in result.0 {
+    bid.earning.side == @side and bid.is_made_at(rate.points, rate.per)
   }
 
-  // Usually there's nothing to divide.
-  if pool.influences[..] is [sole] and sole.hostile == 0 and sole.stakes[..] is [stake] {
-    strength = Fraction { top: i128(pool.strength) * stake.casts.size, bottom: stake.casts.size }
-    shares: List<Share> = [Share { caster: stake.caster, strength, amount }]
-    earning = Earning { effect: sole.effect, side: pool.side, strength, shares }
-    return Credits { attacker: 0, earnings: [earning] }
-  }
-
-  ties = pool.influences.size
-  effect_rate = Rate { points: rate.points * pool.strength, per: rate.per * ties }
-  parts = amounts.pay(amount, effect_rate, List.filled(ties, Weight(1)), (a, b) => {
-    pool.influences[a].turn(so_far) < pool.influences[b].turn(so_far)
-  })
-
-  var credits = Credits { attacker: 0, earnings: [] }
-  for at, influence in pool.influences {
-    invariant credits.total() == parts[..at].sum()
-    invariant every earning in credits.earnings {
-      earning.is_paid_at(rate.points, rate.per)
-        and any each in pool.influences { earning.is_for(pool, each) }
+  var bids = List<Bid>(), kept = Weight(0)
+  for at, influence in @influences {
+    invariant kept == 0 or @has_hostile()
+    invariant 0
+      <= rate.points * @strength * at - (weight_of(bids) + kept) * @influences.size
+      <= 2 * at * @influences.size
+    invariant every bid in bids {
+      bid.is_made_at(rate.points, rate.per)
+        and any each in @influences { bid.earning.is_for(self, each) }
     }
 
-    invariant every done in pool.influences[..at] {
-      done.stakes.is_empty() or any earning in credits.earnings { earning.is_for(pool, done) }
+    invariant every done in @influences[..at] {
+      done.stakes.is_empty() or any bid in bids { bid.earning.is_for(self, done) }
     }
 
-    more = divide_effect(parts[at], rate, pool, influence, so_far)
-    credits.attacker += more.attacker
-    credits.earnings.append(more.earnings)
+    spec before = weight_of(bids)
+    hostile = weigh(@strength_of(influence, influence.hostile), rate)
+    kept += hostile
+    if not influence.stakes.is_empty() { bids.push(@bid(influence, rate, account)) }
+    proof weights_drop_little(
+      rate.points * @strength,
+      @influences.size,
+      influence.allied(),
+      influence.hostile,
+      weight_of(bids) - before,
+      hostile,
+    )
   }
 
-  credits
+  (bids, kept)
 }
 
-// Divides one effect's part of a pool. `rate` is for each unit of strength.
-fn divide_effect(
-  amount: Int,
-  rate: Rate,
-  pool: Pool,
-  influence: Influence,
-  so_far: fn(Name, Name) -> Int,
-) -> Credits {
-  proved require pool.influences.size > 0
-  proved require is_rounded(amount, rate.points * pool.strength, rate.per * pool.influences.size)
-  claim result.total() == amount
-  claim result.attacker >= 0 and (result.attacker == 0 or influence.hostile > 0)
-  claim result.earnings.size == if influence.stakes.is_empty() { 0 } else { 1 }
-  claim every earning in result.earnings {
-    earning.is_for(pool, influence) and earning.is_paid_at(rate.points, rate.per)
+// Returns the part of the pool's strength that belongs to this many casts of one of its effects.
+fn Pool.strength_of(self, influence: Influence, casts: Int) -> Fraction {
+  claim result.top == @strength * casts
+  claim result.bottom == @influences.size * (influence.allied() + influence.hostile)
+
+  all = influence.stakes.sum(stake => stake.casts.size) + influence.hostile
+  Fraction { top: i128(@strength) * casts, bottom: @influences.size * all }
+}
+
+fn weigh(strength: Fraction, rate: Rate) -> Weight {
+  claim is_rounded_down(result, rate.points * strength.top, strength.bottom)
+
+  rate.points * strength.top / strength.bottom
+}
+
+fn Pool.bid(self, influence: Influence, rate: Rate, account: fn(Name, Name) -> Account) -> Bid {
+  proved require not influence.stakes.is_empty()
+  claim result.earning.is_for(self, influence) and result.is_made_at(rate.points, rate.per)
+
+  Influence { effect, stakes, .. } = influence
+  strength = @strength_of(influence, stakes.sum(stake => stake.casts.size))
+  weight = weigh(strength, rate)
+  amount = Int(weight / rate.per)
+  cast_rate = Rate { points: rate.points * @strength, per: rate.per * strength.bottom }
+  proof weight_rounds_alike(amount, weight, rate.points * strength.top, strength.bottom, rate.per)
+
+  // Usually there's nothing to divide.
+  if stakes[..] is [stake] {
+    unpaid = debts.of(cast_rate.loss(stake.casts.size, amount), cast_rate.per)
+    shares: List<Share> = [Share { caster: stake.caster, strength, amount, unpaid }]
+    turn = stake.turn(effect, unpaid, account)
+    return Bid { earning: Earning { effect, side: @side, strength, shares }, weight, next: 0, turn }
   }
 
-  Influence { effect, stakes, hostile } = influence
-  allied = stakes.sum(stake => stake.casts.size)
-  bottom = pool.influences.size * (allied + hostile)
-  cast_rate = Rate { points: rate.points * pool.strength, per: rate.per * bottom }
-
-  // The allies' part is rounded as a whole, and wins a tie with the attacker.
-  sides = amounts.pay(amount, cast_rate, [Weight(allied), Weight(hostile)], (a, b) => a < b)
-  (earned, kept) = (sides[0], sides[1])
-  if stakes.is_empty() { return Credits { attacker: kept, earnings: [] } }
-
-  parts = amounts.pay(earned, cast_rate, stakes.map(stake => Weight(stake.casts.size)), (a, b) => {
-    stakes[a].turn(effect, so_far) < stakes[b].turn(effect, so_far)
+  turns = stakes.map(stake => {
+    stake.turn(
+      effect,
+      debts.of(cast_rate.points * stake.casts.size % cast_rate.per, cast_rate.per),
+      account,
+    )
   })
 
-  var shares = List<Share>()
+  parts = amounts.pay(amount, cast_rate, stakes.map(stake => Weight(stake.casts.size)), turns)
+
+  var shares = List<Share>(), next: Size? = none
   for at, stake in stakes {
     invariant shares.size == at and shares.sum(share => share.amount) == parts[..at].sum()
     invariant every i, share in shares {
       share.caster == stakes[i].caster
         and share.amount == parts[i]
-        and share.strength.top == pool.strength * stakes[i].casts.size
-        and share.strength.bottom == bottom
+        and share.strength.top == @strength * stakes[i].casts.size
+        and share.strength.bottom == strength.bottom
     }
 
-    exact = Fraction { top: i128(pool.strength) * stake.casts.size, bottom }
-    shares.push(Share { caster: stake.caster, strength: exact, amount: parts[at] })
+    invariant if next is some(best) {
+      best < at and shares[best].is_short(rate.points, rate.per)
+    } else {
+      parts[..at].sum() * cast_rate.per
+        >= cast_rate.points * stakes[..at].sum(each => each.casts.size)
+    }
+
+    loss = cast_rate.loss(stake.casts.size, parts[at])
+    if loss > 0 and not (next is some(best) and turns[best].is_before(turns[at])) { next = at }
+    shares.push(Share {
+      caster: stake.caster,
+      strength: Fraction { top: i128(@strength) * stake.casts.size, bottom: strength.bottom },
+      amount: parts[at],
+      unpaid: debts.of(loss, cast_rate.per),
+    })
   }
 
-  strength = Fraction { top: i128(pool.strength) * allied, bottom }
-  Credits { attacker: kept, earnings: [Earning { effect, side: pool.side, strength, shares }] }
+  // To bid what all the casters are owed together would let credits drift without limit.
+  first = stakes.min_by(stake => stake.caster[..]) else panic("an ally has cast it")
+  tie = Tie { earned: turns.sum(turn => turn.tie.earned), caster: first.caster, effect }
+  turn = if next is some(at) { Turn { ..turns[at], tie } } else { Turn(0, tie) }
+  Bid { earning: Earning { effect, side: @side, strength, shares }, weight, next, turn }
 }
 
-// ## Ties
-// A tied rounding point goes to whoever has earned least, so that the points don't pile up with one
-// caster or effect. Names decide the rest, and never the order of casting.
-
-data Turn { so_far: Int, caster: Str, effect: Str }
-
-Turn is Ordered
-
-const last_turn = Turn { so_far: Int.max_value(), caster: "", effect: "" }  // The attacker's.
-
-fn Stake.turn(self, effect: Name, so_far: fn(Name, Name) -> Int) -> Turn {
-  Turn { so_far: so_far(@caster, effect), caster: @caster, effect }
+// `unpaid` is what the caster's share of this hit loses by being rounded down.
+fn Stake.turn(self, effect: Name, unpaid: Debt, account: fn(Name, Name) -> Account) -> Turn {
+  Account { earned, owed } = account(@caster, effect)
+  Turn(owed + unpaid, Tie { earned, caster: @caster, effect })
 }
 
-fn Influence.turn(self, so_far: fn(Name, Name) -> Int) -> Turn {
-  first = @stakes.min_by(stake => stake.caster[..]) else return last_turn
-  Turn {
-    so_far: @stakes.sum(stake => so_far(stake.caster, @effect)),
-    caster: first.caster,
-    effect: @effect,
+// `amount` is what the effect earns in all.
+fn Bid.settle(take self, amount: Int) -> Earning {
+  proved require 0 <= amount - @earning.total() <= 1
+  claim result.settles(old self, amount)
+
+  if amount > @earning.shares.sum(share => share.amount) {
+    edit share = @earning.shares[@next else panic("a whole share is never rounded up")]
+    share.amount += 1
+    share.unpaid -= debts.point
   }
-}
 
-fn Pool.turn(self, so_far: fn(Name, Name) -> Int) -> Turn {
-  var first = last_turn
-  for influence in @influences { first = min(first, influence.turn(so_far)) }
-  first
+  take @earning
 }

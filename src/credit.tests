@@ -10,7 +10,7 @@ fn pool(side: Side, percent: Int, casters: [Name]) -> Pool {
 
 // Returns the attacker's credit, and what each effect's casters earned.
 fn divided(removed: Health, pools: [Pool]) -> (Int, List<List<Int>>) {
-  credits = divide_hit(removed, pools, (_, _) => 0)
+  credits = divide_hit(removed, pools, 0, (_, _) => Account { earned: 0, owed: 0 })
   (credits.attacker, credits.earnings.map(earning => earning.shares.map(share => share.amount)))
 }
 

@@ -59,6 +59,25 @@ test "the strongest effects that the limits allow divide the largest hit" {
   expect (board.score("ann").own - 1_000_000_000_000 / (1_001 * 10_001)) is 0 | 1
 }
 
+// A share's denominator grows with the strengths, the effects that tie, and its own effect's casts.
+test "the finest shares that the limits allow divide the largest hits" {
+  var rules = List<Text>(), lines = List<Text>()
+  for i in 0..max_active_casts {
+    group = if i < 333 { "" } else { " group=attack" }
+    rules += ["song{i} boost 1000%{group}", "crack{i} expose 1000%"]
+    lines += [
+      "1 JOIN bard{i} party",
+      "1 CAST bard{i} ann song{min(i, 666)}",
+      "1 CAST bo ogre crack{i}",
+    ]
+  }
+
+  lines += List.filled(3, "2 HIT ann ogre 999999999999 1000000000000")
+  book = book_of(rules.map(line => line[..]))
+  board = report(Battle("cave", "v1"), book, log_of(lines.map(line => line[..]))).board
+  expect (board.score("ann").own - 3 * 999_999_999_999 / (3_341 * 10_001)) is 0 | 1
+}
+
 test "a cast never helps if it's gone before its holder hurts an enemy" {
   (before, hit) = each(
     ("2 HEAL cy ann 1 1", "11 HIT ann ogre 150 999"),    // It expired.

@@ -78,6 +78,25 @@ test "a whole share is given as it is, and what's owed waits for a spare point" 
   expect explained(["tune boost 4%"], ["CAST bo ann tune"] + hits([10, 26, 0, 10])) == [0, 1, 0, 1]
 }
 
+test "a spare point goes by what each caster is owed, and not by their effect's total" {
+  casts: List<Text> = ["CAST bo ann song", "CAST cy ann song", "CAST dee ann song"]
+  expect explained(["song boost 150%"], casts + hits([1, 1])) == [0, 1]
+}
+
+// ## Ties
+
+test "the attacker loses a tie, even one between fractions that aren't kept exactly" {
+  earned = explained(["song boost 20%"], ["CAST bo ann song"] + times(12, hits([1])))
+  expect earned == [0, 0, 1, 0, 0, 0, 0, 0, 1, 0, 0, 0]
+}
+
+test "a tie goes to the effect or the caster that has earned least, and then by name" {
+  rules: List<Str> = ["song boost 100% stacks=2", "drum boost 100%"]
+  rival = each("CAST cy ann drum", "CAST cy ann song")
+  expect explained(rules, ["{rival}", "CAST bo ann song"] + hits([1])) == [1]
+  expect explained(rules, ["CAST bo ann song"] + hits([2]) + ["{rival}"] + hits([1])) == [1, 0]
+}
+
 // ## Drawn battles
 
 type Stacks = Int where 0 <= it <= 2

@@ -1,6 +1,7 @@
 // What each character and each effect has contributed to one battle.
 import ./amounts { Health }
-import ./credit { Credits, Earning, Pool, Share }
+import ./credit { Account, Credits, Earning, Pool, Share }
+import ./debts { Debt }
 import ./events { Event, Heal, Hit }
 import ./history { Deeds }
 import ./names { Name }
@@ -14,6 +15,7 @@ pub data Score {
   wasted_healing: Int = 0,
   casts: Int = 0,
   helpful_casts: Int = 0,
+  owed: Debt = 0,  // For the part of this character's hits that no effect earned.
 }
 
 // The figures that reports and averages show, by these names and in this order.
@@ -42,7 +44,7 @@ pub fn Score.measure(self, measure: CharacterMeasure) -> Int {
   }
 }
 
-pub data EffectScore { credit: Int = 0, casts: Int = 0, helpful_casts: Int = 0 }
+pub data EffectScore { credit: Int = 0, casts: Int = 0, helpful_casts: Int = 0, owed: Debt = 0 }
 
 pub type EffectMeasure = credit | casts | never_helped
 
@@ -67,6 +69,11 @@ pub fn Scoreboard.score(self, character: Name) -> Score { @characters.get(charac
 
 pub fn Scoreboard.credit(self, caster: Name, effect: Name) -> Int {
   @effects.get((caster, effect))?.credit else 0
+}
+
+fn Scoreboard.account(self, caster: Name, effect: Name) -> Account {
+  score = @effects.get((caster, effect)) else EffectScore {}
+  Account { earned: score.credit, owed: score.owed }
 }
 
 pub fn Scoreboard.add_character(edit self, character: Name) {
@@ -140,7 +147,12 @@ pub fn Scoreboard.add_hit(edit self, hit: Hit, pools: [Pool]) -> Credits {
   }
 
   removed = health_removed(hit)
-  credits = credit.divide_hit(removed, pools, (caster, effect) => @credit(caster, effect))
+  credits = credit.divide_hit(
+    removed,
+    pools,
+    @score(hit.attacker).owed,
+    (caster, effect) => @account(caster, effect),
+  )
   edit score = @characters.get_or_insert(hit.attacker, Score {})
   score.dealt += removed
   score.own += removed
@@ -181,7 +193,7 @@ fn Scoreboard.pass_earning(edit self, attacker: Name, earning: Earning) {
   for at, share in earning.shares {
     invariant @has_passed(old self, attacker, earning.effect, earning.shares[..at])
 
-    @pass_credit(attacker, share.caster, earning.effect, share.amount)
+    @pass_credit(attacker, earning.effect, share)
   }
 }
 
@@ -207,10 +219,15 @@ spec fn Scoreboard.has_passed(
 }
 
 // What attackers earn by strengthening themselves stays their own.
-fn Scoreboard.pass_credit(edit self, attacker: Name, caster: Name, effect: Name, amount: Int) {
-  @effects.get_or_insert((caster, effect), EffectScore {}).credit += amount
+fn Scoreboard.pass_credit(edit self, attacker: Name, effect: Name, share: Share) {
+  Share { caster, amount, unpaid, .. } = share
+  edit earner = @effects.get_or_insert((caster, effect), EffectScore {})
+  earner.credit += amount
+  earner.owed += unpaid
+  edit payer = @characters.get_or_insert(attacker, Score {})
+  payer.owed -= unpaid
   if caster == attacker { return }
-  @characters.get_or_insert(attacker, Score {}).own -= amount
+  payer.own -= amount
   @characters.get_or_insert(caster, Score {}).support += amount
 }
 

@@ -6,10 +6,14 @@ spec fn total_weight(pools: [Pool], boosts: Int, exposures: Int) -> Int {
     + strength_on(pools, :expose) * (2 * plain_damage + boosts)
 }
 
-proof fn attacker_keeps_plain(amount: Int, removed: Int, boosted: Int, exposed: Int) {
+proof fn attacker_keeps_plain(amount: Int, kept: Int, removed: Int, boosted: Int, exposed: Int) {
+  spec unaided = removed * plain_damage * plain_damage
+
   require removed >= 0 and boosted > 0 and exposed > 0
-  require is_rounded(amount, removed * (2 * plain_damage * plain_damage), 2 * boosted * exposed)
-  claim amount >= 0 and is_rounded(amount, removed * plain_damage * plain_damage, boosted * exposed)
+  require kept >= 2 * unaided and is_rounded(amount, kept, 2 * boosted * exposed)
+
+  claim (amount + 1) * (boosted * exposed) > unaided
+  claim kept > 2 * unaided or is_rounded(amount, unaided, boosted * exposed)
 }
 
 proof fn formula_is_fair(credits: Credits, removed: Int, pools: [Pool]) {
@@ -53,4 +57,98 @@ proof fn rounding_keeps_order(a: Int, x: Fraction, b: Int, y: Fraction, points: 
   require is_rounded(a, points * x.top, per * x.bottom)
   require is_rounded(b, points * y.top, per * y.bottom)
   claim x.is_less(y) or a >= b - 1
+}
+
+// ## Bids
+
+spec fn weight_of(bids: [Bid]) -> Int { bids.sum(bid => bid.weight) }
+
+spec fn are_bids_for(bids: [Bid], pools: [Pool]) -> Bool {
+  (every bid in bids {
+    any pool in pools {
+      any influence in pool.influences { bid.earning.is_for(pool, influence) }
+    }
+  })
+    and every pool in pools {
+      every influence in pool.influences {
+        influence.stakes.is_empty() or any bid in bids { bid.earning.is_for(pool, influence) }
+      }
+    }
+}
+
+spec fn Share.is_short(self, points: Int, per: Int) -> Bool {
+  @amount * (per * @strength.bottom) < points * @strength.top
+}
+
+// Whether the effect is rounded down at this rate, and has a caster who can take a spare point
+// unless it's whole.
+spec fn Bid.is_made_at(self, points: Int, per: Int) -> Bool {
+  is_rounded_down(@weight, points * @earning.strength.top, @earning.strength.bottom)
+    and is_rounded_down(@earning.total(), @weight, per)
+    and @earning.is_paid_at(points, per)
+    and (@earning.total() * per == @weight
+      or (@next is some(at)
+        and at < @earning.shares.size
+        and @earning.shares[at].is_short(points, per)))
+}
+
+// Whether this is the bid's earning, brought up to `amount` by paying the caster who was next.
+spec fn Earning.settles(self, bid: Bid, amount: Int) -> Bool {
+  was = bid.earning
+  @effect == was.effect
+    and @side == was.side
+    and @strength == was.strength
+    and @total() == amount
+    and @shares.size == was.shares.size
+    and every i, share in @shares {
+      spare = if bid.next is some(at) and at == i { amount - was.total() } else { 0 }
+      share.caster == was.shares[i].caster
+        and share.strength == was.shares[i].strength
+        and share.amount == was.shares[i].amount + spare
+    }
+}
+
+proof fn weight_rounds_alike(amount: Int, weight: Int, top: Int, bottom: Int, per: Int) {
+  require bottom > 0 and per > 0
+  require is_rounded_down(weight, top, bottom) and is_rounded(amount, weight, per)
+  claim is_rounded(amount, top, per * bottom)
+}
+
+// An effect's part of its pool is `pool / ties`, and its two weights each drop less than a unit.
+proof fn weights_drop_little(pool: Int, ties: Int, allied: Int, hostile: Int, bid: Int, kept: Int) {
+  require ties > 0 and allied + hostile > 0
+  require is_rounded_down(bid, pool * allied, ties * (allied + hostile))
+  require is_rounded_down(kept, pool * hostile, ties * (allied + hostile))
+  claim 0 <= pool - (bid + kept) * ties <= 2 * ties
+}
+
+proof fn settled_is_paid(earning: Earning, bid: Bid, amount: Int, points: Int, per: Int) {
+  require per > 0 and bid.is_made_at(points, per)
+  require is_rounded(amount, bid.weight, per) and earning.settles(bid, amount)
+  claim earning.is_paid_at(points, per)
+
+  prove amount == bid.earning.total()
+    or (amount == bid.earning.total() + 1 and bid.earning.total() * per != bid.weight)
+
+  weight_rounds_alike(
+    amount,
+    bid.weight,
+    points * earning.strength.top,
+    earning.strength.bottom,
+    per,
+  )
+}
+
+proof fn settled_are_for(credits: Credits, bids: [Bid], parts: [Int], pools: [Pool]) {
+  require are_bids_for(bids, pools) and credits.earnings.size == bids.size <= parts.size
+  require every i, earning in credits.earnings { earning.settles(bids[i], parts[i]) }
+  claim credits.are_for(pools)
+
+  prove every i, bid in bids {
+    every pool in pools {
+      every influence in pool.influences {
+        credits.earnings[i].is_for(pool, influence) or not bid.earning.is_for(pool, influence)
+      }
+    }
+  }
 }

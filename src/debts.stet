@@ -1,0 +1,34 @@
+// What rounding leaves someone owed, and whose turn that makes it for a spare point.
+
+// Someone's exact shares so far in a battle, less the points that they've been given. It's
+// negative if they're ahead.
+pub type Debt = Int
+
+// A Debt is this fine. Each share drops less than one unit, so 100,000 hits with 2,000 shares in
+// each drop under a millionth of a point in all.
+pub const point = 1_000_000_000_000_000
+
+const millionth = point / 1_000_000
+
+// Returns `points / per` as a Debt.
+pub fn of(points: i128, per: i128) -> Debt { Int((points * point).floor_div(per)) }
+
+// Of those who are owed the same, whoever has earned least comes first. Names decide the rest, and
+// never the order of casting.
+pub data Tie { earned: Int, caster: Str, effect: Str }
+
+pub Tie is Ordered
+
+pub const attackers_tie = Tie { earned: Int.max_value(), caster: "", effect: "" }  // It comes last.
+
+pub data Turn { millionths: Int, tie: Tie }
+
+// Debts are compared to the nearest millionth, so that what was dropped doesn't break a tie, as
+// between three sixths and a half.
+pub fn Turn.new(owed: Debt, tie: Tie) -> Turn {
+  Turn { millionths: (owed + millionth / 2).floor_div(millionth), tie }
+}
+
+pub fn Turn.is_before(self, other: Turn) -> Bool {
+  @millionths > other.millionths or (@millionths == other.millionths and @tie < other.tie)
+}
