@@ -31,6 +31,16 @@ pub fn pay(total: Int, rate: Rate, weights: [Weight], turns: [Turn]) -> List<Int
   claim result.sum() == total
   claim every i in 0..weights.size { is_rounded(result[i], rate.points * weights[i], rate.per) }
 
+  // No part is rounded up while one that's owed more is rounded down.
+  claim every i in 0..weights.size {
+    every j in 0..weights.size {
+      if result[i] * rate.per > rate.points * weights[i]
+          and result[j] * rate.per < rate.points * weights[j] {
+        turns[i].millionths >= turns[j].millionths
+      }
+    }
+  }
+
   if weights.size == 1 { return [total] }
 
   var parts = List<Int>(), losses = List<i128>(), short = List<Int>()
@@ -43,6 +53,7 @@ pub fn pay(total: Int, rate: Rate, weights: [Weight], turns: [Turn]) -> List<Int
     }
 
     invariant are_distinct_positions(short, at) and every i in short { losses[i] > 0 }
+    invariant every i in 0..at { losses[i] == 0 or short.has(i) }
     invariant 0
       <= rate.points * weights[..at].sum() - parts.sum() * rate.per
       <= short.size * rate.per
@@ -56,7 +67,19 @@ pub fn pay(total: Int, rate: Rate, weights: [Weight], turns: [Turn]) -> List<Int
   left_over = total - parts.sum()
   prove 0 <= left_over <= short.size  // No part lost as much as a point.
   short.sort_with((a, b) => turns[a].is_before(turns[b]))
+  prove every i in 0..short.size {
+    every j in i..short.size { turns[short[i]].millionths >= turns[short[j]].millionths }
+  }
+
   round_up(edit parts, short[..left_over])
+  prove every i in 0..weights.size {
+    parts[i] * rate.per <= rate.points * weights[i] or short[..left_over].has(i)
+  }
+
+  prove every i in 0..weights.size {
+    parts[i] * rate.per >= rate.points * weights[i] or short[left_over..].has(i)
+  }
+
   parts
 }
 

@@ -148,6 +148,82 @@ spec fn strength_on(pools: [Pool], side: Side) -> Int {
   pools.sum(pool => if pool.side == side { pool.strength } else { 0 })
 }
 
+// Whether each share says truly how far it falls short of exact, and no spare point could have gone
+// to someone who was owed more. A point can move within an effect, or from an effect or an attacker
+// that was rounded up to one that was rounded down.
+pub spec fn Credits.pay_most_owed(
+  self,
+  removed: Int,
+  pools: [Pool],
+  attacker_owed: Int,
+  account: fn(Name, Name) -> Account,
+) -> Bool {
+  (boosts, exposures) = (strength_on(pools, :boost), strength_on(pools, :expose))
+  per = 2 * (plain_damage + boosts) * (plain_damage + exposures)
+  plain = removed * (2 * plain_damage * plain_damage)
+  attackers_debt = debts.in_millionths(attacker_owed + (plain % per * debts.point).floor_div(per))
+  every a in @earnings {
+    points = removed * (2 * plain_damage + if a.side is :boost { exposures } else { boosts })
+    a.counts_unpaid_at(points, per)
+      and a.comes_before(a, account)
+      and (every b in @earnings {
+        others = removed * (2 * plain_damage + if b.side is :boost { exposures } else { boosts })
+        if a.is_over(points, per) and b.is_under(others, per) { a.comes_before(b, account) }
+      })
+      and if not pools.any(pool => pool.has_hostile()) {
+        (if a.is_over(points, per) and @attacker * per < plain {
+          a.rounds_up_none_below(attackers_debt, account)
+        })
+          and if a.is_under(points, per) and @attacker * per > plain {
+            a.rounds_down_none_above(attackers_debt, account)
+          }
+      }
+  }
+}
+
+spec fn Earning.counts_unpaid_at(self, points: Int, per: Int) -> Bool {
+  every share in @shares { share.counts_unpaid_at(points, per) }
+}
+
+spec fn Share.counts_unpaid_at(self, points: Int, per: Int) -> Bool {
+  bottom = per * @strength.bottom
+  debts.is_of(@unpaid, points * @strength.top - @amount * bottom, bottom)
+}
+
+spec fn Earning.is_over(self, points: Int, per: Int) -> Bool {
+  @total() * per * @strength.bottom > points * @strength.top
+}
+
+// An effect that's short by less than `1 / per` of a point counts as whole.
+spec fn Earning.is_under(self, points: Int, per: Int) -> Bool {
+  (@total() * per + 1) * @strength.bottom <= points * @strength.top
+}
+
+// Whether every caster who's rounded up here was owed as much as any who's rounded down there.
+spec fn Earning.comes_before(self, other: Earning, account: fn(Name, Name) -> Account) -> Bool {
+  every share in @shares {
+    share.unpaid >= 0 or other.rounds_down_none_above(share.debt(@effect, account), account)
+  }
+}
+
+spec fn Earning.rounds_up_none_below(self, debt: Int, account: fn(Name, Name) -> Account) -> Bool {
+  every share in @shares { share.unpaid >= 0 or share.debt(@effect, account) >= debt }
+}
+
+spec fn Earning.rounds_down_none_above(
+  self,
+  debt: Int,
+  account: fn(Name, Name) -> Account,
+) -> Bool {
+  every share in @shares { share.unpaid <= 0 or share.debt(@effect, account) <= debt }
+}
+
+// What the caster is owed in millionths, with this hit's share but before any spare point.
+spec fn Share.debt(self, effect: Name, account: fn(Name, Name) -> Account) -> Int {
+  spare = if @unpaid < 0 { debts.point } else { 0 }
+  debts.in_millionths(account(@caster, effect).owed + @unpaid + spare)
+}
+
 // ## Dividing
 
 // What a caster has earned from an effect before this hit, and is owed for it.
@@ -164,6 +240,7 @@ pub fn divide_hit(
   claim result.is_fair()
   claim result.are_for(pools)
   claim result.follow_formula(removed, pools)
+  claim result.pay_most_owed(removed, pools, attacker_owed, account)
 
   boosts = pools.sum(pool => if pool.side is :boost { pool.strength } else { 0 })
   exposures = pools.sum(pool => if pool.side is :expose { pool.strength } else { 0 })
@@ -179,6 +256,7 @@ pub fn divide_hit(
       <= plain + removed * total_weight(pools[..at], boosts, exposures) - kept - weight_of(bids)
       <= 2 * plain_damage * at
     invariant are_bids_for(bids, pools[..at])
+    invariant every bid in bids { bid.is_in_turn(account) }
     invariant every bid in bids {
       bid.is_made_at(removed * unit_weight(bid.earning.side, boosts, exposures), whole)
     }
@@ -232,6 +310,32 @@ pub fn divide_hit(
   )
   prove credits.follow_formula(removed, pools)
   proof formula_is_fair(credits, removed, pools)
+  prove every i, earning in credits.earnings {
+    earning.is_ranked_as(
+      made[i],
+      parts[i],
+      removed * unit_weight(earning.side, boosts, exposures),
+      whole,
+      account,
+    )
+  } by {
+    settled_is_ranked(
+      earning,
+      made[i],
+      parts[i],
+      removed * unit_weight(earning.side, boosts, exposures),
+      whole,
+      account,
+    )
+  }
+
+  prove every i, bid in made {
+    weights[i] == bid.weight and turns[i].millionths == bid.turn.millionths
+  }
+
+  prove weights[made.size] == kept
+    and turns[made.size].millionths
+      == debts.in_millionths(attacker_owed + (kept % whole * debts.point).floor_div(whole))
   credits
 }
 
@@ -257,6 +361,7 @@ fn Pool.bids(self, rate: Rate, account: fn(Name, Name) -> Account) -> (List<Bid>
   claim 0 <= rate.points * @strength - weight_of(result.0) - result.1 <= 2 * plain_damage
   claim result.1 == 0 or @has_hostile()
   claim are_bids_for(result.0, [self])
+  claim every bid in result.0 { bid.is_in_turn(account) }
   claim every bid in result.0 {
     bid.earning.side == @side and bid.is_made_at(rate.points, rate.per)
   }
@@ -264,6 +369,7 @@ fn Pool.bids(self, rate: Rate, account: fn(Name, Name) -> Account) -> (List<Bid>
   var bids = List<Bid>(), kept = Weight(0)
   for at, influence in @influences {
     invariant kept == 0 or @has_hostile()
+    invariant every bid in bids { bid.is_in_turn(account) }
     invariant 0
       <= rate.points * @strength * at - (weight_of(bids) + kept) * @influences.size
       <= 2 * at * @influences.size
@@ -311,6 +417,7 @@ fn weigh(strength: Fraction, rate: Rate) -> Weight {
 fn Pool.bid(self, influence: Influence, rate: Rate, account: fn(Name, Name) -> Account) -> Bid {
   proved require not influence.stakes.is_empty()
   claim result.earning.is_for(self, influence) and result.is_made_at(rate.points, rate.per)
+  claim result.is_in_turn(account)
 
   Influence { effect, stakes, .. } = influence
   strength = @strength_of(influence, stakes.sum(stake => stake.casts.size))
@@ -335,6 +442,15 @@ fn Pool.bid(self, influence: Influence, rate: Rate, account: fn(Name, Name) -> A
     )
   })
 
+  prove every i, stake in stakes {
+    turns[i].millionths == debts.in_millionths(
+      account(stake.caster, effect).owed
+        + (cast_rate.points * stake.casts.size % cast_rate.per * debts.point).floor_div(
+          cast_rate.per
+        )
+    )
+  }
+
   parts = amounts.pay(amount, cast_rate, stakes.map(stake => Weight(stake.casts.size)), turns)
 
   var shares = List<Share>(), next: Size? = none
@@ -354,13 +470,35 @@ fn Pool.bid(self, influence: Influence, rate: Rate, account: fn(Name, Name) -> A
         >= cast_rate.points * stakes[..at].sum(each => each.casts.size)
     }
 
+    invariant every i, share in shares {
+      share.counts_unpaid_at(rate.points, rate.per)
+        and share.debt(effect, account) == turns[i].millionths
+        and (share.unpaid < 0)
+          == (parts[i] * cast_rate.per > cast_rate.points * stakes[i].casts.size)
+    }
+
+    invariant if next is some(best) {
+      0 <= shares[best].unpaid < debts.point
+        and parts[best] * cast_rate.per < cast_rate.points * stakes[best].casts.size
+        and every i, share in shares {
+          share.unpaid <= 0 or turns[i].millionths <= turns[best].millionths
+        }
+    } else {
+      (every share in shares { share.unpaid <= 0 })
+        and (parts[..at].sum() * cast_rate.per
+            > cast_rate.points * stakes[..at].sum(each => each.casts.size)
+          or every share in shares { share.unpaid == 0 })
+    }
+
     loss = cast_rate.loss(stake.casts.size, parts[at])
+    unpaid = debts.of(loss, cast_rate.per)
+    proof unpaid_is_remainder(unpaid, parts[at], cast_rate.points * stake.casts.size, cast_rate.per)
     if loss > 0 and not (next is some(best) and turns[best].is_before(turns[at])) { next = at }
     shares.push(Share {
       caster: stake.caster,
       strength: Fraction { top: i128(@strength) * stake.casts.size, bottom: strength.bottom },
       amount: parts[at],
-      unpaid: debts.of(loss, cast_rate.per),
+      unpaid,
     })
   }
 

@@ -11,7 +11,18 @@ pub const point = 1_000_000_000_000_000
 const millionth = point / 1_000_000
 
 // Returns `points / per` as a Debt.
-pub fn of(points: i128, per: i128) -> Debt { Int((points * point).floor_div(per)) }
+pub fn of(points: i128, per: i128) -> Debt {
+  require per > 0
+  claim is_of(result, points, per)
+
+  Int((points * point).floor_div(per))
+}
+
+pub spec fn is_of(debt: Int, points: Int, per: Int) -> Bool {
+  debt * per <= points * point < (debt + 1) * per
+}
+
+pub spec fn in_millionths(debt: Int) -> Int { (debt + 500_000_000).floor_div(1_000_000_000) }
 
 // Of those who are owed the same, whoever has earned least comes first. Names decide the rest, and
 // never the order of casting.
@@ -26,6 +37,8 @@ pub data Turn { millionths: Int, tie: Tie }
 // Debts are compared to the nearest millionth, so that what was dropped doesn't break a tie, as
 // between three sixths and a half.
 pub fn Turn.new(owed: Debt, tie: Tie) -> Turn {
+  claim result.millionths == in_millionths(owed)
+
   Turn { millionths: (owed + millionth / 2).floor_div(millionth), tie }
 }
 

@@ -111,7 +111,11 @@ pub spec fn Scoreboard.has_same_credit(self, before: Scoreboard) -> Bool {
   every name: Name {
     @score(name).own == before.score(name).own
       and @score(name).support == before.score(name).support
-      and every effect: Name { @credit(name, effect) == before.credit(name, effect) }
+      and @score(name).owed == before.score(name).owed
+      and every effect: Name {
+        @credit(name, effect) == before.credit(name, effect)
+          and @account(name, effect).owed == before.account(name, effect).owed
+      }
   }
 }
 
@@ -133,11 +137,44 @@ pub spec fn Scoreboard.only_counts_casts(self, before: Scoreboard) -> Bool {
   @has_same_credit(before) and every name: Name { @deeds(name) == before.deeds(name) }
 }
 
+// Whether what's owed has gone up by just what these earnings leave unpaid. The attacker has had
+// that, and so is owed as much less.
+spec fn Scoreboard.has_carried(
+  self,
+  before: Scoreboard,
+  attacker: Name,
+  earnings: [Earning],
+) -> Bool {
+  every name: Name {
+    unpaid = earnings.sum(earning => earning.shares.sum(share => share.unpaid))
+    @score(name).owed == before.score(name).owed - (if name == attacker { unpaid } else { 0 })
+      and every effect: Name {
+        @account(name, effect).owed
+          == before.account(name, effect).owed + earnings.sum(each => if each.effect == effect {
+            unpaid_in(each.shares, name)
+          } else {
+            0
+          })
+      }
+  }
+}
+
+spec fn unpaid_in(shares: [Share], caster: Name) -> Int {
+  shares.sum(share => if share.caster == caster { share.unpaid } else { 0 })
+}
+
 // Credits a hit on an enemy.
 pub fn Scoreboard.add_hit(edit self, hit: Hit, pools: [Pool]) -> Credits {
   claim result.total() == health_removed(hit) and result.is_fair()
   claim result.are_for(pools) and result.follow_formula(health_removed(hit), pools)
+  claim result.pay_most_owed(
+    health_removed(hit),
+    pools,
+    (old self).score(hit.attacker).owed,
+    (caster, effect) => (old self).account(caster, effect),
+  )
   claim @has_added(old self, hit.attacker, result)
+  claim @has_carried(old self, hit.attacker, result.earnings)
   claim every name: Name {
     was = (old self).deeds(name)
     @deeds(name) == Deeds {
@@ -160,6 +197,7 @@ pub fn Scoreboard.add_hit(edit self, hit: Hit, pools: [Pool]) -> Credits {
   for at, earning in credits.earnings {
     spec done = credits.earnings[..at]
 
+    invariant @has_carried(unshared, hit.attacker, done)
     invariant every name: Name { @deeds(name) == unshared.deeds(name) }
     invariant every name: Name {
       earned = done.sum(each => credit.earned_in(each.shares, name))
@@ -211,6 +249,13 @@ spec fn Scoreboard.has_passed(
       and now.own
         == was.own + (if name == attacker { earned - shares.sum(share => share.amount) } else { 0 })
       and now.support == was.support + (if name == attacker { 0 } else { earned })
+      and now.owed
+        == was.owed - (if name == attacker { shares.sum(share => share.unpaid) } else { 0 })
+      and (every other: Name {
+        @account(name, other).owed
+          == before.account(name, other).owed
+            + if other == effect { unpaid_in(shares, name) } else { 0 }
+      })
       and every other: Name {
         @credit(name, other)
           == before.credit(name, other) + if other == effect { earned } else { 0 }

@@ -86,6 +86,7 @@ spec fn Bid.is_made_at(self, points: Int, per: Int) -> Bool {
   is_rounded_down(@weight, points * @earning.strength.top, @earning.strength.bottom)
     and is_rounded_down(@earning.total(), @weight, per)
     and @earning.is_paid_at(points, per)
+    and @earning.counts_unpaid_at(points, per)
     and (@earning.total() * per == @weight
       or (@next is some(at)
         and at < @earning.shares.size
@@ -105,6 +106,7 @@ spec fn Earning.settles(self, bid: Bid, amount: Int) -> Bool {
       share.caster == was.shares[i].caster
         and share.strength == was.shares[i].strength
         and share.amount == was.shares[i].amount + spare
+        and share.unpaid == was.shares[i].unpaid - spare * debts.point
     }
 }
 
@@ -151,4 +153,58 @@ proof fn settled_are_for(credits: Credits, bids: [Bid], parts: [Int], pools: [Po
       }
     }
   }
+}
+
+// ## Turns
+
+// Whether the bid is what its next caster is owed, and no other caster should have come first.
+spec fn Bid.is_in_turn(self, account: fn(Name, Name) -> Account) -> Bool {
+  @earning.rounds_up_none_below(@turn.millionths, account)
+    and @earning.rounds_down_none_above(@turn.millionths, account)
+    and if @next is some(at) {
+      @earning.shares.get(at) is some(share)
+        and 0 <= share.unpaid < debts.point
+        and share.debt(@earning.effect, account) == @turn.millionths
+    }
+}
+
+spec fn Earning.is_ranked_as(
+  self,
+  bid: Bid,
+  amount: Int,
+  points: Int,
+  per: Int,
+  account: fn(Name, Name) -> Account,
+) -> Bool {
+  @counts_unpaid_at(points, per)
+    and @rounds_up_none_below(bid.turn.millionths, account)
+    and @rounds_down_none_above(bid.turn.millionths, account)
+    and (if @is_over(points, per) { amount * per > bid.weight })
+    and if @is_under(points, per) { amount * per < bid.weight }
+}
+
+proof fn settled_is_ranked(
+  earning: Earning,
+  bid: Bid,
+  amount: Int,
+  points: Int,
+  per: Int,
+  account: fn(Name, Name) -> Account,
+) {
+  require per > 0 and bid.is_made_at(points, per) and bid.is_in_turn(account)
+  require is_rounded(amount, bid.weight, per) and earning.settles(bid, amount)
+  claim earning.is_ranked_as(bid, amount, points, per, account)
+
+  prove amount == bid.earning.total() or amount == bid.earning.total() + 1
+}
+
+proof fn unpaid_is_remainder(unpaid: Int, amount: Int, exact: Int, per: Int) {
+  require per > 0 and exact >= 0 and is_rounded(amount, exact, per)
+  require debts.is_of(unpaid, exact - amount * per, per)
+  claim (unpaid < 0) == (amount * per > exact) and unpaid < debts.point
+  claim unpaid <= 0 or amount * per < exact
+  claim (exact % per * debts.point).floor_div(per)
+    == unpaid + if unpaid < 0 { debts.point } else { 0 }
+
+  prove exact / per == if amount * per > exact { amount - 1 } else { amount }
 }
