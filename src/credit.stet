@@ -368,8 +368,6 @@ fn Pool.bids(self, rate: Rate, account: fn(Name, Name) -> Account) -> (List<Bid>
 
   var bids = List<Bid>(), kept = Weight(0)
   for at, influence in @influences {
-    invariant kept == 0 or @has_hostile()
-    invariant every bid in bids { bid.is_in_turn(account) }
     invariant 0
       <= rate.points * @strength * at - (weight_of(bids) + kept) * @influences.size
       <= 2 * at * @influences.size

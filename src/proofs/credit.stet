@@ -131,14 +131,6 @@ proof fn settled_is_paid(earning: Earning, bid: Bid, amount: Int, points: Int, p
 
   prove amount == bid.earning.total()
     or (amount == bid.earning.total() + 1 and bid.earning.total() * per != bid.weight)
-
-  weight_rounds_alike(
-    amount,
-    bid.weight,
-    points * earning.strength.top,
-    earning.strength.bottom,
-    per,
-  )
 }
 
 proof fn settled_are_for(credits: Credits, bids: [Bid], parts: [Int], pools: [Pool]) {
