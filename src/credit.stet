@@ -163,11 +163,11 @@ pub spec fn Credits.pay_most_owed(
   plain = removed * (2 * plain_damage * plain_damage)
   attackers_debt = debts.in_millionths(attacker_owed + (plain % per * debts.point).floor_div(per))
   every a in @earnings {
-    points = removed * (2 * plain_damage + if a.side is :boost { exposures } else { boosts })
+    points = points_for(a.side, removed, boosts, exposures)
     a.counts_unpaid_at(points, per)
       and a.comes_before(a, account)
       and (every b in @earnings {
-        others = removed * (2 * plain_damage + if b.side is :boost { exposures } else { boosts })
+        others = points_for(b.side, removed, boosts, exposures)
         if a.is_over(points, per) and b.is_under(others, per) { a.comes_before(b, account) }
       })
       and if not pools.any(pool => pool.has_hostile()) {
@@ -179,6 +179,11 @@ pub spec fn Credits.pay_most_owed(
           }
       }
   }
+}
+
+// What each unit of strength earns, where a point is `per`.
+spec fn points_for(side: Side, removed: Int, boosts: Int, exposures: Int) -> Int {
+  removed * (2 * plain_damage + if side is :boost { exposures } else { boosts })
 }
 
 spec fn Earning.counts_unpaid_at(self, points: Int, per: Int) -> Bool {
@@ -245,7 +250,7 @@ pub fn divide_hit(
   boosts = pools.sum(pool => if pool.side is :boost { pool.strength } else { 0 })
   exposures = pools.sum(pool => if pool.side is :expose { pool.strength } else { 0 })
 
-  // A point weighs `whole`.
+  // A point weighs `whole`. The attacker keeps the plain damage, and what enemies' casts add.
   whole = i128(2) * (plain_damage + boosts) * (plain_damage + exposures)
   plain = i128(removed) * (2 * plain_damage * plain_damage)
   var bids = List<Bid>(), kept = plain
@@ -270,10 +275,10 @@ pub fn divide_hit(
   prove pools.size <= boosts + exposures
   prove plain + removed * total_weight(pools, boosts, exposures) == removed * whole
   weights = bids.map(bid => bid.weight) + [kept]
-  prove weights.sum() == weight_of(bids) + kept
   attackers_turn = Turn(attacker_owed + debts.of(kept % whole, whole), debts.attackers_tie)
   turns = bids.map(bid => bid.turn) + [attackers_turn]
   parts = amounts.pay(removed, Rate { points: 1, per: whole }, weights, turns)
+  prove are_paid_in_turn(bids, parts, kept, whole, attacker_owed)
 
   spec made = bids
   var credits = Credits { attacker: parts[bids.size], earnings: [] }
@@ -288,18 +293,7 @@ pub fn divide_hit(
     credits.earnings.push(bid.settle(parts[at]))
   }
 
-  prove every i, earning in credits.earnings {
-    earning.is_paid_at(removed * unit_weight(earning.side, boosts, exposures), whole)
-  } by {
-    settled_is_paid(
-      earning,
-      made[i],
-      parts[i],
-      removed * unit_weight(earning.side, boosts, exposures),
-      whole,
-    )
-  }
-
+  proof all_are_settled(credits, made, parts, removed, boosts, exposures, whole, account)
   proof settled_are_for(credits, made, parts, pools)
   proof attacker_keeps_plain(
     credits.attacker,
@@ -310,32 +304,7 @@ pub fn divide_hit(
   )
   prove credits.follow_formula(removed, pools)
   proof formula_is_fair(credits, removed, pools)
-  prove every i, earning in credits.earnings {
-    earning.is_ranked_as(
-      made[i],
-      parts[i],
-      removed * unit_weight(earning.side, boosts, exposures),
-      whole,
-      account,
-    )
-  } by {
-    settled_is_ranked(
-      earning,
-      made[i],
-      parts[i],
-      removed * unit_weight(earning.side, boosts, exposures),
-      whole,
-      account,
-    )
-  }
-
-  prove every i, bid in made {
-    weights[i] == bid.weight and turns[i].millionths == bid.turn.millionths
-  }
-
-  prove weights[made.size] == kept
-    and turns[made.size].millionths
-      == debts.in_millionths(attacker_owed + (kept % whole * debts.point).floor_div(whole))
+  proof turns_pay_most_owed(credits, made, parts, kept, removed, pools, attacker_owed, account)
   credits
 }
 
@@ -433,21 +402,9 @@ fn Pool.bid(self, influence: Influence, rate: Rate, account: fn(Name, Name) -> A
   }
 
   turns = stakes.map(stake => {
-    stake.turn(
-      effect,
-      debts.of(cast_rate.points * stake.casts.size % cast_rate.per, cast_rate.per),
-      account,
-    )
+    remainder = cast_rate.points * stake.casts.size % cast_rate.per
+    stake.turn(effect, debts.of(remainder, cast_rate.per), account)
   })
-
-  prove every i, stake in stakes {
-    turns[i].millionths == debts.in_millionths(
-      account(stake.caster, effect).owed
-        + (cast_rate.points * stake.casts.size % cast_rate.per * debts.point).floor_div(
-          cast_rate.per
-        )
-    )
-  }
 
   parts = amounts.pay(amount, cast_rate, stakes.map(stake => Weight(stake.casts.size)), turns)
 
@@ -500,7 +457,8 @@ fn Pool.bid(self, influence: Influence, rate: Rate, account: fn(Name, Name) -> A
     })
   }
 
-  // To bid what all the casters are owed together would let credits drift without limit.
+  // The bid is only what the next caster is owed. Bidding the total for all the casters would let
+  // credits drift without limit.
   first = stakes.min_by(stake => stake.caster[..]) else panic("an ally has cast it")
   tie = Tie { earned: turns.sum(turn => turn.tie.earned), caster: first.caster, effect }
   turn = if next is some(at) { Turn { ..turns[at], tie } } else { Turn(0, tie) }

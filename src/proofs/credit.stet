@@ -190,6 +190,35 @@ proof fn settled_is_ranked(
   prove amount == bid.earning.total() or amount == bid.earning.total() + 1
 }
 
+proof fn all_are_settled(
+  credits: Credits,
+  bids: [Bid],
+  parts: [Int],
+  removed: Int,
+  boosts: Int,
+  exposures: Int,
+  per: Int,
+  account: fn(Name, Name) -> Account,
+) {
+  require per > 0 and credits.earnings.size == bids.size <= parts.size
+  require every i, bid in bids {
+    bid.is_made_at(points_for(bid.earning.side, removed, boosts, exposures), per)
+      and bid.is_in_turn(account)
+      and is_rounded(parts[i], bid.weight, per)
+      and credits.earnings[i].settles(bid, parts[i])
+  }
+
+  claim every i, earning in credits.earnings {
+    points = points_for(earning.side, removed, boosts, exposures)
+    earning.is_paid_at(points, per)
+      and earning.is_ranked_as(bids[i], parts[i], points, per, account)
+  } by {
+    spec points = points_for(earning.side, removed, boosts, exposures)
+    settled_is_paid(earning, bids[i], parts[i], points, per)
+    settled_is_ranked(earning, bids[i], parts[i], points, per, account)
+  }
+}
+
 proof fn unpaid_is_remainder(unpaid: Int, amount: Int, exact: Int, per: Int) {
   require per > 0 and exact >= 0 and is_rounded(amount, exact, per)
   require debts.is_of(unpaid, exact - amount * per, per)
@@ -199,4 +228,53 @@ proof fn unpaid_is_remainder(unpaid: Int, amount: Int, exact: Int, per: Int) {
     == unpaid + if unpaid < 0 { debts.point } else { 0 }
 
   prove exact / per == if amount * per > exact { amount - 1 } else { amount }
+}
+
+// Whether no bid, nor the attacker, was rounded up while one that's owed more was rounded down.
+spec fn are_paid_in_turn(
+  bids: [Bid],
+  parts: [Int],
+  kept: Int,
+  per: Int,
+  attacker_owed: Int,
+) -> Bool {
+  if per <= 0 or parts.size != bids.size + 1 { return false }
+  attackers_debt = debts.in_millionths(attacker_owed + (kept % per * debts.point).floor_div(per))
+  every i, a in bids {
+    (if parts[i] * per > a.weight {
+      (parts[bids.size] * per >= kept or a.turn.millionths >= attackers_debt)
+        and every j, b in bids {
+          parts[j] * per >= b.weight or a.turn.millionths >= b.turn.millionths
+        }
+    })
+      and if parts[i] * per < a.weight and parts[bids.size] * per > kept {
+        attackers_debt >= a.turn.millionths
+      }
+  }
+}
+
+proof fn turns_pay_most_owed(
+  credits: Credits,
+  bids: [Bid],
+  parts: [Int],
+  kept: Int,
+  removed: Int,
+  pools: [Pool],
+  attacker_owed: Int,
+  account: fn(Name, Name) -> Account,
+) {
+  spec boosts = strength_on(pools, :boost)
+  spec exposures = strength_on(pools, :expose)
+  spec per = 2 * (plain_damage + boosts) * (plain_damage + exposures)
+
+  require are_paid_in_turn(bids, parts, kept, per, attacker_owed)
+  require credits.earnings.size == bids.size and credits.attacker == parts[bids.size]
+  require kept == removed * (2 * plain_damage * plain_damage)
+    or pools.any(pool => pool.has_hostile())
+  require every i, earning in credits.earnings {
+    points = points_for(earning.side, removed, boosts, exposures)
+    earning.is_ranked_as(bids[i], parts[i], points, per, account)
+  }
+
+  claim credits.pay_most_owed(removed, pools, attacker_owed, account)
 }
