@@ -46,6 +46,7 @@ pub fn pay(total: Int, rate: Rate, weights: [Weight], turns: [Turn]) -> List<Int
   var parts = List<Int>(), losses = List<i128>(), short = List<Int>()
   parts.reserve(weights.size)
   losses.reserve(weights.size)
+  short.reserve(weights.size)
   for at, weight in weights {
     invariant parts.size == at and losses.size == at
     invariant every i in 0..at {
@@ -66,11 +67,7 @@ pub fn pay(total: Int, rate: Rate, weights: [Weight], turns: [Turn]) -> List<Int
 
   left_over = total - parts.sum()
   prove 0 <= left_over <= short.size  // No part lost as much as a point.
-  short.sort_with((a, b) => turns[a].is_before(turns[b]))
-  prove every i in 0..short.size {
-    every j in i..short.size { turns[short[i]].millionths >= turns[short[j]].millionths }
-  }
-
+  sort_by_turn(edit short, turns)
   round_up(edit parts, short[..left_over])
   prove every i in 0..weights.size {
     parts[i] * rate.per <= rate.points * weights[i] or short[..left_over].has(i)
@@ -81,6 +78,23 @@ pub fn pay(total: Int, rate: Rate, weights: [Weight], turns: [Turn]) -> List<Int
   }
 
   parts
+}
+
+fn sort_by_turn(edit positions: List<Int>, turns: [Turn]) {
+  proved require are_distinct_positions(positions, turns.size)
+  claim are_distinct_positions(positions, turns.size) and positions.size == old positions.size
+  claim every i in 0..turns.size { positions.has(i) == (old positions).has(i) }
+  claim every i in 0..positions.size {
+    every j in i..positions.size {
+      turns[positions[i]].millionths >= turns[positions[j]].millionths
+    }
+  }
+
+  // The first sort is only for speed, and leaves the second just the ties.
+  positions.sort_by_int(at => turns[at].millionths)
+  positions.reverse()
+  positions.sort_with((a, b) => turns[a].is_before(turns[b]))
+  prove is_permutation(positions, old positions)
 }
 
 fn round_up(edit parts: List<Int>, chosen: [Int]) {
