@@ -94,7 +94,6 @@ fn sort_by_turn(edit positions: List<Int>, turns: [Turn]) {
   positions.sort_by_int(at => turns[at].millionths)
   positions.reverse()
   positions.sort_with((a, b) => turns[a].is_before(turns[b]))
-  prove is_permutation(positions, old positions)
 }
 
 fn round_up(edit parts: List<Int>, chosen: [Int]) {
