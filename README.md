@@ -103,7 +103,7 @@ Each item says what's proved, and then where that proof stops.
 - **A hit's credits add up** exactly to the health it removed, and none is negative. Every hit between characters who have joined can be explained.
 - **Equal effects earn at most a point apart** in one hit, however many allies cast each, and so do casters with equal shares. That compares a boost with a boost or an exposure with an exposure, where both are in one group or neither is in any, and no enemy has cast them too. An effect counts unless its group has a stronger one. It's exactly as strong as its rule and its stacks say, divided equally with any that tie with it, and each ally who holds it gets a share by stacks.
 - **Each credit is less than a point from the formula above,** given the effects that were found. So is the attacker's, unless an enemy's effect adds to it. That each effect is found just once, and who gets a tied point, are only tested.
-- **A hit's spare points go to those who are owed most,** to the nearest millionth, as far as keeping each effect within a point allows. An effect's share that's less than 10^-8 over a whole number may count as whole. Each hit adds to what a caster is owed just its exact share less what it was given, the attacker is owed as much less, and no other event changes what's owed. The attacker's turn is only tested where an enemy's effect adds to the hit. So is what follows over a whole battle: that no credit drifts, and that two equal effects, each from one caster and in all the same hits, end at most a point apart.
+- **A hit's spare points go to those who are owed most,** to the nearest millionth, as far as keeping each effect within a point allows. An effect's share that's less than 10^-8 over a whole number may count as whole. Each hit adds to what a caster is owed just its exact share, to 15 places, less what it was given. The attacker is owed as much less, and no other event changes what's owed. Where an enemy's effect adds to the hit, the attacker's turn is only tested. So is what follows over a whole battle: that no credit drifts, and that two equal effects, each from one caster and in all the same hits, end at most a point apart.
 - **Only an ally's active effect earns credit, and only for a hit on an enemy.** The caster is on the attacker's team by their latest JOINs, and the target isn't. The caster cast that boost on the attacker or that exposure on the target, with no REMOVE or knockout since. Its `ticks` and `hits` haven't run out since anyone last cast it there. Exactly when each cast ends under each `recast`, and that the order of casting doesn't matter, are only tested.
 - **A hit adds to the scores exactly the credits that it's explained by,** and no other event changes those. A battle's contributions add up to the damage dealt. That all the `EXPLAIN`s of a battle add up to its `REPORT` is only tested, on drawn battles.
 - **A report has each hit and heal once,** if its characters had joined. Every point of a heal is restored or wasted, and none is wasted until the target is at full health. The counts of `casts` and `never_helped` are only tested.
