@@ -1,23 +1,25 @@
 # Notes
 
 ## Open questions
-- **Should effects that tie in a group also be rounded as one?** They aren't. Each gets its own share rounded, so in one hit the group's total may be a point or more from exact. Rounding that total too would sometimes pass over someone who is owed more, and lets equal effects in two groups get 2 points apart, against rule 8.
+- **Should `self_defense` and `protection` each be kept from drifting?** Only their sum is. What's owed is kept for each caster's each effect, as it is for damage, so a fraction that was earned in a hit on the caster may be paid in a hit on an ally. If hits on the two alternate, and each is worth half a point, one figure gets every point. `own` and `support` have always been like that. Keeping two debts would let equal effects end 2 points apart, against rule 8.
 
 ## Rules that must always hold
 1. The credits for a hit add up exactly to the health it removed, and nobody's is negative.
-2. Equal effects get equal credit for a hit, apart from a rounding point, whichever was cast first and however many allies cast each. That includes effects that tie in a group.
+2. Equal effects of one kind get equal credit for a hit, apart from a rounding point, whichever was cast first and however many allies cast each. That includes effects that tie in a group.
 3. A battle with missing events never counts in a balance average.
-4. An effect earns credit only while it's active, and only for an ally's hit on an enemy.
+4. An effect earns credit only while it's active, and only for an ally's hit on an enemy or, if it's a guard or a weakening, an enemy's hit on an ally. A caster is its own ally.
 5. Every point of a heal is reported as either restored or wasted.
 6. An event that got `OK` is never lost, changed or counted twice, however late or often it's sent.
-7. A caster's credit for an effect doesn't drift away from its exact total as the hits go on.
+7. A caster's credit for what an effect added or prevented doesn't drift away from its exact total as the hits go on.
 8. Two equal effects, each from one caster and in all the same hits, end the battle at most a point apart, whichever was cast first.
 9. Nothing carries from one battle to another, and a later event never changes an earlier hit's credits.
+10. What's credited as prevented in a hit is never negative, and never more than the health that the target had left after it.
+11. Below the limit on active casts, correcting an `other` to a guard or a weakening changes nobody's credit for damage or healing.
 
 ## Other rules that a user would notice
-- Boosts add up, exposures add up, and the two totals multiply. No rule can lower damage, so a weakness or a shield is `other`.
+- Boosts add up, exposures add up, and the two totals multiply. Guards and weakenings take no part in dividing the damage that was dealt.
 - A cast that adds nothing to an equal one shares its credit, for as long as both last. It has helped if it shared in a hit, and so has a needless recast.
-- Effects that tie in a group share equally by effect, however many allies cast each.
+- Effects that tie in a group share equally by effect, however many allies cast each. Each is rounded by itself, so in one hit the group's total may be a point or more from exact.
 - Everyone loses the overkill of a finishing blow, in proportion.
 - A cast at tick 5 with `ticks=10` is active at tick 14, and not at 15.
 - Past the limit on stacks, casters share by how many stacks each holds. Nobody holds more than the limit, so a further cast replaces that caster's oldest.
@@ -27,10 +29,12 @@
 - Every HIT counts against `hits`, including a miss and friendly fire.
 - A hit that takes the last of a character's health ends the effects on that character, but not those that it cast on others.
 - Teams are compared at the moment of the hit. What an enemy's effect adds stays with the attacker, and so does what attackers add for themselves.
-- A hit on the attacker's own team is all `friendly_fire`, and isn't part of anyone's contribution. A heal counts whichever team it lands on.
+- A hit on the attacker's own team is all `friendly_fire`, and isn't part of anyone's contribution or `taken`. A heal counts whichever team it lands on.
 - Spare points go by what each caster is owed, and not by the total for an effect's casters. A caster is passed over only to keep an effect within a point of its exact share.
 - What an enemy's effect adds is rounded, and owed, together with the attacker's plain part. An attacker's own effects are owed like any other caster's.
 - Two who are owed the same, to the nearest millionth of a point, are tied. A tied rounding point goes to the effect whose casters have earned least from it so far, then to the caster who has, then by name, and to the attacker last.
+- For what was prevented, the next in turn is whoever would get one more spare point, so its effect is still rounded down. Whether it's owed half a point is also judged to the nearest millionth.
+- A guard or a weakening that's outdone in its group earns no rescue. One whose share is rounded down to 0 does, and has helped.
 - A character and its effects are averaged over the counted battles that it joined, to two places, with a half rounded up.
 - Names are compared byte for byte.
 - A flawed battle is still reported, without the events that can't be played. EXPLAIN doesn't repeat its flaws.
