@@ -134,20 +134,25 @@ pub spec fn may_earn(
     and can_be_active(book, log, at, caster, holder_in(hit, side), effect, side)
 }
 
-// What a character's hits and heals came to, apart from who earned them.
-pub spec data Deeds { dealt: Int, friendly_fire: Int, healed: Int, wasted_healing: Int }
+// What a character's hits and heals, and the hits on it, came to, apart from who earned them.
+pub spec data Deeds { dealt: Int, taken: Int, friendly_fire: Int, healed: Int, wasted_healing: Int }
 
 pub spec fn deeds_of(log: [Event], count: Int, character: Name) -> Deeds {
   if not (0 < count <= log.size) {
-    return Deeds { dealt: 0, friendly_fire: 0, healed: 0, wasted_healing: 0 }
+    return Deeds { dealt: 0, taken: 0, friendly_fire: 0, healed: 0, wasted_healing: 0 }
   }
 
   at = count - 1
   was = deeds_of(log, at, character)
-  if hit_at(log, at) is some(hit) and hit.attacker == character {
+  if hit_at(log, at) is some(hit) {
     removed = hit.health - max(hit.health - hit.damage, 0)
-    if is_on_enemy(log, at, hit) { return Deeds { ..was, dealt: was.dealt + removed } }
-    return Deeds { ..was, friendly_fire: was.friendly_fire + removed }
+    dealt = if hit.attacker == character { removed } else { 0 }
+    taken = if hit.target == character { removed } else { 0 }
+    if is_on_enemy(log, at, hit) {
+      return Deeds { ..was, dealt: was.dealt + dealt, taken: was.taken + taken }
+    }
+
+    return Deeds { ..was, friendly_fire: was.friendly_fire + dealt }
   }
 
   :heal(heal) = log[at].action else return was

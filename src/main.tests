@@ -205,9 +205,9 @@ test "a report shows contributions, wasted healing and casts that never helped" 
     stream("build", battle_lines("b1", 50))
     expect send("designer", "REPORT b1") == """
       OK 4
-      character ann contribution=100 own=100 support=0 dealt=150 friendly_fire=0 healed=0 wasted_healing=0 casts=0 never_helped=0
-      character bo contribution=50 own=0 support=50 dealt=0 friendly_fire=0 healed=30 wasted_healing=50 casts=2 never_helped=1
-      character ogre contribution=0 own=0 support=0 dealt=0 friendly_fire=0 healed=0 wasted_healing=0 casts=0 never_helped=0
+      character ann contribution=100 own=100 support=0 dealt=150 friendly_fire=0 healed=0 wasted_healing=0 casts=0 never_helped=0 taken=0
+      character bo contribution=50 own=0 support=50 dealt=0 friendly_fire=0 healed=30 wasted_healing=50 casts=2 never_helped=1 taken=0
+      character ogre contribution=0 own=0 support=0 dealt=0 friendly_fire=0 healed=0 wasted_healing=0 casts=0 never_helped=0 taken=150
       effect bo song credit=50 casts=2 never_helped=1
       """
     expect send("designer", "EXPLAIN b1 5") == "OK 2\nattacker credit=100\neffect bo song credit=50"
@@ -244,9 +244,9 @@ test "averages cover one encounter under one rulebook" {
     expect send("designer", "AVERAGES cave v1") == """
       OK 5
       battles counted=2 left_out=0
-      character ann battles=2 contribution=75.00 own=75.00 support=0.00 dealt=112.50 friendly_fire=0.00 healed=0.00 wasted_healing=0.00 casts=0.00 never_helped=0.00
-      character bo battles=2 contribution=37.50 own=0.00 support=37.50 dealt=0.00 friendly_fire=0.00 healed=30.00 wasted_healing=50.00 casts=2.00 never_helped=1.00
-      character ogre battles=2 contribution=0.00 own=0.00 support=0.00 dealt=0.00 friendly_fire=0.00 healed=0.00 wasted_healing=0.00 casts=0.00 never_helped=0.00
+      character ann battles=2 contribution=75.00 own=75.00 support=0.00 dealt=112.50 friendly_fire=0.00 healed=0.00 wasted_healing=0.00 casts=0.00 never_helped=0.00 taken=0.00
+      character bo battles=2 contribution=37.50 own=0.00 support=37.50 dealt=0.00 friendly_fire=0.00 healed=30.00 wasted_healing=50.00 casts=2.00 never_helped=1.00 taken=0.00
+      character ogre battles=2 contribution=0.00 own=0.00 support=0.00 dealt=0.00 friendly_fire=0.00 healed=0.00 wasted_healing=0.00 casts=0.00 never_helped=0.00 taken=112.50
       effect bo song credit=37.50 casts=2.00 never_helped=1.00
       """
     expect send("designer", "AVERAGES moon v1") == "OK 1\nbattles counted=0 left_out=0"

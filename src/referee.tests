@@ -189,6 +189,7 @@ fn Referee.hit(edit self, attacker: Who, target: Who, damage: Health, health: He
     expect_paid(credits, dues)
     @expect_most_owed_paid(unpaid_by(credits, attacker, dues))
     @add_up(attacker, removed, credits)
+    @scores[target.name].taken += removed
   }
 
   for edit cast in @held {

@@ -92,12 +92,18 @@ test "a cast never helps if it's gone before its holder hurts an enemy" {
 test "an enemy earns nothing from a hit on its own team" {
   board = board_after(["1 CAST ogre ann song", "1 CAST ogre ogre crack", "2 HIT ann ogre 180 999"])
   expect board.score("ann") == Score { dealt: 180, own: 180 }
-  expect board.score("ogre") == Score { casts: 2 }
+  expect board.score("ogre") == Score { casts: 2, taken: 180 }
 }
 
 test "joining again changes a character's team from then on" {
   board = board_after(["1 HIT ann bo 5 99", "2 JOIN ann foes", "3 HIT ann bo 7 94"])
   expect board.score("ann") == Score { dealt: 7, own: 7, friendly_fire: 5 }
+  expect board.score("bo") == Score { taken: 7 }
+}
+
+test "a character has taken just the health that it lost" {
+  board = board_after(["1 HIT ogre ann 30 50", "2 HIT ogre ann 30 20"])
+  expect board.score("ann") == Score { taken: 50 }
 }
 
 test "an effect that adds no damage isn't judged" {

@@ -15,6 +15,7 @@ pub data Score {
   wasted_healing: Int = 0,
   casts: Int = 0,
   helpful_casts: Int = 0,
+  taken: Int = 0,  // Health that enemies' hits took from this character.
   owed: Debt = 0,  // For the part of this character's hits that no effect earned.
 }
 
@@ -29,6 +30,7 @@ pub type CharacterMeasure =
   | wasted_healing
   | casts
   | never_helped
+  | taken
 
 pub fn Score.measure(self, measure: CharacterMeasure) -> Int {
   match measure {
@@ -41,6 +43,7 @@ pub fn Score.measure(self, measure: CharacterMeasure) -> Int {
     :wasted_healing => @wasted_healing
     :casts => @casts
     :never_helped => @casts - @helpful_casts
+    :taken => @taken
   }
 }
 
@@ -123,6 +126,7 @@ pub spec fn Scoreboard.deeds(self, character: Name) -> Deeds {
   score = @score(character)
   Deeds {
     dealt: score.dealt,
+    taken: score.taken,
     friendly_fire: score.friendly_fire,
     healed: score.healed,
     wasted_healing: score.wasted_healing,
@@ -180,6 +184,7 @@ pub fn Scoreboard.add_hit(edit self, hit: Hit, pools: [Pool]) -> Credits {
     @deeds(name) == Deeds {
       ..was,
       dealt: was.dealt + if name == hit.attacker { health_removed(hit) } else { 0 },
+      taken: was.taken + if name == hit.target { health_removed(hit) } else { 0 },
     }
   }
 
@@ -190,6 +195,7 @@ pub fn Scoreboard.add_hit(edit self, hit: Hit, pools: [Pool]) -> Credits {
     @score(hit.attacker).owed,
     (caster, effect) => @account(caster, effect),
   )
+  @characters.get_or_insert(hit.target, Score {}).taken += removed
   edit score = @characters.get_or_insert(hit.attacker, Score {})
   score.dealt += removed
   score.own += removed

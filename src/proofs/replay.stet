@@ -103,11 +103,12 @@ spec fn is_scored(
     and every name: Name {
       was = before.deeds(name)
       removed = if name == hit.attacker { health_removed(hit) } else { 0 }
+      taken = if name == hit.target { health_removed(hit) } else { 0 }
       after.deeds(name)
         == if is_friendly {
           history.Deeds { ..was, friendly_fire: was.friendly_fire + removed }
         } else {
-          history.Deeds { ..was, dealt: was.dealt + removed }
+          history.Deeds { ..was, dealt: was.dealt + removed, taken: was.taken + taken }
         }
     }
 }
