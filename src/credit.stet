@@ -18,7 +18,7 @@ import ./rulebook { Side }
 
 pub const plain_damage = 10_000
 
-// Extra damage, in ten-thousandths of the plain damage. The limit is 100 stacks of 1000%.
+// What an effect adds to damage or takes off, in ten-thousandths. The limit is 100 stacks of 1000%.
 pub type Strength = Int where 0 < it <= 1_000 * plain_damage
 
 // One ally's casts of one effect, at the moment of a hit.
@@ -241,6 +241,7 @@ pub fn divide_hit(
   attacker_owed: Debt,
   account: fn(Name, Name) -> Account,
 ) -> Credits {
+  proved require every pool in pools { not pool.side.is_reduction() }
   claim result.total() == removed
   claim result.is_fair()
   claim result.are_for(pools)
@@ -310,10 +311,7 @@ pub fn divide_hit(
 
 // Every weight is doubled, so that the half is a whole number.
 fn unit_weight(side: Side, boosts: Int, exposures: Int) -> Int {
-  match side {
-    :boost => 2 * plain_damage + exposures
-    :expose => 2 * plain_damage + boosts
-  }
+  2 * plain_damage + if side is :boost { exposures } else { boosts }
 }
 
 // ## Bids

@@ -29,8 +29,10 @@ test "an effect's casters don't each take a rounding point from an equal effect"
   expect divided(6, pools) == (2, [[1, 1, 0], [2]])
 }
 
+type Adding = Side where it is :boost | :expose
+
 // The damage of a hit whose plain damage is 240,000.
-fn damage_with(active: [(Side, u8)]) -> Int {
+fn damage_with(active: [(Adding, u8)]) -> Int {
   var boosted = 100, exposed = 100
   for (side, percent) in active {
     if side is :boost { boosted += percent } else { exposed += percent }
@@ -40,13 +42,13 @@ fn damage_with(active: [(Side, u8)]) -> Int {
 }
 
 test "an effect earns what it adds, averaged over every order of casting" (
-  effects: [(Side, u8); 4],
+  effects: [(Adding, u8); 4],
 ) {
   var added = List.filled(4, 0)
   for code in 0..256 {
     order = [code % 4, code / 4 % 4, code / 16 % 4, code / 64]
     if Set.of(order).size < 4 { continue }
-    var active = List<(Side, u8)>()
+    var active = List<(Adding, u8)>()
     for i in order {
       without = damage_with(active)
       active.push(effects[i])

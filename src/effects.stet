@@ -8,7 +8,7 @@ import ./credit { Credits, Earning, Influence, Pool, Stake }
 import ./events { Event, EventNumber, Tick }
 import ./history
 import ./names { Name }
-import ./rulebook { Modifier, Rulebook, Side }
+import ./rulebook { Modifier, Role, Rulebook, Side }
 
 // What's left of a cast. With neither limit, it lasts until it's removed.
 data Life { ends: Int?, hits_left: Int? }
@@ -22,7 +22,11 @@ pub type Effects { piles: List<Pile> = [] }
 
 pub fn Effects.new() -> Effects { Effects {} }
 
-pub fn Effects.cast_count(self) -> Int { @piles.sum(pile => pile.casts.size) }
+pub fn Effects.active_casts(self, now: Tick) -> Int {
+  claim result == @active_size(now)
+
+  @piles.sum(pile => pile.casts.count(cast => cast.life.is_active(now)))
+}
 
 // Whether another cast would only replace the caster's oldest.
 pub fn Effects.is_at_limit(self, caster: Name, effect: Name) -> Bool {
@@ -43,7 +47,7 @@ pub fn Effects.cast(
   claim @grew_from(old self, now, caster, effect, rule) and @size() <= (old self).size() + 1
   claim @has_cast(caster, effect)
 
-  @expire(now)
+  @expire(now, only_reductions: rule.side.is_reduction())
   if not @piles.any(pile => pile.effect == effect) { @piles.push(Pile { effect, rule }) }
   edit pile = @piles.first_where(each => each.effect == effect) else panic("it was just added")
   pile.add(number, now, caster)
@@ -81,11 +85,19 @@ pub fn Effects.remove(edit self, effect: Name) {
   @piles.retain(pile => pile.effect != effect)
 }
 
-pub fn Effects.expire(edit self, now: Tick) {
-  claim @are_left_of(old self, 0, 0) and @are_active(now) and @size() <= (old self).size()
+// Casting a guard or a weakening passes `only_reductions`. Otherwise, in a battle whose clock goes
+// back, it could end a boost that a later hit would have had while its rule was `other`.
+pub fn Effects.expire(edit self, now: Tick, only_reductions: Bool = false) {
+  claim @are_left_of(old self, 0, 0) and @size() <= (old self).size()
+  claim only_reductions or @are_active(now)
   claim @keep_active(old self, now)
 
-  for edit pile in @piles { pile.casts.retain(cast => cast.life.is_active(now)) }
+  for edit pile in @piles {
+    if pile.rule.side.is_reduction() or not only_reductions {
+      pile.casts.retain(cast => cast.life.is_active(now))
+    }
+  }
+
   @piles.retain(pile => not pile.casts.is_empty())
 }
 
@@ -95,18 +107,17 @@ fn Life.is_active(self, now: Tick) -> Bool {
 
 // ## Hits
 
-// Counts a hit that the holder deals (`:boost`) or takes (`:expose`) against every cast on that
-// side.
-pub fn Effects.count_hit(edit self, side: Side) {
-  claim if side is :boost { @are_left_of(old self, 1, 0) } else { @are_left_of(old self, 0, 1) }
+// Counts a hit in which the holder has this role against every cast that changes such hits.
+pub fn Effects.count_hit(edit self, role: Role) {
+  claim if role is :attacker { @are_left_of(old self, 1, 0) } else { @are_left_of(old self, 0, 1) }
   claim @size() == (old self).size()
 
   for edit pile in @piles {
-    if pile.rule.side == side { pile.count_hit() }
+    if pile.rule.side.holder() == role { pile.count_hit() }
   }
 
   prove every i, pile in @piles {
-    if side is :boost {
+    if role is :attacker {
       pile.is_left_of((old @piles)[i], 1, 0)
     } else {
       pile.is_left_of((old @piles)[i], 0, 1)
@@ -124,8 +135,8 @@ fn Pile.count_hit(edit self) {
 
 // ## Pools
 
-// Returns what strengthens such a hit. A group's pool is made of its strongest effect, and any that
-// tie with it.
+// Returns the effects of one kind that count. A group's pool is made of its strongest effect, and
+// any that tie with it.
 pub fn Effects.pools(self, side: Side, is_ally: fn(Name) -> Bool) -> List<Pool> {
   claim every pool in result { pool.side == side and @gives(pool, is_ally) }
   claim @are_pooled(result, side, is_ally)

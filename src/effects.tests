@@ -14,7 +14,7 @@ fn Effects.hit_at(edit self, now: Tick) -> Text {
     owed: 0,
   })
 
-  @count_hit(:boost)
+  @count_hit(:attacker)
   shares = credits.earnings.flat_map(earning => earning.shares)
   shares
     .map(each => "{each.caster}={each.strength.top / each.strength.bottom / 100}")
@@ -69,7 +69,7 @@ test "a refresh treats casts of the same tick alike" {
 test "a boost is used up by the hits that its holder deals, and not those that it takes" {
   var effects = after_casts(Modifier { ..song, hits: 2 }, [(0, "ann")])
   expect effects.pools(:expose, _ => true).is_empty()
-  effects.count_hit(:expose)
+  effects.count_hit(:target)
   expect effects.hit_at(1) == "ann=12"
   expect effects.hit_at(1) == "ann=12"
   expect effects.hit_at(1) == ""

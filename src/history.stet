@@ -75,7 +75,7 @@ pub spec fn last_cast_at(log: [Event], count: Int, holder: Name, effect: Name) -
   }
 }
 
-// How many hits the holder has dealt (`:boost`) or taken (`:expose`) since the last such cast.
+// How many hits the holder has dealt, or taken, as the side says, since the last such cast.
 pub spec fn hits_since_cast(
   log: [Event],
   count: Int,
@@ -96,7 +96,7 @@ pub spec fn hits_since_cast(
 }
 
 pub spec fn holder_in(hit: Hit, side: Side) -> Name {
-  if side is :boost { hit.attacker } else { hit.target }
+  if side is :boost | :weaken { hit.attacker } else { hit.target }
 }
 
 // Whether the caster's effect on the holder can still be active for the event at this position. It

@@ -83,7 +83,9 @@ fn parse_rule(kind: Str, words: [Str]) -> Rule {
 
   side = Side.from_name(kind) else fail Rejection.bad_rule
   percent = words.first() else fail Rejection.bad_rule
-  var modifier = Modifier { side, percent: parse_bonus(percent) }, seen = Set<Text>()
+  bonus = parse_bonus(percent)
+  if not side.allows(bonus) { fail Rejection.bad_number }
+  var modifier = Modifier { side, percent: bonus }, seen = Set<Text>()
   for word in words[1..] {
     (key, some(value)) = word.cut('=') else fail Rejection.bad_rule
     if not seen.add(key) { fail Rejection.bad_rule }

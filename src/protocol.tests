@@ -1,4 +1,5 @@
 import ./replies
+import ./samples
 
 test "a malformed rule is told what's wrong" {
   for (line, reason) in [
@@ -16,6 +17,9 @@ test "a malformed rule is told what's wrong" {
     ("RULE v1 song boost -5%", :bad_number),
     ("RULE v1 song boost 1.234%", :bad_number),
     ("RULE v1 song boost 1000.01%", :bad_number),
+    ("RULE v1 ward guard 90.01%", :bad_number),
+    ("RULE v1 hex weaken 90.01%", :bad_number),
+    ("RULE v1 ward guard 0%", :bad_number),
     ("RULE v1 song boost 5% stacks=101", :bad_number),
     ("RULE v1 song boost 5% ticks=0", :bad_number),
     ("RULE v1 song boost 5% ticks=99999999999999999999", :bad_number),
@@ -50,6 +54,12 @@ test "a listed rule reads back as the same rule" (effect: Name, rule: Rule) {
   [listed] = replies.rules(rulebook.Rulebook { rules: Map.of_pairs([(effect, rule)]) })[..]
     else panic("one rule has one line")
   expect parse("RULE v1 {listed.trim_prefix("rule ")}") == :write(:rule("v1", effect, rule))
+}
+
+test "a guard or a weakening takes every setting, from 0.01% to 90%" {
+  written =
+    "{each("guard", "weaken")} {each("0.01", "90")}% stacks=100 recast=keep ticks=5 hits=2 group=g"
+  expect replies.rules(samples.book_of(["ward {written}"])) == ["rule ward {written}"]
 }
 
 test "every event is read as README.md spells it" (battle: Name, event: Event) {

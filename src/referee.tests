@@ -12,6 +12,7 @@ import ./scoreboard { EffectScore, Score }
 
 type Who = ann | bo | cy | dee | ogre | imp
 type Spell = song | drum | roar | crack
+type Adding = Side where it is :boost | :expose
 type Few = Int where 1 <= it <= 3
 
 table Power | percent: Percent | hundredths: Int {
@@ -23,7 +24,7 @@ table Power | percent: Percent | hundredths: Int {
 }
 
 data Setting {
-  side: Side,
+  side: Adding,
   power: Power,
   stacks: Few,
   recast: Recast,

@@ -235,8 +235,7 @@ fn Replay.cast(
   claim if fails :too_many_casts(name) {
     name == holder
       and @fighters.get(holder) is some(full)
-      and full.effects.are_active(@now)
-      and full.effects.size() >= 1_000
+      and full.effects.active_size(@now) >= 1_000
   }
 
   claim if succeeds and book.rules.get(effect) is some(:modifier(_)) {
@@ -259,9 +258,9 @@ fn Replay.cast(
 
   edit held = @fighters[holder].effects
   spec earlier = held
-  held.expire(@now)
+  held.expire(@now, only_reductions: modifier.side.is_reduction())
   spec active = held
-  if held.cast_count() >= max_active_casts and not held.is_at_limit(caster, effect) {
+  if held.active_casts(@now) >= max_active_casts and not held.is_at_limit(caster, effect) {
     fail Flaw.too_many_casts(holder)
   }
 
@@ -303,9 +302,9 @@ fn wear(edit fighters: Map<Name, Fighter>, hit: Hit) {
 
   proof unchanged_are_left(fighters)
   spec before = fighters
-  fighters[hit.attacker].effects.count_hit(:boost)
+  fighters[hit.attacker].effects.count_hit(:attacker)
   spec between = fighters
-  fighters[hit.target].effects.count_hit(:expose)
+  fighters[hit.target].effects.count_hit(:target)
   proof if hit.attacker == hit.target {
     effects.wear_adds_up(
       before[hit.target].effects,

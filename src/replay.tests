@@ -147,3 +147,24 @@ test "a character with 1,000 casts can still have one replaced by its caster" {
   expected: List<Flaw> = if effect == "song" { [] } else { [:too_many_casts("ann")] }
   expect report_on(log_of(lines.map(line => line[..]))).flaws == expected
 }
+
+test "guards and weakenings count as casts, and share the limit with boosts" {
+  (held, added) = each(("song", "ward"), ("song", "hex"), ("ward", "song"), ("ward", "hex"))
+  var lines = List<Text>()
+  for i in 0..max_active_casts {
+    lines += ["1 JOIN bard{i} party", "1 CAST bard{i} ann {held}"]
+  }
+
+  tick = each(10, 11)
+  lines += ["{tick} CAST bo ann {added}", "20 END"]
+  Report { flaws, board } = report_on(log_of(lines.map(line => line[..])))
+  expected: List<Flaw> = if tick == 10 { [:too_many_casts("ann")] } else { [] }
+  expect flaws == expected
+  expect board.score("bo").casts == if tick == 10 { 0 } else { 1 }
+}
+
+test "casting a guard or a weakening takes nothing from a boost, even if the clock then goes back" {
+  cast = "20 CAST cy ann {each("sleep", "ward", "hex")}"
+  expect board_after(["1 CAST bo ann song", cast, "2 HIT ann ogre 150 999"]).score("bo").support
+    == 50
+}

@@ -4,13 +4,31 @@ import ./rejection { Rejection }
 
 const max_rules = 2_000
 
+// This is the limit for one stack, and the cap on a hit's guards or its weakenings.
+pub const max_reduction: Percent = 90
+
 pub type Percent = Decimal(2)
 pub type Bonus = Percent where 0 < it <= 1_000
 pub type Stacks = Int where 1 <= it <= 100
 pub type Span = Int where 1 <= it <= 1_000_000_000_000_000
 
-// A boost makes its holder deal more damage, and an exposure makes its holder take more.
-pub type Side = boost | expose
+// A boost makes its holder deal more damage, and an exposure makes its holder take more. A guard
+// makes it take less, and a weakening makes it deal less.
+pub type Side = boost | expose | guard | weaken
+
+pub type Role = attacker | target
+
+// The part that its holder plays in the hits that an effect changes.
+pub table Side.holder(self) -> Role {
+  :boost or :weaken => :attacker
+  :expose or :guard => :target
+}
+
+pub fn Side.is_reduction(self) -> Bool { self is :guard | :weaken }
+
+pub fn Side.allows(self, percent: Percent) -> Bool {
+  not @is_reduction() or percent <= max_reduction
+}
 
 // What a new cast does when its effect is already on the holder.
 pub type Recast =
@@ -20,15 +38,15 @@ pub type Recast =
 
 pub data Modifier {
   side: Side,
-  percent: Bonus,      // The extra damage for each stack.
+  percent: Bonus,      // The damage that each stack adds or takes away.
   stacks: Stacks = 1,  // The most stacks that count at once.
   recast: Recast = :refresh,
   ticks: Span? = none,  // A cast expires after this long on the game's clock,
   hits: Span? = none,   // or after this many hits, whichever comes first.
   group: Name? = none,  // Of a group's effects on one holder, only the strongest counts.
-}
+} where side.allows(percent)
 
-// An effect that adds no damage, such as sleep, is `other`.
+// Any other effect, such as sleep or a shield that absorbs points, is `other`.
 pub type Rule = modifier(Modifier) | other
 
 pub data Rulebook { rules: Map<Name, Rule> = Map() }

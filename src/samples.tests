@@ -29,7 +29,13 @@ pub fn log_of(lines: [Str]) -> List<Event> {
 }
 
 pub fn usual_book() -> Rulebook {
-  book_of(["song boost 50% ticks=10", "crack expose 20%", "sleep other"])
+  book_of([
+    "song boost 50% ticks=10",
+    "crack expose 20%",
+    "ward guard 25% ticks=10",
+    "hex weaken 20%",
+    "sleep other",
+  ])
 }
 
 pub fn report_on(log: [Event]) -> Report { replay.report(Battle("cave", "v1"), usual_book(), log) }

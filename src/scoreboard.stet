@@ -169,6 +169,7 @@ spec fn unpaid_in(shares: [Share], caster: Name) -> Int {
 
 // Credits a hit on an enemy.
 pub fn Scoreboard.add_hit(edit self, hit: Hit, pools: [Pool]) -> Credits {
+  proved require every pool in pools { not pool.side.is_reduction() }
   claim result.total() == health_removed(hit) and result.is_fair()
   claim result.are_for(pools) and result.follow_formula(health_removed(hit), pools)
   claim result.pay_most_owed(

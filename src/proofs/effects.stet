@@ -126,6 +126,12 @@ pub spec fn Effects.size(self) -> Int {
   @piles.sum(pile => pile.casts.size)
 }
 
+pub spec fn Effects.active_size(self, now: Tick) -> Int {
+  claim result <= @size()
+
+  @piles.sum(pile => pile.casts.count(cast => cast.life.is_active(now)))
+}
+
 pub spec fn Effects.is_empty(self) -> Bool { @piles.is_empty() }
 
 pub spec fn Effects.are_active(self, now: Tick) -> Bool {
@@ -144,7 +150,7 @@ pub spec fn Effects.are_left_of(self, before: Effects, dealt: Int, taken: Int) -
 spec fn Pile.is_left_of(self, before: Pile, dealt: Int, taken: Int) -> Bool {
   @effect == before.effect and @rule == before.rule and every cast in @casts {
     any earlier in before.casts {
-      cast.is_left_of(earlier, if @rule.side is :boost { dealt } else { taken })
+      cast.is_left_of(earlier, if @rule.side is :boost | :weaken { dealt } else { taken })
     }
   }
 }
