@@ -1,5 +1,6 @@
 // An amount of health, and how to divide it into whole points.
 import ./debts { Turn }
+import ./exact { Exact }
 
 pub const max_health = 1_000_000_000_000
 
@@ -59,9 +60,9 @@ pub fn pay(total: Int, rate: Rate, weights: [Weight], turns: [Turn]) -> List<Int
       <= rate.points * weights[..at].sum() - parts.sum() * rate.per
       <= short.size * rate.per
 
-    exact = rate.points * weight
-    parts.push(Int(exact / rate.per))
-    losses.push(exact % rate.per)
+    points = rate.points * weight
+    parts.push(Int(points / rate.per))
+    losses.push(points % rate.per)
     if losses[at] > 0 { short.push(at) }
   }
 
@@ -77,6 +78,26 @@ pub fn pay(total: Int, rate: Rate, weights: [Weight], turns: [Turn]) -> List<Int
     parts[i] * rate.per >= rate.points * weights[i] or short[left_over..].has(i)
   }
 
+  parts
+}
+
+// Pays shares that have no fixed total to come to. Every share is rounded down, and the whole
+// points that they lose together go in turn to those that lost any. If a fraction is left, the next
+// in turn gets a point for it too, so long as it's owed half of one.
+pub fn round_in_turn(shares: [Exact], turns: [Turn]) -> List<Int> {
+  proved require turns.size == shares.size
+
+  var parts = List<Int>(), short = List<Int>()
+  for at, share in shares {
+    parts.push(Int(share.points / share.per))
+    if share.points > parts[at] * share.per { short.push(at) }
+  }
+
+  total = exact.total(shares)
+  var spare = total.rounded_down - parts.sum()
+  sort_by_turn(edit short, turns)
+  if not total.is_whole and turns[short[spare]].is_owed_half() { spare += 1 }
+  round_up(edit parts, short[..spare])
   parts
 }
 

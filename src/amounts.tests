@@ -35,3 +35,22 @@ test "each part is less than a point from its exact share" (
     expect part == exact / whole or (part == exact / whole + 1 and exact % whole > 0)
   }
 }
+
+// ## Shares with no fixed total
+
+fn round_tenths(tenths: [Int], owed: [Int]) -> List<Int> {
+  round_in_turn(tenths.map(points => Exact { points, per: 10 }), turns(owed))
+}
+
+test "a total is rounded up just when the next in turn is owed half a point" {
+  expect round_tenths([14], [499_999]) == [1]
+  expect round_tenths([11], [500_000]) == [2]
+  expect round_tenths([7, 7], [400_000, 900_000]) == [0, 1]
+  expect round_tenths([7, 7], [500_000, 900_000]) == [1, 1]
+}
+
+test "a whole total or a whole share is paid as it is, whatever is owed" {
+  expect round_tenths([5, 5], [900_000, 900_000]) == [1, 0]
+  expect round_tenths([5, 5], [-900_000, -800_000]) == [0, 1]
+  expect round_tenths([20, 4], [900_000, 400_000]) == [2, 0]
+}

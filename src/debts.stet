@@ -45,3 +45,5 @@ pub fn Turn.new(owed: Debt, tie: Tie) -> Turn {
 pub fn Turn.is_before(self, other: Turn) -> Bool {
   @millionths > other.millionths or (@millionths == other.millionths and @tie < other.tie)
 }
+
+pub fn Turn.is_owed_half(self) -> Bool { @millionths >= 500_000 }
