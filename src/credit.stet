@@ -8,11 +8,12 @@
 // Each effect's share is rounded down and paid to its casters. That leaves an effect room for one
 // spare point at most, so it bids for one on behalf of the caster who is next in turn. The spare
 // points go to those bids, and to the attacker, by who is owed most.
-part proofs/credit
+part prevention, proofs/credit
 
 import ./amounts { Health, Rate, Weight, is_rounded, is_rounded_down }
 import ./debts { Debt, Tie, Turn }
-import ./events { EventNumber }
+import ./events { EventNumber, Hit }
+import ./exact { Exact }
 import ./names { Name }
 import ./rulebook { Side }
 
@@ -25,7 +26,8 @@ pub type Strength = Int where 0 < it <= 1_000 * plain_damage
 pub data Stake { caster: Name, casts: List<EventNumber> }
 
 // One effect's casts, which share what it earns. An enemy's cast can strengthen a hit too, as a
-// curse of rage does. `hostile` counts those, and the attacker keeps their part.
+// curse of rage does. `hostile` counts those. The attacker keeps their part of its damage, and
+// their part of what was prevented is nobody's.
 pub data Influence { effect: Name, stakes: List<Stake>, hostile: Size }
 
 // What gives one strength. That's one effect, or those that tie for strongest in a group, which
@@ -42,7 +44,7 @@ pub data Fraction { top: i128, bottom: Int } where top >= 0 and bottom > 0
 // `unpaid` is the caster's exact share less the amount.
 pub data Share { caster: Name, strength: Fraction, amount: Int, unpaid: Debt }
 
-// What one effect earned for the attacker's team.
+// What one effect earned for the attacker's team or, if it prevented damage, for the target's.
 pub data Earning { effect: Name, side: Side, strength: Fraction, shares: List<Share> }
 
 // Who earned one hit.

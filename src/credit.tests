@@ -62,3 +62,40 @@ test "an effect earns what it adds, averaged over every order of casting" (
   earned = added.filter(sum => sum > 0).map(sum => List.filled(1, sum / 24))
   expect divided(damage_with(effects), pools) == (240_000, earned)
 }
+
+// ## What was prevented
+
+fn prevention(damage: Health, health: Health, pools: [Pool]) -> Prevention {
+  hit = Hit { attacker: "ogre", target: "ann", damage, health }
+  divide_prevented(hit, pools, (_, _) => Account { earned: 0, owed: 0 })
+}
+
+// Returns what each effect's casters earned.
+fn prevented_by(damage: Health, health: Health, pools: [Pool]) -> List<List<Int>> {
+  prevention(damage, health, pools).earnings
+    .map(earning => earning.shares.map(share => share.amount))
+}
+
+test "a guard and a weakening divide the further health that the full damage would have removed" {
+  pools = [pool(:guard, 25, ["bo"]), pool(:weaken, 20, ["cy"])]
+  expect prevented_by(120, 1_000, pools) == [[45], [35]]
+  expect prevented_by(120, 136, pools) == [[9], [7]]
+  expect prevented_by(120, each(120, 16, 0), pools) == [[0], [0]]
+}
+
+test "past the cap, a kind counts as 90%, and its effects share by strength" {
+  pools = [pool(:guard, 80, ["bo", "cy"]), pool(:guard, 40, ["bo"]), pool(:weaken, 50, ["bo"])]
+  expect prevented_by(20, 1_000, pools) == [[90, 90], [90], [110]]
+}
+
+test "a rescue takes a target that survives, and exact full damage of all its health" {
+  (damage, health, is_rescue) = each(
+    (75, 100, true),
+    (75, 101, false),
+    (74, 99, false),
+    (75, 76, true),
+    (75, 75, false),
+    (0, 0, false),
+  )
+  expect prevention(damage, health, [pool(:guard, 25, ["bo"])]).is_rescue == is_rescue
+}

@@ -15,7 +15,7 @@ pub fn of(points: i128, per: i128) -> Debt {
   require per > 0
   claim is_of(result, points, per)
 
-  Int((points * point).floor_div(per))
+  Int(points.mul_div(point, per, :floor) else panic("rounding loses under a point"))
 }
 
 pub spec fn is_of(debt: Int, points: Int, per: Int) -> Bool {
