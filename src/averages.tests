@@ -36,5 +36,5 @@ test "an effect is averaged over its caster's battles, even those where it wasn'
     "3 END",
   ])))
   expect replies.average_lines(averages)
-    .has("effect dee song credit=2.50 casts=0.50 never_helped=0.00")
+    .has("effect dee song credit=2.50 casts=0.50 never_helped=0.00 prevented=0.00")
 }

@@ -47,8 +47,8 @@ pub data Share { caster: Name, strength: Fraction, amount: Int, unpaid: Debt }
 // What one effect earned for the attacker's team or, if it prevented damage, for the target's.
 pub data Earning { effect: Name, side: Side, strength: Fraction, shares: List<Share> }
 
-// Who earned one hit.
-pub data Credits { attacker: Int, earnings: List<Earning> }
+// Who earned one hit's damage, and who kept it from being worse.
+pub data Credits { attacker: Int, earnings: List<Earning>, prevention: Prevention = Prevention {} }
 
 // ## What's promised
 

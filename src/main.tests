@@ -205,10 +205,10 @@ test "a report shows contributions, wasted healing and casts that never helped" 
     stream("build", battle_lines("b1", 50))
     expect send("designer", "REPORT b1") == """
       OK 4
-      character ann contribution=100 own=100 support=0 dealt=150 friendly_fire=0 healed=0 wasted_healing=0 casts=0 never_helped=0 taken=0
-      character bo contribution=50 own=0 support=50 dealt=0 friendly_fire=0 healed=30 wasted_healing=50 casts=2 never_helped=1 taken=0
-      character ogre contribution=0 own=0 support=0 dealt=0 friendly_fire=0 healed=0 wasted_healing=0 casts=0 never_helped=0 taken=150
-      effect bo song credit=50 casts=2 never_helped=1
+      character ann contribution=100 own=100 support=0 dealt=150 friendly_fire=0 healed=0 wasted_healing=0 casts=0 never_helped=0 taken=0 self_defense=0 protection=0 rescues=0
+      character bo contribution=50 own=0 support=50 dealt=0 friendly_fire=0 healed=30 wasted_healing=50 casts=2 never_helped=1 taken=0 self_defense=0 protection=0 rescues=0
+      character ogre contribution=0 own=0 support=0 dealt=0 friendly_fire=0 healed=0 wasted_healing=0 casts=0 never_helped=0 taken=150 self_defense=0 protection=0 rescues=0
+      effect bo song credit=50 casts=2 never_helped=1 prevented=0
       """
     expect send("designer", "EXPLAIN b1 5") == "OK 2\nattacker credit=100\neffect bo song credit=50"
     for number in [4, 9] {
@@ -244,10 +244,10 @@ test "averages cover one encounter under one rulebook" {
     expect send("designer", "AVERAGES cave v1") == """
       OK 5
       battles counted=2 left_out=0
-      character ann battles=2 contribution=75.00 own=75.00 support=0.00 dealt=112.50 friendly_fire=0.00 healed=0.00 wasted_healing=0.00 casts=0.00 never_helped=0.00 taken=0.00
-      character bo battles=2 contribution=37.50 own=0.00 support=37.50 dealt=0.00 friendly_fire=0.00 healed=30.00 wasted_healing=50.00 casts=2.00 never_helped=1.00 taken=0.00
-      character ogre battles=2 contribution=0.00 own=0.00 support=0.00 dealt=0.00 friendly_fire=0.00 healed=0.00 wasted_healing=0.00 casts=0.00 never_helped=0.00 taken=112.50
-      effect bo song credit=37.50 casts=2.00 never_helped=1.00
+      character ann battles=2 contribution=75.00 own=75.00 support=0.00 dealt=112.50 friendly_fire=0.00 healed=0.00 wasted_healing=0.00 casts=0.00 never_helped=0.00 taken=0.00 self_defense=0.00 protection=0.00 rescues=0.00
+      character bo battles=2 contribution=37.50 own=0.00 support=37.50 dealt=0.00 friendly_fire=0.00 healed=30.00 wasted_healing=50.00 casts=2.00 never_helped=1.00 taken=0.00 self_defense=0.00 protection=0.00 rescues=0.00
+      character ogre battles=2 contribution=0.00 own=0.00 support=0.00 dealt=0.00 friendly_fire=0.00 healed=0.00 wasted_healing=0.00 casts=0.00 never_helped=0.00 taken=112.50 self_defense=0.00 protection=0.00 rescues=0.00
+      effect bo song credit=37.50 casts=2.00 never_helped=1.00 prevented=0.00
       """
     expect send("designer", "AVERAGES moon v1") == "OK 1\nbattles counted=0 left_out=0"
   })
@@ -281,6 +281,43 @@ test "builds that send the same battles at once count each of them once" {
     })
 
     expect song_average().starts_with("battles counted=2 left_out=0; effect bo song credit=10.50")
+  })
+}
+
+// The ogre faces a knight and a priest, and then these happen.
+fn defense_lines(name: Str, actions: [Str]) -> List<Text> {
+  joins: List<Str> = ["JOIN knight party", "JOIN priest party", "JOIN ogre foes"]
+  var lines: List<Text> = ["BATTLE {name} cave v1"]
+  for i, action in joins + actions + ["END"] { lines.push("EVENT {name} {i + 1} 0 {action}") }
+  lines
+}
+
+test "correcting an `other` to a guard applies to stored battles, and survives a restart" {
+  with_server(() => {
+    expect send("designer", "RULE v1 ward other") == "OK"
+    stream("build", defense_lines("b1", ["CAST priest knight ward", "HIT ogre knight 75 1000"]))
+    stream("build-2", defense_lines("b2", ["HIT ogre knight 100 1000"]))
+    before = send("designer", "AVERAGES cave v1")
+    expect before.starts_with("OK 4\n")
+    expect before.lines()[2].starts_with("character knight ")
+      and before.lines()[2].contains(" taken=87.50 ")
+    expect before.ends_with(
+      "casts=0.00 never_helped=0.00 taken=0.00 self_defense=0.00 protection=0.00 rescues=0.00"
+    )
+
+    expect send("designer", "RULE v1 ward guard 90.01%").starts_with("ERR bad_number")
+    expect send("designer", "RULE v1 ward guard 25%") == "OK"
+    power_loss()
+    start([])
+    expect send("later", "RULES v1") == "OK 1\nrule ward guard 25% stacks=1 recast=refresh"
+    expect send("later", "AVERAGES cave v1") == """
+      OK 5
+      battles counted=2 left_out=0
+      character knight battles=2 contribution=0.00 own=0.00 support=0.00 dealt=0.00 friendly_fire=0.00 healed=0.00 wasted_healing=0.00 casts=0.00 never_helped=0.00 taken=87.50 self_defense=0.00 protection=0.00 rescues=0.00
+      character ogre battles=2 contribution=87.50 own=87.50 support=0.00 dealt=87.50 friendly_fire=0.00 healed=0.00 wasted_healing=0.00 casts=0.00 never_helped=0.00 taken=0.00 self_defense=0.00 protection=0.00 rescues=0.00
+      character priest battles=2 contribution=0.00 own=0.00 support=0.00 dealt=0.00 friendly_fire=0.00 healed=0.00 wasted_healing=0.00 casts=0.50 never_helped=0.00 taken=0.00 self_defense=0.00 protection=12.50 rescues=0.00
+      effect priest ward credit=0.00 casts=0.50 never_helped=0.00 prevented=12.50
+      """
   })
 }
 

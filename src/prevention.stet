@@ -17,6 +17,10 @@ pub data Prevention {
   is_rescue: Bool = false,
 }
 
+pub fn Prevention.earners(self) -> Set<Name> {
+  Set.of(@earnings.flat_map(earning => earning.shares.map(share => share.caster)))
+}
+
 // `pools` are the target's guards and the attacker's weakenings, and their stakes are those of the
 // target's team.
 pub fn divide_prevented(hit: Hit, pools: [Pool], account: fn(Name, Name) -> Account) -> Prevention {

@@ -2,7 +2,7 @@
 part proofs/replay
 
 import ./battles { Battle }
-import ./credit { Credits, Pool }
+import ./credit { Credits, Pool, Prevention }
 import ./effects { Effects }
 import ./events { Event, EventNumber, Heal, Hit, Tick }
 import ./history
@@ -289,7 +289,8 @@ fn Replay.hit(edit self, hit: Hit) -> Credits {
   @fighters[hit.target].effects.expire(@now)
   spec active = @fighters
   prove are_active_part(active, before, @now, hit)
-  credits = @credit_hit(hit)
+  var credits = @credit_hit(hit)
+  credits.prevention = @credit_prevention(hit)
   wear(edit @fighters, hit)
   proof worn_from_part(before, active, @fighters, @now, hit)
   credits
@@ -348,6 +349,17 @@ fn Replay.credit_hit(edit self, hit: Hit) -> Credits {
   )
   if health_removed(hit) > 0 { @note_helpful(pools) }
   credits
+}
+
+fn Replay.credit_prevention(edit self, hit: Hit) -> Prevention {
+  (attacker, target) = (@fighters[hit.attacker], @fighters[hit.target])
+  if attacker.team == target.team { return Prevention {} }
+
+  var pools = target.effects.pools(:guard, name => is_on(@fighters, name, target.team))
+  pools.append(attacker.effects.pools(:weaken, name => is_on(@fighters, name, target.team)))
+  prevention = @board.add_prevention(hit, pools)
+  if prevention.saved_health { @note_helpful(pools) }
+  prevention
 }
 
 fn is_on(fighters: Map<Name, Fighter>, character: Name, team: Name) -> Bool {

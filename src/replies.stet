@@ -64,11 +64,16 @@ fn effect_line(caster: Name, effect: Name, score: EffectScore) -> Text {
 pub fn credit_lines(credits: Credits) -> List<Text> {
   var lines: List<Text> = ["attacker credit={credits.attacker}"]
   lines.append(credits.earnings.flat_map(share_lines).sorted())
+  lines.append(credits.prevention.earnings.flat_map(prevented_lines).sorted())
   lines
 }
 
 fn share_lines(earning: Earning) -> List<Text> {
   earning.shares.map(share => "effect {share.caster} {earning.effect} credit={share.amount}")
+}
+
+fn prevented_lines(earning: Earning) -> List<Text> {
+  earning.shares.map(share => "prevented {share.caster} {earning.effect} amount={share.amount}")
 }
 
 // ## Averages

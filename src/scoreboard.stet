@@ -1,6 +1,6 @@
 // What each character and each effect has contributed to one battle.
 import ./amounts { Health }
-import ./credit { Account, Credits, Earning, Pool, Share }
+import ./credit { Account, Credits, Earning, Pool, Prevention, Share }
 import ./debts { Debt }
 import ./events { Event, Heal, Hit }
 import ./history { Deeds }
@@ -16,6 +16,9 @@ pub data Score {
   casts: Int = 0,
   helpful_casts: Int = 0,
   taken: Int = 0,  // Health that enemies' hits took from this character.
+  self_defense: Int = 0,  // What this character's effects prevented in hits on itself,
+  protection: Int = 0,  // and in hits on its allies.
+  rescues: Int = 0,  // Hits that an ally survived only for effects that included this character's.
   owed: Debt = 0,  // For the part of this character's hits that no effect earned.
 }
 
@@ -31,6 +34,9 @@ pub type CharacterMeasure =
   | casts
   | never_helped
   | taken
+  | self_defense
+  | protection
+  | rescues
 
 pub fn Score.measure(self, measure: CharacterMeasure) -> Int {
   match measure {
@@ -44,18 +50,29 @@ pub fn Score.measure(self, measure: CharacterMeasure) -> Int {
     :casts => @casts
     :never_helped => @casts - @helpful_casts
     :taken => @taken
+    :self_defense => @self_defense
+    :protection => @protection
+    :rescues => @rescues
   }
 }
 
-pub data EffectScore { credit: Int = 0, casts: Int = 0, helpful_casts: Int = 0, owed: Debt = 0 }
+pub data EffectScore {
+  credit: Int = 0,
+  casts: Int = 0,
+  helpful_casts: Int = 0,
+  prevented: Int = 0,
+  owed: Debt = 0,
+  owed_for_prevented: Debt = 0,
+}
 
-pub type EffectMeasure = credit | casts | never_helped
+pub type EffectMeasure = credit | casts | never_helped | prevented
 
 pub fn EffectScore.measure(self, measure: EffectMeasure) -> Int {
   match measure {
     :credit => @credit
     :casts => @casts
     :never_helped => @casts - @helpful_casts
+    :prevented => @prevented
   }
 }
 
@@ -290,6 +307,42 @@ pub fn Scoreboard.add_friendly_fire(edit self, hit: Hit) -> Credits {
   removed = health_removed(hit)
   @characters.get_or_insert(hit.attacker, Score {}).friendly_fire += removed
   Credits { attacker: removed, earnings: [] }
+}
+
+// ## Prevention
+
+fn Scoreboard.prevention_account(self, caster: Name, effect: Name) -> Account {
+  score = @effects.get((caster, effect)) else EffectScore {}
+  Account { earned: score.prevented, owed: score.owed_for_prevented }
+}
+
+// Credits what these guards and weakenings prevented in an enemy's hit.
+pub fn Scoreboard.add_prevention(edit self, hit: Hit, pools: [Pool]) -> Prevention {
+  proved require every pool in pools { pool.side.is_reduction() }
+
+  prevention =
+    credit.divide_prevented(hit, pools, (caster, effect) => @prevention_account(caster, effect))
+  for earning in prevention.earnings {
+    for share in earning.shares { @add_prevented(hit.target, earning.effect, share) }
+  }
+
+  if prevention.is_rescue { @add_rescue(hit.target, prevention.earners()) }
+  prevention
+}
+
+fn Scoreboard.add_prevented(edit self, target: Name, effect: Name, share: Share) {
+  Share { caster, amount, unpaid, .. } = share
+  edit earner = @effects.get_or_insert((caster, effect), EffectScore {})
+  earner.prevented += amount
+  earner.owed_for_prevented += unpaid
+  edit score = @characters.get_or_insert(caster, Score {})
+  if caster == target { score.self_defense += amount } else { score.protection += amount }
+}
+
+fn Scoreboard.add_rescue(edit self, target: Name, earners: Set<Name>) {
+  for earner in earners {
+    if earner != target { @characters.get_or_insert(earner, Score {}).rescues += 1 }
+  }
 }
 
 // ## Heals and casts
