@@ -3,7 +3,7 @@
 // list of casts and exact fractions, and calls none of our rules.
 import ./amounts { Health }
 import ./battles { Battle }
-import ./credit { Credits }
+import ./credit { Credits, Earning }
 import ./events { Action, Event, Heal, Hit }
 import ./names { Name }
 import ./replay
@@ -11,9 +11,21 @@ import ./rulebook { Modifier, Percent, Recast, Rulebook, Side }
 import ./scoreboard { EffectScore, Score }
 
 type Who = ann | bo | cy | dee | ogre | imp
-type Spell = song | drum | roar | crack
-type Adding = Side where it is :boost | :expose
 type Few = Int where 1 <= it <= 3
+
+table Spell | is_reduction: Bool {
+  song      | false
+  drum      | false
+  roar      | false
+  crack     | false
+  ward      | true
+  veil      | true
+  wall      | true
+  hex       | true
+}
+
+type Offensive = Spell where not it.is_reduction
+type Defensive = Spell where it.is_reduction
 
 table Power | percent: Percent | hundredths: Int {
   slight    | 0.01             | 1
@@ -24,7 +36,7 @@ table Power | percent: Percent | hundredths: Int {
 }
 
 data Setting {
-  side: Adding,
+  is_on_attacker: Bool,
   power: Power,
   stacks: Few,
   recast: Recast,
@@ -33,10 +45,12 @@ data Setting {
   group: Bool?,
 }
 
-// Most steps are Ann's attack on the ogre or help for it, so that casts pile up.
+// Most steps are hits between Ann and the ogre, or help for her, so that casts pile up.
 type Step =
-  | support(casts: [(Who, Spell); 3])
+  | support(casts: [(Who, Offensive); 3])
   | attack(damage: Health)
+  | protect(casts: [(Who, Defensive); 3])
+  | suffer(damage: Health, left: Health)
   | cast(caster: Who, holder: Who, spell: Spell)
   | hit(attacker: Who, target: Who, damage: Health, health: Health)
   | remove(holder: Who, spell: Spell)
@@ -53,7 +67,7 @@ data Due { caster: Who, spell: Spell, top: i128, bottom: i128 }
 data Account { who: Who, spell: Spell? }
 
 type Referee {
-  settings: [Setting; 4],
+  settings: [Setting; 8],
   now: Int = 0,
   party: Set<Who> = Set.of([Who.ann, :bo, :cy, :dee]),
   held: List<Held> = [],
@@ -66,13 +80,26 @@ type Referee {
 
 fn Referee.setting(self, spell: Spell) -> Setting { @settings[Int(spell)] }
 
+fn Referee.side(self, spell: Spell) -> Side {
+  match (spell.is_reduction, @setting(spell).is_on_attacker) {
+    (false, true) => :boost
+    (false, false) => :expose
+    (true, true) => :weaken
+    (true, false) => :guard
+  }
+}
+
 fn Referee.book(self) -> Rulebook {
   var book = Rulebook {}
   for spell in Spell.all {
     setting = @setting(spell)
     book.set(spell.name, :modifier(Modifier {
-      side: setting.side,
-      percent: setting.power.percent,
+      side: @side(spell),
+      percent: if spell.is_reduction and setting.power is :most {
+        90
+      } else {
+        setting.power.percent
+      },
       stacks: setting.stacks,
       recast: setting.recast,
       ticks: setting.ticks.map(ticks => ticks),
@@ -91,9 +118,13 @@ fn Referee.record(edit self, action: Action) {
 fn Referee.take_step(edit self, step: Step) {
   match step {
     :support(casts) => for (caster, spell) in casts {
-      @cast(caster, if @setting(spell).side is :boost { :ann } else { :ogre }, spell)
+      @cast(caster, if @side(spell) is :boost { :ann } else { :ogre }, spell)
     }
     :attack(damage) => @hit(:ann, :ogre, damage, amounts.max_health)
+    :protect(casts) => for (caster, spell) in casts {
+      @cast(caster, if @side(spell) is :guard { :ann } else { :ogre }, spell)
+    }
+    :suffer(damage, left) => @hit(:ogre, :ann, damage, min(damage + left, amounts.max_health))
     :cast(caster, holder, spell) => @cast(caster, holder, spell)
     :hit(attacker, target, damage, health) => @hit(attacker, target, damage, health)
     :remove(holder, spell) => {
@@ -126,6 +157,10 @@ fn Referee.casts_of(self, holder: Who, spell: Spell) -> List<Held> {
   @held.filter(cast => cast.holder == holder and cast.spell == spell)
 }
 
+fn Referee.held_by(self, holder: Who, side: Side) -> List<Held> {
+  @held.filter(cast => cast.holder == holder and @side(cast.spell) == side)
+}
+
 fn Referee.cast(edit self, caster: Who, holder: Who, spell: Spell) {
   @record(:cast(caster.name, holder.name, spell.name))
   @scores[caster.name].casts += 1
@@ -154,7 +189,9 @@ fn Referee.cast(edit self, caster: Who, holder: Who, spell: Spell) {
 
 // In hundredths of a percent.
 fn Referee.strength(self, holder: Who, spell: Spell) -> Int {
-  min(@casts_of(holder, spell).size, @setting(spell).stacks) * @setting(spell).power.hundredths
+  power = @setting(spell).power
+  hundredths = if spell.is_reduction and power is :most { 9_000 } else { power.hundredths }
+  min(@casts_of(holder, spell).size, @setting(spell).stacks) * hundredths
 }
 
 // Returns the casts that share one strength with this one, or none if it's outdone in its group.
@@ -163,66 +200,74 @@ fn Referee.sharers(self, cast: Held) -> List<Held>? {
   if setting.group is none { return @casts_of(cast.holder, cast.spell) }
   group = @held.filter(
     each => each.holder == cast.holder
-      and (@setting(each.spell).side, @setting(each.spell).group) == (setting.side, setting.group)
+      and (@side(each.spell), @setting(each.spell).group) == (@side(cast.spell), setting.group)
   )
   strength = @strength(cast.holder, cast.spell)
   if group.any(each => @strength(each.holder, each.spell) > strength) { return none }
   group.filter(each => @strength(each.holder, each.spell) == strength)
 }
 
-// One plus the strength that these casts give.
-fn Referee.multiplier(self, casts: [Held]) -> Int {
+fn Referee.total_strength(self, casts: [Held]) -> Int {
   firsts = casts.filter(cast => @sharers(cast) is some(sharers) and sharers[0] == cast)
-  10_000 + firsts.sum(cast => @strength(cast.holder, cast.spell))
+  firsts.sum(cast => @strength(cast.holder, cast.spell))
 }
 
 fn Referee.hit(edit self, attacker: Who, target: Who, damage: Health, health: Health) {
   @record(:hit(Hit { attacker: attacker.name, target: target.name, damage, health }))
   credits = replay.explain(@book(), @log, @log.size) else panic("a hit wasn't explained")
   removed = min(damage, health)
-  boosts = @held.filter(cast => cast.holder == attacker and @setting(cast.spell).side is :boost)
-  exposures = @held.filter(cast => cast.holder == target and @setting(cast.spell).side is :expose)
+  (boosts, exposures) = (@held_by(attacker, :boost), @held_by(target, :expose))
+  (weakenings, guards) = (@held_by(attacker, :weaken), @held_by(target, :guard))
   if @party.has(attacker) == @party.has(target) {
     expect credits == Credits { attacker: removed, earnings: [] }
     @scores[attacker.name].friendly_fire += removed
   } else {
-    dues = @dues(attacker, removed, boosts, exposures)
-    expect_paid(credits, dues)
-    @expect_most_owed_paid(unpaid_by(credits, attacker, dues))
+    dues = @damage_dues(attacker, removed, boosts, exposures)
+    expect_paid(credits.earnings, dues)
+    var unpaid = unpaid_by(credits.earnings, dues)
+    unpaid[Account { who: attacker, spell: none }] = -unpaid.values().sum()
+    @expect_most_owed_paid(unpaid)
     @add_up(attacker, removed, credits)
     @scores[target.name].taken += removed
+    @judge_prevented(credits.prevention.earnings, target, damage, health, guards, weakenings)
   }
 
   for edit cast in @held {
-    if boosts.has(cast) or exposures.has(cast) { cast.uses += 1 }
+    if (boosts + exposures + guards + weakenings).has(cast) { cast.uses += 1 }
   }
 
   if removed > 0 and removed == health { @held.retain(cast => cast.holder != target) }
 }
 
-fn Referee.dues(
+fn Referee.damage_dues(
   edit self,
   attacker: Who,
   removed: Int,
   boosts: [Held],
   exposures: [Held],
 ) -> List<Due> {
-  (boosted, exposed) = (@multiplier(boosts), @multiplier(exposures))
+  (boosted, exposed) = (10_000 + @total_strength(boosts), 10_000 + @total_strength(exposures))
+
+  // What an effect adds is averaged over having the other side's effects, and not having them.
+  per = i128(2) * boosted * exposed
+  for_boosts = @dues(attacker, boosts, i128(removed) * (10_000 + exposed), per)
+  for_boosts + @dues(attacker, exposures, i128(removed) * (10_000 + boosted), per)
+}
+
+// Returns what's due to this character's team, at `points / per` for each unit of strength.
+fn Referee.dues(edit self, ally: Who, casts: [Held], points: i128, per: i128) -> List<Due> {
   var dues = List<Due>()
-  for cast in boosts + exposures {
-    if @party.has(cast.caster) != @party.has(attacker) { continue }
+  for cast in casts {
+    if @party.has(cast.caster) != @party.has(ally) { continue }
     sharers = @sharers(cast) else continue
-    if removed > 0 and @helpful.add(cast.number) {
+    if points > 0 and @helpful.add(cast.number) {
       @scores[cast.caster.name].helpful_casts += 1
       @effects[(cast.caster.name, cast.spell.name)].helpful_casts += 1
     }
 
-    // What an effect adds is averaged over having the other side's effects, and not having them.
-    setting = @setting(cast.spell)
-    other_side = 10_000 + if setting.side is :boost { exposed } else { boosted }
-    top = i128(removed) * other_side * @strength(cast.holder, cast.spell)
+    top = points * @strength(cast.holder, cast.spell)
     tied_spells = Spell.all.count(spell => sharers.any(each => each.spell == spell))
-    bottom = i128(2) * boosted * exposed * tied_spells * @casts_of(cast.holder, cast.spell).size
+    bottom = per * tied_spells * @casts_of(cast.holder, cast.spell).size
     if edit dues.first_where(due => (due.caster, due.spell) == (cast.caster, cast.spell))
         is some(due) {
       due.top += top
@@ -236,10 +281,10 @@ fn Referee.dues(
 
 // Each caster, and each effect in all, is less than a point from what it's due. Nobody else is
 // paid.
-fn expect_paid(credits: Credits, dues: [Due]) {
-  expect credits.earnings.sum(earning => earning.shares.size) == dues.size
+fn expect_paid(earnings: [Earning], dues: [Due]) {
+  expect earnings.sum(earning => earning.shares.size) == dues.size
   for due in dues {
-    earning = credits.earnings.first_where(each => each.effect == due.spell.name)
+    earning = earnings.first_where(each => each.effect == due.spell.name)
       else panic("an effect wasn't paid")
     share = earning.shares.first_where(each => each.caster == due.caster.name)
       else panic("a caster wasn't paid")
@@ -251,17 +296,15 @@ fn expect_paid(credits: Credits, dues: [Due]) {
 }
 
 // Returns how far the hit left each account short of its exact share.
-fn unpaid_by(credits: Credits, attacker: Who, dues: [Due]) -> Map<Account, F64> {
+fn unpaid_by(earnings: [Earning], dues: [Due]) -> Map<Account, F64> {
   var unpaid = Map<Account, F64>()
   for due in dues {
-    shares =
-      credits.earnings.filter(each => each.effect == due.spell.name).flat_map(each => each.shares)
+    shares = earnings.filter(each => each.effect == due.spell.name).flat_map(each => each.shares)
     amount = shares.filter(each => each.caster == due.caster.name).sum(each => each.amount)
     unpaid[Account { who: due.caster, spell: due.spell }] =
-      F64(Int(due.top - due.bottom * amount)) / F64(Int(due.bottom))
+      F64(due.top - due.bottom * amount) / F64(due.bottom)
   }
 
-  unpaid[Account { who: attacker, spell: none }] = -unpaid.values().sum()
   unpaid
 }
 
@@ -304,15 +347,82 @@ fn Referee.add_up(edit self, attacker: Who, removed: Int, credits: Credits) {
   }
 }
 
-test "each hit is explained as the referee has it, and the report adds them up" (
-  settings: [Setting; 4],
-  steps: [Step; 40],
+// ## What was prevented
+
+fn Referee.judge_prevented(
+  edit self,
+  earnings: [Earning],
+  target: Who,
+  damage: Int,
+  health: Int,
+  guards: [Held],
+  weakenings: [Held],
 ) {
+  (guarded, weakened) = (@total_strength(guards), @total_strength(weakenings))
+  (g, w) = (min(guarded, 9_000), min(weakened, 9_000))
+  passed = i128(10_000 - g) * (10_000 - w)
+  stopped = 100_000_000 - passed
+
+  // These are in points, times `passed`.
+  left = passed * max(health - damage, 0)
+  saved = min(stopped * damage, left)
+  var dues = @dues(target, guards, saved * g * (20_000 - w), 2 * passed * stopped * guarded)
+  dues += @dues(target, weakenings, saved * w * (20_000 - g), 2 * passed * stopped * weakened)
+  expect_paid(earnings, dues)
+  unpaid = unpaid_by(earnings, dues)
+  @expect_most_owed_paid(unpaid)
+  @expect_total_rounded(unpaid)
+
+  for earning in earnings {
+    for share in earning.shares {
+      @effects[(share.caster, earning.effect)].prevented += share.amount
+      edit score = @scores[share.caster]
+      if share.caster == target.name {
+        score.self_defense += share.amount
+      } else {
+        score.protection += share.amount
+      }
+    }
+  }
+
+  for who in Who.all {
+    if saved == left > 0 and who != target and dues.any(due => due.caster == who) {
+      @scores[who.name].rescues += 1
+    }
+  }
+}
+
+// A total was rounded up only if all who got a spare point were owed half of one, and down only if
+// nobody who could have had another is.
+fn Referee.expect_total_rounded(self, unpaid: Map<Account, F64>) {
+  in_all = unpaid.values().sum()
+  expect in_all.abs() < 1.0 - 1e-13
+  for account, amount in unpaid {
+    in_spell =
+      unpaid.filter_map((each, part) => if each.spell == account.spell { part } else { none }).sum()
+    if in_all < -1e-13 and amount < 0.0 and in_spell < -1e-13 {
+      expect @owed[account] + 1.0 > 0.5 - 0.6e-6
+    }
+
+    if in_all > 1e-13 and amount > 0.0 and in_spell > 1e-13 { expect @owed[account] < 0.5 - 0.4e-6 }
+  }
+}
+
+// ## Battles
+
+fn refereed(settings: [Setting; 8], steps: [Step]) -> Referee {
   var referee = Referee { settings }
   for who in Who.all { referee.take_step(:join(who, referee.party.has(who))) }
   for step in steps { referee.take_step(step) }
   referee.record(:end)
+  referee
+}
 
+test "each hit is explained as the referee has it, and the report adds them up" (
+  settings: [Setting; 8],
+  steps: [Step; 60],
+) {
+  referee = refereed(settings, steps)
   (book, log) = (referee.book(), referee.log)
   report = replay.report(Battle("cave", "v1"), book, log)
   expect report.flaws.is_empty()
@@ -320,7 +430,7 @@ test "each hit is explained as the referee has it, and the report adds them up" 
   // The referee keeps what's owed in its own way.
   var characters = copy report.board.characters, effects = copy report.board.effects
   for _, edit score in characters { score.owed = 0 }
-  for _, edit score in effects { score.owed = 0 }
+  for _, edit score in effects { (score.owed, score.owed_for_prevented) = (0, 0) }
   expect characters == referee.scores
   expect effects == referee.effects
 
@@ -330,4 +440,41 @@ test "each hit is explained as the referee has it, and the report adds them up" 
     expect explained == replay.explain(book, log[..i + 1], event.number)
     expect (explained is not none) == (event.action is :hit(_))
   }
+}
+
+test "correcting an `other` to a guard or a weakening changes no credit for damage or healing" (
+  settings: [Setting; 8],
+  steps: [Step; 40],
+  leaps: [Bool; 7],
+) {
+  referee = refereed(settings, steps)
+  var uncorrected = referee.book(), log = copy referee.log
+  for spell in Spell.all {
+    if spell.is_reduction { uncorrected.set(spell.name, :other) }
+  }
+
+  // That holds even in a flawed battle, whose clock leaps ahead and goes back.
+  for edit event in log {
+    if leaps[event.number % 7] { event.tick += 3 }
+  }
+
+  expect credit_under(uncorrected, log) == credit_under(referee.book(), log)
+}
+
+fn credit_under(book: Rulebook, log: [Event]) -> (List<List<Int>>, List<(Int, List<Earning>)>) {
+  scores = replay.report(Battle("cave", "v1"), book, log).board.characters.values()
+  hits = log.filter_map(event => replay.explain(book, log, event.number))
+  (
+    scores.map(
+      each => [
+        each.own,
+        each.support,
+        each.dealt,
+        each.friendly_fire,
+        each.healed,
+        each.wasted_healing,
+      ].list()
+    ),
+    hits.map(credits => (credits.attacker, credits.earnings)),
+  )
 }
