@@ -5,6 +5,7 @@ import ./credit { Influence, Pool, Stake }
 import ./events { Event, Hit }
 import ./names { Name }
 import ./replay
+import ./rulebook { Side }
 import ./samples { book_of, log_of }
 import ./scoreboard { Scoreboard }
 
@@ -104,8 +105,8 @@ type Stacks = Int where 0 <= it <= 2
 // How many stacks of an effect each of three allies holds, and how many enemies do.
 data Holding { allies: [Stacks; 3], enemies: Stacks }
 
-// A hit under boosts of 25%. Each list is a pool of effects that tie.
-data Blow { attacker: Name, damage: u8, boosts: List<List<Influence>> }
+// A hit under effects of 25%. Each list is a pool of effects that tie.
+data Blow { attacker: Name, damage: u8, pools: List<List<Influence>> }
 
 // Returns no effect if nobody holds it.
 fn held(effect: Name, holding: Holding) -> List<Influence> {
@@ -120,25 +121,31 @@ fn held(effect: Name, holding: Holding) -> List<Influence> {
   [Influence { effect, stakes, hostile: holding.enemies }]
 }
 
-// A scoreboard, and the exact total of each caster's each effect.
-data Tally { board: Scoreboard = Scoreboard.new(), exact: Map<(Name, Name), F64> = Map() }
+// A scoreboard for effects of one kind, and the exact total of each caster's each effect.
+data Tally {
+  side: Side,
+  board: Scoreboard = Scoreboard.new(),
+  exact: Map<(Name, Name), F64> = Map(),
+}
 
 fn Tally.after(take self, blow: Blow) -> Tally {
-  boosts = blow.boosts.filter(tied => not tied.is_empty())
-  hit = Hit { attacker: blow.attacker, target: "ogre", damage: blow.damage, health: 999 }
-  _ = @board.add_hit(hit, boosts.map(influences => Pool {
-    side: :boost,
-    strength: 2_500,
-    influences,
-  }))
+  present = blow.pools.filter(tied => not tied.is_empty())
+  hit = Hit { attacker: blow.attacker, target: "ogre", damage: blow.damage, health: 9_999 }
+  pools = present.map(influences => Pool { side: @side, strength: 2_500, influences })
+  if @side.is_reduction() {
+    _ = @board.add_prevention(hit, pools)
+  } else {
+    _ = @board.add_hit(hit, pools)
+  }
 
-  for tied in boosts {
+  quarters = if @side.is_reduction() { 4 - pools.size } else { 4 + pools.size }
+  for tied in present {
     for influence in tied {
       casts = influence.stakes.sum(stake => stake.casts.size) + influence.hostile
       for stake in influence.stakes {
         @exact.get_or_insert((stake.caster, influence.effect), 0.0) += F64(
           hit.damage * stake.casts.size
-        ) / F64((4 + boosts.size) * tied.size * casts)
+        ) / F64(quarters * tied.size * casts)
       }
     }
   }
@@ -146,25 +153,30 @@ fn Tally.after(take self, blow: Blow) -> Tally {
   self
 }
 
+fn Tally.earned(self, caster: Name, effect: Name) -> Int {
+  score = @board.effects[(caster, effect)]
+  if @side.is_reduction() { score.prevented } else { score.credit }
+}
+
 fn Tally.errors(self) -> List<F64> {
-  @exact.map(((caster, effect), exact) => (exact - F64(@board.credit(caster, effect))).abs())
+  @exact.map(((caster, effect), exact) => (exact - F64(@earned(caster, effect))).abs())
 }
 
 fn random_blow(edit rng: random.Rng) -> Blow {
-  var boosts = List.filled(3, List<Influence>())
+  var pools = List.filled(3, List<Influence>())
   for i in 0..3 {
     if rng.below(2) == 0 { continue }
     allies: [Stacks; 3] = [rng.below(3), rng.below(3), rng.below(3)]
-    boosts[rng.below(3)].append(held("song{i}", Holding { allies, enemies: rng.below(4) / 3 }))
+    pools[rng.below(3)].append(held("song{i}", Holding { allies, enemies: rng.below(4) / 3 }))
   }
 
-  Blow { attacker: "knight{rng.below(2)}", damage: u8(rng.below(256)), boosts }
+  Blow { attacker: "knight{rng.below(2)}", damage: u8(rng.below(256)), pools }
 }
 
 // Hits that are merely random hide a drift, since their errors cancel.
 test "no credit drifts from its exact total, even if each hit is picked to make it" {
   set_time_limit(120s)
-  var rng = random.new(each(0..3)), tally = Tally {}
+  var rng = random.new(each(0..3)), tally = Tally { side: each(Side.boost, :guard) }
   for _ in 0..1_000 {
     choices = List.filled_by(20, _ => tally.after(random_blow(edit rng)))
     tally = choices.max_by(choice => choice.errors().map(error => error * error).sum())
@@ -182,24 +194,27 @@ data Round {
   is_swapped: Bool,
 }
 
-test "two equal effects stay within a point, whatever comes and goes" (rounds: [Round; 30]) {
+test "two equal effects stay within a point, whatever comes and goes" (
+  side: Side,
+  rounds: [Round; 30],
+) {
   (first, second) =
     (Holding { allies: [1, 0, 0], enemies: 0 }, Holding { allies: [0, 1, 0], enemies: 0 })
-  var tally = Tally {}
+  var tally = Tally { side }
   for round in rounds {
-    var boosts: List<List<Influence>> = [
+    var pools: List<List<Influence>> = [
       held("song", first),
       held("drum", second),
       held("roar", round.other),
     ]
     if round.partners is some((a, b)) {
-      boosts[0].append(held("harp-{a}", second))
-      boosts[1].append(held("horn-{b}", first))
+      pools[0].append(held("harp-{a}", second))
+      pools[1].append(held("horn-{b}", first))
     }
 
-    if round.is_swapped { boosts.reverse() }
+    if round.is_swapped { pools.reverse() }
     attacker: Name = if round.is_archer { "archer" } else { "knight" }
-    tally = tally.after(Blow { attacker, damage: round.damage, boosts })
-    expect (tally.board.credit("bard0", "song") - tally.board.credit("bard1", "drum")).abs() <= 1
+    tally = tally.after(Blow { attacker, damage: round.damage, pools })
+    expect (tally.earned("bard0", "song") - tally.earned("bard1", "drum")).abs() <= 1
   }
 }
