@@ -22,10 +22,12 @@ pub type Effects { piles: List<Pile> = [] }
 
 pub fn Effects.new() -> Effects { Effects {} }
 
-pub fn Effects.active_casts(self, now: Tick) -> Int {
-  claim result == @active_size(now)
+pub fn Effects.has_active_casts(self, count: Int, now: Tick) -> Bool {
+  claim result == (@active_size(now) >= count)
 
-  @piles.sum(pile => pile.casts.count(cast => cast.life.is_active(now)))
+  // The first test is only for speed.
+  @piles.sum(pile => pile.casts.size) >= count
+    and @piles.sum(pile => pile.casts.count(cast => cast.life.is_active(now))) >= count
 }
 
 // Whether another cast would only replace the caster's oldest.
@@ -93,7 +95,7 @@ pub fn Effects.expire(edit self, now: Tick, only_reductions: Bool = false) {
   claim @keep_active(old self, now)
 
   for edit pile in @piles {
-    if pile.rule.side.is_reduction() or not only_reductions {
+    if not only_reductions or pile.rule.side.is_reduction() {
       pile.casts.retain(cast => cast.life.is_active(now))
     }
   }

@@ -260,7 +260,7 @@ fn Replay.cast(
   spec earlier = held
   held.expire(@now, only_reductions: modifier.side.is_reduction())
   spec active = held
-  if held.active_casts(@now) >= max_active_casts and not held.is_at_limit(caster, effect) {
+  if held.has_active_casts(max_active_casts, @now) and not held.is_at_limit(caster, effect) {
     fail Flaw.too_many_casts(holder)
   }
 
