@@ -1,6 +1,6 @@
 // An amount of health, and how to divide it into whole points.
 import ./debts { Turn }
-import ./exact { Exact }
+import ./exact { Exact, Sum }
 
 pub const max_health = 1_000_000_000_000
 
@@ -86,19 +86,77 @@ pub fn pay(total: Int, rate: Rate, weights: [Weight], turns: [Turn]) -> List<Int
 // in turn gets a point for it too, so long as it's owed half of one.
 pub fn round_in_turn(shares: [Exact], turns: [Turn]) -> List<Int> {
   proved require turns.size == shares.size
+  claim are_rounded_in_turn(result, shares, turns)
 
   var parts = List<Int>(), short = List<Int>()
   for at, share in shares {
+    invariant parts.size == at and are_distinct_positions(short, at)
+    invariant every i in 0..at {
+      is_rounded_down(parts[i], shares[i].points, shares[i].per)
+        and short.has(i) == (parts[i] * shares[i].per < shares[i].points)
+    }
+
+    invariant is_between(exact.sum_of(shares[..at]), parts.sum(), short.size)
+
+    proof plus_is_between(exact.sum_of(shares[..at]), share, parts.sum(), short.size)
     parts.push(Int(share.points / share.per))
     if share.points > parts[at] * share.per { short.push(at) }
   }
 
   total = exact.total(shares)
   var spare = total.rounded_down - parts.sum()
+
+  // There are enough turns.
+  prove 0 <= spare <= short.size and (total.is_whole or spare < short.size)
   sort_by_turn(edit short, turns)
   if not total.is_whole and turns[short[spare]].is_owed_half() { spare += 1 }
   round_up(edit parts, short[..spare])
+  prove every i, share in shares {
+    parts[i] * share.per <= share.points or short[..spare].has(i)
+  }
+
+  prove every i, share in shares {
+    parts[i] * share.per >= share.points or short[spare..].has(i)
+  }
+
   parts
+}
+
+// Whether each share is rounded, and so is their total. None is rounded up while one that's owed
+// more is rounded down. The total isn't rounded up for one that's owed under half a point, or down
+// past one that's owed half.
+pub spec fn are_rounded_in_turn(parts: [Int], shares: [Exact], turns: [Turn]) -> Bool {
+  sum = exact.sum_of(shares)
+  parts.size == shares.size == turns.size
+    and is_rounded(parts.sum(), sum.points, sum.per)
+    and every i, share in shares {
+      is_rounded(parts[i], share.points, share.per)
+        and (if parts[i] * share.per > share.points {
+          (parts.sum() * sum.per <= sum.points or turns[i].millionths >= 500_000)
+            and every j, other in shares {
+              parts[j] * other.per >= other.points or turns[i].millionths >= turns[j].millionths
+            }
+        })
+        and if parts[i] * share.per < share.points {
+          parts.sum() * sum.per >= sum.points or turns[i].millionths < 500_000
+        }
+    }
+}
+
+spec fn is_between(sum: Sum, least: Int, more: Int) -> Bool {
+  least * sum.per <= sum.points <= (least + more) * sum.per
+}
+
+proof fn plus_is_between(sum: Sum, share: Exact, least: Int, more: Int) {
+  spec whole = share.points / share.per
+
+  require sum.per > 0 and is_between(sum, least, more)
+
+  claim is_between(
+    sum.plus(share),
+    least + whole,
+    if whole * share.per < share.points { more + 1 } else { more },
+  )
 }
 
 fn sort_by_turn(edit positions: List<Int>, turns: [Turn]) {

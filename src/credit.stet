@@ -8,12 +8,12 @@
 // Each effect's share is rounded down and paid to its casters. That leaves an effect room for one
 // spare point at most, so it bids for one on behalf of the caster who is next in turn. The spare
 // points go to those bids, and to the attacker, by who is owed most.
-part prevention, proofs/credit
+part prevention, proofs/credit, proofs/prevention
 
 import ./amounts { Health, Rate, Weight, is_rounded, is_rounded_down }
 import ./debts { Debt, Tie, Turn }
 import ./events { EventNumber, Hit }
-import ./exact { Exact }
+import ./exact { Exact, Sum }
 import ./names { Name }
 import ./rulebook { Side }
 
@@ -72,12 +72,14 @@ pub spec fn earned_in(shares: [Share], caster: Name) -> Int {
   shares.sum(share => if share.caster == caster { share.amount } else { 0 })
 }
 
+pub spec fn Credits.is_fair(self) -> Bool { @attacker >= 0 and are_fair(@earnings) }
+
 // No credit is negative. An effect never earns over a point less than one that's no stronger,
 // wherever they're listed, and nor does a caster. So equals are at most a point apart.
-pub spec fn Credits.is_fair(self) -> Bool {
-  @attacker >= 0 and every a in @earnings {
+spec fn are_fair(earnings: [Earning]) -> Bool {
+  every a in earnings {
     (every share in a.shares { share.amount >= 0 })
-      and every b in @earnings { a.side != b.side or a.keeps_up_with(b) }
+      and every b in earnings { a.side != b.side or a.keeps_up_with(b) }
   }
 }
 
@@ -118,15 +120,15 @@ pub spec fn Earning.is_for(self, pool: Pool, influence: Influence) -> Bool {
 }
 
 // Whether the effects that allies have cast have earnings, and nothing else has.
-pub spec fn Credits.are_for(self, pools: [Pool]) -> Bool {
-  (every earning in @earnings {
+pub spec fn are_for(earnings: [Earning], pools: [Pool]) -> Bool {
+  (every earning in earnings {
     any pool in pools {
       any influence in pool.influences { earning.is_for(pool, influence) }
     }
   })
     and every pool in pools {
       every influence in pool.influences {
-        influence.stakes.is_empty() or any earning in @earnings { earning.is_for(pool, influence) }
+        influence.stakes.is_empty() or any earning in earnings { earning.is_for(pool, influence) }
       }
     }
 }
@@ -246,7 +248,7 @@ pub fn divide_hit(
   proved require every pool in pools { not pool.side.is_reduction() }
   claim result.total() == removed
   claim result.is_fair()
-  claim result.are_for(pools)
+  claim are_for(result.earnings, pools)
   claim result.follow_formula(removed, pools)
   claim result.pay_most_owed(removed, pools, attacker_owed, account)
 
@@ -292,12 +294,15 @@ pub fn divide_hit(
     invariant every i, earning in credits.earnings { earning.settles(made[i], parts[i]) }
 
     prove bid.is_made_at(removed * unit_weight(bid.earning.side, boosts, exposures), whole)
+    prove is_rounded_down(bid.earning.total(), bid.weight, whole)
+      and is_rounded(parts[at], bid.weight, whole)
+    proof rounds_from_below(parts[at], bid.earning.total(), bid.weight, whole)
     prove 0 <= parts[at] - bid.earning.total() <= 1
     credits.earnings.push(bid.settle(parts[at]))
   }
 
   proof all_are_settled(credits, made, parts, removed, boosts, exposures, whole, account)
-  proof settled_are_for(credits, made, parts, pools)
+  proof settled_are_for(credits.earnings, made, parts, pools)
   proof attacker_keeps_plain(
     credits.attacker,
     kept,
@@ -329,7 +334,7 @@ fn Pool.bids(self, rate: Rate, account: fn(Name, Name) -> Account) -> (List<Bid>
   require 0 < @influences.size <= plain_damage
   claim 0 <= rate.points * @strength - weight_of(result.0) - result.1 <= 2 * plain_damage
   claim result.1 == 0 or @has_hostile()
-  claim are_bids_for(result.0, [self])
+  claim are_bids_for(result.0, [self]) and result.0.size <= @influences.size
   claim every bid in result.0 { bid.is_in_turn(account) }
   claim every bid in result.0 {
     bid.earning.side == @side and bid.is_made_at(rate.points, rate.per)
@@ -337,6 +342,7 @@ fn Pool.bids(self, rate: Rate, account: fn(Name, Name) -> Account) -> (List<Bid>
 
   var bids = List<Bid>(), kept = Weight(0)
   for at, influence in @influences {
+    invariant bids.size <= at
     invariant 0
       <= rate.points * @strength * at - (weight_of(bids) + kept) * @influences.size
       <= 2 * at * @influences.size

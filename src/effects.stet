@@ -4,7 +4,7 @@
 // The casters share that strength, so it doesn't matter who came first.
 part proofs/effects
 
-import ./credit { Credits, Earning, Influence, Pool, Stake }
+import ./credit { Earning, Influence, Pool, Stake }
 import ./events { Event, EventNumber, Tick }
 import ./history
 import ./names { Name }
@@ -277,16 +277,21 @@ spec fn Effects.ties(self, pile: Pile) -> Int {
   @piles.count(other => pile.is_grouped_with(other) and other.strength() == pile.strength())
 }
 
-// Whether the credits on this side come from the effects that count, and leave out no ally's.
-pub spec fn Effects.explain(self, credits: Credits, side: Side, is_ally: fn(Name) -> Bool) -> Bool {
-  (every earning in credits.earnings {
+// Whether the earnings on this side come from the effects that count, and leave out no ally's.
+pub spec fn Effects.explain(
+  self,
+  earnings: [Earning],
+  side: Side,
+  is_ally: fn(Name) -> Bool,
+) -> Bool {
+  (every earning in earnings {
     earning.side != side or any pile in @piles {
       @counts(pile) and pile.has_earned(earning, @ties(pile), is_ally)
     }
   })
     and every pile in @piles {
       if pile.rule.side == side and @counts(pile) and pile.casts.any(cast => is_ally(cast.caster)) {
-        any earning in credits.earnings { pile.has_earned(earning, @ties(pile), is_ally) }
+        any earning in earnings { pile.has_earned(earning, @ties(pile), is_ally) }
       }
     }
 }

@@ -99,6 +99,10 @@ pub spec fn holder_in(hit: Hit, side: Side) -> Name {
   if side is :boost | :weaken { hit.attacker } else { hit.target }
 }
 
+pub spec fn helped_in(hit: Hit, side: Side) -> Name {
+  if side is :boost | :expose { hit.attacker } else { hit.target }
+}
+
 // Whether the caster's effect on the holder can still be active for the event at this position. It
 // may have ended sooner than this says, if the latest cast didn't refresh it.
 pub spec fn can_be_active(
@@ -119,7 +123,8 @@ pub spec fn can_be_active(
     and not (rule.hits is some(hits) and hits_since_cast(log, at, holder, effect, side) >= hits)
 }
 
-// Whether the caster is an ally of the attacker and an enemy of the target, with an active effect.
+// Whether the caster has an active effect, and is an ally of the one that it helps and an enemy of
+// the other.
 pub spec fn may_earn(
   book: Rulebook,
   log: [Event],
@@ -129,8 +134,8 @@ pub spec fn may_earn(
   side: Side,
 ) -> Bool {
   hit = hit_at(log, at) else return false
-  team_of(log, at, caster) == team_of(log, at, hit.attacker)
-    and team_of(log, at, caster) != team_of(log, at, hit.target)
+  team_of(log, at, caster) == team_of(log, at, helped_in(hit, side))
+    and is_on_enemy(log, at, hit)
     and can_be_active(book, log, at, caster, holder_in(hit, side), effect, side)
 }
 

@@ -18,13 +18,136 @@ pub data Prevention {
 }
 
 pub fn Prevention.earners(self) -> Set<Name> {
+  claim every name: Name { result.has(name) == @has_earner(name) }
+
   Set.of(@earnings.flat_map(earning => earning.shares.map(share => share.caster)))
 }
+
+// ## What's promised
+
+pub spec fn Prevention.has_earner(self, name: Name) -> Bool {
+  any earning in @earnings {
+    any share in earning.shares { share.caster == name }
+  }
+}
+
+spec fn Prevention.total(self) -> Int { @earnings.sum(earning => earning.total()) }
+
+// Nobody is credited with health that the target didn't have left, or with rescuing one who fell or
+// wasn't hurt. No credit is negative, and equals are at most a point apart.
+pub spec fn Prevention.is_fair(self, hit: Hit) -> Bool {
+  are_fair(@earnings)
+    and @total() <= max(hit.health - hit.damage, 0)
+    and (not @is_rescue or 0 < hit.damage < hit.health)
+}
+
+// The terms of the formula at the top of this file. The totals aren't capped yet.
+pub spec data Terms { damage: Int, health: Int, guards: Int, weakenings: Int }
+
+pub spec fn terms_of(hit: Hit, pools: [Pool]) -> Terms {
+  Terms {
+    damage: hit.damage,
+    health: hit.health,
+    guards: strength_on(pools, :guard),
+    weakenings: strength_on(pools, :weaken),
+  }
+}
+
+spec fn Terms.full_damage(self) -> Sum {
+  Sum {
+    points: @damage * 100_000_000,
+    per: (10_000 - min(@guards, 9_000)) * (10_000 - min(@weakenings, 9_000)),
+  }
+}
+
+spec fn Terms.prevented(self) -> Sum {
+  full = @full_damage()
+  Sum {
+    points: min(full.points, @health * full.per) - min(@damage, @health) * full.per,
+    per: full.per,
+  }
+}
+
+spec fn Terms.weight(self, side: Side) -> Int {
+  (g, w) = (min(@guards, 9_000), min(@weakenings, 9_000))
+  if side is :guard { g * (20_000 - w) } else { w * (20_000 - g) }
+}
+
+// What each unit of a kind's strength earns.
+spec fn Terms.rate(self, side: Side) -> Sum {
+  opaque
+
+  strength = if side is :guard { @guards } else { @weakenings }
+  Sum {
+    points: @prevented().points * @weight(side),
+    per: @prevented().per * (@weight(:guard) + @weight(:weaken)) * strength,
+  }
+}
+
+pub spec fn Prevention.has_true_flags(self, terms: Terms) -> Bool {
+  full = terms.full_damage()
+  @saved_health == (terms.prevented().points > 0)
+    and @is_rescue == (terms.damage < terms.health and full.points >= terms.health * full.per)
+}
+
+// Whether each effect and each caster is within a point of the formula, and each share says truly
+// how far it falls short.
+pub spec fn Prevention.follows_formula(self, terms: Terms) -> Bool {
+  every earning in @earnings {
+    rate = terms.rate(earning.side)
+    earning.is_paid_at(rate.points, rate.per) and earning.counts_unpaid_at(rate.points, rate.per)
+  }
+}
+
+// Whether the total is the earners' exact total, rounded as the next in turn is owed, and no spare
+// point could have gone to someone who was owed more.
+pub spec fn Prevention.pays_most_owed(
+  self,
+  terms: Terms,
+  account: fn(Name, Name) -> Account,
+) -> Bool {
+  @earnings.is_empty() or any shares: List<Exact> { @rounds(shares, terms, account) }
+}
+
+spec fn Prevention.rounds(
+  self,
+  shares: [Exact],
+  terms: Terms,
+  account: fn(Name, Name) -> Account,
+) -> Bool {
+  sum = exact.sum_of(shares)
+  shares.size == @earnings.size
+    and is_rounded(@total(), sum.points, sum.per)
+    and every i, a in @earnings {
+      a.is_worth(shares[i], terms.rate(a.side))
+        and a.comes_before(a, account)
+        and (if a.total() * shares[i].per > shares[i].points {
+          (@total() * sum.per <= sum.points or a.rounds_up_none_below(500_000, account))
+            and every j, b in @earnings {
+              b.total() * shares[j].per >= shares[j].points or a.comes_before(b, account)
+            }
+        })
+        and if a.total() * shares[i].per < shares[i].points {
+          @total() * sum.per >= sum.points or a.rounds_down_none_above(499_999, account)
+        }
+    }
+}
+
+spec fn Earning.is_worth(self, share: Exact, rate: Sum) -> Bool {
+  share.points == rate.points * @strength.top and share.per == rate.per * @strength.bottom
+}
+
+// ## Dividing
 
 // `pools` are the target's guards and the attacker's weakenings, and their stakes are those of the
 // target's team.
 pub fn divide_prevented(hit: Hit, pools: [Pool], account: fn(Name, Name) -> Account) -> Prevention {
   proved require every pool in pools { pool.side.is_reduction() }
+  claim result.is_fair(hit)
+  claim are_for(result.earnings, pools)
+  claim result.has_true_flags(terms_of(hit, pools))
+  claim result.follows_formula(terms_of(hit, pools))
+  claim result.pays_most_owed(terms_of(hit, pools), account)
 
   if pools.is_empty() { return Prevention {} }
 
@@ -35,36 +158,80 @@ pub fn divide_prevented(hit: Hit, pools: [Pool], account: fn(Name, Name) -> Acco
   per = i128(plain_damage - capped(guards)) * (plain_damage - capped(weakenings))
   full = i128(hit.damage) * (plain_damage * plain_damage)
   health = per * hit.health
-  prevented = Exact { points: min(full, health) - min(per * hit.damage, health), per }
+  prevented = Exact { points: min(full, health) - per * min(hit.damage, hit.health), per }
+  spec terms = terms_of(hit, pools)
+  prove terms.guards == guards and terms.weakenings == weakenings
+  prove pools.size <= guards + weakenings
+  prove prevented.points == terms.prevented().points and per == terms.prevented().per
 
   var bids = List<Bid>(), shares = List<Exact>()
-  for pool in pools {
+  for at, pool in pools {
+    invariant shares.size == bids.size and are_bids_for(bids, pools[..at])
+    invariant every i, bid in bids { bid.is_made_for(shares[i], terms, account) }
+    invariant exact.sum_of(shares).is_at_most(terms.worth(pools[..at]), terms.common())
+
     rate = if pool.side is :guard {
       rate_of(prevented, guards, weakenings)
     } else {
       rate_of(prevented, weakenings, guards)
     }
 
+    proof rate_follows_terms(rate, prevented, terms, pool.side)
+    prove rate.points == terms.rate(pool.side).points and rate.per == terms.rate(pool.side).per
     (more, _) = pool.bids(rate, account)
-    shares.append(more.map(bid => bid.earning.strength.worth(rate)))
+    worths = more.map(bid => bid.earning.strength.worth(rate))
+    proof rates_agree(terms, pool.side)
+    proof pool_is_within(
+      shares,
+      worths,
+      more,
+      pool,
+      terms.rate(pool.side),
+      terms.worth(pools[..at]),
+      terms.unit(pool.side),
+      terms.common(),
+    )
+    proof worth_adds_up(terms, pools, at)
+    shares.append(worths)
     bids.append(more)
   }
 
-  parts = amounts.round_in_turn(shares, bids.map(bid => bid.turn))
-  var earnings = List<Earning>()
-  for at, bid in take bids { earnings.push(bid.settle(parts[at])) }
+  turns = bids.map(bid => bid.turn)
+  parts = amounts.round_in_turn(shares, turns)
+  proof total_is_within(parts.sum(), exact.sum_of(shares), terms)
 
-  Prevention {
+  spec made = bids
+  var earnings = List<Earning>()
+  for at, bid in take bids {
+    invariant earnings.size == at and earnings.sum(earning => earning.total()) == parts[..at].sum()
+    invariant every i, earning in earnings { earning.settles(made[i], parts[i]) }
+
+    proof has_room(
+      bid,
+      parts[at],
+      terms.rate(bid.earning.side).points,
+      terms.rate(bid.earning.side).per,
+    )
+    earnings.push(bid.settle(parts[at]))
+  }
+
+  prevention = Prevention {
     earnings,
     saved_health: prevented.points > 0,
     is_rescue: hit.damage < hit.health and full >= health,
   }
+
+  proof settled_are_for(prevention.earnings, made, parts, pools)
+  proof settled_follow_terms(prevention, made, shares, turns, parts, terms, account)
+  prevention
 }
 
 fn capped(strength: Int) -> Int { min(strength, rulebook.max_reduction.units) }
 
 // Returns what each unit of one kind's strength earns, given the totals of that kind and the other.
 fn rate_of(prevented: Exact, own: Int, other: Int) -> Rate {
+  claim is_rate_of(result, prevented, own, other)
+
   weight = capped(own) * (2 * plain_damage - capped(other))
   others_weight = capped(other) * (2 * plain_damage - capped(own))
   Rate { points: prevented.points * weight, per: prevented.per * (weight + others_weight) * own }

@@ -2,12 +2,12 @@
 part proofs/replay
 
 import ./battles { Battle }
-import ./credit { Credits, Pool, Prevention }
+import ./credit { Credits, Earning, Pool, Prevention }
 import ./effects { Effects }
 import ./events { Event, EventNumber, Heal, Hit, Tick }
 import ./history
 import ./names { Name }
-import ./rulebook { Rulebook }
+import ./rulebook { Rulebook, Side }
 import ./scoreboard { Scoreboard, health_removed }
 
 // On one character at once. This bounds the work that a hit takes.
@@ -107,15 +107,28 @@ pub fn explain(book: Rulebook, log: [Event], number: EventNumber) -> Credits? {
   replay.play(book, log, at) catch _ { none }
 }
 
-// An effect earns credit only while it's active, and only for an ally's hit on an enemy.
+// An effect earns credit only while it's active, and only for an ally's hit on an enemy or, if it
+// prevents damage, an enemy's hit on an ally.
 spec fn accounts_for(book: Rulebook, log: [Event], at: Int, hit: Hit, credits: Credits) -> Bool {
   credits.total() == min(hit.damage, hit.health)
     and credits.is_fair()
-    and every earning in credits.earnings {
-      every share in earning.shares {
-        history.may_earn(book, log, at, share.caster, earning.effect, earning.side)
-      }
+    and credits.prevention.is_fair(hit)
+    and are_of_kinds(credits.earnings, :boost, :expose)
+    and are_of_kinds(credits.prevention.earnings, :guard, :weaken)
+    and may_all_earn(book, log, at, credits.earnings)
+    and may_all_earn(book, log, at, credits.prevention.earnings)
+}
+
+spec fn are_of_kinds(earnings: [Earning], one: Side, other: Side) -> Bool {
+  every earning in earnings { earning.side == one or earning.side == other }
+}
+
+spec fn may_all_earn(book: Rulebook, log: [Event], at: Int, earnings: [Earning]) -> Bool {
+  every earning in earnings {
+    every share in earning.shares {
+      history.may_earn(book, log, at, share.caster, earning.effect, earning.side)
     }
+  }
 }
 
 data Fighter { team: Name, effects: Effects = Effects.new() }
@@ -158,8 +171,9 @@ fn Replay.play(edit self, book: Rulebook, log: [Event], at: Size) -> Credits? {
       and log[at].action is :hit(hit)
       and history.is_on_enemy(log, at, hit) {
     @board.has_added(old @board, hit.attacker, credits)
+      and @board.has_added_prevention(old @board, hit.target, credits.prevention)
   } else {
-    @board.has_same_credit(old @board)
+    @board.has_same_credit(old @board) and @board.has_same_prevention(old @board)
   }
 
   claim @board.has_deeds(log, at + 1)
@@ -276,6 +290,11 @@ fn Replay.hit(edit self, hit: Hit) -> Credits {
   claim if fails { identical(self, old self) }
   claim if succeeds { is_scored(@board, old @board, old @fighters, hit, result) }
   claim if succeeds { result.total() == health_removed(hit) and result.is_fair() }
+  claim if succeeds {
+    is_prevention_scored(@board, old @board, old @fighters, hit, result.prevention)
+  }
+
+  claim if succeeds { result.prevention.is_fair(hit) }
   claim if succeeds { explains_while_active(old @fighters, @now, hit, result) }
   claim if succeeds { are_worn_by(@fighters, old @fighters, hit) }
   claim @now == old @now and identical(@flaws, old @flaws)
@@ -325,7 +344,9 @@ fn wear(edit fighters: Map<Name, Fighter>, hit: Hit) {
 fn Replay.credit_hit(edit self, hit: Hit) -> Credits {
   claim result.total() == health_removed(hit) and result.is_fair()
   claim identical(@fighters, old @fighters)
-  claim explains(@fighters, hit, result) and is_scored(@board, old @board, @fighters, hit, result)
+  claim explains_damage(@fighters, hit, result.earnings)
+  claim is_scored(@board, old @board, @fighters, hit, result)
+  claim @board.has_same_prevention(old @board)
 
   (attacker, target) = (@fighters[hit.attacker], @fighters[hit.target])
   if attacker.team == target.team { return @board.add_friendly_fire(hit) }
@@ -336,14 +357,14 @@ fn Replay.credit_hit(edit self, hit: Hit) -> Credits {
   proof effects.pools_explain(
     attacker.effects,
     pools,
-    credits,
+    credits.earnings,
     :boost,
     name => is_on(@fighters, name, attacker.team),
   )
   proof effects.pools_explain(
     target.effects,
     pools,
-    credits,
+    credits.earnings,
     :expose,
     name => is_on(@fighters, name, attacker.team),
   )
@@ -352,12 +373,31 @@ fn Replay.credit_hit(edit self, hit: Hit) -> Credits {
 }
 
 fn Replay.credit_prevention(edit self, hit: Hit) -> Prevention {
+  claim result.is_fair(hit) and identical(@fighters, old @fighters)
+  claim explains_prevented(@fighters, hit, result.earnings)
+  claim is_prevention_scored(@board, old @board, @fighters, hit, result)
+  claim @board.has_same_credit(old @board) and @board.has_same_deeds(old @board)
+
   (attacker, target) = (@fighters[hit.attacker], @fighters[hit.target])
   if attacker.team == target.team { return Prevention {} }
 
   var pools = target.effects.pools(:guard, name => is_on(@fighters, name, target.team))
   pools.append(attacker.effects.pools(:weaken, name => is_on(@fighters, name, target.team)))
   prevention = @board.add_prevention(hit, pools)
+  proof effects.pools_explain(
+    target.effects,
+    pools,
+    prevention.earnings,
+    :guard,
+    name => is_on(@fighters, name, target.team),
+  )
+  proof effects.pools_explain(
+    attacker.effects,
+    pools,
+    prevention.earnings,
+    :weaken,
+    name => is_on(@fighters, name, target.team),
+  )
   if prevention.saved_health { @note_helpful(pools) }
   prevention
 }
@@ -368,12 +408,24 @@ fn is_on(fighters: Map<Name, Fighter>, character: Name, team: Name) -> Bool {
 
 // A hit on an enemy is credited to the attacker's allies, for their boosts on the attacker and
 // their exposures on the target. Nobody earns from any other hit.
-spec fn explains(fighters: Map<Name, Fighter>, hit: Hit, credits: Credits) -> Bool {
+spec fn explains_damage(fighters: Map<Name, Fighter>, hit: Hit, earnings: [Earning]) -> Bool {
   attacker = fighters.get(hit.attacker) else return false
   target = fighters.get(hit.target) else return false
-  if attacker.team == target.team { return credits.earnings.is_empty() }
-  attacker.effects.explain(credits, :boost, name => is_on(fighters, name, attacker.team))
-    and target.effects.explain(credits, :expose, name => is_on(fighters, name, attacker.team))
+  if attacker.team == target.team { return earnings.is_empty() }
+  are_of_kinds(earnings, :boost, :expose)
+    and attacker.effects.explain(earnings, :boost, name => is_on(fighters, name, attacker.team))
+    and target.effects.explain(earnings, :expose, name => is_on(fighters, name, attacker.team))
+}
+
+// What such a hit didn't remove is credited to the target's allies, for their guards on the target
+// and their weakenings on the attacker.
+spec fn explains_prevented(fighters: Map<Name, Fighter>, hit: Hit, earnings: [Earning]) -> Bool {
+  attacker = fighters.get(hit.attacker) else return false
+  target = fighters.get(hit.target) else return false
+  if attacker.team == target.team { return earnings.is_empty() }
+  are_of_kinds(earnings, :guard, :weaken)
+    and target.effects.explain(earnings, :guard, name => is_on(fighters, name, target.team))
+    and attacker.effects.explain(earnings, :weaken, name => is_on(fighters, name, target.team))
 }
 
 fn Replay.note_helpful(edit self, pools: [Pool]) {

@@ -155,7 +155,11 @@ pub spec fn Scoreboard.has_deeds(self, log: [Event], count: Int) -> Bool {
 }
 
 pub spec fn Scoreboard.only_counts_casts(self, before: Scoreboard) -> Bool {
-  @has_same_credit(before) and every name: Name { @deeds(name) == before.deeds(name) }
+  @has_same_credit(before) and @has_same_deeds(before) and @has_same_prevention(before)
+}
+
+pub spec fn Scoreboard.has_same_deeds(self, before: Scoreboard) -> Bool {
+  every name: Name { @deeds(name) == before.deeds(name) }
 }
 
 // Whether what's owed has gone up by just what these earnings leave unpaid. The attacker has had
@@ -188,7 +192,7 @@ spec fn unpaid_in(shares: [Share], caster: Name) -> Int {
 pub fn Scoreboard.add_hit(edit self, hit: Hit, pools: [Pool]) -> Credits {
   proved require every pool in pools { not pool.side.is_reduction() }
   claim result.total() == health_removed(hit) and result.is_fair()
-  claim result.are_for(pools) and result.follow_formula(health_removed(hit), pools)
+  claim credit.are_for(result.earnings, pools) and result.follow_formula(health_removed(hit), pools)
   claim result.pay_most_owed(
     health_removed(hit),
     pools,
@@ -197,6 +201,7 @@ pub fn Scoreboard.add_hit(edit self, hit: Hit, pools: [Pool]) -> Credits {
   )
   claim @has_added(old self, hit.attacker, result)
   claim @has_carried(old self, hit.attacker, result.earnings)
+  claim @has_same_prevention(old self)
   claim every name: Name {
     was = (old self).deeds(name)
     @deeds(name) == Deeds {
@@ -222,6 +227,7 @@ pub fn Scoreboard.add_hit(edit self, hit: Hit, pools: [Pool]) -> Credits {
     spec done = credits.earnings[..at]
 
     invariant @has_carried(unshared, hit.attacker, done)
+    invariant @has_same_prevention(unshared)
     invariant every name: Name { @deeds(name) == unshared.deeds(name) }
     invariant every name: Name {
       earned = done.sum(each => credit.earned_in(each.shares, name))
@@ -251,9 +257,11 @@ pub fn Scoreboard.add_hit(edit self, hit: Hit, pools: [Pool]) -> Credits {
 
 fn Scoreboard.pass_earning(edit self, attacker: Name, earning: Earning) {
   claim @has_passed(old self, attacker, earning.effect, earning.shares)
+  claim @has_same_prevention(old self)
 
   for at, share in earning.shares {
     invariant @has_passed(old self, attacker, earning.effect, earning.shares[..at])
+    invariant @has_same_prevention(old self)
 
     @pass_credit(attacker, earning.effect, share)
   }
@@ -316,21 +324,132 @@ fn Scoreboard.prevention_account(self, caster: Name, effect: Name) -> Account {
   Account { earned: score.prevented, owed: score.owed_for_prevented }
 }
 
+// Whether the scores have gone up by exactly these earnings, and what's owed by what they leave
+// unpaid.
+spec fn Scoreboard.has_prevented(
+  self,
+  before: Scoreboard,
+  target: Name,
+  earnings: [Earning],
+) -> Bool {
+  every name: Name {
+    (now, was) = (@score(name), before.score(name))
+    earned = earnings.sum(each => credit.earned_in(each.shares, name))
+    now.self_defense == was.self_defense + (if name == target { earned } else { 0 })
+      and now.protection == was.protection + (if name == target { 0 } else { earned })
+      and every effect: Name {
+        (account, earlier) =
+          (@prevention_account(name, effect), before.prevention_account(name, effect))
+        account.earned
+            == earlier.earned + earnings.sum(each => if each.effect == effect {
+              credit.earned_in(each.shares, name)
+            } else {
+              0
+            })
+          and account.owed
+            == earlier.owed + earnings.sum(each => if each.effect == effect {
+              unpaid_in(each.shares, name)
+            } else {
+              0
+            })
+      }
+  }
+}
+
+pub spec fn Scoreboard.has_added_prevention(
+  self,
+  before: Scoreboard,
+  target: Name,
+  prevention: Prevention,
+) -> Bool {
+  @has_prevented(before, target, prevention.earnings) and every name: Name {
+    is_rescuer = prevention.is_rescue and name != target and prevention.has_earner(name)
+    @score(name).rescues == before.score(name).rescues + if is_rescuer { 1 } else { 0 }
+  }
+}
+
+pub spec fn Scoreboard.has_same_prevention(self, before: Scoreboard) -> Bool {
+  @has_same_prevented(before) and @has_same_rescues(before)
+}
+
+spec fn Scoreboard.has_same_prevented(self, before: Scoreboard) -> Bool {
+  every name: Name {
+    @score(name).self_defense == before.score(name).self_defense
+      and @score(name).protection == before.score(name).protection
+      and every effect: Name {
+        @prevention_account(name, effect) == before.prevention_account(name, effect)
+      }
+  }
+}
+
+spec fn Scoreboard.has_same_rescues(self, before: Scoreboard) -> Bool {
+  every name: Name { @score(name).rescues == before.score(name).rescues }
+}
+
 // Credits what these guards and weakenings prevented in an enemy's hit.
 pub fn Scoreboard.add_prevention(edit self, hit: Hit, pools: [Pool]) -> Prevention {
   proved require every pool in pools { pool.side.is_reduction() }
+  claim result.is_fair(hit) and credit.are_for(result.earnings, pools)
+  claim result.has_true_flags(credit.terms_of(hit, pools))
+  claim result.follows_formula(credit.terms_of(hit, pools))
+  claim result.pays_most_owed(
+    credit.terms_of(hit, pools),
+    (caster, effect) => (old self).prevention_account(caster, effect),
+  )
+  claim @has_added_prevention(old self, hit.target, result)
+  claim @has_same_credit(old self) and @has_same_deeds(old self)
 
   prevention =
     credit.divide_prevented(hit, pools, (caster, effect) => @prevention_account(caster, effect))
-  for earning in prevention.earnings {
-    for share in earning.shares { @add_prevented(hit.target, earning.effect, share) }
+  for at, earning in prevention.earnings {
+    invariant @has_prevented(old self, hit.target, prevention.earnings[..at])
+    invariant @has_same_credit(old self)
+      and @has_same_deeds(old self)
+      and @has_same_rescues(old self)
+
+    @add_prevented(hit.target, earning)
   }
 
   if prevention.is_rescue { @add_rescue(hit.target, prevention.earners()) }
   prevention
 }
 
-fn Scoreboard.add_prevented(edit self, target: Name, effect: Name, share: Share) {
+fn Scoreboard.add_prevented(edit self, target: Name, earning: Earning) {
+  claim @has_added_shares(old self, target, earning.effect, earning.shares)
+
+  for at, share in earning.shares {
+    invariant @has_added_shares(old self, target, earning.effect, earning.shares[..at])
+
+    @add_prevented_share(target, earning.effect, share)
+  }
+}
+
+spec fn Scoreboard.has_added_shares(
+  self,
+  before: Scoreboard,
+  target: Name,
+  effect: Name,
+  shares: [Share],
+) -> Bool {
+  @has_same_credit(before)
+    and @has_same_deeds(before)
+    and @has_same_rescues(before)
+    and every name: Name {
+      (now, was) = (@score(name), before.score(name))
+      earned = credit.earned_in(shares, name)
+      now.self_defense == was.self_defense + (if name == target { earned } else { 0 })
+        and now.protection == was.protection + (if name == target { 0 } else { earned })
+        and every other: Name {
+          (account, earlier) =
+            (@prevention_account(name, other), before.prevention_account(name, other))
+          account.earned == earlier.earned + (if other == effect { earned } else { 0 })
+            and account.owed
+              == earlier.owed + if other == effect { unpaid_in(shares, name) } else { 0 }
+        }
+    }
+}
+
+fn Scoreboard.add_prevented_share(edit self, target: Name, effect: Name, share: Share) {
   Share { caster, amount, unpaid, .. } = share
   edit earner = @effects.get_or_insert((caster, effect), EffectScore {})
   earner.prevented += amount
@@ -340,7 +459,21 @@ fn Scoreboard.add_prevented(edit self, target: Name, effect: Name, share: Share)
 }
 
 fn Scoreboard.add_rescue(edit self, target: Name, earners: Set<Name>) {
+  claim @has_same_credit(old self) and @has_same_deeds(old self) and @has_same_prevented(old self)
+  claim every name: Name {
+    @score(name).rescues
+      == (old self).score(name).rescues + if name != target and earners.has(name) { 1 } else { 0 }
+  }
+
   for earner in earners {
+    invariant @has_same_credit(old self)
+      and @has_same_deeds(old self)
+      and @has_same_prevented(old self)
+    invariant every name: Name {
+      is_done = name != target and earners.has(name) and not _rest.has(name)
+      @score(name).rescues == (old self).score(name).rescues + if is_done { 1 } else { 0 }
+    }
+
     if earner != target { @characters.get_or_insert(earner, Score {}).rescues += 1 }
   }
 }
@@ -373,6 +506,8 @@ pub fn Scoreboard.add_cast(edit self, caster: Name, effect: Name) {
 
 // Call this once for a cast, the first time that it helps.
 pub fn Scoreboard.add_helpful_cast(edit self, caster: Name, effect: Name) {
+  claim @only_counts_casts(old self)
+
   @characters.get_or_insert(caster, Score {}).helpful_casts += 1
   @effects.get_or_insert((caster, effect), EffectScore {}).helpful_casts += 1
 }

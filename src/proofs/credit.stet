@@ -87,7 +87,7 @@ spec fn Bid.is_made_at(self, points: Int, per: Int) -> Bool {
     and is_rounded_down(@earning.total(), @weight, per)
     and @earning.is_paid_at(points, per)
     and @earning.counts_unpaid_at(points, per)
-    and (@earning.total() * per == @weight
+    and (@earning.total() * (per * @earning.strength.bottom) == points * @earning.strength.top
       or (@next is some(at)
         and at < @earning.shares.size
         and @earning.shares[at].is_short(points, per)))
@@ -108,6 +108,11 @@ spec fn Earning.settles(self, bid: Bid, amount: Int) -> Bool {
         and share.amount == was.shares[i].amount + spare
         and share.unpaid == was.shares[i].unpaid - spare * debts.point
     }
+}
+
+proof fn rounds_from_below(amount: Int, least: Int, points: Int, per: Int) {
+  require is_rounded_down(least, points, per) and is_rounded(amount, points, per)
+  claim 0 <= amount - least <= 1
 }
 
 proof fn weight_rounds_alike(amount: Int, weight: Int, top: Int, bottom: Int, per: Int) {
@@ -133,15 +138,15 @@ proof fn settled_is_paid(earning: Earning, bid: Bid, amount: Int, points: Int, p
     or (amount == bid.earning.total() + 1 and bid.earning.total() * per != bid.weight)
 }
 
-proof fn settled_are_for(credits: Credits, bids: [Bid], parts: [Int], pools: [Pool]) {
-  require are_bids_for(bids, pools) and credits.earnings.size == bids.size <= parts.size
-  require every i, earning in credits.earnings { earning.settles(bids[i], parts[i]) }
-  claim credits.are_for(pools)
+proof fn settled_are_for(earnings: [Earning], bids: [Bid], parts: [Int], pools: [Pool]) {
+  require are_bids_for(bids, pools) and earnings.size == bids.size <= parts.size
+  require every i, earning in earnings { earning.settles(bids[i], parts[i]) }
+  claim are_for(earnings, pools)
 
   prove every i, bid in bids {
     every pool in pools {
       every influence in pool.influences {
-        credits.earnings[i].is_for(pool, influence) or not bid.earning.is_for(pool, influence)
+        earnings[i].is_for(pool, influence) or not bid.earning.is_for(pool, influence)
       }
     }
   }

@@ -62,18 +62,18 @@ pub spec fn Effects.are_pooled(self, pools: [Pool], side: Side, is_ally: fn(Name
 pub proof fn pools_explain(
   effects: Effects,
   pools: [Pool],
-  credits: Credits,
+  earnings: [Earning],
   side: Side,
   is_ally: fn(Name) -> Bool,
 ) {
   require every pool in pools { pool.side != side or effects.gives(pool, is_ally) }
-  require effects.are_pooled(pools, side, is_ally) and credits.are_for(pools)
-  claim effects.explain(credits, side, is_ally)
+  require effects.are_pooled(pools, side, is_ally) and credit.are_for(earnings, pools)
+  claim effects.explain(earnings, side, is_ally)
 
   prove every pile in effects.piles {
     every pool in pools {
       every influence in pool.influences {
-        every earning in credits.earnings {
+        every earning in earnings {
           if pile.feeds(pool)
               and pile.is_source_of(influence, is_ally)
               and earning.is_for(pool, influence) {
@@ -286,7 +286,7 @@ pub proof fn keep_following(
 pub proof fn active_casts_earn(
   before: Effects,
   active: Effects,
-  credits: Credits,
+  earnings: [Earning],
   side: Side,
   is_ally: fn(Name) -> Bool,
   book: Rulebook,
@@ -296,8 +296,8 @@ pub proof fn active_casts_earn(
 ) {
   require 0 <= at < log.size and before.follow(book, log, at, holder)
   require active.are_left_of(before, 0, 0) and active.are_active(log[at].tick)
-  require active.explain(credits, side, is_ally)
-  claim every earning in credits.earnings {
+  require active.explain(earnings, side, is_ally)
+  claim every earning in earnings {
     every share in earning.shares {
       if earning.side == side {
         is_ally(share.caster)

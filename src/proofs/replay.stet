@@ -113,6 +113,25 @@ spec fn is_scored(
     }
 }
 
+spec fn is_prevention_scored(
+  after: Scoreboard,
+  before: Scoreboard,
+  fighters: Map<Name, Fighter>,
+  hit: Hit,
+  prevention: Prevention,
+) -> Bool {
+  if fighters.get(hit.attacker)?.team == fighters.get(hit.target)?.team {
+    after.has_same_prevention(before)
+  } else {
+    after.has_added_prevention(before, hit.target, prevention)
+  }
+}
+
+spec fn explains(fighters: Map<Name, Fighter>, hit: Hit, credits: Credits) -> Bool {
+  explains_damage(fighters, hit, credits.earnings)
+    and explains_prevented(fighters, hit, credits.prevention.earnings)
+}
+
 spec fn are_worn_by(after: Map<Name, Fighter>, before: Map<Name, Fighter>, hit: Hit) -> Bool {
   every name: Name {
     match (after.get(name), before.get(name)) {
@@ -192,19 +211,13 @@ proof fn only_active_allies_earn(
 ) {
   require history.hit_at(log, at) == hit and follow(before, book, log, at)
   require 0 <= at < log.size and explains_while_active(before, log[at].tick, hit, credits)
-  claim every earning in credits.earnings {
-    every share in earning.shares {
-      history.may_earn(book, log, at, share.caster, earning.effect, earning.side)
-    }
-  }
+  claim may_all_earn(book, log, at, credits.earnings)
+    and may_all_earn(book, log, at, credits.prevention.earnings)
 
   prove every active: Map<Name, Fighter> {
     if are_active_part(active, before, log[at].tick, hit) and explains(active, hit, credits) {
-      every earning in credits.earnings {
-        every share in earning.shares {
-          history.may_earn(book, log, at, share.caster, earning.effect, earning.side)
-        }
-      }
+      may_all_earn(book, log, at, credits.earnings)
+        and may_all_earn(book, log, at, credits.prevention.earnings)
     }
   } by {
     these_earn(before, active, credits, book, log, at, hit)
@@ -224,35 +237,54 @@ proof fn these_earn(
   require 0 <= at < log.size
     and are_active_part(active, before, log[at].tick, hit)
     and explains(active, hit, credits)
-  claim every earning in credits.earnings {
+  claim may_all_earn(book, log, at, credits.earnings)
+    and may_all_earn(book, log, at, credits.prevention.earnings)
+
+  spec attackers = active[hit.attacker].team
+  spec targets = active[hit.target].team
+  if attackers != targets {
+    side_earns(before, active, credits.earnings, :boost, attackers, book, log, at, hit)
+    side_earns(before, active, credits.earnings, :expose, attackers, book, log, at, hit)
+    side_earns(before, active, credits.prevention.earnings, :guard, targets, book, log, at, hit)
+    side_earns(before, active, credits.prevention.earnings, :weaken, targets, book, log, at, hit)
+  }
+}
+
+proof fn side_earns(
+  before: Map<Name, Fighter>,
+  active: Map<Name, Fighter>,
+  earnings: [Earning],
+  side: Side,
+  team: Name,
+  book: Rulebook,
+  log: [Event],
+  at: Int,
+  hit: Hit,
+) {
+  spec holder = history.holder_in(hit, side)
+
+  require history.hit_at(log, at) == hit and follow(before, book, log, at)
+  require 0 <= at < log.size and are_active_part(active, before, log[at].tick, hit)
+  require history.is_on_enemy(log, at, hit)
+    and active.has(holder)
+    and active.get(history.helped_in(hit, side))?.team == team
+  require active[holder].effects.explain(earnings, side, name => is_on(active, name, team))
+
+  claim every earning in earnings {
     every share in earning.shares {
-      history.may_earn(book, log, at, share.caster, earning.effect, earning.side)
+      earning.side != side or history.may_earn(book, log, at, share.caster, earning.effect, side)
     }
   }
 
-  spec team = active[hit.attacker].team
-  if team != active[hit.target].team {
-    effects.active_casts_earn(
-      before[hit.attacker].effects,
-      active[hit.attacker].effects,
-      credits,
-      :boost,
-      name => is_on(active, name, team),
-      book,
-      log,
-      at,
-      hit.attacker,
-    )
-    effects.active_casts_earn(
-      before[hit.target].effects,
-      active[hit.target].effects,
-      credits,
-      :expose,
-      name => is_on(active, name, team),
-      book,
-      log,
-      at,
-      hit.target,
-    )
-  }
+  effects.active_casts_earn(
+    before[holder].effects,
+    active[holder].effects,
+    earnings,
+    side,
+    name => is_on(active, name, team),
+    book,
+    log,
+    at,
+    holder,
+  )
 }

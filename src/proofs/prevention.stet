@@ -1,0 +1,269 @@
+// The arithmetic behind the claims in prevention.stet.
+part of credit
+
+// Whether the bid is made at the formula's rate, at which it's worth exactly `share`.
+spec fn Bid.is_made_for(
+  self,
+  share: Exact,
+  terms: Terms,
+  account: fn(Name, Name) -> Account,
+) -> Bool {
+  rate = terms.rate(@earning.side)
+  rate.points >= 0
+    and rate.per > 0
+    and @is_made_at(rate.points, rate.per)
+    and @is_in_turn(account)
+    and @earning.is_worth(share, rate)
+}
+
+spec fn is_rate_of(rate: Rate, prevented: Exact, own: Int, other: Int) -> Bool {
+  opaque
+
+  (a, b) = (min(own, 9_000), min(other, 9_000))
+  rate.points == prevented.points * (a * (20_000 - b))
+    and rate.per == prevented.per * (a * (20_000 - b) + b * (20_000 - a)) * own
+}
+
+proof fn rate_follows_terms(rate: Rate, prevented: Exact, terms: Terms, side: Side) {
+  require prevented.points == terms.prevented().points and prevented.per == terms.prevented().per
+  require if side is :guard {
+    is_rate_of(rate, prevented, terms.guards, terms.weakenings)
+  } else {
+    is_rate_of(rate, prevented, terms.weakenings, terms.guards)
+  }
+
+  claim rate.points == terms.rate(side).points and rate.per == terms.rate(side).per by {
+    cases side is :guard
+  }
+}
+
+// ## The shares come to no more than was prevented
+
+// A denominator for both kinds' rates.
+spec fn Terms.common(self) -> Int {
+  opaque
+
+  @prevented().per * (@weight(:guard) + @weight(:weaken)) * max(@guards, 1) * max(@weakenings, 1)
+}
+
+// A kind's rate over that denominator.
+spec fn Terms.unit(self, side: Side) -> Int {
+  opaque
+
+  @prevented().points * @weight(side) * max(if side is :guard { @weakenings } else { @guards }, 1)
+}
+
+spec fn Terms.worth(self, pools: [Pool]) -> Int {
+  @unit(:guard) * strength_on(pools, :guard) + @unit(:weaken) * strength_on(pools, :weaken)
+}
+
+spec fn Terms.are_sound(self) -> Bool {
+  @damage >= 0 and @health >= 0 and @guards >= 0 and @weakenings >= 0 and @guards + @weakenings > 0
+}
+
+proof fn rates_agree(terms: Terms, side: Side) {
+  require terms.are_sound()
+  claim terms.prevented().per > 0 and terms.prevented().points >= 0
+  claim terms.weight(side) >= 0 and terms.weight(:guard) + terms.weight(:weaken) > 0
+  claim terms.common() > 0 and terms.unit(side) >= 0
+  claim terms.rate(side).points * terms.common() == terms.unit(side) * terms.rate(side).per
+
+  spec points = terms.prevented().points * terms.weight(side)
+  spec per = terms.prevented().per * (terms.weight(:guard) + terms.weight(:weaken))
+  spec own = if side is :guard { terms.guards } else { terms.weakenings }
+  spec scale = max(if side is :guard { terms.weakenings } else { terms.guards }, 1)
+  prove terms.rate(side).points == points and terms.rate(side).per == per * own by {
+    unfold terms.rate(side)
+  }
+
+  if own > 0 {
+    prove terms.common() == per * own * scale
+    prove terms.unit(side) == points * scale
+    scaled_rates_agree(terms.rate(side), scale, terms.unit(side), terms.common())
+  } else {
+    prove points == 0 and terms.unit(side) == 0
+  }
+}
+
+proof fn scaled_rates_agree(rate: Sum, scale: Int, unit: Int, common: Int) {
+  require unit == rate.points * scale and common == rate.per * scale
+  claim rate.points * common == unit * rate.per
+}
+
+proof fn worth_adds_up(terms: Terms, pools: [Pool], at: Int) {
+  require 0 <= at < pools.size and pools[at].side.is_reduction()
+  claim terms.worth(pools[..at + 1])
+    == terms.worth(pools[..at]) + terms.unit(pools[at].side) * pools[at].strength
+
+  prove every side: Side {
+    strength_on(pools[..at + 1], side)
+      == strength_on(pools[..at], side)
+        + if pools[at].side == side { pools[at].strength } else { 0 }
+  }
+}
+
+proof fn share_is_within(
+  share: Exact,
+  earning: Earning,
+  pool: Pool,
+  rate: Sum,
+  unit: Int,
+  common: Int,
+) {
+  require rate.per > 0 and unit >= 0 and rate.points * common == unit * rate.per
+  require earning.is_worth(share, rate)
+  require any influence in pool.influences { earning.is_for(pool, influence) }
+  claim share.points * (common * pool.influences.size) <= unit * pool.strength * share.per
+
+  prove earning.strength.top * pool.influences.size <= pool.strength * earning.strength.bottom
+  prove share.points * (common * pool.influences.size)
+    == unit * rate.per * (earning.strength.top * pool.influences.size)
+}
+
+proof fn pool_is_within(
+  before: [Exact],
+  shares: [Exact],
+  bids: [Bid],
+  pool: Pool,
+  rate: Sum,
+  limit: Int,
+  unit: Int,
+  common: Int,
+) {
+  spec ties = pool.influences.size
+
+  require rate.per > 0 and common > 0 and unit >= 0 and rate.points * common == unit * rate.per
+  require shares.size == bids.size <= ties and ties > 0 and are_bids_for(bids, [pool])
+  require every i, bid in bids { bid.earning.is_worth(shares[i], rate) }
+  require exact.sum_of(before).is_at_most(limit, common)
+
+  claim exact.sum_of(before + shares).is_at_most(limit + unit * pool.strength, common)
+
+  spec each = unit * pool.strength
+  prove every i, share in shares { share.points * (common * ties) <= each * share.per } by {
+    share_is_within(share, bids[i].earning, pool, rate, unit, common)
+  }
+
+  exact.at_most_chain(exact.sum_of(before), limit, common, limit * ties, common * ties)
+  exact.limits_add_up(before, shares, limit * ties, each, common * ties)
+  exact.at_most_chain(
+    exact.sum_of(before + shares),
+    limit * ties + shares.size * each,
+    common * ties,
+    limit + each,
+    common,
+  )
+}
+
+proof fn total_is_within(total: Int, sum: Sum, terms: Terms) {
+  spec worth = terms.unit(:guard) * terms.guards + terms.unit(:weaken) * terms.weakenings
+
+  require terms.are_sound() and sum.per > 0 and is_rounded(total, sum.points, sum.per)
+  require sum.is_at_most(worth, terms.common())
+
+  claim total <= max(terms.health - terms.damage, 0)
+
+  spec prevented = terms.prevented()
+  rates_agree(terms, :guard)
+  prove terms.weight(:guard) * terms.guards == terms.weight(:guard) * max(terms.guards, 1)
+  prove terms.weight(:weaken) * terms.weakenings == terms.weight(:weaken) * max(terms.weakenings, 1)
+  prove worth * prevented.per == prevented.points * terms.common()
+  exact.at_most_chain(sum, worth, terms.common(), prevented.points, prevented.per)
+  exact.at_most_chain(sum, prevented.points, prevented.per, max(terms.health - terms.damage, 0), 1)
+}
+
+// ## Settling
+
+// Whether the earning is paid at the formula's rate, and its casters are rounded on either side of
+// the debt that it bid.
+spec fn Earning.is_settled_for(
+  self,
+  share: Exact,
+  debt: Int,
+  terms: Terms,
+  account: fn(Name, Name) -> Account,
+) -> Bool {
+  rate = terms.rate(@side)
+  rate.points >= 0
+    and rate.per > 0
+    and @is_worth(share, rate)
+    and @is_paid_at(rate.points, rate.per)
+    and @counts_unpaid_at(rate.points, rate.per)
+    and @rounds_up_none_below(debt, account)
+    and @rounds_down_none_above(debt, account)
+}
+
+proof fn has_room(bid: Bid, amount: Int, points: Int, per: Int) {
+  spec paid = bid.earning.total()
+  spec top = points * bid.earning.strength.top
+  spec bottom = per * bid.earning.strength.bottom
+
+  require per > 0 and bid.is_made_at(points, per) and is_rounded(amount, top, bottom)
+
+  claim amount == paid or (amount == paid + 1 and paid * bottom != top)
+
+  prove is_rounded_down(paid, top, bottom)
+}
+
+proof fn exactly_settled(
+  earning: Earning,
+  bid: Bid,
+  amount: Int,
+  points: Int,
+  per: Int,
+  account: fn(Name, Name) -> Account,
+) {
+  require per > 0 and bid.is_made_at(points, per) and bid.is_in_turn(account)
+  require is_rounded(amount, points * bid.earning.strength.top, per * bid.earning.strength.bottom)
+  require earning.settles(bid, amount)
+  claim earning.is_paid_at(points, per) and earning.counts_unpaid_at(points, per)
+  claim earning.rounds_up_none_below(bid.turn.millionths, account)
+  claim earning.rounds_down_none_above(bid.turn.millionths, account)
+
+  has_room(bid, amount, points, per)
+}
+
+proof fn settled_follow_terms(
+  prevention: Prevention,
+  bids: [Bid],
+  shares: [Exact],
+  turns: [Turn],
+  parts: [Int],
+  terms: Terms,
+  account: fn(Name, Name) -> Account,
+) {
+  spec earnings = prevention.earnings
+
+  require earnings.size == bids.size == shares.size and prevention.total() == parts.sum()
+  require amounts.are_rounded_in_turn(parts, shares, turns)
+  require every i, bid in bids {
+    bid.is_made_for(shares[i], terms, account)
+      and turns[i].millionths == bid.turn.millionths
+      and earnings[i].settles(bid, parts[i])
+  }
+
+  claim are_fair(earnings) and prevention.follows_formula(terms)
+  claim prevention.rounds(shares, terms, account)
+
+  prove every i, earning in earnings {
+    earning.total() == parts[i]
+      and earning.is_settled_for(shares[i], turns[i].millionths, terms, account)
+  } by {
+    spec rate = terms.rate(earning.side)
+    exactly_settled(earning, bids[i], parts[i], rate.points, rate.per, account)
+  }
+
+  prove every a in earnings {
+    every b in earnings { a.side != b.side or a.keeps_up_with(b) }
+  } by {
+    if a.side == b.side {
+      same_rate_is_fair(a, b, terms.rate(a.side).points, terms.rate(a.side).per)
+    }
+  }
+
+  prove every a in earnings {
+    every share in a.shares { share.amount >= 0 }
+  } by {
+    paid_is_not_negative(a, terms.rate(a.side).points, terms.rate(a.side).per)
+  }
+}
