@@ -20,15 +20,16 @@ start_server() {
   exit 1
 }
 
-# Prints battle $1 of encounter $2, with $3 events. Each hit deals $4, and a song has doubled it.
+# Prints battle $1 of encounter $2, with $3 events. Each hit deals $4, and a song has doubled it,
+# unless $5 gives another cast.
 battle_lines() {
-  awk -v name="$1" -v encounter="$2" -v count="$3" -v damage="$4" 'BEGIN {
+  awk -v name="$1" -v encounter="$2" -v count="$3" -v damage="$4" -v cast="${5:-bo ann song}" 'BEGIN {
     print "AUTH build test-token-of-a-build"
     print "BATTLE", name, encounter, "v1"
     print "EVENT", name, "1 0 JOIN ann party"
     print "EVENT", name, "2 0 JOIN bo party"
     print "EVENT", name, "3 0 JOIN ogre foes"
-    print "EVENT", name, "4 0 CAST bo ann song"
+    print "EVENT", name, "4 0 CAST", cast
     for (n = 5; n < count; n++) print "EVENT", name, n, n, "HIT ann ogre", damage, "1000000000000"
     print "EVENT", name, count, "1000000000000000 END"
   }'
@@ -52,6 +53,7 @@ expect_reply() (
 
 start_server
 expect_reply 'RULE v1 song boost 100%' OK
+expect_reply 'RULE v1 ward guard 70%' OK
 
 builds=()
 for i in $(seq 50); do
@@ -59,6 +61,7 @@ for i in $(seq 50); do
   builds+=($!)
 done
 stream longest tower 100000 1000000000000
+stream guarded keep 100000 299999999999 'ogre ogre ward'
 for build in "${builds[@]}"; do wait "$build"; done
 
 kill -9 "$server"
@@ -70,6 +73,11 @@ expect_reply 'EXPLAIN longest 99999' 'effect bo song credit=500000000000'
 expect_reply 'MISSING longest' 'OK 0'
 expect_reply 'AVERAGES tower v1' 'effect bo song credit=49997500000000000.00 '
 expect_reply 'AVERAGES cave v1' 'character bo battles=50 contribution=10000.00 '
+
+# The ward saves 7/3 of each of 99,995 hits.
+expect_reply 'REPORT guarded' 'taken=29998499999900005 self_defense=69996499999766678 '
+expect_reply 'EXPLAIN guarded 99999' 'prevented ogre ward amount=699999999997'
+expect_reply 'AVERAGES keep v1' 'prevented=69996499999766678.00'
 
 kill "$server"
 wait "$server" || { echo "the server didn't exit cleanly on SIGTERM"; exit 1; }
