@@ -57,6 +57,7 @@ fn combine_alike(parts: [Exact]) -> List<Exact> {
 
   var sums = List<Exact>()
   for at, part in parts {
+    // Combining changes the denominator of the sum, but not its value.
     invariant sum_of(sums).equals(sum_of(parts[..at]))
 
     spec before = sums

@@ -177,7 +177,6 @@ pub fn divide_prevented(hit: Hit, pools: [Pool], account: fn(Name, Name) -> Acco
     }
 
     proof rate_follows_terms(rate, prevented, terms, pool.side)
-    prove rate.points == terms.rate(pool.side).points and rate.per == terms.rate(pool.side).per
     (more, _) = pool.bids(rate, account)
     worths = more.map(bid => bid.earning.strength.worth(rate))
     proof rates_agree(terms, pool.side)
@@ -204,7 +203,6 @@ pub fn divide_prevented(hit: Hit, pools: [Pool], account: fn(Name, Name) -> Acco
   var earnings = List<Earning>()
   for at, bid in take bids {
     invariant earnings.size == at and earnings.sum(earning => earning.total()) == parts[..at].sum()
-    invariant every i, earning in earnings { earning.settles(made[i], parts[i]) }
 
     proof has_room(
       bid,

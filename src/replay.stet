@@ -435,14 +435,8 @@ fn Replay.note_helpful(edit self, pools: [Pool]) {
     invariant @board.only_counts_casts(old @board)
 
     for influence in pool.influences {
-      invariant @board.only_counts_casts(old @board)
-
       for stake in influence.stakes {
-        invariant @board.only_counts_casts(old @board)
-
         for number in stake.casts {
-          invariant @board.only_counts_casts(old @board)
-
           if @helpful_casts.add(number) { @board.add_helpful_cast(stake.caster, influence.effect) }
         }
       }

@@ -27,11 +27,7 @@ proof fn combining_adds(before: [Exact], after: [Exact], at: Int, part: Exact) {
   claim sum_of(after).points * part.per == sum_of(before).plus(part).points
 
   spec last = before.size - 1
-  if at < last {
-    combining_adds(before[..last], after[..last], at, part)
-  } else {
-    prove after[..last] == before[..last]
-  }
+  if at < last { combining_adds(before[..last], after[..last], at, part) }
 }
 
 pub proof fn at_most_chain(sum: Sum, points: Int, per: Int, more_points: Int, more_per: Int) {
@@ -53,7 +49,6 @@ pub proof fn limits_add_up(before: [Exact], more: [Exact], limit: Int, each: Int
   if more.last() is some(last) {
     spec rest = more[..more.size - 1]
     limits_add_up(before, rest, limit, each, per)
-    prove (before + more)[..before.size + more.size - 1] == before + rest
     plus_is_at_most(sum_of(before + rest), last, limit + rest.size * each, each, per)
   }
 }

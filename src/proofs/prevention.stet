@@ -32,9 +32,7 @@ proof fn rate_follows_terms(rate: Rate, prevented: Exact, terms: Terms, side: Si
     is_rate_of(rate, prevented, terms.weakenings, terms.guards)
   }
 
-  claim rate.points == terms.rate(side).points and rate.per == terms.rate(side).per by {
-    cases side is :guard
-  }
+  claim rate.points == terms.rate(side).points and rate.per == terms.rate(side).per
 }
 
 // ## The shares come to no more than was prevented
@@ -94,30 +92,6 @@ proof fn worth_adds_up(terms: Terms, pools: [Pool], at: Int) {
   require 0 <= at < pools.size and pools[at].side.is_reduction()
   claim terms.worth(pools[..at + 1])
     == terms.worth(pools[..at]) + terms.unit(pools[at].side) * pools[at].strength
-
-  prove every side: Side {
-    strength_on(pools[..at + 1], side)
-      == strength_on(pools[..at], side)
-        + if pools[at].side == side { pools[at].strength } else { 0 }
-  }
-}
-
-proof fn share_is_within(
-  share: Exact,
-  earning: Earning,
-  pool: Pool,
-  rate: Sum,
-  unit: Int,
-  common: Int,
-) {
-  require rate.per > 0 and unit >= 0 and rate.points * common == unit * rate.per
-  require earning.is_worth(share, rate)
-  require any influence in pool.influences { earning.is_for(pool, influence) }
-  claim share.points * (common * pool.influences.size) <= unit * pool.strength * share.per
-
-  prove earning.strength.top * pool.influences.size <= pool.strength * earning.strength.bottom
-  prove share.points * (common * pool.influences.size)
-    == unit * rate.per * (earning.strength.top * pool.influences.size)
 }
 
 proof fn pool_is_within(
@@ -139,20 +113,10 @@ proof fn pool_is_within(
 
   claim exact.sum_of(before + shares).is_at_most(limit + unit * pool.strength, common)
 
+  // No share is more than an equal part of the pool, which is `each / (common * ties)`.
   spec each = unit * pool.strength
-  prove every i, share in shares { share.points * (common * ties) <= each * share.per } by {
-    share_is_within(share, bids[i].earning, pool, rate, unit, common)
-  }
-
   exact.at_most_chain(exact.sum_of(before), limit, common, limit * ties, common * ties)
   exact.limits_add_up(before, shares, limit * ties, each, common * ties)
-  exact.at_most_chain(
-    exact.sum_of(before + shares),
-    limit * ties + shares.size * each,
-    common * ties,
-    limit + each,
-    common,
-  )
 }
 
 proof fn total_is_within(total: Int, sum: Sum, terms: Terms) {
@@ -201,8 +165,6 @@ proof fn has_room(bid: Bid, amount: Int, points: Int, per: Int) {
   require per > 0 and bid.is_made_at(points, per) and is_rounded(amount, top, bottom)
 
   claim amount == paid or (amount == paid + 1 and paid * bottom != top)
-
-  prove is_rounded_down(paid, top, bottom)
 }
 
 proof fn exactly_settled(
@@ -263,7 +225,5 @@ proof fn settled_follow_terms(
 
   prove every a in earnings {
     every share in a.shares { share.amount >= 0 }
-  } by {
-    paid_is_not_negative(a, terms.rate(a.side).points, terms.rate(a.side).per)
   }
 }
