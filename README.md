@@ -1,6 +1,6 @@
 # Battle Credit Collector
 
-A TCP server that collects combat events from test builds. It works out which effects were active at each hit, and shares the damage among the attacker and the allies who strengthened it. Designers read each character's contribution, wasted healing and casts that never helped, for one battle or averaged over an encounter.
+A TCP server that collects combat events from test builds. It works out which effects were active at each hit, and shares the damage among the attacker and the allies who strengthened it. It also credits the damage that the target's allies prevented. Designers read each character's contribution, protection, wasted healing and casts that never helped, for one battle or averaged over an encounter.
 
 ## Running it
 
@@ -33,11 +33,11 @@ Each variable holds `name:token` pairs, with commas between them. The connection
 After an `OK` for each line, the report is:
 
     OK 5
-    character bard contribution=80 own=0 support=80 dealt=0 friendly_fire=0 healed=30 wasted_healing=50 casts=3 never_helped=1
-    character knight contribution=100 own=100 support=0 dealt=180 friendly_fire=0 healed=0 wasted_healing=0 casts=0 never_helped=0
-    character ogre contribution=0 own=0 support=0 dealt=0 friendly_fire=0 healed=0 wasted_healing=0 casts=0 never_helped=0
-    effect bard anthem credit=55 casts=2 never_helped=1
-    effect bard crack credit=25 casts=1 never_helped=0
+    character bard contribution=80 own=0 support=80 dealt=0 friendly_fire=0 healed=30 wasted_healing=50 casts=3 never_helped=1 taken=0 self_defense=0 protection=0 rescues=0
+    character knight contribution=100 own=100 support=0 dealt=180 friendly_fire=0 healed=0 wasted_healing=0 casts=0 never_helped=0 taken=0 self_defense=0 protection=0 rescues=0
+    character ogre contribution=0 own=0 support=0 dealt=0 friendly_fire=0 healed=0 wasted_healing=0 casts=0 never_helped=0 taken=180 self_defense=0 protection=0 rescues=0
+    effect bard anthem credit=55 casts=2 never_helped=1 prevented=0
+    effect bard crack credit=25 casts=1 never_helped=0 prevented=0
 
 ## The protocol
 
@@ -53,7 +53,7 @@ A request is one line of UTF-8. The reply is `OK`, or `OK n` and n more lines, o
 | `RULES rulebook` | designer | Lists the rules. |
 | `BATTLES [after]` | designer | Lists 1,000 battles by name. Pass the last name for more. |
 | `REPORT battle` | designer | Lists the battle's flaws, characters and effects. |
-| `EXPLAIN battle number` | designer | Lists the credits for one hit. |
+| `EXPLAIN battle number` | designer | Lists the credits for one hit, and then what each earner's each effect prevented. |
 | `AVERAGES encounter rulebook` | designer | Gives the report's figures as means per battle, and lists the battles left out. |
 | `QUIT` | either | Closes the connection. |
 
@@ -70,19 +70,19 @@ A tick is a time on the game's own clock, which may count milliseconds, frames o
 
 A name is one word of up to 96 bytes, with no `=`. A battle may have 100,000 events, a rulebook 2,000 rules and a character 1,000 active casts. Amounts go up to 10^12, and ticks to 10^15.
 
-**A battle at the very limits takes about a minute to replay,** with 2,000 effects in each of its hits. Nobody can drop a battle, and `AVERAGES` replays all of its encounter's each time, even those that it leaves out. Other clients aren't held up meanwhile.
+**A battle at the very limits takes about a minute to replay,** with 2,000 effects in each of its hits, and a third longer if they're guards and weakenings. Nobody can drop a battle, and `AVERAGES` replays all of its encounter's each time, even those that it leaves out. Other clients aren't held up meanwhile.
 
 ## Rules
 
-`boost 20%` makes the holder deal more damage, and `expose 12.5%` makes it take more, up to 1000% a stack. Every other effect needs the rule `other`, and is left out of reports. A boost or an exposure may have these settings:
+`boost 20%` makes the holder deal more damage, and `expose 12.5%` makes it take more, up to 1000% a stack. `guard 25%` makes the holder take less, and `weaken 20%` makes it deal less, from 0.01% to 90% a stack. Every other effect, including a shield that absorbs points, needs the rule `other`, and is left out of reports. The first four kinds may have these settings:
 
 | Setting | Meaning | Default |
 |-|-|-|
 | `stacks=3` | How many casts add up, to at most 100. | 1 |
 | `ticks=30` | It expires after this long. | never |
-| `hits=1` | It expires after this many hits, dealt for a boost or taken for an exposure. | never |
+| `hits=1` | It expires after this many hits, dealt for a boost or a weakening, or taken for an exposure or a guard. | never |
 | `recast=refresh` | Another cast restarts those counts. With `keep` it leaves them alone, and with `separate` it has its own. | `refresh` |
-| `group=attack` | Of a group's boosts on one holder, only the strongest counts, and likewise its exposures. | none |
+| `group=attack` | Of a group's boosts on one holder, only the strongest counts, and likewise for each other kind. | none |
 
 ## How credit is shared
 
@@ -92,21 +92,47 @@ In each hit, each effect and each of its casters gets its exact share rounded up
 
 **How far a total can be from exact is measured, and not proved.** In 305 random battles, with up to 99,000 events and 60 effects coming and going, a caster's credit for an effect ended at most 1.03 points from exact. In battles built to defeat the rounding, it ended 2 points off with 8 effects, 5 with 20, and 23 with 100 or more, which took all 100,000 events. A figure that adds up several credits, such as `support` or `own`, adds up their errors too. So an effect with five or more casters can end 2 points from an equal one with a single caster.
 
-A character's `contribution` is its `own` part of what it `dealt`, plus its `support` of allies' hits. A cast `never_helped` if it counted in no hit by its caster's team that hurt an enemy.
+A character's `contribution` is its `own` part of what it `dealt`, plus its `support` of allies' hits. A cast `never_helped` if it counted in no hit by its caster's team that hurt an enemy. A guard or a weakening has helped once it earns an exact share above zero.
 
 A battle with any flaw is left out of averages. The flaws are `missing_events`, `disputed` (it was sent two ways, or has an event after its END), `clock_went_back`, `no_rule`, `not_joined` and `too_many_casts`. It counts again once the missing event or rule is supplied.
+
+## How prevented damage is credited
+
+With guards on the target that total G and weakenings on the attacker that total W, each capped at 90%:
+
+    full damage = damage / ((1 - G)(1 - W))
+    prevented   = min(full damage, health) - min(damage, health)
+
+So nothing is prevented in a finishing blow. Guards and weakenings divide what was prevented in the ratio G(1 - W/2) to W(1 - G/2). Within each kind, effects and casters share by strength as boosts do, even past the cap. Only a caster on the target's team earns, and only from an enemy's hit. The part of anyone else's effect is nobody's.
+
+**A game whose reductions combine another way will get wrong figures,** and no flaw will show it. For example, if the game multiplies two guards of 50%, a hit of 100 deals 25. The server takes them for 90%, and credits 225 where 75 was prevented.
+
+Shares are rounded as they are for damage. The hit's total is the earners' exact total, rounded down. If that wasn't whole, it's rounded up instead when the next in turn is owed at least half a point. In 800 short random battles, what a caster's effect prevented ended under a point from exact. How that divides between `self_defense` and `protection` can drift, as NOTES.md explains.
+
+| Figure | Meaning |
+|-|-|
+| `taken` | The health that enemies' hits removed from the character. |
+| `self_defense` | What its effects prevented in hits on itself. |
+| `protection` | What they prevented in hits on others. |
+| `rescues` | The hits on others in which it earned, and which the target survived though the exact full damage would have taken all its health. |
+| `prevented` | What one caster's effect prevented. Its `credit` is 0, since that and `contribution` are damage alone. |
+
+Once a rulebook has had a guard or a weakening, a server from before those kinds may refuse to start on the data.
 
 ## What's proved, and what isn't
 
 Each item says what's proved, and then where that proof stops.
 
 - **A hit's credits add up** exactly to the health it removed, and none is negative. Every hit between characters who have joined can be explained.
-- **Equal effects earn at most a point apart** in one hit, however many allies cast each, and so do casters with equal shares. That compares a boost with a boost or an exposure with an exposure, where both are in one group or neither is in any, and no enemy has cast them too. An effect counts unless its group has a stronger one. It's exactly as strong as its rule and its stacks say, divided equally with any that tie with it, and each ally who holds it gets a share by stacks.
-- **Each credit is less than a point from the formula above,** given the effects that were found. So is the attacker's, unless an enemy's effect adds to it. That each effect is found just once, and who gets a tied point, are only tested.
+- **Equal effects earn at most a point apart** in one hit, however many allies cast each, and so do casters with equal shares. That compares two effects of one kind, where both are in one group or neither is in any, and no enemy has cast them too. An effect counts unless its group has a stronger one. It's exactly as strong as its rule and its stacks say, divided equally with any that tie with it, and each ally who holds it gets a share by stacks.
+- **Each credit for damage is less than a point from its formula,** given the effects that were found. So is the attacker's, unless an enemy's effect adds to it. That each effect is found just once, and who gets a tied point, are only tested.
 - **A hit's spare points go to those who are owed most,** to the nearest millionth, as far as keeping each effect within a point allows. An effect's share that's less than 10^-8 over a whole number may count as whole. Each hit adds to what a caster is owed just its exact share, to 15 places, less what it was given. The attacker is owed as much less, and no other event changes what's owed. Where an enemy's effect adds to the hit, the attacker's turn is only tested. So is what follows over a whole battle: that no credit drifts, and that two equal effects, each from one caster and in all the same hits, end at most a point apart.
-- **Only an ally's active effect earns credit, and only for a hit on an enemy.** The caster is on the attacker's team by their latest JOINs, and the target isn't. The caster cast that boost on the attacker or that exposure on the target, with no REMOVE or knockout since. Its `ticks` and `hits` haven't run out since anyone last cast it there. Exactly when each cast ends under each `recast`, and that the order of casting doesn't matter, are only tested.
-- **A hit adds to the scores exactly the credits that it's explained by,** and no other event changes those. A battle's contributions add up to the damage dealt. That all the `EXPLAIN`s of a battle add up to its `REPORT` is only tested, on drawn battles.
-- **A report has each hit and heal once,** if its characters had joined. Every point of a heal is restored or wasted, and none is wasted until the target is at full health. The counts of `casts` and `never_helped` are only tested.
+- **Only an ally's active effect earns credit for damage, and only for a hit on an enemy.** The caster is on the attacker's team by their latest JOINs, and the target isn't. The caster cast that boost on the attacker or that exposure on the target, with no REMOVE or knockout since. Its `ticks` and `hits` haven't run out since anyone last cast it there. Exactly when each cast ends under each `recast`, and that the order of casting doesn't matter, are only tested.
+- **What's credited as prevented is never negative, and never more than the health that the target had left.** Only an active guard on the target or weakening on the attacker earns it, for a caster on the target's team, and only in an enemy's hit. That correcting an `other` to one of those changes no credit for damage or healing is only tested.
+- **What each effect and caster prevented is less than a point from its formula,** given the effects that were found. So is the hit's total. Spare points go to those who are owed most, as far as keeping each effect within a point allows, and the total is rounded up just when the next in turn is owed half a point, all to the nearest millionth. Each hit carries forward just what it left unpaid, to 15 places. Ties, and that nothing drifts over a battle, are only tested.
+- **A hit is a rescue just when the target survives, and its exact full damage would have taken all the target's health,** given the effects that were found. Each earner but the target then gets exactly one, and nobody gets one otherwise.
+- **A hit adds to the scores exactly the credits that it's explained by,** for damage and for what was prevented, and no other event changes those. A battle's contributions add up to the damage dealt. That all the `EXPLAIN`s of a battle add up to its `REPORT` is only tested, on drawn battles.
+- **A report has each hit and heal once,** if its characters had joined. A hit on an enemy is in both the attacker's `dealt` and the target's `taken`. Every point of a heal is restored or wasted, and none is wasted until the target is at full health. The counts of `casts` and `never_helped` are only tested.
 - **A report has `missing_events` just when an event is missing,** and `disputed` just when the battle is. Every other flaw points to an event that's at fault, so a whole, sound battle has none. A battle whose clock goes back, or that lacks a rule or a JOIN, always has one. `too_many_casts` takes at least 1,000 active casts on one character, and what happens at that limit is only tested.
 - **`BATTLES`, `MISSING` and `REPORT` agree on whether a battle is whole,** since every write keeps a battle's tallies equal to its stored events. The gaps are just the numbers that haven't arrived.
 - **A report with a flaw changes no average.** Any other adds each of its figures once, and a mean is that sum over the counted battles that the character joined, to the nearest hundredth. Finding an encounter's battles, and which scores make up each figure, are only tested.
@@ -115,4 +141,4 @@ Each item says what's proved, and then where that proof stops.
 
 The proofs are about the functions behind the commands. Parsing, passing the stored battle and rulebook to those functions, and the text of replies are only tested. The proofs take the store's word for its tables, and say nothing of a request that panics. Overflow is checked at run time, and the largest amounts are tested.
 
-The tests compare the replay with two models that share none of its code. One is a small game that knows each hit's plain damage. The other is a referee that works out each caster's exact share and who is owed most, in battles with knockouts and changes of team.
+The tests compare the replay with two models that share none of its code. One is a small game that knows each hit's plain damage. The other is a referee that works out each caster's exact share of what was dealt and prevented, and who is owed most, in battles with knockouts and changes of team.

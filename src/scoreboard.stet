@@ -11,14 +11,14 @@ pub data Score {
   own: Int = 0,            // The part of that which no ally earned.
   support: Int = 0,        // What this character's effects earned from allies' hits.
   friendly_fire: Int = 0,  // Health that this character's hits took from its own team.
+  taken: Int = 0,          // Health that enemies' hits took from this character.
+  self_defense: Int = 0,   // What this character's effects prevented in hits on itself,
+  protection: Int = 0,     // and in hits on its allies.
+  rescues: Int = 0,        // How many of those would have knocked the ally out at full damage.
   healed: Int = 0,
   wasted_healing: Int = 0,
   casts: Int = 0,
   helpful_casts: Int = 0,
-  taken: Int = 0,  // Health that enemies' hits took from this character.
-  self_defense: Int = 0,  // What this character's effects prevented in hits on itself,
-  protection: Int = 0,  // and in hits on its allies.
-  rescues: Int = 0,  // Hits that an ally survived only for effects that included this character's.
   owed: Debt = 0,  // For the part of this character's hits that no effect earned.
 }
 
