@@ -218,10 +218,7 @@ pub fn Scoreboard.add_hit(edit self, hit: Hit, pools: [Pool]) -> Credits {
     @score(hit.attacker).owed,
     (caster, effect) => @account(caster, effect),
   )
-  @characters.get_or_insert(hit.target, Score {}).taken += removed
-  edit score = @characters.get_or_insert(hit.attacker, Score {})
-  score.dealt += removed
-  score.own += removed
+  @add_damage(hit, removed)
   spec unshared = self
   for at, earning in credits.earnings {
     spec done = credits.earnings[..at]
@@ -253,6 +250,30 @@ pub fn Scoreboard.add_hit(edit self, hit: Hit, pools: [Pool]) -> Credits {
   }
 
   credits
+}
+
+// It's all the attacker's own, until the effects' earnings are passed on.
+fn Scoreboard.add_damage(edit self, hit: Hit, removed: Health) {
+  claim identical(@effects, old @effects)
+  claim every name: Name {
+    @score(name).has_added_damage(
+      (old self).score(name),
+      if name == hit.attacker { removed } else { 0 },
+      if name == hit.target { removed } else { 0 },
+    )
+  }
+
+  @characters.get_or_insert(hit.target, Score {}).taken += removed
+  edit score = @characters.get_or_insert(hit.attacker, Score {})
+  score.dealt += removed
+  score.own += removed
+}
+
+spec fn Score.has_added_damage(self, before: Score, dealt: Int, taken: Int) -> Bool {
+  @dealt == before.dealt + dealt
+    and @own == before.own + dealt
+    and @taken == before.taken + taken
+    and self == Score { ..before, dealt: @dealt, own: @own, taken: @taken }
 }
 
 fn Scoreboard.pass_earning(edit self, attacker: Name, earning: Earning) {
