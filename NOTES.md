@@ -1,12 +1,12 @@
 # Notes
 
 ## Open questions
-- **Should `self_defense` and `protection` each be kept from drifting?** Only their sum is. What's owed is kept for each caster's each effect, as it is for damage, so a fraction that was earned in a hit on the caster may be paid in a hit on an ally. If hits on the two alternate, and each is worth half a point, one figure gets every point. `own` and `support` have always been like that. Keeping two debts would let equal effects end 2 points apart, against rule 8.
+- **Should an opening count in averages when its battle lacks only later events, or its END?** Had the battle ended there, it would be whole. But rule 3 and SPEC.md leave out every battle with missing events, and the ticket for `first=` doesn't lift that. So the opening has `missing_events`, and is left out.
 
 ## Rules that must always hold
 1. The credits for a hit add up exactly to the health it removed, and nobody's is negative.
 2. Equal effects of one kind get equal credit for a hit, apart from a rounding point, whichever was cast first and however many allies cast each. That includes effects that tie in a group.
-3. A battle with missing events never counts in a balance average.
+3. A battle with missing events never counts in a balance average, even one of openings.
 4. An effect earns credit only while it's active, and only for an ally's hit on an enemy or, if it's a guard or a weakening, an enemy's hit on an ally. A caster is its own ally.
 5. Every point of a heal is reported as either restored or wasted.
 6. An event that got `OK` is never lost, changed or counted twice, however late or often it's sent.
@@ -15,6 +15,8 @@
 9. Nothing carries from one battle to another, and a later event never changes an earlier hit's credits.
 10. What's credited as prevented in a hit is never negative, and never more than the health that the target had left after it.
 11. Below the limit on active casts, correcting an `other` to a guard or a weakening changes nobody's credit for damage or healing.
+12. An opening's credits, for damage and for what was prevented, are exactly the sum of the EXPLAINs of its hits.
+13. An opening that takes in the whole battle gives the same reply as a request without `first=`.
 
 ## Other rules that a user would notice
 - Boosts add up, exposures add up, and the two totals multiply. Guards and weakenings take no part in dividing the damage that was dealt.
@@ -32,12 +34,16 @@
 - A hit on the attacker's own team is all `friendly_fire`, and isn't part of anyone's contribution or `taken`. A heal counts whichever team it lands on.
 - Spare points go by what each caster is owed, and not by the total for an effect's casters. A caster is passed over only to keep an effect within a point of its exact share.
 - What an enemy's effect adds is rounded, and owed, together with the attacker's plain part. An attacker's own effects are owed like any other caster's.
+- Only a caster's total for an effect is kept from drifting. How it divides between `own` and `support`, or between `self_defense` and `protection`, can drift, since a fraction that was earned in one hit may be paid in another.
 - Two who are owed the same, to the nearest millionth of a point, are tied. A tied rounding point goes to the effect whose casters have earned least from it so far, then to the caster who has, then by name, and to the attacker last.
 - For what was prevented, the next in turn is whoever would get one more spare point, so its effect is still rounded down. Whether it's owed half a point is also judged to the nearest millionth.
 - A guard or a weakening that's outdone in its group earns no rescue. One whose share is rounded down to 0 does, and has helped.
 - A character and its effects are averaged over the counted battles that it joined, to two places, with a half rounded up.
 - Names are compared byte for byte.
 - A flawed battle is still reported, without the events that can't be played. EXPLAIN doesn't repeat its flaws.
+- A disputed battle's opening is disputed too, wherever the conflict was.
+- An event after the opening stays out of it, and is no flaw in it, even if its tick goes back to within the first N.
+- Until event 1 arrives, an opening counts from the lowest-numbered event that has.
 - A corrected rule changes old reports, so a rebalanced build should name a new rulebook.
 - Builds are the studio's own, and are trusted. They have no quotas. In a conflict, the first version is kept and the battle stays disputed for good.
 - Nobody can drop a battle, and rules are never deleted.
