@@ -7,7 +7,7 @@ import ./effects { Effects }
 import ./events { Event, EventNumber, Heal, Hit, Tick }
 import ./history
 import ./names { Name }
-import ./rulebook { Rulebook, Side }
+import ./rulebook { Rulebook, Side, Span }
 import ./scoreboard { Scoreboard, health_removed }
 
 // On one character at once. This bounds the work that a hit takes.
@@ -24,9 +24,13 @@ pub type Flaw =
 
 pub data Report { flaws: List<Flaw>, board: Scoreboard }
 
-// `log` is the battle's events, in the order of their numbers.
-pub fn report(battle: Battle, book: Rulebook, log: [Event]) -> Report {
-  // A report has a flaw unless the battle's END has arrived, with every event before it.
+// `log` is the battle's events, in the order of their numbers. With `first`, only the opening of
+// that many ticks is played.
+pub fn report(battle: Battle, book: Rulebook, log: [Event], first: Span? = none) -> Report {
+  spec played = opening_size(log, first)
+
+  // A report has a flaw unless the battle's END has arrived, with every event before it. That goes
+  // for an opening too, so that a battle with missing events never counts in an average.
   claim if result.flaws.is_empty() {
     log.last() is some(last)
       and last.action is :end
@@ -37,25 +41,30 @@ pub fn report(battle: Battle, book: Rulebook, log: [Event]) -> Report {
   claim result.flaws.has(:missing_events) == not history.is_whole(log)
   claim result.flaws.has(:disputed) == battle.is_disputed
 
-  // Every other flaw points to an event that's at fault. So a whole, sound battle has none.
+  // Every other flaw points to a played event that's at fault. So a whole, sound battle has none.
   claim every flaw in result.flaws {
-    flaw is :missing_events | :disputed
-      or any at in 0..log.size { is_at_fault(book, log, at, flaw) }
+    flaw is :missing_events | :disputed or any at in 0..played { is_at_fault(book, log, at, flaw) }
   }
 
-  // And no event that makes no sense goes unnoticed.
+  // And no played event that makes no sense goes unnoticed.
   claim if result.flaws.is_empty() {
-    every at in 0..log.size { makes_sense(book, log, at) }
+    every at in 0..played { makes_sense(book, log, at) }
   }
 
-  // Every hit and heal between characters who have joined is reported once, and in full.
-  claim result.board.has_deeds(log, log.size)
+  // Every played hit and heal between characters who have joined is reported once, and in full.
+  claim result.board.has_deeds(log, played)
 
-  replay = play_first(book, log, log.size)
+  replay = play_first(book, log, opening_size(log, first))
   var flaws = List<Flaw>()
   if not is_whole(log) { flaws.push(:missing_events) }
   if battle.is_disputed { flaws.push(:disputed) }
   Report { flaws: flaws + replay.flaws.keys(), board: replay.board }
+}
+
+// Returns how many events come before the first that's this many ticks or more into the battle.
+fn opening_size(log: [Event], first: Span?) -> Size {
+  ticks = first else return log.size
+  log.find_where(event => event.tick - log[0].tick >= ticks) else log.size
 }
 
 spec fn is_at_fault(book: Rulebook, log: [Event], at: Int, flaw: Flaw) -> Bool {

@@ -16,11 +16,16 @@ pub fn book_of(lines: [Str]) -> Rulebook {
   book
 }
 
-// Ann, Bo and Cy face an ogre, in events 1 to 4. Each line is what follows `EVENT battle number`.
+// Ann, Bo and Cy face an ogre, in events 1 to 4, and then these happen.
 pub fn log_of(lines: [Str]) -> List<Event> {
   joins: List<Str> = ["0 JOIN ann party", "0 JOIN bo party", "0 JOIN cy party", "0 JOIN ogre foes"]
+  events_of(joins + lines)
+}
+
+// Each line is what follows `EVENT battle number`.
+pub fn events_of(lines: [Str]) -> List<Event> {
   var log = List<Event>()
-  for i, line in joins + lines {
+  for i, line in lines {
     :write(:event(_, event)) = protocol.parse("EVENT b1 {i + 1} {line}") else panic("not an event")
     log.push(event)
   }
