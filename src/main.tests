@@ -81,8 +81,10 @@ test "a build can't change rules or read results" {
       "RULES v1",
       "BATTLES",
       "REPORT b1",
+      "REPORT b1 first=3",
       "EXPLAIN b1 1",
       "AVERAGES cave v1",
+      "AVERAGES cave v1 first=3",
     ] {
       expect send("build", line) == "ERR forbidden only a designer may do that"
     }
@@ -321,6 +323,94 @@ test "correcting an `other` to a guard applies to stored battles, and survives a
   })
 }
 
+// ## Openings
+
+// A knight and a bard face an ogre at tick 0, and then these happen. Each begins with its tick.
+fn timed_lines(name: Str, events: [Str]) -> List<Text> {
+  joins: List<Str> = ["0 JOIN knight party", "0 JOIN bard party", "0 JOIN ogre foes"]
+  var lines: List<Text> = ["BATTLE {name} cave v1"]
+  for i, event in joins + events { lines.push("EVENT {name} {i + 1} {event}") }
+  lines
+}
+
+// Returns one figure from a character's line of a reply.
+fn figure(reply: Str, character: Str, measure: Str) -> Text? {
+  line = try reply.lines().first_where(each => each.starts_with("character {character} "))
+  field = try line.words().first_where(word => word.starts_with("{measure}="))
+  field.trim_prefix("{measure}=")
+}
+
+test "an average of openings counts a battle that has a cast with no rule later on" {
+  with_server(() => {
+    set_song(50)
+    stream("build", timed_lines("b1", [
+      "1 HIT knight ogre 100 1000",
+      "2 CAST bard knight song",
+      "3 HIT knight ogre 150 1000",
+      "9 HIT knight ogre 300 1000",
+      "9 END",
+    ]))
+    stream("build", timed_lines("b2", [
+      "1 HIT knight ogre 40 1000",
+      "7 CAST ogre knight doom",
+      "8 END",
+    ]))
+    stream("build", timed_lines("b3", ["1 HIT knight ogre 60 1000", "1 END"]))
+
+    openings = send("designer", "AVERAGES cave v1 first=4")
+    expect openings.lines()[1] == "battles counted=3 left_out=0"
+    expect figure(openings, "knight", "dealt") == "116.67"
+    expect figure(openings, "bard", "support") == "16.67"
+
+    in_full = send("designer", "AVERAGES cave v1")
+    expect in_full.lines()[1] == "battles counted=2 left_out=1"
+    expect figure(in_full, "knight", "dealt") == "305.00"
+    expect figure(in_full, "bard", "support") == "75.00"
+    expect send("designer", "AVERAGES cave v1 first=10") == in_full
+  })
+}
+
+test "a report of an opening leaves out what came later" {
+  with_server(() => {
+    set_song(50)
+    stream("build", battle_lines("b1", 50))
+    expect send("designer", "REPORT b1 first=1").starts_with("OK 3\ncharacter ann ")
+    expect send("designer", "REPORT b1 first=2")
+      .ends_with("\neffect bo song credit=0 casts=1 never_helped=1 prevented=0")
+    expect send("designer", "REPORT b1 first=3")
+      .ends_with("\neffect bo song credit=50 casts=1 never_helped=0 prevented=0")
+    expect send("designer", "REPORT b1 first=6") == send("designer", "REPORT b1")
+    expect send("designer", "REPORT b2 first=6").starts_with("ERR not_found")
+  })
+}
+
+test "a character is averaged over just the openings that it joined" {
+  with_server(() => {
+    stream("build", timed_lines("b1", ["1 JOIN imp foes", "1 HIT imp knight 30 100", "6 END"]))
+    stream("build", timed_lines("b2", ["5 JOIN imp foes", "6 END"]))
+    expect not send("designer", "AVERAGES cave v1 first=1").contains(" imp ")
+    expect send("designer", "AVERAGES cave v1 first=5")
+      .contains(" imp battles=1 contribution=30.00 ")
+    expect send("designer", "AVERAGES cave v1 first=6")
+      .contains(" imp battles=2 contribution=15.00 ")
+  })
+}
+
+test "an opening is left out of averages until its battle's later events have arrived" {
+  number = each(7, 8)
+  with_server(() => {
+    set_song(50)
+    var lines = battle_lines("b1", 50)
+    late = lines.remove(number)
+    stream("build", lines)
+    expect send("designer", "AVERAGES cave v1 first=3")
+      == "OK 2\nbattles counted=0 left_out=1\nleft_out b1 missing_events"
+
+    stream("build", [late])
+    expect figure(send("designer", "AVERAGES cave v1 first=3"), "bo", "support") == "50.00"
+  })
+}
+
 // ## Rounding
 
 // Ann deals these hits under Bo's song, from event 5 on.
@@ -437,11 +527,13 @@ fn expect_agreement(gaps: [Text], events: Int, is_disputed: Bool) {
 
   expect send("reader", "BATTLES").ends_with("events={events} delivery={delivery}")
 
-  report = send("reader", "REPORT b1")
-  expect report.contains("flaw missing_events") == not gaps.is_empty()
-  expect report.contains("flaw disputed") == is_disputed
   counts = if delivery == "complete" { "counted=1 left_out=0" } else { "counted=0 left_out=1" }
-  expect send("reader", "AVERAGES cave v1").contains(counts)
+  for opening in ["", " first=2"] {
+    report = send("reader", "REPORT b1{opening}")
+    expect report.contains("flaw missing_events") == not gaps.is_empty()
+    expect report.contains("flaw disputed") == is_disputed
+    expect send("reader", "AVERAGES cave v1{opening}").contains(counts)
+  }
 }
 
 test "a report names each kind of flaw, and a hit that can't be played isn't explained" {

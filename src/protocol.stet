@@ -16,9 +16,9 @@ pub type Query =
   | rules(book: Name)
   | battles(after: Name?)
   | missing(battle: Name)
-  | report(battle: Name)
+  | report(battle: Name, first: Span?)
   | explain(battle: Name, number: EventNumber)
-  | averages(encounter: Name, book: Name)
+  | averages(encounter: Name, book: Name, first: Span?)
 
 pub fn parse(line: [u8]) -> Request {
   text = line.utf8() else fail Rejection.unknown
@@ -34,9 +34,15 @@ pub fn parse(line: [u8]) -> Request {
     ["BATTLES"] => :query(:battles(none))
     ["BATTLES", after] => :query(:battles(parse_name(after)))
     ["MISSING", battle] => :query(:missing(parse_name(battle)))
-    ["REPORT", battle] => :query(:report(parse_name(battle)))
+    ["REPORT", battle, ..] => {
+      first = parse_opening(words[2..])
+      :query(:report(parse_name(battle), first))
+    }
     ["EXPLAIN", battle, number] => :query(:explain(parse_name(battle), parse_event_number(number)))
-    ["AVERAGES", encounter, book] => :query(:averages(parse_name(encounter), parse_name(book)))
+    ["AVERAGES", encounter, book, ..] => {
+      first = parse_opening(words[3..])
+      :query(:averages(parse_name(encounter), parse_name(book), first))
+    }
     [word, ..] if is_command(word) => fail Rejection.args
     else => fail Rejection.unknown
   }
@@ -45,6 +51,15 @@ pub fn parse(line: [u8]) -> Request {
 fn is_command(word: Str) -> Bool {
   word is "RULE" | "RULES" | "BATTLE" | "EVENT" | "BATTLES" | "MISSING" | "REPORT" | "EXPLAIN"
     | "AVERAGES"
+}
+
+// Reads the `first=N` that may follow a query's names.
+fn parse_opening(words: [Str]) -> Span? {
+  match words {
+    [] => none
+    [word] => parse_span(word.strip_prefix("first=") else fail Rejection.args)
+    else => fail Rejection.args
+  }
 }
 
 fn parse_event(number: Str, tick: Str, words: [Str]) -> Event {

@@ -50,6 +50,38 @@ test "a malformed event is told what's wrong" {
   }
 }
 
+test "REPORT and AVERAGES take an opening of 1 to 10^15 ticks" {
+  ticks = each(1, 1_000_000_000_000_000)
+  expect parse("REPORT b1 first={ticks}") == :query(:report("b1", ticks))
+  expect parse("AVERAGES cave v1 first={ticks}") == :query(:averages("cave", "v1", ticks))
+}
+
+test "a malformed opening is told what's wrong" {
+  command = each("REPORT b1", "AVERAGES cave v1")
+  for (words, reason) in [
+    ("first=0", Rejection.bad_number),
+    ("first=1.5", :bad_number),
+    ("first=1000000000000001", :bad_number),
+    ("first=99999999999999999999", :bad_number),
+    ("first=-3", :bad_number),
+    ("first=", :bad_number),
+    ("first", :args),
+    ("last=3", :args),
+    ("first=3 first=4", :args),
+    ("first=0 more", :args),
+  ] {
+    expect (words, rejection_of("{command} {words}")) == (words, some(reason))
+  }
+}
+
+test "an extra word is refused before a bad name is" {
+  expect parse(each("REPORT a=b more", "AVERAGES cave first=3 v1")) fails :args
+}
+
+test "no other query takes an opening" {
+  expect parse("{each("EXPLAIN b1 5", "MISSING b1", "RULES v1", "BATTLES b1")} first=3") fails :args
+}
+
 test "a listed rule reads back as the same rule" (effect: Name, rule: Rule) {
   [listed] = replies.rules(rulebook.Rulebook { rules: Map.of_pairs([(effect, rule)]) })[..]
     else panic("one rule has one line")

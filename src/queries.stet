@@ -11,7 +11,7 @@ import ./protocol { Query }
 import ./rejection { Rejection }
 import ./replay { Report }
 import ./replies
-import ./rulebook { Rulebook }
+import ./rulebook { Rulebook, Span }
 import ./state { database, State }
 
 const battles_per_page = 1_000
@@ -23,9 +23,10 @@ pub fn run(query: Query) -> List<Text> {
     :rules(book) => replies.rules(snapshot.rulebook(book))
     :battles(after) => store.read_state(snapshot, state => list_battles(state, after))
     :missing(battle) => store.read_state(snapshot, state => list_gaps(state, battle))
-    :report(battle) => replies.report_lines(report(snapshot, battle))
+    :report(battle, first) => replies.report_lines(report(snapshot, battle, first))
     :explain(battle, number) => replies.credit_lines(explain(snapshot, battle, number))
-    :averages(encounter, book) => replies.average_lines(average(snapshot, encounter, book))
+    :averages(encounter, book, first) =>
+      replies.average_lines(average(snapshot, encounter, book, first))
   }
 }
 
@@ -41,15 +42,15 @@ fn list_gaps(state: State, name: Name) -> List<Text> {
 // ## Replays
 // These run on a helper thread, so that a long battle doesn't hold up the builds' streams.
 
-fn report(snapshot: Frozen<State>, name: Name) -> Report {
+fn report(snapshot: Frozen<State>, name: Name, first: Span?) -> Report {
   (battle, book, log) = load(snapshot, name)
-  cores.compute(() => replay.report(battle, book, log)) else fail canceled()
+  cores.compute(() => replay.report(battle, book, log, first)) else fail canceled()
 }
 
-fn average(snapshot: Frozen<State>, encounter: Name, book: Name) -> Averages {
+fn average(snapshot: Frozen<State>, encounter: Name, book: Name, first: Span?) -> Averages {
   var all = Averages.new()
   for name in store.read_state(snapshot, state => state.battles_in(encounter, book)) {
-    all.add(name, report(snapshot, name))
+    all.add(name, report(snapshot, name, first))
   }
 
   all

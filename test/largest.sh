@@ -79,5 +79,10 @@ expect_reply 'REPORT guarded' 'taken=29998499999900005 self_defense=699964999997
 expect_reply 'EXPLAIN guarded 99999' 'prevented ogre ward amount=699999999997'
 expect_reply 'AVERAGES keep v1' 'prevented=69996499999766678.00'
 
+# An opening of 50,005 ticks has 50,000 hits, and the longest has everything but the END.
+expect_reply 'REPORT longest first=50005' 'effect bo song credit=25000000000000000 '
+expect_reply 'AVERAGES keep v1 first=1000000000000000' 'prevented=69996499999766678.00'
+expect_reply 'AVERAGES cave v1 first=105' 'character bo battles=50 contribution=1000.00 '
+
 kill "$server"
 wait "$server" || { echo "the server didn't exit cleanly on SIGTERM"; exit 1; }
