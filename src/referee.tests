@@ -6,7 +6,7 @@ import ./battles { Battle }
 import ./credit { Credits, Earning }
 import ./events { Action, Event, Heal, Hit }
 import ./names { Name }
-import ./replay
+import ./replay { Report }
 import ./rulebook { Modifier, Percent, Recast, Rulebook, Side }
 import ./scoreboard { EffectScore, Score }
 
@@ -418,21 +418,24 @@ fn refereed(settings: [Setting; 8], steps: [Step]) -> Referee {
   referee
 }
 
-test "each hit is explained as the referee has it, and the report adds them up" (
-  settings: [Setting; 8],
-  steps: [Step; 60],
-) {
-  referee = refereed(settings, steps)
-  (book, log) = (referee.book(), referee.log)
-  report = replay.report(Battle("cave", "v1"), book, log)
+fn Referee.expect_scores(self, report: Report) {
   expect report.flaws.is_empty()
 
   // The referee keeps what's owed in its own way.
   var characters = copy report.board.characters, effects = copy report.board.effects
   for _, edit score in characters { score.owed = 0 }
   for _, edit score in effects { (score.owed, score.owed_for_prevented) = (0, 0) }
-  expect characters == referee.scores
-  expect effects == referee.effects
+  expect characters == @scores
+  expect effects == @effects
+}
+
+test "each hit is explained as the referee has it, and the report adds them up" (
+  settings: [Setting; 8],
+  steps: [Step; 60],
+) {
+  referee = refereed(settings, steps)
+  (book, log) = (referee.book(), referee.log)
+  referee.expect_scores(replay.report(Battle("cave", "v1"), book, log))
 
   // Later events don't change how a hit is explained, and only a hit is.
   for i, event in log {
@@ -440,6 +443,25 @@ test "each hit is explained as the referee has it, and the report adds them up" 
     expect explained == replay.explain(book, log[..i + 1], event.number)
     expect (explained is not none) == (event.action is :hit(_))
   }
+}
+
+test "each opening adds up its explained hits, as if the battle had ended there" (
+  settings: [Setting; 8],
+  steps: [Step; 60],
+  start: u32,
+) {
+  whole = refereed(settings, steps)
+  (battle, book) = (Battle("cave", "v1"), whole.book())
+  log = whole.log.map(event => Event { ..event, tick: event.tick + start })
+
+  // Each wait ends a tick, and so ends an opening.
+  for at, step in steps {
+    if step is not :wait { continue }
+    ended = refereed(settings, steps[..at])
+    ended.expect_scores(replay.report(battle, book, log, first: ended.now + 1))
+  }
+
+  whole.expect_scores(replay.report(battle, book, log, first: whole.now + 1))
 }
 
 test "correcting an `other` to a guard or a weakening changes no credit for damage or healing" (
