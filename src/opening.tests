@@ -48,6 +48,12 @@ test "a battle that's over sooner is taken in full" {
   expect reply(song_battle(), each(10, 1_000_000_000_000_000)) == reply(song_battle(), none)
 }
 
+test "an opening that takes in a flawed battle has all its flaws, in the same order" {
+  log = battle_of(["5 CAST ogre knight doom", "3 HIT imp knight 5 100"])
+  expect opening(log, 6).flaws.size == 4
+  expect reply(log, 6) == reply(log, none)
+}
+
 test "an opening counts from the tick of the battle's first event" {
   start = each(500, 999_999_999_999_991)
   late = song_battle().map(event => Event { ..event, tick: start + event.tick })
