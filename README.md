@@ -1,6 +1,6 @@
 # Battle Credit Collector
 
-A TCP server that collects combat events from test builds. It works out which effects were active at each hit, and shares the damage among the attacker and the allies who strengthened it. It also credits the damage that the target's allies prevented. Designers read each character's contribution, protection, wasted healing and casts that never helped, for one battle or averaged over an encounter.
+A TCP server that collects combat events from test builds. It works out which effects were active at each hit, and shares the damage among the attacker and the allies who strengthened it. It also credits the damage that the target's allies prevented. Designers read each character's contribution, protection, wasted healing and casts that never helped, for one battle or averaged over an encounter, in full or for just the opening.
 
 ## Running it
 
@@ -52,9 +52,9 @@ A request is one line of UTF-8. The reply is `OK`, or `OK n` and n more lines, o
 | `RULE rulebook effect kind …` | designer | Adds or replaces a rule, for past battles too. |
 | `RULES rulebook` | designer | Lists the rules. |
 | `BATTLES [after]` | designer | Lists 1,000 battles by name. Pass the last name for more. |
-| `REPORT battle` | designer | Lists the battle's flaws, characters and effects. |
+| `REPORT battle [first=N]` | designer | Lists the battle's flaws, characters and effects. |
 | `EXPLAIN battle number` | designer | Lists the credits for one hit, and then what each earner's each effect prevented. |
-| `AVERAGES encounter rulebook` | designer | Gives the report's figures as means per battle, and lists the battles left out. |
+| `AVERAGES encounter rulebook [first=N]` | designer | Gives the report's figures as means per battle, and lists the battles left out. |
 | `QUIT` | either | Closes the connection. |
 
 A tick is a time on the game's own clock, which may count milliseconds, frames or turns. These are the actions:
@@ -119,6 +119,19 @@ Shares are rounded as they are for damage. The hit's total is the earners' exact
 
 Once a rulebook has had a guard or a weakening, a server from before those kinds may refuse to start on the data.
 
+## The opening of a battle
+
+To see how soon a supporter pays off, end `REPORT` or `AVERAGES` with `first=N`, where N is a whole number of ticks from 1 to 10^15. It counts from the tick of the battle's first event. Going by event number, the opening stops just before the first event that's N or more ticks later than that. In the battle above, `REPORT b1 first=3` has the first two casts, which haven't helped yet, and `first=4` has the hit too.
+
+The reply has its usual form, with the figures that the battle would have had if it had ended there. Its credits are the sum of the `EXPLAIN`s of its hits.
+
+- A cast that helps only later has `never_helped`.
+- A character who first joins later isn't listed, and that battle isn't among its `battles`.
+- Later events aren't played, so they can't give the opening a `no_rule`, `not_joined`, `too_many_casts` or `clock_went_back`. An average of openings may therefore count more battles than the full one.
+- A battle that's over sooner is taken in full.
+
+**`missing_events` and `disputed` still go by the whole battle.** An opening is left out of averages until all of its battle has arrived, up to the END.
+
 ## What's proved, and what isn't
 
 Each item says what's proved, and then where that proof stops.
@@ -132,8 +145,9 @@ Each item says what's proved, and then where that proof stops.
 - **What each effect and caster prevented is less than a point from its formula,** given the effects that were found. So is the hit's total. Spare points go to those who are owed most, as far as keeping each effect within a point allows, and the total is rounded up just when the next in turn is owed half a point, all to the nearest millionth. Each hit carries forward just what it left unpaid, to 15 places. Ties, and that nothing drifts over a battle, are only tested.
 - **A hit is a rescue just when the target survives, and its exact full damage would have taken all the target's health,** given the effects that were found. Each earner but the target then gets exactly one, and nobody gets one otherwise.
 - **A hit adds to the scores exactly the credits that it's explained by,** for damage and for what was prevented, and no other event changes those. A battle's contributions add up to the damage dealt. That all the `EXPLAIN`s of a battle add up to its `REPORT` is only tested, on drawn battles.
-- **A report has each hit and heal once,** if its characters had joined. A hit on an enemy is in both the attacker's `dealt` and the target's `taken`. Every point of a heal is restored or wasted, and none is wasted until the target is at full health. The counts of `casts` and `never_helped` are only tested.
-- **A report has `missing_events` just when an event is missing,** and `disputed` just when the battle is. Every other flaw points to an event that's at fault, so a whole, sound battle has none. A battle whose clock goes back, or that lacks a rule or a JOIN, always has one. `too_many_casts` takes at least 1,000 active casts on one character, and what happens at that limit is only tested.
+- **An opening stops just before the first event that's N or more ticks after the battle's first.** All the events are played if there's no such event, or no `first=`. That an opening's credits are the sum of its hits' `EXPLAIN`s, that it lists nobody who joins later, and that one which takes in the whole battle gives the plain reply, are only tested.
+- **A report has each hit and heal once,** if its characters had joined. An opening has just its own. A hit on an enemy is in both the attacker's `dealt` and the target's `taken`. Every point of a heal is restored or wasted, and none is wasted until the target is at full health. The counts of `casts` and `never_helped` are only tested.
+- **A report has `missing_events` just when an event is missing,** and `disputed` just when the battle is, with or without `first=`. Every other flaw points to an event that's at fault, within the opening if one was asked for, so a whole, sound battle has none. A battle or an opening in which the clock goes back, or that lacks a rule or a JOIN, always has one. `too_many_casts` takes at least 1,000 active casts on one character, and what happens at that limit is only tested.
 - **`BATTLES`, `MISSING` and `REPORT` agree on whether a battle is whole,** since every write keeps a battle's tallies equal to its stored events. The gaps are just the numbers that haven't arrived.
 - **A report with a flaw changes no average.** Any other adds each of its figures once, and a mean is that sum over the counted battles that the character joined, to the nearest hundredth. Finding an encounter's battles, and which scores make up each figure, are only tested.
 - **No request changes or removes a stored event,** removes a battle, moves it to another encounter or rulebook, or clears its dispute. Those are also checked on every write. An event that fits its battle is stored as it was sent, a repeat changes nothing, and any other disputes the battle. That `OK` is sent just for those that were stored, and that they survive a crash, are only tested.
