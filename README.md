@@ -134,25 +134,33 @@ The reply has its usual form, with the figures that the battle would have had if
 
 ## What's proved, and what isn't
 
-Each item says what's proved, and then where that proof stops.
+Each item says what's proved, and then where that proof stops. These gaps are shared by several items, and are only tested:
+
+- **That every active cast is found, once, at each hit.** The proofs about shares and rescues start from the casts that the replay found. They would still hold if it ended a cast too soon, and so gave a supporter too little. Exactly when a cast ends under each `recast`, and that the order of casting doesn't matter, are also only tested.
+- **Credit over a whole battle or opening.** Sharing is proved for one hit at a time. It isn't proved that the `EXPLAIN`s add up to the `REPORT`, that no credit drifts, or that two equal effects, each from one caster and in all the same hits, end at most a point apart.
+- **Who gets a spare point when two are owed the same.**
+
+These are proved:
 
 - **A hit's credits add up** exactly to the health it removed, and none is negative. Every hit between characters who have joined can be explained.
-- **Equal effects earn at most a point apart** in one hit, however many allies cast each, and so do casters with equal shares. That compares two effects of one kind, where both are in one group or neither is in any, and no enemy has cast them too. An effect counts unless its group has a stronger one. It's exactly as strong as its rule and its stacks say, divided equally with any that tie with it, and each ally who holds it gets a share by stacks.
-- **Each credit for damage is less than a point from its formula,** given the effects that were found. So is the attacker's, unless an enemy's effect adds to it. That each effect is found just once, and who gets a tied point, are only tested.
-- **A hit's spare points go to those who are owed most,** to the nearest millionth, as far as keeping each effect within a point allows. An effect's share that's less than 10^-8 over a whole number may count as whole. Each hit adds to what a caster is owed just its exact share, to 15 places, less what it was given. The attacker is owed as much less, and no other event changes what's owed. Where an enemy's effect adds to the hit, the attacker's turn is only tested. So is what follows over a whole battle: that no credit drifts, and that two equal effects, each from one caster and in all the same hits, end at most a point apart.
-- **Only an ally's active effect earns credit for damage, and only for a hit on an enemy.** The caster is on the attacker's team by their latest JOINs, and the target isn't. The caster cast that boost on the attacker or that exposure on the target, with no REMOVE or knockout since. Its `ticks` and `hits` haven't run out since anyone last cast it there. Exactly when each cast ends under each `recast`, and that the order of casting doesn't matter, are only tested.
-- **What's credited as prevented is never negative, and never more than the health that the target had left.** Only an active guard on the target or weakening on the attacker earns it, for a caster on the target's team, and only in an enemy's hit. That correcting an `other` to one of those changes no credit for damage or healing is only tested.
-- **What each effect and caster prevented is less than a point from its formula,** given the effects that were found. So is the hit's total. Spare points go to those who are owed most, as far as keeping each effect within a point allows, and the total is rounded up just when the next in turn is owed half a point, all to the nearest millionth. Each hit carries forward just what it left unpaid, to 15 places. Ties, and that nothing drifts over a battle, are only tested.
-- **A hit is a rescue just when the target survives, and its exact full damage would have taken all the target's health,** given the effects that were found. Each earner but the target then gets exactly one, and nobody gets one otherwise.
-- **A hit adds to the scores exactly the credits that it's explained by,** for damage and for what was prevented, and no other event changes those. A battle's contributions add up to the damage dealt. That all the `EXPLAIN`s of a battle add up to its `REPORT` is only tested, on drawn battles.
-- **An opening stops just before the first event that's N or more ticks after the battle's first.** All the events are played if there's no such event, or no `first=`. That an opening's credits are the sum of its hits' `EXPLAIN`s, that it lists nobody who joins later, and that one which takes in the whole battle gives the plain reply, are only tested.
+- **An effect that was found counts, unless its group has a stronger one.** It's exactly as strong as its rule and its stacks say. Effects that tie divide that strength equally, and each ally who cast one gets a share by stacks.
+- **Equal effects earn at most a point apart** in one hit, however many allies cast each, and so do casters with equal shares. That compares two effects of one kind, where both are in one group or neither is in any, and no enemy has cast them too.
+- **Each credit for damage is less than a point from its formula.** So is the attacker's, unless an enemy's effect adds to it.
+- **A hit's spare points go to those who are owed most,** to the nearest millionth. A caster is passed over only to keep its effect within a point of exact, or when that effect's share is less than 10^-8 over a whole number. Where an enemy's effect adds to the hit, the attacker's turn is only tested.
+- **What a hit leaves unpaid is carried forward,** to 15 places. The caster is owed that much more and, for damage, the attacker that much less. No other event changes what's owed.
+- **Only an ally's active effect earns credit for damage, and only for a hit on an enemy.** The caster is on the attacker's team by their latest JOINs, and the target isn't. The effect is a boost on the attacker or an exposure on the target. Here "active" means that the caster cast it there, with no REMOVE or knockout since, and that its `ticks` and `hits` haven't run out since anyone last cast it there.
+- **What's credited as prevented is never negative, and never more than the health that the target had left.** Only a guard on the target or a weakening on the attacker earns it, while active in that same sense. The caster is on the target's team, and the hit is an enemy's. That correcting an `other` to one of those changes no credit for damage or healing is only tested.
+- **What each effect and caster prevented is less than a point from its formula.** So is the hit's total. Spare points go to those who are owed most, as they do for damage. A total that isn't whole is rounded up just when the next in turn is owed at least half a point, to the nearest millionth.
+- **A hit is a rescue just when the target survives, and its exact full damage would have taken all the target's health.** Each earner but the target then gets exactly one, and nobody gets one otherwise.
+- **A hit on an enemy adds exactly its credits to the scores,** for damage and for what was prevented, and no other event changes those. A battle's contributions add up to the damage dealt.
+- **An opening stops just before the first event that's N or more ticks after the battle's first.** All the events are played if there's no such event, or no `first=`. That an opening lists nobody who joins later, and that one which takes in the whole battle gives the plain reply, are only tested.
 - **A report has each hit and heal once,** if its characters had joined. An opening has just its own. A hit on an enemy is in both the attacker's `dealt` and the target's `taken`. Every point of a heal is restored or wasted, and none is wasted until the target is at full health. The counts of `casts` and `never_helped` are only tested.
 - **A report has `missing_events` just when an event is missing,** and `disputed` just when the battle is, with or without `first=`. Every other flaw points to an event that's at fault, within the opening if one was asked for, so a whole, sound battle has none. A battle or an opening in which the clock goes back, or that lacks a rule or a JOIN, always has one. `too_many_casts` takes at least 1,000 active casts on one character, and what happens at that limit is only tested.
 - **`BATTLES`, `MISSING` and `REPORT` agree on whether a battle is whole,** since every write keeps a battle's tallies equal to its stored events. The gaps are just the numbers that haven't arrived.
-- **A report with a flaw changes no average.** Any other adds each of its figures once, and a mean is that sum over the counted battles that the character joined, to the nearest hundredth. Finding an encounter's battles, and which scores make up each figure, are only tested.
+- **A report with a flaw changes no average.** Any other adds each of its figures once, and a mean is that sum over the counted battles that the character joined, to the nearest hundredth. Finding an encounter's battles is only tested.
 - **No request changes or removes a stored event,** removes a battle, moves it to another encounter or rulebook, or clears its dispute. Those are also checked on every write. An event that fits its battle is stored as it was sent, a repeat changes nothing, and any other disputes the battle. That `OK` is sent just for those that were stored, and that they survive a crash, are only tested.
 - **A build's request never looks up or sets a rulebook, or loads a battle for replay. Its only query is `MISSING`.** Signing in is only tested, and so is that its replies don't depend on the rules. They do depend on the stored events: a build that knows another's battle by name can list its gaps, add to it, or dispute it with a wrong guess at an event.
 
-The proofs are about the functions behind the commands. Parsing, passing the stored battle and rulebook to those functions, and the text of replies are only tested. The proofs take the store's word for its tables, and say nothing of a request that panics. Overflow is checked at run time, and the largest amounts are tested.
+The proofs are about the functions behind the commands. Parsing, passing the stored battle, its rulebook and `first=` to those functions, which scores make up each figure, and the text of replies are only tested. The proofs take the store's word for its tables. They don't show that a request finishes, so it may still panic or get `ERR down`. Overflow is checked at run time, and the largest amounts are tested.
 
 The tests compare the replay with two models that share none of its code. One is a small game that knows each hit's plain damage. The other is a referee that works out each caster's exact share of what was dealt and prevented, and who is owed most, in battles with knockouts and changes of team.
