@@ -32,3 +32,42 @@ All of it was over TCP, against the built server.
 - Odd values of `first=`, percentages and Japanese names, CRLF, the longest line, and a line cut short by a hang-up. A stranger and a build were refused the designers' commands.
 - Eight builds sending one battle at once, with `kill -9` and a restart. A second server on the same folder was refused, and a link to the folder worked. With any one data file cut in half, the server gave the same averages or refused to start.
 - 99,999 characters, 50,000 gaps, 20,000 battles in one encounter, and a battle at the limits, which took 38 s. Twelve replays of that size at once held up no small request.
+
+## 2027-01-08, second review, at d4a6c97
+
+One more bug, which takes a very large encounter. No wrong figure or lost event turned up. The code hasn't changed since the review above, so its bug is still open.
+
+### Bug: AVERAGES over very many characters holds up other clients, and at worst never answers
+
+**Input.** A build names each enemy by its instance, so that no name comes twice. Set `RULE v song boost 50%`, and store 60,000 whole battles of encounter `E`. In each, the knight and the bard join, the bard casts song on the knight, 100 enemies named `slime#N` each join and take a hit, and END follows. Wait 20 s and send `AVERAGES E v`, while a build asks `MISSING` of one battle on another connection.
+
+A quicker way is 70 battles, each with 99,999 JOINs of new names and an END.
+
+**Right answer.** `OK 6000004`, `battles counted=60000 left_out=0` and the rest, with the build answered at once. Each battle has just 204 events, no limit is stated for an encounter, and README.md says that "other clients aren't held up meanwhile".
+
+**What it did.** In three tries of three, it closed the designer's connection after 28 to 35 s with no reply, not even an `ERR`. The build's request, which usually takes 1 ms, waited 10.5 s. The log has `task stopped: it used its 10000 ms of processor time without waiting or yielding`. The quicker input did the same, to a build's writes too, and again after a restart. Nobody can drop a battle, so the encounter can't be made smaller.
+
+Smaller encounters get their reply, but the build still waited 1.5 s with 10,000 battles, and 5 s with 30,000. When the 70 battles all used the same names, the reply came in 12 s and the build waited 0.2 s at most.
+
+### For the owner to decide
+
+README.md or NOTES.md gives the rule behind each of these, and I saw each happen.
+
+- **A raid that stacks one effect is left out of averages.** Twelve allies each cast `expose 1% stacks=100` on the ogre 84 times. The game holds 100 stacks, but the server keeps up to 100 for each caster. So the battle has `too_many_casts ogre`.
+- **A boost for one attack covers only the first target of a sweep.** Under `boost 100% hits=1`, the knight hits two enemies for 200 each in one tick. The bard gets 100, where a game that boosts the whole attack owes her 200. There's no flaw.
+- **A charmed character's hits on its own party count as `contribution`.** The knight hits the ogre for 100, joins the foes, hits the bard for 300 and rejoins. He has `contribution=400 friendly_fire=0`.
+- **An enemy's needless cast halves a supporter's credit.** The bard casts `boost 50%` on the knight, and then the ogre casts the same. A hit of 150 gives the bard 25 and not 50.
+- **Team names that look alike are different teams.** If the bard's `パーティ` has a combining mark and the knight's doesn't, she has `support=0 never_helped=1`, with no flaw. No reply shows the teams.
+- **EXPLAIN doesn't warn of a missing event.** Until the bard's CAST arrives, a hit of 150 gives just `attacker credit=150`.
+- **"About a minute" is for short names and no groups.** A battle at the limits took 96 s here. With Japanese names of about 94 bytes, and a group for each effect, it took 215 s.
+
+### What I tried
+
+All of it was over TCP, against the built server.
+
+- SIGTERM, SIGINT and SIGHUP while six builds streamed, writes that failed part way and then worked again, and the data folder removed, moved and replaced while in use. Nothing got `OK` that wasn't saved.
+- 74 single flipped bits in the data files. Each gave the same averages, `ERR down` or a refusal to start.
+- 600 battles stored by the server from before guards. Today's gave the same rules and figures, and took a correction to `guard`. The old one then refused to start, as README.md warns.
+- 2,378 battles with odd names, including prefixes of each other, U+10FFFF and the protocol's own words. BATTLES listed each once, and REPORT and AVERAGES kept them apart.
+- Builds that pause for up to 15 minutes, close their sending side, or send 100,000 events before they read. One that hangs up without reading leaves a gap, which MISSING lists. A blank line or a Shift JIS name gets `ERR unknown`.
+- One correction sent at once to 1,000 rulebooks, and to 365 full ones. A build that streamed beside eight replays at the limits never waited 0.2 s for a battle.
