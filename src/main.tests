@@ -411,6 +411,32 @@ test "an opening is left out of averages until its battle's later events have ar
   })
 }
 
+// The knight hits for 100 at this tick, which should be 1, and then at ticks 2 and 3.
+fn three_hit_lines(name: Str, first_tick: Int) -> List<Text> {
+  timed_lines(name, [
+    "{first_tick} HIT knight ogre 100 1000",
+    "2 HIT knight ogre 100 1000",
+    "3 HIT knight ogre 100 1000",
+    "4 END",
+  ])
+}
+
+test "an opening that a wrong tick cuts short is left out of averages" {
+  with_server(() => {
+    stream("build", three_hit_lines("a", 1) + three_hit_lines("b", 999))
+    for (first, dealt) in [(10, "300.00"), (2, "100.00")] {
+      reply = send("designer", "AVERAGES cave v1 first={first}")
+      expect reply.lines()[1] == "battles counted=1 left_out=1"
+      expect figure(reply, "knight", "dealt") == dealt
+      expect reply.ends_with("\nleft_out b clock_went_back")
+    }
+
+    report = send("designer", "REPORT b first=10")
+    expect report.starts_with("OK 4\nflaw clock_went_back\n")
+    expect report.count("=0") == report.count("=")
+  })
+}
+
 // ## Rounding
 
 // Ann deals these hits under Bo's song, from event 5 on.

@@ -109,6 +109,22 @@ test "an opening doesn't resume when the clock goes back into it" {
   expect opening(log, 5).board.score("knight").dealt == 321
 }
 
+test "a clock that goes back only after the opening is its last flaw" {
+  var log = battle_of([
+    "1 HIT knight ogre 100 1000",
+    "2 CAST bard knight doom",
+    "50 HIT knight ogre 100 1000",
+    "40 HIT knight ogre 100 1000",
+    "60 END",
+  ])
+  expect opening(log, 10).flaws == [:no_rule("doom"), :clock_went_back]
+  expect opening(log, 10).board.score("knight").dealt == 100
+  expect opening(log, 2).flaws == [:clock_went_back]
+
+  (log[5].tick, log[6].tick) = (40, 50)
+  expect opening(log, 2).flaws.is_empty()
+}
+
 test "an event with an earlier tick than the first is in the opening" {
   var log = song_battle()
   log[0].tick = 8
