@@ -11,6 +11,11 @@ pub spec fn is_whole(log: [Event]) -> Bool {
     and every i, event in log { event.number == i + 1 }
 }
 
+// Whether any event has an earlier tick than the one before it.
+pub spec fn clock_goes_back(log: [Event]) -> Bool {
+  any at in 1..log.size { log[at].tick < log[at - 1].tick }
+}
+
 // Whether the action is by or on the character, who should therefore have joined.
 pub spec fn involves(action: Action, character: Name) -> Bool {
   match action {

@@ -41,9 +41,17 @@ pub fn report(battle: Battle, book: Rulebook, log: [Event], first: Span? = none)
   claim result.flaws.has(:missing_events) == not history.is_whole(log)
   claim result.flaws.has(:disputed) == battle.is_disputed
 
+  // The clock is judged over the whole battle. So an opening with no flaw wasn't cut short: every
+  // event that it leaves out really is later.
+  claim result.flaws.has(:clock_went_back) == history.clock_goes_back(log)
+  claim if result.flaws.is_empty() and first is some(span) {
+    every at in played..log.size { log[at].tick >= log[0].tick + span }
+  }
+
   // Every other flaw points to a played event that's at fault. So a whole, sound battle has none.
   claim every flaw in result.flaws {
-    flaw is :missing_events | :disputed or any at in 0..played { is_at_fault(book, log, at, flaw) }
+    flaw is :missing_events | :disputed | :clock_went_back
+      or any at in 0..played { is_at_fault(book, log, at, flaw) }
   }
 
   // And no played event that makes no sense goes unnoticed.
