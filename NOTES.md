@@ -1,7 +1,7 @@
 # Notes
 
 ## Open questions
-- **Should an opening count in averages when its battle lacks only later events, or its END?** Had the battle ended there, it would be whole. But rule 3 and SPEC.md leave out every battle with missing events, and the ticket for `first=` doesn't lift that. So the opening has `missing_events`, and is left out.
+None.
 
 ## Rules that must always hold
 1. The credits for a hit add up exactly to the health it removed, and nobody's is negative.
@@ -17,6 +17,7 @@
 11. Below the limit on active casts, correcting an `other` to a guard or a weakening changes nobody's credit for damage or healing.
 12. An opening's credits, for damage and for what was prevented, are exactly the sum of the EXPLAINs of its hits.
 13. An opening that takes in the whole battle gives the same reply as a request without `first=`.
+14. A battle whose clock goes back never counts in any average.
 
 ## Other rules that a user would notice
 - Boosts add up, exposures add up, and the two totals multiply. Guards and weakenings take no part in dividing the damage that was dealt.
@@ -42,7 +43,7 @@
 - Names are compared byte for byte.
 - A flawed battle is still reported, without the events that can't be played. EXPLAIN doesn't repeat its flaws.
 - A disputed battle's opening is disputed too, wherever the conflict was.
-- An event after the opening stays out of it, and is no flaw in it, even if its tick goes back to within the first N.
+- An event after the opening stays out of it, even if its tick goes back to within the first N.
 - Until event 1 arrives, an opening counts from the lowest-numbered event that has.
 - A corrected rule changes old reports, so a rebalanced build should name a new rulebook.
 - Builds are the studio's own, and are trusted. They have no quotas. In a conflict, the first version is kept and the battle stays disputed for good.

@@ -127,10 +127,10 @@ The reply has its usual form, with the figures that the battle would have had if
 
 - A cast that helps only later has `never_helped`.
 - A character who first joins later isn't listed, and that battle isn't among its `battles`.
-- Later events aren't played, so they can't give the opening a `no_rule`, `not_joined`, `too_many_casts` or `clock_went_back`. An average of openings may therefore count more battles than the full one.
+- Later events aren't played, so they can't give the opening a `no_rule`, `not_joined` or `too_many_casts`. An average of openings may therefore count more battles than the full one.
 - A battle that's over sooner is taken in full.
 
-**`missing_events` and `disputed` still go by the whole battle.** An opening is left out of averages until all of its battle has arrived, up to the END.
+**`missing_events`, `disputed` and `clock_went_back` go by the whole battle.** An opening is left out of averages until all of its battle has arrived, up to the END. If the clock goes back anywhere, an opening may have stopped in the wrong place. That flaw comes last if the clock goes back only after the opening.
 
 ## What's proved, and what isn't
 
@@ -155,7 +155,7 @@ These are proved:
 - **A hit on an enemy adds exactly its credits to the scores,** for damage and for what was prevented, and no other event changes those. A battle's contributions add up to the damage dealt.
 - **An opening stops just before the first event that's N or more ticks after the battle's first.** All the events are played if there's no such event, or no `first=`. That an opening lists nobody who joins later, and that one which takes in the whole battle gives the plain reply, are only tested.
 - **A report has each hit and heal once,** if its characters had joined. An opening has just its own. A hit on an enemy is in both the attacker's `dealt` and the target's `taken`. Every point of a heal is restored or wasted, and none is wasted until the target is at full health. The counts of `casts` and `never_helped` are only tested.
-- **A report has `missing_events` just when an event is missing,** and `disputed` just when the battle is, with or without `first=`. Every other flaw points to an event that's at fault, within the opening if one was asked for, so a whole, sound battle has none. A battle or an opening in which the clock goes back, or that lacks a rule or a JOIN, always has one. `too_many_casts` takes at least 1,000 active casts on one character, and what happens at that limit is only tested.
+- **A report has `missing_events` just when an event is missing,** `disputed` just when the battle is, and `clock_went_back` just when its clock goes back anywhere, with or without `first=`. An opening with no flaw has every event of its first N ticks. Every other flaw points to an event that's at fault, within the opening if one was asked for, so a whole, sound battle has none. A battle or an opening that lacks a rule or a JOIN always has one. `too_many_casts` takes at least 1,000 active casts on one character, and what happens at that limit is only tested.
 - **`BATTLES`, `MISSING` and `REPORT` agree on whether a battle is whole,** since every write keeps a battle's tallies equal to its stored events. The gaps are just the numbers that haven't arrived.
 - **A report with a flaw changes no average.** Any other adds each of its figures once, and a mean is that sum over the counted battles that the character joined, to the nearest hundredth. Finding an encounter's battles is only tested.
 - **No request changes or removes a stored event,** removes a battle, moves it to another encounter or rulebook, or clears its dispute. Those are also checked on every write. An event that fits its battle is stored as it was sent, a repeat changes nothing, and any other disputes the battle. That `OK` is sent just for those that were stored, and that they survive a crash, are only tested.

@@ -104,8 +104,8 @@ test "an opening doesn't resume when the clock goes back into it" {
     "2 HIT knight ogre 300 1000",
     "5 END",
   ])
-  expect opening(log, 4).flaws.is_empty() and opening(log, 4).board.score("knight").dealt == 1
-  expect opening(log, 5).flaws == [:clock_went_back]
+  expect opening(log, each(4, 5)).flaws == [:clock_went_back]
+  expect opening(log, 4).board.score("knight").dealt == 1
   expect opening(log, 5).board.score("knight").dealt == 321
 }
 

@@ -66,7 +66,9 @@ pub fn report(battle: Battle, book: Rulebook, log: [Event], first: Span? = none)
   var flaws = List<Flaw>()
   if not is_whole(log) { flaws.push(:missing_events) }
   if battle.is_disputed { flaws.push(:disputed) }
-  Report { flaws: flaws + replay.flaws.keys(), board: replay.board }
+  flaws.append(replay.flaws.keys())
+  if clock_goes_back(log) { flaws.push_unique(:clock_went_back) }
+  Report { flaws, board: replay.board }
 }
 
 // Returns how many events come before the first that's this many ticks or more into the battle.
@@ -123,6 +125,15 @@ fn is_whole(log: [Event]) -> Bool {
   }
 
   log.last() is some(last) and last.action is :end
+}
+
+fn clock_goes_back(log: [Event]) -> Bool {
+  claim result == history.clock_goes_back(log)
+  claim result or every j in 0..log.size {
+    every i in 0..j { log[i].tick <= log[j].tick }
+  }
+
+  not log.map(event => event.tick).is_sorted()
 }
 
 // Returns none unless the event with this number is a hit that can be played.
