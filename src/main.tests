@@ -437,6 +437,48 @@ test "an opening that a wrong tick cuts short is left out of averages" {
   })
 }
 
+// ## An explanation's flaws
+
+test "an explanation warns of an earlier event that's missing, and not of a later one" {
+  with_server(() => {
+    set_song(50)
+    stream("build", timed_lines("b1", []) + ["EVENT b1 5 2 HIT knight ogre 150 1000"])
+    expect send("designer", "EXPLAIN b1 5") == "OK 2\nflaw missing_events\nattacker credit=150"
+
+    stream("build", ["EVENT b1 4 1 CAST bard knight song", "EVENT b1 8 9 END"])
+    expect send("designer", "EXPLAIN b1 5")
+      == "OK 2\nattacker credit=100\neffect bard song credit=50"
+  })
+}
+
+test "an explanation warns of an earlier cast until it has a rule" {
+  with_server(() => {
+    stream("build", timed_lines("b1", [
+      "1 HIT knight ogre 100 1000",
+      "1 CAST bard knight doom",
+      "1 HIT knight ogre 150 1000",
+      "1 END",
+    ]))
+    expect send("designer", "EXPLAIN b1 4") == "OK 1\nattacker credit=100"
+    expect send("designer", "EXPLAIN b1 5").starts_with("ERR not_a_hit")
+    expect send("designer", "EXPLAIN b1 6") == "OK 2\nflaw no_rule doom\nattacker credit=150"
+
+    expect send("designer", "RULE v1 doom other") == "OK"
+    expect send("designer", "EXPLAIN b1 6") == "OK 1\nattacker credit=150"
+  })
+}
+
+test "an explanation warns of a later conflict, and of a clock that goes back later" {
+  with_server(() => {
+    stream("build", three_hit_lines("b", 999))
+    expect send("designer", "EXPLAIN b 4") == "OK 2\nflaw clock_went_back\nattacker credit=100"
+
+    expect send("build", "EVENT b 6 3 HIT knight ogre 7 1000").starts_with("ERR conflict")
+    expect send("designer", "EXPLAIN b 4")
+      == "OK 3\nflaw disputed\nflaw clock_went_back\nattacker credit=100"
+  })
+}
+
 // ## Rounding
 
 // Ann deals these hits under Bo's song, from event 5 on.
