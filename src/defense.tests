@@ -2,7 +2,7 @@
 import ./battles { Battle }
 import ./replay
 import ./replies
-import ./samples { book_of, log_of }
+import ./samples { book_of, credits_of, log_of }
 import ./scoreboard { Scoreboard }
 
 const ward = "CAST priest knight ward"
@@ -21,7 +21,7 @@ fn fight(rules: [Str], actions: [Text]) -> Fought {
   report = replay.report(Battle("cave", "v1"), book, log)
   expect report.flaws.is_empty()
   hits = log.filter_map(event => if event.action is :hit(_) {
-    replay.explain(book, log, event.number)
+    credits_of(book, log, event.number)
   } else {
     none
   })

@@ -11,6 +11,11 @@ pub spec fn is_whole(log: [Event]) -> Bool {
     and every i, event in log { event.number == i + 1 }
 }
 
+// Whether events 1 to `count` have all arrived.
+pub spec fn has_first(log: [Event], count: Int) -> Bool {
+  every at in 0..count { log.get(at) is some(event) and event.number == at + 1 }
+}
+
 // Whether any event has an earlier tick than the one before it.
 pub spec fn clock_goes_back(log: [Event]) -> Bool {
   any at in 1..log.size { log[at].tick < log[at - 1].tick }

@@ -4,12 +4,11 @@ import error
 import server/store
 import ./averages { Averages }
 import ./battles { Battle }
-import ./credit { Credits }
 import ./events { Event, EventNumber }
 import ./names { Name }
 import ./protocol { Query }
 import ./rejection { Rejection }
-import ./replay { Report }
+import ./replay { Explanation, Report }
 import ./replies
 import ./rulebook { Rulebook, Span }
 import ./state { database, State }
@@ -24,7 +23,7 @@ pub fn run(query: Query) -> List<Text> {
     :battles(after) => store.read_state(snapshot, state => list_battles(state, after))
     :missing(battle) => store.read_state(snapshot, state => list_gaps(state, battle))
     :report(battle, first) => replies.report_lines(report(snapshot, battle, first))
-    :explain(battle, number) => replies.credit_lines(explain(snapshot, battle, number))
+    :explain(battle, number) => replies.explanation_lines(explain(snapshot, battle, number))
     :averages(encounter, book, first) =>
       replies.average_lines(average(snapshot, encounter, book, first))
   }
@@ -56,9 +55,9 @@ fn average(snapshot: Frozen<State>, encounter: Name, book: Name, first: Span?) -
   all
 }
 
-fn explain(snapshot: Frozen<State>, name: Name, number: EventNumber) -> Credits {
-  (_, book, log) = load(snapshot, name)
-  cores.compute(() => replay.explain(book, log, number) else fail Rejection.not_a_hit)
+fn explain(snapshot: Frozen<State>, name: Name, number: EventNumber) -> Explanation {
+  (battle, book, log) = load(snapshot, name)
+  cores.compute(() => replay.explain(battle, book, log, number) else fail Rejection.not_a_hit)
     else fail canceled()
 }
 

@@ -8,6 +8,7 @@ import ./events { Action, Event, Heal, Hit }
 import ./names { Name }
 import ./replay { Report }
 import ./rulebook { Modifier, Percent, Recast, Rulebook, Side }
+import ./samples { credits_of }
 import ./scoreboard { EffectScore, Score }
 
 type Who = ann | bo | cy | dee | ogre | imp
@@ -214,7 +215,7 @@ fn Referee.total_strength(self, casts: [Held]) -> Int {
 
 fn Referee.hit(edit self, attacker: Who, target: Who, damage: Health, health: Health) {
   @record(:hit(Hit { attacker: attacker.name, target: target.name, damage, health }))
-  credits = replay.explain(@book(), @log, @log.size) else panic("a hit wasn't explained")
+  credits = credits_of(@book(), @log, @log.size) else panic("a hit wasn't explained")
   removed = min(damage, health)
   (boosts, exposures) = (@held_by(attacker, :boost), @held_by(target, :expose))
   (weakenings, guards) = (@held_by(attacker, :weaken), @held_by(target, :guard))
@@ -439,8 +440,8 @@ test "each hit is explained as the referee has it, and the report adds them up" 
 
   // Later events don't change how a hit is explained, and only a hit is.
   for i, event in log {
-    explained = replay.explain(book, log, event.number)
-    expect explained == replay.explain(book, log[..i + 1], event.number)
+    explained = credits_of(book, log, event.number)
+    expect explained == credits_of(book, log[..i + 1], event.number)
     expect (explained is not none) == (event.action is :hit(_))
   }
 }
@@ -485,7 +486,7 @@ test "correcting an `other` to a guard or a weakening changes no credit for dama
 
 fn credit_under(book: Rulebook, log: [Event]) -> (List<List<Int>>, List<(Int, List<Earning>)>) {
   scores = replay.report(Battle("cave", "v1"), book, log).board.characters.values()
-  hits = log.filter_map(event => replay.explain(book, log, event.number))
+  hits = log.filter_map(event => credits_of(book, log, event.number))
   (
     scores.map(
       each => [

@@ -136,19 +136,43 @@ fn clock_goes_back(log: [Event]) -> Bool {
   not log.map(event => event.tick).is_sorted()
 }
 
+pub data Explanation { flaws: List<Flaw>, credits: Credits }
+
 // Returns none unless the event with this number is a hit that can be played.
-pub fn explain(book: Rulebook, log: [Event], number: EventNumber) -> Credits? {
-  // Every hit between characters who have joined is explained, fairly and in full.
+pub fn explain(battle: Battle, book: Rulebook, log: [Event], number: EventNumber) -> Explanation? {
+  // Every hit between characters who have joined is explained, fairly and in full, and with a
+  // warning if its credits can't be trusted.
   claim if log.find_where(event => event.number == number) is some(at)
       and history.hit_at(log, at) is some(hit) {
-    result is some(credits) and accounts_for(book, log, at, hit, credits)
+    result is some(explained)
+      and accounts_for(book, log, at, hit, explained.credits)
+      and warns_rightly(explained.flaws, battle, book, log, at + 1)
   } else {
     result is none
   }
 
   at = try log.find_where(event => event.number == number)
   var replay = play_first(book, log, at)
-  replay.play(book, log, at) catch _ { none }
+  credits = try (replay.play(book, log, at) catch _ { none })
+  Explanation { flaws: [], credits }
+}
+
+// Whether these are the warnings that figures from the first `count` events call for.
+spec fn warns_rightly(
+  flaws: [Flaw],
+  battle: Battle,
+  book: Rulebook,
+  log: [Event],
+  count: Int,
+) -> Bool {
+  flaws.has(:missing_events) == not history.has_first(log, count)
+    and flaws.has(:disputed) == battle.is_disputed
+    and flaws.has(:clock_went_back) == history.clock_goes_back(log)
+    and (not flaws.is_empty() or every at in 0..count { makes_sense(book, log, at) })
+    and every flaw in flaws {
+      flaw is :missing_events | :disputed | :clock_went_back
+        or any at in 0..count { is_at_fault(book, log, at, flaw) }
+    }
 }
 
 // An effect earns credit only while it's active, and only for an ally's hit on an enemy or, if it

@@ -3,7 +3,7 @@ import ./averages { Averages }
 import ./battles { Battle, Gap }
 import ./credit { Credits, Earning }
 import ./names { Name }
-import ./replay { Flaw, Report }
+import ./replay { Explanation, Flaw, Report }
 import ./rulebook { Rule, Rulebook }
 import ./scoreboard { CharacterMeasure, EffectMeasure, EffectScore, Score }
 
@@ -37,8 +37,10 @@ pub fn report_lines(report: Report) -> List<Text> {
   characters = report.board.characters.map(character_line)
   effects =
     report.board.effects.map(((caster, effect), score) => effect_line(caster, effect, score))
-  report.flaws.map(flaw => "flaw {describe(flaw)}") + characters.sorted() + effects.sorted()
+  report.flaws.map(flaw_line) + characters.sorted() + effects.sorted()
 }
+
+fn flaw_line(flaw: Flaw) -> Text { "flaw {describe(flaw)}" }
 
 fn describe(flaw: Flaw) -> Text {
   match flaw {
@@ -59,6 +61,10 @@ fn character_line(name: Name, score: Score) -> Text {
 fn effect_line(caster: Name, effect: Name, score: EffectScore) -> Text {
   fields = EffectMeasure.all.map(measure => "{measure.name}={score.measure(measure)}")
   "effect {caster} {effect} {fields.join(" ")}"
+}
+
+pub fn explanation_lines(explanation: Explanation) -> List<Text> {
+  explanation.flaws.map(flaw_line) + credit_lines(explanation.credits)
 }
 
 pub fn credit_lines(credits: Credits) -> List<Text> {

@@ -6,7 +6,7 @@ import ./events { Event, Hit }
 import ./names { Name }
 import ./replay
 import ./rulebook { Side }
-import ./samples { book_of, log_of }
+import ./samples { book_of, credits_of, log_of }
 import ./scoreboard { Scoreboard }
 
 fn hits(damages: [Int], attacker: Str = "ann") -> List<Text> {
@@ -30,7 +30,7 @@ fn board_after(rules: [Str], actions: [Text]) -> Scoreboard {
 // Returns what Bo earns from each hit, as it's explained.
 fn explained(rules: [Str], actions: [Text]) -> List<Int> {
   (book, log) = (book_of(rules), battle_of(actions))
-  log.filter_map(event => replay.explain(book, log, event.number)).map(credits => {
+  log.filter_map(event => credits_of(book, log, event.number)).map(credits => {
     shares = credits.earnings.flat_map(earning => earning.shares)
     shares.filter(share => share.caster == "bo").sum(share => share.amount)
   })

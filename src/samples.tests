@@ -1,6 +1,7 @@
 // Builds rulebooks and battles for tests, from lines as a client would write them.
 import ./battles { Battle }
-import ./events { Event }
+import ./credit { Credits }
+import ./events { Event, EventNumber }
 import ./protocol
 import ./replay { Report }
 import ./rulebook { Rulebook }
@@ -44,3 +45,7 @@ pub fn usual_book() -> Rulebook {
 }
 
 pub fn report_on(log: [Event]) -> Report { replay.report(Battle("cave", "v1"), usual_book(), log) }
+
+pub fn credits_of(book: Rulebook, log: [Event], number: EventNumber) -> Credits? {
+  replay.explain(Battle("cave", "v1"), book, log, number)?.credits
+}
