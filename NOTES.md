@@ -18,6 +18,7 @@ None.
 12. An opening's credits, for damage and for what was prevented, are exactly the sum of the EXPLAINs of its hits.
 13. An opening that takes in the whole battle gives the same reply as a request without `first=`.
 14. A battle whose clock goes back never counts in any average.
+15. EXPLAIN never gives credits without a warning when an earlier event is missing or couldn't be played. A whole battle with no flaw gets no warning.
 
 ## Other rules that a user would notice
 - Boosts add up, exposures add up, and the two totals multiply. Guards and weakenings take no part in dividing the damage that was dealt.
@@ -41,7 +42,7 @@ None.
 - A guard or a weakening that's outdone in its group earns no rescue. One whose share is rounded down to 0 does, and has helped.
 - A character and its effects are averaged over the counted battles that it joined, to two places, with a half rounded up.
 - Names are compared byte for byte.
-- A flawed battle is still reported, without the events that can't be played. EXPLAIN doesn't repeat its flaws.
+- A flawed battle is still reported, without the events that can't be played.
 - A disputed battle's opening is disputed too, wherever the conflict was.
 - An event after the opening stays out of it, even if its tick goes back to within the first N.
 - Until event 1 arrives, an opening counts from the lowest-numbered event that has.

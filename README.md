@@ -53,7 +53,7 @@ A request is one line of UTF-8. The reply is `OK`, or `OK n` and n more lines, o
 | `RULES rulebook` | designer | Lists the rules. |
 | `BATTLES [after]` | designer | Lists 1,000 battles by name. Pass the last name for more. |
 | `REPORT battle [first=N]` | designer | Lists the battle's flaws, characters and effects. |
-| `EXPLAIN battle number` | designer | Lists the credits for one hit, and then what each earner's each effect prevented. |
+| `EXPLAIN battle number` | designer | Lists one hit's flaws, its credits, and then what each earner's each effect prevented. |
 | `AVERAGES encounter rulebook [first=N]` | designer | Gives the report's figures as means per battle, and lists the battles left out. |
 | `QUIT` | either | Closes the connection. |
 
@@ -95,6 +95,13 @@ In each hit, each effect and each of its casters gets its exact share rounded up
 A character's `contribution` is its `own` part of what it `dealt`, plus its `support` of allies' hits. A cast `never_helped` if it counted in no hit by its caster's team that hurt an enemy. A guard or a weakening has helped once it earns an exact share above zero.
 
 A battle with any flaw is left out of averages. The flaws are `missing_events`, `disputed` (it was sent two ways, or has an event after its END), `clock_went_back`, `no_rule`, `not_joined` and `too_many_casts`. It counts again once the missing event or rule is supplied.
+
+`EXPLAIN` begins with a `flaw` line for each reason not to trust that hit's credits, once each and in this order:
+
+1. `missing_events`, if an event numbered before the hit is missing.
+2. `disputed`, if the battle is.
+3. The flaws of the events up to and including the hit, as `REPORT` orders them.
+4. `clock_went_back`, if the clock goes back only later.
 
 ## How prevented damage is credited
 
@@ -156,6 +163,7 @@ These are proved:
 - **An opening stops just before the first event that's N or more ticks after the battle's first.** All the events are played if there's no such event, or no `first=`. That an opening lists nobody who joins later, and that one which takes in the whole battle gives the plain reply, are only tested.
 - **A report has each hit and heal once,** if its characters had joined. An opening has just its own. A hit on an enemy is in both the attacker's `dealt` and the target's `taken`. Every point of a heal is restored or wasted, and none is wasted until the target is at full health. The counts of `casts` and `never_helped` are only tested.
 - **A report has `missing_events` just when an event is missing,** `disputed` just when the battle is, and `clock_went_back` just when its clock goes back anywhere, with or without `first=`. An opening with no flaw has every event of its first N ticks. Every other flaw points to an event that's at fault, within the opening if one was asked for, so a whole, sound battle has none. A battle or an opening that lacks a rule or a JOIN always has one. `too_many_casts` takes at least 1,000 active casts on one character, and what happens at that limit is only tested.
+- **An explanation always has a flaw if an earlier event is missing, or lacks a rule or a JOIN.** It has `missing_events` just when one before the hit is missing, and `disputed` and `clock_went_back` just when a report does. Every other flaw points to an event that's at fault, up to the hit. That it warns of `too_many_casts`, and that any reply lists every flaw once and in order, are only tested.
 - **`BATTLES`, `MISSING` and `REPORT` agree on whether a battle is whole,** since every write keeps a battle's tallies equal to its stored events. The gaps are just the numbers that haven't arrived.
 - **A report with a flaw changes no average.** Any other adds each of its figures once, and a mean is that sum over the counted battles that the character joined, to the nearest hundredth. Finding an encounter's battles is only tested.
 - **No request changes or removes a stored event,** removes a battle, moves it to another encounter or rulebook, or clears its dispute. Those are also checked on every write. An event that fits its battle is stored as it was sent, a repeat changes nothing, and any other disputes the battle. That `OK` is sent just for those that were stored, and that they survive a crash, are only tested.

@@ -63,12 +63,25 @@ pub fn report(battle: Battle, book: Rulebook, log: [Event], first: Span? = none)
   claim result.board.has_deeds(log, played)
 
   replay = play_first(book, log, opening_size(log, first))
+  Report { flaws: list_flaws(battle, log, is_whole(log), replay.flaws), board: replay.board }
+}
+
+// Puts a reply's flaws in order. `met` has those of the events that were played for it.
+fn list_flaws(battle: Battle, log: [Event], has_arrived: Bool, met: Set<Flaw>) -> List<Flaw> {
+  claim every flaw: Flaw {
+    result.has(flaw)
+      == (met.has(flaw)
+        or (flaw is :missing_events and not has_arrived)
+        or (flaw is :disputed and battle.is_disputed)
+        or (flaw is :clock_went_back and history.clock_goes_back(log)))
+  }
+
   var flaws = List<Flaw>()
-  if not is_whole(log) { flaws.push(:missing_events) }
+  if not has_arrived { flaws.push(:missing_events) }
   if battle.is_disputed { flaws.push(:disputed) }
-  flaws.append(replay.flaws.keys())
+  flaws.append(met.keys())
   if clock_goes_back(log) { flaws.push_unique(:clock_went_back) }
-  Report { flaws, board: replay.board }
+  flaws
 }
 
 // Returns how many events come before the first that's this many ticks or more into the battle.
@@ -120,11 +133,17 @@ spec fn makes_sense(book: Rulebook, log: [Event], at: Int) -> Bool {
 fn is_whole(log: [Event]) -> Bool {
   claim result == history.is_whole(log)
 
+  has_no_gap(log) and log.last() is some(last) and last.action is :end
+}
+
+fn has_no_gap(log: [Event]) -> Bool {
+  claim result == history.has_first(log, log.size)
+
   for i, event in log {
     if event.number != i + 1 { return false }
   }
 
-  log.last() is some(last) and last.action is :end
+  true
 }
 
 fn clock_goes_back(log: [Event]) -> Bool {
@@ -154,7 +173,8 @@ pub fn explain(battle: Battle, book: Rulebook, log: [Event], number: EventNumber
   at = try log.find_where(event => event.number == number)
   var replay = play_first(book, log, at)
   credits = try (replay.play(book, log, at) catch _ { none })
-  Explanation { flaws: [], credits }
+  prove replay.has_true_flaws(book, log, at + 1)
+  Explanation { flaws: list_flaws(battle, log, has_no_gap(log[..at + 1]), replay.flaws), credits }
 }
 
 // Whether these are the warnings that figures from the first `count` events call for.

@@ -138,6 +138,17 @@ test "a character holds 1,000 casts at once, and expired ones don't count" {
   expect report_on(log_of(lines.map(line => line[..]))).flaws == expected
 }
 
+test "a hit's explanation warns of an earlier cast that didn't fit" {
+  var lines = List<Text>()
+  for i in 0..=max_active_casts { lines += ["1 JOIN bard{i} party", "1 CAST bard{i} ann song"] }
+  lines.push("2 HIT ann ogre 150 999")
+
+  log = log_of(lines.map(line => line[..]))
+  explanation = explain(Battle("cave", "v1"), samples.usual_book(), log, log.size)
+    else panic("the hit wasn't explained")
+  expect explanation.flaws == [:too_many_casts("ann")]
+}
+
 test "a character with 1,000 casts can still have one replaced by its caster" {
   var lines = List<Text>()
   for i in 0..max_active_casts { lines += ["1 JOIN bard{i} party", "1 CAST bard{i} ann song"] }
