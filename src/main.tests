@@ -57,6 +57,20 @@ test "a line that isn't a command closes the connection, and the lines after it 
   })
 }
 
+test "a name in Shift JIS is told that it isn't UTF-8, and closes the connection" {
+  knight: List<u8> = [0x8B, 0x52, 0x8E, 0x6D]
+  lines = concat(["EVENT b1 1 0 JOIN ", knight, " party\nEVENT b1 2 0 END\n"])
+  with_server(() => {
+    expect write_bytes("stranger", lines, 1s).bytes().starts_with("ERR denied")
+
+    reply = write_bytes("build", concat(["{auth_line("build")}BATTLE b1 cave v1\n", lines]), 1s)
+    expect reply.bytes() == "OK\nOK\nERR encoding the line is not UTF-8\n"
+    expect reply.is_closed()
+    expect send("build-2", "MISSING b1") == "OK 1\nmissing 1 end"
+    expect send("build-2", "EVENT b1 1 0 JOIN 騎士 party") == "OK"
+  })
+}
+
 test "a client without a valid token for its role is turned away" {
   with_server(() => {
     for i, first in [
