@@ -21,6 +21,9 @@ pub type Query =
   | averages(encounter: Name, book: Name, first: Span?)
 
 pub fn parse(line: [u8]) -> Request {
+  // A line is told that it isn't UTF-8 just when it isn't, whatever else is wrong with it.
+  claim (fails :encoding) == (line.utf8() is none)
+
   text = line.utf8() else fail Rejection.unknown
   words = text.words().list()
   match words[..] {

@@ -1,6 +1,7 @@
 // Why a request was rejected. The client gets "ERR", the case's name and its explanation.
 pub table Rejection | explanation: Str {
   unknown           | "there is no such command"
+  encoding          | "the line is not UTF-8"
   denied            | "begin with AUTH, a role and a valid token, and wait after several wrong tries"
   forbidden         | "only a designer may do that"
   args              | "the command has the wrong arguments"
