@@ -41,7 +41,7 @@ After an `OK` for each line, the report is:
 
 ## The protocol
 
-A request is one line of UTF-8. The reply is `OK`, or `OK n` and n more lines, or `ERR word explanation`. Replies come in order, so a client needn't wait for one before it sends more, but it has to read them. A write is on disk by the time it gets `OK`, and is always safe to send again. The server closes the connection after `ERR denied`, `unknown`, `too_long`, `busy` or `down`, after 30 idle minutes, and if a line takes 30 seconds to arrive. So a build that may be paused should send whole lines.
+A request is one line of UTF-8. The reply is `OK`, or `OK n` and n more lines, or `ERR word explanation`. Replies come in order, so a client needn't wait for one before it sends more, but it has to read them. A write is on disk by the time it gets `OK`, and is always safe to send again. The server closes the connection after `ERR denied`, `unknown`, `encoding` (the line isn't UTF-8), `too_long`, `busy` or `down`, after 30 idle minutes, and if a line takes 30 seconds to arrive. So a build that may be paused should send whole lines.
 
 | Request | Who | What it does |
 |-|-|-|

@@ -24,7 +24,7 @@ pub fn parse(line: [u8]) -> Request {
   // A line is told that it isn't UTF-8 just when it isn't, whatever else is wrong with it.
   claim (fails :encoding) == (line.utf8() is none)
 
-  text = line.utf8() else fail Rejection.unknown
+  text = line.utf8() else fail Rejection.encoding
   words = text.words().list()
   match words[..] {
     ["RULE", book, effect, kind, ..] =>

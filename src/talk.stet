@@ -38,7 +38,8 @@ pub fn handle_connection(edit connection: listener.Connection, tokens: Tokens) {
     reply = respond(edit connection, role, line) catch e {
       match e {
         // The client may be speaking another protocol, so its later lines mustn't run.
-        Rejection(:unknown) => return connection.send(refusal(:unknown))
+        Rejection(reason) if reason is :unknown | :encoding =>
+          return connection.send(refusal(reason))
         Rejection(reason) => refusal(reason)
         error.Error(failure) => {
           Log.line("can't finish a request: {failure}")
