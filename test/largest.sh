@@ -1,30 +1,12 @@
 #!/bin/bash
 # Streams the longest battle with the largest amounts into the built server, beside 50 other builds.
 # Then kills the server, and checks that its figures are whole after a restart.
-# The test runner sets PROGRAM and PORT.
-set -e
-trap 'kill "$server" 2> /dev/null || true' EXIT
-
-export BUILD_TOKENS=nightly:test-token-of-a-build DESIGNER_TOKENS=aiko:test-token-of-a-designer
-
-connect() { exec 3<> "/dev/tcp/127.0.0.1/$PORT"; }
-
-start_server() {
-  "$PROGRAM" --listen "127.0.0.1:$PORT" &
-  server=$!
-  for _ in $(seq 300); do
-    (connect) 2> /dev/null && return
-    sleep 0.1
-  done
-  echo "the server didn't start"
-  exit 1
-}
+source "$(dirname "$0")/helpers.bash"
 
 # Prints battle $1 of encounter $2, with $3 events. Each hit deals $4, and a song has doubled it,
 # unless $5 gives another cast.
 battle_lines() {
   awk -v name="$1" -v encounter="$2" -v count="$3" -v damage="$4" -v cast="${5:-bo ann song}" 'BEGIN {
-    print "AUTH build test-token-of-a-build"
     print "BATTLE", name, encounter, "v1"
     print "EVENT", name, "1 0 JOIN ann party"
     print "EVENT", name, "2 0 JOIN bo party"
@@ -36,20 +18,7 @@ battle_lines() {
 }
 
 # Takes the same arguments, and fails unless every line gets OK.
-stream() (
-  connect
-  battle_lines "$@" >&3 &
-  lines=$(($3 + 2))
-  [ "$(timeout 120 head -n $lines <&3 | grep -cx OK)" = $lines ] || { echo "$1 was refused"; exit 1; }
-)
-
-# Sends the request $1 as a designer, and fails unless the reply contains $2.
-expect_reply() (
-  connect
-  printf 'AUTH designer test-token-of-a-designer\n%s\nQUIT\n' "$1" >&3
-  reply=$(timeout 120 tail -n +2 <&3)
-  [[ $reply == *"$2"* ]] || { echo "$1 gave $reply"; exit 1; }
-)
+stream() { battle_lines "$@" | send_all build; }
 
 start_server
 expect_reply 'RULE v1 song boost 100%' OK
@@ -84,5 +53,4 @@ expect_reply 'REPORT longest first=50005' 'effect bo song credit=250000000000000
 expect_reply 'AVERAGES keep v1 first=1000000000000000' 'prevented=69996499999766678.00'
 expect_reply 'AVERAGES cave v1 first=105' 'character bo battles=50 contribution=1000.00 '
 
-kill "$server"
-wait "$server" || { echo "the server didn't exit cleanly on SIGTERM"; exit 1; }
+stop_server
