@@ -3,6 +3,7 @@ set -e
 trap 'kill "$server" 2> /dev/null || true' EXIT
 
 export BUILD_TOKENS=nightly:test-token-of-a-build DESIGNER_TOKENS=aiko:test-token-of-a-designer
+reply_timeout=120
 
 connect() { exec 3<> "/dev/tcp/127.0.0.1/$PORT"; }
 
@@ -26,7 +27,7 @@ stop_server() {
 expect_reply() (
   connect
   printf 'AUTH designer test-token-of-a-designer\n%s\nQUIT\n' "$1" >&3
-  reply=$(timeout 120 tail -n +2 <&3)
+  reply=$(timeout "$reply_timeout" tail -n +2 <&3)
   [[ $reply == *"$2"* ]] || { echo "$1 gave $reply"; exit 1; }
 )
 
