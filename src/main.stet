@@ -13,6 +13,9 @@ import ./access
 import ./state { database }
 import ./talk
 
+// Nothing holds a version of the state while it waits, for a replay or for anything else.
+claim never uses saved_state.Database.state except [state.read_latest]
+
 data Options is cli.Cli {
   listen: net.Address,  // where builds and designers connect
   data: cli.File?,      // the folder that holds the rules and the battles (data by default)

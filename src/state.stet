@@ -1,4 +1,6 @@
 // The stored data, and the rule that every change to it has to follow.
+import error
+import server/marks
 import server/saved_state
 import server/store
 import ./battles { Battle }
@@ -24,6 +26,14 @@ pub type State {
 pub State is store.Tables
 
 pub const database = saved_state.Database<State>.new()
+
+// Reads the state as it is now. Writes soon make a version's rows unreadable, so no query may keep
+// one from one read to the next.
+pub fn read_latest<T: Copy + Owned, E: Copy>(
+  look: pure fn(State) -> T fails E | error.Error allowing marks.Rows,
+) -> T fails E | error.Error {
+  store.read_state(database.state(), state => look(state))
+}
 
 pub fn State.new() -> State { State {} }
 
