@@ -19,6 +19,7 @@ None.
 13. An opening that takes in the whole battle gives the same reply as a request without `first=`.
 14. A battle whose clock goes back never counts in any average.
 15. EXPLAIN never gives credits without a warning when an earlier event is missing or couldn't be played. A whole battle with no flaw gets no warning.
+16. No query fails because builds are writing, and each answer comes from one moment's battles and rules.
 
 ## Other rules that a user would notice
 - Boosts add up, exposures add up, and the two totals multiply. Guards and weakenings take no part in dividing the damage that was dealt.
@@ -46,6 +47,8 @@ None.
 - A disputed battle's opening is disputed too, wherever the conflict was.
 - An event after the opening stays out of it, even if its tick goes back to within the first N.
 - Until event 1 arrives, an opening counts from the lowest-numbered event that has.
+- AVERAGES goes by the battles and rules at the moment that it lists the encounter, which is when it starts.
+- A query waits for a slow disk for as long as it takes, and doesn't get `ERR down` for that.
 - A corrected rule changes old reports, so a rebalanced build should name a new rulebook.
 - Builds are the studio's own, and are trusted. They have no quotas. In a conflict, the first version is kept and the battle stays disputed for good.
 - Nobody can drop a battle, and rules are never deleted.

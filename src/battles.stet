@@ -54,7 +54,7 @@ pub spec fn Battle.tallies(self, numbers: [EventNumber]) -> Bool {
   }
 }
 
-fn Battle.is_whole(self) -> Bool { @has_end and @received == @highest }
+pub fn Battle.is_whole(self) -> Bool { @has_end and @received == @highest }
 
 pub proof fn is_complete_when_whole(battle: Battle, log: [Event]) {
   require battle.describes(log)

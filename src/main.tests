@@ -300,6 +300,30 @@ test "builds that send the same battles at once count each of them once" {
   })
 }
 
+test "an average comes from one moment, whatever is written while it's worked out" {
+  with_server(() => {
+    set_song(50)
+    var lines = battle_lines("b4", 10)
+    late = lines.remove(4)
+    stream(
+      "build",
+      battle_lines("b1", 50) + battle_lines("b2", 30) + battle_lines("b3", 70) + lines,
+    )
+
+    writes = ["RULE v1 song boost 100%", "EVENT b1 9 6 END", late[..], "EVENT b3 9 6 END"]
+    (average, _) =
+      simulate(only: [], () => tasks.all(song_average, () => send("writer", writes.join("\n"))))
+
+    // These are the answers before the writes, and after each.
+    expect [(3, "50.00"), (3, "75.00"), (2, "75.00"), (3, "55.00"), (2, "30.00")].any(
+      ((counted, credit)) => average.starts_with(
+        "battles counted={counted} left_out={4 - counted}; effect bo song credit={credit} "
+      )
+    )
+    expect song_average().starts_with("battles counted=2 left_out=2; effect bo song credit=30.00 ")
+  })
+}
+
 // The ogre faces a knight and a priest, and then these happen.
 fn defense_lines(name: Str, actions: [Str]) -> List<Text> {
   joins: List<Str> = ["JOIN knight party", "JOIN priest party", "JOIN ogre foes"]

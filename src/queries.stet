@@ -1,7 +1,6 @@
-// Answers the requests that read. Each answer comes from one version of the saved state.
+// Answers the requests that read. Each answer comes from one moment's battles and rules.
 import cores
 import error
-import server/store
 import ./averages { Averages }
 import ./battles { Battle }
 import ./events { Event, EventNumber }
@@ -11,21 +10,19 @@ import ./rejection { Rejection }
 import ./replay { Explanation, Report }
 import ./replies
 import ./rulebook { Rulebook, Span }
-import ./state { database, State }
+import ./state { State, read_latest }
 
 const battles_per_page = 1_000
 
 // Returns the lines of the listing.
 pub fn run(query: Query) -> List<Text> {
-  snapshot = database.state()
   match query {
-    :rules(book) => replies.rules(snapshot.rulebook(book))
-    :battles(after) => store.read_state(snapshot, state => list_battles(state, after))
-    :missing(battle) => store.read_state(snapshot, state => list_gaps(state, battle))
-    :report(battle, first) => replies.report_lines(report(snapshot, battle, first))
-    :explain(battle, number) => replies.explanation_lines(explain(snapshot, battle, number))
-    :averages(encounter, book, first) =>
-      replies.average_lines(average(snapshot, encounter, book, first))
+    :rules(book) => read_latest(state => replies.rules(state.rulebook(book)))
+    :battles(after) => read_latest(state => list_battles(state, after))
+    :missing(battle) => read_latest(state => list_gaps(state, battle))
+    :report(battle, first) => replies.report_lines(report(battle, first))
+    :explain(battle, number) => replies.explanation_lines(explain(battle, number))
+    :averages(encounter, book, first) => replies.average_lines(average(encounter, book, first))
   }
 }
 
@@ -41,28 +38,38 @@ fn list_gaps(state: State, name: Name) -> List<Text> {
 // ## Replays
 // These run on a helper thread, so that a long battle doesn't hold up the builds' streams.
 
-fn report(snapshot: Frozen<State>, name: Name, first: Span?) -> Report {
-  (battle, book, log) = load(snapshot, name)
+fn report(name: Name, first: Span?) -> Report {
+  (battle, book, log) = load(name)
   cores.compute(() => replay.report(battle, book, log, first)) else fail canceled()
 }
 
-fn average(snapshot: Frozen<State>, encounter: Name, book: Name, first: Span?) -> Averages {
+// The first read settles the answer. A battle that was whole then can never gain or lose an event,
+// so its events can be read later. Any other is left out, whatever has arrived since.
+fn average(encounter: Name, book_name: Name, first: Span?) -> Averages {
+  (book, found) =
+    read_latest(state => (state.rulebook(book_name), state.battles_in(encounter, book_name)))
   var all = Averages.new()
-  for name in store.read_state(snapshot, state => state.battles_in(encounter, book)) {
-    all.add(name, report(snapshot, name, first))
+  for (name, battle) in found {
+    log = if battle.is_whole() {
+      read_latest(state => state.events_of(name))
+    } else {
+      List<Event>()
+    }
+
+    all.add(name, cores.compute(() => replay.report(battle, book, log, first)) else fail canceled())
   }
 
   all
 }
 
-fn explain(snapshot: Frozen<State>, name: Name, number: EventNumber) -> Explanation {
-  (battle, book, log) = load(snapshot, name)
+fn explain(name: Name, number: EventNumber) -> Explanation {
+  (battle, book, log) = load(name)
   cores.compute(() => replay.explain(battle, book, log, number) else fail Rejection.not_a_hit)
     else fail canceled()
 }
 
-fn load(snapshot: Frozen<State>, name: Name) -> (Battle, Rulebook, List<Event>) {
-  store.read_state(snapshot, state => {
+fn load(name: Name) -> (Battle, Rulebook, List<Event>) {
+  read_latest(state => {
     battle = state.battle(name)
     (battle, state.rulebook(battle.rulebook), state.events_of(name))
   })

@@ -1,5 +1,6 @@
 // The stored data, and the rule that every change to it has to follow.
 import error
+import tasks
 import server/marks
 import server/saved_state
 import server/store
@@ -27,12 +28,17 @@ pub State is store.Tables
 
 pub const database = saved_state.Database<State>.new()
 
-// Reads the state as it is now. Writes soon make a version's rows unreadable, so no query may keep
-// one from one read to the next.
+// Reads the state as it is now. The store gives up a version soon after writes replace it, even in
+// the middle of a read. So no query keeps one, and a read that loses its own starts again.
 pub fn read_latest<T: Copy + Owned, E: Copy>(
   look: pure fn(State) -> T fails E | error.Error allowing marks.Rows,
 ) -> T fails E | error.Error {
-  store.read_state(database.state(), state => look(state))
+  loop {
+    return store.read_state(database.state(), state => look(state)) catch error.Error(failure) {
+      if failure.cause is :slow and tasks.sleep(100ms) is :woke { continue }
+      fail failure
+    }
+  }
 }
 
 pub fn State.new() -> State { State {} }
@@ -117,8 +123,8 @@ pub fn State.battles_after(self, name: Name?, limit: Int) -> List<(Name, Battle)
   @battles.all().after(name).limit(limit).to_list()
 }
 
-pub fn State.battles_in(self, encounter: Name, book: Name) -> List<Name> {
-  @battles.all_with_key(it => it.setup, (encounter, book)).keys()
+pub fn State.battles_in(self, encounter: Name, book: Name) -> List<(Name, Battle)> {
+  @battles.all_with_key(it => it.setup, (encounter, book)).to_list()
 }
 
 // Returns a battle's events in the order of their numbers.
