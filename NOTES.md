@@ -19,7 +19,7 @@ None.
 13. An opening that takes in the whole battle gives the same reply as a request without `first=`.
 14. A battle whose clock goes back never counts in any average.
 15. EXPLAIN never gives credits without a warning when an earlier event is missing or couldn't be played. A whole battle with no flaw gets no warning.
-16. No query fails because builds are writing, and each answer comes from one moment's battles and rules.
+16. No query fails because builds are writing, and no query holds them up. Each answer comes from one moment's battles and rules.
 
 ## Other rules that a user would notice
 - Boosts add up, exposures add up, and the two totals multiply. Guards and weakenings take no part in dividing the damage that was dealt.

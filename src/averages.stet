@@ -1,4 +1,5 @@
 // The balance averages of one encounter under one rulebook.
+import tasks
 import ./names { Name }
 import ./replay { Flaw, Report }
 import ./scoreboard { CharacterMeasure, EffectMeasure, EffectScore, Score }
@@ -151,6 +152,17 @@ fn Averages.add_effect(edit self, key: (Name, Name), score: EffectScore) {
 }
 
 fn zeros(count: Size) -> List<i128> { List.filled(count, i128(0)) }
+
+// Dropping millions of totals in one step would hold up other clients.
+pub fn Averages.discard(take self) {
+  while not @characters.is_empty() and tasks.yield_now() {
+    @characters.swap_remove(copy @characters.key_at(@characters.size - 1))
+  }
+
+  while not @effects.is_empty() and tasks.yield_now() {
+    @effects.swap_remove(copy @effects.key_at(@effects.size - 1))
+  }
+}
 
 // ## Means
 // A character and its effects are averaged over the counted battles that it joined.

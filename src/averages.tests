@@ -1,6 +1,12 @@
 import ./replies
 import ./samples { log_of, report_on }
 
+fn lines_of(averages: Averages) -> List<Text> {
+  reply = replies.average_listing(averages)
+  text = reply.pieces.map(piece => piece.value).join("") + reply.rest
+  text.lines().map(line => "{line}")
+}
+
 expect mean(1, 3).digits() == "0.33"
   and mean(2, 3).digits() == "0.67"
   and mean(1, 8).digits() == "0.13"
@@ -35,6 +41,20 @@ test "an effect is averaged over its caster's battles, even those where it wasn'
     "2 HIT ann ogre 15 99",
     "3 END",
   ])))
-  expect replies.average_lines(averages)
+  expect lines_of(averages)
     .has("effect dee song credit=2.50 casts=0.50 never_helped=0.00 prevented=0.00")
+}
+
+test "characters and then effects are listed once each, in the order of their lines" (
+  drawn: List<Name>,
+) {
+  names = Set.of(drawn + ["bo!", "b", "騎士", "Z", "ann", "bo", "cy", "ogre"]).keys()
+  events = names.flat_map(
+    name => ["1 JOIN {name} party", "1 CAST {name} ann song", "1 CAST {name} ogre crack"].list()
+  )
+  var averages = Averages.new()
+  averages.add("b1", report_on(log_of(events.map(line => line[..]) + ["2 END"])))
+
+  expect lines_of(averages).size == 1 + 3 * names.size
+  expect lines_of(averages)[1..].is_sorted()
 }

@@ -4,25 +4,30 @@ import error
 import ./averages { Averages }
 import ./battles { Battle }
 import ./events { Event, EventNumber }
+import ./listing { Listing }
 import ./names { Name }
 import ./protocol { Query }
 import ./rejection { Rejection }
-import ./replay { Explanation, Report }
+import ./replay
 import ./replies
 import ./rulebook { Rulebook, Span }
 import ./state { State, read_latest }
 
 const battles_per_page = 1_000
 
-// Returns the lines of the listing.
-pub fn run(query: Query) -> List<Text> {
+pub fn run(query: Query) -> Listing {
   match query {
-    :rules(book) => read_latest(state => replies.rules(state.rulebook(book)))
-    :battles(after) => read_latest(state => list_battles(state, after))
-    :missing(battle) => read_latest(state => list_gaps(state, battle))
-    :report(battle, first) => replies.report_lines(report(battle, first))
-    :explain(battle, number) => replies.explanation_lines(explain(battle, number))
-    :averages(encounter, book, first) => replies.average_lines(average(encounter, book, first))
+    :rules(book) => read_latest(state => Listing(replies.rules(state.rulebook(book))))
+    :battles(after) => read_latest(state => Listing(list_battles(state, after)))
+    :missing(battle) => read_latest(state => Listing(list_gaps(state, battle)))
+    :report(battle, first) => report(battle, first)
+    :explain(battle, number) => explain(battle, number)
+    :averages(encounter, book, first) => {
+      all = average(encounter, book, first)
+      reply = cores.compute(() => replies.average_listing(all)) else fail canceled()
+      all.discard()
+      reply
+    }
   }
 }
 
@@ -36,11 +41,13 @@ fn list_gaps(state: State, name: Name) -> List<Text> {
 }
 
 // ## Replays
-// These run on a helper thread, so that a long battle doesn't hold up the builds' streams.
+// These replay on a helper thread, and write their lines there, so that neither holds up the
+// builds.
 
-fn report(name: Name, first: Span?) -> Report {
+fn report(name: Name, first: Span?) -> Listing {
   (battle, book, log) = load(name)
-  cores.compute(() => replay.report(battle, book, log, first)) else fail canceled()
+  cores.compute(() => Listing(replies.report_lines(replay.report(battle, book, log, first))))
+    else fail canceled()
 }
 
 // The first read settles the answer. A battle that was whole then can never gain or lose an event,
@@ -62,10 +69,12 @@ fn average(encounter: Name, book_name: Name, first: Span?) -> Averages {
   all
 }
 
-fn explain(name: Name, number: EventNumber) -> Explanation {
+fn explain(name: Name, number: EventNumber) -> Listing {
   (battle, book, log) = load(name)
-  cores.compute(() => replay.explain(battle, book, log, number) else fail Rejection.not_a_hit)
-    else fail canceled()
+  cores.compute(() => {
+    explanation = replay.explain(battle, book, log, number) else fail Rejection.not_a_hit
+    Listing(replies.explanation_lines(explanation))
+  }) else fail canceled()
 }
 
 fn load(name: Name) -> (Battle, Rulebook, List<Event>) {

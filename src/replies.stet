@@ -2,6 +2,7 @@
 import ./averages { Averages }
 import ./battles { Battle, Gap }
 import ./credit { Credits, Earning }
+import ./listing { Listing }
 import ./names { Name }
 import ./replay { Explanation, Flaw, Report }
 import ./rulebook { Rule, Rulebook }
@@ -84,22 +85,24 @@ fn prevented_lines(earning: Earning) -> List<Text> {
 
 // ## Averages
 
-pub fn average_lines(all: Averages) -> List<Text> {
-  characters = all.characters.map((name, totals) => {
+// An encounter may have millions of characters, so this sorts their names, and holds no second copy
+// of their lines.
+pub fn average_listing(all: Averages) -> Listing {
+  var reply = Listing(["battles counted={all.counted} left_out={all.left_out.size}"])
+  for name in all.characters.keys().sorted() {
     fields = CharacterMeasure.all.map(
       measure => "{measure.name}={all.character_mean(name, measure).digits()}"
     )
-    "character {name} battles={totals.battles} {fields.join(" ")}"
-  })
+    reply.add("character {name} battles={all.characters[name].battles} {fields.join(" ")}")
+  }
 
-  effects = all.effects.map(((caster, effect), _) => {
+  for (caster, effect) in all.effects.keys().sorted() {
     fields = EffectMeasure.all.map(
       measure => "{measure.name}={all.effect_mean(caster, effect, measure).digits()}"
     )
-    "effect {caster} {effect} {fields.join(" ")}"
-  })
+    reply.add("effect {caster} {effect} {fields.join(" ")}")
+  }
 
-  heading: List<Text> = ["battles counted={all.counted} left_out={all.left_out.size}"]
-  left_out = all.left_out.map(((battle, flaw)) => "left_out {battle} {describe(flaw)}")
-  heading + characters.sorted() + effects.sorted() + left_out
+  for (battle, flaw) in all.left_out { reply.add("left_out {battle} {describe(flaw)}") }
+  reply
 }

@@ -1,9 +1,11 @@
 // Handles one connection. A write gets its reply only once it's on disk.
 import error
 import net
+import tasks
 import server/listener
 import server/rules
 import ./access { Role, Tokens }
+import ./listing { Listing }
 import ./protocol { Request, Write }
 import ./queries
 import ./rejection { Rejection }
@@ -35,24 +37,23 @@ pub fn handle_connection(edit connection: listener.Connection, tokens: Tokens) {
     }
 
     role = signed_in else return connection.send(refusal(:denied))
-    reply = respond(edit connection, role, line) catch e {
+    respond(edit connection, role, line) catch e {
       match e {
         // The client may be speaking another protocol, so its later lines mustn't run.
         Rejection(reason) if reason is :unknown | :encoding =>
           return connection.send(refusal(reason))
-        Rejection(reason) => refusal(reason)
+        Rejection(reason) => connection.send(refusal(reason))
+        listener.EndReason(reason) => fail reason
         error.Error(failure) => {
           Log.line("can't finish a request: {failure}")
           return connection.send("ERR down the request was not finished, so send it again later\n")
         }
       }
     }
-
-    connection.send(reply)
   }
 }
 
-fn respond(edit connection: listener.Connection, role: Role, line: [u8]) -> Text {
+fn respond(edit connection: listener.Connection, role: Role, line: [u8]) {
   // Nothing that a build sends reads a rule, sets one, lists the battles or replays one.
   claim before State.rulebook(_, _) { role is :designer }
   claim before State.set_rule(_, _, _, _) { role is :designer }
@@ -64,9 +65,11 @@ fn respond(edit connection: listener.Connection, role: Role, line: [u8]) -> Text
   match permitted_request(role, line) {
     :write(first) => {
       writes = gather_writes(edit connection, role, first)
-      database.change(rules.no_caller(), (state, _) => reply_to_writes(edit state, writes))
+      replies =
+        database.change(rules.no_caller(), (state, _) => reply_to_writes(edit state, writes))
+      connection.send(replies)
     }
-    :query(query) => listing(queries.run(query))
+    :query(query) => send_listing(edit connection, queries.run(query))
   }
 }
 
@@ -122,10 +125,15 @@ fn apply(edit state: State, write: Write) {
   }
 }
 
-fn listing(lines: [Text]) -> Text {
-  var reply = "OK {lines.size}\n"
-  for line in lines { reply.add("{line}\n") }
-  reply
+// A client that reads quickly never makes `send` wait, so this lets the others in between pieces.
+fn send_listing(edit connection: listener.Connection, take reply: Listing) {
+  var heading = "OK {reply.line_count}\n"
+  for piece in take reply.pieces {
+    connection.send(replace(edit heading, "") + piece.value)
+    if not tasks.yield_now() { fail listener.EndReason.aborted }
+  }
+
+  connection.send(heading + reply.rest)
 }
 
 fn refusal(reason: Rejection) -> Text { "ERR {reason.name} {reason.explanation}\n" }
