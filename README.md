@@ -70,7 +70,9 @@ A tick is a time on the game's own clock, which may count milliseconds, frames o
 
 A name is one word of up to 96 bytes, with no `=`. A battle may have 100,000 events, a rulebook 2,000 rules and a character 1,000 active casts. Amounts go up to 10^12, and ticks to 10^15.
 
-**A battle at the very limits takes about a minute to replay,** with 2,000 effects in each of its hits, and a third longer if they're guards and weakenings. Nobody can drop a battle, and `AVERAGES` replays all of its encounter's each time, even those that it leaves out. Other clients aren't held up meanwhile.
+**A battle at the very limits can take several minutes to replay,** with 2,000 effects in each of its hits, long names and groups. Nobody can drop a battle, and `AVERAGES` replays all of its encounter's whole battles each time.
+
+Builds can go on writing during a query, whose answer comes from one moment's battles and rules. An average of seven million characters took about 45 s and 5 GB of memory, and other clients waited 0.3 s at most. Both that memory and that wait grow with the number of different names.
 
 ## Rules
 
@@ -84,6 +86,10 @@ A name is one word of up to 96 bytes, with no `=`. A battle may have 100,000 eve
 | `recast=refresh` | Another cast restarts those counts. With `keep` it leaves them alone, and with `separate` it has its own. | `refresh` |
 | `group=attack` | Of a group's boosts on one holder, only the strongest counts, and likewise for each other kind. | none |
 
+**`hits=1` covers only the first target of a sweep,** since each target is a `HIT` of its own. No flaw will show it.
+
+**Every caster's stacks count towards a character's 1,000 active casts,** even past the effect's `stacks`. So twelve allies who keep up one effect of 100 stacks can get the battle left out for `too_many_casts`.
+
 ## How credit is shared
 
 With boosts that total B and exposures that total E, a hit is taken to be (1 + B)(1 + E) times its plain damage. The attacker keeps the plain damage, and each effect earns what it adds. Damage that needed both a boost and an exposure is halved between them. Effects that tie for strongest in a group share equally. When more casts are active than can stack, their casters share.
@@ -93,6 +99,8 @@ In each hit, each effect and each of its casters gets its exact share rounded up
 **How far a total can be from exact is measured, and not proved.** In 305 random battles, with up to 99,000 events and 60 effects coming and going, a caster's credit for an effect ended at most 1.03 points from exact. In battles built to defeat the rounding, it ended 2 points off with 8 effects, 5 with 20, and 23 with 100 or more, which took all 100,000 events. A figure that adds up several credits, such as `support` or `own`, adds up their errors too. So an effect with five or more casters can end 2 points from an equal one with a single caster.
 
 A character's `contribution` is its `own` part of what it `dealt`, plus its `support` of allies' hits. A cast `never_helped` if it counted in no hit by its caster's team that hurt an enemy. A guard or a weakening has helped once it earns an exact share above zero.
+
+**A charmed character that `JOIN`s the foes gets `contribution` for hitting its old party,** since teams are compared at the moment of the hit.
 
 A battle with any flaw is left out of averages. The flaws are `missing_events`, `disputed` (it was sent two ways, or has an event after its END), `clock_went_back`, `no_rule`, `not_joined` and `too_many_casts`. It counts again once the missing event or rule is supplied.
 
@@ -165,10 +173,12 @@ These are proved:
 - **A report has `missing_events` just when an event is missing,** `disputed` just when the battle is, and `clock_went_back` just when its clock goes back anywhere, with or without `first=`. An opening with no flaw has every event of its first N ticks. Every other flaw points to an event that's at fault, within the opening if one was asked for, so a whole, sound battle has none. A battle or an opening that lacks a rule or a JOIN always has one. `too_many_casts` takes at least 1,000 active casts on one character, and what happens at that limit is only tested.
 - **An explanation always has a flaw if an earlier event is missing, or lacks a rule or a JOIN.** It has `missing_events` just when one before the hit is missing, and `disputed` and `clock_went_back` just when a report does. Every other flaw points to an event that's at fault, up to the hit. That it warns of `too_many_casts`, and that any reply lists every flaw once and in order, are only tested.
 - **`BATTLES`, `MISSING` and `REPORT` agree on whether a battle is whole,** since every write keeps a battle's tallies equal to its stored events. The gaps are just the numbers that haven't arrived.
-- **A report with a flaw changes no average.** Any other adds each of its figures once, and a mean is that sum over the counted battles that the character joined, to the nearest hundredth. Finding an encounter's battles is only tested.
+- **A report with a flaw changes no average.** Any other adds each of its figures once, and a mean is that sum over the counted battles that the character joined, to the nearest hundredth. Finding an encounter's battles, and that they and the rules are all one moment's, are only tested.
 - **No request changes or removes a stored event,** removes a battle, moves it to another encounter or rulebook, or clears its dispute. Those are also checked on every write. An event that fits its battle is stored as it was sent, a repeat changes nothing, and any other disputes the battle. That `OK` is sent just for those that were stored, and that they survive a crash, are only tested.
 - **A build's request never looks up or sets a rulebook, or loads a battle for replay. Its only query is `MISSING`.** Signing in is only tested, and so is that its replies don't depend on the rules. They do depend on the stored events: a build that knows another's battle by name can list its gaps, add to it, or dispute it with a wrong guess at an event.
 
-The proofs are about the functions behind the commands. Parsing, passing the stored battle, its rulebook and `first=` to those functions, which scores make up each figure, and the text of replies are only tested. The proofs take the store's word for its tables. They don't show that a request finishes, so it may still panic or get `ERR down`. Overflow is checked at run time, and the largest amounts are tested.
+The proofs are about the functions behind the commands. Parsing, passing the stored battle, its rulebook and `first=` to those functions, which scores make up each figure, and the text of replies are only tested. The proofs take the store's word for its tables. They don't show that a request finishes, so it may still panic or get `ERR down`. That builds' writes don't fail a query, and that a query doesn't hold them up, are only tested. Overflow is checked at run time, and the largest amounts are tested.
 
 The tests compare the replay with two models that share none of its code. One is a small game that knows each hit's plain damage. The other is a referee that works out each caster's exact share of what was dealt and prevented, and who is owed most, in battles with knockouts and changes of team.
+
+The scripts in slow/ take over a minute each, so `stet test --scripts` leaves them out. Run one in an empty folder, with the built server's path in `PROGRAM` and a free port in `PORT`.
