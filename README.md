@@ -76,7 +76,7 @@ Builds can go on writing during a query, whose answer comes from one moment's ba
 
 ## Rules
 
-`boost 20%` makes the holder deal more damage, and `expose 12.5%` makes it take more, up to 1000% a stack. `guard 25%` makes the holder take less, and `weaken 20%` makes it deal less, from 0.01% to 90% a stack. Every other effect, including a shield that absorbs points, needs the rule `other`, and is left out of reports. The first four kinds may have these settings:
+`boost 20%` makes the holder deal more damage, and `expose 12.5%` makes it take more, up to 1000% a stack. `guard 25%` makes the holder take less, and `weaken 20%` makes it deal less, from 0.01% to 90% a stack. Every other effect, including a shield that absorbs points, needs the rule `other`, and is left out of reports. A corrected rule changes old reports, so a rebalanced build should name a new rulebook. The first four kinds may have these settings:
 
 | Setting | Meaning | Default |
 |-|-|-|
