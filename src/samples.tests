@@ -3,8 +3,82 @@ import ./battles { Battle }
 import ./credit { Credits }
 import ./events { Event, EventNumber }
 import ./protocol
-import ./replay { Report }
-import ./rulebook { Rulebook }
+import ./replay { Explanation, Report }
+import ./replies
+import ./rulebook { Rulebook, Span }
+import ./scoreboard { Scoreboard }
+
+pub const usual_rules: List<Text> = [
+  "song boost 50% ticks=10",
+  "crack expose 20%",
+  "ward guard 25% ticks=10",
+  "hex weaken 20%",
+  "sleep other",
+]
+
+// A battle that needs more characters begins with these events.
+pub const reserves: List<Text> = ["JOIN priest party", "JOIN witch party", "JOIN imp foes"]
+
+// Returns what a build sends for a battle, so that line n is event n. A knight and a bard face an
+// ogre in events 1 to 3, at tick 0, and then these happen. An event that doesn't begin with a tick
+// has that of the one before. An END is added, unless they finish with one.
+pub fn lines_of(
+  events: [Text],
+  name: Str = "b1",
+  encounter: Str = "cave",
+  book: Str = "v1",
+) -> List<Text> {
+  var all: List<Text> = ["JOIN knight party", "JOIN bard party", "JOIN ogre foes"]
+  all.extend(events)
+  if not all[all.size - 1].ends_with("END") { all.push("END") }
+
+  var lines: List<Text> = ["BATTLE {name} {encounter} {book}"], tick = 0
+  for event in all {
+    tick = event.cut(' ').0.to_int() else tick
+    lines.push("EVENT {name} {lines.size} {tick} {event.trim_prefix("{tick} ")}")
+  }
+
+  lines
+}
+
+// A battle as the server holds it. A test may edit the log, such as to lose an event.
+pub data Sample { book: Rulebook, log: List<Event>, is_disputed: Bool = false }
+
+// Takes the same events as `lines_of`.
+pub fn battle_of(events: [Text], rules: [Text] = usual_rules) -> Sample {
+  log = lines_of(events)[1..].map(line => {
+    :write(:event(_, event)) = protocol.parse(line) else panic("not an event")
+    event
+  })
+
+  Sample { book: book_of(rules.map(line => line[..])), log }
+}
+
+fn Sample.battle(self) -> Battle {
+  var battle = Battle("cave", "v1")
+  for event in @log { battle.count(event) }
+  if @is_disputed { battle.dispute() }
+  battle
+}
+
+pub fn Sample.report(self, first: Span? = none) -> Report {
+  replay.report(@battle(), @book, @log, first)
+}
+
+pub fn Sample.report_lines(self, first: Span? = none) -> List<Text> {
+  replies.report_lines(@report(first))
+}
+
+// Returns the scores of a battle that should have no flaw.
+pub fn Sample.board(self, first: Span? = none) -> Scoreboard {
+  report = @report(first)
+  expect report.flaws.is_empty()
+  report.board
+}
+
+pub fn Sample.explain(self, number: EventNumber) -> Explanation? {
+  replay.explain(@battle(), @book, @log, number)
+}
 
 // Each line is what follows `RULE book`.
 pub fn book_of(lines: [Str]) -> Rulebook {
@@ -34,17 +108,7 @@ pub fn events_of(lines: [Str]) -> List<Event> {
   log
 }
 
-pub fn usual_book() -> Rulebook {
-  book_of([
-    "song boost 50% ticks=10",
-    "crack expose 20%",
-    "ward guard 25% ticks=10",
-    "hex weaken 20%",
-    "sleep other",
-  ])
-}
-
-pub fn report_on(log: [Event]) -> Report { replay.report(Battle("cave", "v1"), usual_book(), log) }
+pub fn usual_book() -> Rulebook { book_of(usual_rules.map(line => line[..])) }
 
 pub fn credits_of(book: Rulebook, log: [Event], number: EventNumber) -> Credits? {
   replay.explain(Battle("cave", "v1"), book, log, number)?.credits
