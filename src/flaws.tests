@@ -1,11 +1,9 @@
 // Checks which flaws a reply lists, and in what order, on drawn battles that go wrong in any way.
-import ./battles { Battle }
 import ./events { Event }
-import ./replay
 import ./replies
-import ./samples { events_of, usual_book }
+import ./samples { Sample, battle_of }
 
-type Who = ann | ogre
+type Who = knight | imp
 type Effect = song | doom | gloom  // Only the song has a rule.
 type Deed = join(Who) | cast(Who, Effect) | remove(Who, Effect) | hit(Who)
 type Step = act(Deed) | attack | lose(Deed) | wait | rewind
@@ -13,14 +11,15 @@ type Step = act(Deed) | attack | lose(Deed) | wait | rewind
 // An event that has arrived, and what's wrong with it.
 data Arrival { event: Event, flaws: List<Text> }
 
-// Ann joins first and does every deed, so it's the other character who may not have joined.
+// The knight joins first and does every deed, so it's the imp who may not have joined. The clock
+// starts at 50, so that it can go back past the start.
 fn arrivals_of(steps: [Step]) -> List<Arrival> {
-  var lines: List<Text> = ["50 JOIN ann party"], flaws: List<List<Text>?> = [some([])]
-  var tick = 50, last_tick = 50, joined = Set.of([Who.ann])
+  var lines: List<Text> = [], flaws: List<List<Text>?> = [some([]), some([]), some([])]
+  var tick = 50, last_tick = 50, joined = Set.of([Who.knight])
   for step in steps {
     deed = match step {
       :act(done) | :lose(done) => done
-      :attack => Deed.hit(:ogre)
+      :attack => Deed.hit(:imp)
       :wait | :rewind => {
         tick += if step is :wait { 2 } else { -1 }
         continue
@@ -48,16 +47,18 @@ fn arrivals_of(steps: [Step]) -> List<Arrival> {
     flaws.push(found)
   }
 
-  events_of(lines.map(line => line[..]))
-    .filter_map(event => Arrival { event, flaws: try flaws[event.number - 1] })
+  flaws.push(none)  // The END is lost.
+  var log = battle_of(lines).log
+  for edit join in log[..3] { join.tick = 50 }
+  log.filter_map(event => Arrival { event, flaws: try flaws[event.number - 1] })
 }
 
 fn Deed.words(self) -> Text {
   match self {
     :join(who) => "JOIN {who.name} {who.name}"
-    :cast(who, effect) => "CAST ann {who.name} {effect.name}"
+    :cast(who, effect) => "CAST knight {who.name} {effect.name}"
     :remove(who, effect) => "REMOVE {who.name} {effect.name}"
-    :hit(who) => "HIT ann {who.name} 150 1000"
+    :hit(who) => "HIT knight {who.name} 150 1000"
   }
 }
 
@@ -86,12 +87,11 @@ test "every explanation and opening begins with its flaws, once each and in orde
   is_disputed: Bool,
 ) {
   arrivals = arrivals_of(steps)
-  (book, log) = (usual_book(), arrivals.map(arrival => arrival.event))
-  var battle = Battle("cave", "v1")
-  if is_disputed { battle.dispute() }
+  log = arrivals.map(arrival => arrival.event)
+  battle = Sample { ..battle_of([]), log, is_disputed }
 
   for at, event in log {
-    explanation = replay.explain(battle, book, log, event.number) else continue
+    explanation = battle.explain(event.number) else continue
     expect leading_flaws(replies.explanation_lines(explanation))
       == expected_lines(arrivals, at + 1, event.number > at + 1, is_disputed)
   }
@@ -99,7 +99,7 @@ test "every explanation and opening begins with its flaws, once each and in orde
   // These battles have no END.
   for first in 1..=6 {
     played = log.find_where(event => event.tick >= 50 + first) else log.size
-    expect leading_flaws(replies.report_lines(replay.report(battle, book, log, first)))
+    expect leading_flaws(battle.report_lines(first))
       == expected_lines(arrivals, played, true, is_disputed)
   }
 }

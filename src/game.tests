@@ -1,9 +1,7 @@
 // Checks the replay against a small game, which knows each hit's plain damage. The game keeps its
 // effects as an engine would, dropping the oldest stack at the limit, and calls none of our rules.
-import ./battles { Battle }
-import ./replay
 import ./rulebook { Recast }
-import ./samples { book_of, log_of }
+import ./samples { battle_of }
 import ./scoreboard { Scoreboard }
 
 const plain_hit = 10_000
@@ -21,7 +19,7 @@ data Spell {
   is_grouped: Bool,
 }
 
-// The casts of a turn happen at one tick. Then an effect may be dispelled, and Ann attacks.
+// The casts of a turn happen at one tick. Then an effect may be dispelled, and the knight attacks.
 data Turn { delay: Pick, casts: List<(Pick, Pick)>, dispels: Pick?, attacks: Pick }
 
 data Stack { spell: Pick, age: Int = 0, uses: Int = 0 }
@@ -41,7 +39,7 @@ fn Game.take_turn(edit self, turn: Turn) {
 
   for _ in 0..turn.attacks {
     damage = plain_hit * (100 + @bonus(true)) * (100 + @bonus(false)) / 10_000
-    @lines.push("{@now} HIT ann ogre {damage} 9999999")
+    @lines.push("{@now} HIT knight ogre {damage} 9999999")
     for edit stack in @stacks { stack.uses += 1 }
     @drop_spent()
   }
@@ -61,7 +59,7 @@ fn Game.cast(edit self, bard: Pick, spell: Pick) {
 }
 
 fn Game.holder(self, spell: Pick) -> Text {
-  if @spells[spell].is_boost { "ann" } else { "ogre" }
+  if @spells[spell].is_boost { "knight" } else { "ogre" }
 }
 
 fn Game.drop_spent(edit self) {
@@ -96,13 +94,7 @@ fn rule_line(index: Int, spell: Spell) -> Text {
 fn collected(spells: [Spell; 3], turns: [Turn]) -> Scoreboard {
   var game = Game { spells, lines: List.filled_by(3, bard => "0 JOIN bard{bard} party") }
   for turn in turns { game.take_turn(turn) }
-  game.lines.push("{game.now} END")
-
-  rules = List.filled_by(3, i => rule_line(i, spells[i]))
-  book = book_of(rules.map(line => line[..]))
-  report = replay.report(Battle("cave", "v1"), book, log_of(game.lines.map(line => line[..])))
-  expect report.flaws.is_empty()
-  report.board
+  battle_of(game.lines, List.filled_by(3, i => rule_line(i, spells[i]))).board()
 }
 
 test "the attacker keeps the plain damage, and the bards get the rest" (
@@ -110,9 +102,9 @@ test "the attacker keeps the plain damage, and the bards get the rest" (
   turns: List<Turn>,
 ) {
   board = collected(spells, turns)
-  ann = board.score("ann")
-  expect ann.own == plain_hit * turns.sum(turn => turn.attacks)
-  expect board.effects.values().sum(effect => effect.credit) == ann.dealt - ann.own
+  knight = board.score("knight")
+  expect knight.own == plain_hit * turns.sum(turn => turn.attacks)
+  expect board.effects.values().sum(effect => effect.credit) == knight.dealt - knight.own
   expect board.effects.all((_, effect) => (effect.credit > 0) == (effect.helpful_casts > 0))
 }
 

@@ -2,13 +2,12 @@
 // heal, change team or be knocked out. The referee follows README.md and NOTES.md with one plain
 // list of casts and exact fractions, and calls none of our rules.
 import ./amounts { Health }
-import ./battles { Battle }
 import ./credit { Credits, Earning }
 import ./events { Action, Event, Heal, Hit }
 import ./names { Name }
 import ./replay { Report }
 import ./rulebook { Modifier, Percent, Recast, Rulebook, Side }
-import ./samples { credits_of }
+import ./samples { Sample }
 import ./scoreboard { EffectScore, Score }
 
 type Who = ann | bo | cy | dee | ogre | imp
@@ -215,7 +214,8 @@ fn Referee.total_strength(self, casts: [Held]) -> Int {
 
 fn Referee.hit(edit self, attacker: Who, target: Who, damage: Health, health: Health) {
   @record(:hit(Hit { attacker: attacker.name, target: target.name, damage, health }))
-  credits = credits_of(@book(), @log, @log.size) else panic("a hit wasn't explained")
+  credits = Sample { book: @book(), log: @log }.explain(@log.size)?.credits
+    else panic("a hit wasn't explained")
   removed = min(damage, health)
   (boosts, exposures) = (@held_by(attacker, :boost), @held_by(target, :expose))
   (weakenings, guards) = (@held_by(attacker, :weaken), @held_by(target, :guard))
@@ -436,12 +436,13 @@ test "each hit is explained as the referee has it, and the report adds them up" 
 ) {
   referee = refereed(settings, steps)
   (book, log) = (referee.book(), referee.log)
-  referee.expect_scores(replay.report(Battle("cave", "v1"), book, log))
+  battle = Sample { book, log }
+  referee.expect_scores(battle.report())
 
   // Later events don't change how a hit is explained, and only a hit is.
   for i, event in log {
-    explained = credits_of(book, log, event.number)
-    expect explained == credits_of(book, log[..i + 1], event.number)
+    explained = battle.explain(event.number)?.credits
+    expect explained == Sample { book, log: log[..i + 1] }.explain(event.number)?.credits
     expect (explained is not none) == (event.action is :hit(_))
   }
 }
@@ -452,17 +453,17 @@ test "each opening adds up its explained hits, as if the battle had ended there"
   start: u32,
 ) {
   whole = refereed(settings, steps)
-  (battle, book) = (Battle("cave", "v1"), whole.book())
   log = whole.log.map(event => Event { ..event, tick: event.tick + start })
+  battle = Sample { book: whole.book(), log }
 
   // Each wait ends a tick, and so ends an opening.
   for at, step in steps {
     if step is not :wait { continue }
     ended = refereed(settings, steps[..at])
-    ended.expect_scores(replay.report(battle, book, log, first: ended.now + 1))
+    ended.expect_scores(battle.report(first: ended.now + 1))
   }
 
-  whole.expect_scores(replay.report(battle, book, log, first: whole.now + 1))
+  whole.expect_scores(battle.report(first: whole.now + 1))
 }
 
 test "correcting an `other` to a guard or a weakening changes no credit for damage or healing" (
@@ -485,8 +486,8 @@ test "correcting an `other` to a guard or a weakening changes no credit for dama
 }
 
 fn credit_under(book: Rulebook, log: [Event]) -> (List<List<Int>>, List<(Int, List<Earning>)>) {
-  scores = replay.report(Battle("cave", "v1"), book, log).board.characters.values()
-  hits = log.filter_map(event => credits_of(book, log, event.number))
+  battle = Sample { book, log }
+  scores = battle.report().board.characters.values()
   (
     scores.map(
       each => [
@@ -498,6 +499,6 @@ fn credit_under(book: Rulebook, log: [Event]) -> (List<List<Int>>, List<(Int, Li
         each.wasted_healing,
       ].list()
     ),
-    hits.map(credits => (credits.attacker, credits.earnings)),
+    battle.credits().map(credits => (credits.attacker, credits.earnings)),
   )
 }

@@ -1,15 +1,13 @@
 // Checks that rounding evens out over a battle.
 import random
-import ./battles { Battle }
 import ./credit { Influence, Pool, Stake }
-import ./events { Event, Hit }
+import ./events { Hit }
 import ./names { Name }
-import ./replay
 import ./rulebook { Side }
-import ./samples { book_of, credits_of, log_of }
+import ./samples { Sample, battle_of, reserves }
 import ./scoreboard { Scoreboard }
 
-fn hits(damages: [Int], attacker: Str = "ann") -> List<Text> {
+fn hits(damages: [Int], attacker: Str = "knight") -> List<Text> {
   damages.map(damage => "HIT {attacker} ogre {damage} 1000000")
 }
 
@@ -17,85 +15,80 @@ fn times(count: Size, actions: [Text]) -> List<Text> {
   List.filled_by(count * actions.size, i => actions[i % actions.size])
 }
 
-// Dee joins the party, and then these all happen at one tick.
-fn battle_of(actions: [Text]) -> List<Event> {
-  lines = actions.map(action => "0 {action}")
-  log_of(["0 JOIN dee party"] + lines.map(line => line[..]))
-}
-
-fn board_after(rules: [Str], actions: [Text]) -> Scoreboard {
-  replay.report(Battle("cave", "v1"), book_of(rules), battle_of(actions)).board
-}
-
-// Returns what Bo earns from each hit, as it's explained.
-fn explained(rules: [Str], actions: [Text]) -> List<Int> {
-  (book, log) = (book_of(rules), battle_of(actions))
-  log.filter_map(event => credits_of(book, log, event.number)).map(credits => {
+// Returns what the bard earns from each hit, as it's explained.
+fn Sample.bards_credits(self) -> List<Int> {
+  @credits().map(credits => {
     shares = credits.earnings.flat_map(earning => earning.shares)
-    shares.filter(share => share.caster == "bo").sum(share => share.amount)
+    shares.filter(share => share.caster == "bard").sum(share => share.amount)
   })
 }
 
 test "a small boost on small hits earns what it added" {
-  board =
-    board_after(["tune boost 4%"], ["CAST bo ann tune"] + times(200, hits([10, 10, 11, 10, 11])))
-  expect board.score("bo").support == 400
-  expect (board.score("ann").own, board.score("ann").dealt) == (10_000, 10_400)
+  events = ["CAST bard knight tune"] + times(200, hits([10, 10, 11, 10, 11]))
+  board = battle_of(events, ["tune boost 4%"]).board()
+  expect board.score("bard").support == 400
+  expect (board.score("knight").own, board.score("knight").dealt) == (10_000, 10_400)
 }
 
 test "an exposure under small hits earns no more than it added" {
-  board = board_after(["crack expose 10%"], ["CAST bo ogre crack"] + times(110, hits([6])))
-  expect (board.score("bo").support, board.score("ann").own) == (60, 600)
+  board = battle_of(["CAST bard ogre crack"] + times(110, hits([6])), ["crack expose 10%"]).board()
+  expect (board.score("bard").support, board.score("knight").own) == (60, 600)
 }
 
 test "equal boosts end level when one changes caster halfway" {
   half = times(1_000, hits([162]))
-  first = ["CAST bo ann song", "CAST cy ann drum"] + half
-  second = ["REMOVE ann song", "CAST dee ann song"] + half
-  board = board_after(["song boost 50%", "drum boost 50%"], first + second)
-  expect (board.score("bo").support, board.score("dee").support) == (40_500, 40_500)
-  expect board.score("cy").support == 81_000
+  first = ["CAST bard knight song", "CAST priest knight drum"] + half
+  second = ["REMOVE knight song", "CAST witch knight song"] + half
+  board = battle_of(reserves + first + second, ["song boost 50%", "drum boost 50%"]).board()
+  expect (board.score("bard").support, board.score("witch").support) == (40_500, 40_500)
+  expect board.score("priest").support == 81_000
 }
 
 test "each attacker is owed its own plain part" {
-  turns = times(100, hits([1], "ann") + hits([1], "cy"))
-  board = board_after(["song boost 100%"], ["CAST bo ann song", "CAST dee cy song"] + turns)
-  expect board.score(each("ann", "bo", "cy", "dee")).measure(:contribution) == 50
+  turns = times(100, hits([1], "knight") + hits([1], "priest"))
+  events = reserves + ["CAST bard knight song", "CAST witch priest song"] + turns
+  board = battle_of(events, ["song boost 100%"]).board()
+  expect board.score(each("knight", "bard", "priest", "witch")).measure(:contribution) == 50
 }
 
 test "the casters of one effect each get their part of it" {
-  casts: List<Text> = ["CAST bo ann tune", "CAST cy ann tune", "CAST dee ann tune"]
-  board = board_after(["tune boost 4%"], casts + times(780, hits([10])))
-  expect board.score(each("bo", "cy", "dee")).support == 100
+  casts: List<Text> = ["CAST bard knight tune", "CAST priest knight tune", "CAST witch knight tune"]
+  board = battle_of(reserves + casts + times(780, hits([10])), ["tune boost 4%"]).board()
+  expect board.score(each("bard", "priest", "witch")).support == 100
 }
 
 test "a recast takes up where the last cast left off" {
-  board = board_after(["tune boost 4% hits=1"], times(260, ["CAST bo ann tune"] + hits([10])))
-  bo = board.score("bo")
-  expect (bo.support, bo.casts, bo.measure(:never_helped)) == (100, 260, 0)
+  board =
+    battle_of(times(260, ["CAST bard knight tune"] + hits([10])), ["tune boost 4% hits=1"]).board()
+  bard = board.score("bard")
+  expect (bard.support, bard.casts, bard.measure(:never_helped)) == (100, 260, 0)
 }
 
 test "a whole share is given as it is, and what's owed waits for a spare point" {
-  expect explained(["tune boost 4%"], ["CAST bo ann tune"] + hits([10, 26, 0, 10])) == [0, 1, 0, 1]
+  battle = battle_of(["CAST bard knight tune"] + hits([10, 26, 0, 10]), ["tune boost 4%"])
+  expect battle.bards_credits() == [0, 1, 0, 1]
 }
 
 test "a spare point goes by what each caster is owed, and not by their effect's total" {
-  casts: List<Text> = ["CAST bo ann song", "CAST cy ann song", "CAST dee ann song"]
-  expect explained(["song boost 150%"], casts + hits([1, 1])) == [0, 1]
+  casts: List<Text> = ["CAST bard knight song", "CAST priest knight song", "CAST witch knight song"]
+  expect battle_of(reserves + casts + hits([1, 1]), ["song boost 150%"]).bards_credits() == [0, 1]
 }
 
 // ## Ties
 
 test "the attacker loses a tie, even one between fractions that aren't kept exactly" {
-  earned = explained(["song boost 20%"], ["CAST bo ann song"] + times(12, hits([1])))
-  expect earned == [0, 0, 1, 0, 0, 0, 0, 0, 1, 0, 0, 0]
+  battle = battle_of(["CAST bard knight song"] + times(12, hits([1])), ["song boost 20%"])
+  expect battle.bards_credits() == [0, 0, 1, 0, 0, 0, 0, 0, 1, 0, 0, 0]
 }
 
 test "a tie goes to the effect or the caster that has earned least, and then by name" {
-  rules: List<Str> = ["song boost 100% stacks=2", "drum boost 100%"]
-  rival = each("CAST cy ann drum", "CAST cy ann song")
-  expect explained(rules, ["{rival}", "CAST bo ann song"] + hits([1])) == [1]
-  expect explained(rules, ["CAST bo ann song"] + hits([2]) + ["{rival}"] + hits([1])) == [1, 0]
+  rules: List<Text> = ["song boost 100% stacks=2", "drum boost 100%"]
+  rival = each("CAST priest knight drum", "CAST priest knight song")
+  level = reserves + [rival, "CAST bard knight song"] + hits([1])
+  expect battle_of(level, rules).bards_credits() == [1]
+
+  ahead = reserves + ["CAST bard knight song"] + hits([2]) + [rival] + hits([1])
+  expect battle_of(ahead, rules).bards_credits() == [1, 0]
 }
 
 // ## Drawn battles

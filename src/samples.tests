@@ -41,6 +41,17 @@ pub fn lines_of(
   lines
 }
 
+// Each line is what follows `RULE book`.
+pub fn book_of(lines: [Text]) -> Rulebook {
+  var book = Rulebook {}
+  for line in lines {
+    :write(:rule(_, effect, rule)) = protocol.parse("RULE v1 {line}") else panic("not a rule")
+    book.set(effect, rule)
+  }
+
+  book
+}
+
 // A battle as the server holds it. A test may edit the log, such as to lose an event.
 pub data Sample { book: Rulebook, log: List<Event>, is_disputed: Bool = false }
 
@@ -51,7 +62,7 @@ pub fn battle_of(events: [Text], rules: [Text] = usual_rules) -> Sample {
     event
   })
 
-  Sample { book: book_of(rules.map(line => line[..])), log }
+  Sample { book: book_of(rules), log }
 }
 
 fn Sample.battle(self) -> Battle {
@@ -80,36 +91,8 @@ pub fn Sample.explain(self, number: EventNumber) -> Explanation? {
   replay.explain(@battle(), @book, @log, number)
 }
 
-// Each line is what follows `RULE book`.
-pub fn book_of(lines: [Str]) -> Rulebook {
-  var book = Rulebook {}
-  for line in lines {
-    :write(:rule(_, effect, rule)) = protocol.parse("RULE v1 {line}") else panic("not a rule")
-    book.set(effect, rule)
-  }
-
-  book
-}
-
-// Ann, Bo and Cy face an ogre, in events 1 to 4, and then these happen.
-pub fn log_of(lines: [Str]) -> List<Event> {
-  joins: List<Str> = ["0 JOIN ann party", "0 JOIN bo party", "0 JOIN cy party", "0 JOIN ogre foes"]
-  events_of(joins + lines)
-}
-
-// Each line is what follows `EVENT battle number`.
-pub fn events_of(lines: [Str]) -> List<Event> {
-  var log = List<Event>()
-  for i, line in lines {
-    :write(:event(_, event)) = protocol.parse("EVENT b1 {i + 1} {line}") else panic("not an event")
-    log.push(event)
-  }
-
-  log
-}
-
-pub fn usual_book() -> Rulebook { book_of(usual_rules.map(line => line[..])) }
-
-pub fn credits_of(book: Rulebook, log: [Event], number: EventNumber) -> Credits? {
-  replay.explain(Battle("cave", "v1"), book, log, number)?.credits
+// Returns the credits of each hit, as it's explained.
+pub fn Sample.credits(self) -> List<Credits> {
+  hits = @log.filter(event => event.action is :hit(_))
+  hits.map(hit => @explain(hit.number)?.credits else panic("a hit wasn't explained"))
 }
