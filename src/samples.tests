@@ -1,4 +1,5 @@
-// Builds rulebooks and battles for tests, from lines as a client would write them.
+// Builds the battles and rulebooks of tests, from lines as a client would write them. `lines_of`
+// gives a battle to send to a server, and `battle_of` gives the same one to replay directly.
 import ./battles { Battle }
 import ./credit { Credits }
 import ./events { Event, EventNumber }
@@ -16,15 +17,12 @@ pub const usual_rules: List<Text> = [
   "sleep other",
 ]
 
-// A battle that needs more characters begins with these events.
-pub const reserves: List<Text> = ["JOIN priest party", "JOIN witch party", "JOIN imp foes"]
-
 // Returns what a build sends for a battle, so that line n is event n. A knight and a bard face an
 // ogre in events 1 to 3, at tick 0, and then these happen. An event that doesn't begin with a tick
 // has that of the one before. An END is added, unless they finish with one.
 pub fn lines_of(
+  name: Str,
   events: [Text],
-  name: Str = "b1",
   encounter: Str = "cave",
   book: Str = "v1",
 ) -> List<Text> {
@@ -57,7 +55,7 @@ pub data Sample { book: Rulebook, log: List<Event>, is_disputed: Bool = false }
 
 // Takes the same events as `lines_of`.
 pub fn battle_of(events: [Text], rules: [Text] = usual_rules) -> Sample {
-  log = lines_of(events)[1..].map(line => {
+  log = lines_of("b1", events)[1..].map(line => {
     :write(:event(_, event)) = protocol.parse(line) else panic("not an event")
     event
   })
@@ -95,4 +93,25 @@ pub fn Sample.explain(self, number: EventNumber) -> Explanation? {
 pub fn Sample.credits(self) -> List<Credits> {
   hits = @log.filter(event => event.action is :hit(_))
   hits.map(hit => @explain(hit.number)?.credits else panic("a hit wasn't explained"))
+}
+
+// ## Events that several files use
+
+// A battle that needs more characters begins with these events.
+pub const reserves: List<Text> = ["JOIN priest party", "JOIN witch party", "JOIN imp foes"]
+
+// The bard's song earns `support` from the knight's one hit, which is event 5 of 8.
+pub fn song_and_heal(support: Int) -> List<Text> {
+  [
+    "1 CAST bard knight song",
+    "2 HIT knight ogre {3 * support} 999",
+    "3 HEAL bard knight 80 30",
+    "4 CAST bard bard song",
+    "5 END",
+  ]
+}
+
+// The knight hits for 100 at this tick, which should be 1, and then at ticks 2 and 3.
+pub fn three_hits(first_tick: Int) -> List<Text> {
+  [first_tick, 2, 3].map(tick => "{tick} HIT knight ogre 100 1000") + ["4 END"]
 }

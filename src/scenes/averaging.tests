@@ -1,11 +1,12 @@
 // Checks AVERAGES.
 import tasks
 import server/scenarios
-import ./clients { battle_lines, send, set_song, stream, with_server }
+import ../samples { lines_of, song_and_heal }
+import ./clients { send, set_song, stream, with_server }
 
 with scenarios
 
-// Returns the count of battles, and the line for Bo's song.
+// Returns the count of battles, and the line for the bard's song.
 fn song_average() -> Text {
   reply = send("designer", "AVERAGES cave v1")
   reply.lines().filter(line => line.starts_with("battles") or line.starts_with("effect")).join("; ")
@@ -14,15 +15,16 @@ fn song_average() -> Text {
 test "averages cover one encounter under one rulebook" {
   with_server(() => {
     set_song(50)
-    stream("build", battle_lines("b1", 50) + battle_lines("b2", 25))
-    stream("build", battle_lines("b3", 99, encounter: "lake") + battle_lines("b4", 99, book: "v2"))
+    stream("build", lines_of("b1", song_and_heal(50)) + lines_of("b2", song_and_heal(25)))
+    stream("build", lines_of("b3", song_and_heal(99), encounter: "lake"))
+    stream("build", lines_of("b4", song_and_heal(99), book: "v2"))
     expect send("designer", "AVERAGES cave v1") == """
       OK 5
       battles counted=2 left_out=0
-      character ann battles=2 contribution=75.00 own=75.00 support=0.00 dealt=112.50 friendly_fire=0.00 healed=0.00 wasted_healing=0.00 casts=0.00 never_helped=0.00 taken=0.00 self_defense=0.00 protection=0.00 rescues=0.00
-      character bo battles=2 contribution=37.50 own=0.00 support=37.50 dealt=0.00 friendly_fire=0.00 healed=30.00 wasted_healing=50.00 casts=2.00 never_helped=1.00 taken=0.00 self_defense=0.00 protection=0.00 rescues=0.00
+      character bard battles=2 contribution=37.50 own=0.00 support=37.50 dealt=0.00 friendly_fire=0.00 healed=30.00 wasted_healing=50.00 casts=2.00 never_helped=1.00 taken=0.00 self_defense=0.00 protection=0.00 rescues=0.00
+      character knight battles=2 contribution=75.00 own=75.00 support=0.00 dealt=112.50 friendly_fire=0.00 healed=0.00 wasted_healing=0.00 casts=0.00 never_helped=0.00 taken=0.00 self_defense=0.00 protection=0.00 rescues=0.00
       character ogre battles=2 contribution=0.00 own=0.00 support=0.00 dealt=0.00 friendly_fire=0.00 healed=0.00 wasted_healing=0.00 casts=0.00 never_helped=0.00 taken=112.50 self_defense=0.00 protection=0.00 rescues=0.00
-      effect bo song credit=37.50 casts=2.00 never_helped=1.00 prevented=0.00
+      effect bard song credit=37.50 casts=2.00 never_helped=1.00 prevented=0.00
       """
     expect send("designer", "AVERAGES moon v1") == "OK 1\nbattles counted=0 left_out=0"
   })
@@ -31,43 +33,45 @@ test "averages cover one encounter under one rulebook" {
 test "averages follow a late event, a corrected rule and a dispute" {
   with_server(() => {
     set_song(50)
-    var lines = battle_lines("b2", 30)
+    var lines = lines_of("b2", song_and_heal(30))
     late = lines.remove(4)
-    stream("build", battle_lines("b1", 50) + lines)
-    expect song_average().starts_with("battles counted=1 left_out=1; effect bo song credit=50.00")
+    stream("build", lines_of("b1", song_and_heal(50)) + lines)
+    expect song_average().starts_with("battles counted=1 left_out=1; effect bard song credit=50.00")
     expect send("designer", "AVERAGES cave v1").ends_with("\nleft_out b2 missing_events")
 
     stream("build", [late])
-    expect song_average().starts_with("battles counted=2 left_out=0; effect bo song credit=40.00")
+    expect song_average().starts_with("battles counted=2 left_out=0; effect bard song credit=40.00")
 
     set_song(100)
-    expect song_average().starts_with("battles counted=2 left_out=0; effect bo song credit=60.00")
+    expect song_average().starts_with("battles counted=2 left_out=0; effect bard song credit=60.00")
 
-    expect send("build", "EVENT b1 9 6 HIT ann ogre 1 1").starts_with("ERR conflict")
-    expect song_average().starts_with("battles counted=1 left_out=1; effect bo song credit=45.00")
+    expect send("build", "EVENT b1 9 6 HIT knight ogre 1 1").starts_with("ERR conflict")
+    expect song_average().starts_with("battles counted=1 left_out=1; effect bard song credit=45.00")
   })
 }
 
 test "builds that send the same battles at once count each of them once" {
   with_server(() => {
     set_song(50)
+    battles = List.filled_by(2, i => lines_of("b{i}", song_and_heal(10 + i)))
     simulate(only: [], () => {
-      _ = tasks.map_index(4, i => stream("build-{i}", battle_lines("b{i % 2}", 10 + i % 2)))
+      _ = tasks.map_index(4, i => stream("build-{i}", battles[i % 2]))
     })
 
-    expect song_average().starts_with("battles counted=2 left_out=0; effect bo song credit=10.50")
+    expect song_average().starts_with("battles counted=2 left_out=0; effect bard song credit=10.50")
   })
 }
 
 test "an average comes from one moment, whatever is written while it's worked out" {
   with_server(() => {
     set_song(50)
-    var lines = battle_lines("b4", 10)
+    var lines = lines_of("b4", song_and_heal(10))
     late = lines.remove(4)
-    stream(
-      "build",
-      battle_lines("b1", 50) + battle_lines("b2", 30) + battle_lines("b3", 70) + lines,
-    )
+    for (name, support) in [("b1", 50), ("b2", 30), ("b3", 70)] {
+      stream("build", lines_of(name, song_and_heal(support)))
+    }
+
+    stream("build", lines)
 
     writes = ["RULE v1 song boost 100%", "EVENT b1 9 6 END", late[..], "EVENT b3 9 6 END"]
     (average, _) =
@@ -76,9 +80,10 @@ test "an average comes from one moment, whatever is written while it's worked ou
     // These are the answers before the writes, and after each.
     expect [(3, "50.00"), (3, "75.00"), (2, "75.00"), (3, "55.00"), (2, "30.00")].any(
       ((counted, credit)) => average.starts_with(
-        "battles counted={counted} left_out={4 - counted}; effect bo song credit={credit} "
+        "battles counted={counted} left_out={4 - counted}; effect bard song credit={credit} "
       )
     )
-    expect song_average().starts_with("battles counted=2 left_out=2; effect bo song credit=30.00 ")
+    expect song_average()
+      .starts_with("battles counted=2 left_out=2; effect bard song credit=30.00 ")
   })
 }

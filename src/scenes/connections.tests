@@ -48,13 +48,13 @@ test "lines that arrive together are answered in order, and a bad one doesn't st
     lines = [
       "BATTLE b1 cave v1",
       "EVENT b2 1 0 END",
-      "EVENT b1 1 0 JOIN ann party",
+      "EVENT b1 1 0 JOIN knight party",
       "RULE v1 sleep other",
       "EVENT b1 3 0 END",
-      "EVENT b1 2 0 JOIN bo",
+      "EVENT b1 2 0 JOIN bard",
       "EVENT b1 3 0 END",
       "MISSING b1",
-      "EVENT b1 2 0 JOIN bo party",
+      "EVENT b1 2 0 JOIN bard party",
     ]
     expect send("build", lines.join(each("\n", "\r\n"))) == """
       OK

@@ -1,23 +1,25 @@
 // Checks battles whose events come late, twice, in conflict or during a failure.
 import tasks
 import server/scenarios { power_loss, start }
-import ./clients { battle_lines, send, set_song, stream, with_server }
+import ../samples { lines_of, song_and_heal }
+import ./clients { send, set_song, stream, with_server }
 
 with scenarios
 
 test "events may come late, twice or on another connection, and the gaps are listed" {
   with_server(() => {
-    expect send("build", "EVENT b1 1 0 JOIN ann party") == "ERR not_found there is no such battle"
-    expect send("build", "BATTLE b1 cave v1\nEVENT b1 3 0 JOIN cy party") == "OK\nOK"
+    expect send("build", "EVENT b1 1 0 JOIN knight party")
+      == "ERR not_found there is no such battle"
+    expect send("build", "BATTLE b1 cave v1\nEVENT b1 3 0 JOIN priest party") == "OK\nOK"
     expect send("build", "MISSING b1") == "OK 2\nmissing 1 2\nmissing 4 end"
 
-    expect send("build-2", "BATTLE b1 cave v1\nEVENT b1 3 0 JOIN cy party") == "OK\nOK"
-    expect send("build-2", "EVENT b1 4 9 END\nEVENT b1 1 0 JOIN ann party") == "OK\nOK"
+    expect send("build-2", "BATTLE b1 cave v1\nEVENT b1 3 0 JOIN priest party") == "OK\nOK"
+    expect send("build-2", "EVENT b1 4 9 END\nEVENT b1 1 0 JOIN knight party") == "OK\nOK"
     expect send("build-2", "MISSING b1") == "OK 1\nmissing 2 2"
     expect send("designer", "BATTLES")
       == "OK 1\nbattle b1 encounter=cave rulebook=v1 events=3 delivery=incomplete"
 
-    expect send("build-2", "EVENT b1 2 0 JOIN bo party\nMISSING b1") == "OK\nOK 0"
+    expect send("build-2", "EVENT b1 2 0 JOIN bard party\nMISSING b1") == "OK\nOK 0"
     expect send("designer", "BATTLES").ends_with("events=4 delivery=complete")
     expect send("designer", "BATTLES b1") == "OK 0"
   })
@@ -67,7 +69,7 @@ fn gap_lines(stored: Map<Int, Text>) -> List<Text> {
 test "however a battle arrives, every query agrees on whether it's whole" (deliveries: Deliveries) {
   with_server(() => {
     set_song(50)
-    lines = battle_lines("b1", 50)
+    lines = lines_of("b1", song_and_heal(50))
     stream("build", lines[..1])
     var stored = Map<Int, Text>(), is_disputed = false
     for i, delivery in deliveries {
@@ -99,7 +101,7 @@ test "however a battle arrives, every query agrees on whether it's whole" (deliv
       stream("build-again", lines)
       expect_agreement([], 8, false)
       expect send("reader", "AVERAGES cave v1")
-        .contains("\neffect bo song credit=50.00 casts=2.00 ")
+        .contains("\neffect bard song credit=50.00 casts=2.00 ")
     }
   })
 }

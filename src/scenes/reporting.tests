@@ -1,21 +1,23 @@
 // Checks REPORT and EXPLAIN.
 import server/scenarios { power_loss, start }
-import ./clients { battle_lines, send, set_song, stream, three_hit_lines, timed_lines, with_server }
+import ../samples { lines_of, song_and_heal, three_hits }
+import ./clients { send, set_song, stream, with_server }
 
 with scenarios
 
 test "a report shows contributions, wasted healing and casts that never helped" {
   with_server(() => {
     set_song(50)
-    stream("build", battle_lines("b1", 50))
+    stream("build", lines_of("b1", song_and_heal(50)))
     expect send("designer", "REPORT b1") == """
       OK 4
-      character ann contribution=100 own=100 support=0 dealt=150 friendly_fire=0 healed=0 wasted_healing=0 casts=0 never_helped=0 taken=0 self_defense=0 protection=0 rescues=0
-      character bo contribution=50 own=0 support=50 dealt=0 friendly_fire=0 healed=30 wasted_healing=50 casts=2 never_helped=1 taken=0 self_defense=0 protection=0 rescues=0
+      character bard contribution=50 own=0 support=50 dealt=0 friendly_fire=0 healed=30 wasted_healing=50 casts=2 never_helped=1 taken=0 self_defense=0 protection=0 rescues=0
+      character knight contribution=100 own=100 support=0 dealt=150 friendly_fire=0 healed=0 wasted_healing=0 casts=0 never_helped=0 taken=0 self_defense=0 protection=0 rescues=0
       character ogre contribution=0 own=0 support=0 dealt=0 friendly_fire=0 healed=0 wasted_healing=0 casts=0 never_helped=0 taken=150 self_defense=0 protection=0 rescues=0
-      effect bo song credit=50 casts=2 never_helped=1 prevented=0
+      effect bard song credit=50 casts=2 never_helped=1 prevented=0
       """
-    expect send("designer", "EXPLAIN b1 5") == "OK 2\nattacker credit=100\neffect bo song credit=50"
+    expect send("designer", "EXPLAIN b1 5")
+      == "OK 2\nattacker credit=100\neffect bard song credit=50"
     for number in [4, 9] {
       expect send("designer", "EXPLAIN b1 {number}").starts_with("ERR not_a_hit")
     }
@@ -27,24 +29,34 @@ test "a report shows contributions, wasted healing and casts that never helped" 
 // ## Flaws
 
 test "a report names each kind of flaw, and a hit that can't be played isn't explained" {
+  var events: List<Text> = ["5 JOIN imp foes", "4 HIT knight ghost 1 1", "CAST knight knight dance"]
+  for i in 0..=1_000 {
+    if i % 100 == 0 { events.push("JOIN bard{i / 100} party") }
+    events.push("CAST bard{i / 100} ogre crack")
+  }
+
+  lines = lines_of("b1", events)
   with_server(() => {
-    stream("build", [
-      "BATTLE b1 cave v1",
-      "EVENT b1 1 5 JOIN ann party",
-      "EVENT b1 2 4 HIT ann ghost 1 1",
-      "EVENT b1 3 4 CAST ann ann dance",
-    ])
-    expect send("designer", "REPORT b1").starts_with(
-      "OK 5\nflaw missing_events\nflaw clock_went_back\nflaw not_joined ghost\nflaw no_rule dance\n"
-    )
-    expect send("designer", "EXPLAIN b1 2").starts_with("ERR not_a_hit")
+    expect send("designer", "RULE v1 crack expose 1% stacks=100") == "OK"
+    stream("build", lines[..lines.size - 1])
+    expect send("build", "EVENT b1 1 0 END").starts_with("ERR conflict")
+    expect send("designer", "REPORT b1").lines()[..7] == [
+      "OK 31",
+      "flaw missing_events",
+      "flaw disputed",
+      "flaw clock_went_back",
+      "flaw not_joined ghost",
+      "flaw no_rule dance",
+      "flaw too_many_casts ogre",
+    ]
+    expect send("designer", "EXPLAIN b1 5").starts_with("ERR not_a_hit")
   })
 }
 
 test "an explanation warns of an earlier event that's missing, and not of a later one" {
   with_server(() => {
     set_song(50)
-    stream("build", timed_lines("b1", []) + ["EVENT b1 5 2 HIT knight ogre 150 1000"])
+    stream("build", lines_of("b1", [])[..4] + ["EVENT b1 5 2 HIT knight ogre 150 1000"])
     expect send("designer", "EXPLAIN b1 5") == "OK 2\nflaw missing_events\nattacker credit=150"
 
     stream("build", ["EVENT b1 4 1 CAST bard knight song", "EVENT b1 8 9 END"])
@@ -55,7 +67,7 @@ test "an explanation warns of an earlier event that's missing, and not of a late
 
 test "an explanation warns of an earlier cast until it has a rule" {
   with_server(() => {
-    stream("build", timed_lines("b1", [
+    stream("build", lines_of("b1", [
       "1 HIT knight ogre 100 1000",
       "1 CAST bard knight doom",
       "1 HIT knight ogre 150 1000",
@@ -72,7 +84,7 @@ test "an explanation warns of an earlier cast until it has a rule" {
 
 test "an explanation warns of a later conflict, and of a clock that goes back later" {
   with_server(() => {
-    stream("build", three_hit_lines("b", 999))
+    stream("build", lines_of("b", three_hits(999)))
     expect send("designer", "EXPLAIN b 4") == "OK 2\nflaw clock_went_back\nattacker credit=100"
 
     expect send("build", "EVENT b 6 3 HIT knight ogre 7 1000").starts_with("ERR conflict")
@@ -83,14 +95,9 @@ test "an explanation warns of a later conflict, and of a clock that goes back la
 
 // ## Rounding
 
-// Ann deals these hits under Bo's song, from event 5 on.
-fn flurry_lines(name: Str, damages: [Int]) -> List<Text> {
-  var lines = copy battle_lines(name, 0)[..5]
-  for i, damage in damages {
-    lines.push("EVENT {name} {5 + i} 2 HIT ann ogre {damage} 1000000")
-  }
-
-  lines + ["EVENT {name} {5 + damages.size} 3 END"]
+// The knight deals these hits under the bard's song, from event 5 on.
+fn flurry(damages: [Int]) -> List<Text> {
+  ["1 CAST bard knight song"] + damages.map(damage => "2 HIT knight ogre {damage} 1000000")
 }
 
 test "small hits are explained as they're reported, however they arrive and after a restart" {
@@ -98,18 +105,18 @@ test "small hits are explained as they're reported, however they arrive and afte
   is_last_first = each(false, true)
   with_server(() => {
     set_song(4)
-    var lines = flurry_lines("b1", List.filled_by(1_000, i => [10, 10, 11, 10, 11][i % 5]))
+    var lines = lines_of("b1", flurry(List.filled_by(1_000, i => [10, 10, 11, 10, 11][i % 5])))
     if is_last_first { lines[1..].reverse() }
     stream("build", lines)
     report = send("designer", "REPORT b1")
-    expect report.contains("character ann contribution=10000 own=10000 support=0 dealt=10400 ")
-    expect report.contains("character bo contribution=400 own=0 support=400 ")
+    expect report.contains("character knight contribution=10000 own=10000 support=0 dealt=10400 ")
+    expect report.contains("character bard contribution=400 own=0 support=400 ")
 
     power_loss()
     start([])
     expect send("later", "REPORT b1") == report
     explained = send("later", List.filled_by(1_000, i => "EXPLAIN b1 {5 + i}").join("\n"))
-    earned = explained.lines().filter_map(line => line.strip_prefix("effect bo song credit="))
+    earned = explained.lines().filter_map(line => line.strip_prefix("effect bard song credit="))
     expect earned.join("") == "01010".repeat(200)
   })
 }
@@ -117,12 +124,12 @@ test "small hits are explained as they're reported, however they arrive and afte
 test "nothing that's owed carries from one battle to another" {
   with_server(() => {
     set_song(4)
-    stream("build", flurry_lines("b1", [10]) + flurry_lines("b2", [10]))
+    stream("build", lines_of("b1", flurry([10])) + lines_of("b2", flurry([10])))
     for name in ["b1", "b2"] {
-      expect send("designer", "REPORT {name}").contains("bo contribution=0 own=0 support=0 ")
+      expect send("designer", "REPORT {name}").contains("bard contribution=0 own=0 support=0 ")
     }
 
     expect send("designer", "AVERAGES cave v1")
-      .contains("character bo battles=2 contribution=0.00 own=0.00 support=0.00 ")
+      .contains("character bard battles=2 contribution=0.00 own=0.00 support=0.00 ")
   })
 }

@@ -1,6 +1,7 @@
 // Checks who may do what.
 import server/scenarios { write_bytes }
-import ./clients { battle_lines, build_token, send, stream, with_server }
+import ../samples { lines_of, song_and_heal }
+import ./clients { build_token, send, stream, with_server }
 
 with scenarios
 
@@ -45,13 +46,13 @@ test "a build can't change rules or read results" {
 fn told_to_build(rules: [Text], support: Int) -> Text {
   var told = ""
   with_server(() => {
-    stream("designer", rules + battle_lines("b1", support))
-    for line in battle_lines("b2", 50) + [
+    stream("designer", rules + lines_of("b1", song_and_heal(support)))
+    for line in lines_of("b2", song_and_heal(50)) + [
       "EVENT b2 9 9 END",
       "BATTLE b1 cave v1",
       "BATTLE b3 cave v2",
-      "EVENT b3 1 0 CAST bo ann dance",
-      "EVENT b3 2 0 REMOVE ann song",
+      "EVENT b3 1 0 CAST bard knight dance",
+      "EVENT b3 2 0 REMOVE knight song",
       "MISSING b1",
       "MISSING b3",
       "RULE v1 song other",

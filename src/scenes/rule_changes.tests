@@ -1,6 +1,7 @@
 // Checks setting rules, and what a new one does to stored battles.
 import server/scenarios { power_loss, start }
-import ./clients { battle_lines, send, set_song, stream, with_server }
+import ../samples { lines_of, song_and_heal }
+import ./clients { figure, send, set_song, stream, with_server }
 
 with scenarios
 
@@ -26,31 +27,25 @@ test "rules are listed by name, can be corrected, and survive a power failure" {
 
 test "a rule that's supplied after a battle applies to it" {
   with_server(() => {
-    stream("build", battle_lines("b1", 50))
+    stream("build", lines_of("b1", song_and_heal(50)))
     expect send("designer", "REPORT b1").starts_with("OK 4\nflaw no_rule song\n")
     set_song(100)
-    expect send("designer", "REPORT b1").starts_with("OK 4\ncharacter ann contribution=75 ")
+    report = send("designer", "REPORT b1")
+    expect report.starts_with("OK 4\ncharacter ")
+    expect figure(report, "knight", "contribution") == "75"
   })
-}
-
-// The ogre faces a knight and a priest, and then these happen.
-fn defense_lines(name: Str, actions: [Str]) -> List<Text> {
-  joins: List<Str> = ["JOIN knight party", "JOIN priest party", "JOIN ogre foes"]
-  var lines: List<Text> = ["BATTLE {name} cave v1"]
-  for i, action in joins + actions + ["END"] { lines.push("EVENT {name} {i + 1} 0 {action}") }
-  lines
 }
 
 test "correcting an `other` to a guard applies to stored battles, and survives a restart" {
   with_server(() => {
     expect send("designer", "RULE v1 ward other") == "OK"
-    stream("build", defense_lines("b1", ["CAST priest knight ward", "HIT ogre knight 75 1000"]))
-    stream("build-2", defense_lines("b2", ["HIT ogre knight 100 1000"]))
+    stream("build", lines_of("b1", ["CAST bard knight ward", "HIT ogre knight 75 1000"]))
+    stream("build-2", lines_of("b2", ["HIT ogre knight 100 1000"]))
     before = send("designer", "AVERAGES cave v1")
     expect before.starts_with("OK 4\n")
-    expect before.lines()[2].starts_with("character knight ")
-      and before.lines()[2].contains(" taken=87.50 ")
-    expect before.ends_with(
+    expect figure(before, "knight", "taken") == "87.50"
+    expect before.lines()[2].starts_with("character bard ")
+    expect before.lines()[2].ends_with(
       "casts=0.00 never_helped=0.00 taken=0.00 self_defense=0.00 protection=0.00 rescues=0.00"
     )
 
@@ -62,10 +57,10 @@ test "correcting an `other` to a guard applies to stored battles, and survives a
     expect send("later", "AVERAGES cave v1") == """
       OK 5
       battles counted=2 left_out=0
+      character bard battles=2 contribution=0.00 own=0.00 support=0.00 dealt=0.00 friendly_fire=0.00 healed=0.00 wasted_healing=0.00 casts=0.50 never_helped=0.00 taken=0.00 self_defense=0.00 protection=12.50 rescues=0.00
       character knight battles=2 contribution=0.00 own=0.00 support=0.00 dealt=0.00 friendly_fire=0.00 healed=0.00 wasted_healing=0.00 casts=0.00 never_helped=0.00 taken=87.50 self_defense=0.00 protection=0.00 rescues=0.00
       character ogre battles=2 contribution=87.50 own=87.50 support=0.00 dealt=87.50 friendly_fire=0.00 healed=0.00 wasted_healing=0.00 casts=0.00 never_helped=0.00 taken=0.00 self_defense=0.00 protection=0.00 rescues=0.00
-      character priest battles=2 contribution=0.00 own=0.00 support=0.00 dealt=0.00 friendly_fire=0.00 healed=0.00 wasted_healing=0.00 casts=0.50 never_helped=0.00 taken=0.00 self_defense=0.00 protection=12.50 rescues=0.00
-      effect priest ward credit=0.00 casts=0.50 never_helped=0.00 prevented=12.50
+      effect bard ward credit=0.00 casts=0.50 never_helped=0.00 prevented=12.50
       """
   })
 }
