@@ -87,3 +87,41 @@ test "an average comes from one moment, whatever is written while it's worked ou
       .starts_with("battles counted=2 left_out=2; effect bard song credit=30.00 ")
   })
 }
+
+// ## Battles that are left out
+
+test "every caster's stacks count towards the limit on active casts, even past the effect's own" {
+  casts_each = each(83, 84)
+  joins = List.filled_by(12, i => "1 JOIN ally{i} party")
+  casts = List.filled_by(12 * casts_each, i => "CAST ally{i % 12} ogre crack")
+  with_server(() => {
+    expect send("designer", "RULE v1 crack expose 1% stacks=100") == "OK"
+    stream("build", lines_of("raid", joins + casts))
+    report = send("designer", "REPORT raid")
+    if casts_each == 83 {
+      expect not report.contains("flaw")
+    } else {
+      expect report.lines().filter(line => line.starts_with("flaw")) == ["flaw too_many_casts ogre"]
+      expect send("designer", "AVERAGES cave v1")
+        == "OK 2\nbattles counted=0 left_out=1\nleft_out raid too_many_casts ogre"
+    }
+  })
+}
+
+test "the battles that are left out are listed by name, each with its first flaw" {
+  doom: List<Text> = ["1 CAST bard knight doom"]
+  with_server(() => {
+    stream("build", lines_of("c", doom) + lines_of("b", doom)[..5] + lines_of("a", doom))
+    for name in ["a", "b"] {
+      expect send("build", "EVENT {name} 4 1 HIT knight ogre 150 1000").starts_with("ERR conflict")
+    }
+
+    expect send("designer", "AVERAGES cave v1") == """
+      OK 4
+      battles counted=0 left_out=3
+      left_out a disputed
+      left_out b missing_events
+      left_out c no_rule doom
+      """
+  })
+}

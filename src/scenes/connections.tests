@@ -13,6 +13,21 @@ test "a line that isn't a command closes the connection, and the lines after it 
   })
 }
 
+test "an empty line isn't a command" {
+  with_server(() => {
+    reply = write_bytes("designer", "{auth_line("designer")}\n", 1s)
+    expect reply.bytes() == "OK\nERR unknown there is no such command\n"
+    expect reply.is_closed()
+  })
+}
+
+test "QUIT before signing in closes the connection with no reply" {
+  with_server(() => {
+    reply = write_bytes("stranger", "QUIT\n", 1s)
+    expect reply.bytes().is_empty() and reply.is_closed()
+  })
+}
+
 test "a name in Shift JIS is told that it isn't UTF-8, and closes the connection" {
   knight: List<u8> = [0x8B, 0x52, 0x8E, 0x6D]
   lines = concat(["EVENT b1 1 0 JOIN ", knight, " party\nEVENT b1 2 0 END\n"])

@@ -1,7 +1,7 @@
 // Checks REPORT and EXPLAIN.
 import server/scenarios { power_loss, start }
 import ../samples { lines_of, song_and_heal, three_hits }
-import ./clients { send, set_song, stream, with_server }
+import ./clients { figure, send, set_song, stream, with_server }
 
 with scenarios
 
@@ -23,6 +23,53 @@ test "a report shows contributions, wasted healing and casts that never helped" 
     }
 
     expect send("designer", "REPORT b2").starts_with("ERR not_found")
+  })
+}
+
+test "an enemy's cast of the same effect takes a share of it, which the attacker keeps" {
+  with_server(() => {
+    set_song(50)
+    stream("build", lines_of("b1", [
+      "1 CAST bard knight song",
+      "CAST ogre knight song",
+      "HIT knight ogre 150 1000",
+    ]))
+    expect send("designer", "EXPLAIN b1 6")
+      == "OK 2\nattacker credit=125\neffect bard song credit=25"
+    expect send("designer", "REPORT b1")
+      .ends_with("\neffect ogre song credit=0 casts=1 never_helped=1 prevented=0")
+  })
+}
+
+test "an effect outlasts its caster's knockout, but not its holder's" {
+  with_server(() => {
+    set_song(50)
+    stream("build", lines_of("b1", [
+      "1 CAST bard knight song",
+      "HIT ogre bard 30 30",
+      "HIT knight ogre 150 1000",
+      "HIT ogre knight 30 30",
+      "HIT knight ogre 150 1000",
+    ]))
+    expect send("designer", "EXPLAIN b1 6")
+      == "OK 2\nattacker credit=100\neffect bard song credit=50"
+    expect send("designer", "EXPLAIN b1 8") == "OK 1\nattacker credit=150"
+  })
+}
+
+test "a boost for one hit covers only the first target of a sweep" {
+  with_server(() => {
+    expect send("designer", "RULE v1 focus boost 100% hits=1") == "OK"
+    stream("build", lines_of("b1", [
+      "1 JOIN imp foes",
+      "CAST bard knight focus",
+      "HIT knight ogre 200 1000",
+      "HIT knight imp 200 1000",
+    ]))
+    report = send("designer", "REPORT b1")
+    expect not report.contains("flaw")
+    expect figure(report, "bard", "support") == "100"
+    expect figure(report, "knight", "own") == "300"
   })
 }
 
@@ -90,6 +137,22 @@ test "an explanation warns of a later conflict, and of a clock that goes back la
     expect send("build", "EVENT b 6 3 HIT knight ogre 7 1000").starts_with("ERR conflict")
     expect send("designer", "EXPLAIN b 4")
       == "OK 3\nflaw disputed\nflaw clock_went_back\nattacker credit=100"
+  })
+}
+
+test "a boost that ran out stays ended when the clock goes back, unless only a guard came later" {
+  (later, earner) = each(("song", "song"), ("ward", "brief"))
+  with_server(() => {
+    set_song(50)
+    stream("designer", ["RULE v1 brief boost 50% ticks=10", "RULE v1 ward guard 25%"])
+    stream("build", lines_of("b1", [
+      "1 CAST bard knight brief",
+      "20 CAST bard knight {later}",
+      "2 HIT knight ogre 150 1000",
+      "20 END",
+    ]))
+    expect send("designer", "EXPLAIN b1 6")
+      == "OK 3\nflaw clock_went_back\nattacker credit=100\neffect bard {earner} credit=50"
   })
 }
 

@@ -1,7 +1,7 @@
 // Checks who may do what.
 import server/scenarios { write_bytes }
 import ../samples { lines_of, song_and_heal }
-import ./clients { build_token, send, stream, with_server }
+import ./clients { auth_line, build_token, send, stream, with_server }
 
 with scenarios
 
@@ -36,6 +36,19 @@ test "a build can't change rules or read results" {
     ] {
       expect send("build", line) == "ERR forbidden only a designer may do that"
     }
+  })
+}
+
+test "a designer who signs in again as a build may do only what a build may" {
+  events: List<Text> = [
+    "1 CAST bard knight song",
+    "CAST ogre knight song",
+    "HIT knight ogre 150 1000",
+  ]
+  with_server(() => {
+    stream("build", lines_of("b1", events))
+    expect send("designer", "{auth_line("build")}REPORT b1\nMISSING b1")
+      == "OK\nERR forbidden only a designer may do that\nOK 0"
   })
 }
 
