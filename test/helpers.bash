@@ -41,3 +41,32 @@ send_all() (
   [ "$(timeout 120 head -n "$lines" <&3 | grep -cx OK)" = "$lines" ] || { echo "a line was refused"; exit 1; }
   rm "$file"
 )
+
+# Prints a battle for each name in $1, of encounter $2 and with $3 events. It begins with the events
+# in $4, takes those in $5 in turn, and ends at the last tick that there is. Each event begins with
+# its tick, and they have commas between them. In $5, a % is the event's number, and an @ is a new
+# character each time around.
+battle_lines() {
+  awk -v names="$1" -v encounter="$2" -v count="$3" -v first="$4" -v repeated="$5" '
+    function fill(text, mark, value,   at) {
+      while (at = index(text, mark)) text = substr(text, 1, at - 1) value substr(text, at + 1)
+      return text
+    }
+
+    BEGIN {
+      battles = split(names, name, " ")
+      firsts = split(first, first_event, ",")
+      turns = split(repeated, repeated_event, ",")
+      for (b = 1; b <= battles; b++) {
+        print "BATTLE", name[b], encounter, "v1"
+        for (n = 1; n <= firsts; n++) print "EVENT", name[b], n, first_event[n]
+        for (i = 0; n < count; i++) {
+          event = fill(repeated_event[1 + i % turns], "%", n)
+          print "EVENT", name[b], n++, fill(event, "@", "slime#" int(i / turns) "-" name[b])
+        }
+        print "EVENT", name[b], count, "1000000000000000 END"
+      }
+    }'
+}
+
+usual_joins='0 JOIN knight party,0 JOIN bard party,0 JOIN ogre foes'

@@ -5,22 +5,6 @@
 source "$(dirname "$0")/helpers.bash"
 battles=${1:-10}
 
-# Prints battle $1 of encounter $2, which takes its 99,999 actions from the rest in turn. An @ in
-# them is a new character each time around.
-battle_lines() {
-  awk 'BEGIN {
-    name = ARGV[1]
-    print "BATTLE", name, ARGV[2], "v1"
-    for (n = 0; n < 99999; n++) {
-      count = split(ARGV[3 + n % (ARGC - 3)], parts, "@")
-      action = parts[1]
-      for (i = 2; i <= count; i++) action = action "slime#" int(n / (ARGC - 3)) "-" name parts[i]
-      print "EVENT", name, n + 1, 0, action
-    }
-    print "EVENT", name, "100000 0 END"
-  }' "$@"
-}
-
 # Sends the request $1, and fails unless the line $2 comes back within a second.
 expect_at_once() {
   echo "$1" >&3
@@ -53,10 +37,10 @@ expect_listing() (
 
 start_server
 expect_reply 'RULE v1 song boost 50%' OK
-for i in $(seq "$battles"); do battle_lines "horde-$i" cave 'JOIN @ foes' | send_all build; done
-for i in 1 2; do battle_lines "choir-$i" hall 'JOIN @ foes' 'CAST @ @ song' | send_all build; done
-battle_lines ghosts tomb 'HIT @ @ 1 1' | send_all build
-battle_lines halved tomb 'JOIN @ foes' | awk 'NR % 2' | send_all build
+for i in $(seq "$battles"); do battle_lines "horde-$i" cave 100000 '' '0 JOIN @ foes' | send_all build; done
+battle_lines 'choir-1 choir-2' hall 100000 '' '0 JOIN @ foes,0 CAST @ @ song' | send_all build
+battle_lines ghosts tomb 100000 '' '0 HIT @ @ 1 1' | send_all build
+battle_lines halved tomb 100000 '' '0 JOIN @ foes' | awk 'NR % 2' | send_all build
 
 ask_until_answered &
 other=$!

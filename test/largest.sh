@@ -3,22 +3,12 @@
 # Then kills the server, and checks that its figures are whole after a restart.
 source "$(dirname "$0")/helpers.bash"
 
-# Prints battle $1 of encounter $2, with $3 events. Each hit deals $4, and a song has doubled it,
+# Sends battle $1 of encounter $2, with $3 events. Each hit deals $4, and a song has doubled it,
 # unless $5 gives another cast.
-battle_lines() {
-  awk -v name="$1" -v encounter="$2" -v count="$3" -v damage="$4" -v cast="${5:-bo ann song}" 'BEGIN {
-    print "BATTLE", name, encounter, "v1"
-    print "EVENT", name, "1 0 JOIN ann party"
-    print "EVENT", name, "2 0 JOIN bo party"
-    print "EVENT", name, "3 0 JOIN ogre foes"
-    print "EVENT", name, "4 0 CAST", cast
-    for (n = 5; n < count; n++) print "EVENT", name, n, n, "HIT ann ogre", damage, "1000000000000"
-    print "EVENT", name, count, "1000000000000000 END"
-  }'
+stream() {
+  battle_lines "$1" "$2" "$3" "$usual_joins,0 CAST ${5:-bard knight song}" \
+    "% HIT knight ogre $4 1000000000000" | send_all build
 }
-
-# Takes the same arguments, and fails unless every line gets OK.
-stream() { battle_lines "$@" | send_all build; }
 
 start_server
 expect_reply 'RULE v1 song boost 100%' OK
@@ -37,11 +27,11 @@ kill -9 "$server"
 wait "$server" 2> /dev/null || true
 start_server
 
-expect_reply 'REPORT longest' 'effect bo song credit=49997500000000000 '
-expect_reply 'EXPLAIN longest 99999' 'effect bo song credit=500000000000'
+expect_reply 'REPORT longest' 'effect bard song credit=49997500000000000 '
+expect_reply 'EXPLAIN longest 99999' 'effect bard song credit=500000000000'
 expect_reply 'MISSING longest' 'OK 0'
-expect_reply 'AVERAGES tower v1' 'effect bo song credit=49997500000000000.00 '
-expect_reply 'AVERAGES cave v1' 'character bo battles=50 contribution=10000.00 '
+expect_reply 'AVERAGES tower v1' 'effect bard song credit=49997500000000000.00 '
+expect_reply 'AVERAGES cave v1' 'character bard battles=50 contribution=10000.00 '
 
 # The ward saves 7/3 of each of 99,995 hits.
 expect_reply 'REPORT guarded' 'taken=29998499999900005 self_defense=69996499999766678 '
@@ -49,8 +39,8 @@ expect_reply 'EXPLAIN guarded 99999' 'prevented ogre ward amount=699999999997'
 expect_reply 'AVERAGES keep v1' 'prevented=69996499999766678.00'
 
 # An opening of 50,005 ticks has 50,000 hits, and the longest has everything but the END.
-expect_reply 'REPORT longest first=50005' 'effect bo song credit=25000000000000000 '
+expect_reply 'REPORT longest first=50005' 'effect bard song credit=25000000000000000 '
 expect_reply 'AVERAGES keep v1 first=1000000000000000' 'prevented=69996499999766678.00'
-expect_reply 'AVERAGES cave v1 first=105' 'character bo battles=50 contribution=1000.00 '
+expect_reply 'AVERAGES cave v1 first=105' 'character bard battles=50 contribution=1000.00 '
 
 stop_server
