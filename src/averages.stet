@@ -1,7 +1,8 @@
 // The balance averages of one encounter under one rulebook.
 import tasks
+import ./flaws { Flaw }
 import ./names { Name }
-import ./replay { Flaw, Report }
+import ./reports { Report }
 import ./scoreboard { CharacterMeasure, EffectMeasure, EffectScore, Score }
 
 // `sums` has an item for each measure, in the order of `CharacterMeasure.all`.

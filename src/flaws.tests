@@ -1,5 +1,4 @@
 // Checks which flaws a reply lists, and in what order, on drawn battles that go wrong in any way.
-import ./events { Event }
 import ./replies
 import ./samples { Sample, battle_of }
 

@@ -1,5 +1,5 @@
 // Checks what REPORT says of a battle's opening.
-import ./replay { Flaw }
+import ./flaws { Flaw }
 import ./samples { Sample, battle_of }
 import ./scoreboard { Score }
 

@@ -8,8 +8,8 @@ import ./listing { Listing }
 import ./names { Name }
 import ./protocol { Query }
 import ./rejection { Rejection }
-import ./replay
 import ./replies
+import ./reports
 import ./rulebook { Rulebook, Span }
 import ./state { State, read_latest }
 
@@ -46,7 +46,7 @@ fn list_gaps(state: State, name: Name) -> List<Text> {
 
 fn report(name: Name, first: Span?) -> Listing {
   (battle, book, log) = load(name)
-  cores.compute(() => Listing(replies.report_lines(replay.report(battle, book, log, first))))
+  cores.compute(() => Listing(replies.report_lines(reports.report(battle, book, log, first))))
     else fail canceled()
 }
 
@@ -63,7 +63,10 @@ fn average(encounter: Name, book_name: Name, first: Span?) -> Averages {
       List<Event>()
     }
 
-    all.add(name, cores.compute(() => replay.report(battle, book, log, first)) else fail canceled())
+    all.add(
+      name,
+      cores.compute(() => reports.report(battle, book, log, first)) else fail canceled(),
+    )
   }
 
   all
@@ -72,7 +75,7 @@ fn average(encounter: Name, book_name: Name, first: Span?) -> Averages {
 fn explain(name: Name, number: EventNumber) -> Listing {
   (battle, book, log) = load(name)
   cores.compute(() => {
-    explanation = replay.explain(battle, book, log, number) else fail Rejection.not_a_hit
+    explanation = reports.explain(battle, book, log, number) else fail Rejection.not_a_hit
     Listing(replies.explanation_lines(explanation))
   }) else fail canceled()
 }

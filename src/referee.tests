@@ -5,7 +5,7 @@ import ./amounts { Health }
 import ./credit { Credits, Earning }
 import ./events { Action, Event, Heal, Hit }
 import ./names { Name }
-import ./replay { Report }
+import ./reports { Report }
 import ./rulebook { Modifier, Percent, Recast, Rulebook, Side }
 import ./samples { Sample }
 import ./scoreboard { EffectScore, Score }

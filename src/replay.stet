@@ -1,236 +1,30 @@
 // Replays a battle's events under a rulebook, to find what was active at each hit.
 part proofs/replay
 
-import ./battles { Battle }
 import ./credit { Credits, Earning, Pool, Prevention }
 import ./effects { Effects }
 import ./events { Event, EventNumber, Heal, Hit, Tick }
+import ./flaws { Flaw, is_at_fault, makes_sense }
 import ./history
 import ./names { Name }
-import ./rulebook { Rulebook, Side, Span }
+import ./rulebook { Rulebook, Side }
 import ./scoreboard { Scoreboard, health_removed }
 
 // On one character at once. This bounds the work that a hit takes.
 const max_active_casts = 1_000
 
-// A reason not to trust a battle's figures.
-pub type Flaw =
-  | missing_events
-  | disputed
-  | clock_went_back
-  | no_rule(effect: Name)
-  | not_joined(character: Name)
-  | too_many_casts(holder: Name)
-
-pub data Report { flaws: List<Flaw>, board: Scoreboard }
-
-// `log` is the battle's events, in the order of their numbers. With `first`, only the opening of
-// that many ticks is played.
-pub fn report(battle: Battle, book: Rulebook, log: [Event], first: Span? = none) -> Report {
-  spec played = opening_size(log, first)
-
-  // A report has a flaw unless the battle's END has arrived, with every event before it. That goes
-  // for an opening too, so that a battle with missing events never counts in an average.
-  claim if result.flaws.is_empty() {
-    log.last() is some(last)
-      and last.action is :end
-      and last.number == log.size
-      and every i, event in log { event.number == i + 1 }
-  }
-
-  claim result.flaws.has(:missing_events) == not history.is_whole(log)
-  claim result.flaws.has(:disputed) == battle.is_disputed
-
-  // The clock is judged over the whole battle. So an opening with no flaw wasn't cut short: every
-  // event that it leaves out really is later.
-  claim result.flaws.has(:clock_went_back) == history.clock_goes_back(log)
-  claim if result.flaws.is_empty() and first is some(span) {
-    every at in played..log.size { log[at].tick >= log[0].tick + span }
-  }
-
-  // Every other flaw points to a played event that's at fault. So a whole, sound battle has none.
-  claim every flaw in result.flaws {
-    flaw is :missing_events | :disputed | :clock_went_back
-      or any at in 0..played { is_at_fault(book, log, at, flaw) }
-  }
-
-  // And no played event that makes no sense goes unnoticed.
-  claim if result.flaws.is_empty() {
-    every at in 0..played { makes_sense(book, log, at) }
-  }
-
-  // Every played hit and heal between characters who have joined is reported once, and in full.
-  claim result.board.has_deeds(log, played)
-
-  replay = play_first(book, log, opening_size(log, first))
-  Report { flaws: list_flaws(battle, log, is_whole(log), replay.flaws), board: replay.board }
-}
-
-// Puts a reply's flaws in order. `met` has those of the events that were played for it.
-fn list_flaws(battle: Battle, log: [Event], has_arrived: Bool, met: Set<Flaw>) -> List<Flaw> {
-  claim every flaw: Flaw {
-    result.has(flaw)
-      == (met.has(flaw)
-        or (flaw is :missing_events and not has_arrived)
-        or (flaw is :disputed and battle.is_disputed)
-        or (flaw is :clock_went_back and history.clock_goes_back(log)))
-  }
-
-  var flaws = List<Flaw>()
-  if not has_arrived { flaws.push(:missing_events) }
-  if battle.is_disputed { flaws.push(:disputed) }
-  flaws.append(met.keys())
-  if clock_goes_back(log) { flaws.push_unique(:clock_went_back) }
-  flaws
-}
-
-// Returns how many events come before the first that's this many ticks or more into the battle.
-fn opening_size(log: [Event], first: Span?) -> Size {
-  claim result <= log.size
-  claim if first is some(span) {
-    (every at in 0..result { log[at].tick < log[0].tick + span })
-      and (result == log.size or log[result].tick >= log[0].tick + span)
-  } else {
-    result == log.size
-  }
-
-  // A battle that's over sooner is taken in full.
-  claim if first is some(span) and log.all(event => event.tick < log[0].tick + span) {
-    result == log.size
-  }
-
-  // However late a battle's clock starts, its opening isn't empty.
-  claim result > 0 or log.is_empty()
-
-  ticks = first else return log.size
-  log.find_where(event => event.tick - log[0].tick >= ticks) else log.size
-}
-
-spec fn is_at_fault(book: Rulebook, log: [Event], at: Int, flaw: Flaw) -> Bool {
-  event = log.get(at) else return false
-  match flaw {
-    :missing_events | :disputed => false
-    :clock_went_back => at > 0 and event.tick < log[at - 1].tick
-    :no_rule(effect) => event.action is :cast(_, _, named) | :remove(_, named)
-      and named == effect
-      and not book.rules.has(effect)
-    :not_joined(character) =>
-      history.involves(event.action, character) and history.team_of(log, at, character) is none
-    // This counts casts that have ended too. `Replay.cast` claims that enough are active.
-    :too_many_casts(holder) => event.action is :cast(_, on, _)
-      and on == holder
-      and history.casts_on(log, at, holder) >= 1_000
-  }
-}
-
-spec fn makes_sense(book: Rulebook, log: [Event], at: Int) -> Bool {
-  not is_at_fault(book, log, at, :clock_went_back) and every name: Name {
-    not is_at_fault(book, log, at, :no_rule(name))
-      and not is_at_fault(book, log, at, :not_joined(name))
-  }
-}
-
-fn is_whole(log: [Event]) -> Bool {
-  claim result == history.is_whole(log)
-
-  has_no_gap(log) and log.last() is some(last) and last.action is :end
-}
-
-fn has_no_gap(log: [Event]) -> Bool {
-  claim result == history.has_first(log, log.size)
-
-  for i, event in log {
-    if event.number != i + 1 { return false }
-  }
-
-  true
-}
-
-fn clock_goes_back(log: [Event]) -> Bool {
-  claim result == history.clock_goes_back(log)
-  claim result or every j in 0..log.size {
-    every i in 0..j { log[i].tick <= log[j].tick }
-  }
-
-  not log.map(event => event.tick).is_sorted()
-}
-
-pub data Explanation { flaws: List<Flaw>, credits: Credits }
-
-// Returns none unless the event with this number is a hit that can be played.
-pub fn explain(battle: Battle, book: Rulebook, log: [Event], number: EventNumber) -> Explanation? {
-  // Every hit between characters who have joined is explained, fairly and in full, and with a
-  // warning if its credits can't be trusted.
-  claim if log.find_where(event => event.number == number) is some(at)
-      and history.hit_at(log, at) is some(hit) {
-    result is some(explained)
-      and accounts_for(book, log, at, hit, explained.credits)
-      and warns_rightly(explained.flaws, battle, book, log, at + 1)
-  } else {
-    result is none
-  }
-
-  at = try log.find_where(event => event.number == number)
-  var replay = play_first(book, log, at)
-  credits = try (replay.play(book, log, at) catch _ { none })
-  prove replay.has_true_flaws(book, log, at + 1)
-  Explanation { flaws: list_flaws(battle, log, has_no_gap(log[..at + 1]), replay.flaws), credits }
-}
-
-// Whether these are the warnings that figures from the first `count` events call for.
-spec fn warns_rightly(
-  flaws: [Flaw],
-  battle: Battle,
-  book: Rulebook,
-  log: [Event],
-  count: Int,
-) -> Bool {
-  flaws.has(:missing_events) == not history.has_first(log, count)
-    and flaws.has(:disputed) == battle.is_disputed
-    and flaws.has(:clock_went_back) == history.clock_goes_back(log)
-    and (not flaws.is_empty() or every at in 0..count { makes_sense(book, log, at) })
-    and every flaw in flaws {
-      flaw is :missing_events | :disputed | :clock_went_back
-        or any at in 0..count { is_at_fault(book, log, at, flaw) }
-    }
-}
-
-// An effect earns credit only while it's active, and only for an ally's hit on an enemy or, if it
-// prevents damage, an enemy's hit on an ally.
-spec fn accounts_for(book: Rulebook, log: [Event], at: Int, hit: Hit, credits: Credits) -> Bool {
-  credits.total() == min(hit.damage, hit.health)
-    and credits.is_fair()
-    and credits.prevention.is_fair(hit)
-    and are_of_kinds(credits.earnings, :boost, :expose)
-    and are_of_kinds(credits.prevention.earnings, :guard, :weaken)
-    and may_all_earn(book, log, at, credits.earnings)
-    and may_all_earn(book, log, at, credits.prevention.earnings)
-}
-
-spec fn are_of_kinds(earnings: [Earning], one: Side, other: Side) -> Bool {
-  every earning in earnings { earning.side == one or earning.side == other }
-}
-
-spec fn may_all_earn(book: Rulebook, log: [Event], at: Int, earnings: [Earning]) -> Bool {
-  every earning in earnings {
-    every share in earning.shares {
-      history.may_earn(book, log, at, share.caster, earning.effect, earning.side)
-    }
-  }
-}
-
 data Fighter { team: Name, effects: Effects = Effects.new() }
 
-type Replay {
+pub type Replay {
   now: Tick = 0,
   fighters: Map<Name, Fighter> = Map(),
   helpful_casts: Set<EventNumber> = Set(),
-  board: Scoreboard = Scoreboard.new(),
-  flaws: Set<Flaw> = Set(),
+  pub readonly board: Scoreboard = Scoreboard.new(),
+  pub readonly flaws: Set<Flaw> = Set(),
 }
 
 // An event that can't be played is noted as a flaw, so that the rest can still be reported.
-fn play_first(book: Rulebook, log: [Event], count: Size) -> Replay {
+pub fn play_first(book: Rulebook, log: [Event], count: Size) -> Replay {
   require count <= log.size
   claim result.has_played(book, log, count)
   claim result.has_true_flaws(book, log, count)
@@ -249,7 +43,7 @@ fn play_first(book: Rulebook, log: [Event], count: Size) -> Replay {
 
 // Plays the event at this position, and returns its credits if it's a hit. A report and an
 // explanation both go through here.
-fn Replay.play(edit self, book: Rulebook, log: [Event], at: Size) -> Credits? {
+pub fn Replay.play(edit self, book: Rulebook, log: [Event], at: Size) -> Credits? {
   require at < log.size
   proved require @has_played(book, log, at)
 
@@ -494,6 +288,54 @@ fn is_on(fighters: Map<Name, Fighter>, character: Name, team: Name) -> Bool {
   fighters.get(character) is some(fighter) and fighter.team == team
 }
 
+fn Replay.note_helpful(edit self, pools: [Pool]) {
+  claim @board.only_counts_casts(old @board)
+
+  for pool in pools {
+    invariant @board.only_counts_casts(old @board)
+
+    for influence in pool.influences {
+      for stake in influence.stakes {
+        for number in stake.casts {
+          if @helpful_casts.add(number) { @board.add_helpful_cast(stake.caster, influence.effect) }
+        }
+      }
+    }
+  }
+}
+
+// ## What's promised
+
+// An effect earns credit only while it's active, and only for an ally's hit on an enemy or, if it
+// prevents damage, an enemy's hit on an ally.
+pub spec fn accounts_for(
+  book: Rulebook,
+  log: [Event],
+  at: Int,
+  hit: Hit,
+  credits: Credits,
+) -> Bool {
+  credits.total() == min(hit.damage, hit.health)
+    and credits.is_fair()
+    and credits.prevention.is_fair(hit)
+    and are_of_kinds(credits.earnings, :boost, :expose)
+    and are_of_kinds(credits.prevention.earnings, :guard, :weaken)
+    and may_all_earn(book, log, at, credits.earnings)
+    and may_all_earn(book, log, at, credits.prevention.earnings)
+}
+
+spec fn are_of_kinds(earnings: [Earning], one: Side, other: Side) -> Bool {
+  every earning in earnings { earning.side == one or earning.side == other }
+}
+
+spec fn may_all_earn(book: Rulebook, log: [Event], at: Int, earnings: [Earning]) -> Bool {
+  every earning in earnings {
+    every share in earning.shares {
+      history.may_earn(book, log, at, share.caster, earning.effect, earning.side)
+    }
+  }
+}
+
 // A hit on an enemy is credited to the attacker's allies, for their boosts on the attacker and
 // their exposures on the target. Nobody earns from any other hit.
 spec fn explains_damage(fighters: Map<Name, Fighter>, hit: Hit, earnings: [Earning]) -> Bool {
@@ -514,20 +356,4 @@ spec fn explains_prevented(fighters: Map<Name, Fighter>, hit: Hit, earnings: [Ea
   are_of_kinds(earnings, :guard, :weaken)
     and target.effects.explain(earnings, :guard, name => is_on(fighters, name, target.team))
     and attacker.effects.explain(earnings, :weaken, name => is_on(fighters, name, target.team))
-}
-
-fn Replay.note_helpful(edit self, pools: [Pool]) {
-  claim @board.only_counts_casts(old @board)
-
-  for pool in pools {
-    invariant @board.only_counts_casts(old @board)
-
-    for influence in pool.influences {
-      for stake in influence.stakes {
-        for number in stake.casts {
-          if @helpful_casts.add(number) { @board.add_helpful_cast(stake.caster, influence.effect) }
-        }
-      }
-    }
-  }
 }

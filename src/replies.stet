@@ -2,9 +2,10 @@
 import ./averages { Averages }
 import ./battles { Battle, Gap }
 import ./credit { Credits, Earning }
+import ./flaws { Flaw }
 import ./listing { Listing }
 import ./names { Name }
-import ./replay { Explanation, Flaw, Report }
+import ./reports { Explanation, Report }
 import ./rulebook { Rule, Rulebook }
 import ./scoreboard { CharacterMeasure, EffectMeasure, EffectScore, Score }
 

@@ -4,8 +4,8 @@ import ./battles { Battle }
 import ./credit { Credits }
 import ./events { Event, EventNumber }
 import ./protocol
-import ./replay { Explanation, Report }
 import ./replies
+import ./reports { Explanation, Report }
 import ./rulebook { Rulebook, Span }
 import ./scoreboard { Scoreboard }
 
@@ -71,7 +71,7 @@ fn Sample.battle(self) -> Battle {
 }
 
 pub fn Sample.report(self, first: Span? = none) -> Report {
-  replay.report(@battle(), @book, @log, first)
+  reports.report(@battle(), @book, @log, first)
 }
 
 pub fn Sample.report_lines(self, first: Span? = none) -> List<Text> {
@@ -86,7 +86,7 @@ pub fn Sample.board(self, first: Span? = none) -> Scoreboard {
 }
 
 pub fn Sample.explain(self, number: EventNumber) -> Explanation? {
-  replay.explain(@battle(), @book, @log, number)
+  reports.explain(@battle(), @book, @log, number)
 }
 
 // Returns the credits of each hit, as it's explained.

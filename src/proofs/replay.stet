@@ -1,14 +1,14 @@
 // Why the replay's state always matches what the log says.
 part of replay
 
-spec fn Replay.has_played(self, book: Rulebook, log: [Event], count: Int) -> Bool {
+pub spec fn Replay.has_played(self, book: Rulebook, log: [Event], count: Int) -> Bool {
   @now == (log.get(count - 1)?.tick else 0)
     and follow(@fighters, book, log, count)
     and @board.has_deeds(log, count)
     and are_within_count(@fighters, log, count)
 }
 
-spec fn Replay.has_true_flaws(self, book: Rulebook, log: [Event], count: Int) -> Bool {
+pub spec fn Replay.has_true_flaws(self, book: Rulebook, log: [Event], count: Int) -> Bool {
   (every flaw in @flaws {
     any at in 0..count { is_at_fault(book, log, at, flaw) }
   }) and (not @flaws.is_empty() or every at in 0..count { makes_sense(book, log, at) })

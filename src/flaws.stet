@@ -1,0 +1,101 @@
+// The reasons not to trust a battle's figures, and the order in which a reply gives them.
+import ./battles { Battle }
+import ./events { Event }
+import ./history
+import ./names { Name }
+import ./rulebook { Rulebook }
+
+pub type Flaw =
+  | missing_events
+  | disputed
+  | clock_went_back
+  | no_rule(effect: Name)
+  | not_joined(character: Name)
+  | too_many_casts(holder: Name)
+
+// Puts a reply's flaws in order. `met` has those of the events that were played for it.
+pub fn list(battle: Battle, log: [Event], has_arrived: Bool, met: Set<Flaw>) -> List<Flaw> {
+  claim every flaw: Flaw {
+    result.has(flaw)
+      == (met.has(flaw)
+        or (flaw is :missing_events and not has_arrived)
+        or (flaw is :disputed and battle.is_disputed)
+        or (flaw is :clock_went_back and history.clock_goes_back(log)))
+  }
+
+  var flaws = List<Flaw>()
+  if not has_arrived { flaws.push(:missing_events) }
+  if battle.is_disputed { flaws.push(:disputed) }
+  flaws.append(met.keys())
+  if clock_goes_back(log) { flaws.push_unique(:clock_went_back) }
+  flaws
+}
+
+pub fn is_whole(log: [Event]) -> Bool {
+  claim result == history.is_whole(log)
+
+  has_no_gap(log) and log.last() is some(last) and last.action is :end
+}
+
+pub fn has_no_gap(log: [Event]) -> Bool {
+  claim result == history.has_first(log, log.size)
+
+  for i, event in log {
+    if event.number != i + 1 { return false }
+  }
+
+  true
+}
+
+fn clock_goes_back(log: [Event]) -> Bool {
+  claim result == history.clock_goes_back(log)
+  claim result or every j in 0..log.size {
+    every i in 0..j { log[i].tick <= log[j].tick }
+  }
+
+  not log.map(event => event.tick).is_sorted()
+}
+
+// ## What's promised
+
+// Whether these are the warnings that figures from the first `count` events call for.
+pub spec fn warns_rightly(
+  flaws: [Flaw],
+  battle: Battle,
+  book: Rulebook,
+  log: [Event],
+  count: Int,
+) -> Bool {
+  flaws.has(:missing_events) == not history.has_first(log, count)
+    and flaws.has(:disputed) == battle.is_disputed
+    and flaws.has(:clock_went_back) == history.clock_goes_back(log)
+    and (not flaws.is_empty() or every at in 0..count { makes_sense(book, log, at) })
+    and every flaw in flaws {
+      flaw is :missing_events | :disputed | :clock_went_back
+        or any at in 0..count { is_at_fault(book, log, at, flaw) }
+    }
+}
+
+pub spec fn is_at_fault(book: Rulebook, log: [Event], at: Int, flaw: Flaw) -> Bool {
+  event = log.get(at) else return false
+  match flaw {
+    :missing_events | :disputed => false
+    :clock_went_back => at > 0 and event.tick < log[at - 1].tick
+    :no_rule(effect) => event.action is :cast(_, _, named) | :remove(_, named)
+      and named == effect
+      and not book.rules.has(effect)
+    :not_joined(character) =>
+      history.involves(event.action, character) and history.team_of(log, at, character) is none
+    // This counts casts that have ended too. `Replay.cast` claims that enough are active.
+    :too_many_casts(holder) => event.action is :cast(_, on, _)
+      and on == holder
+      and history.casts_on(log, at, holder) >= 1_000
+  }
+}
+
+pub spec fn makes_sense(book: Rulebook, log: [Event], at: Int) -> Bool {
+  not is_at_fault(book, log, at, :clock_went_back) and every name: Name {
+    not is_at_fault(book, log, at, :no_rule(name))
+      and not is_at_fault(book, log, at, :not_joined(name))
+  }
+}
