@@ -54,14 +54,17 @@ pub fn Averages.add(edit self, battle: Name, report: Report) {
       and @adds_effects(old self, report.board.effects)
   }
 
-  if report.flaws.first() is some(flaw) {
-    @left_out.push((battle, flaw))
-    return
-  }
-
+  if report.flaws.first() is some(flaw) { return @leave_out(battle, flaw) }
   @counted += 1
   @add_characters(report.board.characters)
   @add_effects(report.board.effects)
+}
+
+pub fn Averages.leave_out(edit self, battle: Name, flaw: Flaw) {
+  claim identical(self, Averages { ..old self, left_out: @left_out })
+  claim @left_out == old @left_out + [(battle, flaw)]
+
+  @left_out.push((battle, flaw))
 }
 
 spec fn Averages.adds_characters(self, before: Averages, scores: Map<Name, Score>) -> Bool {

@@ -38,13 +38,11 @@ pub fn Battle.continues(self, earlier: Battle) -> Bool {
 }
 
 // Whether the tallies are those of this log, whose events are in the order of their numbers.
-pub spec fn Battle.describes(self, log: [Event]) -> Bool {
+pub fn Battle.describes(self, log: [Event]) -> Bool {
   @received == log.size
     and @highest == (log.last()?.number else 0)
     and @has_end == (log.last() is some(last) and last.action is :end)
-    and every j in 0..log.size {
-      every i in 0..j { log[i].number < log[j].number }
-    }
+    and every at in 1..log.size { log[at - 1].number < log[at].number }
 }
 
 // The same, for just the events' numbers.
@@ -54,6 +52,7 @@ pub spec fn Battle.tallies(self, numbers: [EventNumber]) -> Bool {
   }
 }
 
+// Whether the END has arrived, with every event before it. Every query goes by this.
 pub fn Battle.is_whole(self) -> Bool { @has_end and @received == @highest }
 
 pub proof fn is_complete_when_whole(battle: Battle, log: [Event]) {
@@ -70,10 +69,7 @@ pub proof fn is_complete_when_whole(battle: Battle, log: [Event]) {
 
 proof fn numbers_rise(log: [Event], from: Int, to: Int) {
   require 0 <= from <= to < log.size
-  require every j in 0..log.size {
-    every i in 0..j { log[i].number < log[j].number }
-  }
-
+  require every at in 1..log.size { log[at - 1].number < log[at].number }
   claim log[to].number - log[from].number >= to - from
   decreases to
 

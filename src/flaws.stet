@@ -31,12 +31,6 @@ pub fn list(battle: Battle, log: [Event], has_arrived: Bool, met: Set<Flaw>) -> 
   flaws
 }
 
-pub fn is_whole(log: [Event]) -> Bool {
-  claim result == history.is_whole(log)
-
-  has_no_gap(log) and log.last() is some(last) and last.action is :end
-}
-
 pub fn has_no_gap(log: [Event]) -> Bool {
   claim result == history.has_first(log, log.size)
 

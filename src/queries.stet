@@ -1,6 +1,7 @@
 // Answers the requests that read. Each answer comes from one moment's battles and rules.
 import cores
 import error
+import tasks
 import ./averages { Averages }
 import ./battles { Battle }
 import ./events { Event, EventNumber }
@@ -53,20 +54,18 @@ fn report(name: Name, first: Span?) -> Listing {
 // The first read settles the answer. A battle that was whole then can never gain or lose an event,
 // so its events can be read later. Any other is left out, whatever has arrived since.
 fn average(encounter: Name, book_name: Name, first: Span?) -> Averages {
-  (book, found) =
+  (book, listed) =
     read_latest(state => (state.rulebook(book_name), state.battles_in(encounter, book_name)))
   var all = Averages.new()
-  for (name, battle) in found {
-    log = if battle.is_whole() {
-      read_latest(state => state.events_of(name))
+  for (name, battle) in listed {
+    if battle.is_whole() {
+      log = read_latest(state => state.events_of(name))
+      found = cores.compute(() => reports.report(battle, book, log, first)) else fail canceled()
+      all.add(name, found)
     } else {
-      List<Event>()
+      all.leave_out(name, :missing_events)
+      if not tasks.yield_now() { fail canceled() }  // There may be millions in a row.
     }
-
-    all.add(
-      name,
-      cores.compute(() => reports.report(battle, book, log, first)) else fail canceled(),
-    )
   }
 
   all

@@ -16,6 +16,8 @@ pub data Report { flaws: List<Flaw>, board: Scoreboard }
 pub fn report(battle: Battle, book: Rulebook, log: [Event], first: Span? = none) -> Report {
   spec played = opening.size(log, first)
 
+  require battle.describes(log)
+
   // A report has a flaw unless the battle's END has arrived, with every event before it. That goes
   // for an opening too, so that a battle with missing events never counts in an average.
   claim if result.flaws.is_empty() {
@@ -49,9 +51,10 @@ pub fn report(battle: Battle, book: Rulebook, log: [Event], first: Span? = none)
   // Every played hit and heal between characters who have joined is reported once, and in full.
   claim result.board.has_deeds(log, played)
 
+  proof battles.is_complete_when_whole(battle, log)
   replayed = replay.play_first(book, log, opening.size(log, first))
   Report {
-    flaws: flaws.list(battle, log, flaws.is_whole(log), replayed.flaws),
+    flaws: flaws.list(battle, log, battle.is_whole(), replayed.flaws),
     board: replayed.board,
   }
 }

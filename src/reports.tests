@@ -1,3 +1,5 @@
+import sim
+import tasks
 import ./samples { battle_of }
 
 test "a battle that lacks any one event has a flaw" {
@@ -23,4 +25,14 @@ test "an event that makes no sense is a flaw" {
     ("9 HIT knight ogre 1 1", :clock_went_back),
   )
   expect battle_of([event, event, "5 END"]).report().flaws == [flaw]
+}
+
+test "no report is made from a log that doesn't match its battle's tallies" {
+  sim.allow_panics(1)
+  sample = battle_of([])
+  var whole = Battle("cave", "v1")
+  for event in sample.log { whole.count(event) }
+  expect tasks.isolated(() => report(whole, sample.book, sample.log[1..])) fails tasks.StopReport {
+    ..,
+  }
 }
