@@ -9,15 +9,22 @@ pub type Flaw =
   | missing_events
   | disputed
   | clock_went_back
+
+  // Each of the rest is why the replay couldn't play an event.
   | no_rule(effect: Name)
   | not_joined(character: Name)
   | too_many_casts(holder: Name)
 
-// Puts a reply's flaws in order. `met` has those of the events that were played for it.
-pub fn list(battle: Battle, log: [Event], has_arrived: Bool, met: Set<Flaw>) -> List<Flaw> {
+// The flaws of the events that a replay couldn't play. Each has the position in the log where it
+// was first met, and they're in that order.
+pub type Faults = Map<Flaw, Size>
+
+// Returns a reply's flaws, once each and in order. `has_arrived` is whether the log has every event
+// that the reply depends on.
+pub fn list(battle: Battle, log: [Event], has_arrived: Bool, faults: Faults) -> List<Flaw> {
   claim every flaw: Flaw {
     result.has(flaw)
-      == (met.has(flaw)
+      == (faults.has(flaw)
         or (flaw is :missing_events and not has_arrived)
         or (flaw is :disputed and battle.is_disputed)
         or (flaw is :clock_went_back and history.clock_goes_back(log)))
@@ -26,8 +33,14 @@ pub fn list(battle: Battle, log: [Event], has_arrived: Bool, met: Set<Flaw>) -> 
   var flaws = List<Flaw>()
   if not has_arrived { flaws.push(:missing_events) }
   if battle.is_disputed { flaws.push(:disputed) }
-  flaws.append(met.keys())
-  if clock_goes_back(log) { flaws.push_unique(:clock_went_back) }
+  flaws.append(faults.keys())
+
+  // The clock is judged over the whole log, even if only its start was played. Its flaw goes before
+  // those of the event where it goes back, and of any later one.
+  if find_rewind(log) is some(rewind) {
+    flaws.insert(flaws.size - faults.count((_, at) => at >= rewind), :clock_went_back)
+  }
+
   flaws
 }
 
@@ -41,13 +54,18 @@ pub fn has_no_gap(log: [Event]) -> Bool {
   true
 }
 
-fn clock_goes_back(log: [Event]) -> Bool {
-  claim result == history.clock_goes_back(log)
-  claim result or every j in 0..log.size {
+// Returns the position of the first event that has an earlier tick than the one before it.
+fn find_rewind(log: [Event]) -> Size? {
+  claim (result is not none) == history.clock_goes_back(log)
+  claim result is not none or every j in 0..log.size {
     every i in 0..j { log[i].tick <= log[j].tick }
   }
 
-  not log.map(event => event.tick).is_sorted()
+  for at in 1..log.size {
+    if log[at].tick < log[at - 1].tick { return at }
+  }
+
+  none
 }
 
 // ## What's promised
@@ -70,11 +88,11 @@ pub spec fn warns_rightly(
     }
 }
 
+// Whether the event at this position can't be played, for this reason.
 pub spec fn is_at_fault(book: Rulebook, log: [Event], at: Int, flaw: Flaw) -> Bool {
   event = log.get(at) else return false
   match flaw {
-    :missing_events | :disputed => false
-    :clock_went_back => at > 0 and event.tick < log[at - 1].tick
+    :missing_events | :disputed | :clock_went_back => false
     :no_rule(effect) => event.action is :cast(_, _, named) | :remove(_, named)
       and named == effect
       and not book.rules.has(effect)
@@ -87,8 +105,9 @@ pub spec fn is_at_fault(book: Rulebook, log: [Event], at: Int, flaw: Flaw) -> Bo
   }
 }
 
+// Whether the event at this position has the rule and the JOINs that it needs.
 pub spec fn makes_sense(book: Rulebook, log: [Event], at: Int) -> Bool {
-  not is_at_fault(book, log, at, :clock_went_back) and every name: Name {
+  every name: Name {
     not is_at_fault(book, log, at, :no_rule(name))
       and not is_at_fault(book, log, at, :not_joined(name))
   }

@@ -4,7 +4,7 @@ part proofs/replay
 import ./credit { Credits, Earning, Pool, Prevention }
 import ./effects { Effects }
 import ./events { Event, EventNumber, Heal, Hit, Tick }
-import ./flaws { Flaw, is_at_fault, makes_sense }
+import ./flaws { Faults, Flaw, is_at_fault, makes_sense }
 import ./history
 import ./names { Name }
 import ./rulebook { Rulebook, Side }
@@ -20,21 +20,21 @@ pub type Replay {
   fighters: Map<Name, Fighter> = Map(),
   helpful_casts: Set<EventNumber> = Set(),
   pub readonly board: Scoreboard = Scoreboard.new(),
-  pub readonly flaws: Set<Flaw> = Set(),
+  pub readonly faults: Faults = Map(),
 }
 
-// An event that can't be played is noted as a flaw, so that the rest can still be reported.
+// An event that can't be played is noted as a fault, so that the rest can still be reported.
 pub fn play_first(book: Rulebook, log: [Event], count: Size) -> Replay {
   require count <= log.size
   claim result.has_played(book, log, count)
-  claim result.has_true_flaws(book, log, count)
+  claim result.has_true_faults(book, log, count)
 
   var replay = Replay {}
   for at in 0..count {
-    invariant replay.has_played(book, log, at) and replay.has_true_flaws(book, log, at)
+    invariant replay.has_played(book, log, at) and replay.has_true_faults(book, log, at)
 
     spec before = replay.fighters
-    _ = replay.play(book, log, at) catch flaw { _ = replay.flaws.add(flaw) }
+    _ = replay.play(book, log, at) catch flaw { _ = replay.faults.get_or_insert(flaw, at) }
     proof still_follow(before, replay.fighters, book, log, at)
   }
 
@@ -61,15 +61,8 @@ pub fn Replay.play(edit self, book: Rulebook, log: [Event], at: Size) -> Credits
   claim @board.has_deeds(log, at + 1)
   claim @now == log[at].tick and are_within_count(@fighters, log, at + 1)
   claim if fails flaw { is_at_fault(book, log, at, flaw) }
-  claim every flaw: Flaw {
-    @flaws.has(flaw)
-      == ((old @flaws).has(flaw) or (flaw is :clock_went_back and is_at_fault(book, log, at, flaw)))
-  }
-
-  claim if succeeds and not is_at_fault(book, log, at, :clock_went_back) {
-    makes_sense(book, log, at)
-  }
-
+  claim if succeeds { makes_sense(book, log, at) }
+  claim identical(@faults, old @faults)
   claim come_from(@fighters, old @fighters, book, log, at)
   claim if history.hit_at(log, at) is some(hit) {
     succeeds and result is some(credits) and accounts_for(book, log, at, hit, credits)
@@ -79,7 +72,6 @@ pub fn Replay.play(edit self, book: Rulebook, log: [Event], at: Size) -> Credits
 
   proof unchanged_are_left(@fighters)
   event = log[at]
-  if event.tick < @now { @flaws.add(:clock_went_back) }
   @now = event.tick
 
   match event.action {
@@ -179,7 +171,7 @@ fn Replay.hit(edit self, hit: Hit) -> Credits {
   claim if succeeds { result.prevention.is_fair(hit) }
   claim if succeeds { explains_while_active(old @fighters, @now, hit, result) }
   claim if succeeds { are_worn_by(@fighters, old @fighters, hit) }
-  claim @now == old @now and identical(@flaws, old @flaws)
+  claim @now == old @now and identical(@faults, old @faults)
   claim every name: Name { size_of(@fighters, name) <= size_of(old @fighters, name) }
 
   @check_joined(hit.attacker)

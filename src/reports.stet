@@ -54,7 +54,7 @@ pub fn report(battle: Battle, book: Rulebook, log: [Event], first: Span? = none)
   proof battles.is_complete_when_whole(battle, log)
   replayed = replay.play_first(book, log, opening.size(log, first))
   Report {
-    flaws: flaws.list(battle, log, battle.is_whole(), replayed.flaws),
+    flaws: flaws.list(battle, log, battle.is_whole(), replayed.faults),
     board: replayed.board,
   }
 }
@@ -77,9 +77,9 @@ pub fn explain(battle: Battle, book: Rulebook, log: [Event], number: EventNumber
   at = try log.find_where(event => event.number == number)
   var replayed = replay.play_first(book, log, at)
   credits = try (replayed.play(book, log, at) catch _ { none })
-  prove replayed.has_true_flaws(book, log, at + 1)
+  prove replayed.has_true_faults(book, log, at + 1)
   Explanation {
-    flaws: flaws.list(battle, log, flaws.has_no_gap(log[..at + 1]), replayed.flaws),
+    flaws: flaws.list(battle, log, flaws.has_no_gap(log[..at + 1]), replayed.faults),
     credits,
   }
 }

@@ -8,10 +8,10 @@ pub spec fn Replay.has_played(self, book: Rulebook, log: [Event], count: Int) ->
     and are_within_count(@fighters, log, count)
 }
 
-pub spec fn Replay.has_true_flaws(self, book: Rulebook, log: [Event], count: Int) -> Bool {
-  (every flaw in @flaws {
+pub spec fn Replay.has_true_faults(self, book: Rulebook, log: [Event], count: Int) -> Bool {
+  (every flaw, _ in @faults {
     any at in 0..count { is_at_fault(book, log, at, flaw) }
-  }) and (not @flaws.is_empty() or every at in 0..count { makes_sense(book, log, at) })
+  }) and (not @faults.is_empty() or every at in 0..count { makes_sense(book, log, at) })
 }
 
 spec fn size_of(fighters: Map<Name, Fighter>, name: Name) -> Int {
