@@ -77,11 +77,14 @@ pub spec fn warns_rightly(
   book: Rulebook,
   log: [Event],
   count: Int,
+  has_arrived: Bool,
 ) -> Bool {
-  flaws.has(:missing_events) == not history.has_first(log, count)
+  flaws.has(:missing_events) == not has_arrived
     and flaws.has(:disputed) == battle.is_disputed
     and flaws.has(:clock_went_back) == history.clock_goes_back(log)
+    // No played event that makes no sense goes unnoticed.
     and (not flaws.is_empty() or every at in 0..count { makes_sense(book, log, at) })
+    // Every other flaw points to a played event that's at fault. So a whole, sound battle has none.
     and every flaw in flaws {
       flaw is :missing_events | :disputed | :clock_went_back
         or any at in 0..count { is_at_fault(book, log, at, flaw) }

@@ -2,7 +2,7 @@
 import ./battles { Battle }
 import ./credit { Credits }
 import ./events { Event, EventNumber }
-import ./flaws { Flaw, is_at_fault, makes_sense, warns_rightly }
+import ./flaws { Flaw, warns_rightly }
 import ./history
 import ./opening
 import ./replay
@@ -18,34 +18,13 @@ pub fn report(battle: Battle, book: Rulebook, log: [Event], first: Span? = none)
 
   require battle.describes(log)
 
-  // A report has a flaw unless the battle's END has arrived, with every event before it. That goes
-  // for an opening too, so that a battle with missing events never counts in an average.
-  claim if result.flaws.is_empty() {
-    log.last() is some(last)
-      and last.action is :end
-      and last.number == log.size
-      and every i, event in log { event.number == i + 1 }
-  }
+  // A report has `missing_events` unless its whole battle has arrived. That goes for an opening
+  // too, so that a battle with missing events never counts in an average.
+  claim warns_rightly(result.flaws, battle, book, log, played, history.is_whole(log))
 
-  claim result.flaws.has(:missing_events) == not history.is_whole(log)
-  claim result.flaws.has(:disputed) == battle.is_disputed
-
-  // The clock is judged over the whole battle. So an opening with no flaw wasn't cut short: every
-  // event that it leaves out really is later.
-  claim result.flaws.has(:clock_went_back) == history.clock_goes_back(log)
+  // An opening with no flaw wasn't cut short: every event that it leaves out really is later.
   claim if result.flaws.is_empty() and first is some(span) {
     every at in played..log.size { log[at].tick >= log[0].tick + span }
-  }
-
-  // Every other flaw points to a played event that's at fault. So a whole, sound battle has none.
-  claim every flaw in result.flaws {
-    flaw is :missing_events | :disputed | :clock_went_back
-      or any at in 0..played { is_at_fault(book, log, at, flaw) }
-  }
-
-  // And no played event that makes no sense goes unnoticed.
-  claim if result.flaws.is_empty() {
-    every at in 0..played { makes_sense(book, log, at) }
   }
 
   // Every played hit and heal between characters who have joined is reported once, and in full.
@@ -53,10 +32,8 @@ pub fn report(battle: Battle, book: Rulebook, log: [Event], first: Span? = none)
 
   proof battles.is_complete_when_whole(battle, log)
   replayed = replay.play_first(book, log, opening.size(log, first))
-  Report {
-    flaws: flaws.list(battle, log, battle.is_whole(), replayed.faults),
-    board: replayed.board,
-  }
+  warnings = flaws.list(battle, log, battle.is_whole(), replayed.faults)
+  Report { flaws: warnings, board: replayed.board }
 }
 
 pub data Explanation { flaws: List<Flaw>, credits: Credits }
@@ -69,7 +46,7 @@ pub fn explain(battle: Battle, book: Rulebook, log: [Event], number: EventNumber
       and history.hit_at(log, at) is some(hit) {
     result is some(explained)
       and replay.accounts_for(book, log, at, hit, explained.credits)
-      and warns_rightly(explained.flaws, battle, book, log, at + 1)
+      and warns_rightly(explained.flaws, battle, book, log, at + 1, history.has_first(log, at + 1))
   } else {
     result is none
   }
@@ -78,8 +55,6 @@ pub fn explain(battle: Battle, book: Rulebook, log: [Event], number: EventNumber
   var replayed = replay.play_first(book, log, at)
   credits = try (replayed.play(book, log, at) catch _ { none })
   prove replayed.has_true_faults(book, log, at + 1)
-  Explanation {
-    flaws: flaws.list(battle, log, flaws.has_no_gap(log[..at + 1]), replayed.faults),
-    credits,
-  }
+  warnings = flaws.list(battle, log, flaws.has_no_gap(log[..at + 1]), replayed.faults)
+  Explanation { flaws: warnings, credits }
 }
