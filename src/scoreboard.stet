@@ -1,4 +1,6 @@
 // What each character and each effect has contributed to one battle.
+part proofs/scoreboard
+
 import ./amounts { Health }
 import ./credit { Account, Credits, Earning, Pool, Prevention, Share }
 import ./debts { Debt }
@@ -109,85 +111,6 @@ pub fn health_removed(hit: Hit) -> Health {
   min(hit.damage, hit.health)
 }
 
-// Whether the scores have gone up by exactly these credits.
-pub spec fn Scoreboard.has_added(
-  self,
-  before: Scoreboard,
-  attacker: Name,
-  credits: Credits,
-) -> Bool {
-  every name: Name {
-    (now, was) = (@score(name), before.score(name))
-    earned = credits.earned_by(name)
-    now.own == was.own + (if name == attacker { credits.attacker + earned } else { 0 })
-      and now.support == was.support + (if name == attacker { 0 } else { earned })
-      and every effect: Name {
-        @credit(name, effect) == before.credit(name, effect) + credits.earned_from(name, effect)
-      }
-  }
-}
-
-pub spec fn Scoreboard.has_same_credit(self, before: Scoreboard) -> Bool {
-  every name: Name {
-    @score(name).own == before.score(name).own
-      and @score(name).support == before.score(name).support
-      and @score(name).owed == before.score(name).owed
-      and every effect: Name {
-        @credit(name, effect) == before.credit(name, effect)
-          and @account(name, effect).owed == before.account(name, effect).owed
-      }
-  }
-}
-
-pub spec fn Scoreboard.deeds(self, character: Name) -> Deeds {
-  score = @score(character)
-  Deeds {
-    dealt: score.dealt,
-    taken: score.taken,
-    friendly_fire: score.friendly_fire,
-    healed: score.healed,
-    wasted_healing: score.wasted_healing,
-  }
-}
-
-pub spec fn Scoreboard.has_deeds(self, log: [Event], count: Int) -> Bool {
-  every name: Name { @deeds(name) == history.deeds_of(log, count, name) }
-}
-
-pub spec fn Scoreboard.only_counts_casts(self, before: Scoreboard) -> Bool {
-  @has_same_credit(before) and @has_same_deeds(before) and @has_same_prevention(before)
-}
-
-pub spec fn Scoreboard.has_same_deeds(self, before: Scoreboard) -> Bool {
-  every name: Name { @deeds(name) == before.deeds(name) }
-}
-
-// Whether what's owed has gone up by just what these earnings leave unpaid. The attacker has had
-// that, and so is owed as much less.
-spec fn Scoreboard.has_carried(
-  self,
-  before: Scoreboard,
-  attacker: Name,
-  earnings: [Earning],
-) -> Bool {
-  every name: Name {
-    unpaid = earnings.sum(earning => earning.shares.sum(share => share.unpaid))
-    @score(name).owed == before.score(name).owed - (if name == attacker { unpaid } else { 0 })
-      and every effect: Name {
-        @account(name, effect).owed
-          == before.account(name, effect).owed + earnings.sum(each => if each.effect == effect {
-            unpaid_in(each.shares, name)
-          } else {
-            0
-          })
-      }
-  }
-}
-
-spec fn unpaid_in(shares: [Share], caster: Name) -> Int {
-  shares.sum(share => if share.caster == caster { share.unpaid } else { 0 })
-}
-
 // Credits a hit on an enemy.
 pub fn Scoreboard.add_hit(edit self, hit: Hit, pools: [Pool]) -> Credits {
   proved require every pool in pools { not pool.side.is_reduction() }
@@ -269,13 +192,6 @@ fn Scoreboard.add_damage(edit self, hit: Hit, removed: Health) {
   score.own += removed
 }
 
-spec fn Score.has_added_damage(self, before: Score, dealt: Int, taken: Int) -> Bool {
-  @dealt == before.dealt + dealt
-    and @own == before.own + dealt
-    and @taken == before.taken + taken
-    and self == Score { ..before, dealt: @dealt, own: @own, taken: @taken }
-}
-
 fn Scoreboard.pass_earning(edit self, attacker: Name, earning: Earning) {
   claim @has_passed(old self, attacker, earning.effect, earning.shares)
   claim @has_same_prevention(old self)
@@ -285,34 +201,6 @@ fn Scoreboard.pass_earning(edit self, attacker: Name, earning: Earning) {
     invariant @has_same_prevention(old self)
 
     @pass_credit(attacker, earning.effect, share)
-  }
-}
-
-spec fn Scoreboard.has_passed(
-  self,
-  before: Scoreboard,
-  attacker: Name,
-  effect: Name,
-  shares: [Share],
-) -> Bool {
-  every name: Name {
-    (now, was) = (@score(name), before.score(name))
-    earned = credit.earned_in(shares, name)
-    @deeds(name) == before.deeds(name)
-      and now.own
-        == was.own + (if name == attacker { earned - shares.sum(share => share.amount) } else { 0 })
-      and now.support == was.support + (if name == attacker { 0 } else { earned })
-      and now.owed
-        == was.owed - (if name == attacker { shares.sum(share => share.unpaid) } else { 0 })
-      and (every other: Name {
-        @account(name, other).owed
-          == before.account(name, other).owed
-            + if other == effect { unpaid_in(shares, name) } else { 0 }
-      })
-      and every other: Name {
-        @credit(name, other)
-          == before.credit(name, other) + if other == effect { earned } else { 0 }
-      }
   }
 }
 
@@ -343,68 +231,6 @@ pub fn Scoreboard.add_friendly_fire(edit self, hit: Hit) -> Credits {
 fn Scoreboard.prevention_account(self, caster: Name, effect: Name) -> Account {
   score = @effects.get((caster, effect)) else EffectScore {}
   Account { earned: score.prevented, owed: score.owed_for_prevented }
-}
-
-// Whether the scores have gone up by exactly these earnings, and what's owed by what they leave
-// unpaid.
-spec fn Scoreboard.has_prevented(
-  self,
-  before: Scoreboard,
-  target: Name,
-  earnings: [Earning],
-) -> Bool {
-  every name: Name {
-    (now, was) = (@score(name), before.score(name))
-    earned = earnings.sum(each => credit.earned_in(each.shares, name))
-    now.self_defense == was.self_defense + (if name == target { earned } else { 0 })
-      and now.protection == was.protection + (if name == target { 0 } else { earned })
-      and every effect: Name {
-        (account, earlier) =
-          (@prevention_account(name, effect), before.prevention_account(name, effect))
-        account.earned
-            == earlier.earned + earnings.sum(each => if each.effect == effect {
-              credit.earned_in(each.shares, name)
-            } else {
-              0
-            })
-          and account.owed
-            == earlier.owed + earnings.sum(each => if each.effect == effect {
-              unpaid_in(each.shares, name)
-            } else {
-              0
-            })
-      }
-  }
-}
-
-pub spec fn Scoreboard.has_added_prevention(
-  self,
-  before: Scoreboard,
-  target: Name,
-  prevention: Prevention,
-) -> Bool {
-  @has_prevented(before, target, prevention.earnings) and every name: Name {
-    is_rescuer = prevention.is_rescue and name != target and prevention.has_earner(name)
-    @score(name).rescues == before.score(name).rescues + if is_rescuer { 1 } else { 0 }
-  }
-}
-
-pub spec fn Scoreboard.has_same_prevention(self, before: Scoreboard) -> Bool {
-  @has_same_prevented(before) and @has_same_rescues(before)
-}
-
-spec fn Scoreboard.has_same_prevented(self, before: Scoreboard) -> Bool {
-  every name: Name {
-    @score(name).self_defense == before.score(name).self_defense
-      and @score(name).protection == before.score(name).protection
-      and every effect: Name {
-        @prevention_account(name, effect) == before.prevention_account(name, effect)
-      }
-  }
-}
-
-spec fn Scoreboard.has_same_rescues(self, before: Scoreboard) -> Bool {
-  every name: Name { @score(name).rescues == before.score(name).rescues }
 }
 
 // Credits what these guards and weakenings prevented in an enemy's hit.
@@ -443,31 +269,6 @@ fn Scoreboard.add_prevented(edit self, target: Name, earning: Earning) {
 
     @add_prevented_share(target, earning.effect, share)
   }
-}
-
-spec fn Scoreboard.has_added_shares(
-  self,
-  before: Scoreboard,
-  target: Name,
-  effect: Name,
-  shares: [Share],
-) -> Bool {
-  @has_same_credit(before)
-    and @has_same_deeds(before)
-    and @has_same_rescues(before)
-    and every name: Name {
-      (now, was) = (@score(name), before.score(name))
-      earned = credit.earned_in(shares, name)
-      now.self_defense == was.self_defense + (if name == target { earned } else { 0 })
-        and now.protection == was.protection + (if name == target { 0 } else { earned })
-        and every other: Name {
-          (account, earlier) =
-            (@prevention_account(name, other), before.prevention_account(name, other))
-          account.earned == earlier.earned + (if other == effect { earned } else { 0 })
-            and account.owed
-              == earlier.owed + if other == effect { unpaid_in(shares, name) } else { 0 }
-        }
-    }
 }
 
 fn Scoreboard.add_prevented_share(edit self, target: Name, effect: Name, share: Share) {
@@ -510,16 +311,6 @@ pub fn Scoreboard.add_heal(edit self, heal: Heal) {
   score.wasted_healing += heal.amount - useful
 }
 
-// Every point is restored or wasted. Nobody is healed past full health, and nothing is wasted until
-// they reach it.
-spec fn accounts_for(heal: Heal, before: Score, after: Score) -> Bool {
-  restored = after.healed - before.healed
-  wasted = after.wasted_healing - before.wasted_healing
-  restored + wasted == heal.amount
-    and 0 <= restored <= heal.lacking
-    and (wasted == 0 or (wasted > 0 and restored == heal.lacking))
-}
-
 pub fn Scoreboard.add_cast(edit self, caster: Name, effect: Name) {
   @characters.get_or_insert(caster, Score {}).casts += 1
   @effects.get_or_insert((caster, effect), EffectScore {}).casts += 1
@@ -531,4 +322,115 @@ pub fn Scoreboard.add_helpful_cast(edit self, caster: Name, effect: Name) {
 
   @characters.get_or_insert(caster, Score {}).helpful_casts += 1
   @effects.get_or_insert((caster, effect), EffectScore {}).helpful_casts += 1
+}
+
+// ## What's promised
+
+// Whether the scores have gone up by exactly these credits.
+pub spec fn Scoreboard.has_added(
+  self,
+  before: Scoreboard,
+  attacker: Name,
+  credits: Credits,
+) -> Bool {
+  every name: Name {
+    (now, was) = (@score(name), before.score(name))
+    earned = credits.earned_by(name)
+    now.own == was.own + (if name == attacker { credits.attacker + earned } else { 0 })
+      and now.support == was.support + (if name == attacker { 0 } else { earned })
+      and every effect: Name {
+        @credit(name, effect) == before.credit(name, effect) + credits.earned_from(name, effect)
+      }
+  }
+}
+
+// Whether what's owed has gone up by just what these earnings leave unpaid. The attacker has had
+// that, and so is owed as much less.
+spec fn Scoreboard.has_carried(
+  self,
+  before: Scoreboard,
+  attacker: Name,
+  earnings: [Earning],
+) -> Bool {
+  every name: Name {
+    unpaid = earnings.sum(earning => earning.shares.sum(share => share.unpaid))
+    @score(name).owed == before.score(name).owed - (if name == attacker { unpaid } else { 0 })
+      and every effect: Name {
+        @account(name, effect).owed
+          == before.account(name, effect).owed + earnings.sum(each => if each.effect == effect {
+            unpaid_in(each.shares, name)
+          } else {
+            0
+          })
+      }
+  }
+}
+
+pub spec fn Scoreboard.has_added_prevention(
+  self,
+  before: Scoreboard,
+  target: Name,
+  prevention: Prevention,
+) -> Bool {
+  @has_prevented(before, target, prevention.earnings) and every name: Name {
+    is_rescuer = prevention.is_rescue and name != target and prevention.has_earner(name)
+    @score(name).rescues == before.score(name).rescues + if is_rescuer { 1 } else { 0 }
+  }
+}
+
+// Whether the scores have gone up by exactly these earnings, and what's owed by what they leave
+// unpaid.
+spec fn Scoreboard.has_prevented(
+  self,
+  before: Scoreboard,
+  target: Name,
+  earnings: [Earning],
+) -> Bool {
+  every name: Name {
+    (now, was) = (@score(name), before.score(name))
+    earned = earnings.sum(each => credit.earned_in(each.shares, name))
+    now.self_defense == was.self_defense + (if name == target { earned } else { 0 })
+      and now.protection == was.protection + (if name == target { 0 } else { earned })
+      and every effect: Name {
+        (account, earlier) =
+          (@prevention_account(name, effect), before.prevention_account(name, effect))
+        account.earned
+            == earlier.earned + earnings.sum(each => if each.effect == effect {
+              credit.earned_in(each.shares, name)
+            } else {
+              0
+            })
+          and account.owed
+            == earlier.owed + earnings.sum(each => if each.effect == effect {
+              unpaid_in(each.shares, name)
+            } else {
+              0
+            })
+      }
+  }
+}
+
+// Every point is restored or wasted. Nobody is healed past full health, and nothing is wasted until
+// they reach it.
+spec fn accounts_for(heal: Heal, before: Score, after: Score) -> Bool {
+  restored = after.healed - before.healed
+  wasted = after.wasted_healing - before.wasted_healing
+  restored + wasted == heal.amount
+    and 0 <= restored <= heal.lacking
+    and (wasted == 0 or (wasted > 0 and restored == heal.lacking))
+}
+
+pub spec fn Scoreboard.deeds(self, character: Name) -> Deeds {
+  score = @score(character)
+  Deeds {
+    dealt: score.dealt,
+    taken: score.taken,
+    friendly_fire: score.friendly_fire,
+    healed: score.healed,
+    wasted_healing: score.wasted_healing,
+  }
+}
+
+pub spec fn Scoreboard.has_deeds(self, log: [Event], count: Int) -> Bool {
+  every name: Name { @deeds(name) == history.deeds_of(log, count, name) }
 }
