@@ -56,22 +56,6 @@ pub spec fn Earning.total(self) -> Int { @shares.sum(share => share.amount) }
 
 pub spec fn Credits.total(self) -> Int { @attacker + @earnings.sum(earning => earning.total()) }
 
-pub spec fn Credits.earned_by(self, caster: Name) -> Int {
-  @earnings.sum(earning => earned_in(earning.shares, caster))
-}
-
-pub spec fn Credits.earned_from(self, caster: Name, effect: Name) -> Int {
-  @earnings.sum(earning => if earning.effect == effect {
-    earned_in(earning.shares, caster)
-  } else {
-    0
-  })
-}
-
-pub spec fn earned_in(shares: [Share], caster: Name) -> Int {
-  shares.sum(share => if share.caster == caster { share.amount } else { 0 })
-}
-
 pub spec fn Credits.is_fair(self) -> Bool { @attacker >= 0 and are_fair(@earnings) }
 
 // No credit is negative. An effect never earns over a point less than one that's no stronger,
@@ -235,8 +219,8 @@ spec fn Share.debt(self, effect: Name, account: fn(Name, Name) -> Account) -> In
 
 // ## Dividing
 
-// What a caster has earned from an effect before this hit, and is owed for it.
-pub data Account { earned: Int, owed: Debt }
+// What a caster has earned from an effect so far in a battle, and is owed for it.
+pub data Account { earned: Int = 0, owed: Debt = 0 }
 
 // `account` is given a caster and an effect.
 pub fn divide_hit(

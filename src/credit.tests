@@ -10,7 +10,7 @@ fn pool(side: Side, percent: Int, casters: [Name]) -> Pool {
 
 // Returns the attacker's credit, and what each effect's casters earned.
 fn divided(removed: Health, pools: [Pool]) -> (Int, List<List<Int>>) {
-  credits = divide_hit(removed, pools, 0, (_, _) => Account { earned: 0, owed: 0 })
+  credits = divide_hit(removed, pools, 0, (_, _) => Account {})
   (credits.attacker, credits.earnings.map(earning => earning.shares.map(share => share.amount)))
 }
 
@@ -67,7 +67,7 @@ test "an effect earns what it adds, averaged over every order of casting" (
 
 fn prevention(damage: Health, health: Health, pools: [Pool]) -> Prevention {
   hit = Hit { attacker: "ogre", target: "ann", damage, health }
-  divide_prevented(hit, pools, (_, _) => Account { earned: 0, owed: 0 })
+  divide_prevented(hit, pools, (_, _) => Account {})
 }
 
 // Returns what each effect's casters earned.

@@ -9,10 +9,7 @@ fn after_casts(rule: Modifier, casts: [(Tick, Name)]) -> Effects {
 // Deals a hit, and returns each caster's part in it as a percentage.
 fn Effects.hit_at(edit self, now: Tick) -> Text {
   @expire(now)
-  credits = credit.divide_hit(0, @pools(:boost, _ => true), 0, (_, _) => credit.Account {
-    earned: 0,
-    owed: 0,
-  })
+  credits = credit.divide_hit(0, @pools(:boost, _ => true), 0, (_, _) => credit.Account {})
 
   @count_hit(:attacker)
   shares = credits.earnings.flat_map(earning => earning.shares)

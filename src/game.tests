@@ -104,8 +104,8 @@ test "the attacker keeps the plain damage, and the bards get the rest" (
   board = collected(spells, turns)
   knight = board.score("knight")
   expect knight.own == plain_hit * turns.sum(turn => turn.attacks)
-  expect board.effects.values().sum(effect => effect.credit) == knight.dealt - knight.own
-  expect board.effects.all((_, effect) => (effect.credit > 0) == (effect.helpful_casts > 0))
+  expect board.effects.values().sum(effect => effect.damage.earned) == knight.dealt - knight.own
+  expect board.effects.all((_, effect) => (effect.damage.earned > 0) == (effect.helpful_casts > 0))
 }
 
 test "the order of a tick's casts changes no figure" (spells: [Spell; 3], turns: List<Turn>) {

@@ -337,7 +337,7 @@ fn Referee.add_up(edit self, attacker: Who, removed: Int, credits: Credits) {
   @scores[attacker.name].own += credits.attacker
   for earning in credits.earnings {
     for share in earning.shares {
-      @effects[(share.caster, earning.effect)].credit += share.amount
+      @effects[(share.caster, earning.effect)].damage.earned += share.amount
       edit score = @scores[share.caster]
       if share.caster == attacker.name {
         score.own += share.amount
@@ -376,7 +376,7 @@ fn Referee.judge_prevented(
 
   for earning in earnings {
     for share in earning.shares {
-      @effects[(share.caster, earning.effect)].prevented += share.amount
+      @effects[(share.caster, earning.effect)].prevention.earned += share.amount
       edit score = @scores[share.caster]
       if share.caster == target.name {
         score.self_defense += share.amount
@@ -425,7 +425,7 @@ fn Referee.expect_scores(self, report: Report) {
   // The referee keeps what's owed in its own way.
   var characters = copy report.board.characters, effects = copy report.board.effects
   for _, edit score in characters { score.owed = 0 }
-  for _, edit score in effects { (score.owed, score.owed_for_prevented) = (0, 0) }
+  for _, edit score in effects { (score.damage.owed, score.prevention.owed) = (0, 0) }
   expect characters == @scores
   expect effects == @effects
 }

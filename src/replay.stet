@@ -52,10 +52,10 @@ pub fn Replay.play(edit self, book: Rulebook, log: [Event], at: Size) -> Credits
       and result is some(credits)
       and log[at].action is :hit(hit)
       and history.is_on_enemy(log, at, hit) {
-    @board.has_added(old @board, hit.attacker, credits)
+    @board.has_added_damage(old @board, hit.attacker, credits)
       and @board.has_added_prevention(old @board, hit.target, credits.prevention)
   } else {
-    @board.has_same_credit(old @board) and @board.has_same_prevention(old @board)
+    @board.has_same_damage(old @board) and @board.has_same_prevention(old @board)
   }
 
   claim @board.has_deeds(log, at + 1)
@@ -227,7 +227,7 @@ fn Replay.credit_hit(edit self, hit: Hit) -> Credits {
 
   var pools = attacker.effects.pools(:boost, name => is_on(@fighters, name, attacker.team))
   pools.append(target.effects.pools(:expose, name => is_on(@fighters, name, attacker.team)))
-  credits = @board.add_hit(hit, pools)
+  credits = @board.add_damage(hit, pools)
   proof effects.pools_explain(
     attacker.effects,
     pools,
@@ -250,7 +250,7 @@ fn Replay.credit_prevention(edit self, hit: Hit) -> Prevention {
   claim result.is_fair(hit) and identical(@fighters, old @fighters)
   claim explains_prevented(@fighters, hit, result.earnings)
   claim is_prevention_scored(@board, old @board, @fighters, hit, result)
-  claim @board.has_same_credit(old @board) and @board.has_same_deeds(old @board)
+  claim @board.has_same_damage(old @board) and @board.has_same_deeds(old @board)
 
   (attacker, target) = (@fighters[hit.attacker], @fighters[hit.target])
   if attacker.team == target.team { return Prevention {} }

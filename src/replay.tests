@@ -17,6 +17,10 @@ fn shared_and_lone(damages: [Int], settings: Str = "") -> Scoreboard {
   battle_of(events, ["song boost 20% {settings}", "drum boost 20% {settings}"]).board()
 }
 
+fn Scoreboard.credit(self, caster: Name, effect: Name) -> Int {
+  @account(:damage, caster, effect).earned
+}
+
 fn song_credit(board: Scoreboard) -> Int {
   board.credit("bard", "song") + board.credit("priest", "song") + board.credit("witch", "song")
 }

@@ -128,7 +128,7 @@ fn Tally.after(take self, blow: Blow) -> Tally {
   if @side.is_reduction() {
     _ = @board.add_prevention(hit, pools)
   } else {
-    _ = @board.add_hit(hit, pools)
+    _ = @board.add_damage(hit, pools)
   }
 
   quarters = if @side.is_reduction() { 4 - pools.size } else { 4 + pools.size }
@@ -148,7 +148,7 @@ fn Tally.after(take self, blow: Blow) -> Tally {
 
 fn Tally.earned(self, caster: Name, effect: Name) -> Int {
   score = @board.effects[(caster, effect)]
-  if @side.is_reduction() { score.prevented } else { score.credit }
+  if @side.is_reduction() { score.prevention.earned } else { score.damage.earned }
 }
 
 fn Tally.errors(self) -> List<F64> {

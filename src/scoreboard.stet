@@ -58,23 +58,24 @@ pub fn Score.measure(self, measure: CharacterMeasure) -> Int {
   }
 }
 
+// Credit for damage that was dealt is kept apart from credit for damage that was prevented.
+pub type Ledger = damage | prevention
+
 pub data EffectScore {
-  credit: Int = 0,
+  damage: Account = Account {},
+  prevention: Account = Account {},
   casts: Int = 0,
   helpful_casts: Int = 0,
-  prevented: Int = 0,
-  owed: Debt = 0,
-  owed_for_prevented: Debt = 0,
 }
 
 pub type EffectMeasure = credit | casts | never_helped | prevented
 
 pub fn EffectScore.measure(self, measure: EffectMeasure) -> Int {
   match measure {
-    :credit => @credit
+    :credit => @damage.earned
     :casts => @casts
     :never_helped => @casts - @helpful_casts
-    :prevented => @prevented
+    :prevented => @prevention.earned
   }
 }
 
@@ -89,20 +90,16 @@ pub fn Scoreboard.new() -> Scoreboard { Scoreboard {} }
 
 pub fn Scoreboard.score(self, character: Name) -> Score { @characters.get(character) else Score {} }
 
-pub fn Scoreboard.credit(self, caster: Name, effect: Name) -> Int {
-  @effects.get((caster, effect))?.credit else 0
-}
-
-fn Scoreboard.account(self, caster: Name, effect: Name) -> Account {
-  score = @effects.get((caster, effect)) else EffectScore {}
-  Account { earned: score.credit, owed: score.owed }
+pub fn Scoreboard.account(self, ledger: Ledger, caster: Name, effect: Name) -> Account {
+  score = @effects.get((caster, effect)) else return Account {}
+  if ledger is :damage { score.damage } else { score.prevention }
 }
 
 pub fn Scoreboard.add_character(edit self, character: Name) {
   if not @characters.has(character) { @characters[character] = Score {} }
 }
 
-// ## Damage
+// ## Hits
 
 // Damage beyond the target's health removes nothing.
 pub fn health_removed(hit: Hit) -> Health {
@@ -111,8 +108,8 @@ pub fn health_removed(hit: Hit) -> Health {
   min(hit.damage, hit.health)
 }
 
-// Credits a hit on an enemy.
-pub fn Scoreboard.add_hit(edit self, hit: Hit, pools: [Pool]) -> Credits {
+// Credits the damage of a hit on an enemy, which these boosts and exposures added to.
+pub fn Scoreboard.add_damage(edit self, hit: Hit, pools: [Pool]) -> Credits {
   proved require every pool in pools { not pool.side.is_reduction() }
   claim result.total() == health_removed(hit) and result.is_fair()
   claim credit.are_for(result.earnings, pools) and result.follow_formula(health_removed(hit), pools)
@@ -120,101 +117,41 @@ pub fn Scoreboard.add_hit(edit self, hit: Hit, pools: [Pool]) -> Credits {
     health_removed(hit),
     pools,
     (old self).score(hit.attacker).owed,
-    (caster, effect) => (old self).account(caster, effect),
+    (caster, effect) => (old self).account(:damage, caster, effect),
   )
-  claim @has_added(old self, hit.attacker, result)
-  claim @has_carried(old self, hit.attacker, result.earnings)
-  claim @has_same_prevention(old self)
-  claim every name: Name {
-    was = (old self).deeds(name)
-    @deeds(name) == Deeds {
-      ..was,
-      dealt: was.dealt + if name == hit.attacker { health_removed(hit) } else { 0 },
-      taken: was.taken + if name == hit.target { health_removed(hit) } else { 0 },
-    }
-  }
+  claim @has_added_damage(old self, hit.attacker, result)
+  claim @has_added_deed(old self, hit) and @has_same_prevention(old self)
 
   removed = health_removed(hit)
   credits = credit.divide_hit(
     removed,
     pools,
     @score(hit.attacker).owed,
-    (caster, effect) => @account(caster, effect),
+    (caster, effect) => @account(:damage, caster, effect),
   )
-  @add_damage(hit, removed)
-  spec unshared = self
-  for at, earning in credits.earnings {
-    spec done = credits.earnings[..at]
-
-    invariant @has_carried(unshared, hit.attacker, done)
-    invariant @has_same_prevention(unshared)
-    invariant every name: Name { @deeds(name) == unshared.deeds(name) }
-    invariant every name: Name {
-      earned = done.sum(each => credit.earned_in(each.shares, name))
-      @score(name).own
-          == unshared.score(name).own
-            + (if name == hit.attacker { earned - done.sum(each => each.total()) } else { 0 })
-        and @score(name).support
-          == unshared.score(name).support + (if name == hit.attacker { 0 } else { earned })
-    }
-
-    invariant every name: Name {
-      every effect: Name {
-        @credit(name, effect)
-          == unshared.credit(name, effect) + done.sum(each => if each.effect == effect {
-            credit.earned_in(each.shares, name)
-          } else {
-            0
-          })
-      }
-    }
-
-    @pass_earning(hit.attacker, earning)
-  }
-
+  @add_dealt(hit, removed)
+  @pay_earnings(:damage, hit.attacker, credits.earnings)
   credits
 }
 
-// It's all the attacker's own, until the effects' earnings are passed on.
-fn Scoreboard.add_damage(edit self, hit: Hit, removed: Health) {
-  claim identical(@effects, old @effects)
-  claim every name: Name {
-    @score(name).has_added_damage(
-      (old self).score(name),
-      if name == hit.attacker { removed } else { 0 },
-      if name == hit.target { removed } else { 0 },
-    )
-  }
+// Credits what these guards and weakenings prevented in an enemy's hit.
+pub fn Scoreboard.add_prevention(edit self, hit: Hit, pools: [Pool]) -> Prevention {
+  proved require every pool in pools { pool.side.is_reduction() }
+  claim result.is_fair(hit) and credit.are_for(result.earnings, pools)
+  claim result.has_true_flags(credit.terms_of(hit, pools))
+  claim result.follows_formula(credit.terms_of(hit, pools))
+  claim result.pays_most_owed(
+    credit.terms_of(hit, pools),
+    (caster, effect) => (old self).account(:prevention, caster, effect),
+  )
+  claim @has_added_prevention(old self, hit.target, result)
+  claim @has_same_damage(old self) and @has_same_deeds(old self)
 
-  @characters.get_or_insert(hit.target, Score {}).taken += removed
-  edit score = @characters.get_or_insert(hit.attacker, Score {})
-  score.dealt += removed
-  score.own += removed
-}
-
-fn Scoreboard.pass_earning(edit self, attacker: Name, earning: Earning) {
-  claim @has_passed(old self, attacker, earning.effect, earning.shares)
-  claim @has_same_prevention(old self)
-
-  for at, share in earning.shares {
-    invariant @has_passed(old self, attacker, earning.effect, earning.shares[..at])
-    invariant @has_same_prevention(old self)
-
-    @pass_credit(attacker, earning.effect, share)
-  }
-}
-
-// What attackers earn by strengthening themselves stays their own.
-fn Scoreboard.pass_credit(edit self, attacker: Name, effect: Name, share: Share) {
-  Share { caster, amount, unpaid, .. } = share
-  edit earner = @effects.get_or_insert((caster, effect), EffectScore {})
-  earner.credit += amount
-  earner.owed += unpaid
-  edit payer = @characters.get_or_insert(attacker, Score {})
-  payer.owed -= unpaid
-  if caster == attacker { return }
-  payer.own -= amount
-  @characters.get_or_insert(caster, Score {}).support += amount
+  prevention =
+    credit.divide_prevented(hit, pools, (caster, effect) => @account(:prevention, caster, effect))
+  @pay_earnings(:prevention, hit.target, prevention.earnings)
+  if prevention.is_rescue { @add_rescue(hit.target, prevention.earners()) }
+  prevention
 }
 
 // A hit on the attacker's own team is the attacker's alone, and isn't a contribution.
@@ -226,78 +163,79 @@ pub fn Scoreboard.add_friendly_fire(edit self, hit: Hit) -> Credits {
   Credits { attacker: removed, earnings: [] }
 }
 
-// ## Prevention
+// It's all the attacker's own, until the effects' earnings are paid out of it.
+fn Scoreboard.add_dealt(edit self, hit: Hit, removed: Health) {
+  claim identical(@effects, old @effects) and @has_added_dealt(old self, hit, removed)
 
-fn Scoreboard.prevention_account(self, caster: Name, effect: Name) -> Account {
-  score = @effects.get((caster, effect)) else EffectScore {}
-  Account { earned: score.prevented, owed: score.owed_for_prevented }
-}
-
-// Credits what these guards and weakenings prevented in an enemy's hit.
-pub fn Scoreboard.add_prevention(edit self, hit: Hit, pools: [Pool]) -> Prevention {
-  proved require every pool in pools { pool.side.is_reduction() }
-  claim result.is_fair(hit) and credit.are_for(result.earnings, pools)
-  claim result.has_true_flags(credit.terms_of(hit, pools))
-  claim result.follows_formula(credit.terms_of(hit, pools))
-  claim result.pays_most_owed(
-    credit.terms_of(hit, pools),
-    (caster, effect) => (old self).prevention_account(caster, effect),
-  )
-  claim @has_added_prevention(old self, hit.target, result)
-  claim @has_same_credit(old self) and @has_same_deeds(old self)
-
-  prevention =
-    credit.divide_prevented(hit, pools, (caster, effect) => @prevention_account(caster, effect))
-  for at, earning in prevention.earnings {
-    invariant @has_prevented(old self, hit.target, prevention.earnings[..at])
-    invariant @has_same_credit(old self)
-      and @has_same_deeds(old self)
-      and @has_same_rescues(old self)
-
-    @add_prevented(hit.target, earning)
-  }
-
-  if prevention.is_rescue { @add_rescue(hit.target, prevention.earners()) }
-  prevention
-}
-
-fn Scoreboard.add_prevented(edit self, target: Name, earning: Earning) {
-  claim @has_added_shares(old self, target, earning.effect, earning.shares)
-
-  for at, share in earning.shares {
-    invariant @has_added_shares(old self, target, earning.effect, earning.shares[..at])
-
-    @add_prevented_share(target, earning.effect, share)
-  }
-}
-
-fn Scoreboard.add_prevented_share(edit self, target: Name, effect: Name, share: Share) {
-  Share { caster, amount, unpaid, .. } = share
-  edit earner = @effects.get_or_insert((caster, effect), EffectScore {})
-  earner.prevented += amount
-  earner.owed_for_prevented += unpaid
-  edit score = @characters.get_or_insert(caster, Score {})
-  if caster == target { score.self_defense += amount } else { score.protection += amount }
+  @characters.get_or_insert(hit.target, Score {}).taken += removed
+  edit score = @characters.get_or_insert(hit.attacker, Score {})
+  score.dealt += removed
+  score.own += removed
 }
 
 fn Scoreboard.add_rescue(edit self, target: Name, earners: Set<Name>) {
-  claim @has_same_credit(old self) and @has_same_deeds(old self) and @has_same_prevented(old self)
+  claim identical(@effects, old @effects)
   claim every name: Name {
-    @score(name).rescues
-      == (old self).score(name).rescues + if name != target and earners.has(name) { 1 } else { 0 }
+    @score(name).has_added_rescue((old self).score(name), name != target and earners.has(name))
   }
 
   for earner in earners {
-    invariant @has_same_credit(old self)
-      and @has_same_deeds(old self)
-      and @has_same_prevented(old self)
     invariant every name: Name {
       is_done = name != target and earners.has(name) and not _rest.has(name)
-      @score(name).rescues == (old self).score(name).rescues + if is_done { 1 } else { 0 }
+      @score(name).has_added_rescue((old self).score(name), is_done)
     }
 
     if earner != target { @characters.get_or_insert(earner, Score {}).rescues += 1 }
   }
+}
+
+// ## Paying the casters
+// `helped` is the attacker for damage, and the target for prevention.
+
+fn Scoreboard.pay_earnings(edit self, ledger: Ledger, helped: Name, earnings: [Earning]) {
+  claim @has_paid_earnings(old self, ledger, helped, earnings)
+
+  for at, earning in earnings {
+    invariant @has_paid_earnings(old self, ledger, helped, earnings[..at])
+
+    @pay_shares(ledger, helped, earning.effect, earning.shares)
+  }
+}
+
+fn Scoreboard.pay_shares(edit self, ledger: Ledger, helped: Name, effect: Name, shares: [Share]) {
+  claim @has_paid_shares(old self, ledger, helped, effect, shares)
+
+  for at, share in shares {
+    invariant @has_paid_shares(old self, ledger, helped, effect, shares[..at])
+
+    @pay_account(ledger, effect, share)
+    match ledger {
+      :damage => @pay_for_damage(helped, share)
+      :prevention => @pay_for_prevention(helped, share)
+    }
+  }
+}
+
+fn Scoreboard.pay_account(edit self, ledger: Ledger, effect: Name, share: Share) {
+  edit score = @effects.get_or_insert((share.caster, effect), EffectScore {})
+  edit account = if ledger is :damage { score.damage } else { score.prevention }
+  account.earned += share.amount
+  account.owed += share.unpaid
+}
+
+// What attackers earn by strengthening themselves stays their own.
+fn Scoreboard.pay_for_damage(edit self, attacker: Name, share: Share) {
+  edit payer = @characters.get_or_insert(attacker, Score {})
+  payer.owed -= share.unpaid
+  if share.caster == attacker { return }
+  payer.own -= share.amount
+  @characters.get_or_insert(share.caster, Score {}).support += share.amount
+}
+
+fn Scoreboard.pay_for_prevention(edit self, target: Name, share: Share) {
+  Share { caster, amount, .. } = share
+  edit score = @characters.get_or_insert(caster, Score {})
+  if caster == target { score.self_defense += amount } else { score.protection += amount }
 }
 
 // ## Heals and casts
@@ -326,87 +264,66 @@ pub fn Scoreboard.add_helpful_cast(edit self, caster: Name, effect: Name) {
 
 // ## What's promised
 
-// Whether the scores have gone up by exactly these credits.
-pub spec fn Scoreboard.has_added(
+// Whether the scores have gone up by exactly these credits. The attacker has had what they leave
+// unpaid, and so is owed as much less.
+pub spec fn Scoreboard.has_added_damage(
   self,
   before: Scoreboard,
   attacker: Name,
   credits: Credits,
 ) -> Bool {
-  every name: Name {
+  @has_paid_accounts(before, :damage, credits.earnings) and every name: Name {
     (now, was) = (@score(name), before.score(name))
-    earned = credits.earned_by(name)
+    earned = earned_by(credits.earnings, name)
     now.own == was.own + (if name == attacker { credits.attacker + earned } else { 0 })
       and now.support == was.support + (if name == attacker { 0 } else { earned })
-      and every effect: Name {
-        @credit(name, effect) == before.credit(name, effect) + credits.earned_from(name, effect)
-      }
+      and now.owed == was.owed - if name == attacker { unpaid_total(credits.earnings) } else { 0 }
   }
 }
 
-// Whether what's owed has gone up by just what these earnings leave unpaid. The attacker has had
-// that, and so is owed as much less.
-spec fn Scoreboard.has_carried(
-  self,
-  before: Scoreboard,
-  attacker: Name,
-  earnings: [Earning],
-) -> Bool {
-  every name: Name {
-    unpaid = earnings.sum(earning => earning.shares.sum(share => share.unpaid))
-    @score(name).owed == before.score(name).owed - (if name == attacker { unpaid } else { 0 })
-      and every effect: Name {
-        @account(name, effect).owed
-          == before.account(name, effect).owed + earnings.sum(each => if each.effect == effect {
-            unpaid_in(each.shares, name)
-          } else {
-            0
-          })
-      }
-  }
-}
-
+// Whether the scores have gone up by exactly these earnings and rescues.
 pub spec fn Scoreboard.has_added_prevention(
   self,
   before: Scoreboard,
   target: Name,
   prevention: Prevention,
 ) -> Bool {
-  @has_prevented(before, target, prevention.earnings) and every name: Name {
+  @has_paid_accounts(before, :prevention, prevention.earnings) and every name: Name {
+    (now, was) = (@score(name), before.score(name))
+    earned = earned_by(prevention.earnings, name)
     is_rescuer = prevention.is_rescue and name != target and prevention.has_earner(name)
-    @score(name).rescues == before.score(name).rescues + if is_rescuer { 1 } else { 0 }
+    now.self_defense == was.self_defense + (if name == target { earned } else { 0 })
+      and now.protection == was.protection + (if name == target { 0 } else { earned })
+      and now.rescues == was.rescues + if is_rescuer { 1 } else { 0 }
   }
 }
 
-// Whether the scores have gone up by exactly these earnings, and what's owed by what they leave
-// unpaid.
-spec fn Scoreboard.has_prevented(
+// Whether each account in the ledger has gone up by exactly its shares, and what it's owed by what
+// those leave unpaid.
+spec fn Scoreboard.has_paid_accounts(
   self,
   before: Scoreboard,
-  target: Name,
+  ledger: Ledger,
   earnings: [Earning],
 ) -> Bool {
+  every caster: Name {
+    every effect: Name {
+      (now, was) = (@account(ledger, caster, effect), before.account(ledger, caster, effect))
+      now.earned == was.earned + earned_from(earnings, caster, effect)
+        and now.owed == was.owed + unpaid_from(earnings, caster, effect)
+    }
+  }
+}
+
+// Whether a hit on an enemy has been added to what its attacker dealt and its target took.
+spec fn Scoreboard.has_added_deed(self, before: Scoreboard, hit: Hit) -> Bool {
   every name: Name {
-    (now, was) = (@score(name), before.score(name))
-    earned = earnings.sum(each => credit.earned_in(each.shares, name))
-    now.self_defense == was.self_defense + (if name == target { earned } else { 0 })
-      and now.protection == was.protection + (if name == target { 0 } else { earned })
-      and every effect: Name {
-        (account, earlier) =
-          (@prevention_account(name, effect), before.prevention_account(name, effect))
-        account.earned
-            == earlier.earned + earnings.sum(each => if each.effect == effect {
-              credit.earned_in(each.shares, name)
-            } else {
-              0
-            })
-          and account.owed
-            == earlier.owed + earnings.sum(each => if each.effect == effect {
-              unpaid_in(each.shares, name)
-            } else {
-              0
-            })
-      }
+    was = before.deeds(name)
+    @deeds(name) == Deeds {
+      ..was,
+      dealt: was.dealt + if name == hit.attacker { health_removed(hit) } else { 0 },
+      taken: was.taken + if name == hit.target { health_removed(hit) } else { 0 },
+    }
   }
 }
 

@@ -96,9 +96,9 @@ spec fn is_scored(
 ) -> Bool {
   is_friendly = fighters.get(hit.attacker)?.team == fighters.get(hit.target)?.team
   (if is_friendly {
-    after.has_same_credit(before)
+    after.has_same_damage(before)
   } else {
-    after.has_added(before, hit.attacker, credits)
+    after.has_added_damage(before, hit.attacker, credits)
   })
     and every name: Name {
       was = before.deeds(name)

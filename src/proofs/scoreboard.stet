@@ -2,105 +2,139 @@
 part of scoreboard
 
 pub spec fn Scoreboard.only_counts_casts(self, before: Scoreboard) -> Bool {
-  @has_same_credit(before) and @has_same_deeds(before) and @has_same_prevention(before)
+  @has_same_damage(before) and @has_same_deeds(before) and @has_same_prevention(before)
 }
 
 pub spec fn Scoreboard.has_same_deeds(self, before: Scoreboard) -> Bool {
   every name: Name { @deeds(name) == before.deeds(name) }
 }
 
-pub spec fn Scoreboard.has_same_credit(self, before: Scoreboard) -> Bool {
-  every name: Name {
-    @score(name).own == before.score(name).own
-      and @score(name).support == before.score(name).support
-      and @score(name).owed == before.score(name).owed
-      and every effect: Name {
-        @credit(name, effect) == before.credit(name, effect)
-          and @account(name, effect).owed == before.account(name, effect).owed
-      }
+pub spec fn Scoreboard.has_same_damage(self, before: Scoreboard) -> Bool {
+  @has_same_accounts(before, :damage) and every name: Name {
+    (now, was) = (@score(name), before.score(name))
+    now.own == was.own and now.support == was.support and now.owed == was.owed
   }
 }
 
 pub spec fn Scoreboard.has_same_prevention(self, before: Scoreboard) -> Bool {
-  @has_same_prevented(before) and @has_same_rescues(before)
-}
-
-spec fn Scoreboard.has_same_prevented(self, before: Scoreboard) -> Bool {
-  every name: Name {
-    @score(name).self_defense == before.score(name).self_defense
-      and @score(name).protection == before.score(name).protection
-      and every effect: Name {
-        @prevention_account(name, effect) == before.prevention_account(name, effect)
-      }
+  @has_same_accounts(before, :prevention) and every name: Name {
+    (now, was) = (@score(name), before.score(name))
+    now.self_defense == was.self_defense
+      and now.protection == was.protection
+      and now.rescues == was.rescues
   }
 }
 
-spec fn Scoreboard.has_same_rescues(self, before: Scoreboard) -> Bool {
-  every name: Name { @score(name).rescues == before.score(name).rescues }
+spec fn Scoreboard.has_same_accounts(self, before: Scoreboard, ledger: Ledger) -> Bool {
+  every caster: Name {
+    every effect: Name {
+      @account(ledger, caster, effect) == before.account(ledger, caster, effect)
+    }
+  }
 }
 
-// ## Partway through a hit
+// ## Sums of shares
+
+spec fn earned_in(shares: [Share], caster: Name) -> Int {
+  shares.sum(share => if share.caster == caster { share.amount } else { 0 })
+}
 
 spec fn unpaid_in(shares: [Share], caster: Name) -> Int {
   shares.sum(share => if share.caster == caster { share.unpaid } else { 0 })
 }
 
-spec fn Score.has_added_damage(self, before: Score, dealt: Int, taken: Int) -> Bool {
-  @dealt == before.dealt + dealt
-    and @own == before.own + dealt
-    and @taken == before.taken + taken
-    and self == Score { ..before, dealt: @dealt, own: @own, taken: @taken }
+spec fn earned_by(earnings: [Earning], caster: Name) -> Int {
+  earnings.sum(earning => earned_in(earning.shares, caster))
 }
 
-spec fn Scoreboard.has_passed(
-  self,
-  before: Scoreboard,
-  attacker: Name,
-  effect: Name,
-  shares: [Share],
-) -> Bool {
+spec fn earned_from(earnings: [Earning], caster: Name, effect: Name) -> Int {
+  earnings.sum(each => if each.effect == effect { earned_in(each.shares, caster) } else { 0 })
+}
+
+spec fn unpaid_from(earnings: [Earning], caster: Name, effect: Name) -> Int {
+  earnings.sum(each => if each.effect == effect { unpaid_in(each.shares, caster) } else { 0 })
+}
+
+spec fn unpaid_total(earnings: [Earning]) -> Int {
+  earnings.sum(earning => earning.shares.sum(share => share.unpaid))
+}
+
+// ## Partway through a hit
+
+spec fn Scoreboard.has_added_dealt(self, before: Scoreboard, hit: Hit, removed: Int) -> Bool {
   every name: Name {
     (now, was) = (@score(name), before.score(name))
-    earned = credit.earned_in(shares, name)
-    @deeds(name) == before.deeds(name)
-      and now.own
-        == was.own + (if name == attacker { earned - shares.sum(share => share.amount) } else { 0 })
-      and now.support == was.support + (if name == attacker { 0 } else { earned })
-      and now.owed
-        == was.owed - (if name == attacker { shares.sum(share => share.unpaid) } else { 0 })
-      and (every other: Name {
-        @account(name, other).owed
-          == before.account(name, other).owed
-            + if other == effect { unpaid_in(shares, name) } else { 0 }
-      })
-      and every other: Name {
-        @credit(name, other)
-          == before.credit(name, other) + if other == effect { earned } else { 0 }
-      }
+    dealt = if name == hit.attacker { removed } else { 0 }
+    now.dealt == was.dealt + dealt
+      and now.own == was.own + dealt
+      and now.taken == was.taken + (if name == hit.target { removed } else { 0 })
+      and now == Score { ..was, dealt: now.dealt, own: now.own, taken: now.taken }
   }
 }
 
-spec fn Scoreboard.has_added_shares(
+spec fn Score.has_added_rescue(self, was: Score, is_rescuer: Bool) -> Bool {
+  @rescues == was.rescues + (if is_rescuer { 1 } else { 0 })
+    and self == Score { ..was, rescues: @rescues }
+}
+
+// Whether a character has been paid what it `earned` of some shares, and nothing else has changed.
+// Those shares come to `total`, and leave `unpaid` in all.
+spec fn Score.is_paid(
+  self,
+  was: Score,
+  ledger: Ledger,
+  is_helped: Bool,
+  earned: Int,
+  total: Int,
+  unpaid: Int,
+) -> Bool {
+  match ledger {
+    :damage => @own == was.own + (if is_helped { earned - total } else { 0 })
+      and @support == was.support + (if is_helped { 0 } else { earned })
+      and @owed == was.owed - (if is_helped { unpaid } else { 0 })
+      and self == Score { ..was, own: @own, support: @support, owed: @owed }
+    :prevention => @self_defense == was.self_defense + (if is_helped { earned } else { 0 })
+      and @protection == was.protection + (if is_helped { 0 } else { earned })
+      and self == Score { ..was, self_defense: @self_defense, protection: @protection }
+  }
+}
+
+spec fn Ledger.other(self) -> Ledger {
+  if self is :damage { :prevention } else { :damage }
+}
+
+spec fn Scoreboard.has_paid_earnings(
   self,
   before: Scoreboard,
-  target: Name,
+  ledger: Ledger,
+  helped: Name,
+  earnings: [Earning],
+) -> Bool {
+  (total, unpaid) = (earnings.sum(earning => earning.total()), unpaid_total(earnings))
+  @has_paid_accounts(before, ledger, earnings)
+    and @has_same_accounts(before, ledger.other())
+    and every name: Name {
+      earned = earned_by(earnings, name)
+      @score(name).is_paid(before.score(name), ledger, name == helped, earned, total, unpaid)
+    }
+}
+
+spec fn Scoreboard.has_paid_shares(
+  self,
+  before: Scoreboard,
+  ledger: Ledger,
+  helped: Name,
   effect: Name,
   shares: [Share],
 ) -> Bool {
-  @has_same_credit(before)
-    and @has_same_deeds(before)
-    and @has_same_rescues(before)
-    and every name: Name {
-      (now, was) = (@score(name), before.score(name))
-      earned = credit.earned_in(shares, name)
-      now.self_defense == was.self_defense + (if name == target { earned } else { 0 })
-        and now.protection == was.protection + (if name == target { 0 } else { earned })
-        and every other: Name {
-          (account, earlier) =
-            (@prevention_account(name, other), before.prevention_account(name, other))
-          account.earned == earlier.earned + (if other == effect { earned } else { 0 })
-            and account.owed
-              == earlier.owed + if other == effect { unpaid_in(shares, name) } else { 0 }
-        }
-    }
+  (total, unpaid) = (shares.sum(share => share.amount), shares.sum(share => share.unpaid))
+  @has_same_accounts(before, ledger.other()) and every name: Name {
+    earned = earned_in(shares, name)
+    @score(name).is_paid(before.score(name), ledger, name == helped, earned, total, unpaid)
+      and every each: Name {
+        (now, was) = (@account(ledger, name, each), before.account(ledger, name, each))
+        now.earned == was.earned + (if each == effect { earned } else { 0 })
+          and now.owed == was.owed + if each == effect { unpaid_in(shares, name) } else { 0 }
+      }
+  }
 }
