@@ -1,7 +1,7 @@
 // Replays a battle's events under a rulebook, to find what was active at each hit.
 part proofs/replay
 
-import ./credit { Credits, Earning, Pool, Prevention }
+import ./credit { Credits, Earning, Pool }
 import ./effects { Effects }
 import ./events { Event, EventNumber, Heal, Hit, Tick }
 import ./flaws { Faults, Flaw, is_at_fault, makes_sense }
@@ -182,8 +182,7 @@ fn Replay.hit(edit self, hit: Hit) -> Credits {
   @fighters[hit.target].effects.expire(@now)
   spec active = @fighters
   prove are_active_part(active, before, @now, hit)
-  var credits = @credit_hit(hit)
-  credits.prevention = @credit_prevention(hit)
+  credits = @credit_hit(hit)
   wear(edit @fighters, hit)
   proof worn_from_part(before, active, @fighters, @now, hit)
   credits
@@ -216,64 +215,55 @@ fn wear(edit fighters: Map<Name, Fighter>, hit: Hit) {
 }
 
 fn Replay.credit_hit(edit self, hit: Hit) -> Credits {
-  claim result.total() == health_removed(hit) and result.is_fair()
+  claim result.total() == health_removed(hit)
+    and result.is_fair()
+    and result.prevention.is_fair(hit)
   claim identical(@fighters, old @fighters)
   claim explains_damage(@fighters, hit, result.earnings)
+  claim explains_prevented(@fighters, hit, result.prevention.earnings)
   claim is_scored(@board, old @board, @fighters, hit, result)
-  claim @board.has_same_prevention(old @board)
+  claim is_prevention_scored(@board, old @board, @fighters, hit, result.prevention)
 
-  (attacker, target) = (@fighters[hit.attacker], @fighters[hit.target])
-  if attacker.team == target.team { return @board.add_friendly_fire(hit) }
+  if @fighters[hit.attacker].team == @fighters[hit.target].team {
+    return @board.add_friendly_fire(hit)
+  }
 
-  var pools = attacker.effects.pools(:boost, name => is_on(@fighters, name, attacker.team))
-  pools.append(target.effects.pools(:expose, name => is_on(@fighters, name, attacker.team)))
-  credits = @board.add_damage(hit, pools)
-  proof effects.pools_explain(
-    attacker.effects,
-    pools,
-    credits.earnings,
-    :boost,
-    name => is_on(@fighters, name, attacker.team),
-  )
-  proof effects.pools_explain(
-    target.effects,
-    pools,
-    credits.earnings,
-    :expose,
-    name => is_on(@fighters, name, attacker.team),
-  )
-  if health_removed(hit) > 0 { @note_helpful(pools) }
+  spec attackers = @fighters[hit.attacker].team
+  adding = pools_for(@fighters, hit.attacker, :boost, hit.target, :expose)
+  var credits = @board.add_damage(hit, adding)
+  proof pools_explain(@fighters, attackers, hit.attacker, :boost, adding, credits.earnings)
+  proof pools_explain(@fighters, attackers, hit.target, :expose, adding, credits.earnings)
+  if health_removed(hit) > 0 { @note_helpful(adding) }
+
+  spec targets = @fighters[hit.target].team
+  reducing = pools_for(@fighters, hit.target, :guard, hit.attacker, :weaken)
+  prevention = @board.add_prevention(hit, reducing)
+  proof pools_explain(@fighters, targets, hit.target, :guard, reducing, prevention.earnings)
+  proof pools_explain(@fighters, targets, hit.attacker, :weaken, reducing, prevention.earnings)
+  if prevention.saved_health { @note_helpful(reducing) }
+
+  credits.prevention = prevention
   credits
 }
 
-fn Replay.credit_prevention(edit self, hit: Hit) -> Prevention {
-  claim result.is_fair(hit) and identical(@fighters, old @fighters)
-  claim explains_prevented(@fighters, hit, result.earnings)
-  claim is_prevention_scored(@board, old @board, @fighters, hit, result)
-  claim @board.has_same_damage(old @board) and @board.has_same_deeds(old @board)
+// Returns the effects that help `ally` in a hit, with its team's stakes in them. Those are of one
+// kind on itself, and of another on its enemy.
+fn pools_for(
+  fighters: Map<Name, Fighter>,
+  ally: Name,
+  on_ally: Side,
+  enemy: Name,
+  on_enemy: Side,
+) -> List<Pool> {
+  proved require on_ally != on_enemy
+  claim every pool in result { pool.side == on_ally or pool.side == on_enemy }
+  claim has_pools_of(result, fighters, fighters[ally].team, ally, on_ally)
+  claim has_pools_of(result, fighters, fighters[ally].team, enemy, on_enemy)
 
-  (attacker, target) = (@fighters[hit.attacker], @fighters[hit.target])
-  if attacker.team == target.team { return Prevention {} }
-
-  var pools = target.effects.pools(:guard, name => is_on(@fighters, name, target.team))
-  pools.append(attacker.effects.pools(:weaken, name => is_on(@fighters, name, target.team)))
-  prevention = @board.add_prevention(hit, pools)
-  proof effects.pools_explain(
-    target.effects,
-    pools,
-    prevention.earnings,
-    :guard,
-    name => is_on(@fighters, name, target.team),
-  )
-  proof effects.pools_explain(
-    attacker.effects,
-    pools,
-    prevention.earnings,
-    :weaken,
-    name => is_on(@fighters, name, target.team),
-  )
-  if prevention.saved_health { @note_helpful(pools) }
-  prevention
+  team = fighters[ally].team
+  var pools = fighters[ally].effects.pools(on_ally, name => is_on(fighters, name, team))
+  pools.append(fighters[enemy].effects.pools(on_enemy, name => is_on(fighters, name, team)))
+  pools
 }
 
 fn is_on(fighters: Map<Name, Fighter>, character: Name, team: Name) -> Bool {

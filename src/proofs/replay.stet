@@ -118,13 +118,47 @@ spec fn is_prevention_scored(
   before: Scoreboard,
   fighters: Map<Name, Fighter>,
   hit: Hit,
-  prevention: Prevention,
+  prevention: credit.Prevention,
 ) -> Bool {
   if fighters.get(hit.attacker)?.team == fighters.get(hit.target)?.team {
     after.has_same_prevention(before)
   } else {
     after.has_added_prevention(before, hit.target, prevention)
   }
+}
+
+// Whether the pools of one kind are just the holder's effects that count, with this team's stakes.
+spec fn has_pools_of(
+  pools: [Pool],
+  fighters: Map<Name, Fighter>,
+  team: Name,
+  holder: Name,
+  side: Side,
+) -> Bool {
+  held = fighters.get(holder)?.effects else return false
+  held.are_pooled(pools, side, name => is_on(fighters, name, team)) and every pool in pools {
+    pool.side != side or held.gives(pool, name => is_on(fighters, name, team))
+  }
+}
+
+proof fn pools_explain(
+  fighters: Map<Name, Fighter>,
+  team: Name,
+  holder: Name,
+  side: Side,
+  pools: [Pool],
+  earnings: [Earning],
+) {
+  require has_pools_of(pools, fighters, team, holder, side) and credit.are_for(earnings, pools)
+  claim fighters[holder].effects.explain(earnings, side, name => is_on(fighters, name, team))
+
+  effects.pools_explain(
+    fighters[holder].effects,
+    pools,
+    earnings,
+    side,
+    name => is_on(fighters, name, team),
+  )
 }
 
 spec fn explains(fighters: Map<Name, Fighter>, hit: Hit, credits: Credits) -> Bool {
