@@ -15,7 +15,7 @@ import ./debts { Debt, Tie, Turn }
 import ./events { EventNumber, Hit }
 import ./exact { Exact, Sum }
 import ./names { Name }
-import ./rulebook { Side }
+import ./rulebook { Kind }
 
 pub const plain_damage = 10_000
 
@@ -32,7 +32,7 @@ pub data Influence { effect: Name, stakes: List<Stake>, hostile: Size }
 
 // What gives one strength. That's one effect, or those that tie for strongest in a group, which
 // have equal parts of it.
-pub data Pool { side: Side, strength: Strength, influences: List<Influence> }
+pub data Pool { kind: Kind, strength: Strength, influences: List<Influence> }
 
 pub spec fn Influence.allied(self) -> Int { @stakes.sum(stake => stake.casts.size) }
 
@@ -45,7 +45,7 @@ pub data Fraction { top: i128, bottom: Int } where top >= 0 and bottom > 0
 pub data Share { caster: Name, strength: Fraction, amount: Int, unpaid: Debt }
 
 // What one effect earned for the attacker's team or, if it prevented damage, for the target's.
-pub data Earning { effect: Name, side: Side, strength: Fraction, shares: List<Share> }
+pub data Earning { effect: Name, kind: Kind, strength: Fraction, shares: List<Share> }
 
 // Who earned one hit's damage, and who kept it from being worse.
 pub data Credits { attacker: Int, earnings: List<Earning>, prevention: Prevention = Prevention {} }
@@ -63,7 +63,7 @@ pub spec fn Credits.is_fair(self) -> Bool { @attacker >= 0 and are_fair(@earning
 spec fn are_fair(earnings: [Earning]) -> Bool {
   every a in earnings {
     (every share in a.shares { share.amount >= 0 })
-      and every b in earnings { a.side != b.side or a.keeps_up_with(b) }
+      and every b in earnings { a.kind != b.kind or a.keeps_up_with(b) }
   }
 }
 
@@ -92,7 +92,7 @@ spec fn Earning.is_paid_at(self, points: Int, per: Int) -> Bool {
 pub spec fn Earning.is_for(self, pool: Pool, influence: Influence) -> Bool {
   bottom = pool.influences.size * (influence.allied() + influence.hostile)
   @effect == influence.effect
-    and @side == pool.side
+    and @kind == pool.kind
     and @strength.top == pool.strength * influence.allied()
     and @strength.bottom == bottom
     and @shares.size == influence.stakes.size > 0
@@ -125,15 +125,15 @@ pub spec fn Credits.follow_formula(self, removed: Int, pools: [Pool]) -> Bool {
   (@attacker + 1) * (boosted * exposed) > unaided
     and (pools.any(pool => pool.has_hostile()) or is_rounded(@attacker, unaided, boosted * exposed))
     and every earning in @earnings {
-      opposite = if earning.side is :boost { exposed } else { boosted }
+      opposite = if earning.kind is :boost { exposed } else { boosted }
       earning.is_paid_at(removed * (plain_damage + opposite), 2 * boosted * exposed)
     }
 }
 
-spec fn strength_on(pools: [Pool], side: Side) -> Int {
+spec fn strength_on(pools: [Pool], kind: Kind) -> Int {
   claim result >= 0
 
-  pools.sum(pool => if pool.side == side { pool.strength } else { 0 })
+  pools.sum(pool => if pool.kind == kind { pool.strength } else { 0 })
 }
 
 // Whether each share says truly how far it falls short of exact, and no spare point could have gone
@@ -151,11 +151,11 @@ pub spec fn Credits.pay_most_owed(
   plain = removed * (2 * plain_damage * plain_damage)
   attackers_debt = debts.in_millionths(attacker_owed + (plain % per * debts.point).floor_div(per))
   every a in @earnings {
-    points = points_for(a.side, removed, boosts, exposures)
+    points = points_for(a.kind, removed, boosts, exposures)
     a.counts_unpaid_at(points, per)
       and a.comes_before(a, account)
       and (every b in @earnings {
-        others = points_for(b.side, removed, boosts, exposures)
+        others = points_for(b.kind, removed, boosts, exposures)
         if a.is_over(points, per) and b.is_under(others, per) { a.comes_before(b, account) }
       })
       and if not pools.any(pool => pool.has_hostile()) {
@@ -170,8 +170,8 @@ pub spec fn Credits.pay_most_owed(
 }
 
 // What each unit of strength earns, where a point is `per`.
-spec fn points_for(side: Side, removed: Int, boosts: Int, exposures: Int) -> Int {
-  removed * (2 * plain_damage + if side is :boost { exposures } else { boosts })
+spec fn points_for(kind: Kind, removed: Int, boosts: Int, exposures: Int) -> Int {
+  removed * (2 * plain_damage + if kind is :boost { exposures } else { boosts })
 }
 
 spec fn Earning.counts_unpaid_at(self, points: Int, per: Int) -> Bool {
@@ -229,15 +229,15 @@ pub fn divide_hit(
   attacker_owed: Debt,
   account: fn(Name, Name) -> Account,
 ) -> Credits {
-  proved require every pool in pools { not pool.side.is_reduction() }
+  proved require every pool in pools { not pool.kind.is_reduction() }
   claim result.total() == removed
   claim result.is_fair()
   claim are_for(result.earnings, pools)
   claim result.follow_formula(removed, pools)
   claim result.pay_most_owed(removed, pools, attacker_owed, account)
 
-  boosts = pools.sum(pool => if pool.side is :boost { pool.strength } else { 0 })
-  exposures = pools.sum(pool => if pool.side is :expose { pool.strength } else { 0 })
+  boosts = pools.sum(pool => if pool.kind is :boost { pool.strength } else { 0 })
+  exposures = pools.sum(pool => if pool.kind is :expose { pool.strength } else { 0 })
 
   // A point weighs `whole`. The attacker keeps the plain damage, and what enemies' casts add.
   whole = i128(2) * (plain_damage + boosts) * (plain_damage + exposures)
@@ -252,10 +252,10 @@ pub fn divide_hit(
     invariant are_bids_for(bids, pools[..at])
     invariant every bid in bids { bid.is_in_turn(account) }
     invariant every bid in bids {
-      bid.is_made_at(removed * unit_weight(bid.earning.side, boosts, exposures), whole)
+      bid.is_made_at(removed * unit_weight(bid.earning.kind, boosts, exposures), whole)
     }
 
-    rate = Rate { points: i128(removed) * unit_weight(pool.side, boosts, exposures), per: whole }
+    rate = Rate { points: i128(removed) * unit_weight(pool.kind, boosts, exposures), per: whole }
     (more, hostile) = pool.bids(rate, account)
     bids.append(more)
     kept += hostile
@@ -277,7 +277,7 @@ pub fn divide_hit(
     invariant credits.total() == parts[made.size] + parts[..at].sum()
     invariant every i, earning in credits.earnings { earning.settles(made[i], parts[i]) }
 
-    prove bid.is_made_at(removed * unit_weight(bid.earning.side, boosts, exposures), whole)
+    prove bid.is_made_at(removed * unit_weight(bid.earning.kind, boosts, exposures), whole)
     prove is_rounded_down(bid.earning.total(), bid.weight, whole)
       and is_rounded(parts[at], bid.weight, whole)
     proof rounds_from_below(parts[at], bid.earning.total(), bid.weight, whole)
@@ -301,8 +301,8 @@ pub fn divide_hit(
 }
 
 // Every weight is doubled, so that the half is a whole number.
-fn unit_weight(side: Side, boosts: Int, exposures: Int) -> Int {
-  2 * plain_damage + if side is :boost { exposures } else { boosts }
+fn unit_weight(kind: Kind, boosts: Int, exposures: Int) -> Int {
+  2 * plain_damage + if kind is :boost { exposures } else { boosts }
 }
 
 // ## Bids
@@ -321,7 +321,7 @@ fn Pool.bids(self, rate: Rate, account: fn(Name, Name) -> Account) -> (List<Bid>
   claim are_bids_for(result.0, [self]) and result.0.size <= @influences.size
   claim every bid in result.0 { bid.is_in_turn(account) }
   claim every bid in result.0 {
-    bid.earning.side == @side and bid.is_made_at(rate.points, rate.per)
+    bid.earning.kind == @kind and bid.is_made_at(rate.points, rate.per)
   }
 
   var bids = List<Bid>(), kept = Weight(0)
@@ -388,7 +388,7 @@ fn Pool.bid(self, influence: Influence, rate: Rate, account: fn(Name, Name) -> A
     unpaid = debts.of(cast_rate.loss(stake.casts.size, amount), cast_rate.per)
     shares: List<Share> = [Share { caster: stake.caster, strength, amount, unpaid }]
     turn = stake.turn(effect, unpaid, account)
-    return Bid { earning: Earning { effect, side: @side, strength, shares }, weight, next: 0, turn }
+    return Bid { earning: Earning { effect, kind: @kind, strength, shares }, weight, next: 0, turn }
   }
 
   turns = stakes.map(stake => {
@@ -452,7 +452,7 @@ fn Pool.bid(self, influence: Influence, rate: Rate, account: fn(Name, Name) -> A
   first = stakes.min_by(stake => stake.caster[..]) else panic("an ally has cast it")
   tie = Tie { earned: turns.sum(turn => turn.tie.earned), caster: first.caster, effect }
   turn = if next is some(at) { Turn { ..turns[at], tie } } else { Turn(0, tie) }
-  Bid { earning: Earning { effect, side: @side, strength, shares }, weight, next, turn }
+  Bid { earning: Earning { effect, kind: @kind, strength, shares }, weight, next, turn }
 }
 
 // `unpaid` is what the caster's share of this hit loses by being rounded down.

@@ -1,8 +1,8 @@
 // One effect, which each of `casters` has cast once.
-fn pool(side: Side, percent: Int, casters: [Name]) -> Pool {
+fn pool(kind: Kind, percent: Int, casters: [Name]) -> Pool {
   stakes = casters.map(caster => Stake { caster, casts: [1] })
   Pool {
-    side,
+    kind,
     strength: percent * 100,
     influences: [Influence { effect: "song", stakes, hostile: 0 }],
   }
@@ -29,13 +29,13 @@ test "an effect's casters don't each take a rounding point from an equal effect"
   expect divided(6, pools) == (2, [[1, 1, 0], [2]])
 }
 
-type Adding = Side where it is :boost | :expose
+type Adding = Kind where it is :boost | :expose
 
 // The damage of a hit whose plain damage is 240,000.
 fn damage_with(active: [(Adding, u8)]) -> Int {
   var boosted = 100, exposed = 100
-  for (side, percent) in active {
-    if side is :boost { boosted += percent } else { exposed += percent }
+  for (kind, percent) in active {
+    if kind is :boost { boosted += percent } else { exposed += percent }
   }
 
   24 * boosted * exposed
@@ -58,7 +58,7 @@ test "an effect earns what it adds, averaged over every order of casting" (
 
   // An effect of 0% can't be written, and would add nothing.
   pools =
-    effects.filter(effect => effect.1 > 0).map(((side, percent)) => pool(side, percent, ["bo"]))
+    effects.filter(effect => effect.1 > 0).map(((kind, percent)) => pool(kind, percent, ["bo"]))
   earned = added.filter(sum => sum > 0).map(sum => List.filled(1, sum / 24))
   expect divided(damage_with(effects), pools) == (240_000, earned)
 }

@@ -8,7 +8,7 @@ import ./credit { Earning, Influence, Pool, Stake }
 import ./events { Event, EventNumber, Tick }
 import ./history
 import ./names { Name }
-import ./rulebook { Modifier, Role, Rulebook, Side }
+import ./rulebook { Kind, Modifier, Participant, Rulebook }
 
 // What's left of a cast. With neither limit, it lasts until it's removed.
 data Life { ends: Int?, hits_left: Int? }
@@ -49,7 +49,7 @@ pub fn Effects.cast(
   claim @grew_from(old self, now, caster, effect, rule) and @size() <= (old self).size() + 1
   claim @has_cast(caster, effect)
 
-  @expire(now, only_reductions: rule.side.is_reduction())
+  @expire(now, only_reductions: rule.kind.is_reduction())
   if not @piles.any(pile => pile.effect == effect) { @piles.push(Pile { effect, rule }) }
   edit pile = @piles.first_where(each => each.effect == effect) else panic("it was just added")
   pile.add(number, now, caster)
@@ -95,7 +95,7 @@ pub fn Effects.expire(edit self, now: Tick, only_reductions: Bool = false) {
   claim @keep_active(old self, now)
 
   for edit pile in @piles {
-    if not only_reductions or pile.rule.side.is_reduction() {
+    if not only_reductions or pile.rule.kind.is_reduction() {
       pile.casts.retain(cast => cast.life.is_active(now))
     }
   }
@@ -109,17 +109,22 @@ fn Life.is_active(self, now: Tick) -> Bool {
 
 // ## Hits
 
-// Counts a hit in which the holder has this role against every cast that changes such hits.
-pub fn Effects.count_hit(edit self, role: Role) {
-  claim if role is :attacker { @are_left_of(old self, 1, 0) } else { @are_left_of(old self, 0, 1) }
+// Counts a hit against every cast that changes it. `holder` is this character's part in the hit.
+pub fn Effects.count_hit(edit self, holder: Participant) {
+  claim if holder is :attacker {
+    @are_left_of(old self, 1, 0)
+  } else {
+    @are_left_of(old self, 0, 1)
+  }
+
   claim @size() == (old self).size()
 
   for edit pile in @piles {
-    if pile.rule.side.holder() == role { pile.count_hit() }
+    if pile.rule.kind.holder() == holder { pile.count_hit() }
   }
 
   prove every i, pile in @piles {
-    if role is :attacker {
+    if holder is :attacker {
       pile.is_left_of((old @piles)[i], 1, 0)
     } else {
       pile.is_left_of((old @piles)[i], 0, 1)
@@ -139,18 +144,18 @@ fn Pile.count_hit(edit self) {
 
 // Returns the effects of one kind that count. A group's pool is made of its strongest effect, and
 // any that tie with it.
-pub fn Effects.pools(self, side: Side, is_ally: fn(Name) -> Bool) -> List<Pool> {
-  claim every pool in result { pool.side == side and @gives(pool, is_ally) }
-  claim @are_pooled(result, side, is_ally)
+pub fn Effects.pools(self, kind: Kind, is_ally: fn(Name) -> Bool) -> List<Pool> {
+  claim every pool in result { pool.kind == kind and @gives(pool, is_ally) }
+  claim @are_pooled(result, kind, is_ally)
 
   var pools = List<Pool>(), groups = Map<Name, Pool>()
   for at, pile in @piles {
     invariant every name, pool in groups {
-      pool.side == side and leads_group(pool, name, @piles[..at], is_ally)
+      pool.kind == kind and leads_group(pool, name, @piles[..at], is_ally)
     }
 
     invariant every done in @piles[..at] {
-      if done.rule.side == side {
+      if done.rule.kind == kind {
         match done.rule.group {
           some(name) => groups.get(name) is some(pool)
             and (done.strength() < pool.strength or done.is_in(pool, is_ally))
@@ -159,7 +164,7 @@ pub fn Effects.pools(self, side: Side, is_ally: fn(Name) -> Bool) -> List<Pool> 
       }
     }
 
-    if pile.rule.side != side { continue }
+    if pile.rule.kind != kind { continue }
     pool = pile.pool(is_ally)
     group = pile.rule.group else {
       pools.push(pool)
@@ -176,7 +181,7 @@ pub fn Effects.pools(self, side: Side, is_ally: fn(Name) -> Bool) -> List<Pool> 
 
   prove every _, pool in groups { @gives(pool, is_ally) }
   prove every pile in @piles {
-    if pile.rule.side == side and @counts(pile) and pile.rule.group is some(name) {
+    if pile.rule.kind == kind and @counts(pile) and pile.rule.group is some(name) {
       groups.get(name) is some(pool)
         and pile.is_in(pool, is_ally)
         and pool.influences.size == @ties(pile)
@@ -195,7 +200,7 @@ fn Pile.pool(self, is_ally: fn(Name) -> Bool) -> Pool {
 
   // A percentage's units are ten-thousandths, as a Strength's are.
   strength = min(@casts.size, @rule.stacks) * @rule.percent.units
-  Pool { side: @rule.side, strength, influences: [@influence(is_ally)] }
+  Pool { kind: @rule.kind, strength, influences: [@influence(is_ally)] }
 }
 
 fn Pile.influence(self, is_ally: fn(Name) -> Bool) -> Influence {
@@ -261,7 +266,7 @@ spec fn Pile.stacks_of(self, caster: Name) -> Int { @casts.count(cast => cast.ca
 spec fn Pile.strength(self) -> Int { min(@casts.size, @rule.stacks) * @rule.percent.units }
 
 spec fn Pile.is_grouped_with(self, other: Pile) -> Bool {
-  @rule.group is not none and other.rule.group == @rule.group and other.rule.side == @rule.side
+  @rule.group is not none and other.rule.group == @rule.group and other.rule.kind == @rule.kind
 }
 
 // An effect counts unless its group has a stronger one.
@@ -277,20 +282,20 @@ spec fn Effects.ties(self, pile: Pile) -> Int {
   @piles.count(other => pile.is_grouped_with(other) and other.strength() == pile.strength())
 }
 
-// Whether the earnings on this side come from the effects that count, and leave out no ally's.
+// Whether the earnings of this kind come from the effects that count, and leave out no ally's.
 pub spec fn Effects.explain(
   self,
   earnings: [Earning],
-  side: Side,
+  kind: Kind,
   is_ally: fn(Name) -> Bool,
 ) -> Bool {
   (every earning in earnings {
-    earning.side != side or any pile in @piles {
+    earning.kind != kind or any pile in @piles {
       @counts(pile) and pile.has_earned(earning, @ties(pile), is_ally)
     }
   })
     and every pile in @piles {
-      if pile.rule.side == side and @counts(pile) and pile.casts.any(cast => is_ally(cast.caster)) {
+      if pile.rule.kind == kind and @counts(pile) and pile.casts.any(cast => is_ally(cast.caster)) {
         any earning in earnings { pile.has_earned(earning, @ties(pile), is_ally) }
       }
     }
@@ -299,7 +304,7 @@ pub spec fn Effects.explain(
 // The earning has a share for each ally who holds a stack, and for nobody else.
 spec fn Pile.has_earned(self, earning: Earning, ties: Int, is_ally: fn(Name) -> Bool) -> Bool {
   earning.effect == @effect
-    and earning.side == @rule.side
+    and earning.kind == @rule.kind
     and (every share in earning.shares { is_ally(share.caster) and @stacks_of(share.caster) > 0 })
     and (every cast in @casts {
       not is_ally(cast.caster) or any share in earning.shares { share.caster == cast.caster }

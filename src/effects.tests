@@ -1,4 +1,4 @@
-const song = Modifier { side: :boost, percent: 12, ticks: 10 }
+const song = Modifier { kind: :boost, percent: 12, ticks: 10 }
 
 fn after_casts(rule: Modifier, casts: [(Tick, Name)]) -> Effects {
   var effects = Effects.new()

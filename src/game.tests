@@ -82,8 +82,8 @@ fn Game.bonus(self, is_boost: Bool) -> Int {
 }
 
 fn rule_line(index: Int, spell: Spell) -> Text {
-  side = if spell.is_boost { "boost" } else { "expose" }
-  var line = "spell{index} {side} {spell.tens}0% stacks={spell.stacks} recast={spell.recast.name}"
+  kind = if spell.is_boost { "boost" } else { "expose" }
+  var line = "spell{index} {kind} {spell.tens}0% stacks={spell.stacks} recast={spell.recast.name}"
   if spell.ticks is some(ticks) { line.add(" ticks={ticks}") }
   if spell.hits is some(hits) { line.add(" hits={hits}") }
   if spell.is_grouped { line.add(" group=songs") }

@@ -2,7 +2,7 @@
 // terms of the replay's claims, so they mustn't share any code with it.
 import ./events { Action, Event, Hit }
 import ./names { Name }
-import ./rulebook { Modifier, Rulebook, Side }
+import ./rulebook { Kind, Modifier, Rulebook }
 
 // Whether the battle's END has arrived, with every event before it.
 pub spec fn is_whole(log: [Event]) -> Bool {
@@ -85,32 +85,32 @@ pub spec fn last_cast_at(log: [Event], count: Int, holder: Name, effect: Name) -
   }
 }
 
-// How many hits the holder has dealt, or taken, as the side says, since the last such cast.
+// How many hits the holder has dealt, or taken, as the kind says, since the last such cast.
 pub spec fn hits_since_cast(
   log: [Event],
   count: Int,
   holder: Name,
   effect: Name,
-  side: Side,
+  kind: Kind,
 ) -> Int {
   claim result >= 0
 
   if not (0 < count <= log.size) { return 0 }
   if log[count - 1].action is :cast(_, on, what) and on == holder and what == effect { return 0 }
-  earlier = hits_since_cast(log, count - 1, holder, effect, side)
-  if hit_at(log, count - 1) is some(hit) and holder_in(hit, side) == holder {
+  earlier = hits_since_cast(log, count - 1, holder, effect, kind)
+  if hit_at(log, count - 1) is some(hit) and holder_in(hit, kind) == holder {
     earlier + 1
   } else {
     earlier
   }
 }
 
-pub spec fn holder_in(hit: Hit, side: Side) -> Name {
-  if side is :boost | :weaken { hit.attacker } else { hit.target }
+pub spec fn holder_in(hit: Hit, kind: Kind) -> Name {
+  if kind is :boost | :weaken { hit.attacker } else { hit.target }
 }
 
-pub spec fn helped_in(hit: Hit, side: Side) -> Name {
-  if side is :boost | :expose { hit.attacker } else { hit.target }
+pub spec fn helped_in(hit: Hit, kind: Kind) -> Name {
+  if kind is :boost | :expose { hit.attacker } else { hit.target }
 }
 
 // Whether the caster's effect on the holder can still be active for the event at this position. It
@@ -122,15 +122,15 @@ pub spec fn can_be_active(
   caster: Name,
   holder: Name,
   effect: Name,
-  side: Side,
+  kind: Kind,
 ) -> Bool {
   event = log.get(at) else return false
   book.rules.get(effect) is some(:modifier(rule))
-    and rule.side == side
+    and rule.kind == kind
     and cast_stands(log, at, caster, holder, effect)
     and not (rule.ticks is some(ticks)
       and event.tick >= last_cast_at(log, at, holder, effect) + ticks)
-    and not (rule.hits is some(hits) and hits_since_cast(log, at, holder, effect, side) >= hits)
+    and not (rule.hits is some(hits) and hits_since_cast(log, at, holder, effect, kind) >= hits)
 }
 
 // Whether the caster has an active effect, and is an ally of the one that it helps and an enemy of
@@ -141,12 +141,12 @@ pub spec fn may_earn(
   at: Int,
   caster: Name,
   effect: Name,
-  side: Side,
+  kind: Kind,
 ) -> Bool {
   hit = hit_at(log, at) else return false
-  team_of(log, at, caster) == team_of(log, at, helped_in(hit, side))
+  team_of(log, at, caster) == team_of(log, at, helped_in(hit, kind))
     and is_on_enemy(log, at, hit)
-    and can_be_active(book, log, at, caster, holder_in(hit, side), effect, side)
+    and can_be_active(book, log, at, caster, holder_in(hit, kind), effect, kind)
 }
 
 // What a character's hits and heals, and the hits on it, came to, apart from who earned them.

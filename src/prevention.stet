@@ -68,18 +68,18 @@ spec fn Terms.prevented(self) -> Sum {
   }
 }
 
-spec fn Terms.weight(self, side: Side) -> Int {
+spec fn Terms.weight(self, kind: Kind) -> Int {
   (g, w) = (min(@guards, 9_000), min(@weakenings, 9_000))
-  if side is :guard { g * (20_000 - w) } else { w * (20_000 - g) }
+  if kind is :guard { g * (20_000 - w) } else { w * (20_000 - g) }
 }
 
 // What each unit of a kind's strength earns.
-spec fn Terms.rate(self, side: Side) -> Sum {
+spec fn Terms.rate(self, kind: Kind) -> Sum {
   opaque
 
-  strength = if side is :guard { @guards } else { @weakenings }
+  strength = if kind is :guard { @guards } else { @weakenings }
   Sum {
-    points: @prevented().points * @weight(side),
+    points: @prevented().points * @weight(kind),
     per: @prevented().per * (@weight(:guard) + @weight(:weaken)) * strength,
   }
 }
@@ -94,7 +94,7 @@ pub spec fn Prevention.has_true_flags(self, terms: Terms) -> Bool {
 // how far it falls short.
 pub spec fn Prevention.follows_formula(self, terms: Terms) -> Bool {
   every earning in @earnings {
-    rate = terms.rate(earning.side)
+    rate = terms.rate(earning.kind)
     earning.is_paid_at(rate.points, rate.per) and earning.counts_unpaid_at(rate.points, rate.per)
   }
 }
@@ -119,7 +119,7 @@ spec fn Prevention.rounds(
   shares.size == @earnings.size
     and is_rounded(@total(), sum.points, sum.per)
     and every i, a in @earnings {
-      a.is_worth(shares[i], terms.rate(a.side))
+      a.is_worth(shares[i], terms.rate(a.kind))
         and a.comes_before(a, account)
         and (if a.total() * shares[i].per > shares[i].points {
           (@total() * sum.per <= sum.points or a.rounds_up_none_below(500_000, account))
@@ -142,7 +142,7 @@ spec fn Earning.is_worth(self, share: Exact, rate: Sum) -> Bool {
 // `pools` are the target's guards and the attacker's weakenings, and their stakes are those of the
 // target's team.
 pub fn divide_prevented(hit: Hit, pools: [Pool], account: fn(Name, Name) -> Account) -> Prevention {
-  proved require every pool in pools { pool.side.is_reduction() }
+  proved require every pool in pools { pool.kind.is_reduction() }
   claim result.is_fair(hit)
   claim are_for(result.earnings, pools)
   claim result.has_true_flags(terms_of(hit, pools))
@@ -151,8 +151,8 @@ pub fn divide_prevented(hit: Hit, pools: [Pool], account: fn(Name, Name) -> Acco
 
   if pools.is_empty() { return Prevention {} }
 
-  guards = pools.sum(pool => if pool.side is :guard { pool.strength } else { 0 })
-  weakenings = pools.sum(pool => if pool.side is :weaken { pool.strength } else { 0 })
+  guards = pools.sum(pool => if pool.kind is :guard { pool.strength } else { 0 })
+  weakenings = pools.sum(pool => if pool.kind is :weaken { pool.strength } else { 0 })
 
   // A point weighs `per`.
   per = i128(plain_damage - capped(guards)) * (plain_damage - capped(weakenings))
@@ -170,24 +170,24 @@ pub fn divide_prevented(hit: Hit, pools: [Pool], account: fn(Name, Name) -> Acco
     invariant every i, bid in bids { bid.is_made_for(shares[i], terms, account) }
     invariant exact.sum_of(shares).is_at_most(terms.worth(pools[..at]), terms.common())
 
-    rate = if pool.side is :guard {
+    rate = if pool.kind is :guard {
       rate_of(prevented, guards, weakenings)
     } else {
       rate_of(prevented, weakenings, guards)
     }
 
-    proof rate_follows_terms(rate, prevented, terms, pool.side)
+    proof rate_follows_terms(rate, prevented, terms, pool.kind)
     (more, _) = pool.bids(rate, account)
     worths = more.map(bid => bid.earning.strength.worth(rate))
-    proof rates_agree(terms, pool.side)
+    proof rates_agree(terms, pool.kind)
     proof pool_is_within(
       shares,
       worths,
       more,
       pool,
-      terms.rate(pool.side),
+      terms.rate(pool.kind),
       terms.worth(pools[..at]),
-      terms.unit(pool.side),
+      terms.unit(pool.kind),
       terms.common(),
     )
     proof worth_adds_up(terms, pools, at)
@@ -207,8 +207,8 @@ pub fn divide_prevented(hit: Hit, pools: [Pool], account: fn(Name, Name) -> Acco
     proof has_room(
       bid,
       parts[at],
-      terms.rate(bid.earning.side).points,
-      terms.rate(bid.earning.side).per,
+      terms.rate(bid.earning.kind).points,
+      terms.rate(bid.earning.kind).per,
     )
     earnings.push(bid.settle(parts[at]))
   }

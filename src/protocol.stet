@@ -3,7 +3,7 @@ import ./amounts { Health }
 import ./events { Action, Event, EventNumber, Heal, Hit, Tick }
 import ./names { Name }
 import ./rejection { Rejection }
-import ./rulebook { Bonus, Modifier, Percent, Recast, Rule, Side, Span, Stacks }
+import ./rulebook { Kind, Modifier, Percent, Recast, Rule, Span, StackPercent, Stacks }
 
 pub type Request = write(Write) | query(Query)
 
@@ -96,14 +96,13 @@ fn parse_action(words: [Str]) -> Action {
   }
 }
 
-fn parse_rule(kind: Str, words: [Str]) -> Rule {
-  if kind == "other" and words.is_empty() { return :other }
+fn parse_rule(kind_name: Str, words: [Str]) -> Rule {
+  if kind_name == "other" and words.is_empty() { return :other }
 
-  side = Side.from_name(kind) else fail Rejection.bad_rule
-  percent = words.first() else fail Rejection.bad_rule
-  bonus = parse_bonus(percent)
-  if not side.allows(bonus) { fail Rejection.bad_number }
-  var modifier = Modifier { side, percent: bonus }, seen = Set<Text>()
+  kind = Kind.from_name(kind_name) else fail Rejection.bad_rule
+  percent = parse_percent(words.first() else fail Rejection.bad_rule)
+  if not kind.allows(percent) { fail Rejection.bad_number }
+  var modifier = Modifier { kind, percent }, seen = Set<Text>()
   for word in words[1..] {
     (key, some(value)) = word.cut('=') else fail Rejection.bad_rule
     if not seen.add(key) { fail Rejection.bad_rule }
@@ -121,10 +120,10 @@ fn parse_rule(kind: Str, words: [Str]) -> Rule {
 }
 
 // The sign is required, so that nobody takes 1.5 for a multiplier.
-fn parse_bonus(word: Str) -> Bonus {
+fn parse_percent(word: Str) -> StackPercent {
   digits = word.strip_suffix("%") else fail Rejection.bad_number
   percent = Percent.read(digits) else fail Rejection.bad_number
-  Bonus.of(percent) else fail Rejection.bad_number
+  StackPercent.of(percent) else fail Rejection.bad_number
 }
 
 fn parse_event_number(word: Str) -> EventNumber {

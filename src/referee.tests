@@ -6,7 +6,7 @@ import ./credit { Credits, Earning }
 import ./events { Action, Event, Heal, Hit }
 import ./names { Name }
 import ./reports { Report }
-import ./rulebook { Modifier, Percent, Recast, Rulebook, Side }
+import ./rulebook { Kind, Modifier, Percent, Recast, Rulebook }
 import ./samples { Sample }
 import ./scoreboard { EffectScore, Score }
 
@@ -80,7 +80,7 @@ type Referee {
 
 fn Referee.setting(self, spell: Spell) -> Setting { @settings[Int(spell)] }
 
-fn Referee.side(self, spell: Spell) -> Side {
+fn Referee.kind(self, spell: Spell) -> Kind {
   match (spell.is_reduction, @setting(spell).is_on_attacker) {
     (false, true) => :boost
     (false, false) => :expose
@@ -94,7 +94,7 @@ fn Referee.book(self) -> Rulebook {
   for spell in Spell.all {
     setting = @setting(spell)
     book.set(spell.name, :modifier(Modifier {
-      side: @side(spell),
+      kind: @kind(spell),
       percent: if spell.is_reduction and setting.power is :most {
         90
       } else {
@@ -118,11 +118,11 @@ fn Referee.record(edit self, action: Action) {
 fn Referee.take_step(edit self, step: Step) {
   match step {
     :support(casts) => for (caster, spell) in casts {
-      @cast(caster, if @side(spell) is :boost { :ann } else { :ogre }, spell)
+      @cast(caster, if @kind(spell) is :boost { :ann } else { :ogre }, spell)
     }
     :attack(damage) => @hit(:ann, :ogre, damage, amounts.max_health)
     :protect(casts) => for (caster, spell) in casts {
-      @cast(caster, if @side(spell) is :guard { :ann } else { :ogre }, spell)
+      @cast(caster, if @kind(spell) is :guard { :ann } else { :ogre }, spell)
     }
     :suffer(damage, left) => @hit(:ogre, :ann, damage, min(damage + left, amounts.max_health))
     :cast(caster, holder, spell) => @cast(caster, holder, spell)
@@ -157,8 +157,8 @@ fn Referee.casts_of(self, holder: Who, spell: Spell) -> List<Held> {
   @held.filter(cast => cast.holder == holder and cast.spell == spell)
 }
 
-fn Referee.held_by(self, holder: Who, side: Side) -> List<Held> {
-  @held.filter(cast => cast.holder == holder and @side(cast.spell) == side)
+fn Referee.held_by(self, holder: Who, kind: Kind) -> List<Held> {
+  @held.filter(cast => cast.holder == holder and @kind(cast.spell) == kind)
 }
 
 fn Referee.cast(edit self, caster: Who, holder: Who, spell: Spell) {
@@ -200,7 +200,7 @@ fn Referee.sharers(self, cast: Held) -> List<Held>? {
   if setting.group is none { return @casts_of(cast.holder, cast.spell) }
   group = @held.filter(
     each => each.holder == cast.holder
-      and (@side(each.spell), @setting(each.spell).group) == (@side(cast.spell), setting.group)
+      and (@kind(each.spell), @setting(each.spell).group) == (@kind(cast.spell), setting.group)
   )
   strength = @strength(cast.holder, cast.spell)
   if group.any(each => @strength(each.holder, each.spell) > strength) { return none }
@@ -249,7 +249,7 @@ fn Referee.damage_dues(
 ) -> List<Due> {
   (boosted, exposed) = (10_000 + @total_strength(boosts), 10_000 + @total_strength(exposures))
 
-  // What an effect adds is averaged over having the other side's effects, and not having them.
+  // What an effect adds is averaged over having the other kind's effects, and not having them.
   per = i128(2) * boosted * exposed
   for_boosts = @dues(attacker, boosts, i128(removed) * (10_000 + exposed), per)
   for_boosts + @dues(attacker, exposures, i128(removed) * (10_000 + boosted), per)

@@ -7,7 +7,7 @@ import ./events { Event, EventNumber, Heal, Hit, Tick }
 import ./flaws { Faults, Flaw, is_at_fault, makes_sense }
 import ./history
 import ./names { Name }
-import ./rulebook { Rulebook, Side }
+import ./rulebook { Kind, Rulebook }
 import ./scoreboard { Scoreboard, health_removed }
 
 // On one character at once. This bounds the work that a hit takes.
@@ -146,7 +146,7 @@ fn Replay.cast(
 
   edit held = @fighters[holder].effects
   spec earlier = held
-  held.expire(@now, only_reductions: modifier.side.is_reduction())
+  held.expire(@now, only_reductions: modifier.kind.is_reduction())
   spec active = held
   if held.has_active_casts(max_active_casts, @now) and not held.is_at_limit(caster, effect) {
     fail Flaw.too_many_casts(holder)
@@ -251,12 +251,12 @@ fn Replay.credit_hit(edit self, hit: Hit) -> Credits {
 fn pools_for(
   fighters: Map<Name, Fighter>,
   ally: Name,
-  on_ally: Side,
+  on_ally: Kind,
   enemy: Name,
-  on_enemy: Side,
+  on_enemy: Kind,
 ) -> List<Pool> {
   proved require on_ally != on_enemy
-  claim every pool in result { pool.side == on_ally or pool.side == on_enemy }
+  claim every pool in result { pool.kind == on_ally or pool.kind == on_enemy }
   claim has_pools_of(result, fighters, fighters[ally].team, ally, on_ally)
   claim has_pools_of(result, fighters, fighters[ally].team, enemy, on_enemy)
 
@@ -306,14 +306,14 @@ pub spec fn accounts_for(
     and may_all_earn(book, log, at, credits.prevention.earnings)
 }
 
-spec fn are_of_kinds(earnings: [Earning], one: Side, other: Side) -> Bool {
-  every earning in earnings { earning.side == one or earning.side == other }
+spec fn are_of_kinds(earnings: [Earning], one: Kind, other: Kind) -> Bool {
+  every earning in earnings { earning.kind == one or earning.kind == other }
 }
 
 spec fn may_all_earn(book: Rulebook, log: [Event], at: Int, earnings: [Earning]) -> Bool {
   every earning in earnings {
     every share in earning.shares {
-      history.may_earn(book, log, at, share.caster, earning.effect, earning.side)
+      history.may_earn(book, log, at, share.caster, earning.effect, earning.kind)
     }
   }
 }

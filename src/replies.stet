@@ -16,7 +16,7 @@ pub fn rules(book: Rulebook) -> List<Text> {
 fn rule_line(effect: Name, rule: Rule) -> Text {
   :modifier(modifier) = rule else return "rule {effect} other"
   percent = modifier.percent.text().without_trailing_zeros()
-  var line = "rule {effect} {modifier.side.name} {percent}%"
+  var line = "rule {effect} {modifier.kind.name} {percent}%"
   line.add(" stacks={modifier.stacks} recast={modifier.recast.name}")
   if modifier.ticks is some(ticks) { line.add(" ticks={ticks}") }
   if modifier.hits is some(hits) { line.add(" hits={hits}") }

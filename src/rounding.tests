@@ -3,7 +3,7 @@ import random
 import ./credit { Influence, Pool, Stake }
 import ./events { Hit }
 import ./names { Name }
-import ./rulebook { Side }
+import ./rulebook { Kind }
 import ./samples { Sample, battle_of, reserves }
 import ./scoreboard { Scoreboard }
 
@@ -116,7 +116,7 @@ fn held(effect: Name, holding: Holding) -> List<Influence> {
 
 // A scoreboard for effects of one kind, and the exact total of each caster's each effect.
 data Tally {
-  side: Side,
+  kind: Kind,
   board: Scoreboard = Scoreboard.new(),
   exact: Map<(Name, Name), F64> = Map(),
 }
@@ -124,14 +124,14 @@ data Tally {
 fn Tally.after(take self, blow: Blow) -> Tally {
   present = blow.pools.filter(tied => not tied.is_empty())
   hit = Hit { attacker: blow.attacker, target: "ogre", damage: blow.damage, health: 9_999 }
-  pools = present.map(influences => Pool { side: @side, strength: 2_500, influences })
-  if @side.is_reduction() {
+  pools = present.map(influences => Pool { kind: @kind, strength: 2_500, influences })
+  if @kind.is_reduction() {
     _ = @board.add_prevention(hit, pools)
   } else {
     _ = @board.add_damage(hit, pools)
   }
 
-  quarters = if @side.is_reduction() { 4 - pools.size } else { 4 + pools.size }
+  quarters = if @kind.is_reduction() { 4 - pools.size } else { 4 + pools.size }
   for tied in present {
     for influence in tied {
       casts = influence.stakes.sum(stake => stake.casts.size) + influence.hostile
@@ -148,7 +148,7 @@ fn Tally.after(take self, blow: Blow) -> Tally {
 
 fn Tally.earned(self, caster: Name, effect: Name) -> Int {
   score = @board.effects[(caster, effect)]
-  if @side.is_reduction() { score.prevention.earned } else { score.damage.earned }
+  if @kind.is_reduction() { score.prevention.earned } else { score.damage.earned }
 }
 
 fn Tally.errors(self) -> List<F64> {
@@ -169,7 +169,7 @@ fn random_blow(edit rng: random.Rng) -> Blow {
 // Hits that are merely random hide a drift, since their errors cancel.
 test "no credit drifts from its exact total, even if each hit is picked to make it" {
   set_time_limit(120s)
-  var rng = random.new(each(0..3)), tally = Tally { side: each(Side.boost, :guard) }
+  var rng = random.new(each(0..3)), tally = Tally { kind: each(Kind.boost, :guard) }
   for _ in 0..1_000 {
     choices = List.filled_by(20, _ => tally.after(random_blow(edit rng)))
     tally = choices.max_by(choice => choice.errors().map(error => error * error).sum())
@@ -188,12 +188,12 @@ data Round {
 }
 
 test "two equal effects stay within a point, whatever comes and goes" (
-  side: Side,
+  kind: Kind,
   rounds: [Round; 30],
 ) {
   (first, second) =
     (Holding { allies: [1, 0, 0], enemies: 0 }, Holding { allies: [0, 1, 0], enemies: 0 })
-  var tally = Tally { side }
+  var tally = Tally { kind }
   for round in rounds {
     var pools: List<List<Influence>> = [
       held("song", first),

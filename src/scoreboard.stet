@@ -110,7 +110,7 @@ pub fn health_removed(hit: Hit) -> Health {
 
 // Credits the damage of a hit on an enemy, which these boosts and exposures added to.
 pub fn Scoreboard.add_damage(edit self, hit: Hit, pools: [Pool]) -> Credits {
-  proved require every pool in pools { not pool.side.is_reduction() }
+  proved require every pool in pools { not pool.kind.is_reduction() }
   claim result.total() == health_removed(hit) and result.is_fair()
   claim credit.are_for(result.earnings, pools) and result.follow_formula(health_removed(hit), pools)
   claim result.pay_most_owed(
@@ -136,7 +136,7 @@ pub fn Scoreboard.add_damage(edit self, hit: Hit, pools: [Pool]) -> Credits {
 
 // Credits what these guards and weakenings prevented in an enemy's hit.
 pub fn Scoreboard.add_prevention(edit self, hit: Hit, pools: [Pool]) -> Prevention {
-  proved require every pool in pools { pool.side.is_reduction() }
+  proved require every pool in pools { pool.kind.is_reduction() }
   claim result.is_fair(hit) and credit.are_for(result.earnings, pools)
   claim result.has_true_flags(credit.terms_of(hit, pools))
   claim result.follows_formula(credit.terms_of(hit, pools))

@@ -2,7 +2,7 @@ import ./credit { Influence, Stake }
 
 fn half_again(caster: Name) -> Pool {
   song = Influence { effect: "song", stakes: [Stake { caster, casts: [1] }], hostile: 0 }
-  Pool { side: :boost, strength: 5_000, influences: [song] }
+  Pool { kind: :boost, strength: 5_000, influences: [song] }
 }
 
 fn summary(credits: Credits) -> Text {
@@ -29,7 +29,7 @@ test "the attacker keeps what an enemy's effect added" {
   var board = Scoreboard.new()
   hit = Hit { attacker: "ann", target: "ogre", damage: 200, health: 999 }
   curse = Influence { effect: "rage", stakes: [], hostile: 1 }
-  rage = Pool { side: :boost, strength: 5_000, influences: [curse] }
+  rage = Pool { kind: :boost, strength: 5_000, influences: [curse] }
   expect summary(board.add_damage(hit, [half_again("bo"), rage])) == "150 bo=50"
 }
 

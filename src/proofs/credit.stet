@@ -23,10 +23,10 @@ proof fn formula_is_fair(credits: Credits, removed: Int, pools: [Pool]) {
   spec boosted = plain_damage + strength_on(pools, :boost)
   spec exposed = plain_damage + strength_on(pools, :expose)
   prove every a in credits.earnings {
-    every b in credits.earnings { a.side != b.side or a.keeps_up_with(b) }
+    every b in credits.earnings { a.kind != b.kind or a.keeps_up_with(b) }
   } by {
-    spec opposite = if a.side is :boost { exposed } else { boosted }
-    if a.side == b.side {
+    spec opposite = if a.kind is :boost { exposed } else { boosted }
+    if a.kind == b.kind {
       same_rate_is_fair(a, b, removed * (plain_damage + opposite), 2 * boosted * exposed)
     }
   }
@@ -34,7 +34,7 @@ proof fn formula_is_fair(credits: Credits, removed: Int, pools: [Pool]) {
   prove every a in credits.earnings {
     every share in a.shares { share.amount >= 0 }
   } by {
-    spec opposite = if a.side is :boost { exposed } else { boosted }
+    spec opposite = if a.kind is :boost { exposed } else { boosted }
     paid_is_not_negative(a, removed * (plain_damage + opposite), 2 * boosted * exposed)
   }
 }
@@ -97,7 +97,7 @@ spec fn Bid.is_made_at(self, points: Int, per: Int) -> Bool {
 spec fn Earning.settles(self, bid: Bid, amount: Int) -> Bool {
   was = bid.earning
   @effect == was.effect
-    and @side == was.side
+    and @kind == was.kind
     and @strength == was.strength
     and @total() == amount
     and @shares.size == was.shares.size
@@ -207,18 +207,18 @@ proof fn all_are_settled(
 ) {
   require per > 0 and credits.earnings.size == bids.size <= parts.size
   require every i, bid in bids {
-    bid.is_made_at(points_for(bid.earning.side, removed, boosts, exposures), per)
+    bid.is_made_at(points_for(bid.earning.kind, removed, boosts, exposures), per)
       and bid.is_in_turn(account)
       and is_rounded(parts[i], bid.weight, per)
       and credits.earnings[i].settles(bid, parts[i])
   }
 
   claim every i, earning in credits.earnings {
-    points = points_for(earning.side, removed, boosts, exposures)
+    points = points_for(earning.kind, removed, boosts, exposures)
     earning.is_paid_at(points, per)
       and earning.is_ranked_as(bids[i], parts[i], points, per, account)
   } by {
-    spec points = points_for(earning.side, removed, boosts, exposures)
+    spec points = points_for(earning.kind, removed, boosts, exposures)
     settled_is_paid(earning, bids[i], parts[i], points, per)
     settled_is_ranked(earning, bids[i], parts[i], points, per, account)
   }
@@ -277,7 +277,7 @@ proof fn turns_pay_most_owed(
   require kept == removed * (2 * plain_damage * plain_damage)
     or pools.any(pool => pool.has_hostile())
   require every i, earning in credits.earnings {
-    points = points_for(earning.side, removed, boosts, exposures)
+    points = points_for(earning.kind, removed, boosts, exposures)
     earning.is_ranked_as(bids[i], parts[i], points, per, account)
   }
 

@@ -15,7 +15,7 @@ spec fn Pile.is_source_of(self, influence: Influence, is_ally: fn(Name) -> Bool)
 }
 
 spec fn Pile.feeds(self, pool: Pool) -> Bool {
-  pool.side == @rule.side and pool.strength == @strength()
+  pool.kind == @rule.kind and pool.strength == @strength()
 }
 
 spec fn Pile.is_in(self, pool: Pool, is_ally: fn(Name) -> Bool) -> Bool {
@@ -27,7 +27,7 @@ spec fn leads_group(pool: Pool, group: Name, piles: [Pile], is_ally: fn(Name) ->
   pool.influences.size == piles.count(pile => pile.rule.group == group and pile.feeds(pool))
     and (any pile in piles { pile.rule.group == group and pile.feeds(pool) })
     and (every pile in piles {
-      pile.rule.group != group or pile.rule.side != pool.side or pile.strength() <= pool.strength
+      pile.rule.group != group or pile.rule.kind != pool.kind or pile.strength() <= pool.strength
     })
     and every influence in pool.influences {
       any pile in piles {
@@ -49,9 +49,9 @@ pub spec fn Effects.gives(self, pool: Pool, is_ally: fn(Name) -> Bool) -> Bool {
 }
 
 // Whether each effect that counts is in a pool, beside all that tie with it.
-pub spec fn Effects.are_pooled(self, pools: [Pool], side: Side, is_ally: fn(Name) -> Bool) -> Bool {
+pub spec fn Effects.are_pooled(self, pools: [Pool], kind: Kind, is_ally: fn(Name) -> Bool) -> Bool {
   every pile in @piles {
-    if pile.rule.side == side and @counts(pile) {
+    if pile.rule.kind == kind and @counts(pile) {
       any pool in pools {
         pile.is_in(pool, is_ally) and pool.influences.size == @ties(pile)
       }
@@ -63,12 +63,12 @@ pub proof fn pools_explain(
   effects: Effects,
   pools: [Pool],
   earnings: [Earning],
-  side: Side,
+  kind: Kind,
   is_ally: fn(Name) -> Bool,
 ) {
-  require every pool in pools { pool.side != side or effects.gives(pool, is_ally) }
-  require effects.are_pooled(pools, side, is_ally) and credit.are_for(earnings, pools)
-  claim effects.explain(earnings, side, is_ally)
+  require every pool in pools { pool.kind != kind or effects.gives(pool, is_ally) }
+  require effects.are_pooled(pools, kind, is_ally) and credit.are_for(earnings, pools)
+  claim effects.explain(earnings, kind, is_ally)
 
   prove every pile in effects.piles {
     every pool in pools {
@@ -150,7 +150,7 @@ pub spec fn Effects.are_left_of(self, before: Effects, dealt: Int, taken: Int) -
 spec fn Pile.is_left_of(self, before: Pile, dealt: Int, taken: Int) -> Bool {
   @effect == before.effect and @rule == before.rule and every cast in @casts {
     any earlier in before.casts {
-      cast.is_left_of(earlier, if @rule.side is :boost | :weaken { dealt } else { taken })
+      cast.is_left_of(earlier, if @rule.kind is :boost | :weaken { dealt } else { taken })
     }
   }
 }
@@ -235,7 +235,7 @@ pub spec fn Effects.follow(self, book: Rulebook, log: [Event], count: Int, holde
 
 spec fn Pile.follows(self, book: Rulebook, log: [Event], count: Int, holder: Name) -> Bool {
   since = history.last_cast_at(log, count, holder, @effect)
-  used = history.hits_since_cast(log, count, holder, @effect, @rule.side)
+  used = history.hits_since_cast(log, count, holder, @effect, @rule.kind)
   book.rules.get(@effect) is some(:modifier(rule)) and rule == @rule and every cast in @casts {
     history.cast_stands(log, count, cast.caster, holder, @effect)
       and cast.life.is_within(@rule, since, used)
@@ -287,7 +287,7 @@ pub proof fn active_casts_earn(
   before: Effects,
   active: Effects,
   earnings: [Earning],
-  side: Side,
+  kind: Kind,
   is_ally: fn(Name) -> Bool,
   book: Rulebook,
   log: [Event],
@@ -296,12 +296,12 @@ pub proof fn active_casts_earn(
 ) {
   require 0 <= at < log.size and before.follow(book, log, at, holder)
   require active.are_left_of(before, 0, 0) and active.are_active(log[at].tick)
-  require active.explain(earnings, side, is_ally)
+  require active.explain(earnings, kind, is_ally)
   claim every earning in earnings {
     every share in earning.shares {
-      if earning.side == side {
+      if earning.kind == kind {
         is_ally(share.caster)
-          and history.can_be_active(book, log, at, share.caster, holder, earning.effect, side)
+          and history.can_be_active(book, log, at, share.caster, holder, earning.effect, kind)
       }
     }
   }

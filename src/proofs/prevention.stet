@@ -8,7 +8,7 @@ spec fn Bid.is_made_for(
   terms: Terms,
   account: fn(Name, Name) -> Account,
 ) -> Bool {
-  rate = terms.rate(@earning.side)
+  rate = terms.rate(@earning.kind)
   rate.points >= 0
     and rate.per > 0
     and @is_made_at(rate.points, rate.per)
@@ -24,15 +24,15 @@ spec fn is_rate_of(rate: Rate, prevented: Exact, own: Int, other: Int) -> Bool {
     and rate.per == prevented.per * (a * (20_000 - b) + b * (20_000 - a)) * own
 }
 
-proof fn rate_follows_terms(rate: Rate, prevented: Exact, terms: Terms, side: Side) {
+proof fn rate_follows_terms(rate: Rate, prevented: Exact, terms: Terms, kind: Kind) {
   require prevented.points == terms.prevented().points and prevented.per == terms.prevented().per
-  require if side is :guard {
+  require if kind is :guard {
     is_rate_of(rate, prevented, terms.guards, terms.weakenings)
   } else {
     is_rate_of(rate, prevented, terms.weakenings, terms.guards)
   }
 
-  claim rate.points == terms.rate(side).points and rate.per == terms.rate(side).per
+  claim rate.points == terms.rate(kind).points and rate.per == terms.rate(kind).per
 }
 
 // ## The shares come to no more than was prevented
@@ -45,10 +45,10 @@ spec fn Terms.common(self) -> Int {
 }
 
 // A kind's rate over that denominator.
-spec fn Terms.unit(self, side: Side) -> Int {
+spec fn Terms.unit(self, kind: Kind) -> Int {
   opaque
 
-  @prevented().points * @weight(side) * max(if side is :guard { @weakenings } else { @guards }, 1)
+  @prevented().points * @weight(kind) * max(if kind is :guard { @weakenings } else { @guards }, 1)
 }
 
 spec fn Terms.worth(self, pools: [Pool]) -> Int {
@@ -59,27 +59,27 @@ spec fn Terms.are_sound(self) -> Bool {
   @damage >= 0 and @health >= 0 and @guards >= 0 and @weakenings >= 0 and @guards + @weakenings > 0
 }
 
-proof fn rates_agree(terms: Terms, side: Side) {
+proof fn rates_agree(terms: Terms, kind: Kind) {
   require terms.are_sound()
   claim terms.prevented().per > 0 and terms.prevented().points >= 0
-  claim terms.weight(side) >= 0 and terms.weight(:guard) + terms.weight(:weaken) > 0
-  claim terms.common() > 0 and terms.unit(side) >= 0
-  claim terms.rate(side).points * terms.common() == terms.unit(side) * terms.rate(side).per
+  claim terms.weight(kind) >= 0 and terms.weight(:guard) + terms.weight(:weaken) > 0
+  claim terms.common() > 0 and terms.unit(kind) >= 0
+  claim terms.rate(kind).points * terms.common() == terms.unit(kind) * terms.rate(kind).per
 
-  spec points = terms.prevented().points * terms.weight(side)
+  spec points = terms.prevented().points * terms.weight(kind)
   spec per = terms.prevented().per * (terms.weight(:guard) + terms.weight(:weaken))
-  spec own = if side is :guard { terms.guards } else { terms.weakenings }
-  spec scale = max(if side is :guard { terms.weakenings } else { terms.guards }, 1)
-  prove terms.rate(side).points == points and terms.rate(side).per == per * own by {
-    unfold terms.rate(side)
+  spec own = if kind is :guard { terms.guards } else { terms.weakenings }
+  spec scale = max(if kind is :guard { terms.weakenings } else { terms.guards }, 1)
+  prove terms.rate(kind).points == points and terms.rate(kind).per == per * own by {
+    unfold terms.rate(kind)
   }
 
   if own > 0 {
     prove terms.common() == per * own * scale
-    prove terms.unit(side) == points * scale
-    scaled_rates_agree(terms.rate(side), scale, terms.unit(side), terms.common())
+    prove terms.unit(kind) == points * scale
+    scaled_rates_agree(terms.rate(kind), scale, terms.unit(kind), terms.common())
   } else {
-    prove points == 0 and terms.unit(side) == 0
+    prove points == 0 and terms.unit(kind) == 0
   }
 }
 
@@ -89,9 +89,9 @@ proof fn scaled_rates_agree(rate: Sum, scale: Int, unit: Int, common: Int) {
 }
 
 proof fn worth_adds_up(terms: Terms, pools: [Pool], at: Int) {
-  require 0 <= at < pools.size and pools[at].side.is_reduction()
+  require 0 <= at < pools.size and pools[at].kind.is_reduction()
   claim terms.worth(pools[..at + 1])
-    == terms.worth(pools[..at]) + terms.unit(pools[at].side) * pools[at].strength
+    == terms.worth(pools[..at]) + terms.unit(pools[at].kind) * pools[at].strength
 }
 
 proof fn pool_is_within(
@@ -147,7 +147,7 @@ spec fn Earning.is_settled_for(
   terms: Terms,
   account: fn(Name, Name) -> Account,
 ) -> Bool {
-  rate = terms.rate(@side)
+  rate = terms.rate(@kind)
   rate.points >= 0
     and rate.per > 0
     and @is_worth(share, rate)
@@ -211,15 +211,15 @@ proof fn settled_follow_terms(
     earning.total() == parts[i]
       and earning.is_settled_for(shares[i], turns[i].millionths, terms, account)
   } by {
-    spec rate = terms.rate(earning.side)
+    spec rate = terms.rate(earning.kind)
     exactly_settled(earning, bids[i], parts[i], rate.points, rate.per, account)
   }
 
   prove every a in earnings {
-    every b in earnings { a.side != b.side or a.keeps_up_with(b) }
+    every b in earnings { a.kind != b.kind or a.keeps_up_with(b) }
   } by {
-    if a.side == b.side {
-      same_rate_is_fair(a, b, terms.rate(a.side).points, terms.rate(a.side).per)
+    if a.kind == b.kind {
+      same_rate_is_fair(a, b, terms.rate(a.kind).points, terms.rate(a.kind).per)
     }
   }
 

@@ -133,11 +133,11 @@ spec fn has_pools_of(
   fighters: Map<Name, Fighter>,
   team: Name,
   holder: Name,
-  side: Side,
+  kind: Kind,
 ) -> Bool {
   held = fighters.get(holder)?.effects else return false
-  held.are_pooled(pools, side, name => is_on(fighters, name, team)) and every pool in pools {
-    pool.side != side or held.gives(pool, name => is_on(fighters, name, team))
+  held.are_pooled(pools, kind, name => is_on(fighters, name, team)) and every pool in pools {
+    pool.kind != kind or held.gives(pool, name => is_on(fighters, name, team))
   }
 }
 
@@ -145,18 +145,18 @@ proof fn pools_explain(
   fighters: Map<Name, Fighter>,
   team: Name,
   holder: Name,
-  side: Side,
+  kind: Kind,
   pools: [Pool],
   earnings: [Earning],
 ) {
-  require has_pools_of(pools, fighters, team, holder, side) and credit.are_for(earnings, pools)
-  claim fighters[holder].effects.explain(earnings, side, name => is_on(fighters, name, team))
+  require has_pools_of(pools, fighters, team, holder, kind) and credit.are_for(earnings, pools)
+  claim fighters[holder].effects.explain(earnings, kind, name => is_on(fighters, name, team))
 
   effects.pools_explain(
     fighters[holder].effects,
     pools,
     earnings,
-    side,
+    kind,
     name => is_on(fighters, name, team),
   )
 }
@@ -277,36 +277,36 @@ proof fn these_earn(
   spec attackers = active[hit.attacker].team
   spec targets = active[hit.target].team
   if attackers != targets {
-    side_earns(before, active, credits.earnings, :boost, attackers, book, log, at, hit)
-    side_earns(before, active, credits.earnings, :expose, attackers, book, log, at, hit)
-    side_earns(before, active, credits.prevention.earnings, :guard, targets, book, log, at, hit)
-    side_earns(before, active, credits.prevention.earnings, :weaken, targets, book, log, at, hit)
+    kind_earns(before, active, credits.earnings, :boost, attackers, book, log, at, hit)
+    kind_earns(before, active, credits.earnings, :expose, attackers, book, log, at, hit)
+    kind_earns(before, active, credits.prevention.earnings, :guard, targets, book, log, at, hit)
+    kind_earns(before, active, credits.prevention.earnings, :weaken, targets, book, log, at, hit)
   }
 }
 
-proof fn side_earns(
+proof fn kind_earns(
   before: Map<Name, Fighter>,
   active: Map<Name, Fighter>,
   earnings: [Earning],
-  side: Side,
+  kind: Kind,
   team: Name,
   book: Rulebook,
   log: [Event],
   at: Int,
   hit: Hit,
 ) {
-  spec holder = history.holder_in(hit, side)
+  spec holder = history.holder_in(hit, kind)
 
   require history.hit_at(log, at) == hit and follow(before, book, log, at)
   require 0 <= at < log.size and are_active_part(active, before, log[at].tick, hit)
   require history.is_on_enemy(log, at, hit)
     and active.has(holder)
-    and active.get(history.helped_in(hit, side))?.team == team
-  require active[holder].effects.explain(earnings, side, name => is_on(active, name, team))
+    and active.get(history.helped_in(hit, kind))?.team == team
+  require active[holder].effects.explain(earnings, kind, name => is_on(active, name, team))
 
   claim every earning in earnings {
     every share in earning.shares {
-      earning.side != side or history.may_earn(book, log, at, share.caster, earning.effect, side)
+      earning.kind != kind or history.may_earn(book, log, at, share.caster, earning.effect, kind)
     }
   }
 
@@ -314,7 +314,7 @@ proof fn side_earns(
     before[holder].effects,
     active[holder].effects,
     earnings,
-    side,
+    kind,
     name => is_on(active, name, team),
     book,
     log,
