@@ -17,10 +17,14 @@ import ./exact { Exact, Sum }
 import ./names { Name }
 import ./rulebook { Kind }
 
-pub const plain_damage = 10_000
+// Strengths are in hundredths of a percent, so this is a hit with no effects.
+const hundred_percent = 10_000
 
-// What an effect adds to damage or takes off, in ten-thousandths. The limit is 100 stacks of 1000%.
-pub type Strength = Int where 0 < it <= 1_000 * plain_damage
+// How many effects may tie in a group. A character holds far fewer casts than this.
+const max_tied = 10_000
+
+// What an effect adds to damage or takes off. The limit is 100 stacks of 1000%.
+pub type Strength = Int where 0 < it <= 1_000 * hundred_percent
 
 // One ally's casts of one effect, at the moment of a hit.
 pub data Stake { caster: Name, casts: List<EventNumber> }
@@ -119,14 +123,14 @@ pub spec fn are_for(earnings: [Earning], pools: [Pool]) -> Bool {
 
 // Whether the credits follow the formula at the top of this file, each to within a point.
 pub spec fn Credits.follow_formula(self, removed: Int, pools: [Pool]) -> Bool {
-  boosted = plain_damage + strength_on(pools, :boost)
-  exposed = plain_damage + strength_on(pools, :expose)
-  unaided = removed * plain_damage * plain_damage
+  boosted = hundred_percent + strength_on(pools, :boost)
+  exposed = hundred_percent + strength_on(pools, :expose)
+  unaided = removed * hundred_percent * hundred_percent
   (@attacker + 1) * (boosted * exposed) > unaided
     and (pools.any(pool => pool.has_hostile()) or is_rounded(@attacker, unaided, boosted * exposed))
     and every earning in @earnings {
       opposite = if earning.kind is :boost { exposed } else { boosted }
-      earning.is_paid_at(removed * (plain_damage + opposite), 2 * boosted * exposed)
+      earning.is_paid_at(removed * (hundred_percent + opposite), 2 * boosted * exposed)
     }
 }
 
@@ -147,8 +151,8 @@ pub spec fn Credits.pay_most_owed(
   account: fn(Name, Name) -> Account,
 ) -> Bool {
   (boosts, exposures) = (strength_on(pools, :boost), strength_on(pools, :expose))
-  per = 2 * (plain_damage + boosts) * (plain_damage + exposures)
-  plain = removed * (2 * plain_damage * plain_damage)
+  per = 2 * (hundred_percent + boosts) * (hundred_percent + exposures)
+  plain = removed * (2 * hundred_percent * hundred_percent)
   attackers_debt = debts.in_millionths(attacker_owed + (plain % per * debts.point).floor_div(per))
   every a in @earnings {
     points = points_for(a.kind, removed, boosts, exposures)
@@ -171,7 +175,7 @@ pub spec fn Credits.pay_most_owed(
 
 // What each unit of strength earns, where a point is `per`.
 spec fn points_for(kind: Kind, removed: Int, boosts: Int, exposures: Int) -> Int {
-  removed * (2 * plain_damage + if kind is :boost { exposures } else { boosts })
+  removed * (2 * hundred_percent + if kind is :boost { exposures } else { boosts })
 }
 
 spec fn Earning.counts_unpaid_at(self, points: Int, per: Int) -> Bool {
@@ -240,15 +244,15 @@ pub fn divide_hit(
   exposures = pools.sum(pool => if pool.kind is :expose { pool.strength } else { 0 })
 
   // A point weighs `whole`. The attacker keeps the plain damage, and what enemies' casts add.
-  whole = i128(2) * (plain_damage + boosts) * (plain_damage + exposures)
-  plain = i128(removed) * (2 * plain_damage * plain_damage)
+  whole = i128(2) * (hundred_percent + boosts) * (hundred_percent + exposures)
+  plain = i128(removed) * (2 * hundred_percent * hundred_percent)
   var bids = List<Bid>(), kept = plain
   bids.reserve(pools.size)
   for at, pool in pools {
     invariant kept >= plain and (kept == plain or pools.any(each => each.has_hostile()))
     invariant 0
       <= plain + removed * total_weight(pools[..at], boosts, exposures) - kept - weight_of(bids)
-      <= 2 * plain_damage * at
+      <= 2 * max_tied * at
     invariant are_bids_for(bids, pools[..at])
     invariant every bid in bids { bid.is_in_turn(account) }
     invariant every bid in bids {
@@ -291,8 +295,8 @@ pub fn divide_hit(
     credits.attacker,
     kept,
     removed,
-    plain_damage + boosts,
-    plain_damage + exposures,
+    hundred_percent + boosts,
+    hundred_percent + exposures,
   )
   prove credits.follow_formula(removed, pools)
   proof formula_is_fair(credits, removed, pools)
@@ -302,7 +306,7 @@ pub fn divide_hit(
 
 // Every weight is doubled, so that the half is a whole number.
 fn unit_weight(kind: Kind, boosts: Int, exposures: Int) -> Int {
-  2 * plain_damage + if kind is :boost { exposures } else { boosts }
+  2 * hundred_percent + if kind is :boost { exposures } else { boosts }
 }
 
 // ## Bids
@@ -314,9 +318,9 @@ data Bid { earning: Earning, weight: Weight, next: Size?, turn: Turn }
 // Returns a bid for each effect that an ally has cast, and the weight of the enemies' casts. `rate`
 // is for each unit of strength.
 fn Pool.bids(self, rate: Rate, account: fn(Name, Name) -> Account) -> (List<Bid>, Weight) {
-  // A character holds far fewer casts, so what the weights drop never comes to a point.
-  require 0 < @influences.size <= plain_damage
-  claim 0 <= rate.points * @strength - weight_of(result.0) - result.1 <= 2 * plain_damage
+  // With so few effects, what the weights drop never comes to a point.
+  require 0 < @influences.size <= max_tied
+  claim 0 <= rate.points * @strength - weight_of(result.0) - result.1 <= 2 * max_tied
   claim result.1 == 0 or @has_hostile()
   claim are_bids_for(result.0, [self]) and result.0.size <= @influences.size
   claim every bid in result.0 { bid.is_in_turn(account) }

@@ -198,7 +198,7 @@ pub fn Effects.pools(self, kind: Kind, is_ally: fn(Name) -> Bool) -> List<Pool> 
 fn Pile.pool(self, is_ally: fn(Name) -> Bool) -> Pool {
   claim @is_in(result, is_ally) and result.influences.size == 1
 
-  // A percentage's units are ten-thousandths, as a Strength's are.
+  // A Percent's units are hundredths, as a Strength's are.
   strength = min(@casts.size, @rule.stacks) * @rule.percent.units
   Pool { kind: @rule.kind, strength, influences: [@influence(is_ally)] }
 }

@@ -155,8 +155,8 @@ pub fn divide_prevented(hit: Hit, pools: [Pool], account: fn(Name, Name) -> Acco
   weakenings = pools.sum(pool => if pool.kind is :weaken { pool.strength } else { 0 })
 
   // A point weighs `per`.
-  per = i128(plain_damage - capped(guards)) * (plain_damage - capped(weakenings))
-  full = i128(hit.damage) * (plain_damage * plain_damage)
+  per = i128(hundred_percent - capped(guards)) * (hundred_percent - capped(weakenings))
+  full = i128(hit.damage) * (hundred_percent * hundred_percent)
   health = per * hit.health
   prevented = Exact { points: min(full, health) - per * min(hit.damage, hit.health), per }
   spec terms = terms_of(hit, pools)
@@ -230,8 +230,8 @@ fn capped(strength: Int) -> Int { min(strength, rulebook.max_reduction.units) }
 fn rate_of(prevented: Exact, own: Int, other: Int) -> Rate {
   claim is_rate_of(result, prevented, own, other)
 
-  weight = capped(own) * (2 * plain_damage - capped(other))
-  others_weight = capped(other) * (2 * plain_damage - capped(own))
+  weight = capped(own) * (2 * hundred_percent - capped(other))
+  others_weight = capped(other) * (2 * hundred_percent - capped(own))
   Rate { points: prevented.points * weight, per: prevented.per * (weight + others_weight) * own }
 }
 

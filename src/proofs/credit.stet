@@ -2,12 +2,12 @@
 part of credit
 
 spec fn total_weight(pools: [Pool], boosts: Int, exposures: Int) -> Int {
-  strength_on(pools, :boost) * (2 * plain_damage + exposures)
-    + strength_on(pools, :expose) * (2 * plain_damage + boosts)
+  strength_on(pools, :boost) * (2 * hundred_percent + exposures)
+    + strength_on(pools, :expose) * (2 * hundred_percent + boosts)
 }
 
 proof fn attacker_keeps_plain(amount: Int, kept: Int, removed: Int, boosted: Int, exposed: Int) {
-  spec unaided = removed * plain_damage * plain_damage
+  spec unaided = removed * hundred_percent * hundred_percent
 
   require removed >= 0 and boosted > 0 and exposed > 0
   require kept >= 2 * unaided and is_rounded(amount, kept, 2 * boosted * exposed)
@@ -20,14 +20,14 @@ proof fn formula_is_fair(credits: Credits, removed: Int, pools: [Pool]) {
   require removed >= 0 and credits.follow_formula(removed, pools)
   claim credits.is_fair()
 
-  spec boosted = plain_damage + strength_on(pools, :boost)
-  spec exposed = plain_damage + strength_on(pools, :expose)
+  spec boosted = hundred_percent + strength_on(pools, :boost)
+  spec exposed = hundred_percent + strength_on(pools, :expose)
   prove every a in credits.earnings {
     every b in credits.earnings { a.kind != b.kind or a.keeps_up_with(b) }
   } by {
     spec opposite = if a.kind is :boost { exposed } else { boosted }
     if a.kind == b.kind {
-      same_rate_is_fair(a, b, removed * (plain_damage + opposite), 2 * boosted * exposed)
+      same_rate_is_fair(a, b, removed * (hundred_percent + opposite), 2 * boosted * exposed)
     }
   }
 
@@ -35,7 +35,7 @@ proof fn formula_is_fair(credits: Credits, removed: Int, pools: [Pool]) {
     every share in a.shares { share.amount >= 0 }
   } by {
     spec opposite = if a.kind is :boost { exposed } else { boosted }
-    paid_is_not_negative(a, removed * (plain_damage + opposite), 2 * boosted * exposed)
+    paid_is_not_negative(a, removed * (hundred_percent + opposite), 2 * boosted * exposed)
   }
 }
 
@@ -270,11 +270,11 @@ proof fn turns_pay_most_owed(
 ) {
   spec boosts = strength_on(pools, :boost)
   spec exposures = strength_on(pools, :expose)
-  spec per = 2 * (plain_damage + boosts) * (plain_damage + exposures)
+  spec per = 2 * (hundred_percent + boosts) * (hundred_percent + exposures)
 
   require are_paid_in_turn(bids, parts, kept, per, attacker_owed)
   require credits.earnings.size == bids.size and credits.attacker == parts[bids.size]
-  require kept == removed * (2 * plain_damage * plain_damage)
+  require kept == removed * (2 * hundred_percent * hundred_percent)
     or pools.any(pool => pool.has_hostile())
   require every i, earning in credits.earnings {
     points = points_for(earning.kind, removed, boosts, exposures)
