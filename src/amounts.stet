@@ -1,6 +1,6 @@
 // An amount of health, and how to divide it into whole points.
 import ./debts { Turn }
-import ./exact { Exact, Sum }
+import ./fractions { BigFraction, Fraction }
 
 pub const max_health = 1_000_000_000_000
 
@@ -17,26 +17,26 @@ pub spec fn is_rounded_down(amount: Int, numerator: Int, denominator: Int) -> Bo
   amount * denominator <= numerator < (amount + 1) * denominator
 }
 
-// An exact number of points for each unit of weight.
-pub data Rate { points: i128, per: i128 } where points >= 0 and per > 0
+// Returns what a weight loses by being paid `amount`, where a point is `rate.bottom`.
+pub fn loss(rate: Fraction, weight: Weight, amount: Int) -> i128 {
+  rate.top * weight - rate.bottom * amount
+}
 
-// Returns what a weight loses by being paid `amount`, where a point is `per`.
-pub fn Rate.loss(self, weight: Weight, amount: Int) -> i128 { @points * weight - @per * amount }
-
-// Pays each weight at the rate, out of a `total` that may itself have been rounded. Every part is
-// rounded down, and the spare points go in turn to the parts that lost anything by that.
-pub fn pay(total: Int, rate: Rate, weights: [Weight], turns: [Turn]) -> List<Int> {
+// Pays `rate` points for each unit of weight, out of a `total` that may itself have been rounded.
+// Every part is rounded down, and the spare points go in turn to the parts that lost anything by
+// that.
+pub fn pay(total: Int, rate: Fraction, weights: [Weight], turns: [Turn]) -> List<Int> {
   proved require turns.size == weights.size
-  proved require is_rounded(total, rate.points * weights.sum(), rate.per)
+  proved require is_rounded(total, rate.top * weights.sum(), rate.bottom)
   claim result.size == weights.size
   claim result.sum() == total
-  claim every i in 0..weights.size { is_rounded(result[i], rate.points * weights[i], rate.per) }
+  claim every i in 0..weights.size { is_rounded(result[i], rate.top * weights[i], rate.bottom) }
 
   // No part is rounded up while one that's owed more is rounded down.
   claim every i in 0..weights.size {
     every j in 0..weights.size {
-      if result[i] * rate.per > rate.points * weights[i]
-          and result[j] * rate.per < rate.points * weights[j] {
+      if result[i] * rate.bottom > rate.top * weights[i]
+          and result[j] * rate.bottom < rate.top * weights[j] {
         turns[i].millionths >= turns[j].millionths
       }
     }
@@ -51,18 +51,18 @@ pub fn pay(total: Int, rate: Rate, weights: [Weight], turns: [Turn]) -> List<Int
   for at, weight in weights {
     invariant parts.size == at and losses.size == at
     invariant every i in 0..at {
-      parts[i] * rate.per + losses[i] == rate.points * weights[i] and 0 <= losses[i] < rate.per
+      parts[i] * rate.bottom + losses[i] == rate.top * weights[i] and 0 <= losses[i] < rate.bottom
     }
 
     invariant are_distinct_positions(short, at) and every i in short { losses[i] > 0 }
     invariant every i in 0..at { losses[i] == 0 or short.has(i) }
     invariant 0
-      <= rate.points * weights[..at].sum() - parts.sum() * rate.per
-      <= short.size * rate.per
+      <= rate.top * weights[..at].sum() - parts.sum() * rate.bottom
+      <= short.size * rate.bottom
 
-    points = rate.points * weight
-    parts.push(Int(points / rate.per))
-    losses.push(points % rate.per)
+    points = rate.top * weight
+    parts.push(Int(points / rate.bottom))
+    losses.push(points % rate.bottom)
     if losses[at] > 0 { short.push(at) }
   }
 
@@ -71,11 +71,11 @@ pub fn pay(total: Int, rate: Rate, weights: [Weight], turns: [Turn]) -> List<Int
   sort_by_turn(edit short, turns)
   round_up(edit parts, short[..left_over])
   prove every i in 0..weights.size {
-    parts[i] * rate.per <= rate.points * weights[i] or short[..left_over].has(i)
+    parts[i] * rate.bottom <= rate.top * weights[i] or short[..left_over].has(i)
   }
 
   prove every i in 0..weights.size {
-    parts[i] * rate.per >= rate.points * weights[i] or short[left_over..].has(i)
+    parts[i] * rate.bottom >= rate.top * weights[i] or short[left_over..].has(i)
   }
 
   parts
@@ -84,7 +84,7 @@ pub fn pay(total: Int, rate: Rate, weights: [Weight], turns: [Turn]) -> List<Int
 // Pays shares that have no fixed total to come to. Every share is rounded down, and the whole
 // points that they lose together go in turn to those that lost any. If a fraction is left, the next
 // in turn gets a point for it too, so long as it's owed half of one.
-pub fn round_in_turn(shares: [Exact], turns: [Turn]) -> List<Int> {
+pub fn round_in_turn(shares: [Fraction], turns: [Turn]) -> List<Int> {
   proved require turns.size == shares.size
   claim are_rounded_in_turn(result, shares, turns)
 
@@ -92,18 +92,18 @@ pub fn round_in_turn(shares: [Exact], turns: [Turn]) -> List<Int> {
   for at, share in shares {
     invariant parts.size == at and are_distinct_positions(short, at)
     invariant every i in 0..at {
-      is_rounded_down(parts[i], shares[i].points, shares[i].per)
-        and short.has(i) == (parts[i] * shares[i].per < shares[i].points)
+      is_rounded_down(parts[i], shares[i].top, shares[i].bottom)
+        and short.has(i) == (parts[i] * shares[i].bottom < shares[i].top)
     }
 
-    invariant is_between(exact.sum_of(shares[..at]), parts.sum(), short.size)
+    invariant is_between(fractions.sum_of(shares[..at]), parts.sum(), short.size)
 
-    proof plus_is_between(exact.sum_of(shares[..at]), share, parts.sum(), short.size)
-    parts.push(Int(share.points / share.per))
-    if share.points > parts[at] * share.per { short.push(at) }
+    proof plus_is_between(fractions.sum_of(shares[..at]), share, parts.sum(), short.size)
+    parts.push(Int(share.top / share.bottom))
+    if share.top > parts[at] * share.bottom { short.push(at) }
   }
 
-  total = exact.total(shares)
+  total = fractions.total(shares)
   var spare = total.rounded_down - parts.sum()
 
   // There are enough turns.
@@ -112,11 +112,11 @@ pub fn round_in_turn(shares: [Exact], turns: [Turn]) -> List<Int> {
   if not total.is_whole and turns[short[spare]].is_owed_half() { spare += 1 }
   round_up(edit parts, short[..spare])
   prove every i, share in shares {
-    parts[i] * share.per <= share.points or short[..spare].has(i)
+    parts[i] * share.bottom <= share.top or short[..spare].has(i)
   }
 
   prove every i, share in shares {
-    parts[i] * share.per >= share.points or short[spare..].has(i)
+    parts[i] * share.bottom >= share.top or short[spare..].has(i)
   }
 
   parts
@@ -125,37 +125,37 @@ pub fn round_in_turn(shares: [Exact], turns: [Turn]) -> List<Int> {
 // Whether each share is rounded, and so is their total. None is rounded up while one that's owed
 // more is rounded down. The total isn't rounded up for one that's owed under half a point, or down
 // past one that's owed half.
-pub spec fn are_rounded_in_turn(parts: [Int], shares: [Exact], turns: [Turn]) -> Bool {
-  sum = exact.sum_of(shares)
+pub spec fn are_rounded_in_turn(parts: [Int], shares: [Fraction], turns: [Turn]) -> Bool {
+  sum = fractions.sum_of(shares)
   parts.size == shares.size == turns.size
-    and is_rounded(parts.sum(), sum.points, sum.per)
+    and is_rounded(parts.sum(), sum.top, sum.bottom)
     and every i, share in shares {
-      is_rounded(parts[i], share.points, share.per)
-        and (if parts[i] * share.per > share.points {
-          (parts.sum() * sum.per <= sum.points or turns[i].millionths >= 500_000)
+      is_rounded(parts[i], share.top, share.bottom)
+        and (if parts[i] * share.bottom > share.top {
+          (parts.sum() * sum.bottom <= sum.top or turns[i].millionths >= 500_000)
             and every j, other in shares {
-              parts[j] * other.per >= other.points or turns[i].millionths >= turns[j].millionths
+              parts[j] * other.bottom >= other.top or turns[i].millionths >= turns[j].millionths
             }
         })
-        and if parts[i] * share.per < share.points {
-          parts.sum() * sum.per >= sum.points or turns[i].millionths < 500_000
+        and if parts[i] * share.bottom < share.top {
+          parts.sum() * sum.bottom >= sum.top or turns[i].millionths < 500_000
         }
     }
 }
 
-spec fn is_between(sum: Sum, least: Int, more: Int) -> Bool {
-  least * sum.per <= sum.points <= (least + more) * sum.per
+spec fn is_between(sum: BigFraction, least: Int, more: Int) -> Bool {
+  least * sum.bottom <= sum.top <= (least + more) * sum.bottom
 }
 
-proof fn plus_is_between(sum: Sum, share: Exact, least: Int, more: Int) {
-  spec whole = share.points / share.per
+proof fn plus_is_between(sum: BigFraction, share: Fraction, least: Int, more: Int) {
+  spec whole = share.top / share.bottom
 
-  require sum.per > 0 and is_between(sum, least, more)
+  require sum.bottom > 0 and is_between(sum, least, more)
 
   claim is_between(
     sum.plus(share),
     least + whole,
-    if whole * share.per < share.points { more + 1 } else { more },
+    if whole * share.bottom < share.top { more + 1 } else { more },
   )
 }
 

@@ -7,7 +7,7 @@ fn turns(owed: [Int]) -> List<Turn> {
 }
 
 fn divide(total: Health, weights: [Weight], owed: [Int]) -> List<Int> {
-  pay(total, Rate { points: total, per: weights.sum() }, weights, turns(owed))
+  pay(total, Fraction { top: total, bottom: weights.sum() }, weights, turns(owed))
 }
 
 expect divide(100, [1, 1, 1], [0, 0, 0]) == [34, 33, 33]
@@ -16,7 +16,7 @@ expect divide(0, [5, 7], [9, 9]) == [0, 0]
 expect divide(100, [1, 1, 1], [-2, -2, -1]) == [33, 33, 34]
 
 test "a total that was rounded either way is paid out, and a whole share stays whole" {
-  thirds = Rate { points: 1, per: 3 }
+  thirds = Fraction { top: 1, bottom: 3 }
   expect pay(4, thirds, [6, 4, 4], turns([9, 0, 0])) == [2, 1, 1]
   expect pay(5, thirds, [6, 4, 4], turns([9, 0, 0])) == [2, 2, 1]
 }
@@ -39,7 +39,7 @@ test "each part is less than a point from its exact share" (
 // ## Shares with no fixed total
 
 fn round_tenths(tenths: [Int], owed: [Int]) -> List<Int> {
-  round_in_turn(tenths.map(points => Exact { points, per: 10 }), turns(owed))
+  round_in_turn(tenths.map(top => Fraction { top, bottom: 10 }), turns(owed))
 }
 
 test "a total is rounded up just when the next in turn is owed half a point" {

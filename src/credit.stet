@@ -10,10 +10,10 @@
 // points go to those bids, and to the attacker, by who is owed most.
 part prevention, proofs/credit, proofs/prevention
 
-import ./amounts { Health, Rate, Weight, is_rounded, is_rounded_down }
+import ./amounts { Health, Weight, is_rounded, is_rounded_down }
 import ./debts { Debt, Tie, Turn }
 import ./events { EventNumber, Hit }
-import ./exact { Exact, Sum }
+import ./fractions { BigFraction, Fraction }
 import ./names { Name }
 import ./rulebook { Kind }
 
@@ -42,10 +42,7 @@ pub spec fn Influence.allied(self) -> Int { @stakes.sum(stake => stake.casts.siz
 
 spec fn Pool.has_hostile(self) -> Bool { @influences.any(influence => influence.hostile > 0) }
 
-// A strength that needn't be whole.
-pub data Fraction { top: i128, bottom: Int } where top >= 0 and bottom > 0
-
-// `unpaid` is the caster's exact share less the amount.
+// `strength` is the caster's part of its pool's, and `unpaid` is its exact share less the amount.
 pub data Share { caster: Name, strength: Fraction, amount: Int, unpaid: Debt }
 
 // What one effect earned for the attacker's team or, if it prevented damage, for the target's.
@@ -75,12 +72,6 @@ spec fn Earning.keeps_up_with(self, other: Earning) -> Bool {
   (@strength.is_less(other.strength) or @total() >= other.total() - 1) and every a in @shares {
     every b in other.shares { a.strength.is_less(b.strength) or a.amount >= b.amount - 1 }
   }
-}
-
-pub spec fn Fraction.equals(self, top: Int, bottom: Int) -> Bool { @top * bottom == top * @bottom }
-
-spec fn Fraction.is_less(self, other: Fraction) -> Bool {
-  @top * other.bottom < other.top * @bottom
 }
 
 // Whether the effect, and each of its casters, got within a point of `points / per` for each unit
@@ -259,8 +250,8 @@ pub fn divide_hit(
       bid.is_made_at(removed * unit_weight(bid.earning.kind, boosts, exposures), whole)
     }
 
-    rate = Rate { points: i128(removed) * unit_weight(pool.kind, boosts, exposures), per: whole }
-    (more, hostile) = pool.bids(rate, account)
+    points = i128(removed) * unit_weight(pool.kind, boosts, exposures)
+    (more, hostile) = pool.bids(Fraction { top: points, bottom: whole }, account)
     bids.append(more)
     kept += hostile
   }
@@ -270,7 +261,7 @@ pub fn divide_hit(
   weights = bids.map(bid => bid.weight) + [kept]
   attackers_turn = Turn(attacker_owed + debts.of(kept % whole, whole), debts.attackers_tie)
   turns = bids.map(bid => bid.turn) + [attackers_turn]
-  parts = amounts.pay(removed, Rate { points: 1, per: whole }, weights, turns)
+  parts = amounts.pay(removed, Fraction { top: 1, bottom: whole }, weights, turns)
   prove are_paid_in_turn(bids, parts, kept, whole, attacker_owed)
 
   spec made = bids
@@ -317,25 +308,25 @@ data Bid { earning: Earning, weight: Weight, next: Size?, turn: Turn }
 
 // Returns a bid for each effect that an ally has cast, and the weight of the enemies' casts. `rate`
 // is for each unit of strength.
-fn Pool.bids(self, rate: Rate, account: fn(Name, Name) -> Account) -> (List<Bid>, Weight) {
+fn Pool.bids(self, rate: Fraction, account: fn(Name, Name) -> Account) -> (List<Bid>, Weight) {
   // With so few effects, what the weights drop never comes to a point.
   require 0 < @influences.size <= max_tied
-  claim 0 <= rate.points * @strength - weight_of(result.0) - result.1 <= 2 * max_tied
+  claim 0 <= rate.top * @strength - weight_of(result.0) - result.1 <= 2 * max_tied
   claim result.1 == 0 or @has_hostile()
   claim are_bids_for(result.0, [self]) and result.0.size <= @influences.size
   claim every bid in result.0 { bid.is_in_turn(account) }
   claim every bid in result.0 {
-    bid.earning.kind == @kind and bid.is_made_at(rate.points, rate.per)
+    bid.earning.kind == @kind and bid.is_made_at(rate.top, rate.bottom)
   }
 
   var bids = List<Bid>(), kept = Weight(0)
   for at, influence in @influences {
     invariant bids.size <= at
     invariant 0
-      <= rate.points * @strength * at - (weight_of(bids) + kept) * @influences.size
+      <= rate.top * @strength * at - (weight_of(bids) + kept) * @influences.size
       <= 2 * at * @influences.size
     invariant every bid in bids {
-      bid.is_made_at(rate.points, rate.per)
+      bid.is_made_at(rate.top, rate.bottom)
         and any each in @influences { bid.earning.is_for(self, each) }
     }
 
@@ -348,7 +339,7 @@ fn Pool.bids(self, rate: Rate, account: fn(Name, Name) -> Account) -> (List<Bid>
     kept += hostile
     if not influence.stakes.is_empty() { bids.push(@bid(influence, rate, account)) }
     proof weights_drop_little(
-      rate.points * @strength,
+      rate.top * @strength,
       @influences.size,
       influence.allied(),
       influence.hostile,
@@ -369,35 +360,35 @@ fn Pool.strength_of(self, influence: Influence, casts: Int) -> Fraction {
   Fraction { top: i128(@strength) * casts, bottom: @influences.size * all }
 }
 
-fn weigh(strength: Fraction, rate: Rate) -> Weight {
-  claim is_rounded_down(result, rate.points * strength.top, strength.bottom)
+fn weigh(strength: Fraction, rate: Fraction) -> Weight {
+  claim is_rounded_down(result, rate.top * strength.top, strength.bottom)
 
-  rate.points * strength.top / strength.bottom
+  rate.top * strength.top / strength.bottom
 }
 
-fn Pool.bid(self, influence: Influence, rate: Rate, account: fn(Name, Name) -> Account) -> Bid {
+fn Pool.bid(self, influence: Influence, rate: Fraction, account: fn(Name, Name) -> Account) -> Bid {
   proved require not influence.stakes.is_empty()
-  claim result.earning.is_for(self, influence) and result.is_made_at(rate.points, rate.per)
+  claim result.earning.is_for(self, influence) and result.is_made_at(rate.top, rate.bottom)
   claim result.is_in_turn(account)
 
   Influence { effect, stakes, .. } = influence
   strength = @strength_of(influence, stakes.sum(stake => stake.casts.size))
   weight = weigh(strength, rate)
-  amount = Int(weight / rate.per)
-  cast_rate = Rate { points: rate.points * @strength, per: rate.per * strength.bottom }
-  proof weight_rounds_alike(amount, weight, rate.points * strength.top, strength.bottom, rate.per)
+  amount = Int(weight / rate.bottom)
+  cast_rate = Fraction { top: rate.top * @strength, bottom: rate.bottom * strength.bottom }
+  proof weight_rounds_alike(amount, weight, rate.top * strength.top, strength.bottom, rate.bottom)
 
   // Usually there's nothing to divide.
   if stakes[..] is [stake] {
-    unpaid = debts.of(cast_rate.loss(stake.casts.size, amount), cast_rate.per)
+    unpaid = debts.of(amounts.loss(cast_rate, stake.casts.size, amount), cast_rate.bottom)
     shares: List<Share> = [Share { caster: stake.caster, strength, amount, unpaid }]
     turn = stake.turn(effect, unpaid, account)
     return Bid { earning: Earning { effect, kind: @kind, strength, shares }, weight, next: 0, turn }
   }
 
   turns = stakes.map(stake => {
-    remainder = cast_rate.points * stake.casts.size % cast_rate.per
-    stake.turn(effect, debts.of(remainder, cast_rate.per), account)
+    remainder = cast_rate.top * stake.casts.size % cast_rate.bottom
+    stake.turn(effect, debts.of(remainder, cast_rate.bottom), account)
   })
 
   parts = amounts.pay(amount, cast_rate, stakes.map(stake => Weight(stake.casts.size)), turns)
@@ -413,35 +404,35 @@ fn Pool.bid(self, influence: Influence, rate: Rate, account: fn(Name, Name) -> A
     }
 
     invariant if next is some(best) {
-      best < at and shares[best].is_short(rate.points, rate.per)
+      best < at and shares[best].is_short(rate.top, rate.bottom)
     } else {
-      parts[..at].sum() * cast_rate.per
-        >= cast_rate.points * stakes[..at].sum(each => each.casts.size)
+      parts[..at].sum() * cast_rate.bottom
+        >= cast_rate.top * stakes[..at].sum(each => each.casts.size)
     }
 
     invariant every i, share in shares {
-      share.counts_unpaid_at(rate.points, rate.per)
+      share.counts_unpaid_at(rate.top, rate.bottom)
         and share.debt(effect, account) == turns[i].millionths
         and (share.unpaid < 0)
-          == (parts[i] * cast_rate.per > cast_rate.points * stakes[i].casts.size)
+          == (parts[i] * cast_rate.bottom > cast_rate.top * stakes[i].casts.size)
     }
 
     invariant if next is some(best) {
       0 <= shares[best].unpaid < debts.point
-        and parts[best] * cast_rate.per < cast_rate.points * stakes[best].casts.size
+        and parts[best] * cast_rate.bottom < cast_rate.top * stakes[best].casts.size
         and every i, share in shares {
           share.unpaid <= 0 or turns[i].millionths <= turns[best].millionths
         }
     } else {
       (every share in shares { share.unpaid <= 0 })
-        and (parts[..at].sum() * cast_rate.per
-            > cast_rate.points * stakes[..at].sum(each => each.casts.size)
+        and (parts[..at].sum() * cast_rate.bottom
+            > cast_rate.top * stakes[..at].sum(each => each.casts.size)
           or every share in shares { share.unpaid == 0 })
     }
 
-    loss = cast_rate.loss(stake.casts.size, parts[at])
-    unpaid = debts.of(loss, cast_rate.per)
-    proof unpaid_is_remainder(unpaid, parts[at], cast_rate.points * stake.casts.size, cast_rate.per)
+    loss = amounts.loss(cast_rate, stake.casts.size, parts[at])
+    unpaid = debts.of(loss, cast_rate.bottom)
+    proof unpaid_is_remainder(unpaid, parts[at], cast_rate.top * stake.casts.size, cast_rate.bottom)
     if loss > 0 and not (next is some(best) and turns[best].is_before(turns[at])) { next = at }
     shares.push(Share {
       caster: stake.caster,

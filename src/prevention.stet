@@ -53,18 +53,18 @@ pub spec fn terms_of(hit: Hit, pools: [Pool]) -> Terms {
   }
 }
 
-spec fn Terms.full_damage(self) -> Sum {
-  Sum {
-    points: @damage * 100_000_000,
-    per: (10_000 - min(@guards, 9_000)) * (10_000 - min(@weakenings, 9_000)),
+spec fn Terms.full_damage(self) -> BigFraction {
+  BigFraction {
+    top: @damage * 100_000_000,
+    bottom: (10_000 - min(@guards, 9_000)) * (10_000 - min(@weakenings, 9_000)),
   }
 }
 
-spec fn Terms.prevented(self) -> Sum {
+spec fn Terms.prevented(self) -> BigFraction {
   full = @full_damage()
-  Sum {
-    points: min(full.points, @health * full.per) - min(@damage, @health) * full.per,
-    per: full.per,
+  BigFraction {
+    top: min(full.top, @health * full.bottom) - min(@damage, @health) * full.bottom,
+    bottom: full.bottom,
   }
 }
 
@@ -74,20 +74,20 @@ spec fn Terms.weight(self, kind: Kind) -> Int {
 }
 
 // What each unit of a kind's strength earns.
-spec fn Terms.rate(self, kind: Kind) -> Sum {
+spec fn Terms.rate(self, kind: Kind) -> BigFraction {
   opaque
 
   strength = if kind is :guard { @guards } else { @weakenings }
-  Sum {
-    points: @prevented().points * @weight(kind),
-    per: @prevented().per * (@weight(:guard) + @weight(:weaken)) * strength,
+  BigFraction {
+    top: @prevented().top * @weight(kind),
+    bottom: @prevented().bottom * (@weight(:guard) + @weight(:weaken)) * strength,
   }
 }
 
 pub spec fn Prevention.has_true_flags(self, terms: Terms) -> Bool {
   full = terms.full_damage()
-  @saved_health == (terms.prevented().points > 0)
-    and @is_rescue == (terms.damage < terms.health and full.points >= terms.health * full.per)
+  @saved_health == (terms.prevented().top > 0)
+    and @is_rescue == (terms.damage < terms.health and full.top >= terms.health * full.bottom)
 }
 
 // Whether each effect and each caster is within a point of the formula, and each share says truly
@@ -95,7 +95,7 @@ pub spec fn Prevention.has_true_flags(self, terms: Terms) -> Bool {
 pub spec fn Prevention.follows_formula(self, terms: Terms) -> Bool {
   every earning in @earnings {
     rate = terms.rate(earning.kind)
-    earning.is_paid_at(rate.points, rate.per) and earning.counts_unpaid_at(rate.points, rate.per)
+    earning.is_paid_at(rate.top, rate.bottom) and earning.counts_unpaid_at(rate.top, rate.bottom)
   }
 }
 
@@ -106,35 +106,35 @@ pub spec fn Prevention.pays_most_owed(
   terms: Terms,
   account: fn(Name, Name) -> Account,
 ) -> Bool {
-  @earnings.is_empty() or any shares: List<Exact> { @rounds(shares, terms, account) }
+  @earnings.is_empty() or any shares: List<Fraction> { @rounds(shares, terms, account) }
 }
 
 spec fn Prevention.rounds(
   self,
-  shares: [Exact],
+  shares: [Fraction],
   terms: Terms,
   account: fn(Name, Name) -> Account,
 ) -> Bool {
-  sum = exact.sum_of(shares)
+  sum = fractions.sum_of(shares)
   shares.size == @earnings.size
-    and is_rounded(@total(), sum.points, sum.per)
+    and is_rounded(@total(), sum.top, sum.bottom)
     and every i, a in @earnings {
       a.is_worth(shares[i], terms.rate(a.kind))
         and a.comes_before(a, account)
-        and (if a.total() * shares[i].per > shares[i].points {
-          (@total() * sum.per <= sum.points or a.rounds_up_none_below(500_000, account))
+        and (if a.total() * shares[i].bottom > shares[i].top {
+          (@total() * sum.bottom <= sum.top or a.rounds_up_none_below(500_000, account))
             and every j, b in @earnings {
-              b.total() * shares[j].per >= shares[j].points or a.comes_before(b, account)
+              b.total() * shares[j].bottom >= shares[j].top or a.comes_before(b, account)
             }
         })
-        and if a.total() * shares[i].per < shares[i].points {
-          @total() * sum.per >= sum.points or a.rounds_down_none_above(499_999, account)
+        and if a.total() * shares[i].bottom < shares[i].top {
+          @total() * sum.bottom >= sum.top or a.rounds_down_none_above(499_999, account)
         }
     }
 }
 
-spec fn Earning.is_worth(self, share: Exact, rate: Sum) -> Bool {
-  share.points == rate.points * @strength.top and share.per == rate.per * @strength.bottom
+spec fn Earning.is_worth(self, share: Fraction, rate: BigFraction) -> Bool {
+  share.top == rate.top * @strength.top and share.bottom == rate.bottom * @strength.bottom
 }
 
 // ## Dividing
@@ -158,17 +158,17 @@ pub fn divide_prevented(hit: Hit, pools: [Pool], account: fn(Name, Name) -> Acco
   per = i128(hundred_percent - capped(guards)) * (hundred_percent - capped(weakenings))
   full = i128(hit.damage) * (hundred_percent * hundred_percent)
   health = per * hit.health
-  prevented = Exact { points: min(full, health) - per * min(hit.damage, hit.health), per }
+  prevented = Fraction { top: min(full, health) - per * min(hit.damage, hit.health), bottom: per }
   spec terms = terms_of(hit, pools)
   prove terms.guards == guards and terms.weakenings == weakenings
   prove pools.size <= guards + weakenings
-  prove prevented.points == terms.prevented().points and per == terms.prevented().per
+  prove prevented.top == terms.prevented().top and per == terms.prevented().bottom
 
-  var bids = List<Bid>(), shares = List<Exact>()
+  var bids = List<Bid>(), shares = List<Fraction>()
   for at, pool in pools {
     invariant shares.size == bids.size and are_bids_for(bids, pools[..at])
     invariant every i, bid in bids { bid.is_made_for(shares[i], terms, account) }
-    invariant exact.sum_of(shares).is_at_most(terms.worth(pools[..at]), terms.common())
+    invariant fractions.sum_of(shares).is_at_most(terms.worth(pools[..at]), terms.common())
 
     rate = if pool.kind is :guard {
       rate_of(prevented, guards, weakenings)
@@ -178,7 +178,7 @@ pub fn divide_prevented(hit: Hit, pools: [Pool], account: fn(Name, Name) -> Acco
 
     proof rate_follows_terms(rate, prevented, terms, pool.kind)
     (more, _) = pool.bids(rate, account)
-    worths = more.map(bid => bid.earning.strength.worth(rate))
+    worths = more.map(bid => rate.times(bid.earning.strength))
     proof rates_agree(terms, pool.kind)
     proof pool_is_within(
       shares,
@@ -197,7 +197,7 @@ pub fn divide_prevented(hit: Hit, pools: [Pool], account: fn(Name, Name) -> Acco
 
   turns = bids.map(bid => bid.turn)
   parts = amounts.round_in_turn(shares, turns)
-  proof total_is_within(parts.sum(), exact.sum_of(shares), terms)
+  proof total_is_within(parts.sum(), fractions.sum_of(shares), terms)
 
   spec made = bids
   var earnings = List<Earning>()
@@ -207,15 +207,15 @@ pub fn divide_prevented(hit: Hit, pools: [Pool], account: fn(Name, Name) -> Acco
     proof has_room(
       bid,
       parts[at],
-      terms.rate(bid.earning.kind).points,
-      terms.rate(bid.earning.kind).per,
+      terms.rate(bid.earning.kind).top,
+      terms.rate(bid.earning.kind).bottom,
     )
     earnings.push(bid.settle(parts[at]))
   }
 
   prevention = Prevention {
     earnings,
-    saved_health: prevented.points > 0,
+    saved_health: prevented.top > 0,
     is_rescue: hit.damage < hit.health and full >= health,
   }
 
@@ -227,14 +227,13 @@ pub fn divide_prevented(hit: Hit, pools: [Pool], account: fn(Name, Name) -> Acco
 fn capped(strength: Int) -> Int { min(strength, rulebook.max_reduction.units) }
 
 // Returns what each unit of one kind's strength earns, given the totals of that kind and the other.
-fn rate_of(prevented: Exact, own: Int, other: Int) -> Rate {
+fn rate_of(prevented: Fraction, own: Int, other: Int) -> Fraction {
   claim is_rate_of(result, prevented, own, other)
 
   weight = capped(own) * (2 * hundred_percent - capped(other))
   others_weight = capped(other) * (2 * hundred_percent - capped(own))
-  Rate { points: prevented.points * weight, per: prevented.per * (weight + others_weight) * own }
-}
-
-fn Fraction.worth(self, rate: Rate) -> Exact {
-  Exact { points: rate.points * @top, per: rate.per * @bottom }
+  Fraction {
+    top: prevented.top * weight,
+    bottom: prevented.bottom * (weight + others_weight) * own,
+  }
 }

@@ -4,35 +4,35 @@ part of credit
 // Whether the bid is made at the formula's rate, at which it's worth exactly `share`.
 spec fn Bid.is_made_for(
   self,
-  share: Exact,
+  share: Fraction,
   terms: Terms,
   account: fn(Name, Name) -> Account,
 ) -> Bool {
   rate = terms.rate(@earning.kind)
-  rate.points >= 0
-    and rate.per > 0
-    and @is_made_at(rate.points, rate.per)
+  rate.top >= 0
+    and rate.bottom > 0
+    and @is_made_at(rate.top, rate.bottom)
     and @is_in_turn(account)
     and @earning.is_worth(share, rate)
 }
 
-spec fn is_rate_of(rate: Rate, prevented: Exact, own: Int, other: Int) -> Bool {
+spec fn is_rate_of(rate: Fraction, prevented: Fraction, own: Int, other: Int) -> Bool {
   opaque
 
   (a, b) = (min(own, 9_000), min(other, 9_000))
-  rate.points == prevented.points * (a * (20_000 - b))
-    and rate.per == prevented.per * (a * (20_000 - b) + b * (20_000 - a)) * own
+  rate.top == prevented.top * (a * (20_000 - b))
+    and rate.bottom == prevented.bottom * (a * (20_000 - b) + b * (20_000 - a)) * own
 }
 
-proof fn rate_follows_terms(rate: Rate, prevented: Exact, terms: Terms, kind: Kind) {
-  require prevented.points == terms.prevented().points and prevented.per == terms.prevented().per
+proof fn rate_follows_terms(rate: Fraction, prevented: Fraction, terms: Terms, kind: Kind) {
+  require prevented.top == terms.prevented().top and prevented.bottom == terms.prevented().bottom
   require if kind is :guard {
     is_rate_of(rate, prevented, terms.guards, terms.weakenings)
   } else {
     is_rate_of(rate, prevented, terms.weakenings, terms.guards)
   }
 
-  claim rate.points == terms.rate(kind).points and rate.per == terms.rate(kind).per
+  claim rate.top == terms.rate(kind).top and rate.bottom == terms.rate(kind).bottom
 }
 
 // ## The shares come to no more than was prevented
@@ -41,14 +41,14 @@ proof fn rate_follows_terms(rate: Rate, prevented: Exact, terms: Terms, kind: Ki
 spec fn Terms.common(self) -> Int {
   opaque
 
-  @prevented().per * (@weight(:guard) + @weight(:weaken)) * max(@guards, 1) * max(@weakenings, 1)
+  @prevented().bottom * (@weight(:guard) + @weight(:weaken)) * max(@guards, 1) * max(@weakenings, 1)
 }
 
 // A kind's rate over that denominator.
 spec fn Terms.unit(self, kind: Kind) -> Int {
   opaque
 
-  @prevented().points * @weight(kind) * max(if kind is :guard { @weakenings } else { @guards }, 1)
+  @prevented().top * @weight(kind) * max(if kind is :guard { @weakenings } else { @guards }, 1)
 }
 
 spec fn Terms.worth(self, pools: [Pool]) -> Int {
@@ -61,16 +61,16 @@ spec fn Terms.are_sound(self) -> Bool {
 
 proof fn rates_agree(terms: Terms, kind: Kind) {
   require terms.are_sound()
-  claim terms.prevented().per > 0 and terms.prevented().points >= 0
+  claim terms.prevented().bottom > 0 and terms.prevented().top >= 0
   claim terms.weight(kind) >= 0 and terms.weight(:guard) + terms.weight(:weaken) > 0
   claim terms.common() > 0 and terms.unit(kind) >= 0
-  claim terms.rate(kind).points * terms.common() == terms.unit(kind) * terms.rate(kind).per
+  claim terms.rate(kind).top * terms.common() == terms.unit(kind) * terms.rate(kind).bottom
 
-  spec points = terms.prevented().points * terms.weight(kind)
-  spec per = terms.prevented().per * (terms.weight(:guard) + terms.weight(:weaken))
+  spec points = terms.prevented().top * terms.weight(kind)
+  spec per = terms.prevented().bottom * (terms.weight(:guard) + terms.weight(:weaken))
   spec own = if kind is :guard { terms.guards } else { terms.weakenings }
   spec scale = max(if kind is :guard { terms.weakenings } else { terms.guards }, 1)
-  prove terms.rate(kind).points == points and terms.rate(kind).per == per * own by {
+  prove terms.rate(kind).top == points and terms.rate(kind).bottom == per * own by {
     unfold terms.rate(kind)
   }
 
@@ -83,9 +83,9 @@ proof fn rates_agree(terms: Terms, kind: Kind) {
   }
 }
 
-proof fn scaled_rates_agree(rate: Sum, scale: Int, unit: Int, common: Int) {
-  require unit == rate.points * scale and common == rate.per * scale
-  claim rate.points * common == unit * rate.per
+proof fn scaled_rates_agree(rate: BigFraction, scale: Int, unit: Int, common: Int) {
+  require unit == rate.top * scale and common == rate.bottom * scale
+  claim rate.top * common == unit * rate.bottom
 }
 
 proof fn worth_adds_up(terms: Terms, pools: [Pool], at: Int) {
@@ -95,34 +95,34 @@ proof fn worth_adds_up(terms: Terms, pools: [Pool], at: Int) {
 }
 
 proof fn pool_is_within(
-  before: [Exact],
-  shares: [Exact],
+  before: [Fraction],
+  shares: [Fraction],
   bids: [Bid],
   pool: Pool,
-  rate: Sum,
+  rate: BigFraction,
   limit: Int,
   unit: Int,
   common: Int,
 ) {
   spec ties = pool.influences.size
 
-  require rate.per > 0 and common > 0 and unit >= 0 and rate.points * common == unit * rate.per
+  require rate.bottom > 0 and common > 0 and unit >= 0 and rate.top * common == unit * rate.bottom
   require shares.size == bids.size <= ties and ties > 0 and are_bids_for(bids, [pool])
   require every i, bid in bids { bid.earning.is_worth(shares[i], rate) }
-  require exact.sum_of(before).is_at_most(limit, common)
+  require fractions.sum_of(before).is_at_most(limit, common)
 
-  claim exact.sum_of(before + shares).is_at_most(limit + unit * pool.strength, common)
+  claim fractions.sum_of(before + shares).is_at_most(limit + unit * pool.strength, common)
 
   // No share is more than an equal part of the pool, which is `each / (common * ties)`.
   spec each = unit * pool.strength
-  exact.at_most_chain(exact.sum_of(before), limit, common, limit * ties, common * ties)
-  exact.limits_add_up(before, shares, limit * ties, each, common * ties)
+  fractions.at_most_chain(fractions.sum_of(before), limit, common, limit * ties, common * ties)
+  fractions.limits_add_up(before, shares, limit * ties, each, common * ties)
 }
 
-proof fn total_is_within(total: Int, sum: Sum, terms: Terms) {
+proof fn total_is_within(total: Int, sum: BigFraction, terms: Terms) {
   spec worth = terms.unit(:guard) * terms.guards + terms.unit(:weaken) * terms.weakenings
 
-  require terms.are_sound() and sum.per > 0 and is_rounded(total, sum.points, sum.per)
+  require terms.are_sound() and sum.bottom > 0 and is_rounded(total, sum.top, sum.bottom)
   require sum.is_at_most(worth, terms.common())
 
   claim total <= max(terms.health - terms.damage, 0)
@@ -131,9 +131,15 @@ proof fn total_is_within(total: Int, sum: Sum, terms: Terms) {
   rates_agree(terms, :guard)
   prove terms.weight(:guard) * terms.guards == terms.weight(:guard) * max(terms.guards, 1)
   prove terms.weight(:weaken) * terms.weakenings == terms.weight(:weaken) * max(terms.weakenings, 1)
-  prove worth * prevented.per == prevented.points * terms.common()
-  exact.at_most_chain(sum, worth, terms.common(), prevented.points, prevented.per)
-  exact.at_most_chain(sum, prevented.points, prevented.per, max(terms.health - terms.damage, 0), 1)
+  prove worth * prevented.bottom == prevented.top * terms.common()
+  fractions.at_most_chain(sum, worth, terms.common(), prevented.top, prevented.bottom)
+  fractions.at_most_chain(
+    sum,
+    prevented.top,
+    prevented.bottom,
+    max(terms.health - terms.damage, 0),
+    1,
+  )
 }
 
 // ## Settling
@@ -142,17 +148,17 @@ proof fn total_is_within(total: Int, sum: Sum, terms: Terms) {
 // the debt that it bid.
 spec fn Earning.is_settled_for(
   self,
-  share: Exact,
+  share: Fraction,
   debt: Int,
   terms: Terms,
   account: fn(Name, Name) -> Account,
 ) -> Bool {
   rate = terms.rate(@kind)
-  rate.points >= 0
-    and rate.per > 0
+  rate.top >= 0
+    and rate.bottom > 0
     and @is_worth(share, rate)
-    and @is_paid_at(rate.points, rate.per)
-    and @counts_unpaid_at(rate.points, rate.per)
+    and @is_paid_at(rate.top, rate.bottom)
+    and @counts_unpaid_at(rate.top, rate.bottom)
     and @rounds_up_none_below(debt, account)
     and @rounds_down_none_above(debt, account)
 }
@@ -188,7 +194,7 @@ proof fn exactly_settled(
 proof fn settled_follow_terms(
   prevention: Prevention,
   bids: [Bid],
-  shares: [Exact],
+  shares: [Fraction],
   turns: [Turn],
   parts: [Int],
   terms: Terms,
@@ -212,14 +218,14 @@ proof fn settled_follow_terms(
       and earning.is_settled_for(shares[i], turns[i].millionths, terms, account)
   } by {
     spec rate = terms.rate(earning.kind)
-    exactly_settled(earning, bids[i], parts[i], rate.points, rate.per, account)
+    exactly_settled(earning, bids[i], parts[i], rate.top, rate.bottom, account)
   }
 
   prove every a in earnings {
     every b in earnings { a.kind != b.kind or a.keeps_up_with(b) }
   } by {
     if a.kind == b.kind {
-      same_rate_is_fair(a, b, terms.rate(a.kind).points, terms.rate(a.kind).per)
+      same_rate_is_fair(a, b, terms.rate(a.kind).top, terms.rate(a.kind).bottom)
     }
   }
 

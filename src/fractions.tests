@@ -1,5 +1,5 @@
 fn total_of(parts: [(i128, i128)]) -> (Int, Bool) {
-  Total { rounded_down, is_whole } = total(parts.map(((points, per)) => Exact { points, per }))
+  Total { rounded_down, is_whole } = total(parts.map(((top, bottom)) => Fraction { top, bottom }))
   (rounded_down, is_whole)
 }
 
