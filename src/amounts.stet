@@ -81,6 +81,43 @@ pub fn pay(total: Int, rate: Fraction, weights: [Weight], turns: [Turn]) -> List
   parts
 }
 
+// Returns the position of the part that would get one more spare point, after `pay`. That's none
+// if no part was rounded down.
+pub fn next_in_turn(parts: [Int], rate: Fraction, weights: [Weight], turns: [Turn]) -> Size? {
+  proved require parts.size == weights.size == turns.size
+  claim is_next_in_turn(result, parts, rate, weights, turns, parts.size)
+
+  var next: Size? = none
+  for at, part in parts {
+    invariant is_next_in_turn(next, parts, rate, weights, turns, at)
+
+    if loss(rate, weights[at], part) <= 0 { continue }
+    if not (next is some(best) and turns[best].is_before(turns[at])) { next = at }
+  }
+
+  next
+}
+
+// Whether `next` is owed most, of those among the first `count` parts that were rounded down.
+pub spec fn is_next_in_turn(
+  next: Size?,
+  parts: [Int],
+  rate: Fraction,
+  weights: [Weight],
+  turns: [Turn],
+  count: Int,
+) -> Bool {
+  count <= parts.size
+    and parts.size == weights.size == turns.size
+    and (if next is some(at) {
+      at < count and parts[at] * rate.bottom < rate.top * weights[at]
+    })
+    and every i in 0..count {
+      parts[i] * rate.bottom >= rate.top * weights[i]
+        or (next is some(at) and turns[i].millionths <= turns[at].millionths)
+    }
+}
+
 // Pays shares that have no fixed total to come to. Every share is rounded down, and the whole
 // points that they lose together go in turn to those that lost any. If a fraction is left, the next
 // in turn gets a point for it too, so long as it's owed half of one.

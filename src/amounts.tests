@@ -21,6 +21,12 @@ test "a total that was rounded either way is paid out, and a whole share stays w
   expect pay(5, thirds, [6, 4, 4], turns([9, 0, 0])) == [2, 2, 1]
 }
 
+test "the next in turn is the one that's owed most, of the parts that were rounded down" {
+  thirds = Fraction { top: 1, bottom: 3 }
+  expect next_in_turn([2, 2, 1, 1], thirds, [6, 4, 4, 4], turns([9, 8, 1, 2])) == 3
+  expect next_in_turn([2, 2], thirds, [6, 4], turns([9, 8])) is none
+}
+
 // This can be multiplied by any Health.
 type Portion = i128 where 0 <= it <= 100_000_000_000_000_000_000_000_000
 

@@ -81,85 +81,11 @@ fn Pool.bid(self, influence: Influence, rate: Fraction, account: fn(Name, Name) 
   strength = @strength_of(influence, stakes.sum(stake => stake.casts.size))
   weight = weigh(strength, rate)
   amount = Int(weight / rate.bottom)
-  cast_rate = Fraction { top: rate.top * @strength, bottom: rate.bottom * strength.bottom }
   proof weight_rounds_alike(amount, weight, rate.top * strength.top, strength.bottom, rate.bottom)
 
-  // Usually there's nothing to divide.
-  if stakes[..] is [stake] {
-    unpaid = debts.of(amounts.loss(cast_rate, stake.casts.size, amount), cast_rate.bottom)
-    shares: List<Share> = [Share { caster: stake.caster, strength, amount, unpaid }]
-    turn = stake.turn(effect, unpaid, account)
-    return Bid { earning: Earning { effect, kind: @kind, strength, shares }, weight, next: 0, turn }
-  }
-
-  turns = stakes.map(stake => {
-    remainder = cast_rate.top * stake.casts.size % cast_rate.bottom
-    stake.turn(effect, debts.of(remainder, cast_rate.bottom), account)
-  })
-
-  parts = amounts.pay(amount, cast_rate, stakes.map(stake => Weight(stake.casts.size)), turns)
-
-  var shares = List<Share>(), next: Size? = none
-  for at, stake in stakes {
-    invariant shares.size == at and shares.sum(share => share.amount) == parts[..at].sum()
-    invariant every i, share in shares {
-      share.caster == stakes[i].caster
-        and share.amount == parts[i]
-        and share.strength.top == @strength * stakes[i].casts.size
-        and share.strength.bottom == strength.bottom
-    }
-
-    invariant if next is some(best) {
-      best < at and shares[best].is_short(rate.top, rate.bottom)
-    } else {
-      parts[..at].sum() * cast_rate.bottom
-        >= cast_rate.top * stakes[..at].sum(each => each.casts.size)
-    }
-
-    invariant every i, share in shares {
-      share.counts_unpaid_at(rate.top, rate.bottom)
-        and share.debt(effect, account) == turns[i].millionths
-        and (share.unpaid < 0)
-          == (parts[i] * cast_rate.bottom > cast_rate.top * stakes[i].casts.size)
-    }
-
-    invariant if next is some(best) {
-      0 <= shares[best].unpaid < debts.point
-        and parts[best] * cast_rate.bottom < cast_rate.top * stakes[best].casts.size
-        and every i, share in shares {
-          share.unpaid <= 0 or turns[i].millionths <= turns[best].millionths
-        }
-    } else {
-      (every share in shares { share.unpaid <= 0 })
-        and (parts[..at].sum() * cast_rate.bottom
-            > cast_rate.top * stakes[..at].sum(each => each.casts.size)
-          or every share in shares { share.unpaid == 0 })
-    }
-
-    loss = amounts.loss(cast_rate, stake.casts.size, parts[at])
-    unpaid = debts.of(loss, cast_rate.bottom)
-    proof unpaid_is_remainder(unpaid, parts[at], cast_rate.top * stake.casts.size, cast_rate.bottom)
-    if loss > 0 and not (next is some(best) and turns[best].is_before(turns[at])) { next = at }
-    shares.push(Share {
-      caster: stake.caster,
-      strength: Fraction { top: i128(@strength) * stake.casts.size, bottom: strength.bottom },
-      amount: parts[at],
-      unpaid,
-    })
-  }
-
-  // The bid is only what the next caster is owed. Bidding the total for all the casters would let
-  // credits drift without limit.
-  first = stakes.min_by(stake => stake.caster[..]) else panic("an ally has cast it")
-  tie = Tie { earned: turns.sum(turn => turn.tie.earned), caster: first.caster, effect }
-  turn = if next is some(at) { Turn { ..turns[at], tie } } else { Turn(0, tie) }
+  cast_strength = Fraction { top: @strength, bottom: strength.bottom }
+  Payout { shares, next, turn } = influence.pay_out(amount, cast_strength, rate, account)
   Bid { earning: Earning { effect, kind: @kind, strength, shares }, weight, next, turn }
-}
-
-// `unpaid` is what the caster's share of this hit loses by being rounded down.
-fn Stake.turn(self, effect: Name, unpaid: Debt, account: fn(Name, Name) -> Account) -> Turn {
-  Account { earned, owed } = account(@caster, effect)
-  Turn(owed + unpaid, Tie { earned, caster: @caster, effect })
 }
 
 // `amount` is what the effect earns in all.
@@ -174,4 +100,82 @@ fn Bid.settle(take self, amount: Int) -> Earning {
   }
 
   take @earning
+}
+
+// ## One effect's casters
+
+// What each caster gets, and the turn of the one at `next`, who would get one more point.
+data Payout { shares: List<Share>, next: Size?, turn: Turn }
+
+// Divides an effect's `amount` among its allied casters. `cast_strength` is that of each cast.
+fn Influence.pay_out(
+  self,
+  amount: Int,
+  cast_strength: Fraction,
+  rate: Fraction,
+  account: fn(Name, Name) -> Account,
+) -> Payout {
+  proved require not @stakes.is_empty()
+  proved require is_rounded_down(
+    amount,
+    rate.top * cast_strength.top * @allied(),
+    rate.bottom * cast_strength.bottom,
+  )
+  claim result.divides(amount, self, cast_strength, rate)
+  claim are_in_turn(result.shares, @effect, result.next, result.turn, account)
+
+  cast_rate = rate.times(cast_strength)
+
+  // Usually there's nothing to divide.
+  if @stakes[..] is [stake] {
+    share = stake.share(amount, cast_strength, cast_rate)
+    turn = stake.turn(@effect, share.unpaid, account)
+    return Payout { shares: [share], next: 0, turn }
+  }
+
+  weights = @stakes.map(stake => Weight(stake.casts.size))
+  turns = @stakes.map(stake => {
+    remainder = cast_rate.top * stake.casts.size % cast_rate.bottom
+    stake.turn(@effect, debts.of(remainder, cast_rate.bottom), account)
+  })
+
+  parts = amounts.pay(amount, cast_rate, weights, turns)
+  shares = List.filled_by(parts.size, i => @stakes[i].share(parts[i], cast_strength, cast_rate))
+  prove shares.map(share => share.amount) == parts
+  prove every i, share in shares {
+    share.is_owed(turns[i], @effect, cast_rate.top * weights[i], cast_rate.bottom, account)
+  } by {
+    unpaid_is_remainder(share.unpaid, parts[i], cast_rate.top * weights[i], cast_rate.bottom)
+  }
+
+  next = amounts.next_in_turn(parts, cast_rate, weights, turns)
+  proof if next is none { none_makes_up_for_another(parts, cast_rate, weights) }
+
+  // The bid is only what the next caster is owed. Bidding the total for all the casters would let
+  // credits drift without limit.
+  tie = @tie(turns)
+  turn = if next is some(at) { Turn { ..turns[at], tie } } else { Turn(0, tie) }
+  Payout { shares, next, turn }
+}
+
+// `cast_rate` is what each cast earns exactly.
+fn Stake.share(self, amount: Int, cast_strength: Fraction, cast_rate: Fraction) -> Share {
+  Share {
+    caster: @caster,
+    strength: Fraction { top: cast_strength.top * @casts.size, bottom: cast_strength.bottom },
+    amount,
+    unpaid: debts.of(amounts.loss(cast_rate, @casts.size, amount), cast_rate.bottom),
+  }
+}
+
+// A tie between effects goes by what all their casters have earned, and then by the first name.
+fn Influence.tie(self, turns: [Turn]) -> Tie {
+  first = @stakes.min_by(stake => stake.caster[..]) else panic("an ally has cast it")
+  Tie { earned: turns.sum(turn => turn.tie.earned), caster: first.caster, effect: @effect }
+}
+
+// `unpaid` is what the caster's share of this hit loses by being rounded down.
+fn Stake.turn(self, effect: Name, unpaid: Debt, account: fn(Name, Name) -> Account) -> Turn {
+  Account { earned, owed } = account(@caster, effect)
+  Turn(owed + unpaid, Tie { earned, caster: @caster, effect })
 }

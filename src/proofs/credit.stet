@@ -152,17 +152,84 @@ proof fn settled_are_for(earnings: [Earning], bids: [Bid], parts: [Int], pools: 
   }
 }
 
+// ## Payouts
+
+// Whether each caster has its exact part of the amount, rounded, and one of them can take a spare
+// point unless the amount is exact.
+spec fn Payout.divides(
+  self,
+  amount: Int,
+  influence: Influence,
+  cast_strength: Fraction,
+  rate: Fraction,
+) -> Bool {
+  per = rate.bottom * cast_strength.bottom
+  @shares.size == influence.stakes.size
+    and @shares.sum(share => share.amount) == amount
+    and (every i, share in @shares {
+      share.caster == influence.stakes[i].caster
+        and share.strength.top == cast_strength.top * influence.stakes[i].casts.size
+        and share.strength.bottom == cast_strength.bottom
+        and is_rounded(share.amount, rate.top * share.strength.top, per)
+        and share.counts_unpaid_at(rate.top, rate.bottom)
+    })
+    and (amount * per == rate.top * cast_strength.top * influence.allied()
+      or (@next is some(at) and at < @shares.size and @shares[at].is_short(rate.top, rate.bottom)))
+}
+
+// If no part is rounded down, then their total is over unless every part is exact.
+proof fn none_makes_up_for_another(parts: [Int], rate: Fraction, weights: [Weight]) {
+  require parts.size == weights.size
+  require every i, part in parts { part * rate.bottom >= rate.top * weights[i] }
+  claim parts.sum() * rate.bottom >= rate.top * weights.sum()
+  claim parts.sum() * rate.bottom > rate.top * weights.sum()
+    or every i, part in parts { part * rate.bottom == rate.top * weights[i] }
+
+  spec last = parts.size - 1
+  if last >= 0 {
+    none_makes_up_for_another(parts[..last], rate, weights[..last])
+  }
+}
+
 // ## Turns
 
-// Whether the bid is what its next caster is owed, and no other caster should have come first.
-spec fn Bid.is_in_turn(self, account: fn(Name, Name) -> Account) -> Bool {
-  @earning.rounds_up_none_below(@turn.millionths, account)
-    and @earning.rounds_down_none_above(@turn.millionths, account)
-    and if @next is some(at) {
-      @earning.shares.get(at) is some(share)
+// Whether the turn is what the caster at `next` is owed, and no other should have come first.
+spec fn are_in_turn(
+  shares: [Share],
+  effect: Name,
+  next: Size?,
+  turn: Turn,
+  account: fn(Name, Name) -> Account,
+) -> Bool {
+  (every share in shares {
+    (share.unpaid >= 0 or share.debt(effect, account) >= turn.millionths)
+      and (share.unpaid <= 0 or share.debt(effect, account) <= turn.millionths)
+  })
+    and if next is some(at) {
+      shares.get(at) is some(share)
         and 0 <= share.unpaid < debts.point
-        and share.debt(@earning.effect, account) == @turn.millionths
+        and share.debt(effect, account) == turn.millionths
     }
+}
+
+spec fn Bid.is_in_turn(self, account: fn(Name, Name) -> Account) -> Bool {
+  are_in_turn(@earning.shares, @earning.effect, @next, @turn, account)
+}
+
+// Whether the turn is what the caster is owed, and `unpaid` says which way `exact / per` was
+// rounded.
+spec fn Share.is_owed(
+  self,
+  turn: Turn,
+  effect: Name,
+  exact: Int,
+  per: Int,
+  account: fn(Name, Name) -> Account,
+) -> Bool {
+  @debt(effect, account) == turn.millionths
+    and @unpaid < debts.point
+    and (@unpaid < 0) == (@amount * per > exact)
+    and (@unpaid <= 0 or @amount * per < exact)
 }
 
 spec fn Earning.is_ranked_as(
