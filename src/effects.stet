@@ -2,6 +2,9 @@
 //
 // A limit on stacks or a group caps how strong the effects are, but doesn't pick whose casts count.
 // The casters share that strength, so it doesn't matter who came first.
+//
+// A cast that has run out stays here until it's next in the way. `Effects.cast` then ends it by
+// itself, and the replay calls `Effects.expire` before each hit.
 part proofs/effects
 
 import ./credit { Earning, Influence, Pool, Stake }
@@ -9,6 +12,11 @@ import ./events { Event, EventNumber, Tick }
 import ./history
 import ./names { Name }
 import ./rulebook { Kind, Modifier, Participant, Rulebook }
+
+// On one character at once. This bounds the work that a hit takes.
+pub const max_active_casts = 1_000
+
+pub data TooManyCasts {}
 
 // What's left of a cast. With neither limit, it lasts until it's removed.
 data Life { ends: Int?, hits_left: Int? }
@@ -22,22 +30,9 @@ pub type Effects { piles: List<Pile> = [] }
 
 pub fn Effects.new() -> Effects { Effects {} }
 
-pub fn Effects.has_active_casts(self, count: Int, now: Tick) -> Bool {
-  claim result == (@active_size(now) >= count)
-
-  // The first test is only for speed.
-  @piles.sum(pile => pile.casts.size) >= count
-    and @piles.sum(pile => pile.casts.count(cast => cast.life.is_active(now))) >= count
-}
-
-// Whether another cast would only replace the caster's oldest.
-pub fn Effects.is_at_limit(self, caster: Name, effect: Name) -> Bool {
-  pile = @piles.first_where(each => each.effect == effect) else return false
-  pile.casts.count(cast => cast.caster == caster) >= pile.rule.stacks
-}
-
 // ## Casting and ending
 
+// Ends the casts that have run out, so that none is refreshed, and adds this one if it fits.
 pub fn Effects.cast(
   edit self,
   number: EventNumber,
@@ -46,13 +41,37 @@ pub fn Effects.cast(
   effect: Name,
   rule: Modifier,
 ) {
-  claim @grew_from(old self, now, caster, effect, rule) and @size() <= (old self).size() + 1
-  claim @has_cast(caster, effect)
+  claim if fails {
+    @active_size(now) >= 1_000 and @are_left_of(old self, 0, 0) and @size() <= (old self).size()
+  } else {
+    @has_cast(caster, effect)
+      and @grew_from(old self, now, caster, effect, rule)
+      and @size() <= (old self).size() + 1
+  }
 
-  @expire(now, only_reductions: rule.kind.is_reduction())
+  // A guard or a weakening must change no credit for damage. If it ended a boost, and the clock
+  // then went back, a hit would lose a boost that it had while this effect's rule was `other`.
+  if rule.kind.is_reduction() { @expire_reductions(now) } else { @expire(now) }
+  if @is_full(now) and not @would_replace(caster, effect) { fail TooManyCasts {} }
+
   if not @piles.any(pile => pile.effect == effect) { @piles.push(Pile { effect, rule }) }
   edit pile = @piles.first_where(each => each.effect == effect) else panic("it was just added")
   pile.add(number, now, caster)
+}
+
+// Only active casts count, since `expire_reductions` leaves others that have run out.
+fn Effects.is_full(self, now: Tick) -> Bool {
+  claim result == (@active_size(now) >= 1_000)
+
+  // The first test is only for speed.
+  @piles.sum(pile => pile.casts.size) >= max_active_casts
+    and @piles.sum(pile => pile.casts.count(cast => cast.life.is_active(now))) >= max_active_casts
+}
+
+// Whether another cast would only replace the caster's oldest.
+fn Effects.would_replace(self, caster: Name, effect: Name) -> Bool {
+  pile = @piles.first_where(each => each.effect == effect) else return false
+  pile.casts.count(cast => cast.caster == caster) >= pile.rule.stacks
 }
 
 fn Pile.add(edit self, number: EventNumber, now: Tick, caster: Name) {
@@ -87,21 +106,27 @@ pub fn Effects.remove(edit self, effect: Name) {
   @piles.retain(pile => pile.effect != effect)
 }
 
-// Casting a guard or a weakening passes `only_reductions`. Otherwise, in a battle whose clock goes
-// back, it could end a boost that a later hit would have had while its rule was `other`.
-pub fn Effects.expire(edit self, now: Tick, only_reductions: Bool = false) {
+// Ends every cast that has run out of time or hits.
+pub fn Effects.expire(edit self, now: Tick) {
   claim @are_left_of(old self, 0, 0) and @size() <= (old self).size()
-  claim only_reductions or @are_active(now)
+  claim @are_active(now) and @keep_active(old self, now)
+
+  for edit pile in @piles { pile.expire(now) }
+  @piles.retain(pile => not pile.casts.is_empty())
+}
+
+fn Effects.expire_reductions(edit self, now: Tick) {
+  claim @are_left_of(old self, 0, 0) and @size() <= (old self).size()
   claim @keep_active(old self, now)
 
   for edit pile in @piles {
-    if not only_reductions or pile.rule.kind.is_reduction() {
-      pile.casts.retain(cast => cast.life.is_active(now))
-    }
+    if pile.rule.kind.is_reduction() { pile.expire(now) }
   }
 
   @piles.retain(pile => not pile.casts.is_empty())
 }
+
+fn Pile.expire(edit self, now: Tick) { @casts.retain(cast => cast.life.is_active(now)) }
 
 fn Life.is_active(self, now: Tick) -> Bool {
   not (@ends is some(ends) and ends <= now) and not (@hits_left is some(hits) and hits <= 0)

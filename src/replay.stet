@@ -10,9 +10,6 @@ import ./names { Name }
 import ./rulebook { Kind, Rulebook }
 import ./scoreboard { Scoreboard, health_removed }
 
-// On one character at once. This bounds the work that a hit takes.
-const max_active_casts = 1_000
-
 data Fighter { team: Name, effects: Effects = Effects.new() }
 
 pub type Replay {
@@ -144,16 +141,10 @@ fn Replay.cast(
   rule = book.rules.get(effect) else fail Flaw.no_rule(effect)
   :modifier(modifier) = rule else return
 
-  edit held = @fighters[holder].effects
-  spec earlier = held
-  held.expire(@now, only_reductions: modifier.kind.is_reduction())
-  spec active = held
-  if held.has_active_casts(max_active_casts, @now) and not held.is_at_limit(caster, effect) {
+  @fighters[holder].effects.cast(number, @now, caster, effect, modifier) catch _ {
     fail Flaw.too_many_casts(holder)
   }
 
-  held.cast(number, @now, caster, effect, modifier)
-  proof effects.grew_from_part(earlier, active, held, @now, caster, effect, modifier)
   @board.add_cast(caster, effect)
 }
 

@@ -1,3 +1,4 @@
+import ./effects { max_active_casts }
 import ./samples { battle_of, reserves }
 import ./scoreboard { Score }
 

@@ -213,19 +213,6 @@ pub proof fn wear_adds_up(
   claim c.are_left_of(a, dealt + more_dealt, taken + more_taken)
 }
 
-pub proof fn grew_from_part(
-  a: Effects,
-  b: Effects,
-  c: Effects,
-  now: Tick,
-  caster: Name,
-  effect: Name,
-  rule: Modifier,
-) {
-  require b.are_left_of(a, 0, 0) and c.grew_from(b, now, caster, effect, rule)
-  claim c.grew_from(a, now, caster, effect, rule)
-}
-
 // ## How they follow the log
 
 // Whether the first `count` events account for every cast that `holder` has.
