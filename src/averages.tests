@@ -1,11 +1,5 @@
 import ./replies
-import ./samples { battle_of }
-
-fn listed(averages: Averages) -> List<Text> {
-  reply = replies.average_listing(averages)
-  text = reply.pieces.map(piece => piece.value).join("") + reply.rest
-  text.lines().map(line => "{line}")
-}
+import ./samples { battle_of, listed }
 
 expect mean(1, 3).digits() == "0.33"
   and mean(2, 3).digits() == "0.67"
@@ -44,7 +38,7 @@ test "an effect is averaged over its caster's battles, even those where it wasn'
       "3 END",
     ]).report(),
   )
-  expect listed(averages)
+  expect listed(replies.average(averages))
     .has("effect witch song credit=2.50 casts=0.50 never_helped=0.00 prevented=0.00")
 }
 
@@ -58,6 +52,7 @@ test "characters and then effects are listed once each, in the order of their li
   var averages = Averages.new()
   averages.add("b1", battle_of(events + ["2 END"]).report())
 
-  expect listed(averages).size == 1 + 3 * names.size
-  expect listed(averages)[1..].is_sorted()
+  lines = listed(replies.average(averages))
+  expect lines.size == 1 + 3 * names.size
+  expect lines[1..].is_sorted()
 }

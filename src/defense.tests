@@ -1,6 +1,7 @@
 // Checks what REPORT and EXPLAIN say of battles with guards and weakenings.
 import ./replies
-import ./samples { Sample, battle_of, reserves, usual_rules }
+import ./reports { Explanation }
+import ./samples { Sample, battle_of, listed, reserves, usual_rules }
 
 const ward = "CAST priest knight ward"
 const hex = "CAST witch ogre hex"
@@ -10,7 +11,7 @@ fn hit(damage: Int, health: Int = 1_000) -> Text { "HIT ogre knight {damage} {he
 // Returns the lines that explain each hit.
 fn Sample.explained(self) -> List<List<Text>> {
   expect @report().flaws.is_empty()
-  @credits().map(replies.credit_lines)
+  @credits().map(credits => listed(replies.explanation(Explanation { flaws: [], credits })))
 }
 
 // Returns what each hit lists as prevented.

@@ -1,6 +1,6 @@
 // Checks which flaws a reply lists, and in what order, on drawn battles that go wrong in any way.
 import ./replies
-import ./samples { Sample, battle_of }
+import ./samples { Sample, battle_of, listed }
 
 type Who = knight | imp
 type Effect = song | doom | gloom  // Only the song has a rule.
@@ -91,7 +91,7 @@ test "every explanation and opening begins with its flaws, once each and in orde
 
   for at, event in log {
     explanation = battle.explain(event.number) else continue
-    expect leading_flaws(replies.explanation_lines(explanation))
+    expect leading_flaws(listed(replies.explanation(explanation)))
       == expected_lines(arrivals, at + 1, event.number > at + 1, is_disputed)
   }
 

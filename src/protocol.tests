@@ -1,5 +1,5 @@
 import ./replies
-import ./samples
+import ./samples { book_of, listed }
 
 test "a malformed rule is told what's wrong" {
   for (line, reason) in [
@@ -83,15 +83,15 @@ test "no other query takes an opening" {
 }
 
 test "a listed rule reads back as the same rule" (effect: Name, rule: Rule) {
-  [listed] = replies.rules(rulebook.Rulebook { rules: Map.of_pairs([(effect, rule)]) })[..]
-    else panic("one rule has one line")
-  expect parse("RULE v1 {listed.trim_prefix("rule ")}") == :write(:rule("v1", effect, rule))
+  book = rulebook.Rulebook { rules: Map.of_pairs([(effect, rule)]) }
+  [line] = listed(replies.rules(book))[..] else panic("one rule has one line")
+  expect parse("RULE v1 {line.trim_prefix("rule ")}") == :write(:rule("v1", effect, rule))
 }
 
 test "a guard or a weakening takes every setting, from 0.01% to 90%" {
   written =
     "{each("guard", "weaken")} {each("0.01", "90")}% stacks=100 recast=keep ticks=5 hits=2 group=g"
-  expect replies.rules(samples.book_of(["ward {written}"])) == ["rule ward {written}"]
+  expect listed(replies.rules(book_of(["ward {written}"]))) == ["rule ward {written}"]
 }
 
 test "every event is read as README.md spells it" (battle: Name, event: Event) {

@@ -18,27 +18,21 @@ const battles_per_page = 1_000
 
 pub fn run(query: Query) -> Listing {
   match query {
-    :rules(book) => read_latest(state => Listing(replies.rules(state.rulebook(book))))
-    :battles(after) => read_latest(state => Listing(list_battles(state, after)))
-    :missing(battle) => read_latest(state => Listing(list_gaps(state, battle)))
+    :rules(book) => read_latest(state => replies.rules(state.rulebook(book)))
+    :battles(after) => read_latest(state => list_battles(state, after))
+    :missing(battle) => read_latest(state => list_gaps(state, battle))
     :report(battle, first) => report(battle, first)
     :explain(battle, number) => explain(battle, number)
-    :averages(encounter, book, first) => {
-      all = average(encounter, book, first)
-      reply = cores.compute(() => replies.average_listing(all)) else fail canceled()
-      all.discard()
-      reply
-    }
+    :averages(encounter, book, first) => average(encounter, book, first)
   }
 }
 
-fn list_battles(state: State, after: Name?) -> List<Text> {
-  page = state.battles_after(after, battles_per_page)
-  page.map(((name, battle)) => replies.battle_line(name, battle))
+fn list_battles(state: State, after: Name?) -> Listing {
+  replies.battle_page(state.battles_after(after, battles_per_page))
 }
 
-fn list_gaps(state: State, name: Name) -> List<Text> {
-  state.battle(name).gaps(state.numbers_of(name)).map(replies.gap_line)
+fn list_gaps(state: State, name: Name) -> Listing {
+  replies.missing(state.battle(name).gaps(state.numbers_of(name)))
 }
 
 // ## Replays
@@ -47,13 +41,34 @@ fn list_gaps(state: State, name: Name) -> List<Text> {
 
 fn report(name: Name, first: Span?) -> Listing {
   (battle, book, log) = load(name)
-  cores.compute(() => Listing(replies.report_lines(reports.report(battle, book, log, first))))
-    else fail canceled()
+  cores.compute(() => replies.report(reports.report(battle, book, log, first))) else fail canceled()
+}
+
+fn explain(name: Name, number: EventNumber) -> Listing {
+  (battle, book, log) = load(name)
+  cores.compute(() => {
+    explanation = reports.explain(battle, book, log, number) else fail Rejection.not_a_hit
+    replies.explanation(explanation)
+  }) else fail canceled()
+}
+
+fn load(name: Name) -> (Battle, Rulebook, List<Event>) {
+  read_latest(state => {
+    battle = state.battle(name)
+    (battle, state.rulebook(battle.rulebook), state.events_of(name))
+  })
+}
+
+fn average(encounter: Name, book: Name, first: Span?) -> Listing {
+  all = add_up(encounter, book, first)
+  reply = cores.compute(() => replies.average(all)) else fail canceled()
+  all.discard()
+  reply
 }
 
 // The first read settles the answer. A battle that was whole then can never gain or lose an event,
 // so its events can be read later. Any other is left out, whatever has arrived since.
-fn average(encounter: Name, book_name: Name, first: Span?) -> Averages {
+fn add_up(encounter: Name, book_name: Name, first: Span?) -> Averages {
   (book, listed) =
     read_latest(state => (state.rulebook(book_name), state.battles_in(encounter, book_name)))
   var all = Averages.new()
@@ -69,21 +84,6 @@ fn average(encounter: Name, book_name: Name, first: Span?) -> Averages {
   }
 
   all
-}
-
-fn explain(name: Name, number: EventNumber) -> Listing {
-  (battle, book, log) = load(name)
-  cores.compute(() => {
-    explanation = reports.explain(battle, book, log, number) else fail Rejection.not_a_hit
-    Listing(replies.explanation_lines(explanation))
-  }) else fail canceled()
-}
-
-fn load(name: Name) -> (Battle, Rulebook, List<Event>) {
-  read_latest(state => {
-    battle = state.battle(name)
-    (battle, state.rulebook(battle.rulebook), state.events_of(name))
-  })
 }
 
 fn canceled() -> error.Error { error.new(503, "canceled", "the replay was canceled") }

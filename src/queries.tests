@@ -1,4 +1,5 @@
 import tasks
+import ./samples { listed }
 
 test "listing a battle's gaps doesn't hold its events in memory" {
   name = Name("n".repeat(96))
@@ -10,7 +11,7 @@ test "listing a battle's gaps doesn't hold its events in memory" {
 
   // The events' names alone take over 5 MB.
   limits = tasks.Limits { memory: 1 << 20 }
-  expect tasks.isolated(limits: limits, () => list_gaps(state, name))
+  expect listed(tasks.isolated(limits: limits, () => list_gaps(state, name)))
     == ["missing 1 1", "missing 20001 end"]
 }
 
@@ -19,9 +20,9 @@ test "the pages of BATTLES list every battle once" {
   var state = State.new()
   for name in names { state.open_battle(name, "cave", "v1") }
 
-  first = list_battles(state, none)
+  first = listed(list_battles(state, none))
   expect first.size == min(names.size, 1_000)
-  lines = first + list_battles(state, names[first.size - 1])
+  lines = first + listed(list_battles(state, names[first.size - 1]))
   expect lines.size == names.size
   for i, line in lines { expect line.starts_with("battle {names[i]} ") }
 }

@@ -1,16 +1,17 @@
-// Writes the lines of a listing. Each has a kind, some names and then `key=value` fields.
+// Writes each query's reply. A line has a word for what it is, some names and then `key=value`
+// fields.
 import ./averages { Averages }
 import ./battles { Battle, Gap }
-import ./credit { Credits, Earning }
+import ./credit { Earning }
 import ./flaws { Flaw }
 import ./listing { Listing }
 import ./names { Name }
 import ./reports { Explanation, Report }
 import ./rulebook { Rule, Rulebook }
-import ./scoreboard { CharacterMeasure, EffectMeasure, EffectScore, Score }
+import ./scoreboard { CharacterMeasure, EffectMeasure }
 
-pub fn rules(book: Rulebook) -> List<Text> {
-  book.rules.map((effect, rule) => rule_line(effect, rule)).sorted()
+pub fn rules(book: Rulebook) -> Listing {
+  Listing(book.rules.map((effect, rule) => rule_line(effect, rule)).sorted())
 }
 
 fn rule_line(effect: Name, rule: Rule) -> Text {
@@ -24,22 +25,81 @@ fn rule_line(effect: Name, rule: Rule) -> Text {
   line
 }
 
-pub fn battle_line(name: Name, battle: Battle) -> Text {
+pub fn battle_page(page: [(Name, Battle)]) -> Listing {
+  Listing(page.map(((name, battle)) => battle_line(name, battle)))
+}
+
+fn battle_line(name: Name, battle: Battle) -> Text {
   "battle {name} encounter={battle.encounter} rulebook={battle.rulebook}"
     + " events={battle.received} delivery={battle.delivery().name}"
 }
 
-pub fn gap_line(gap: Gap) -> Text {
+pub fn missing(gaps: [Gap]) -> Listing { Listing(gaps.map(gap_line)) }
+
+fn gap_line(gap: Gap) -> Text {
   if gap.last is some(last) { "missing {gap.first} {last}" } else { "missing {gap.first} end" }
 }
 
-// ## Reports
+// ## Replays
 
-pub fn report_lines(report: Report) -> List<Text> {
-  characters = report.board.characters.map(character_line)
-  effects =
-    report.board.effects.map(((caster, effect), score) => effect_line(caster, effect, score))
-  report.flaws.map(flaw_line) + characters.sorted() + effects.sorted()
+pub fn explanation(explained: Explanation) -> Listing {
+  Explanation { flaws: warnings, credits } = explained
+  var reply = Listing(warnings.map(flaw_line))
+  reply.add("attacker credit={credits.attacker}")
+  reply.add_all(credits.earnings.flat_map(share_lines).sorted())
+  reply.add_all(credits.prevention.earnings.flat_map(prevented_lines).sorted())
+  reply
+}
+
+fn share_lines(earning: Earning) -> List<Text> {
+  earning.shares.map(share => "effect {share.caster} {earning.effect} credit={share.amount}")
+}
+
+fn prevented_lines(earning: Earning) -> List<Text> {
+  earning.shares.map(share => "prevented {share.caster} {earning.effect} amount={share.amount}")
+}
+
+pub fn report(found: Report) -> Listing {
+  characters = found.board.characters.map(
+    (name, score) => character_line(name, none, measure => score.measure(measure))
+  )
+  effects = found.board.effects.map(
+    ((caster, effect), score) => effect_line(caster, effect, measure => score.measure(measure))
+  )
+  Listing(found.flaws.map(flaw_line) + characters.sorted() + effects.sorted())
+}
+
+// An encounter may have millions of characters, so this sorts their names, and holds no second copy
+// of their lines.
+pub fn average(all: Averages) -> Listing {
+  var reply = Listing(["battles counted={all.counted} left_out={all.left_out.size}"])
+  for name in all.characters.keys().sorted() {
+    joined = all.characters[name].battles
+    reply.add(character_line(name, joined, measure => all.character_mean(name, measure).digits()))
+  }
+
+  for (caster, effect) in all.effects.keys().sorted() {
+    reply.add(
+      effect_line(caster, effect, measure => all.effect_mean(caster, effect, measure).digits())
+    )
+  }
+
+  for (battle, flaw) in all.left_out { reply.add("left_out {battle} {describe(flaw)}") }
+  reply
+}
+
+// Only an average says how many battles the character `joined`.
+fn character_line<T: Shown>(name: Name, joined: Int?, figure: fn(CharacterMeasure) -> T) -> Text {
+  var line = "character {name}"
+  if joined is some(count) { line.add(" battles={count}") }
+  for measure in CharacterMeasure.all { line.add(" {measure.name}={figure(measure)}") }
+  line
+}
+
+fn effect_line<T: Shown>(caster: Name, effect: Name, figure: fn(EffectMeasure) -> T) -> Text {
+  var line = "effect {caster} {effect}"
+  for measure in EffectMeasure.all { line.add(" {measure.name}={figure(measure)}") }
+  line
 }
 
 fn flaw_line(flaw: Flaw) -> Text { "flaw {describe(flaw)}" }
@@ -53,57 +113,4 @@ fn describe(flaw: Flaw) -> Text {
     :not_joined(character) => "not_joined {character}"
     :too_many_casts(holder) => "too_many_casts {holder}"
   }
-}
-
-fn character_line(name: Name, score: Score) -> Text {
-  fields = CharacterMeasure.all.map(measure => "{measure.name}={score.measure(measure)}")
-  "character {name} {fields.join(" ")}"
-}
-
-fn effect_line(caster: Name, effect: Name, score: EffectScore) -> Text {
-  fields = EffectMeasure.all.map(measure => "{measure.name}={score.measure(measure)}")
-  "effect {caster} {effect} {fields.join(" ")}"
-}
-
-pub fn explanation_lines(explanation: Explanation) -> List<Text> {
-  explanation.flaws.map(flaw_line) + credit_lines(explanation.credits)
-}
-
-pub fn credit_lines(credits: Credits) -> List<Text> {
-  var lines: List<Text> = ["attacker credit={credits.attacker}"]
-  lines.append(credits.earnings.flat_map(share_lines).sorted())
-  lines.append(credits.prevention.earnings.flat_map(prevented_lines).sorted())
-  lines
-}
-
-fn share_lines(earning: Earning) -> List<Text> {
-  earning.shares.map(share => "effect {share.caster} {earning.effect} credit={share.amount}")
-}
-
-fn prevented_lines(earning: Earning) -> List<Text> {
-  earning.shares.map(share => "prevented {share.caster} {earning.effect} amount={share.amount}")
-}
-
-// ## Averages
-
-// An encounter may have millions of characters, so this sorts their names, and holds no second copy
-// of their lines.
-pub fn average_listing(all: Averages) -> Listing {
-  var reply = Listing(["battles counted={all.counted} left_out={all.left_out.size}"])
-  for name in all.characters.keys().sorted() {
-    fields = CharacterMeasure.all.map(
-      measure => "{measure.name}={all.character_mean(name, measure).digits()}"
-    )
-    reply.add("character {name} battles={all.characters[name].battles} {fields.join(" ")}")
-  }
-
-  for (caster, effect) in all.effects.keys().sorted() {
-    fields = EffectMeasure.all.map(
-      measure => "{measure.name}={all.effect_mean(caster, effect, measure).digits()}"
-    )
-    reply.add("effect {caster} {effect} {fields.join(" ")}")
-  }
-
-  for (battle, flaw) in all.left_out { reply.add("left_out {battle} {describe(flaw)}") }
-  reply
 }

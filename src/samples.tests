@@ -3,6 +3,7 @@
 import ./battles { Battle }
 import ./credit { Credits }
 import ./events { Event, EventNumber }
+import ./listing { Listing }
 import ./protocol
 import ./replies
 import ./reports { Explanation, Report }
@@ -75,7 +76,7 @@ pub fn Sample.report(self, first: Span? = none) -> Report {
 }
 
 pub fn Sample.report_lines(self, first: Span? = none) -> List<Text> {
-  replies.report_lines(@report(first))
+  listed(replies.report(@report(first)))
 }
 
 // Returns the scores of a battle that should have no flaw.
@@ -93,6 +94,14 @@ pub fn Sample.explain(self, number: EventNumber) -> Explanation? {
 pub fn Sample.credits(self) -> List<Credits> {
   hits = @log.filter(event => event.action is :hit(_))
   hits.map(hit => @explain(hit.number)?.credits else panic("a hit wasn't explained"))
+}
+
+// Returns the lines of a reply that follow its heading.
+pub fn listed(take reply: Listing) -> List<Text> {
+  sent = reply.into_pieces().map(piece => piece.value).join("")
+  lines = sent.lines()[1..].map(line => "{line}")
+  expect sent.starts_with("OK {lines.size}\n")
+  lines
 }
 
 // ## Events that several files use

@@ -127,13 +127,10 @@ fn apply(edit state: State, write: Write) {
 
 // A client that reads quickly never makes `send` wait, so this lets the others in between pieces.
 fn send_listing(edit connection: listener.Connection, take reply: Listing) {
-  var heading = "OK {reply.line_count}\n"
-  for piece in take reply.pieces {
-    connection.send(replace(edit heading, "") + piece.value)
-    if not tasks.yield_now() { fail listener.EndReason.aborted }
+  for at, piece in take reply.into_pieces() {
+    if at > 0 and not tasks.yield_now() { fail listener.EndReason.aborted }
+    connection.send(piece.value)
   }
-
-  connection.send(heading + reply.rest)
 }
 
 fn refusal(reason: Rejection) -> Text { "ERR {reason.name} {reason.explanation}\n" }
