@@ -215,24 +215,18 @@ fn Replay.credit_hit(edit self, hit: Hit) -> Credits {
   claim is_scored(@board, old @board, @fighters, hit, result)
   claim is_prevention_scored(@board, old @board, @fighters, hit, result.prevention)
 
-  if @fighters[hit.attacker].team == @fighters[hit.target].team {
-    return @board.add_friendly_fire(hit)
-  }
+  (attacker, target) = (@fighters[hit.attacker], @fighters[hit.target])
+  if attacker.team == target.team { return @board.add_friendly_fire(hit) }
 
-  spec attackers = @fighters[hit.attacker].team
-  adding = pools_for(@fighters, hit.attacker, :boost, hit.target, :expose)
+  adding = pools_for(@fighters, attacker, :boost, target, :expose)
+  reducing = pools_for(@fighters, target, :guard, attacker, :weaken)
   var credits = @board.add_damage(hit, adding)
-  proof pools_explain(@fighters, attackers, hit.attacker, :boost, adding, credits.earnings)
-  proof pools_explain(@fighters, attackers, hit.target, :expose, adding, credits.earnings)
-  if health_removed(hit) > 0 { @note_helpful(adding) }
-
-  spec targets = @fighters[hit.target].team
-  reducing = pools_for(@fighters, hit.target, :guard, hit.attacker, :weaken)
   prevention = @board.add_prevention(hit, reducing)
-  proof pools_explain(@fighters, targets, hit.target, :guard, reducing, prevention.earnings)
-  proof pools_explain(@fighters, targets, hit.attacker, :weaken, reducing, prevention.earnings)
-  if prevention.saved_health { @note_helpful(reducing) }
+  proof pools_explain(@fighters, attacker, :boost, target, :expose, adding, credits.earnings)
+  proof pools_explain(@fighters, target, :guard, attacker, :weaken, reducing, prevention.earnings)
 
+  if health_removed(hit) > 0 { @note_helpful(adding) }
+  if prevention.saved_health { @note_helpful(reducing) }
   credits.prevention = prevention
   credits
 }
@@ -241,19 +235,18 @@ fn Replay.credit_hit(edit self, hit: Hit) -> Credits {
 // kind on itself, and of another on its enemy.
 fn pools_for(
   fighters: Map<Name, Fighter>,
-  ally: Name,
+  ally: Fighter,
   on_ally: Kind,
-  enemy: Name,
+  enemy: Fighter,
   on_enemy: Kind,
 ) -> List<Pool> {
   proved require on_ally != on_enemy
   claim every pool in result { pool.kind == on_ally or pool.kind == on_enemy }
-  claim has_pools_of(result, fighters, fighters[ally].team, ally, on_ally)
-  claim has_pools_of(result, fighters, fighters[ally].team, enemy, on_enemy)
+  claim has_pools_of(result, ally.effects, on_ally, fighters, ally.team)
+  claim has_pools_of(result, enemy.effects, on_enemy, fighters, ally.team)
 
-  team = fighters[ally].team
-  var pools = fighters[ally].effects.pools(on_ally, name => is_on(fighters, name, team))
-  pools.append(fighters[enemy].effects.pools(on_enemy, name => is_on(fighters, name, team)))
+  var pools = ally.effects.pools(on_ally, name => is_on(fighters, name, ally.team))
+  pools.append(enemy.effects.pools(on_enemy, name => is_on(fighters, name, ally.team)))
   pools
 }
 

@@ -127,15 +127,14 @@ spec fn is_prevention_scored(
   }
 }
 
-// Whether the pools of one kind are just the holder's effects that count, with this team's stakes.
+// Whether the pools of one kind are just the `held` effects that count, with this team's stakes.
 spec fn has_pools_of(
   pools: [Pool],
+  held: Effects,
+  kind: Kind,
   fighters: Map<Name, Fighter>,
   team: Name,
-  holder: Name,
-  kind: Kind,
 ) -> Bool {
-  held = fighters.get(holder)?.effects else return false
   held.are_pooled(pools, kind, name => is_on(fighters, name, team)) and every pool in pools {
     pool.kind != kind or held.gives(pool, name => is_on(fighters, name, team))
   }
@@ -143,20 +142,28 @@ spec fn has_pools_of(
 
 proof fn pools_explain(
   fighters: Map<Name, Fighter>,
-  team: Name,
-  holder: Name,
-  kind: Kind,
+  ally: Fighter,
+  on_ally: Kind,
+  enemy: Fighter,
+  on_enemy: Kind,
   pools: [Pool],
   earnings: [Earning],
 ) {
-  require has_pools_of(pools, fighters, team, holder, kind) and credit.are_for(earnings, pools)
-  claim fighters[holder].effects.explain(earnings, kind, name => is_on(fighters, name, team))
+  spec team = ally.team
 
+  require has_pools_of(pools, ally.effects, on_ally, fighters, team)
+  require has_pools_of(pools, enemy.effects, on_enemy, fighters, team)
+  require credit.are_for(earnings, pools)
+
+  claim ally.effects.explain(earnings, on_ally, name => is_on(fighters, name, team))
+  claim enemy.effects.explain(earnings, on_enemy, name => is_on(fighters, name, team))
+
+  effects.pools_explain(ally.effects, pools, earnings, on_ally, name => is_on(fighters, name, team))
   effects.pools_explain(
-    fighters[holder].effects,
+    enemy.effects,
     pools,
     earnings,
-    kind,
+    on_enemy,
     name => is_on(fighters, name, team),
   )
 }
