@@ -1,14 +1,21 @@
 # Battle Credit Collector
 
-A TCP server that collects combat events from test builds. It works out which effects were active at each hit, and shares the damage among the attacker and the allies who strengthened it. It also credits the damage that the target's allies prevented. Designers read each character's contribution, protection, wasted healing and casts that never helped, for one battle or averaged over an encounter, in full or for just the opening.
+This server shows a game's designers what their support characters really contribute. Test builds send it combat events over TCP, and designers give it the rules for how effects stack, refresh and expire. It works out which effects were active at each hit, and shares the damage among the attacker and the allies who strengthened it. It also credits the damage that the target's allies prevented.
+
+Designers can then read each character's contribution, protection, wasted healing and casts that never helped. They can ask about one battle or average over an encounter, in full or for just the opening.
 
 ## Running it
+
+In bash, these commands build the server, start it, and wait until it's listening:
 
     stet build
     export BUILD_TOKENS=nightly:$(openssl rand -hex 16) DESIGNER_TOKENS=aiko:$(openssl rand -hex 16)
     tmp/main --listen 127.0.0.1:7000 --data data &
+    until (: > /dev/tcp/127.0.0.1/7000) 2> /dev/null; do sleep 0.1; done
 
-Each variable holds `name:token` pairs, with commas between them. The connection isn't encrypted, so keep it on the studio's network. Once the server is listening, try a battle from bash:
+Each variable holds `name:token` pairs, with commas between them. The server keeps its rules and battles in the folder `data`. The connection isn't encrypted, so keep it on the studio's network.
+
+Now, in the same shell, set two rules, send three battles and ask for the results. The bard supports the knight in `b1`, she stands by in `b2`, and `b3` never finishes.
 
     exec 3<> /dev/tcp/127.0.0.1/7000
     cat >&3 <<EOT
@@ -25,12 +32,21 @@ Each variable holds `name:token` pairs, with commas between them. The connection
     EVENT b1 7 4 HEAL bard knight 80 30
     EVENT b1 8 5 CAST bard bard anthem
     EVENT b1 9 6 END
+    BATTLE b2 cave v1
+    EVENT b2 1 0 JOIN knight party
+    EVENT b2 2 0 JOIN bard party
+    EVENT b2 3 0 JOIN ogre foes
+    EVENT b2 4 1 HIT knight ogre 100 500
+    EVENT b2 5 2 END
+    BATTLE b3 cave v1
+    EVENT b3 1 0 JOIN knight party
     REPORT b1
+    AVERAGES cave v1
     QUIT
     EOT
     cat <&3
 
-After an `OK` for each line, the report is:
+Each line before `REPORT` gets `OK`. The report then shows that the bard earned 80 of the knight's hit of 180, that she wasted 50 points of healing, and that her second anthem never helped:
 
     OK 5
     character bard contribution=80 own=0 support=80 dealt=0 friendly_fire=0 healed=30 wasted_healing=50 casts=3 never_helped=1 taken=0 self_defense=0 protection=0 rescues=0
@@ -38,6 +54,19 @@ After an `OK` for each line, the report is:
     character ogre contribution=0 own=0 support=0 dealt=0 friendly_fire=0 healed=0 wasted_healing=0 casts=0 never_helped=0 taken=180 self_defense=0 protection=0 rescues=0
     effect bard anthem credit=55 casts=2 never_helped=1 prevented=0
     effect bard crack credit=25 casts=1 never_helped=0 prevented=0
+
+The averages give the same figures as means of the two whole battles, and say why the third was left out:
+
+    OK 7
+    battles counted=2 left_out=1
+    character bard battles=2 contribution=40.00 own=0.00 support=40.00 dealt=0.00 friendly_fire=0.00 healed=15.00 wasted_healing=25.00 casts=1.50 never_helped=0.50 taken=0.00 self_defense=0.00 protection=0.00 rescues=0.00
+    character knight battles=2 contribution=100.00 own=100.00 support=0.00 dealt=140.00 friendly_fire=0.00 healed=0.00 wasted_healing=0.00 casts=0.00 never_helped=0.00 taken=0.00 self_defense=0.00 protection=0.00 rescues=0.00
+    character ogre battles=2 contribution=0.00 own=0.00 support=0.00 dealt=0.00 friendly_fire=0.00 healed=0.00 wasted_healing=0.00 casts=0.00 never_helped=0.00 taken=140.00 self_defense=0.00 protection=0.00 rescues=0.00
+    effect bard anthem credit=27.50 casts=1.00 never_helped=0.50 prevented=0.00
+    effect bard crack credit=12.50 casts=0.50 never_helped=0.00 prevented=0.00
+    left_out b3 missing_events
+
+To stop the server, run `kill $!`. The last section of this page says [what's proved and what's only tested](#whats-proved-and-whats-only-tested), and NOTES.md has the finer rules.
 
 ## The protocol
 
@@ -136,7 +165,7 @@ Once a rulebook has had a guard or a weakening, a server from before those kinds
 
 ## The opening of a battle
 
-To see how soon a supporter pays off, end `REPORT` or `AVERAGES` with `first=N`, where N is a whole number of ticks from 1 to 10^15. It counts from the tick of the battle's first event. Going by event number, the opening stops just before the first event that's N or more ticks later than that. In the battle above, `REPORT b1 first=3` has the first two casts, which haven't helped yet, and `first=4` has the hit too.
+To see how soon a supporter pays off, end `REPORT` or `AVERAGES` with `first=N`, where N is a whole number of ticks from 1 to 10^15. It counts from the tick of the battle's first event. Going by event number, the opening stops just before the first event that's N or more ticks later than that. In the example above, `REPORT b1 first=3` has the first two casts, which haven't helped yet, and `first=4` has the hit too.
 
 The reply has its usual form, with the figures that the battle would have had if it had ended there. Its credits are the sum of the `EXPLAIN`s of its hits.
 
@@ -147,38 +176,34 @@ The reply has its usual form, with the figures that the battle would have had if
 
 **`missing_events`, `disputed` and `clock_went_back` go by the whole battle.** An opening is left out of averages until all of its battle has arrived, up to the END. If the clock goes back anywhere, an opening may have stopped in the wrong place. That flaw comes last if the clock goes back only after the opening.
 
-## What's proved, and what isn't
+## What's proved, and what's only tested
 
-Each item says what's proved, and then where that proof stops. These gaps are shared by several items, and are only tested:
+The project's brief, SPEC.md, makes three promises.
 
-- **That every active cast is found, once, at each hit.** The proofs about shares and rescues start from the casts that the replay found. They would still hold if it ended a cast too soon, and so gave a supporter too little. Exactly when a cast ends under each `recast`, and that the order of casting doesn't matter, are also only tested.
-- **Credit over a whole battle or opening.** Sharing is proved for one hit at a time. It isn't proved that the `EXPLAIN`s add up to the `REPORT`, that no credit drifts, or that two equal effects, each from one caster and in all the same hits, end at most a point apart.
-- **Who gets a spare point when two are owed the same.**
+1. **The credits for a hit add up exactly to the health it removed.** This is proved for every hit between characters who have joined, and so is that no credit is negative.
+2. **Equal effects receive equal credit, apart from a rounding point, whichever was cast first.** This is proved for each hit, however many allies cast each effect. It compares two effects of one kind that no enemy has cast too, where both are in one group or neither is in any. The proof starts from the casts that the replay found. It's only tested that the replay finds every active cast, whatever their order, and that equal effects also end a whole battle within a point.
+3. **Battles with missing events are left out of averages.** It's proved that a report has `missing_events` just when an event is missing, even with `first=`, and that a report with any flaw changes no average. That relies on the battle's count of its events, which every write is proved to keep right and every report checks again. The loop that takes `AVERAGES` through an encounter's battles is only tested.
 
-These are proved:
+These are proved too, again from the casts that the replay found:
 
-- **A hit's credits add up** exactly to the health it removed, and none is negative. Every hit between characters who have joined can be explained.
-- **An effect that was found counts, unless its group has a stronger one.** It's exactly as strong as its rule and its stacks say. Effects that tie divide that strength equally, and each ally who cast one gets a share by stacks.
-- **Equal effects earn at most a point apart** in one hit, however many allies cast each, and so do casters with equal shares. That compares two effects of one kind, where both are in one group or neither is in any, and no enemy has cast them too.
-- **Each credit for damage is less than a point from its formula.** So is the attacker's, unless an enemy's effect adds to it.
-- **A hit's spare points go to those who are owed most,** to the nearest millionth. A caster is passed over only to keep its effect within a point of exact, or when that effect's share is less than 10^-8 over a whole number. Where an enemy's effect adds to the hit, the attacker's turn is only tested.
-- **What a hit leaves unpaid is carried forward,** to 15 places. The caster is owed that much more and, for damage, the attacker that much less. No other event changes what's owed.
-- **Only an ally's active effect earns credit for damage, and only for a hit on an enemy.** The caster is on the attacker's team by their latest JOINs, and the target isn't. The effect is a boost on the attacker or an exposure on the target. Here "active" means that the caster cast it there, with no REMOVE or knockout since, and that its `ticks` and `hits` haven't run out since anyone last cast it there.
-- **What's credited as prevented is never negative, and never more than the health that the target had left.** Only a guard on the target or a weakening on the attacker earns it, while active in that same sense. The caster is on the target's team, and the hit is an enemy's. That correcting an `other` to one of those changes no credit for damage or healing is only tested.
-- **What each effect and caster prevented is less than a point from its formula.** So is the hit's total. Spare points go to those who are owed most, as they do for damage. A total that isn't whole is rounded up just when the next in turn is owed at least half a point, to the nearest millionth.
-- **A hit is a rescue just when the target survives, and its exact full damage would have taken all the target's health.** Each earner but the target then gets exactly one, and nobody gets one otherwise.
-- **A hit on an enemy adds exactly its credits to the scores,** for damage and for what was prevented, and no other event changes those. A battle's contributions add up to the damage dealt.
-- **An opening stops just before the first event that's N or more ticks after the battle's first.** All the events are played if there's no such event, or no `first=`. That an opening lists nobody who joins later, and that one which takes in the whole battle gives the plain reply, are only tested.
-- **A report has each hit and heal once,** if its characters had joined. An opening has just its own. A hit on an enemy is in both the attacker's `dealt` and the target's `taken`. Every point of a heal is restored or wasted, and none is wasted until the target is at full health. The counts of `casts` and `never_helped` are only tested.
-- **A report has `missing_events` just when an event is missing,** `disputed` just when the battle is, and `clock_went_back` just when its clock goes back anywhere, with or without `first=`. An opening with no flaw has every event of its first N ticks. Every other flaw points to an event that's at fault, within the opening if one was asked for, so a whole, sound battle has none. A battle or an opening that lacks a rule or a JOIN always has one. `too_many_casts` takes at least 1,000 active casts on one character, and what happens at that limit is only tested.
-- **An explanation always has a flaw if an earlier event is missing, or lacks a rule or a JOIN.** It has `missing_events` just when one before the hit is missing, and `disputed` and `clock_went_back` just when a report does. Every other flaw points to an event that's at fault, up to the hit. That it warns of `too_many_casts`, and that any reply lists every flaw once and in order, are only tested.
-- **`BATTLES`, `MISSING` and `REPORT` agree on whether a battle is whole,** since every write keeps a battle's tallies equal to its stored events. The gaps are just the numbers that haven't arrived.
-- **A report with a flaw changes no average.** Any other adds each of its figures once, and a mean is that sum over the counted battles that the character joined, to the nearest hundredth. Finding an encounter's battles, and that they and the rules are all one moment's, are only tested.
-- **No request changes or removes a stored event,** removes a battle, moves it to another encounter or rulebook, or clears its dispute. Those are also checked on every write. An event that fits its battle is stored as it was sent, a repeat changes nothing, and any other disputes the battle. That `OK` is sent just for those that were stored, and that they survive a crash, are only tested.
-- **A build's request never looks up or sets a rulebook, or loads a battle for replay. Its only query is `MISSING`.** Signing in is only tested, and so is that its replies don't depend on the rules. They do depend on the stored events: a build that knows another's battle by name can list its gaps, add to it, or dispute it with a wrong guess at an event.
+- **Who earns.** Only an ally's effect earns, and only in a hit between enemies. It earns nothing after a REMOVE or its holder's knockout, or once its `ticks` or `hits` have run out since anyone last cast it there. An effect is as strong as its rule and its stacks say, and counts unless its group has a stronger one.
+- **How much.** What each effect and each caster earns in a hit is less than a point from its formula. What's prevented is never negative, or more than the health that the target had left. Rescues are counted as this page defines them.
+- **Rounding.** Spare points go to those who are owed most, as far as keeping each effect within a point allows, and what's unpaid is carried forward. That leaves out ties, an effect's share that's less than 10^-8 over a whole number, and the attacker's turn when an enemy's effect adds to the hit.
+- **Reports.** Each hit and heal between characters who have joined counts once, and a hit on an enemy adds exactly its credits to the scores. Every point of a heal is restored or wasted. An opening stops where this page says, and a mean is right to the nearest hundredth.
+- **Flaws.** A report or an explanation always has one if an event that it needs is missing, or lacks a rule or a JOIN. It has `disputed` and `clock_went_back` just when those are so. Any other flaw points to an event that's at fault, so a whole, sound battle has none.
+- **Stored battles.** No request changes or removes an event, removes or moves a battle, or clears a dispute. A repeat changes nothing, and `MISSING` lists just the numbers that haven't arrived.
+- **Builds.** A build's request never reads or sets a rule, and its only query is `MISSING`. But a build that knows another's battle by name can list its gaps, add to it or dispute it.
 
-The proofs are about the functions behind the commands. Parsing, passing the stored battle, its rulebook and `first=` to those functions, which scores make up each figure, and the text of replies are only tested. The proofs take the store's word for its tables. They don't show that a request finishes, so it may still panic or get `ERR down`. That builds' writes don't fail a query, and that a query doesn't hold them up, are only tested. Overflow is checked at run time, and the largest amounts are tested.
+These are only tested:
 
-The tests compare the replay with two models that share none of its code. One is a small game that knows each hit's plain damage. The other is a referee that works out each caster's exact share of what was dealt and prevented, and who is owed most, in battles with knockouts and changes of team.
+- exactly when a cast ends under each `recast`, and what happens at 1,000 active casts
+- that a battle's `EXPLAIN`s add up to its `REPORT`, and that no credit drifts
+- that correcting an `other` to a guard or a weakening changes no credit for damage or healing
+- the counts of `casts` and `never_helped`, who is listed in an opening, and the order of flaws
+- that `OK` is sent just for a write that was stored, and that it survives a crash
+- that each answer comes from one moment, and that queries and builds don't hold each other up
+- signing in, parsing, handing the right battle and rules to the proved functions, which scores make up each figure, and the text of replies
 
-The scripts in slow/ take over a minute each, so `stet test --scripts` leaves them out. Run one in an empty folder, with the built server's path in `PROGRAM` and a free port in `PORT`.
+The proofs take the store's word for its tables. They don't show that a request finishes, so it may still panic or get `ERR down`. Overflow is checked at run time, and the largest amounts are tested.
+
+The tests compare the replay with two models that share none of its code. One is a small game that knows each hit's plain damage, and the other is a referee that works out each caster's exact share. `stet prove` checks the proofs, and `stet test --scripts` runs the tests.
