@@ -89,6 +89,7 @@ pub fn next_in_turn(parts: [Int], rate: Fraction, weights: [Weight], turns: [Tur
 
   var next: Size? = none
   for at, part in parts {
+    // It's the next in turn of the parts so far.
     invariant is_next_in_turn(next, parts, rate, weights, turns, at)
 
     if loss(rate, weights[at], part) <= 0 { continue }

@@ -59,21 +59,6 @@ pub proof fn is_complete_when_whole(battle: Battle, log: [Event]) {
   require battle.describes(log)
   claim battle.is_whole() == history.is_whole(log)
   claim (battle.delivery() is :complete) == (history.is_whole(log) and not battle.is_disputed)
-
-  prove every i in 0..log.size {
-    i + 1 <= log[i].number <= battle.highest - (log.size - 1 - i)
-  } by {
-    numbers_rise(log, 0, i)
-  }
-}
-
-proof fn numbers_rise(log: [Event], from: Int, to: Int) {
-  require 0 <= from <= to < log.size
-  require every at in 1..log.size { log[at - 1].number < log[at].number }
-  claim log[to].number - log[from].number >= to - from
-  decreases to
-
-  if from < to { numbers_rise(log, from, to - 1) }
 }
 
 pub type Delivery = complete | incomplete | disputed
